@@ -1,0 +1,153 @@
+// The words for relatives, and what each means as a walk through a tree.
+import ./tree { Id, Sex, Tree }
+
+// One step from a person to a relative.
+pub type Move =
+  | parent
+  | child
+  | sibling       // with both parents in common
+  | half_sibling  // with exactly one
+  | spouse
+  | other_spouse  // a spouse who isn't a parent of the person that the walk came from
+  | other_child   // a child who isn't also a child of the person that the walk came from
+
+// The numbers count generations, so `:ancestor(1)` is a parent and `:uncle(2)` is a great-aunt or a
+// great-uncle.
+pub type Kin =
+  | spouse
+  | ancestor(Int)
+  | descendant(Int)
+  | sibling
+  | uncle(Int)
+  | nephew(Int)
+  | cousin(degree: Int, removed: Int)
+
+pub type Tie = plain | half | step | in_law
+
+// A word for a relative. `ways` is 2 for "twice over".
+pub data Term { kin: Kin, tie: Tie = :plain, sex: Sex? = none, ways: Int = 1 }
+
+// `people` starts where the walk does, so it has one more item than `moves`.
+pub data Route { moves: List<Move>, people: List<Id> }
+
+pub fn Route.start(self) -> Id { @people[0] }
+pub fn Route.end(self) -> Id { @people[@people.size - 1] }
+
+fn repeated(move: Move, times: Int) -> List<Move> { List.filled(times, move) }
+
+fn walk(up: Int, across: Move, down: Int) -> List<Move> {
+  repeated(:parent, up) + [across] + repeated(:child, down)
+}
+
+// The walks to a relative, where `across` leads from one line of descent to the other.
+fn Kin.walks(self, across: Move) -> List<List<Move>> {
+  match self {
+    :spouse => [[:spouse]]
+    :ancestor(generations) => [repeated(:parent, generations)]
+    :descendant(generations) => [repeated(:child, generations)]
+    :sibling => [[across]]
+    :uncle(generations) => [walk(generations, across, 0)]
+    :nephew(generations) => [walk(0, across, generations)]
+    :cousin(degree, 0) => [walk(degree, across, degree)]
+    :cousin(degree, removed) => [
+      walk(degree + removed, across, degree),
+      walk(degree, across, degree + removed),
+    ]
+  }
+}
+
+// A step-grandparent is a stepparent's parent or a parent's stepparent, and so on.
+fn step_walks(generations: Int, move: Move, step: [Move]) -> List<List<Move>> {
+  List.filled_by(generations, at => {
+    repeated(move, generations - 1 - at) + step + repeated(move, at)
+  })
+}
+
+// Every walk that the word can mean. There are none for a nonsense such as "half mother".
+pub fn Term.readings(self) -> List<List<Move>> {
+  by_blood = @kin.walks(:sibling)
+  their_spouses = by_blood.map(moves => moves + repeated(:spouse, 1))
+  of_a_spouse = by_blood.map(moves => repeated(:spouse, 1) + moves)
+  match (@tie, @kin) {
+    (:plain, :uncle(_)) => by_blood + their_spouses
+    (:plain, :nephew(_)) => by_blood + of_a_spouse
+    (:plain, _) => by_blood
+    (_, :spouse) | (:half, :ancestor(_) | :descendant(_)) => []
+    (:half, _) => @kin.walks(:half_sibling)
+    (:in_law, :ancestor(_)) => of_a_spouse
+    (:in_law, :descendant(_)) => their_spouses
+    (:in_law, _) => their_spouses + of_a_spouse
+    (:step, :ancestor(generations)) => step_walks(generations, :parent, [:parent, :other_spouse])
+    (:step, :descendant(generations)) => step_walks(generations, :child, [:spouse, :other_child])
+    (:step, :sibling) => [[:parent, :other_spouse, :other_child]]
+    (:step, _) => []
+  }
+}
+
+fn people_where(tree: Tree, fits: fn(Id) -> Bool) -> List<Id> {
+  var found = List<Id>()
+  for id in 0..tree.people.size {
+    if fits(id) { found.push(id) }
+  }
+
+  found
+}
+
+fn parents_in_common(tree: Tree, a: Id, b: Id) -> Int {
+  of_a = tree.people[a].parents else return 0
+  Int(tree.is_parent(of_a.mother, b)) + Int(tree.is_parent(of_a.father, b))
+}
+
+// Everyone who is one move on from the end of `walked`.
+pub fn next_people(tree: Tree, walked: [Id], move: Move) -> List<Id> {
+  from = walked[walked.size - 1]
+  match move {
+    :parent => tree.parents(from)
+    :child => people_where(tree, id => tree.is_parent(from, id))
+    :sibling => people_where(tree, id => id != from and parents_in_common(tree, from, id) == 2)
+    :half_sibling => people_where(tree, id => parents_in_common(tree, from, id) == 1)
+    :spouse => tree.spouses(from)
+    :other_spouse =>
+      tree.spouses(from).filter(id => not tree.is_parent(id, walked[walked.size - 2]))
+    :other_child => people_where(tree, id => {
+      tree.is_parent(from, id) and not tree.is_parent(walked[walked.size - 2], id)
+    })
+  }
+}
+
+// Every route that starts at `from` and makes these moves.
+pub fn follow(tree: Tree, from: Id, moves: [Move]) -> List<Route> {
+  var walks: List<List<Id>> = [[from]]
+  for move in moves {
+    walks = walks.flat_map(walked => next_people(tree, walked, move).map(id => walked + [id]))
+  }
+
+  walks.map(people => Route { moves, people })
+}
+
+// Everyone who is `from`'s relative of this kind, each with one route for each of the term's ways.
+pub fn Term.relatives(self, tree: Tree, from: Id) -> Map<Id, List<Route>> {
+  routes = @readings().flat_map(moves => follow(tree, from, moves))
+  var found = routes.group_by(route => route.end())
+  found.retain((id, ways) => ways.size >= @ways and (@sex is none or tree.people[id].sex == @sex))
+  for _, edit ways in found { ways.truncate(@ways) }
+  found
+}
+
+// Everyone that a chain such as "mother's cousin" leads to, each with the routes that show it.
+pub fn relatives(tree: Tree, from: Id, chain: [Term]) -> Map<Id, List<Route>> {
+  var reached = Map<Id, List<Route>>()
+  reached[from] = []
+  for term in chain {
+    var next = Map<Id, List<Route>>()
+    for id, so_far in reached {
+      for relative, routes in term.relatives(tree, id) {
+        if not next.has(relative) { next[relative] = so_far + routes }
+      }
+    }
+
+    reached = next
+  }
+
+  reached
+}
