@@ -51,6 +51,7 @@ pub type Sketch {
   years: List<Int> = [],  // as of the last `settle`
 }
 
+pub fn Sketch.new() -> Sketch { Sketch {} }
 pub fn Sketch.size(self) -> Size { @leaders.size }
 pub fn Sketch.who(self, id: Id) -> Id { @leaders[id] }
 pub fn Sketch.is_named(self, id: Id) -> Bool { @named[@who(id)] }

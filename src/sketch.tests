@@ -1,6 +1,6 @@
 // People 0 to 3 are named, and 4 to 7 aren't.
 fn eight_people() -> Sketch {
-  var sketch = Sketch {}
+  var sketch = Sketch()
   for id in 0..8 { sketch.add_person(id < 4) }
   sketch
 }

@@ -6,10 +6,20 @@ pub const youngest_parent = 16
 pub type Id = Size
 
 pub type Sex = female | male
+
+pub table Sex.opposite(self) -> Sex {
+  :female => :male
+  :male   => :female
+}
+
 pub data Parents { mother: Id, father: Id }
 
-// A person has both parents in the tree, or neither. `sex` is none while nothing hints at it.
-pub data Person { sex: Sex? = none, parents: Parents? = none, born: Int = 0 }
+pub data Person {
+  sex: Sex? = none,          // none while nothing hints at it
+  seems: Sex? = none,        // what their name suggests, which a statement can overrule
+  parents: Parents? = none,  // both are in the tree, or neither
+  born: Int = 0,
+}
 
 // `taken` is the year of the photograph. It and the years of birth only show that the ages can add
 // up, and needn't be likely, so they're never printed.
@@ -34,6 +44,11 @@ pub fn Tree.parents(self, id: Id) -> List<Id> {
 
 pub fn Tree.spouses(self, id: Id) -> List<Id> {
   @marriages.filter_map(((a, b)) => if a == id { b } else if b == id { a } else { none })
+}
+
+// Whether the person has any relative. An invented one who hasn't is only a leftover position.
+pub fn Tree.has_relatives(self, id: Id) -> Bool {
+  @people[id].parents is not none or @marriages.any(((a, b)) => a == id or b == id)
 }
 
 // Returns the person and all their ancestors, each with the fewest generations that lead up to
