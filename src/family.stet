@@ -1,0 +1,60 @@
+// The tree, and the statements that it has to keep true. Only `Family.consider` changes them, and
+// it checks whatever the search comes up with.
+import ./facts { Statement, is_true }
+import ./fit
+import ./puzzle { Conflict }
+import ./tree { Id, Person, Tree, is_line_of_ancestors, parents_are_older }
+
+pub type Family { pub readonly tree: Tree, pub readonly statements: List<Statement> }
+  claim parents_are_older(@tree)
+  claim every statement in @statements { is_true(statement, @tree) }
+  // No statement is ever taken back or reworded.
+  claim every method { @statements.starts_with(old @statements) }
+
+pub type Verdict =
+  | accepted(became: Map<Id, Id>)  // who each invented person turned out to be
+  | refused(Conflict)
+  | baffled(List<Int>)  // patience ran out, with these statements in the way
+
+pub fn Family.new(take people: List<Person>) -> Family {
+  start = Tree { people }
+  if not start.is_sound() { panic("a family starts with people who have no parents") }
+  Family { tree: start, statements: [] }
+}
+
+// The statement knows the newcomers by the ids that follow the tree's last.
+pub fn Family.consider(
+  edit self,
+  newcomers: [Person],
+  statement: Statement,
+  patience: Int = fit.patience,
+) -> Verdict {
+  claim if result is :accepted(_) {
+    @statements == old @statements + [statement]
+  } else {
+    identical(self, old self)
+  }
+
+  before = Tree { ..@tree, people: @tree.people + newcomers }
+  fitted = fit.fit(before, @statements, statement, patience) catch e {
+    return match e {
+      Conflict(conflict) => :refused(conflict)
+      fit.Tangle(tangle) => :baffled(tangle.statements)
+    }
+  }
+
+  statements = @statements + [statement]
+  if not fitted.tree.is_sound() or not statements.all(each => is_true(each, fitted.tree)) {
+    panic("the search came up with a tree that breaks a rule")
+  }
+
+  self = Family { tree: fitted.tree, statements }
+  :accepted(fitted.became)
+}
+
+pub proof fn nobody_is_their_own_ancestor(family: Family, line: [Id]) {
+  require is_line_of_ancestors(family.tree, line)
+  claim line[0] != line[line.size - 1]
+
+  tree.nobody_is_their_own_ancestor(family.tree, line)
+}

@@ -1,0 +1,67 @@
+import ./facts { Fact }
+import ./kin { Term }
+import ./sketch { Snag }
+
+const mother = Term { kin: :ancestor(1), sex: :female }
+const parent = Term { kin: :ancestor(1) }
+const sibling = Term { kin: :sibling }
+const half_sibling = Term { kin: :sibling, tie: :half }
+const spouse = Term { kin: :spouse }
+const cousin = Term { kin: :cousin(1, 0) }
+
+fn related(subject: Id, anchor: Id, term: Term) -> Fact { :related(subject, anchor, [term]) }
+
+// A family of six named people, which has accepted each of these facts.
+fn family_of(accepted: [Fact]) -> Family {
+  var family = Family(List.filled(6, Person {}))
+  for fact in accepted { expect family.consider([], [fact]) is :accepted(_) }
+  family
+}
+
+fn refusal(statements: List<Int>, snag: Snag) -> Verdict {
+  :refused(Conflict { statements, snags: [snag] })
+}
+
+test "nobody becomes their own ancestor, and only the line between is cited" {
+  var family = family_of([related(1, 0, parent), related(3, 0, cousin), related(2, 1, parent)])
+  expect family.consider([], [related(0, 2, parent)]) == refusal([0, 2], :own_ancestor)
+  expect family.consider([], [related(0, 0, parent)]) == refusal([], :own_ancestor)
+}
+
+test "a parent is older than their child" {
+  var family = family_of([:older(0, 1), :born(2, 1900), :born(3, 1915), :aged(4, 15), :pictured(5)])
+  expect family.consider([], [related(1, 0, parent)]) == refusal([0], :dates)
+  expect family.consider([], [related(2, 3, parent)]) == refusal([1, 2], :dates)
+  expect family.consider([], [related(4, 5, parent)]) == refusal([3, 4], :dates)
+}
+
+test "nobody has two mothers, and a half sibling isn't a full one" {
+  var family = family_of([related(1, 0, mother), related(3, 0, half_sibling)])
+  expect family.consider([], [related(2, 0, mother)]) == refusal([0], :same_person(1, 2))
+  expect family.consider([], [related(3, 0, sibling)]) is :refused(Conflict { statements: [1], .. })
+}
+
+test "a guess gives way to a statement" {
+  // Whichever parent the half siblings were thought to share, either can turn out to be the one.
+  shared = each(1, 2)
+  _ = family_of([
+    related(1, 0, mother),
+    related(2, 0, parent),
+    related(3, 0, half_sibling),
+    related(shared, 3, parent),
+    related(4, 3, parent),
+  ])
+}
+
+test "a newcomer joins the tree only if the statement is accepted" {
+  var family = family_of([])
+  expect family.consider([Person {}], [related(6, 6, spouse)]) == refusal([], :too_close)
+  expect family.tree.people.size == 6
+  expect family.consider([Person {}], [related(6, 0, spouse)]) is :accepted(_)
+  expect family.tree.are_married(0, 6)
+}
+
+test "running out of patience isn't mistaken for a conflict" {
+  var family = family_of([related(1, 0, cousin)])
+  expect family.consider([], [related(2, 0, cousin)], patience: 30) == :baffled([])
+}

@@ -1,0 +1,110 @@
+// Works out whether a new statement can be true along with the earlier ones.
+//
+// An earlier statement is either pinned, which keeps it true the way that the tree already has it,
+// or loose, which lets it be true in any way. Only as many are loosened as have to be.
+import ./draft { Draft }
+import ./facts { Fact, Statement }
+import ./kin { Route }
+import ./search { Search }
+import ./sketch { Snag }
+import ./tree { Id, Tree }
+
+type Earlier { fact: Fact, statement: Int, routes: List<Route>? }
+
+// Statements are known by their positions.
+pub type Puzzle {
+  pub readonly tree: Tree,
+  pub readonly named: Set<Id>,
+  earlier: List<Earlier>,
+  count: Size,
+  new: Statement,
+}
+
+// These statements can't all be true with the new one, though they could without any one of them.
+pub data Conflict { statements: List<Int>, snags: List<Snag> }
+
+// Every earlier statement has to be true in `tree`, which has to have the new one's people too.
+pub fn Puzzle.new(tree: Tree, statements: [Statement], new: Statement) -> Puzzle {
+  var earlier = List<Earlier>(), named = Set.of(new.flat_map(fact => fact.people()))
+  for statement, facts in statements {
+    for fact in facts {
+      earlier.push(Earlier { fact, statement, routes: fact.routes(tree) })
+      named.extend(fact.people())
+    }
+  }
+
+  Puzzle { tree, named, earlier, count: statements.size, new }
+}
+
+pub fn Puzzle.others(self, loose: [Int]) -> List<Int> {
+  List.filled_by(@count, at => at).filter(at => not loose.has(at))
+}
+
+// Returns the settled draft of these statements and the new one, or nothing if that snags.
+pub fn Puzzle.drafts(self, edit search: Search, pinned: [Int], loose: [Int]) -> List<Draft> {
+  drafted = search.attempt(Draft(@tree.people.size, @named), (edit draft) => {
+    for earlier in @earlier {
+      if not pinned.has(earlier.statement) { continue }
+      match (earlier.fact, earlier.routes) {
+        (:related(_, _, chain), some(routes)) => draft.pin(@tree, chain, routes)
+        else => draft.add(earlier.fact)
+      }
+    }
+
+    for fact in @new { draft.add(fact) }
+    for earlier in @earlier {
+      if loose.has(earlier.statement) { draft.add(earlier.fact) }
+    }
+  })
+
+  if drafted is some(draft) { [draft] } else { [] }
+}
+
+fn Puzzle.is_solvable(self, edit search: Search, pinned: [Int], loose: [Int]) -> Bool {
+  var waiting = @drafts(edit search, pinned, loose)
+  search.next(edit waiting) is not none
+}
+
+// Adds to `loose` until the puzzle can be solved with the rest pinned, or fails with a Conflict.
+// If patience runs out, `loose` has the statements that were found to be in the way so far.
+pub fn Puzzle.loosen(self, edit search: Search, edit loose: List<Int>) {
+  loop {
+    if not @is_solvable(edit search, [], loose) { fail @conflict(edit search, loose) }
+    pinned = @others(loose)
+    if @is_solvable(edit search, pinned, loose) { break }
+    loose.push(@first_in_the_way(edit search, pinned, loose))
+  }
+
+  for statement in copy loose {
+    fewer = loose.filter(at => at != statement)
+    if @is_solvable(edit search, @others(fewer), fewer) { loose = fewer }
+  }
+}
+
+// The puzzle has to be solvable with none of `pinned`, and not with all of them.
+fn Puzzle.first_in_the_way(self, edit search: Search, pinned: [Int], loose: [Int]) -> Int {
+  var solvable = 0, unsolvable = pinned.size
+  while unsolvable - solvable > 1 {
+    middle = (solvable + unsolvable) / 2
+    if @is_solvable(edit search, pinned[..middle], loose) {
+      solvable = middle
+    } else {
+      unsolvable = middle
+    }
+  }
+
+  pinned[solvable]
+}
+
+fn Puzzle.conflict(self, edit search: Search, suspects: [Int]) -> Conflict {
+  var statements = suspects.sorted()
+  for suspect in statements.reversed() {
+    fewer = statements.filter(at => at != suspect)
+    if not @is_solvable(edit search, [], fewer) { statements = fewer }
+  }
+
+  // Search once more, to collect the snags of just these statements.
+  search.snags.clear()
+  _ = @is_solvable(edit search, [], statements)
+  Conflict { statements, snags: search.snags }
+}
