@@ -18,6 +18,8 @@ pub fn Draft.new(people: Size, named: Set<Id>) -> Draft {
   Draft { sketch }
 }
 
+pub fn Draft.of(take sketch: Sketch) -> Draft { Draft { sketch } }
+
 // Adds a fact, with a newly invented person for everyone that it needs and doesn't name.
 pub fn Draft.add(edit self, fact: Fact) {
   match fact {

@@ -1,6 +1,8 @@
 import ./facts { Fact }
 import ./kin { Term }
+import ./scandal
 import ./sketch { Snag }
+import ./tree { Sex }
 
 const mother = Term { kin: :ancestor(1), sex: :female }
 const parent = Term { kin: :ancestor(1) }
@@ -64,4 +66,38 @@ test "a newcomer joins the tree only if the statement is accepted" {
 test "running out of patience isn't mistaken for a conflict" {
   var family = family_of([related(1, 0, cousin)])
   expect family.consider([], [related(2, 0, cousin)], patience: 30) == :baffled([])
+}
+
+fn invented(family: Family) -> Int {
+  List
+    .filled_by(family.tree.people.size, id => id)
+    .count(id => id >= 6 and family.tree.has_relatives(id))
+}
+
+test "another cousin is the first one's sibling, so nobody more is invented" {
+  one = family_of([related(1, 0, cousin)])
+  two = family_of([related(1, 0, cousin), related(2, 0, cousin)])
+  expect invented(one) == 6 and invented(two) == 6
+  expect related(2, 1, sibling).holds(two.tree)
+}
+
+test "a known spouse is the children's other parent" {
+  family = family_of([related(1, 0, mother), related(2, 1, spouse), related(1, 3, mother)])
+  expect invented(family) == 0 and related(3, 0, sibling).holds(family.tree)
+}
+
+test "a half sibling takes one second marriage, and the next takes no more" {
+  family = family_of([related(1, 0, half_sibling), related(2, 0, half_sibling)])
+  expect invented(family) == 3 and scandal.total(family.tree) == 2
+}
+
+test "a known uncle is a cousin's parent, on whichever side he is" {
+  side: Sex = each(Sex.all)
+  uncle = Fact.related(1, 0, [Term { ..parent, sex: side }, sibling])
+  family = family_of([uncle, related(2, 0, cousin)])
+  expect family.tree.is_parent(1, 2)
+}
+
+test "a cousin twice over is no scandal" {
+  expect scandal.total(family_of([related(1, 0, Term { ..cousin, ways: 2 })]).tree) == 0
 }

@@ -40,6 +40,12 @@ pub fn Puzzle.others(self, loose: [Int]) -> List<Int> {
   List.filled_by(@count, at => at).filter(at => not loose.has(at))
 }
 
+// The people whom these statements and the new one name.
+pub fn Puzzle.people_named_in(self, statements: [Int]) -> List<Id> {
+  facts = @earlier.filter(earlier => statements.has(earlier.statement)).map(earlier => earlier.fact)
+  (@new + facts).flat_map(fact => fact.people())
+}
+
 // Returns the settled draft of these statements and the new one, or nothing if that snags.
 pub fn Puzzle.drafts(self, edit search: Search, pinned: [Int], loose: [Int]) -> List<Draft> {
   drafted = search.attempt(Draft(@tree.people.size, @named), (edit draft) => {
