@@ -1,7 +1,7 @@
 // Writes facts into a sketch, and offers the choices that they leave open.
 import ./facts { Fact }
 import ./kin { Move, Route, Term }
-import ./sketch { Couple, Date, Sketch }
+import ./sketch { Date, Sketch }
 import ./tree { Id, Tree }
 
 // One word of a relationship, with the routes that have been drawn for it so far.
@@ -125,10 +125,7 @@ fn Draft.draw_move(edit self, from: Id, move: Move, to: Id) {
   match move {
     :parent => @add_parent(to, from)
     :child | :other_child => @add_parent(from, to)
-    :sibling => {
-      parents = @find_or_invent_parents(from)
-      @sketch.add_birth(to, parents)
-    }
+    :sibling => @sketch.add_siblings(from, to)
     :half_sibling => {
       in_common = @sketch.add_person()
       @add_parent(in_common, from)
@@ -141,13 +138,6 @@ fn Draft.draw_move(edit self, from: Id, move: Move, to: Id) {
 fn Draft.add_parent(edit self, parent: Id, child: Id) {
   other_parent = @sketch.add_person()
   @sketch.add_birth(child, (parent, other_parent))
-}
-
-fn Draft.find_or_invent_parents(edit self, child: Id) -> Couple {
-  if @sketch.parents_of(child) is some(parents) { return parents }
-  parents = (@sketch.add_person(), @sketch.add_person())
-  @sketch.add_birth(child, parents)
-  parents
 }
 
 // What's still to be decided in a settled draft.

@@ -40,6 +40,8 @@ pub table side_of(sex: Sex) -> Side {
 pub type Sketch {
   leaders: List<Id> = [],  // who each person has been merged into, or else themselves
   named: List<Bool> = [],
+  // Invented only so that siblings have parents. Nothing tells such a one from their spouse.
+  faceless: List<Bool> = [],
   sides: List<Side> = [],
   parents: List<Couple?> = [],  // only kept up for leaders
   // Each of these gives a second couple to a child who has one. They have to be the same two
@@ -69,6 +71,7 @@ pub fn Sketch.add_person(edit self, is_named: Bool = false) -> ignorable Id {
   id = @size()
   @leaders.push(id)
   @named.push(is_named)
+  @faceless.push(false)
   @sides.push(2 * (id + 1))
   @parents.push(none)
   id
@@ -97,6 +100,15 @@ pub fn Sketch.add_birth(edit self, child: Id, parents: Couple) {
   @give_parents(@who(child), parents)
 }
 
+pub fn Sketch.add_siblings(edit self, a: Id, b: Id) {
+  if @parents_of(a) is some(parents) { return @add_birth(b, parents) }
+  parents = (@add_person(), @add_person())
+  @faceless[parents.0] = true
+  @faceless[parents.1] = true
+  @add_birth(a, parents)
+  @add_birth(b, parents)
+}
+
 fn Sketch.give_parents(edit self, child: Id, parents: Couple) {
   if @parents[child] is none {
     @parents[child] = parents
@@ -117,6 +129,7 @@ pub fn Sketch.merge(edit self, a: Id, b: Id) {
     if leader == dropped { leader = kept }
   }
 
+  @faceless[kept] = @faceless[kept] and @faceless[dropped]
   if @parents[dropped].take() is some(parents) { @give_parents(kept, parents) }
 }
 
@@ -130,13 +143,13 @@ pub fn Sketch.match_parents(edit self, open_birth: Int, is_crossed: Bool) {
   @merge(birth.parents.1, if is_crossed { a } else { b })
 }
 
-// Matches a birth if the parents' sexes leave just one way to do so.
+// Matches a birth if the parents' sexes leave just one way to do so, or if both ways are alike.
 fn Sketch.match_one(edit self) -> Bool {
   for at in 0..@unmatched.size {
     birth = @unmatched[at]
     (known, _) = @parents_of(birth.child) else panic("an unmatched birth is a child's second")
     difference = @sides[known] ^ @sides[birth.parents.0]
-    if difference <= 1 {
+    if difference <= 1 or @faceless[known] or @faceless[@who(birth.parents.0)] {
       @match_parents(at, difference == 1)
       return true
     }
