@@ -101,3 +101,20 @@ test "a known uncle is a cousin's parent, on whichever side he is" {
 test "a cousin twice over is no scandal" {
   expect scandal.total(family_of([related(1, 0, Term { ..cousin, ways: 2 })]).tree) == 0
 }
+
+test "two of someone's cousins who marry are put on opposite sides" {
+  family = family_of([related(1, 0, cousin), related(2, 0, cousin), related(1, 2, spouse)])
+  expect scandal.total(family.tree) == 0
+}
+
+test "a guess is taken back when it would cost a second marriage" {
+  // 1 is taken for the parent of cousin 2, until 2 turns out to have other parents.
+  family = family_of([
+    related(2, 0, cousin),
+    related(1, 0, Term { kin: :uncle(1) }),
+    related(3, 1, spouse),
+    related(4, 2, parent),
+    related(5, 4, spouse),
+  ])
+  expect scandal.total(family.tree) == 0
+}

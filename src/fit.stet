@@ -1,6 +1,7 @@
 // Finds the best tree that it can in which a new statement is true, as well as the earlier ones.
 import ./facts { Statement }
 import ./puzzle { Puzzle }
+import ./scandal
 import ./search { OutOfPatience, Search }
 import ./tidy { Candidate, Tidier }
 import ./tree { Id, Tree }
@@ -9,7 +10,10 @@ import ./tree { Id, Tree }
 pub const patience = 10_000_000
 
 // For looking for a better tree than the first that's found.
-const fussiness = 1_000_000
+const fussiness = 300_000
+
+// How many sets of earlier statements Vi will think again about, to avoid a scandal.
+const second_thoughts = 50
 
 pub data Fitted { tree: Tree, became: Map<Id, Id> }
 
@@ -28,8 +32,9 @@ pub fn fit(tree: Tree, earlier: [Statement], new: Statement, budget: Int) -> Fit
     fail Tangle { statements: loose.sorted() }
   }
 
-  var best = Candidate(first, tree), fuss = Search(fussiness)
-  improve(puzzle, edit fuss, loose, edit best) catch OutOfPatience(_) {}
+  var best = Candidate(first, tree)
+  improve(puzzle, loose, edit best)
+  rethink(puzzle, loose, edit best)
 
   var became = Map<Id, Id>()
   for id in 0..tree.people.size {
@@ -39,13 +44,44 @@ pub fn fit(tree: Tree, earlier: [Statement], new: Statement, budget: Int) -> Fit
   Fitted { tree: best.tree, became }
 }
 
-// Tidies every solution that has these statements loose, and keeps the cheapest in `best`.
-fn improve(puzzle: Puzzle, edit search: Search, loose: [Int], edit best: Candidate) {
+// Tidies the solutions that have these statements loose, and keeps the cheapest in `best`.
+fn improve(puzzle: Puzzle, loose: [Int], edit best: Candidate) {
   tidier = Tidier { before: puzzle.tree, focus: puzzle.people_named_in(loose) }
-  var waiting = puzzle.drafts(edit search, puzzle.others(loose), loose)
-  while search.next(edit waiting) is some(sketch) {
-    var candidate = Candidate(sketch, puzzle.tree)
-    tidier.tidy(edit search, edit candidate) catch OutOfPatience(_) {}
-    if candidate.cost < best.cost { best = candidate }
+  var search = Search(fussiness)
+  {
+    var waiting = puzzle.drafts(edit search, puzzle.others(loose), loose)
+    while search.next(edit waiting) is some(sketch) {
+      var candidate = Candidate(sketch, puzzle.tree)
+      tidier.tidy(edit search, edit candidate) catch OutOfPatience(_) {}
+      if candidate.cost < best.cost { best = candidate }
+    }
+  } catch OutOfPatience(_) {}
+}
+
+// Whether a fresh scandal is down to an earlier guess can only be found by trying other guesses.
+fn rethink(puzzle: Puzzle, needed: [Int], edit best: Candidate) {
+  unavoidable = tidy.shame(puzzle.tree)
+  var loose = copy needed, tried: List<List<Int>> = [needed.sorted()]
+  while best.cost.shame > unavoidable and tried.size <= second_thoughts {
+    wider = suspects(puzzle, best).map(more => Set.of(loose + more).keys().sorted())
+    next = wider.first_where(statements => not tried.has(statements)) else return
+    tried.push(next)
+    var rival = copy best
+    improve(puzzle, next, edit rival)
+    if rival.cost.shame < best.cost.shame {
+      best = rival
+      loose = next
+    }
   }
+}
+
+// Sets of statements that may be behind what's newly wrong with a candidate, the smallest first.
+fn suspects(puzzle: Puzzle, candidate: Candidate) -> List<List<Int>> {
+  casts = puzzle.casts().map(cast => Set.of(cast.map(id => candidate.sketch.who(id))))
+  known = scandal.scandals(puzzle.tree)
+  fresh = scandal.scandals(candidate.tree).filter(found => not known.has(found))
+  people = fresh.flat_map(found => found.people()) + puzzle.people_named_in([])
+  around = people.map(id => puzzle.others([]).filter(statement => casts[statement].has(id)))
+  singles = around.flatten().sorted().reversed().map(statement => List.filled(1, statement))
+  (singles + around + [around.flatten()]).sorted_by(statements => statements.size)
 }

@@ -49,3 +49,14 @@ test "the statements that are cited rule a remark out, and each of them is neede
     expect said.all(each => each.is_true(family.tree))
   }
 }
+
+test "ten remarks about a respectable family need no scandal" {
+  var rng = random.new(each(0..40))
+  real = hidden_family(edit rng, 15, is_respectable: true)
+  var family = strangers(real.people.size)
+  for _ in 0..10 {
+    expect family.consider([], true_remark(edit rng, real).facts()) is :accepted(_)
+  }
+
+  expect scandal.total(family.tree) == 0
+}

@@ -46,6 +46,19 @@ pub fn Puzzle.people_named_in(self, statements: [Int]) -> List<Id> {
   (@new + facts).flat_map(fact => fact.people())
 }
 
+// For each earlier statement, everyone whom the tree uses to make it true, and their parents.
+pub fn Puzzle.casts(self) -> List<Set<Id>> {
+  var casts = List.filled(@count, Set<Id>())
+  for earlier in @earlier {
+    routes = earlier.routes else continue
+    for id in routes.flat_map(route => route.people) {
+      casts[earlier.statement].extend(@tree.parents(id) + [id])
+    }
+  }
+
+  casts
+}
+
 // Returns the settled draft of these statements and the new one, or nothing if that snags.
 pub fn Puzzle.drafts(self, edit search: Search, pinned: [Int], loose: [Int]) -> List<Draft> {
   drafted = search.attempt(Draft(@tree.people.size, @named), (edit draft) => {

@@ -7,23 +7,27 @@ import ./search { Search }
 import ./sketch { Couple, Sketch }
 import ./tree { Id, Tree }
 
-// What Vi dislikes about a tree. Each field matters more than all those below it.
-pub data Cost {
-  misnamed: Int,  // people whose sex isn't the one that their name suggests
-  scandal: Int,
-  changed_sexes: Int,
-  invented: Int,
-}
+// What Vi will change her earlier guesses to avoid. `misnamed` counts the people whose sex isn't
+// the one that their name suggests, and matters more.
+pub data Shame { misnamed: Int, scandal: Int }
 
+// What Vi dislikes about a tree. Each field matters more than all those after it.
+pub data Cost { shame: Shame, changed_sexes: Int, invented: Int }
+
+pub Shame is Ordered
 pub Cost is Ordered
 
 pub data Candidate { sketch: Sketch, tree: Tree, cost: Cost }
 
+pub fn shame(tree: Tree) -> Shame {
+  misnamed = tree.people.count(person => person.sex is some(sex) and person.seems == sex.opposite())
+  Shame { misnamed, scandal: scandal.total(tree) }
+}
+
 fn cost(tree: Tree, sketch: Sketch, before: Tree) -> Cost {
-  var misnamed = 0, changed_sexes = 0
+  var changed_sexes = 0
   for id, was in before.people {
     sex = tree.people[sketch.who(id)].sex else continue
-    if was.seems == sex.opposite() { misnamed += 1 }
     if was.sex == sex.opposite() { changed_sexes += 1 }
   }
 
@@ -33,7 +37,7 @@ fn cost(tree: Tree, sketch: Sketch, before: Tree) -> Cost {
     if not sketch.is_named(id) and person.sex is not none { invented += 1 }
   }
 
-  Cost { misnamed, scandal: scandal.total(tree), changed_sexes, invented }
+  Cost { shame: shame(tree), changed_sexes, invented }
 }
 
 pub fn Candidate.new(take sketch: Sketch, before: Tree) -> Candidate {
