@@ -118,3 +118,20 @@ test "a guess is taken back when it would cost a second marriage" {
   ])
   expect scandal.total(family.tree) == 0
 }
+
+test "an invented person who gets a name is reported, and the others keep their ids" {
+  var family = family_of([related(1, 0, sibling)])
+  parents = family.tree.people[0].parents else panic("siblings have parents")
+  expect family.consider([], [related(2, 0, mother)])
+    == :accepted(Map.of_pairs([(parents.mother, 2)]))
+  expect family.tree.parents(0) == [2, parents.father] and family.tree.people.size == 8
+}
+
+test "invented people outlast a change of mind about the statement that they came from" {
+  // The half siblings were thought to share one parent, and now it has to be the other.
+  var family = family_of([related(1, 0, half_sibling), related(2, 0, mother)])
+  before = copy family.tree
+  is_shared = before.is_parent(2, 1)
+  expect family.consider([], [related(if is_shared { 3 } else { 2 }, 1, mother)]) is :accepted(_)
+  expect family.tree.parents(0) == before.parents(0)
+}

@@ -1,10 +1,11 @@
 // Finds the best tree that it can in which a new statement is true, as well as the earlier ones.
+import ./carry_over { Fitted, carry_over }
 import ./facts { Statement }
 import ./puzzle { Puzzle }
 import ./scandal
 import ./search { OutOfPatience, Search }
 import ./tidy { Candidate, Tidier }
-import ./tree { Id, Tree }
+import ./tree { Tree }
 
 // For deciding whether a statement can be true. It's a few seconds' work.
 pub const patience = 10_000_000
@@ -14,8 +15,6 @@ const fussiness = 300_000
 
 // How many sets of earlier statements Vi will think again about, to avoid a scandal.
 const second_thoughts = 50
-
-pub data Fitted { tree: Tree, became: Map<Id, Id> }
 
 // Patience ran out before it was clear whether these statements rule the new one out.
 pub data Tangle { statements: List<Int> }
@@ -35,13 +34,7 @@ pub fn fit(tree: Tree, earlier: [Statement], new: Statement, budget: Int) -> Fit
   var best = Candidate(first, tree)
   improve(puzzle, loose, edit best)
   rethink(puzzle, loose, edit best)
-
-  var became = Map<Id, Id>()
-  for id in 0..tree.people.size {
-    if best.sketch.who(id) != id { became[id] = best.sketch.who(id) }
-  }
-
-  Fitted { tree: best.tree, became }
+  carry_over(best, tree)
 }
 
 // Tidies the solutions that have these statements loose, and keeps the cheapest in `best`.
