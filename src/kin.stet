@@ -63,7 +63,17 @@ fn step_walks(generations: Int, move: Move, step: [Move]) -> List<List<Move>> {
   })
 }
 
-// Every walk that the word can mean. There are none for a nonsense such as "half mother".
+// It's false for a nonsense such as "half mother".
+pub fn Term.exists(self) -> Bool {
+  match @tie {
+    :plain => true
+    :half => @kin is :sibling | :uncle(_) | :nephew(_) | :cousin(_, _)
+    :step => @kin is :sibling | :ancestor(_) | :descendant(_)
+    :in_law => @kin is not :spouse
+  }
+}
+
+// Every walk that the word can mean, which is none if it doesn't exist.
 pub fn Term.readings(self) -> List<List<Move>> {
   by_blood = @kin.walks(:sibling)
   their_spouses = by_blood.map(moves => moves + repeated(:spouse, 1))

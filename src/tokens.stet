@@ -1,0 +1,82 @@
+// Cuts a typed line into words, and reads them in order.
+import unicode
+
+// `key` is in lower case. A possessive ending is the word "'s", and a pause is ",".
+pub data Token { text: Text, key: Text }
+
+pub type Tokens { words: List<Token>, pub at: Size = 0 }
+
+const fillers: List<Text> = [
+  "oh", "ah", "well", "look", "surely", "clearly", "obviously", "actually", "probably",
+  "definitely", "certainly", "really", "please",
+]
+
+const abbreviations: List<Text> = ["mr", "mrs", "ms", "dr", "st", "rev"]
+
+fn token(text: Str) -> Token { Token { text, key: unicode.lower(text) } }
+
+fn is_pause(c: Char) -> Bool { c is ',' | '.' | ';' | ':' | '!' | '?' | '(' | ')' | '—' }
+
+// `split` may cut a word up further, as "stepmother" is.
+pub fn Tokens.new(line: Str, split: fn(Str) -> List<Text>) -> Tokens {
+  var spaced = ""
+  for c in line.chars {
+    if is_pause(c) {
+      spaced.add(" , ")
+    } else if c is '’' | '‘' {
+      spaced.add("'")
+    } else if c is not '"' | '“' | '”' {
+      spaced.push_char(c)
+    }
+  }
+
+  var words = List<Token>()
+  for word in unicode.words(spaced) {
+    previous = words.last()?.key else ","
+    if word == "," and (previous == "," or abbreviations.has(previous)) { continue }
+    if fillers.has(unicode.lower(word)) { continue }
+    owner = word.strip_suffix("'s") else word.strip_suffix("'S") else word.strip_suffix("'")
+    words.append(split(owner else word).map(part => token(part)))
+    if owner is not none { words.push(token("'s")) }
+  }
+
+  if words.last()?.key == "," { words.pop() }
+  Tokens { words }
+}
+
+pub fn Tokens.is_done(self) -> Bool { @at >= @words.size }
+pub fn Tokens.peek(self) -> Token? { @words.get(@at) }
+pub fn Tokens.has(self, key: Str) -> Bool { @words.any(word => word.key == key) }
+
+pub fn Tokens.next(edit self) -> ignorable Token? {
+  word = try @peek()
+  @at += 1
+  word
+}
+
+// Whether one of the phrases comes next. They're written as in "must be|is".
+pub fn Tokens.sees(self, phrases: Str) -> Bool { @length_of(phrases) is not none }
+
+// Reads the first of the phrases that comes next, if one does.
+pub fn Tokens.eat(edit self, phrases: Str) -> ignorable Bool {
+  @at += @length_of(phrases) else return false
+  true
+}
+
+fn Tokens.length_of(self, phrases: Str) -> Size? {
+  for phrase in phrases.split('|') {
+    keys = phrase.words().map(key => copy key)
+    ahead = @words.slice(@at, @at + keys.size) else continue
+    if ahead.map(word => word.key) == keys { return keys.size }
+  }
+
+  none
+}
+
+// Goes back to where it was if `read` finds nothing.
+pub fn Tokens.attempt<T, E>(edit self, read: fn(edit Tokens) -> T? fails E) -> T? {
+  start = @at
+  found = read(edit self)
+  if found is none { @at = start }
+  found
+}
