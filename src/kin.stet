@@ -22,6 +22,16 @@ pub type Kin =
   | nephew(Int)
   | cousin(degree: Int, removed: Int)
 
+// The number of moves to a blood relative or a spouse.
+pub fn Kin.distance(self) -> Int {
+  match self {
+    :spouse | :sibling => 1
+    :ancestor(generations) | :descendant(generations) => generations
+    :uncle(generations) | :nephew(generations) => generations + 1
+    :cousin(degree, removed) => 2 * degree + removed + 1
+  }
+}
+
 pub type Tie = plain | half | step | in_law
 
 // A word for a relative. `ways` is 2 for "twice over".

@@ -1,0 +1,380 @@
+// Understands what a player types.
+import unicode
+import ./facts { Year }
+import ./kin { Term }
+import ./tokens { Tokens }
+import ./tree { Sex }
+import ./words { Phrase, Seniority, read_phrase }
+
+// How many steps from relative to relative one line may take.
+const longest_reach = 50
+
+pub type Someone =
+  | me
+  | vi
+  | named(Text)
+  | recent(Sex?)  // "her", "him" or "them"
+  | subject       // as in "his own"
+
+// The chain is empty for the anchor themselves.
+pub data Relative { anchor: Someone, chain: List<Term> = [] }
+
+pub type Trait =
+  | relative(Relative)
+  | sex(Sex)
+  | seniority(Seniority, Someone)
+  | born(Year)
+  | aged(Year)
+
+// The subject is none for a stranger whose name isn't given.
+pub data Remark {
+  subject: Someone? = none,
+  is_pointed_at: Bool = false,
+  description: Text? = none,
+  traits: List<Trait> = [],
+}
+
+pub table Command | phrases: Str {
+  help            | "help"
+  tree            | "tree|family tree|show the tree"
+  statements      | "statements|notes|notebook"
+  caption         | "caption"
+  pass            | "pass|skip"
+  goodnight       | "goodnight|good night|done|quit|exit|end|goodbye|bye"
+}
+
+pub type Line =
+  | blank
+  | command(Command)
+  | remark(Remark)
+  | how_related(Relative, Relative)
+  | who_is(Relative)
+
+pub type Confusion =
+  | lost_at(Text?)  // none if the line stopped short
+  | misuse(words.Misuse)
+  | denial
+  | vague  // "ancestor"
+  | too_far
+
+const verbs = "must be|has to be|is|was|am|are|were|'s"
+
+const reserved = "i|i'm|me|my|myself|you|you're|your|she|her|he|him|his|they|them|their|it|that|this|there|here|the|a|an|and|or|of|to|in|is|was|am|are|were|must|has|who|how|what|also|own|than|born|aged|married|related|half|step|great|grand|once|twice|man|woman|boy|girl|lady|gentleman|yes|no"
+
+fn tokenize(line: Str) -> Tokens { Tokens(line, word => words.split(word)) }
+
+fn is_capitalized(word: Str) -> Bool {
+  word.char_list().first() is some(c) and not unicode.is_lower(c)
+}
+
+fn sees_name(tokens: Tokens) -> Bool {
+  word = tokens.peek() else return false
+  letters = word.text.char_list()
+  letters.first() is some(first)
+    and unicode.is_letter(first)
+    and letters.all(
+      c => unicode.is_letter(c) or unicode.category(c).label.starts_with("M") or c is '-' | '\''
+    )
+    and not tokens.sees(reserved)
+    and not words.is_noun(word.key)
+}
+
+// A name of several words needs its capitals, and a title as in "Aunt Edna" is dropped.
+fn read_name(edit tokens: Tokens) -> Text? {
+  tokens.attempt((edit ahead) => {
+    has_title = ahead.eat(
+      "great aunt|great uncle|aunt|auntie|uncle|cousin|grand mother|grand ma|grand pa|old|little"
+    )
+    if not sees_name(ahead) { return none }
+    var name = (try ahead.next()).text
+    if has_title and not is_capitalized(name) { return none }
+    while is_capitalized(name)
+        and sees_name(ahead)
+        and ahead.peek() is some(word)
+        and is_capitalized(word.text) {
+      name.add(" {word.text}")
+      ahead.next()
+    }
+
+    name
+  })
+}
+
+fn read_someone(edit tokens: Tokens) -> Someone? {
+  if tokens.eat("i|me|myself") { return :me }
+  if tokens.eat("you|yourself") { return :vi }
+  if tokens.eat("she|her") { return :recent(:female) }
+  if tokens.eat("he|him") { return :recent(:male) }
+  if tokens.eat("they|them") { return :recent(none) }
+  if tokens.eat("himself|herself") { return :subject }
+  :named(try read_name(edit tokens))
+}
+
+fn read_owner(edit tokens: Tokens) -> Someone? {
+  if tokens.eat("my own|my") { return :me }
+  if tokens.eat("your own|your") { return :vi }
+  if tokens.eat("his own|her own|their own") { return :subject }
+  if tokens.eat("her") { return :recent(:female) }
+  if tokens.eat("his") { return :recent(:male) }
+  if tokens.eat("their") { return :recent(none) }
+  name = try read_name(edit tokens)
+  if tokens.eat("'s own|'s") { :named(name) } else { none }
+}
+
+// `furthest` is the position of the first word that no reading could use.
+type Parser { tokens: Tokens, furthest: Size = 0 }
+
+fn Parser.attempt<T>(edit self, read: fn(edit Parser) -> T? fails words.Misuse) -> T? {
+  start = @tokens.at
+  found = read(edit self)
+  @furthest = max(@furthest, @tokens.at)
+  if found is none { @tokens.at = start }
+  found
+}
+
+// Reads "Edna's mother's elder brother" or "the elder brother of Edna's mother".
+fn Parser.phrases(edit self) -> (Someone, List<Phrase>)? {
+  @attempt((edit parser) => {
+    var outer = List<Phrase>()
+    while parser.attempt((edit ahead) => ahead.phrase_of()) is some(phrase) { outer.push(phrase) }
+    if parser.attempt((edit ahead) => ahead.possessive()) is some((owner, inner)) {
+      return (owner, inner + outer.reversed())
+    }
+
+    if outer.is_empty() { none } else { (try read_someone(edit parser.tokens), outer.reversed()) }
+  })
+}
+
+fn Parser.phrase_of(edit self) -> Phrase? {
+  @tokens.eat("the|an|a")
+  phrase = try read_phrase(edit @tokens)
+  if @tokens.eat("of|to") { phrase } else { none }
+}
+
+fn Parser.possessive(edit self) -> (Someone, List<Phrase>)? {
+  owner = try @tokens.attempt((edit ahead) => read_owner(edit ahead))
+  var phrases: List<Phrase> = [try read_phrase(edit @tokens)]
+  while @tokens.eat("'s") { phrases.push(try read_phrase(edit @tokens)) }
+  (owner, phrases)
+}
+
+// "Elder" is only understood in a chain of one word, where both people have names.
+fn traits_of(anchor: Someone, phrases: [Phrase]) -> List<Trait>? {
+  var traits: List<Trait> = [
+    :relative(Relative { anchor, chain: phrases.map(phrase => phrase.term) }),
+  ]
+  for phrase in phrases {
+    seniority = phrase.seniority else continue
+    if phrases.size > 1 { return none }
+    traits.push(:seniority(seniority, anchor))
+  }
+
+  traits
+}
+
+fn Parser.relative(edit self) -> Relative? {
+  if @phrases() is some((anchor, phrases)) {
+    if phrases.any(phrase => phrase.seniority is not none) { return none }
+    return Relative { anchor, chain: phrases.map(phrase => phrase.term) }
+  }
+
+  Relative { anchor: try read_someone(edit @tokens) }
+}
+
+fn Parser.question(edit self) -> Line? {
+  if @tokens.eat("who is|who was|who are|who were|who am|who 's") {
+    return :who_is(try @relative())
+  }
+
+  @tokens.eat("how|what")
+  if not @tokens.eat(verbs) { return none }
+  first = try @relative()
+  if not @tokens.eat("related to|to|and") { return none }
+  second = try @relative()
+  @tokens.eat("related")
+  :how_related(first, second)
+}
+
+fn read_sex(edit tokens: Tokens) -> Sex? {
+  if tokens.eat("woman|lady|girl|female|bride") { return :female }
+  if tokens.eat("man|gentleman|boy|male|fellow|chap|lad") { return :male }
+  none
+}
+
+// Reads "the man in the bowler hat", up to the verb.
+fn Parser.description(edit self, edit remark: Remark) {
+  var text = "the", has_noun = false
+  while not @tokens.sees(verbs) and @tokens.peek() is some(word) {
+    if not has_noun and read_sex(edit @tokens) is some(sex) {
+      remark.traits.push(:sex(sex))
+      has_noun = true
+    } else {
+      has_noun = has_noun or @tokens.sees("in|with|on|at|by|behind|beside|next|near|holding")
+      @tokens.next()
+    }
+
+    text.add(if word.key == "," { "," } else { " {word.text}" })
+  }
+
+  if text != "the" { remark.description = text }
+}
+
+// Reads as far as the verb.
+fn Parser.opening(edit self) -> Remark? {
+  var remark = Remark {}
+  if @tokens.eat("i'm") { return Remark { subject: :me } }
+  if @tokens.eat("you're") { return Remark { subject: :vi } }
+  if @phrases() is some((anchor, phrases)) {
+    remark.traits = try traits_of(anchor, phrases)
+  } else if @tokens.eat("that one|this one|that|this|there|here|it|the") {
+    remark.is_pointed_at = true
+    @description(edit remark)
+  } else {
+    remark.subject = try read_someone(edit @tokens)
+    if remark.subject is some(:recent(some(sex))) { remark.traits.push(:sex(sex)) }
+  }
+
+  if @tokens.sees("married") or @tokens.eat(verbs) { remark } else { none }
+}
+
+fn Parser.year(edit self) -> Year? {
+  @tokens.attempt((edit ahead) => Year.of(try words.read_number(edit ahead)))
+}
+
+fn Parser.traits(edit self) -> List<Trait>? {
+  if @phrases() is some((anchor, phrases)) { return traits_of(anchor, phrases) }
+  if @tokens.eat("married to|married") {
+    relative = try @relative()
+    return [:relative(Relative { ..relative, chain: relative.chain + [Term { kin: :spouse }] })]
+  }
+
+  if @tokens.eat("older than") { return [:seniority(:elder, try read_someone(edit @tokens))] }
+  if @tokens.eat("younger than") {
+    return [:seniority(:younger, try read_someone(edit @tokens))]
+  }
+
+  if @tokens.eat("born in|born") { return [:born(try @year())] }
+  if @tokens.eat("a|an") or @tokens.sees("male|female") {
+    return [:sex(try read_sex(edit @tokens))]
+  }
+
+  @tokens.eat("aged")
+  age = try @year()
+  @tokens.eat("years old|year old")
+  [:aged(age)]
+}
+
+// Reads who a stranger is, as in "that is Edna". Any word would do as a name, so without a
+// relationship to show that it's one, it needs a capital.
+fn Parser.identity(edit self, is_related: Bool) -> Someone? {
+  someone = try read_someone(edit @tokens)
+  is_plain_word = someone is :named(name) and not is_capitalized(name)
+  if is_plain_word and not is_related and not @tokens.sees(",") { none } else { someone }
+}
+
+fn Remark.is_related(self) -> Bool { @traits.any(each => each is :relative(_)) }
+
+fn Parser.remark(edit self) -> Line? {
+  var remark = try @opening()
+  is_follow_up = @tokens.eat("also")
+  loop {
+    is_nameless = remark.subject is none | some(:recent(_))
+    if @attempt((edit parser) => parser.traits()) is some(traits) {
+      remark.traits.append(traits)
+    } else if is_nameless {
+      remark.is_pointed_at = remark.is_pointed_at or remark.subject is not none
+      remark.subject = try @attempt((edit parser) => parser.identity(remark.is_related()))
+    } else {
+      return none
+    }
+
+    if @tokens.is_done() { break }
+    @joining_words(edit remark)
+  }
+
+  // "She is my cousin" points at someone new, but "she is also …" and "she was born …" go on about
+  // the last person.
+  if remark.subject is some(:recent(_)) and remark.is_related() and not is_follow_up {
+    remark = Remark { ..remark, subject: none, is_pointed_at: true }
+  }
+
+  if remark.subject is none and not remark.is_pointed_at { none } else { :remark(remark) }
+}
+
+fn Parser.joining_words(edit self, edit remark: Remark) {
+  while @tokens.eat(",|and|who") {}
+
+  // After a relationship, "she" could as well be the other person in it.
+  if not remark.is_related() {
+    if @tokens.eat("she") { remark.traits.push(:sex(:female)) }
+    if @tokens.eat("he") { remark.traits.push(:sex(:male)) }
+  }
+
+  @tokens.eat(verbs)
+  @tokens.eat("also")
+}
+
+fn Line.reach(self) -> Int {
+  relatives: List<Relative> = match self {
+    :blank | :command(_) => []
+    :remark(remark) =>
+      remark.traits.filter_map(each => if each is :relative(it) { it } else { none })
+    :how_related(a, b) => [a, b]
+    :who_is(relative) => [relative]
+  }
+
+  relatives.sum(relative => relative.chain.sum(term => term.ways * term.kin.distance()))
+}
+
+pub fn parse(text: Str) -> Line {
+  var parser = Parser { tokens: tokenize(text) }
+  parser.tokens.eat("vi ,|aunt vi ,|great aunt vi ,")
+  parser.tokens.eat("i think|and|but|so")
+  if parser.tokens.is_done() { return :blank }
+  if parser.tokens.has("not") or parser.tokens.has("isn't") or parser.tokens.has("never") {
+    fail Confusion.denial
+  }
+
+  line = parser.whole_line() catch misuse { fail Confusion.misuse(misuse) }
+  if line is some(found) {
+    if found.reach() > longest_reach { fail Confusion.too_far }
+    return found
+  }
+
+  if parser.tokens.has("ancestor") or parser.tokens.has("descendant") { fail Confusion.vague }
+  parser.tokens.at = parser.furthest
+  fail Confusion.lost_at(parser.tokens.peek().map(word => copy word.text))
+}
+
+fn Parser.whole_line(edit self) -> Line? {
+  start = @tokens.at
+  for command in Command.all {
+    if @tokens.eat(command.phrases) {
+      @tokens.eat(", vi|vi")
+      if @tokens.is_done() { return :command(command) }
+    }
+
+    @tokens.at = start
+  }
+
+  @attempt((edit parser) => {
+    line = try if parser.tokens.sees("who|how|what|is|are|am|was") {
+      parser.question()
+    } else {
+      parser.remark()
+    }
+
+    if parser.tokens.is_done() { line } else { none }
+  })
+}
+
+// Reads a list of names such as "Ann, Ben and Cy". Without commas or "and", each word is a name.
+pub fn parse_names(text: Str) -> List<Text>? {
+  var tokens = tokenize(text), names = List<Text>()
+  while not tokens.is_done() {
+    names.push(try read_name(edit tokens))
+    while tokens.eat(",|and") {}
+  }
+
+  if names is [only] { only.words().map(name => copy name) } else { names }
+}

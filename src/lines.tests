@@ -1,0 +1,84 @@
+fn show_relative(relative: Relative) -> Text {
+  anchor = match relative.anchor {
+    :named(name) => name
+    :recent(sex) => if sex == :female { "her" } else { "him" }
+    else => "{relative.anchor}"
+  }
+
+  if relative.chain.is_empty() { anchor } else { "{anchor}'s {words.spell_chain(relative.chain)}" }
+}
+
+// A short form of what was understood. A star marks someone who's pointed at.
+fn gist(text: Str) -> Text {
+  match parse(text) {
+    :remark(remark) => {
+      subject = remark.subject.map(anchor => show_relative(Relative { anchor })) else "?"
+      traits = remark.traits.map(each => match each {
+        :relative(relative) => show_relative(relative)
+        :sex(sex) => "{sex}"
+        :seniority(seniority, anchor) => "{seniority} {show_relative(Relative { anchor })}"
+        else => "{each}"
+      })
+
+      "{if remark.is_pointed_at { "*" } else { "" }}{subject}: {traits.join(", ")}"
+    }
+    :how_related(a, b) => "how {show_relative(a)}, {show_relative(b)}"
+    :who_is(relative) => "who {show_relative(relative)}"
+    :command(command) => command.name
+    :blank => ""
+  }
+}
+
+test "the spec's remarks point at strangers" {
+  expect gist("that is Edna's half brother") == "*?: Edna's half brother"
+  expect gist("\"She is my cousin twice over.\"") == "*?: female, me's cousin twice over"
+}
+
+test "a name can come before or after the relationship" {
+  expect gist("That’s Tom, Edna’s brother") == "*Tom: Edna's brother"
+  expect gist("oh look, that is Edna's brother Tom!") == "*Tom: Edna's brother"
+  expect gist("That is Tom. He is the son of Aunt Edna.") == "*Tom: male, Edna's son"
+  expect gist("tom is edna's brother") == "tom: edna's brother"
+  expect gist("James' mother is Mary-Jane O'Neil") == "Mary-Jane O'Neil: James's mother"
+  expect gist("that is Zoë") == "*Zoë: "
+}
+
+test "chains, and several traits at once" {
+  expect gist("Tom is the son of my mother's cousin") == "Tom: me's mother's cousin's son"
+  expect gist("Tom married your niece") == "Tom: vi's niece's spouse"
+  expect gist("he is her elder brother, aged 40") == "*?: male, her's brother, elder her, aged(40)"
+  expect gist("Tom is a man and was born in 1890") == "Tom: male, born(1890)"
+  expect gist("Tom is his own grandpa") == "Tom: subject's grandfather"
+}
+
+test "a pronoun can go on about the last person" {
+  expect gist("she is also my aunt") == "her: female, me's aunt"
+  expect gist("he is younger than me") == "him: male, younger me"
+}
+
+test "a description is kept, and may give the sex" {
+  :remark(remark) =
+    parse("That tall man beside the woman is my uncle") else panic("expected a remark")
+  expect remark.description == "the tall man beside the woman" and remark.traits[0] == :sex(:male)
+  expect remark.traits.size == 2
+}
+
+test "questions and commands" {
+  expect gist("Vi, how is Tom related to me?") == "how Tom, me"
+  expect gist("how are Tom and Edna's mother related") == "how Tom, Edna's mother"
+  expect gist("who are my cousins?") == "who me's cousin"
+  expect gist("Good night, Vi") == "goodnight" and gist(" ... ") == ""
+}
+
+test "what isn't understood" {
+  expect parse("that is Edna's lodger") fails Confusion.lost_at("lodger")
+  expect parse("Tom is") fails Confusion.lost_at(none)
+  expect parse("that is nonsense") fails Confusion.lost_at(_)
+  expect parse("Tom is not my uncle") fails Confusion.denial
+  expect parse("I am my own ancestor") fails Confusion.vague
+  expect parse("Tom is my 60000th cousin") fails Confusion.too_far
+}
+
+expect parse_names("Ann, Ben Lee and cy") == ["Ann", "Ben Lee", "cy"]
+expect parse_names("Ann Ben") == ["Ann", "Ben"]
+expect parse_names("that is Edna's brother") is none
