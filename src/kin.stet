@@ -113,7 +113,7 @@ fn people_where(tree: Tree, fits: fn(Id) -> Bool) -> List<Id> {
   found
 }
 
-fn parents_in_common(tree: Tree, a: Id, b: Id) -> Int {
+pub fn parents_in_common(tree: Tree, a: Id, b: Id) -> Int {
   of_a = tree.people[a].parents else return 0
   Int(tree.is_parent(of_a.mother, b)) + Int(tree.is_parent(of_a.father, b))
 }

@@ -1,0 +1,160 @@
+// One evening with the photograph: whose turn it is, what has been said, and who is who.
+import random { Rng }
+import unicode
+import ./cast { Cast }
+import ./facts { Fact, Statement }
+import ./family { Family, Verdict }
+import ./kin { Term }
+import ./lines { Remark, Someone }
+import ./lore
+import ./tree { Id, Person, Sex }
+
+pub const vi: Id = 0
+pub const edna: Id = 1
+
+// How a statement was put. `pointed_at` is its subject, if the words don't name them.
+pub data Quote { speaker: Id, words: Text, pointed_at: Id? = none }
+
+pub type Evening {
+  pub readonly family: Family,
+  pub readonly quotes: List<Quote> = [],  // one for each of the family's statements
+  pub readonly players: List<Id>,
+  pub cast: Cast,
+  pub rng: Rng,
+  turn: Size = 0,
+  recent: List<Id> = [edna],  // the subjects of the remarks so far, for "her" and "him"
+}
+
+// A remark has "his", say, and no man has been spoken of.
+pub data NoSuchPronoun {}
+
+pub data Outcome { verdict: Verdict, subject: Id, facts: Statement }
+
+fn newcomer(seems: Sex?) -> Person { Person { sex: seems, seems } }
+
+// Vi is the first player's great-aunt, and she knows one face in the photograph.
+pub fn Evening.new(names: [Text], seed: Int) -> Evening {
+  require not names.is_empty()
+
+  var rng = random.new(seed), cast = Cast(edit rng), people = List<Person>(), players = List<Id>()
+  for name in ["Vi", "Edna"].map(each => copy each) + names {
+    if cast.find(name) is none {
+      cast.christen(people.size, name)
+      people.push(newcomer(lore.seems(name)))
+    }
+  }
+
+  for name in names {
+    players.push_unique(cast.find(name) else panic("everyone was just named"))
+  }
+
+  var evening = Evening { family: Family(people), players, cast, rng }
+  great_aunt = Term { kin: :uncle(2), sex: :female }
+  evening.declare(
+    [:related(vi, players[0], [great_aunt])],
+    "I am {evening.name(players[0])}'s great-aunt",
+  )
+  evening.declare([:sex(edna, :female), :pictured(edna)], "that is Edna")
+  evening
+}
+
+// Makes a statement of Vi's own, which she knows can be true.
+fn Evening.declare(edit self, facts: Statement, words: Str) {
+  if @family.consider([], facts) is not :accepted(_) { panic("Vi contradicted herself") }
+  @quotes.push(Quote { speaker: vi, words })
+}
+
+pub fn Evening.name(edit self, id: Id) -> Text { @cast.name(@family.tree, id) }
+pub fn Evening.speaker(self) -> Id { @players[@turn] }
+pub fn Evening.pass(edit self) { @turn = (@turn + 1) % @players.size }
+
+// It's none for a name that Vi hasn't heard.
+pub fn Evening.identify(self, someone: Someone) -> Id? {
+  match someone {
+    :me => @speaker()
+    :vi => vi
+    :named(name) => @cast.find(name)
+    :recent(some(sex)) => @recent.last_where(id => @family.tree.people[id].sex != sex.opposite())
+      else fail NoSuchPronoun {}
+    :recent(none) | :subject => @recent.last() else fail NoSuchPronoun {}
+  }
+}
+
+// A remark as facts. Its newcomers only join the family if it's accepted.
+type Proposal {
+  subject: Id = 0,
+  facts: Statement = [],
+  newcomers: List<Person> = [],
+  names: Map<Text, (Id, Text)> = Map(),
+}
+
+fn Evening.admit(self, edit proposal: Proposal, seems: Sex?) -> Id {
+  proposal.newcomers.push(newcomer(seems))
+  @family.tree.people.size + proposal.newcomers.size - 1
+}
+
+fn Evening.id_of(self, edit proposal: Proposal, someone: Someone) -> Id {
+  if someone is :subject { return proposal.subject }
+  if @identify(someone) is some(id) { return id }
+  :named(name) = someone else panic("only a name can be unknown")
+  key = unicode.name_key(name)
+  if proposal.names.get(key) is some((id, _)) { return id }
+  id = @admit(edit proposal, lore.seems(name))
+  proposal.names[key] = (id, name)
+  id
+}
+
+// `known` is the subject, if they're in the family already.
+fn Evening.propose(self, remark: Remark, known: Id?) -> Proposal {
+  var proposal = Proposal {}
+  subject = match (known, remark.subject) {
+    (some(id), _) => id
+    (none, some(someone)) => @id_of(edit proposal, someone)
+    (none, none) => @admit(edit proposal, none)
+  }
+
+  proposal.subject = subject
+  if known is none or remark.is_pointed_at { proposal.facts.push(:pictured(subject)) }
+  for each in remark.traits {
+    fact: Fact = match each {
+      :relative(relative) =>
+        :related(subject, @id_of(edit proposal, relative.anchor), relative.chain)
+      :sex(sex) => :sex(subject, sex)
+      :seniority(:elder, other) => :older(subject, @id_of(edit proposal, other))
+      :seniority(:younger, other) => :older(@id_of(edit proposal, other), subject)
+      :seniority(:twin, other) => :same_age(subject, @id_of(edit proposal, other))
+      :born(year) => :born(subject, year)
+      :aged(years) => :aged(subject, years)
+    }
+
+    proposal.facts.push(fact)
+  }
+
+  proposal
+}
+
+// Vi will have to think of a name, which has to go on suiting the stranger. So she tries them in
+// the tree first, to see whether they had better be a man or a woman.
+fn Evening.choose_strangers_sex(edit self, edit proposal: Proposal) {
+  var trial = copy @family
+  _ = trial.consider(proposal.newcomers, proposal.facts)
+  sex = trial.tree.people.get(proposal.subject)?.sex else Sex.all[@rng.below(2)]
+  proposal.newcomers[0] = newcomer(sex)
+}
+
+// Puts the speaker's remark to the family, which ends their turn.
+pub fn Evening.hear(edit self, remark: Remark, words: Str) -> Outcome {
+  known = if remark.subject is some(someone) { @identify(someone) } else { none }
+  var proposal = @propose(remark, known)
+  if remark.subject is none { @choose_strangers_sex(edit proposal) }
+  verdict = @family.consider(proposal.newcomers, proposal.facts)
+  if verdict is :accepted(_) {
+    for _, (id, name) in proposal.names { @cast.christen(id, name) }
+    pointed_at = if remark.subject is none | some(:recent(_)) { proposal.subject } else { none }
+    @quotes.push(Quote { speaker: @speaker(), words, pointed_at })
+    @recent.push(proposal.subject)
+  }
+
+  @pass()
+  Outcome { verdict, subject: proposal.subject, facts: proposal.facts }
+}
