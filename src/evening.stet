@@ -28,13 +28,16 @@ pub type Evening {
 // A remark has "his", say, and no man has been spoken of.
 pub data NoSuchPronoun {}
 
-pub data Outcome { verdict: Verdict, subject: Id, facts: Statement }
+// `new_names` are those that the remark brought in, which the cast lacks if it was refused.
+pub data Outcome { verdict: Verdict, subject: Id, facts: Statement, new_names: Map<Id, Text> }
 
 fn newcomer(seems: Sex?) -> Person { Person { sex: seems, seems } }
 
+pub fn is_vi(name: Str) -> Bool { unicode.name_key(name) == unicode.name_key("Vi") }
+
 // Vi is the first player's great-aunt, and she knows one face in the photograph.
 pub fn Evening.new(names: [Text], seed: Int) -> Evening {
-  require not names.is_empty()
+  require not names.is_empty(), not names.any(name => is_vi(name))
 
   var rng = random.new(seed), cast = Cast(edit rng), people = List<Person>(), players = List<Id>()
   for name in ["Vi", "Edna"].map(each => copy each) + names {
@@ -148,13 +151,14 @@ pub fn Evening.hear(edit self, remark: Remark, words: Str) -> Outcome {
   var proposal = @propose(remark, known)
   if remark.subject is none { @choose_strangers_sex(edit proposal) }
   verdict = @family.consider(proposal.newcomers, proposal.facts)
+  new_names = Map.of_pairs(proposal.names.values())
   if verdict is :accepted(_) {
-    for _, (id, name) in proposal.names { @cast.christen(id, name) }
+    for id, name in new_names { @cast.christen(id, name) }
     pointed_at = if remark.subject is none | some(:recent(_)) { proposal.subject } else { none }
     @quotes.push(Quote { speaker: @speaker(), words, pointed_at })
     @recent.push(proposal.subject)
   }
 
   @pass()
-  Outcome { verdict, subject: proposal.subject, facts: proposal.facts }
+  Outcome { verdict, subject: proposal.subject, facts: proposal.facts, new_names }
 }

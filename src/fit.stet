@@ -56,7 +56,7 @@ fn rethink(puzzle: Puzzle, needed: [Int], edit best: Candidate) {
   unavoidable = tidy.shame(puzzle.tree)
   var loose = copy needed, tried: List<List<Int>> = [needed.sorted()]
   while best.cost.shame > unavoidable and tried.size <= second_thoughts {
-    wider = suspects(puzzle, best).map(more => Set.of(loose + more).keys().sorted())
+    wider = suspects(puzzle, best).map(more => Set.of(copy loose + more).keys().sorted())
     next = wider.first_where(statements => not tried.has(statements)) else return
     tried.push(next)
     var rival = copy best

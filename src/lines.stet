@@ -59,7 +59,12 @@ pub type Confusion =
 
 const verbs = "must be|has to be|is|was|am|are|were|'s"
 
-const reserved = "i|i'm|me|my|myself|you|you're|your|she|her|he|him|his|they|them|their|it|that|this|there|here|the|a|an|and|or|of|to|in|is|was|am|are|were|must|has|who|how|what|also|own|than|born|aged|married|related|half|step|great|grand|once|twice|man|woman|boy|girl|lady|gentleman|yes|no"
+// These are never names.
+const reserved = """
+  i i'm me my myself you you're your she her he him his they them their it that this there here
+  the a an and or of to in is was am are were must has who how what also own than born aged
+  married related half step great grand once twice man woman boy girl lady gentleman yes no
+  """
 
 fn tokenize(line: Str) -> Tokens { Tokens(line, word => words.split(word)) }
 
@@ -75,7 +80,7 @@ fn sees_name(tokens: Tokens) -> Bool {
     and letters.all(
       c => unicode.is_letter(c) or unicode.category(c).label.starts_with("M") or c is '-' | '\''
     )
-    and not tokens.sees(reserved)
+    and not reserved.words().has(word.key)
     and not words.is_noun(word.key)
 }
 
@@ -376,5 +381,5 @@ pub fn parse_names(text: Str) -> List<Text>? {
     while tokens.eat(",|and") {}
   }
 
-  if names is [only] { only.words().map(name => copy name) } else { names }
+  if names is [only] and not text.has(',') { only.words().map(name => copy name) } else { names }
 }

@@ -13,7 +13,7 @@ pub type Snag =
   | wrong_sex
   | too_close  // a marriage
   | dates
-  | not_apart  // see Apart
+  | not_apart(Apart)
 
 // What has to stay different for a word such as "half" to be true.
 pub type Apart =
@@ -161,7 +161,10 @@ fn Sketch.match_one(edit self) -> Bool {
 // Draws every conclusion that needs no choice, and fails with a snag if there is one.
 pub fn Sketch.settle(edit self) {
   while @match_one() {}
-  if not @apart.all(apart => @is_apart(apart)) { fail Snag.not_apart }
+  if @apart.first_where(apart => not @is_apart(apart)) is some(spoiled) {
+    fail Snag.not_apart(spoiled)
+  }
+
   @check_marriages()
   @years = years.solve(@size() + 2, @all_gaps()) else fail Snag.dates
 }

@@ -56,7 +56,7 @@ test "half siblings don't become full ones" {
   sketch.keep_apart(each(Apart.not_full_siblings(0, 1), :not_parent(6, 0), :people([4, 5], [4, 6])))
   sketch.settle()
   sketch.merge(5, 6)
-  expect sketch.settle() fails :not_apart
+  expect sketch.settle() fails :not_apart(_)
 }
 
 test "a parent is at least 16 years older" {

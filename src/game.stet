@@ -1,0 +1,73 @@
+// Vi's side of the conversation. Each reply is a list of paragraphs.
+import unicode
+import ./cast { listed }
+import ./evening { Evening, NoSuchPronoun }
+import ./lines { Command, Remark }
+import ./refusal
+
+pub const greeting = "Great-aunt Vi has found a photograph at the back of the piano stool."
+pub const who_is_playing = "Now, who have I got here? Give me your names, all on one line."
+
+const help: List<Text> = [
+  "Take turns telling me who is in the picture, like this:",
+  "  that is Edna's half brother",
+  "  she is my cousin twice over",
+  "  the man with the tuba is Tom, her mother's second cousin once removed",
+  "  Tom married Rose / Tom is older than Edna / Tom is 40 / Tom was born in 1890",
+  "Say \"pass\" to miss a turn, and \"goodnight\" when you've had enough.",
+]
+
+pub type Game { evening: Evening, pub readonly is_over: Bool = false }
+
+pub fn Game.new(players: [Text], seed: Int) -> Game { Game { evening: Evening(players, seed) } }
+
+pub fn Game.opening(edit self) -> List<Text> {
+  players = (copy @evening.players).map(id => @evening.name(id))
+  [
+    "Sit down, {listed(players)}. I am {players[0]}'s great-aunt, and I keep the family tree. That is Edna in the middle, though I can't think whose she was. The rest you must tell me: \"that is Edna's half brother\", say, or \"she is my cousin twice over\". Say \"help\" if you're stuck.",
+  ]
+}
+
+pub fn Game.prompt(edit self) -> Text {
+  "Who else is pictured, {@evening.name(@evening.speaker())}?"
+}
+
+pub fn Game.reply(edit self, text: Str) -> List<Text> {
+  line = lines.parse(text) catch confusion { return [refusal.puzzled(confusion)] }
+  {
+    match line {
+      :blank => []
+      :command(command) => @obey(command)
+      :remark(remark) => @hear(remark, unicode.trim(text))
+      :how_related(_, _) | :who_is(_) => ["Questions later, dear."]
+    }
+  } catch NoSuchPronoun(_) {
+    ["Who do you mean, dear? Give me a name."]
+  }
+}
+
+pub fn Game.finish(edit self) -> List<Text> {
+  @is_over = true
+  ["Good night, my dears."]
+}
+
+fn Game.obey(edit self, command: Command) -> List<Text> {
+  match command {
+    :help | :tree | :caption => help
+    :statements => List.filled_by(@evening.quotes.size, at => refusal.cite(edit @evening, at))
+    :pass => {
+      @evening.pass()
+      ["Very wise."]
+    }
+    :goodnight => @finish()
+  }
+}
+
+fn Game.hear(edit self, remark: Remark, words: Str) -> List<Text> {
+  outcome = @evening.hear(remark, words)
+  match outcome.verdict {
+    :accepted(_) => ["Yes, that's {@evening.name(outcome.subject)}."]
+    :refused(conflict) => refusal.refuse(edit @evening, outcome, conflict)
+    :baffled(statements) => refusal.give_up(edit @evening, statements)
+  }
+}

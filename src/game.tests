@@ -1,0 +1,36 @@
+// Plays the lines, and returns Vi's reply to the last.
+fn last_reply(said: [Str]) -> Text {
+  var game = Game(["Ann", "Ben"], 1), reply = List<Text>()
+  for line in said { reply = game.reply(line) }
+  reply.join("\n")
+}
+
+test "a refusal quotes the statements in its way, and no others" {
+  reply = last_reply([
+    "Tom is Edna's father",
+    "Joe is Edna's cousin",
+    "Bill is Tom's father",
+    "Edna is Bill's mother",
+  ])
+  expect reply == """
+    No, dear. Then somebody would be their own ancestor. This stands in the way:
+      3. Ann: "Tom is Edna's father"
+      5. Ann: "Bill is Tom's father"
+    """
+}
+
+test "each kind of refusal gives its reason" {
+  (first, second, reason) = each(
+    ("Rose is Edna's mother", "Mary is Edna's mother", "Rose and Mary would be the same person"),
+    ("Tom is Edna's son", "Tom is my aunt", "both a man and a woman"),
+    ("Tom is Edna's brother", "Tom married Edna", "closer than cousins"),
+    ("Tom is younger than Edna", "Tom is Edna's father", "the ages wouldn't add up"),
+    ("Tom is Edna's brother", "Tom is Edna's half brother", "both parents in common"),
+    ("Tom is Edna's father", "Tom is Edna's stepfather", "would be the real parent"),
+  )
+  reply = last_reply([first, second])
+  expect reply.contains(reason) and reply.ends_with("in the way:\n  3. Ann: \"{first}\"")
+}
+
+expect last_reply(["I am my own grandpa"]).ends_with("That one falls over all by itself.")
+expect last_reply(["Edna is a man"]).ends_with("  2. Vi: \"that is Edna\"")
