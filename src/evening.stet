@@ -71,6 +71,13 @@ pub fn Evening.name(edit self, id: Id) -> Text { @cast.name(@family.tree, id) }
 pub fn Evening.speaker(self) -> Id { @players[@turn] }
 pub fn Evening.pass(edit self) { @turn = (@turn + 1) % @players.size }
 
+pub fn Evening.is_in_the_room(self, id: Id) -> Bool { id == vi or @players.has(id) }
+
+// Whether a statement names the person. Anyone else in the tree is Vi's own idea.
+pub fn Evening.is_on_record(self, id: Id) -> Bool {
+  @family.statements.any(facts => facts.any(fact => fact.people().has(id)))
+}
+
 // It's none for a name that Vi hasn't heard.
 pub fn Evening.identify(self, someone: Someone) -> Id? {
   match someone {

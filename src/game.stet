@@ -1,9 +1,11 @@
 // Vi's side of the conversation. Each reply is a list of paragraphs.
 import unicode
+import ./anecdote
 import ./cast { listed }
 import ./evening { Evening, NoSuchPronoun }
 import ./lines { Command, Remark }
 import ./refusal
+import ./teller { Teller }
 
 pub const greeting = "Great-aunt Vi has found a photograph at the back of the piano stool."
 pub const who_is_playing = "Now, who have I got here? Give me your names, all on one line."
@@ -17,20 +19,18 @@ const help: List<Text> = [
   "Say \"pass\" to miss a turn, and \"goodnight\" when you've had enough.",
 ]
 
-pub type Game { evening: Evening, pub readonly is_over: Bool = false }
+pub type Game { vi: Teller, pub readonly is_over: Bool = false }
 
-pub fn Game.new(players: [Text], seed: Int) -> Game { Game { evening: Evening(players, seed) } }
+pub fn Game.new(players: [Text], seed: Int) -> Game { Game { vi: Teller(Evening(players, seed)) } }
 
 pub fn Game.opening(edit self) -> List<Text> {
-  players = (copy @evening.players).map(id => @evening.name(id))
+  players = (copy @vi.evening.players).map(id => @vi.name(id))
   [
     "Sit down, {listed(players)}. I am {players[0]}'s great-aunt, and I keep the family tree. That is Edna in the middle, though I can't think whose she was. The rest you must tell me: \"that is Edna's half brother\", say, or \"she is my cousin twice over\". Say \"help\" if you're stuck.",
   ]
 }
 
-pub fn Game.prompt(edit self) -> Text {
-  "Who else is pictured, {@evening.name(@evening.speaker())}?"
-}
+pub fn Game.prompt(edit self) -> Text { "Who else is pictured, {@vi.name(@vi.evening.speaker())}?" }
 
 pub fn Game.reply(edit self, text: Str) -> List<Text> {
   line = lines.parse(text) catch confusion { return [refusal.puzzled(confusion)] }
@@ -54,9 +54,9 @@ pub fn Game.finish(edit self) -> List<Text> {
 fn Game.obey(edit self, command: Command) -> List<Text> {
   match command {
     :help | :tree | :caption => help
-    :statements => List.filled_by(@evening.quotes.size, at => refusal.cite(edit @evening, at))
+    :statements => List.filled_by(@vi.evening.quotes.size, at => refusal.cite(edit @vi.evening, at))
     :pass => {
-      @evening.pass()
+      @vi.evening.pass()
       ["Very wise."]
     }
     :goodnight => @finish()
@@ -64,10 +64,11 @@ fn Game.obey(edit self, command: Command) -> List<Text> {
 }
 
 fn Game.hear(edit self, remark: Remark, words: Str) -> List<Text> {
-  outcome = @evening.hear(remark, words)
+  before = copy @vi.evening.family.tree
+  outcome = @vi.evening.hear(remark, words)
   match outcome.verdict {
-    :accepted(_) => ["Yes, that's {@evening.name(outcome.subject)}."]
-    :refused(conflict) => refusal.refuse(edit @evening, outcome, conflict)
-    :baffled(statements) => refusal.give_up(edit @evening, statements)
+    :accepted(became) => anecdote.tell(edit @vi, outcome, before, became)
+    :refused(conflict) => refusal.refuse(edit @vi.evening, outcome, conflict)
+    :baffled(statements) => refusal.give_up(edit @vi.evening, statements)
   }
 }

@@ -34,3 +34,21 @@ test "each kind of refusal gives its reason" {
 
 expect last_reply(["I am my own grandpa"]).ends_with("That one falls over all by itself.")
 expect last_reply(["Edna is a man"]).ends_with("  2. Vi: \"that is Edna\"")
+
+test "an anecdote goes through the relatives in between, and owns up to a second marriage" {
+  expect last_reply(["Tom is Edna's half brother"]) == """
+    Oh, that's Tom, looking at the wrong camera. Edna's mother was Araminta, who wore two hats in winter. Araminta had Edna with Hector, and Tom with Basil. Tom once rowed Edna across the estuary to avoid a christening.
+    Yes, Araminta married twice, but it was perfectly proper, as Hector was mislaid on a walking tour.
+    """
+}
+
+test "an anecdote reuses known relatives, and says what follows" {
+  reply = last_reply(["Rose is Edna's mother", "Bill is Rose's brother", "Tom is Edna's cousin"])
+  expect reply.contains("Edna's mother was Rose. Rose had a brother, Bill. Bill married ")
+  expect reply.ends_with("That makes Tom Bill's son.")
+}
+
+test "a scandal is only owned up to once" {
+  reply = last_reply(["Tom is Edna's half brother", "Joe is Edna's half brother"])
+  expect not reply.contains("married twice") and reply.ends_with("That makes Joe Tom's brother.")
+}

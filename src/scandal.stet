@@ -22,6 +22,17 @@ pub fn Scandal.people(self) -> List<Id> {
   }
 }
 
+// The same scandal after some of its people have been merged into others, with a couple in order.
+pub fn Scandal.renamed(self, became: Map<Id, Id>) -> Scandal {
+  ids = @people().map(id => became.get(id) else id)
+  match self {
+    :remarried(_, marriages) => :remarried(ids[0], marriages)
+    :cousins_married(_, _, is_distant) =>
+      :cousins_married(ids.sorted()[0], ids.sorted()[1], is_distant)
+    :married_two_generations(_, _, _) => :married_two_generations(ids[0], ids[1], ids[2])
+  }
+}
+
 // The generations from `a` up to an ancestor in common and down to `b`, which is 4 for first
 // cousins.
 fn blood_distance(tree: Tree, a: Id, b: Id) -> Int? {

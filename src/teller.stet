@@ -1,0 +1,126 @@
+// Vi's way of speaking about the tree, and her memory of the stories that she has told.
+import random
+import ./cast { Deck, listed }
+import ./evening { Evening, vi }
+import ./kin { Move, Route, Term }
+import ./lore
+import ./relation
+import ./scandal { Scandal }
+import ./tree { Id, Tree }
+import ./words
+
+// A story stays with its person, so that the caption agrees with the anecdotes.
+type Stock { deck: Deck, told: Map<Id, Text> = Map() }
+
+fn Stock.about(edit self, id: Id) -> Text {
+  if @told.get(id) is some(story) { return story }
+  story = @deck.deal()
+  @told[id] = story
+  story
+}
+
+pub type Teller { pub evening: Evening, quirks: Stock, excuses: Stock, poses: Stock, stories: Deck }
+
+pub fn Teller.new(take evening: Evening) -> Teller {
+  var rng = random.new(evening.rng.next())
+  quirks = Stock { deck: Deck(lore.quirks(), edit rng) }
+  excuses = Stock { deck: Deck(lore.excuses(), edit rng) }
+  poses = Stock { deck: Deck(lore.poses(), edit rng) }
+  Teller { evening, quirks, excuses, poses, stories: Deck(lore.stories(), edit rng) }
+}
+
+pub fn Teller.name(edit self, id: Id) -> Text { @evening.name(id) }
+pub fn Teller.names(edit self, ids: [Id]) -> Text { listed(ids.map(id => @name(id))) }
+pub fn Teller.pose(edit self, id: Id) -> Text { @poses.about(id) }
+pub fn Teller.quirk(self, id: Id) -> Text? { @quirks.told.get(id) }
+
+// For the end of a sentence. Someone who has never been mentioned gets a quirk along with a name.
+fn Teller.introduce(edit self, id: Id) -> Text {
+  if @evening.cast.has_name(id) { @name(id) } else { "{@name(id)}, who {@quirks.about(id)}" }
+}
+
+pub fn Teller.story(edit self, a: Id, b: Id) -> Text {
+  (first, second) = (@name(a), @name(b))
+  @stories.deal().replace("<A>", first).replace("<B>", second)
+}
+
+// As in "half brother and second cousin". It's none if they aren't related.
+pub fn relation_words(tree: Tree, subject: Id, anchor: Id) -> Text? {
+  chains = relation.relations(tree, subject, anchor)
+  if chains.is_empty() { none } else { listed(chains.map(chain => words.spell_chain(chain))) }
+}
+
+pub fn Teller.possessive(edit self, id: Id) -> Text {
+  if id == vi { "my" } else { "{@name(id)}'s" }
+}
+
+fn Teller.word(self, kin: kin.Kin, id: Id) -> Text {
+  words.spell(Term { kin, sex: @evening.family.tree.people[id].sex })
+}
+
+fn Teller.other_parent(self, child: Id, parent: Id) -> Id {
+  @evening.family.tree.parents(child).first_where(id => id != parent)
+    else panic("a child has two parents")
+}
+
+// A sentence for each move, from one end of a relationship to the other.
+pub fn Teller.trace(edit self, routes: [Route]) -> List<Text> {
+  var sentences = List<Text>()
+  for number, route in routes {
+    is_another_way = number > 0 and route.start() == routes[number - 1].start()
+    for at, move in route.moves {
+      sentence = @tell_move(route.people[at], move, route.people[at + 1], route.moves.size == 1)
+      sentences.push(if is_another_way and at == 0 { "Then again, {sentence}" } else { sentence })
+    }
+  }
+
+  sentences
+}
+
+fn Teller.tell_move(edit self, from: Id, move: Move, to: Id, is_whole_route: Bool) -> Text {
+  known = @name(from)
+  parents = @evening.family.tree.parents(from)
+  match move {
+    :parent if is_whole_route =>
+      "{known} was born to {@name(to)} and {@introduce(@other_parent(from, to))}."
+    :parent => "{known}'s {@word(:ancestor(1), to)} was {@introduce(to)}."
+    :sibling if is_whole_route =>
+      "{known} and {@name(to)} were both born to {@name(parents[0])} and {@introduce(parents[1])}."
+    :sibling => "{known} had a {@word(:sibling, to)}, {@introduce(to)}."
+    :half_sibling => {
+      shared = parents.first_where(id => @evening.family.tree.is_parent(id, to))
+        else panic("half siblings share a parent")
+      "{known}'s {@word(:ancestor(1), shared)} was {@introduce(shared)}. {@name(shared)} had {known} with {@name(@other_parent(from, shared))}, and {@name(to)} with {@name(@other_parent(to, shared))}."
+    }
+    :child | :other_child =>
+      "{known} married {@name(@other_parent(to, from))}, and along came {@introduce(to)}."
+    :spouse => "{known} married {@introduce(to)}."
+    :other_spouse => "{known} also married {@introduce(to)}."
+  }
+}
+
+// As in "Maud married twice".
+pub fn Teller.admit(edit self, scandal: Scandal) -> Text {
+  match scandal {
+    :remarried(person, marriages) => "{@name(person)} married {words.times(marriages)}"
+    :cousins_married(a, b, is_distant) =>
+      "{@names([a, b])} were {if is_distant { "distant " } else { "" }}cousins as well as married"
+    :married_two_generations(person, elder, younger) =>
+      "{@name(person)} married two generations of one family, in {@names([elder, younger])}"
+  }
+}
+
+pub fn Teller.excuse(edit self, scandal: Scandal) -> Text {
+  match scandal {
+    :remarried(person, _) => {
+      spouses = @evening.family.tree.spouses(person)
+
+      // Blame someone who has left before, or else whoever is least likely to be missed.
+      absent = spouses.min_by(id => (not @excuses.told.has(id), @evening.is_on_record(id)))
+        else panic("they married twice")
+      "it was perfectly proper, as {@name(absent)} {@excuses.about(absent)}"
+    }
+    :cousins_married(_, _, _) => "it was a small village, and it kept the spoons in the family"
+    :married_two_generations(_, _, _) => "the vicar looked it up twice, and then had to lie down"
+  }
+}
