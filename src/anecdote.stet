@@ -1,8 +1,10 @@
 // What Vi says when she accepts a remark.
+import ./cast { listed }
 import ./evening { Outcome }
 import ./facts { Fact }
 import ./relation
-import ./scandal { Scandal }
+import ./revision { Revision }
+import ./scandal
 import ./teller { Teller, relation_words }
 import ./tree { Id, Tree }
 
@@ -13,9 +15,11 @@ pub fn tell(
   before: Tree,
   became: Map<Id, Id>,
 ) -> List<Text> {
+  teller.follow(became)
   tree = copy teller.evening.family.tree
   routes = outcome.facts.flat_map(fact => fact.routes(tree) else [])
   var sentences: List<Text> = [recognize(edit teller, outcome, before)]
+  sentences.append(correct(edit teller, outcome.revisions))
   sentences.append(teller.trace(routes))
   if routes.last() is some(route) {
     relative = route.people[route.people.size - 2]
@@ -38,10 +42,45 @@ pub fn tell(
 }
 
 fn recognize(edit teller: Teller, outcome: Outcome, before: Tree) -> Text {
+  is_familiar = before.has(outcome.subject)
+    or (teller.evening.cast.has_name(outcome.subject)
+      and not outcome.new_names.has(outcome.subject))
   name = teller.name(outcome.subject)
   if not outcome.facts.has(:pictured(outcome.subject)) { return "Quite right." }
-  if before.has(outcome.subject) { return "Why, that's {name}." }
+  if is_familiar { return "Why, that's {name}, whom we've met already." }
   "Oh, that's {name}, {teller.pose(outcome.subject)}."
+}
+
+fn correct(edit teller: Teller, revisions: [Revision]) -> List<Text> {
+  var sentences = List<Text>(), forgotten = List<Text>(), guesses = List<Text>()
+  for revision in revisions {
+    match revision {
+      :same_person(old_name, id) =>
+        sentences.push("When I said {old_name} I meant {teller.name(id)}, of course.")
+      :forgotten(name) => forgotten.push(name)
+      :other_parents(id) => {
+        parents = teller.evening.family.tree.parents(id)
+        whose = if parents.is_empty() {
+          "anybody's guess"
+        } else {
+          "really {teller.names(parents)}"
+        }
+
+        guesses.push("{teller.possessive(id)} parents were {whose}")
+      }
+      :never_married(a, b) => guesses.push("{teller.name(a)} never married {teller.name(b)}")
+    }
+  }
+
+  if not guesses.is_empty() {
+    sentences.push("I guessed wrong before: {guesses.join("; ")}.")
+  }
+
+  if not forgotten.is_empty() {
+    sentences.push("Forget {listed(forgotten)}; I was thinking of another family.")
+  }
+
+  sentences
 }
 
 // What the remark makes its subject to the nearest person on record whom it didn't mention, if

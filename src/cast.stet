@@ -32,6 +32,13 @@ pub fn Cast.christen(edit self, id: Id, name: Str) {
   @ids[unicode.name_key(name)] = id
 }
 
+// Returns the name that the person had, which is then free for the players to use.
+pub fn Cast.forget(edit self, id: Id) -> Text? {
+  name = try @names.swap_remove(id)
+  _ = @ids.swap_remove(unicode.name_key(name))
+  name
+}
+
 pub fn Cast.name(edit self, tree: Tree, id: Id) -> Text {
   if @names.get(id) is some(name) { return name }
   name = @unused_name(tree.people[id].sex else panic("whoever Vi has to name has a sex"))

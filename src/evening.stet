@@ -7,6 +7,7 @@ import ./family { Family, Verdict }
 import ./kin { Term }
 import ./lines { Remark, Someone }
 import ./lore
+import ./revision { Change, Revision }
 import ./tree { Id, Person, Sex }
 
 pub const vi: Id = 0
@@ -29,7 +30,13 @@ pub type Evening {
 pub data NoSuchPronoun {}
 
 // `new_names` are those that the remark brought in, which the cast lacks if it was refused.
-pub data Outcome { verdict: Verdict, subject: Id, facts: Statement, new_names: Map<Id, Text> }
+pub data Outcome {
+  verdict: Verdict,
+  subject: Id,
+  facts: Statement,
+  new_names: Map<Id, Text>,
+  revisions: List<Revision>,
+}
 
 fn newcomer(seems: Sex?) -> Person { Person { sex: seems, seems } }
 
@@ -152,20 +159,33 @@ fn Evening.choose_strangers_sex(edit self, edit proposal: Proposal) {
   proposal.newcomers[0] = newcomer(sex)
 }
 
+fn Evening.is_invention(self, id: Id) -> Bool { not @is_in_the_room(id) and not @is_on_record(id) }
+
+fn Evening.revise(edit self, change: Change) -> List<Revision> {
+  inventions = List<Id>
+    .filled_by(change.before.people.size, id => id)
+    .filter(id => @cast.has_name(id) and @is_invention(id))
+  renamings = change.rename(edit @cast, inventions)
+  renamings + change.broken_ties(@cast)
+}
+
 // Puts the speaker's remark to the family, which ends their turn.
 pub fn Evening.hear(edit self, remark: Remark, words: Str) -> Outcome {
   known = if remark.subject is some(someone) { @identify(someone) } else { none }
   var proposal = @propose(remark, known)
   if remark.subject is none { @choose_strangers_sex(edit proposal) }
+  before = copy @family.tree
+  var revisions = List<Revision>()
   verdict = @family.consider(proposal.newcomers, proposal.facts)
   new_names = Map.of_pairs(proposal.names.values())
-  if verdict is :accepted(_) {
+  if verdict is :accepted(became) {
     for id, name in new_names { @cast.christen(id, name) }
+    revisions = @revise(Change { before, after: @family.tree, became })
     pointed_at = if remark.subject is none | some(:recent(_)) { proposal.subject } else { none }
     @quotes.push(Quote { speaker: @speaker(), words, pointed_at })
     @recent.push(proposal.subject)
   }
 
   @pass()
-  Outcome { verdict, subject: proposal.subject, facts: proposal.facts, new_names }
+  Outcome { verdict, subject: proposal.subject, facts: proposal.facts, new_names, revisions }
 }

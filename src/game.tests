@@ -52,3 +52,21 @@ test "a scandal is only owned up to once" {
   reply = last_reply(["Tom is Edna's half brother", "Joe is Edna's half brother"])
   expect not reply.contains("married twice") and reply.ends_with("That makes Joe Tom's brother.")
 }
+
+// With this seed, Vi's story of Tom has Araminta as the mother, and Hector as Edna's father.
+const half_brother = "Tom is Edna's half brother"
+
+test "a name that Vi made up gives way to the real one" {
+  reply = last_reply([half_brother, "Rose is Edna's mother"])
+  expect reply.contains("When I said Araminta I meant Rose, of course.")
+  expect not reply.contains("married twice")
+}
+
+test "a stranger can be someone whom Vi has only spoken of" {
+  expect last_reply([half_brother, "that is Edna's father"]).starts_with("Why, that's Hector")
+}
+
+test "Vi says when she changes a guess" {
+  reply = last_reply(["Tom is Edna's cousin", "Jane is Edna's cousin", "Tom married Jane"])
+  expect reply.contains("I guessed wrong before: Jane's parents were really ")
+}

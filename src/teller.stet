@@ -19,6 +19,11 @@ fn Stock.about(edit self, id: Id) -> Text {
   story
 }
 
+fn Stock.hand_on(edit self, from: Id, to: Id) {
+  story = @told.swap_remove(from) else return
+  if not @told.has(to) { @told[to] = story }
+}
+
 pub type Teller { pub evening: Evening, quirks: Stock, excuses: Stock, poses: Stock, stories: Deck }
 
 pub fn Teller.new(take evening: Evening) -> Teller {
@@ -33,6 +38,14 @@ pub fn Teller.name(edit self, id: Id) -> Text { @evening.name(id) }
 pub fn Teller.names(edit self, ids: [Id]) -> Text { listed(ids.map(id => @name(id))) }
 pub fn Teller.pose(edit self, id: Id) -> Text { @poses.about(id) }
 pub fn Teller.quirk(self, id: Id) -> Text? { @quirks.told.get(id) }
+
+// Someone who turns out to be someone else brings their stories with them.
+pub fn Teller.follow(edit self, became: Map<Id, Id>) {
+  for from, to in became {
+    @quirks.hand_on(from, to)
+    @excuses.hand_on(from, to)
+  }
+}
 
 // For the end of a sentence. Someone who has never been mentioned gets a quirk along with a name.
 fn Teller.introduce(edit self, id: Id) -> Text {
