@@ -5,6 +5,8 @@ import ./cast { Cast }
 import ./facts { Fact, Statement }
 import ./family { Family, Verdict }
 import ./kin { Term }
+import ./relation
+import ./words
 import ./lines { Remark, Someone }
 import ./lore
 import ./revision { Change, Revision }
@@ -20,6 +22,7 @@ pub type Evening {
   pub readonly family: Family,
   pub readonly quotes: List<Quote> = [],  // one for each of the family's statements
   pub readonly players: List<Id>,
+  pub readonly descriptions: Map<Id, Text> = Map(),  // such as "the man with the tuba"
   pub cast: Cast,
   pub rng: Rng,
   turn: Size = 0,
@@ -35,7 +38,7 @@ pub data Outcome {
   subject: Id,
   facts: Statement,
   new_names: Map<Id, Text>,
-  revisions: List<Revision>,
+  revisions: List<Revision> = [],
 }
 
 fn newcomer(seems: Sex?) -> Person { Person { sex: seems, seems } }
@@ -69,9 +72,9 @@ pub fn Evening.new(names: [Text], seed: Int) -> Evening {
 }
 
 // Makes a statement of Vi's own, which she knows can be true.
-fn Evening.declare(edit self, facts: Statement, words: Str) {
-  if @family.consider([], facts) is not :accepted(_) { panic("Vi contradicted herself") }
-  @quotes.push(Quote { speaker: vi, words })
+fn Evening.declare(edit self, statement: Statement, wording: Str) {
+  if @family.consider([], statement) is not :accepted(_) { panic("Vi contradicted herself") }
+  @quotes.push(Quote { speaker: vi, words: wording })
 }
 
 pub fn Evening.name(edit self, id: Id) -> Text { @cast.name(@family.tree, id) }
@@ -82,7 +85,7 @@ pub fn Evening.is_in_the_room(self, id: Id) -> Bool { id == vi or @players.has(i
 
 // Whether a statement names the person. Anyone else in the tree is Vi's own idea.
 pub fn Evening.is_on_record(self, id: Id) -> Bool {
-  @family.statements.any(facts => facts.any(fact => fact.people().has(id)))
+  @family.statements.any(statement => statement.any(fact => fact.people().has(id)))
 }
 
 // It's none for a name that Vi hasn't heard.
@@ -169,23 +172,84 @@ fn Evening.revise(edit self, change: Change) -> List<Revision> {
   renamings + change.broken_ties(@cast)
 }
 
+// Once a player builds on one of Vi's inventions, that person has to stay who Vi said they were. So
+// she makes a statement of it.
+fn Evening.put_on_record(edit self, id: Id) {
+  if not @family.tree.has(id) or not @is_invention(id) { return }
+  anchor = relation.nearest(@family.tree, id, other => @is_on_record(other))?.end()
+    else panic("an invented person is related to someone on record")
+  route = relation.nearest(@family.tree, anchor, other => other == id)
+    else panic("a route leads both ways")
+  chain = relation.chain_of(@family.tree, route)
+  sex = @family.tree.people[id].sex else panic("an invented person has a sex")
+  wording = "{@name(id)} is {@name(anchor)}'s {words.spell_chain(chain)}"
+  @declare([:related(id, anchor, chain), :sex(id, sex)], wording)
+}
+
+pub fn Evening.is_pictured(self, id: Id) -> Bool {
+  @family.statements.any(statement => statement.has(:pictured(id)))
+}
+
+// The people on record who are already related as a stranger is said to be.
+fn Evening.lookalikes(self, remark: Remark) -> List<Id> {
+  if not remark.is_related() { return [] }
+  List<Id>.filled_by(@family.tree.people.size, id => id).filter(id => {
+    ties = @propose(remark, id).facts.filter(fact => fact is :related(_, _, _))
+    @is_on_record(id) and facts.is_true(ties, @family.tree)
+  })
+}
+
+// Whom a remark could be about, the likeliest first, where none stands for someone new.
+fn Evening.subjects(self, remark: Remark) -> List<Id?> {
+  if remark.subject is some(someone) { return [@identify(someone)] }
+  for id, description in @descriptions {
+    if remark.description is some(given) and unicode.equals_no_case(given, description) {
+      return [id]
+    }
+  }
+
+  // A face that has been pointed out before comes last, for when there's no room for another, as
+  // with "Edna's mother".
+  var unseen = List<Id?>(), seen = List<Id?>()
+  for id in @lookalikes(remark) {
+    if @is_pictured(id) or @is_in_the_room(id) { seen.push(id) } else { unseen.push(id) }
+  }
+
+  unseen.push(none)
+  unseen + seen
+}
+
 // Puts the speaker's remark to the family, which ends their turn.
-pub fn Evening.hear(edit self, remark: Remark, words: Str) -> Outcome {
-  known = if remark.subject is some(someone) { @identify(someone) } else { none }
-  var proposal = @propose(remark, known)
-  if remark.subject is none { @choose_strangers_sex(edit proposal) }
-  before = copy @family.tree
-  var revisions = List<Revision>()
-  verdict = @family.consider(proposal.newcomers, proposal.facts)
-  new_names = Map.of_pairs(proposal.names.values())
-  if verdict is :accepted(became) {
-    for id, name in new_names { @cast.christen(id, name) }
-    revisions = @revise(Change { before, after: @family.tree, became })
-    pointed_at = if remark.subject is none | some(:recent(_)) { proposal.subject } else { none }
-    @quotes.push(Quote { speaker: @speaker(), words, pointed_at })
-    @recent.push(proposal.subject)
+pub fn Evening.hear(edit self, remark: Remark, wording: Str) -> Outcome {
+  var reported: Outcome? = none
+  for subject in @subjects(remark) {
+    outcome = @put(remark, subject, wording)
+    is_accepted = outcome.verdict is :accepted(_)
+    if is_accepted or subject is none or reported is none { reported = outcome }
+    if is_accepted { break }
   }
 
   @pass()
-  Outcome { verdict, subject: proposal.subject, facts: proposal.facts, new_names, revisions }
+  reported else panic("a remark has at least one possible subject")
+}
+
+fn Evening.put(edit self, remark: Remark, known: Id?, wording: Str) -> Outcome {
+  var proposal = @propose(remark, known)
+  for id in proposal.facts.flat_map(fact => fact.people()) { @put_on_record(id) }
+  if known is none and remark.subject is none { @choose_strangers_sex(edit proposal) }
+
+  before = copy @family.tree
+  verdict = @family.consider(proposal.newcomers, proposal.facts)
+  subject = proposal.subject
+  new_names = Map.of_pairs(proposal.names.values())
+  var outcome = Outcome { verdict, subject, facts: proposal.facts, new_names }
+  :accepted(became) = verdict else return outcome
+
+  for id, name in new_names { @cast.christen(id, name) }
+  outcome.revisions = @revise(Change { before, after: @family.tree, became })
+  if remark.description is some(description) { @descriptions[subject] = description }
+  pointed_at = if remark.subject is none | some(:recent(_)) { subject } else { none }
+  @quotes.push(Quote { speaker: @speaker(), words: wording, pointed_at })
+  @recent.push(subject)
+  outcome
 }

@@ -1,6 +1,6 @@
 // Finds the best tree that it can in which a new statement is true, as well as the earlier ones.
 import ./carry_over { Fitted, carry_over }
-import ./facts { Statement }
+import ./facts { Statement, is_true }
 import ./puzzle { Puzzle }
 import ./scandal
 import ./search { OutOfPatience, Search }
@@ -21,6 +21,8 @@ pub data Tangle { statements: List<Int> }
 
 // Fails with a Conflict or a Tangle.
 pub fn fit(tree: Tree, earlier: [Statement], new: Statement, budget: Int) -> Fitted {
+  if is_true(new, tree) { return Fitted { tree, became: Map() } }
+
   puzzle = Puzzle(tree, earlier, new)
   var search = Search(budget), loose = List<Int>()
   first = {

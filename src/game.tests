@@ -70,3 +70,27 @@ test "Vi says when she changes a guess" {
   reply = last_reply(["Tom is Edna's cousin", "Jane is Edna's cousin", "Tom married Jane"])
   expect reply.contains("I guessed wrong before: Jane's parents were really ")
 }
+
+test "an invention that a player builds on becomes a statement of Vi's" {
+  reply = last_reply([half_brother, "Joe is Araminta's brother", "Rose is Edna's mother"])
+  expect reply.contains("Araminta and Rose would be the same person")
+  expect reply.ends_with("in the way:\n  4. Vi: \"Araminta is Edna's mother\"")
+}
+
+test "a stranger can be someone who was named but not yet seen" {
+  reply = last_reply(["Tom is Rose's son", "that is Tom's mother"])
+  expect reply.starts_with("Why, that's Rose")
+}
+
+test "pointing at someone twice is no contradiction" {
+  expect last_reply(["Rose is Edna's mother", "she is Edna's mother"])
+    .starts_with("Why, that's Rose")
+  expect last_reply(["the man with the tuba is Tom", "the man with the tuba is my uncle"])
+    .starts_with("Why, that's Tom")
+  expect last_reply(["Rose is Edna's aunt", "she is Edna's aunt"]).starts_with("Oh, that's ")
+}
+
+test "someone who wasn't born yet isn't mistaken for the stranger" {
+  reply = last_reply(["Tom is Rose's elder brother", "Tom is 0", "that is Tom's sister"])
+  expect reply.starts_with("Oh, that's ") and not reply.starts_with("Oh, that's Rose")
+}

@@ -277,7 +277,7 @@ fn Parser.identity(edit self, is_related: Bool) -> Someone? {
   if is_plain_word and not is_related and not @tokens.sees(",") { none } else { someone }
 }
 
-fn Remark.is_related(self) -> Bool { @traits.any(each => each is :relative(_)) }
+pub fn Remark.is_related(self) -> Bool { @traits.any(each => each is :relative(_)) }
 
 fn Parser.remark(edit self) -> Line? {
   var remark = try @opening()

@@ -1,7 +1,7 @@
 // Vi's way of speaking about the tree, and her memory of the stories that she has told.
 import random
 import ./cast { Deck, listed }
-import ./evening { Evening, vi }
+import ./evening { Evening, edna, vi }
 import ./kin { Move, Route, Term }
 import ./lore
 import ./relation
@@ -36,7 +36,13 @@ pub fn Teller.new(take evening: Evening) -> Teller {
 
 pub fn Teller.name(edit self, id: Id) -> Text { @evening.name(id) }
 pub fn Teller.names(edit self, ids: [Id]) -> Text { listed(ids.map(id => @name(id))) }
-pub fn Teller.pose(edit self, id: Id) -> Text { @poses.about(id) }
+
+// How to pick someone out in the picture.
+pub fn Teller.pose(edit self, id: Id) -> Text {
+  if @evening.descriptions.get(id) is some(description) { return description }
+  if id == edna { "in the middle" } else { @poses.about(id) }
+}
+
 pub fn Teller.quirk(self, id: Id) -> Text? { @quirks.told.get(id) }
 
 // Someone who turns out to be someone else brings their stories with them.
