@@ -186,8 +186,11 @@ fn Evening.put_on_record(edit self, id: Id) {
   @declare([:related(id, anchor, chain), :sex(id, sex)], wording)
 }
 
-pub fn Evening.is_pictured(self, id: Id) -> Bool {
-  @family.statements.any(statement => statement.has(:pictured(id)))
+// In the order that they were pointed out.
+pub fn Evening.pictured(self) -> List<Id> {
+  Set.of(@family.statements.flatten()
+      .filter_map(fact => if fact is :pictured(id) { id } else { none }))
+    .keys()
 }
 
 // The people on record who are already related as a stranger is said to be.
@@ -212,7 +215,7 @@ fn Evening.subjects(self, remark: Remark) -> List<Id?> {
   // with "Edna's mother".
   var unseen = List<Id?>(), seen = List<Id?>()
   for id in @lookalikes(remark) {
-    if @is_pictured(id) or @is_in_the_room(id) { seen.push(id) } else { unseen.push(id) }
+    if @pictured().has(id) or @is_in_the_room(id) { seen.push(id) } else { unseen.push(id) }
   }
 
   unseen.push(none)

@@ -1,6 +1,7 @@
 // Vi's side of the conversation. Each reply is a list of paragraphs.
 import unicode
 import ./anecdote
+import ./answers
 import ./cast { listed }
 import ./evening { Evening, NoSuchPronoun }
 import ./lines { Command, Remark }
@@ -16,6 +17,9 @@ const help: List<Text> = [
   "  she is my cousin twice over",
   "  the man with the tuba is Tom, her mother's second cousin once removed",
   "  Tom married Rose / Tom is older than Edna / Tom is 40 / Tom was born in 1890",
+  "Anyone may ask me things, and it doesn't cost a turn:",
+  "  how is Tom related to me? / who is Tom? / who are Edna's cousins?",
+  "  tree / statements",
   "Say \"pass\" to miss a turn, and \"goodnight\" when you've had enough.",
 ]
 
@@ -39,10 +43,14 @@ pub fn Game.reply(edit self, text: Str) -> List<Text> {
       :blank => []
       :command(command) => @obey(command)
       :remark(remark) => @hear(remark, unicode.trim(text))
-      :how_related(_, _) | :who_is(_) => ["Questions later, dear."]
+      :how_related(first, second) => [answers.how_related(edit @vi, first, second)]
+      :who_is(relative) => [answers.who_is(edit @vi, relative)]
     }
-  } catch NoSuchPronoun(_) {
-    ["Who do you mean, dear? Give me a name."]
+  } catch e {
+    match e {
+      NoSuchPronoun(_) => ["Who do you mean, dear? Give me a name."]
+      answers.Unknown(unknown) => [unknown.reply]
+    }
   }
 }
 
@@ -53,7 +61,8 @@ pub fn Game.finish(edit self) -> List<Text> {
 
 fn Game.obey(edit self, command: Command) -> List<Text> {
   match command {
-    :help | :tree | :caption => help
+    :help | :caption => help
+    :tree => answers.whole_tree(edit @vi)
     :statements => List.filled_by(@vi.evening.quotes.size, at => refusal.cite(edit @vi.evening, at))
     :pass => {
       @vi.evening.pass()

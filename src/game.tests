@@ -94,3 +94,36 @@ test "someone who wasn't born yet isn't mistaken for the stranger" {
   reply = last_reply(["Tom is Rose's elder brother", "Tom is 0", "that is Tom's sister"])
   expect reply.starts_with("Oh, that's ") and not reply.starts_with("Oh, that's Rose")
 }
+
+const cousins: List<Text> = ["Rose is Edna's mother", "Bill is Rose's brother", "Tom is Bill's son"]
+
+fn answer(question: Str) -> Text { last_reply(cousins.map(line => line[..]) + [question]) }
+
+test "how two people are related, and through whom" {
+  expect answer("how is Tom related to Edna?").starts_with(
+    "Tom is Edna's cousin. Edna's mother was Rose. Rose had a brother, Bill. Bill married "
+  )
+  expect answer("how are Bill and Edna's mother related?").starts_with("Bill is Rose's brother.")
+  expect answer("how are you related to Ann?").starts_with("Vi is Ann's great-aunt.")
+  expect answer("how is Tom related to me?") == "Tom and Ben are no relation that I know of. Yet."
+  expect answer("how is Tom related to him?") == "That's one and the same person, dear."
+  expect answer("how is Zed related to me?") == "I don't believe we've had any Zed, dear."
+}
+
+test "who someone is" {
+  expect answer("who is Tom?") == "Tom is Bill's son. Tom is Edna's cousin."
+  expect answer("who are Edna's cousins?") == "That would be Tom."
+  expect answer("who is Edna's sister?") == "I've not heard of Edna's sister. Yet."
+}
+
+test "a question doesn't take a turn" {
+  var game = Game(["Ann", "Ben"], 1)
+  for line in ["who is Edna?", "tree", "gibberish", "that is his son"] { _ = game.reply(line) }
+  expect game.prompt() == "Who else is pictured, Ann?"
+}
+
+test "the tree lists every marriage, and stars Vi's inventions" {
+  rows = answer("tree").lines()
+  expect rows.size == 7
+  expect rows.any(row => row.starts_with("  Bill = ") and row.ends_with("*: Tom"))
+}
