@@ -2,6 +2,7 @@
 import unicode
 import ./anecdote
 import ./answers
+import ./caption
 import ./cast { listed }
 import ./evening { Evening, NoSuchPronoun }
 import ./lines { Command, Remark }
@@ -19,8 +20,8 @@ const help: List<Text> = [
   "  Tom married Rose / Tom is older than Edna / Tom is 40 / Tom was born in 1890",
   "Anyone may ask me things, and it doesn't cost a turn:",
   "  how is Tom related to me? / who is Tom? / who are Edna's cousins?",
-  "  tree / statements",
-  "Say \"pass\" to miss a turn, and \"goodnight\" when you've had enough.",
+  "  tree / statements / caption",
+  "Say \"pass\" to miss a turn, and \"goodnight\" for the finished caption.",
 ]
 
 pub type Game { vi: Teller, pub readonly is_over: Bool = false }
@@ -56,12 +57,17 @@ pub fn Game.reply(edit self, text: Str) -> List<Text> {
 
 pub fn Game.finish(edit self) -> List<Text> {
   @is_over = true
-  ["Good night, my dears."]
+  reply: List<Text> = [
+    "That's enough for one evening. Fetch my pen, and I'll write it on the back.",
+    "",
+  ]
+  reply + caption.caption(edit @vi)
 }
 
 fn Game.obey(edit self, command: Command) -> List<Text> {
   match command {
-    :help | :caption => help
+    :help => help
+    :caption => caption.caption(edit @vi)
     :tree => answers.whole_tree(edit @vi)
     :statements => List.filled_by(@vi.evening.quotes.size, at => refusal.cite(edit @vi.evening, at))
     :pass => {

@@ -43,7 +43,8 @@ pub fn Teller.pose(edit self, id: Id) -> Text {
   if id == edna { "in the middle" } else { @poses.about(id) }
 }
 
-pub fn Teller.quirk(self, id: Id) -> Text? { @quirks.told.get(id) }
+// What has been said of someone, to follow "who".
+pub fn Teller.reputation(self, id: Id) -> Text? { @excuses.told.get(id) else @quirks.told.get(id) }
 
 // Someone who turns out to be someone else brings their stories with them.
 pub fn Teller.follow(edit self, became: Map<Id, Id>) {

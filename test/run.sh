@@ -15,3 +15,4 @@ goodnight
 END
 expect_text 'somebody would be their own ancestor'
 expect_text "  5. Ann: \"Tom is Edna's father\""
+expect_text 'WHO ELSE IS PICTURED'
