@@ -155,3 +155,14 @@ test "a caption can be asked for before anything has been said" {
     "Pictured, all alone: Edna (in the middle), whom nobody has claimed.\n\nThere is no scandal"
   )
 }
+
+test "a stepmother is taken for the father's wife, until Vi hears otherwise" {
+  stepmother = "Rose is Edna's stepmother"
+  expect last_reply(["Mary is Edna's mother", stepmother]).contains("Edna's father was ")
+  expect last_reply([
+    "Mary is Edna's mother",
+    stepmother,
+    "Rose is Mary's wife",
+    "who is Rose's spouse?",
+  ]) == "That would be Mary."
+}

@@ -12,7 +12,14 @@ import ./tree { Id, Tree }
 pub data Shame { misnamed: Int, scandal: Int }
 
 // What Vi dislikes about a tree. Each field matters more than all those after it.
-pub data Cost { shame: Shame, changed_sexes: Int, invented: Int }
+pub data Cost {
+  shame: Shame,
+  changed_sexes: Int,
+  // She takes two wives or two husbands in her stride, but in a photograph this old she doesn't
+  // guess at them.
+  same_sex_marriages: Int,
+  invented: Int,
+}
 
 pub Shame is Ordered
 pub Cost is Ordered
@@ -37,7 +44,10 @@ fn cost(tree: Tree, sketch: Sketch, before: Tree) -> Cost {
     if not sketch.is_named(id) and person.sex is not none { invented += 1 }
   }
 
-  Cost { shame: shame(tree), changed_sexes, invented }
+  same_sex_marriages = tree.marriages.count(
+    ((a, b)) => tree.people[a].sex is not none and tree.people[a].sex == tree.people[b].sex
+  )
+  Cost { shame: shame(tree), changed_sexes, same_sex_marriages, invented }
 }
 
 pub fn Candidate.new(take sketch: Sketch, before: Tree) -> Candidate {
