@@ -5,7 +5,7 @@ import ./sketch { Date, Sketch }
 import ./tree { Id, Tree }
 
 // One word of a relationship, with the routes that have been drawn for it so far.
-type Leg { from: Id, to: Id, term: Term, drawn: List<Route> = [] }
+type Leg { from: Id, to: Id, term: Term, source: Int, drawn: List<Route> = [] }
 
 pub type Draft { pub sketch: Sketch, legs: List<Leg> = [] }
 
@@ -20,10 +20,11 @@ pub fn Draft.new(people: Size, named: Set<Id>) -> Draft {
 
 pub fn Draft.of(take sketch: Sketch) -> Draft { Draft { sketch } }
 
-// Adds a fact, with a newly invented person for everyone that it needs and doesn't name.
-pub fn Draft.add(edit self, fact: Fact) {
+// Adds a fact, with a newly invented person for everyone that it needs and doesn't name. The
+// choices that it leaves can be traced to `source`, which is 0 if that's of no interest.
+pub fn Draft.add(edit self, fact: Fact, source: Int = 0) {
   match fact {
-    :related(subject, anchor, chain) => @add_chain(anchor, subject, chain)
+    :related(subject, anchor, chain) => @add_chain(anchor, subject, chain, source)
     :sex(id, sex) => @sketch.set_sex(id, sex)
     :older(elder, younger) => @sketch.add_gap(:birth(elder), 1, :birth(younger))
     :same_age(a, b) => @add_exact_gap(:birth(a), 0, :birth(b))
@@ -38,12 +39,12 @@ fn Draft.add_exact_gap(edit self, earlier: Date, years: Int, later: Date) {
   @sketch.add_gap(later, -years, earlier)
 }
 
-fn Draft.add_chain(edit self, anchor: Id, subject: Id, chain: [Term]) {
+fn Draft.add_chain(edit self, anchor: Id, subject: Id, chain: [Term], source: Int) {
   var from = anchor
   for at, term in chain {
     to = if at == chain.size - 1 { subject } else { @sketch.add_person() }
     if term.sex is some(sex) { @sketch.set_sex(to, sex) }
-    @legs.push(Leg { from, to, term })
+    @legs.push(Leg { from, to, term, source })
     if term.readings().size == 1 {
       for _ in 0..term.ways { @draw_leg(@legs.size - 1, 0) }
     }
@@ -111,7 +112,7 @@ fn Draft.draw_leg(edit self, at: Int, reading: Int) {
   moves = leg.term.readings()[reading]
   for step, move in moves {
     to = if step == moves.size - 1 { leg.to } else { @sketch.add_person() }
-    @draw_move(people[step], move, to)
+    @draw_move(people[step], move, to, leg.source)
     people.push(to)
   }
 
@@ -121,29 +122,36 @@ fn Draft.draw_leg(edit self, at: Int, reading: Int) {
   if leg.drawn.size < leg.term.ways { @legs.insert(at, leg) }
 }
 
-fn Draft.draw_move(edit self, from: Id, move: Move, to: Id) {
+fn Draft.draw_move(edit self, from: Id, move: Move, to: Id, source: Int) {
   match move {
-    :parent => @add_parent(to, from)
-    :child | :other_child => @add_parent(from, to)
-    :sibling => @sketch.add_siblings(from, to)
+    :parent => @add_parent(to, from, source)
+    :child | :other_child => @add_parent(from, to, source)
+    :sibling => @sketch.add_siblings(from, to, source)
     :half_sibling => {
       in_common = @sketch.add_person()
-      @add_parent(in_common, from)
-      @add_parent(in_common, to)
+      @add_parent(in_common, from, source)
+      @add_parent(in_common, to, source)
     }
     :spouse | :other_spouse => @sketch.marry(from, to)
   }
 }
 
-fn Draft.add_parent(edit self, parent: Id, child: Id) {
+fn Draft.add_parent(edit self, parent: Id, child: Id, source: Int) {
   other_parent = @sketch.add_person()
-  @sketch.add_birth(child, (parent, other_parent))
+  @sketch.add_birth(child, (parent, other_parent), source)
 }
 
 // What's still to be decided in a settled draft.
 pub fn Draft.choices(self) -> List<Choice> {
   List.filled_by(@legs.size, at => Choice.leg(at))
     + List.filled_by(@sketch.open_births(), at => Choice.birth(at))
+}
+
+pub fn Draft.sources(self, choice: Choice) -> List<Int> {
+  match choice {
+    :birth(at) => @sketch.sources(at).filter(source => source != 0)
+    :leg(at) => [@legs[at].source]
+  }
 }
 
 pub fn Draft.option_count(self, choice: Choice) -> Int {

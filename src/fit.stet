@@ -8,7 +8,7 @@ import ./tidy { Candidate, Tidier }
 import ./tree { Tree }
 
 // For deciding whether a statement can be true. It's a few seconds' work.
-pub const patience = 10_000_000
+pub const patience = 50_000_000
 
 // For looking for a better tree than the first that's found.
 const fussiness = 300_000
@@ -27,8 +27,8 @@ pub fn fit(tree: Tree, earlier: [Statement], new: Statement, budget: Int) -> Fit
   var search = Search(budget), loose = List<Int>()
   first = {
     puzzle.loosen(edit search, edit loose)
-    var waiting = puzzle.drafts(edit search, puzzle.others(loose), loose)
-    search.next(edit waiting) else panic("the puzzle was loosened until it had a solution")
+    puzzle.solve(edit search, puzzle.others(loose), loose)
+      else panic("the puzzle was loosened until it had a solution")
   } catch OutOfPatience(_) {
     fail Tangle { statements: loose.sorted() }
   }

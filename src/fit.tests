@@ -60,3 +60,11 @@ test "ten remarks about a respectable family need no scandal" {
 
   expect scandal.total(family.tree) == 0
 }
+
+test "the most tangled of 400 generated evenings doesn't baffle Vi" {
+  var rng = random.new(287), family = strangers(8)
+  for _ in 0..20 {
+    expect family.consider([], any_remark(edit rng, 8).facts(), patience: 2_000_000)
+      is not :baffled(_)
+  }
+}

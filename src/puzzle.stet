@@ -6,7 +6,7 @@ import ./draft { Draft }
 import ./facts { Fact, Statement }
 import ./kin { Route }
 import ./search { Search }
-import ./sketch { Snag }
+import ./sketch { Sketch, Snag }
 import ./tree { Id, Tree }
 
 type Earlier { fact: Fact, statement: Int, routes: List<Route>? }
@@ -70,18 +70,23 @@ pub fn Puzzle.drafts(self, edit search: Search, pinned: [Int], loose: [Int]) -> 
       }
     }
 
-    for fact in @new { draft.add(fact) }
     for earlier in @earlier {
-      if loose.has(earlier.statement) { draft.add(earlier.fact) }
+      if loose.has(earlier.statement) { draft.add(earlier.fact, source: earlier.statement + 1) }
     }
+
+    for fact in @new { draft.add(fact, source: @count + 1) }
   })
 
   if drafted is some(draft) { [draft] } else { [] }
 }
 
+pub fn Puzzle.solve(self, edit search: Search, pinned: [Int], loose: [Int]) -> Sketch? {
+  start = @drafts(edit search, pinned, loose)
+  search.any(start)
+}
+
 fn Puzzle.is_solvable(self, edit search: Search, pinned: [Int], loose: [Int]) -> Bool {
-  var waiting = @drafts(edit search, pinned, loose)
-  search.next(edit waiting) is not none
+  @solve(edit search, pinned, loose) is not none
 }
 
 // Adds to `loose` until the puzzle can be solved with the rest pinned, or fails with a Conflict.

@@ -6,7 +6,12 @@ pub data OutOfPatience {}
 
 // Fitting relatives together can take exponential time, so a search has a budget. Settling a sketch
 // spends one unit for each of its people.
-pub type Search { patience: Int, pub snags: List<Snag> = [] }
+pub type Search {
+  patience: Int,
+  pub snags: List<Snag> = [],
+  blame: Map<Int, Int> = Map(),  // the dead ends that each source has had a hand in
+  dead_ends: Int = 0,
+}
 
 pub fn Search.new(patience: Int) -> Search { Search { patience } }
 
@@ -40,25 +45,61 @@ fn Search.options(edit self, draft: Draft, choice: Choice) -> List<Draft> {
   options
 }
 
-// Takes the choice that has the fewest options left, so that a dead end is met once, and not again
-// for every way of making the choices that have nothing to do with it.
-fn Search.narrowest(edit self, draft: Draft, choices: [Choice]) -> List<Draft> {
-  var narrowest = @options(draft, choices[0])
-  for choice in choices[1..] {
-    if narrowest.size <= 1 { break }
-    options = @options(draft, choice)
-    if options.size < narrowest.size { narrowest = options }
-  }
-
-  narrowest
+fn Search.blame_for(self, draft: Draft, choice: Choice) -> Int {
+  draft.sources(choice).map(source => @blame.get(source) else 0).max() else 0
 }
 
-// Returns the next finished sketch that the settled drafts in `waiting` lead to, depth first.
+// Takes the choice that has the fewest options left, and of those the most troublesome, so that a
+// dead end is met once, and not again for every way of making the choices that don't bear on it.
+fn Search.narrowest(edit self, draft: Draft, open: [Choice]) -> List<Draft> {
+  choices = open.reversed().sorted_by(choice => -@blame_for(draft, choice))
+  var narrowest: List<Draft>? = none
+  for choice in choices {
+    options = @options(draft, choice)
+    if options.is_empty() {
+      @dead_ends += 1
+      for source in draft.sources(choice) { @blame.increment(source) }
+    }
+
+    if options.size <= 1 { return options }
+    if narrowest is none or narrowest is some(found) and options.size < found.size {
+      narrowest = options
+    }
+  }
+
+  narrowest else panic("there is a choice to make")
+}
+
+// Takes one step, depth first, from the settled drafts in `waiting`.
+fn Search.step(edit self, edit waiting: List<Draft>) -> Sketch? {
+  draft = try waiting.pop()
+  choices = draft.choices()
+  if choices.is_empty() { return draft.sketch }
+  waiting.append(@narrowest(draft, choices).reversed())
+  none
+}
+
+// Returns the next finished sketch that `waiting` leads to.
 pub fn Search.next(edit self, edit waiting: List<Draft>) -> Sketch? {
-  while waiting.pop() is some(draft) {
-    choices = draft.choices()
-    if choices.is_empty() { return draft.sketch }
-    waiting.append(@narrowest(draft, choices).reversed())
+  while not waiting.is_empty() {
+    if @step(edit waiting) is some(sketch) { return sketch }
+  }
+
+  none
+}
+
+// Returns any finished sketch. It starts again now and then, to put the choices that have turned
+// out to be troublesome first.
+pub fn Search.any(edit self, start: [Draft]) -> Sketch? {
+  var waiting = copy start, allowance = 4, restart_at = @dead_ends + allowance
+  while not waiting.is_empty() {
+    if @dead_ends >= restart_at {
+      waiting = copy start
+      allowance += allowance / 2
+      restart_at = @dead_ends + allowance
+    }
+
+    if @step(edit waiting) is some(sketch) { return sketch }
   }
 
   none

@@ -26,7 +26,8 @@ pub type Date = year_zero | photograph | birth(Id)
 // Two parents, in no particular order.
 pub type Couple = (Id, Id)
 
-type Birth { child: Id, parents: Couple }
+// `source` stands for whatever called for the birth.
+type Birth { child: Id, parents: Couple, source: Int }
 
 // People with the same side have the same sex, and those whose sides differ only in the lowest bit
 // have opposite sexes.
@@ -43,7 +44,7 @@ pub type Sketch {
   // Invented only so that siblings have parents. Nothing tells such a one from their spouse.
   faceless: List<Bool> = [],
   sides: List<Side> = [],
-  parents: List<Couple?> = [],  // only kept up for leaders
+  births: List<Birth?> = [],  // only kept up for leaders
   // Each of these gives a second couple to a child who has one. They have to be the same two
   // people.
   unmatched: List<Birth> = [],
@@ -62,7 +63,7 @@ pub fn Sketch.year(self, date: Date) -> Int { @years[@position(date)] - @years[0
 pub fn Sketch.couples(self) -> List<Couple> { @marriages.map(((a, b)) => (@who(a), @who(b))) }
 
 pub fn Sketch.parents_of(self, id: Id) -> Couple? {
-  (a, b) = try @parents[@who(id)]
+  (a, b) = (try @births[@who(id)]).parents
   (@who(a), @who(b))
 }
 
@@ -73,7 +74,7 @@ pub fn Sketch.add_person(edit self, is_named: Bool = false) -> ignorable Id {
   @named.push(is_named)
   @faceless.push(false)
   @sides.push(2 * (id + 1))
-  @parents.push(none)
+  @births.push(none)
   id
 }
 
@@ -94,27 +95,23 @@ pub fn Sketch.add_gap(edit self, earlier: Date, at_least: Int, later: Date) {
   @gaps.push((earlier, at_least, later))
 }
 
-pub fn Sketch.add_birth(edit self, child: Id, parents: Couple) {
+pub fn Sketch.add_birth(edit self, child: Id, parents: Couple, source: Int = 0) {
   @join_sides(@sides[parents.0], @sides[parents.1] ^ 1)
   @marry(parents.0, parents.1)
-  @give_parents(@who(child), parents)
+  @record(Birth { child: @who(child), parents, source })
 }
 
-pub fn Sketch.add_siblings(edit self, a: Id, b: Id) {
-  if @parents_of(a) is some(parents) { return @add_birth(b, parents) }
+pub fn Sketch.add_siblings(edit self, a: Id, b: Id, source: Int) {
+  if @parents_of(a) is some(parents) { return @add_birth(b, parents, source) }
   parents = (@add_person(), @add_person())
   @faceless[parents.0] = true
   @faceless[parents.1] = true
-  @add_birth(a, parents)
-  @add_birth(b, parents)
+  @add_birth(a, parents, source)
+  @add_birth(b, parents, source)
 }
 
-fn Sketch.give_parents(edit self, child: Id, parents: Couple) {
-  if @parents[child] is none {
-    @parents[child] = parents
-  } else {
-    @unmatched.push(Birth { child, parents })
-  }
+fn Sketch.record(edit self, birth: Birth) {
+  if @births[birth.child] is none { @births[birth.child] = birth } else { @unmatched.push(birth) }
 }
 
 // Makes two people one. The named one leads, or else the one who was added first.
@@ -130,11 +127,20 @@ pub fn Sketch.merge(edit self, a: Id, b: Id) {
   }
 
   @faceless[kept] = @faceless[kept] and @faceless[dropped]
-  if @parents[dropped].take() is some(parents) { @give_parents(kept, parents) }
+  if @births[dropped].take() is some(birth) { @record(Birth { ..birth, child: kept }) }
 }
 
 // After `settle`, each of these can be matched either straight or crossed.
 pub fn Sketch.open_births(self) -> Size { @unmatched.size }
+
+// The sources of an open birth, and of the one that it has to be matched with.
+pub fn Sketch.sources(self, open_birth: Int) -> List<Int> {
+  birth = @unmatched[open_birth]
+  [
+    birth.source,
+    @births[@who(birth.child)]?.source else panic("an unmatched birth is a child's second"),
+  ]
+}
 
 pub fn Sketch.match_parents(edit self, open_birth: Int, is_crossed: Bool) {
   birth = @unmatched.remove(open_birth)
@@ -225,8 +231,8 @@ fn Sketch.gap(self, earlier: Date, at_least: Int, later: Date) -> Gap {
 
 fn Sketch.all_gaps(self) -> List<Gap> {
   var gaps = @gaps.map(((earlier, at_least, later)) => @gap(earlier, at_least, later))
-  for child, parents in @parents {
-    (a, b) = parents else continue
+  for child, birth in @births {
+    (a, b) = birth?.parents else continue
     gaps.push(@gap(:birth(a), youngest_parent, :birth(child)))
     gaps.push(@gap(:birth(b), youngest_parent, :birth(child)))
   }
