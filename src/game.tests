@@ -1,3 +1,6 @@
+import random
+import ./tree { Id }
+
 // Plays the lines, and returns Vi's reply to the last.
 fn last_reply(said: [Str]) -> Text {
   var game = Game(["Ann", "Ben"], 1), reply = List<Text>()
@@ -165,4 +168,81 @@ test "a stepmother is taken for the father's wife, until Vi hears otherwise" {
     "Rose is Mary's wife",
     "who is Rose's spouse?",
   ]) == "That would be Mary."
+}
+
+// Words that are likely to make a line that Vi can follow, or nearly.
+table Subject | text: Str {
+  that        | "that is"
+  she         | "she is"
+  also        | "he is also"
+  me          | "I am"
+  vi          | "you are"
+  edna        | "Edna is"
+  tom         | "Tom is"
+  rose        | "that is Rose,"
+  described   | "the man in the hat is"
+  invented    | "? is"
+  who         | "who is"
+  how         | "how is Tom related to"
+}
+
+const owners = "my|your|her|his|his own|Edna's|Tom's|Rose's|Sam's|?'s"
+
+const relatives = """
+  mother father son daughter brother twin half-sister elder-brother cousin double-cousin uncle niece
+  second-cousin husband wife spouse grandparent stepson stepsister mother-in-law great-aunt
+  """
+
+fn any_line(edit rng: random.Rng, invented: [Text]) -> Text {
+  (all_owners, all_relatives) = (owners.split('|').list(), relatives.words().list())
+  ending = match rng.below(12) {
+    0 => "{rng.below(60)}"
+    1 => "born in {1850 + rng.below(80)}"
+    2 => "older than ?"
+    3 => return ["tree", "caption", "statements", "pass"][rng.below(4)]
+    else =>
+      "{all_owners[rng.below(all_owners.size)]} {all_relatives[rng.below(all_relatives.size)]}"
+  }
+
+  "{Subject.all[rng.below(Subject.all.size)].text} {ending}".replace(
+    "?",
+    rng.choice(invented) else "Edna",
+  )
+}
+
+// The people whom Vi has spoken of so far, by name.
+fn Game.known_names(self) -> List<Text> {
+  var cast = copy @vi.evening.cast
+  ids = List<Id>
+    .filled_by(@vi.evening.family.tree.people.size, id => id)
+    .filter(id => cast.has_name(id))
+  ids.map(id => cast.name(@vi.evening.family.tree, id))
+}
+
+test "in a rambling evening, whatever Vi says of two people is something she'd accept as it is" {
+  seed = each(0..25)
+  var rng = random.new(seed), game = Game(["Ann", "Sam"], seed)
+  for _ in 0..30 {
+    line = any_line(edit rng, game.known_names())
+    expect not game.reply(line).is_empty()
+    expect game.vi.evening.quotes.size == game.vi.evening.family.statements.size
+  }
+
+  names = game.known_names()
+  expect Set.of(names).size == names.size
+  for _ in 0..10 {
+    (a, b) = (names[rng.below(names.size)], names[rng.below(names.size)])
+    said = game.reply("how is {a} related to {b}")[0].cut('.').0
+    if said.contains("no relation") or said.contains("the same person") { continue }
+    if said.contains(" and ") or said.contains(" my ") { continue }
+    before = copy game.vi.evening.family.tree
+    expect game.reply(said)[0].starts_with("Quite right.") and game.vi.evening.family.tree == before
+  }
+
+  expect game.reply("goodnight").has("WHO ELSE IS PICTURED") and game.is_over
+}
+
+test "no line makes Vi panic" (line: Text, words: List<Subject>) {
+  var game = Game(["Ann"], 1)
+  expect game.reply(words.map(word => copy word.text).join(" ") + line) succeeds
 }
