@@ -170,6 +170,10 @@ test "a stepmother is taken for the father's wife, until Vi hears otherwise" {
   ]) == "That would be Mary."
 }
 
+test "an unmarried relative in the middle of a chain can be named" {
+  expect last_reply(["Tom is Edna's second cousin's cousin"]).starts_with("Oh, that's Tom")
+}
+
 // Words that are likely to make a line that Vi can follow, or nearly.
 table Subject | text: Str {
   that        | "that is"
@@ -199,6 +203,7 @@ fn any_line(edit rng: random.Rng, invented: [Text]) -> Text {
     0 => "{rng.below(60)}"
     1 => "born in {1850 + rng.below(80)}"
     2 => "older than ?"
+    4 | 5 => "my {all_relatives[rng.below(all_relatives.size)]}'s {all_relatives[rng.below(all_relatives.size)]}"
     3 => return ["tree", "caption", "statements", "pass"][rng.below(4)]
     else =>
       "{all_owners[rng.below(all_owners.size)]} {all_relatives[rng.below(all_relatives.size)]}"

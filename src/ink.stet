@@ -36,6 +36,11 @@ fn choose_sexes(sketch: Sketch, before: Tree) -> Sexes {
     }
   }
 
+  // That leaves the unmarried, such as the one in the middle of "my cousin's cousin".
+  for id in 0..sketch.size() {
+    if not sketch.is_named(id) { sexes.prefer(sketch.side(id), Sex.all[id % 2]) }
+  }
+
   sexes
 }
 
