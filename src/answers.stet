@@ -1,7 +1,7 @@
 // Vi's answers to questions. They take no turn, and never change the tree.
 import ./evening { edna }
 import ./kin
-import ./lines { Relative }
+import ./lines { Relative, Someone }
 import ./relation
 import ./teller { Teller, relation_words }
 import ./tree { Id }
@@ -43,6 +43,14 @@ pub fn how_related(edit teller: Teller, first: Relative, second: Relative) -> Te
 fn state(edit teller: Teller, subject: Id, anchor: Id) -> Text? {
   what = try relation_words(teller.evening.family.tree, subject, anchor)
   "{teller.name(subject)} is {teller.possessive(anchor)} {what}."
+}
+
+pub fn is_it(edit teller: Teller, someone: Someone, relative: Relative) -> Text {
+  subject = Relative { anchor: someone }
+  owner = Relative { anchor: if relative.anchor is :subject { someone } else { relative.anchor } }
+  (id, anchor) = (people_meant(edit teller, subject)[0], people_meant(edit teller, owner)[0])
+  is_so = kin.relatives(teller.evening.family.tree, anchor, relative.chain).has(id)
+  "{if is_so { "Yes." } else { "Not as I have it." }} {how_related(edit teller, subject, owner)}"
 }
 
 pub fn who_is(edit teller: Teller, relative: Relative) -> Text {

@@ -140,6 +140,7 @@ fn Evening.propose(self, remark: Remark, known: Id?) -> Proposal {
       :relative(relative) =>
         :related(subject, @id_of(edit proposal, relative.anchor), relative.chain)
       :sex(sex) => :sex(subject, sex)
+      :sex_of(other, sex) => :sex(@id_of(edit proposal, other), sex)
       :seniority(:elder, other) => :older(subject, @id_of(edit proposal, other))
       :seniority(:younger, other) => :older(@id_of(edit proposal, other), subject)
       :seniority(:twin, other) => :same_age(subject, @id_of(edit proposal, other))

@@ -17,10 +17,11 @@ const help: List<Text> = [
   "  that is Edna's half brother",
   "  she is my cousin twice over",
   "  the man with the tuba is Tom, her mother's second cousin once removed",
-  "  Tom married Rose / Tom is older than Edna / Tom is 40 / Tom was born in 1890",
+  "  Tom married Rose / Tom and I are cousins / he is also my stepfather",
+  "  Tom is older than Edna / Tom is 40 / Tom was born in 1890",
   "Anyone may ask me things, and it doesn't cost a turn:",
-  "  how is Tom related to me? / who is Tom? / who are Edna's cousins?",
-  "  tree / statements / caption",
+  "  how is Tom related to me? / is Tom my uncle? / who is Tom?",
+  "  who are Edna's cousins? / tree / statements / caption",
   "Say \"pass\" to miss a turn, and \"goodnight\" for the finished caption.",
 ]
 
@@ -45,6 +46,7 @@ pub fn Game.reply(edit self, text: Str) -> List<Text> {
       :command(command) => @obey(command)
       :remark(remark) => @hear(remark, unicode.trim(text))
       :how_related(first, second) => [answers.how_related(edit @vi, first, second)]
+      :is_it(someone, relative) => [answers.is_it(edit @vi, someone, relative)]
       :who_is(relative) => [answers.who_is(edit @vi, relative)]
     }
   } catch e {

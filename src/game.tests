@@ -113,6 +113,11 @@ test "how two people are related, and through whom" {
   expect answer("how is Zed related to me?") == "I don't believe we've had any Zed, dear."
 }
 
+test "whether someone is" {
+  expect answer("is Tom Edna's cousin?").starts_with("Yes. Tom is Edna's cousin.")
+  expect answer("is Bill Edna's father?").starts_with("Not as I have it. Bill is Edna's uncle.")
+}
+
 test "who someone is" {
   expect answer("who is Tom?") == "Tom is Bill's son. Tom is Edna's cousin."
   expect answer("who are Edna's cousins?") == "That would be Tom."

@@ -2,6 +2,7 @@
 import unicode
 import ./facts { Year }
 import ./kin { Term }
+import ./lore
 import ./tokens { Tokens }
 import ./tree { Sex }
 import ./words { Phrase, Seniority, read_phrase }
@@ -22,6 +23,7 @@ pub data Relative { anchor: Someone, chain: List<Term> = [] }
 pub type Trait =
   | relative(Relative)
   | sex(Sex)
+  | sex_of(Someone, Sex)
   | seniority(Seniority, Someone)
   | born(Year)
   | aged(Year)
@@ -49,6 +51,7 @@ pub type Line =
   | remark(Remark)
   | how_related(Relative, Relative)
   | who_is(Relative)
+  | is_it(Someone, Relative)
 
 pub type Confusion =
   | lost_at(Text?)  // none if the line stopped short
@@ -61,7 +64,7 @@ const verbs = "must be|has to be|is|was|am|are|were|'s"
 
 // These are never names.
 const reserved = """
-  i i'm me my myself you you're your she her he him his they them their it that this there here
+  i i'm me my mine myself we you you're your she her he him his they them their it that this there here
   the a an and or of to in is was am are were must has who how what also own than born aged
   married related half step great grand once twice man woman boy girl lady gentleman yes no
   """
@@ -126,6 +129,17 @@ fn read_owner(edit tokens: Tokens) -> Someone? {
   if tokens.eat("'s own|'s") { :named(name) } else { none }
 }
 
+// Reads what follows "a cousin of".
+fn read_object(edit tokens: Tokens) -> Someone? {
+  if tokens.eat("mine") { return :me }
+  if tokens.eat("yours") { return :vi }
+  if tokens.eat("hers") { return :recent(:female) }
+  if tokens.eat("his") { return :recent(:male) }
+  someone = try read_someone(edit tokens)
+  tokens.eat("'s")
+  someone
+}
+
 // `furthest` is the position of the first word that no reading could use.
 type Parser { tokens: Tokens, furthest: Size = 0 }
 
@@ -146,7 +160,7 @@ fn Parser.phrases(edit self) -> (Someone, List<Phrase>)? {
       return (owner, inner + outer.reversed())
     }
 
-    if outer.is_empty() { none } else { (try read_someone(edit parser.tokens), outer.reversed()) }
+    if outer.is_empty() { none } else { (try read_object(edit parser.tokens), outer.reversed()) }
   })
 }
 
@@ -188,16 +202,35 @@ fn Parser.relative(edit self) -> Relative? {
 
 fn Parser.question(edit self) -> Line? {
   if @tokens.eat("who is|who was|who are|who were|who am|who 's") {
+    if @tokens.eat("that|this") { return :who_is(Relative { anchor: :recent(none) }) }
     return :who_is(try @relative())
   }
 
-  @tokens.eat("how|what")
+  if @tokens.eat("how are we related") {
+    return :how_related(Relative { anchor: :vi }, Relative { anchor: :me })
+  }
+
+  is_open = @tokens.eat("how|what")
   if not @tokens.eat(verbs) { return none }
+  if not is_open and @attempt((edit parser) => parser.yes_or_no()) is some(line) { return line }
   first = try @relative()
   if not @tokens.eat("related to|to|and") { return none }
   second = try @relative()
   @tokens.eat("related")
   :how_related(first, second)
+}
+
+// Reads "Tom Edna's brother", where the last of the capitalized words starts the relationship.
+fn Parser.yes_or_no(edit self) -> Line? {
+  var subject = try read_someone(edit @tokens)
+  if @tokens.sees("'s") and subject is :named(name) {
+    (first, some(_)) = name.cut_last(' ') else return none
+    subject = :named(first)
+    @tokens.at -= 1
+  }
+
+  relative = try @relative()
+  if relative.chain.is_empty() { none } else { :is_it(subject, relative) }
 }
 
 fn read_sex(edit tokens: Tokens) -> Sex? {
@@ -269,17 +302,41 @@ fn Parser.traits(edit self) -> List<Trait>? {
   [:aged(age)]
 }
 
-// Reads who a stranger is, as in "that is Edna". Any word would do as a name, so without a
-// relationship to show that it's one, it needs a capital.
-fn Parser.identity(edit self, is_related: Bool) -> Someone? {
-  someone = try read_someone(edit @tokens)
-  is_plain_word = someone is :named(name) and not is_capitalized(name)
-  if is_plain_word and not is_related and not @tokens.sees(",") { none } else { someone }
+// Reads who a stranger is, as in "that is Edna". Any word would do as a name, so an unfamiliar one
+// needs a capital, or a comma after it.
+fn Parser.identity(edit self) -> Someone? {
+  @tokens.attempt((edit ahead) => {
+    someone = try read_someone(edit ahead)
+    is_plain_word =
+      someone is :named(name) and not is_capitalized(name) and lore.seems(name) is none
+    if is_plain_word and not ahead.sees(",") { none } else { someone }
+  })
 }
 
 pub fn Remark.is_related(self) -> Bool { @traits.any(each => each is :relative(_)) }
 
+// Reads "Tom and Rose are cousins", for the words that are the same both ways round.
+fn Parser.pair(edit self) -> Line? {
+  subject = try read_someone(edit @tokens)
+  if not @tokens.eat("and") { return none }
+  anchor = try read_someone(edit @tokens)
+  if not @tokens.eat("are|were") { return none }
+  phrase = if @tokens.eat("married") {
+    Phrase { term: Term { kin: :spouse }, seniority: none }
+  } else {
+    try read_phrase(edit @tokens)
+  }
+
+  if phrase.term.kin is not :spouse | :sibling | :cousin(_, _) { return none }
+  var traits = try traits_of(anchor, [phrase])
+
+  // "Sisters" says as much of the second as of the first.
+  if phrase.term.sex is some(sex) { traits.push(:sex_of(anchor, sex)) }
+  :remark(Remark { subject, traits })
+}
+
 fn Parser.remark(edit self) -> Line? {
+  if @attempt((edit parser) => parser.pair()) is some(line) { return line }
   var remark = try @opening()
   is_follow_up = @tokens.eat("also")
   loop {
@@ -288,7 +345,7 @@ fn Parser.remark(edit self) -> Line? {
       remark.traits.append(traits)
     } else if is_nameless {
       remark.is_pointed_at = remark.is_pointed_at or remark.subject is not none
-      remark.subject = try @attempt((edit parser) => parser.identity(remark.is_related()))
+      remark.subject = try @identity()
     } else {
       return none
     }
@@ -325,7 +382,7 @@ fn Line.reach(self) -> Int {
     :remark(remark) =>
       remark.traits.filter_map(each => if each is :relative(it) { it } else { none })
     :how_related(a, b) => [a, b]
-    :who_is(relative) => [relative]
+    :who_is(relative) | :is_it(_, relative) => [relative]
   }
 
   relatives.sum(relative => relative.chain.sum(term => term.ways * term.kin.distance()))

@@ -24,6 +24,7 @@ fn gist(text: Str) -> Text {
     }
     :how_related(a, b) => "how {show_relative(a)}, {show_relative(b)}"
     :who_is(relative) => "who {show_relative(relative)}"
+    :is_it(anchor, relative) => "is {show_relative(Relative { anchor })}, {show_relative(relative)}"
     :command(command) => command.name
     :blank => ""
   }
@@ -40,6 +41,7 @@ test "a name can come before or after the relationship" {
   expect gist("That is Tom. He is the son of Aunt Edna.") == "*Tom: male, Edna's son"
   expect gist("tom is edna's brother") == "tom: edna's brother"
   expect gist("James' mother is Mary-Jane O'Neil") == "Mary-Jane O'Neil: James's mother"
+  expect gist("that is my cousin tom") == "*tom: me's cousin"
   expect gist("that is Zoë") == "*Zoë: "
 }
 
@@ -63,6 +65,17 @@ test "a description is kept, and may give the sex" {
   expect remark.traits.size == 2
 }
 
+test "other ways of putting it" {
+  expect gist("that is a cousin of mine") == "*?: me's cousin"
+  expect gist("Tom is a nephew of Edna's") == "Tom: Edna's nephew"
+  expect gist("Tom and I are second cousins") == "Tom: me's second cousin"
+  expect gist("Tom and Rose were married") == "Tom: Rose's spouse"
+  expect gist("Sam and I are sisters") == "Sam: me's sister, sex_of(me, female)"
+  expect gist("is Tom Lee Edna's brother?") == "is Tom Lee, Edna's brother"
+  expect gist("is Tom related to me?") == "how Tom, me"
+    and gist("how are we related") == "how vi, me"
+}
+
 test "questions and commands" {
   expect gist("Vi, how is Tom related to me?") == "how Tom, me"
   expect gist("how are Tom and Edna's mother related") == "how Tom, Edna's mother"
@@ -73,7 +86,8 @@ test "questions and commands" {
 test "what isn't understood" {
   expect parse("that is Edna's lodger") fails Confusion.lost_at("lodger")
   expect parse("Tom is") fails Confusion.lost_at(none)
-  expect parse("that is nonsense") fails Confusion.lost_at(_)
+  expect parse("that is nonsense") fails Confusion.lost_at("nonsense")
+  expect parse("that is my cousin apparently") fails Confusion.lost_at("apparently")
   expect parse("Tom is not my uncle") fails Confusion.denial
   expect parse("I am my own ancestor") fails Confusion.vague
   expect parse("Tom is my 60000th cousin") fails Confusion.too_far
