@@ -17,7 +17,7 @@ pub type Snag =
 
 // What has to stay different for a word such as "half" to be true.
 pub type Apart =
-  | people(List<Id>, List<Id>)  // the lists differ somewhere
+  | people(List<Id>, List<Id>)  // two lists of one size, which differ somewhere
   | not_parent(parent: Id, child: Id)
   | not_full_siblings(Id, Id)
 
@@ -179,9 +179,17 @@ fn Sketch.is_parent(self, parent: Id, child: Id) -> Bool {
   @parents_of(child) is some((a, b)) and (a == @who(parent) or b == @who(parent))
 }
 
+fn Sketch.differ(self, these: [Id], those: [Id]) -> Bool {
+  for at, id in these {
+    if @who(id) != @who(those[at]) { return true }
+  }
+
+  false
+}
+
 fn Sketch.is_apart(self, apart: Apart) -> Bool {
   match apart {
-    :people(these, those) => these.map(id => @who(id)) != those.map(id => @who(id))
+    :people(these, those) => @differ(these, those)
     :not_parent(parent, child) => not @is_parent(parent, child)
     :not_full_siblings(a, b) =>
       not (@parents_of(a) is some((one, other)) and @is_parent(one, b) and @is_parent(other, b))

@@ -1,0 +1,24 @@
+#!/bin/sh
+# Plays an evening far longer than any family would sit through, and some absurd lines, with the
+# built program, $PROGRAM. It runs in an empty folder.
+set -eu
+
+# Each of 200 strangers is a relative of an earlier one, in a way that can always be arranged.
+awk 'function name(n) { return n == 0 ? "Edna" : sprintf("N%c%cx", 97 + int(n / 26), 97 + n % 26) }
+BEGIN {
+  kinds = split("son,niece,half brother,cousin twice over,second cousin,aunt,spouse,stepsister", word, ",")
+  for (n = 1; n <= 200; n++) printf "%s is %s\047s %s\n", name(n), name(int(n * 0.7)), word[n % kinds + 1]
+}' > in
+"$PROGRAM" Ann Ben --seed 1 < in > out
+accepted=$(grep -c "^Oh, that's N" out)
+[ "$accepted" = 200 ] || { echo "only $accepted of 200 were accepted"; exit 1; }
+pictured=$(sed -n '/^WHO ELSE IS PICTURED/,$p' out | tr '\n' ' ' | grep -o 'N[a-z][a-z]x (' | wc -l)
+[ "$pictured" -eq 200 ] || { echo "the caption has $pictured of 200"; exit 1; }
+
+awk 'BEGIN {
+  printf "Tom is my "; for (n = 0; n < 100000; n++) printf "great-"; print "grandfather"
+  print "Tom is my 24th cousin"
+}' > in
+"$PROGRAM" Ann < in > out
+grep -q 'further than the tablecloth goes' out
+grep -q "^Oh, that's Tom" out
