@@ -7,12 +7,42 @@
   statements. She revises a guess, and says so, since otherwise she would refuse claims that no
   statement stands in the way of.
 - **How much older is a parent?** The spec says "older". Here it's at least 16 years.
+- **What if a claim is too tangled to decide?** After several seconds' work, Vi says that she can
+  see neither how it could be true nor why not, lists the statements that she keeps tripping over,
+  and doesn't accept it. It takes something like "my second cousin nine times over".
 
 ## Rules that must always hold
 1. Nobody becomes their own ancestor.
 2. Every parent is older than their child.
-3. What Vi has accepted stays true as the tree grows, and a refusal changes nothing.
+3. What Vi has accepted stays true as the tree grows, and what she refuses stays out of it.
 4. When Vi refuses a claim, the statements that she cites really stand in its way, and she cites
    none that doesn't.
 5. Vi reuses the relatives that she knows before she invents a marriage.
 6. What Vi says about how two people are related is true in her tree.
+
+## Other rules
+- The evening opens with two statements of Vi's: she is the first player's great-aunt, and Edna is a
+  woman in the picture. No player can be called Vi. With no names, there's one player, Ducky.
+- A remark ends the turn, whether it's accepted or refused. A line that Vi can't follow doesn't.
+- Different names are different people, and capitals don't matter.
+- Whoever is pointed at, or is a remark's new subject, is in the picture, and so was born by the time
+  it was taken. Someone who is only named as a relative isn't.
+- "She is" or "he is" before a relationship points at a stranger. "She is also", "her" and "his" mean
+  the latest subject whose sex fits.
+- A stranger may turn out to be someone who was spoken of but not yet seen, or, if there's no room for
+  another such relative, someone who was pointed out before. Otherwise Vi supplies a name.
+- Once a remark names one of Vi's inventions, she makes a numbered statement of who they are, even if
+  she then refuses the remark. Until then she may rename, move or forget them.
+- Everyone has one mother and one father, who were married. Any two people may marry, unless one
+  descends from the other or from a parent of the other. Marriages have no order, so "second husband"
+  isn't understood, and "ex-wife" means wife.
+- A brother or sister has both parents in common, and a half one exactly one. A cousin is a first
+  cousin. An aunt, uncle, niece or nephew may be one by marriage. "Twice over" means in at least two
+  ways.
+- Scandal counts 2 for each extra marriage, 3 for distant cousins who marry, 5 for first cousins, and
+  8 for marrying both a person and their descendant.
+- Vi guesses a sex from a name that she knows, and keeps to it even at the price of scandal, until a
+  statement overrules it. Other things being equal, she doesn't guess at a same-sex marriage.
+- Ages are in whole years, so twins are the same age, and "older" means by a year or more.
+- Vi takes no denials, such as "Tom is not my uncle", and no line that spans more than 50 steps from
+  relative to relative.
