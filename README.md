@@ -39,8 +39,8 @@ Leave out the names and she asks for them. Leave out the seed for different stor
 Vi knows great-, grand-, half, step, in-law, by marriage, numbered cousins, removed and twice over.
 
 ## What you can rely on
-**Checked on every accepted remark,** by code that's separate from the search. The program would stop
-sooner than go on with a tree that fails. It's proved that no tree gets in without these checks.
+**Checked on every accepted remark.** The program would stop sooner than go on with a tree that fails,
+and it's proved that no tree gets in without passing.
 - Every parent is at least 16 years older than their child. It's proved that this leaves nobody their
   own ancestor.
 - Every accepted statement is true in the new tree. What each word means there is only tested,
@@ -52,8 +52,8 @@ one leaves the tree and the statements as they were.
 **Only tested:**
 - Vi refuses nothing that's true of a real family, and needs each statement that she cites. This is
   tried on generated families and evenings.
-- She keeps scandal down. Her search is a good try and not an exhaustive one: in about 1 generated
-  evening in 50, she ended with more scandal than the family that the remarks were taken from.
+- She reuses known relatives, and keeps scandal down. Her search for the least isn't exhaustive: in a
+  few generated evenings in a hundred, she ended with more than the family that the remarks came from.
 - Turning your words into statements, and her answers, anecdotes and caption.
 
 ## How it works
