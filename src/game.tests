@@ -1,12 +1,13 @@
 import random
 import ./tree { Id }
 
-// Plays the lines, and returns Vi's reply to the last.
-fn last_reply(said: [Str]) -> Text {
-  var game = Game(["Ann", "Ben"], 1), reply = List<Text>()
-  for line in said { reply = game.reply(line) }
-  reply.join("\n")
+// Plays the lines, and returns Vi's reply to each.
+fn replies(said: [Str], seed: Int = 1) -> List<Text> {
+  var game = Game(["Ann", "Ben"], seed)
+  said.map(line => game.reply(line).join("\n"))
 }
+
+fn last_reply(said: [Str]) -> Text { replies(said)[said.size - 1] }
 
 test "a refusal quotes the statements in its way, and no others" {
   reply = last_reply([
@@ -177,6 +178,60 @@ test "a stepmother is taken for the father's wife, until Vi hears otherwise" {
 
 test "an unmarried relative in the middle of a chain can be named" {
   expect last_reply(["Tom is Edna's second cousin's cousin"]).starts_with("Oh, that's Tom")
+}
+
+test "when Vi asks whose somebody was, 'he is' answers her" {
+  said = replies([
+    "that is Tom",
+    "he is Edna's brother",
+    "how is Tom related to Edna?",
+    "statements",
+    "caption",
+  ])
+  expect said[0].ends_with("Now somebody must tell me whose Tom was.")
+  expect said[1].starts_with("Quite right. Edna and Tom were both born to Araminta and Hector, ")
+  expect said[2] == "Tom is Edna's brother. Edna and Tom were both born to Araminta and Hector."
+  expect said[3].ends_with("  4. Ben, of Tom: \"he is Edna's brother\"")
+  expect said[4].contains(
+    ": Edna (in the middle), Tom's sister; and Tom (looking at the wrong camera), Edna's brother.\n"
+  )
+}
+
+test "Vi's question outlasts a question and a pass, and is only answered once" {
+  said = replies(
+    ["that is Rose", "who is Rose?", "pass", "she's my aunt", "she is Edna's sister", "statements"],
+    seed: 2,
+  )
+  expect said[3].starts_with("Quite right.") and said[4].starts_with("Oh, that's Bathsheba, ")
+  expect said[5].ends_with(
+    "  4. Ann, of Rose: \"she's my aunt\"\n  5. Ben, of Bathsheba: \"she is Edna's sister\""
+  )
+}
+
+test "a refused answer brings in no stranger, and leaves Vi's question standing" {
+  said = replies(["Tom is 3", "he is Edna's father", "he is Edna's nephew", "statements"], seed: 3)
+  expect said[1].starts_with("No, dear. Then the ages wouldn't add up")
+  expect said[2].starts_with("Quite right. Edna had a sister, Isadora, ")
+  expect said[3].ends_with("  3. Ann: \"Tom is 3\"\n  4. Ann, of Tom: \"he is Edna's nephew\"")
+}
+
+test "a stranger of the other sex is no answer, and ends Vi's question" {
+  said = replies(["that is Tom", "she is Edna's sister", "he is my uncle", "caption"], seed: 4)
+  expect said[1].starts_with("Oh, that's Ottoline, ")
+    and said[2].starts_with("Oh, that's Godfrey, ")
+  expect said[3].contains("Tom (with the ferret), whom nobody has claimed")
+}
+
+test "only 'he' or 'she' with no name answers Vi, and only if she has asked" {
+  line = each(
+    "he is Joe, Edna's brother",
+    "he is Edna's brother Joe",
+    "that is Edna's brother",
+    "that is Edna's brother, he is 40",
+    "they are my cousin",
+  )
+  expect last_reply(["that is Tom", line]).starts_with("Oh, that's ")
+  expect last_reply(["she is my aunt"]).starts_with("Oh, that's ")
 }
 
 // Words that are likely to make a line that Vi can follow, or nearly.
