@@ -307,6 +307,55 @@ test "in a rambling evening, whatever Vi says of two people is something she'd a
   expect game.reply("goodnight").has("WHO ELSE IS PICTURED") and game.is_over
 }
 
+fn one_of(choices: Str, edit rng: random.Rng) -> Text {
+  all = choices.split('|').list()
+  all[rng.below(all.size)]
+}
+
+// A game with a few random lines behind it.
+fn under_way(edit rng: random.Rng) -> Game {
+  var game = Game(["Ann", "Sam"], rng.below(1000))
+  for _ in 0..rng.below(8) { _ = game.reply(any_line(edit rng, game.known_names())) }
+  game
+}
+
+const introductions = """
+  that is Joe|Mabel is 40|that is Zed|she is Zed|Zed is older than Edna|the boy with the hoop is 3|that is 50
+  """
+
+// Vi accepts none of these.
+const interruptions =
+  "who is Edna?|pass|caption|statements|gibberish|Edna is a man|he is his own son|"
+
+test "an answer that fits the person whom Vi asked about is heard as 'also', and adds nobody" {
+  var rng = random.new(each(0..150)), game = under_way(edit rng)
+  question = game.reply(one_of(introductions, edit rng))[0]
+  pictured = game.vi.evening.pictured()
+  asked_about = pictured[pictured.size - 1]
+  expect question.ends_with("tell me whose {game.vi.name(asked_about)} was.")
+  for _ in 0..rng.below(3) { _ = game.reply(one_of(interruptions, edit rng)) }
+
+  pronoun = match game.vi.evening.family.tree.people[asked_about].sex {
+    some(:female) => "she"
+    some(:male) => "he"
+    none => one_of("she|he", edit rng)
+  }
+
+  relative = "{one_of("my|your|Edna's|Tom's|her", edit rng)} {one_of(relatives.words().list().join("|"), edit rng)}"
+  (answer, with_also) = match rng.below(6) {
+    0 => (" married {relative}", " is also married to {relative}")
+    1 => (" is 40 and {relative}", " is also 40 and {relative}")
+    2 => (" is {relative} and she is 40", " is also {relative} and she is 40")
+    else => ("{one_of(" is|'s| was| must be", edit rng)} {relative}", " is also {relative}")
+  }
+
+  var twin = copy game
+  reply = game.reply(pronoun + answer)
+  expect game.vi.evening.pictured() == pictured
+  expect reply == twin.reply(pronoun + with_also)
+  expect game.vi.evening.family.statements == twin.vi.evening.family.statements
+}
+
 test "no line makes Vi panic" (line: Text, words: List<Subject>) {
   var game = Game(["Ann"], 1)
   expect game.reply(words.map(word => copy word.text).join(" ") + line) succeeds
