@@ -19,6 +19,8 @@
    none that doesn't.
 5. Vi reuses the relatives that she knows before she invents a marriage.
 6. What Vi says about how two people are related is true in her tree.
+7. When Vi has asked whose somebody was, an answer about "he" or "she" that fits them never adds a
+   stranger to the picture.
 
 ## Other rules
 - The evening opens with two statements of Vi's: she is the first player's great-aunt, and Edna is a
@@ -27,8 +29,12 @@
 - Different names are different people, and capitals don't matter.
 - Whoever is pointed at, or is a remark's new subject, is in the picture, and so was born by the time
   it was taken. Someone who is only named as a relative isn't.
-- "She is" or "he is" before a relationship points at a stranger. "She is also", "her" and "his" mean
-  the latest subject whose sex fits.
+- "She is" or "he is" before a relationship points at a stranger, unless it answers Vi. "She is
+  also", "her" and "his" mean the latest subject whose sex fits.
+- When Vi ends with "tell me whose Tom was", her question stands until she next accepts a remark.
+  Until then, a line that begins "he is" or "he married" is heard as "he is also", even if that gets
+  it refused. It's no answer if it names its subject, or if she takes Tom for the other sex. Her
+  opening words about Edna aren't such a question.
 - A stranger may turn out to be someone who was spoken of but not yet seen, or, if there's no room for
   another such relative, someone who was pointed out before. Otherwise Vi supplies a name.
 - Once a remark names one of Vi's inventions, she makes a numbered statement of who they are, even if

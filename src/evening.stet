@@ -23,6 +23,7 @@ pub type Evening {
   pub readonly quotes: List<Quote> = [],  // one for each of the family's statements
   pub readonly players: List<Id>,
   pub readonly descriptions: Map<Id, Text> = Map(),  // such as "the man with the tuba"
+  pub readonly asked_about: Id? = none,  // the latest subject, if Vi wants to know whose they were
   pub cast: Cast,
   pub rng: Rng,
   turn: Size = 0,
@@ -88,14 +89,23 @@ pub fn Evening.is_on_record(self, id: Id) -> Bool {
   @family.statements.any(statement => statement.any(fact => fact.people().has(id)))
 }
 
+fn Evening.could_be(self, id: Id, sex: Sex) -> Bool {
+  @family.tree.people[id].sex != sex.opposite()
+}
+
+// Whether "she", "he" or either would fit the person whom Vi has asked about.
+pub fn Evening.awaited_sexes(self) -> List<Sex> {
+  id = @asked_about else return []
+  Sex.all.filter(sex => @could_be(id, sex))
+}
+
 // It's none for a name that Vi hasn't heard.
 pub fn Evening.identify(self, someone: Someone) -> Id? {
   match someone {
     :me => @speaker()
     :vi => vi
     :named(name) => @cast.find(name)
-    :recent(some(sex)) => @recent.last_where(id => @family.tree.people[id].sex != sex.opposite())
-      else fail NoSuchPronoun {}
+    :recent(some(sex)) => @recent.last_where(id => @could_be(id, sex)) else fail NoSuchPronoun {}
     :recent(none) | :subject => @recent.last() else fail NoSuchPronoun {}
   }
 }
@@ -255,5 +265,6 @@ fn Evening.put(edit self, remark: Remark, known: Id?, wording: Str) -> Outcome {
   pointed_at = if remark.subject is none | some(:recent(_)) { subject } else { none }
   @quotes.push(Quote { speaker: @speaker(), words: wording, pointed_at })
   @recent.push(subject)
+  @asked_about = if known is none and not remark.is_related() { subject } else { none }
   outcome
 }

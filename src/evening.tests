@@ -3,7 +3,7 @@ import ./lines { parse }
 fn evening_of(names: [Text]) -> Evening { Evening(names, 1) }
 
 fn Evening.say(edit self, words: Str) -> Outcome {
-  :remark(remark) = parse(words) else panic("expected a remark")
+  :remark(remark) = parse(words, @awaited_sexes()) else panic("expected a remark")
   @hear(remark, words)
 }
 

@@ -39,7 +39,10 @@ pub fn Game.opening(edit self) -> List<Text> {
 pub fn Game.prompt(edit self) -> Text { "Who else is pictured, {@vi.name(@vi.evening.speaker())}?" }
 
 pub fn Game.reply(edit self, text: Str) -> List<Text> {
-  line = lines.parse(text) catch confusion { return [refusal.puzzled(confusion)] }
+  line = lines.parse(text, @vi.evening.awaited_sexes()) catch confusion {
+    return [refusal.puzzled(confusion)]
+  }
+
   {
     match line {
       :blank => []

@@ -141,7 +141,7 @@ fn read_object(edit tokens: Tokens) -> Someone? {
 }
 
 // `furthest` is the position of the first word that no reading could use.
-type Parser { tokens: Tokens, furthest: Size = 0 }
+type Parser { tokens: Tokens, awaited: List<Sex>, furthest: Size = 0 }
 
 fn Parser.attempt<T>(edit self, read: fn(edit Parser) -> T? fails words.Misuse) -> T? {
   start = @tokens.at
@@ -338,7 +338,8 @@ fn Parser.pair(edit self) -> Line? {
 fn Parser.remark(edit self) -> Line? {
   if @attempt((edit parser) => parser.pair()) is some(line) { return line }
   var remark = try @opening()
-  is_follow_up = @tokens.eat("also")
+  is_answer = remark.subject is some(:recent(some(sex))) and @awaited.has(sex)
+  is_follow_up = @tokens.eat("also") or is_answer
   loop {
     is_nameless = remark.subject is none | some(:recent(_))
     if @attempt((edit parser) => parser.traits()) is some(traits) {
@@ -354,8 +355,8 @@ fn Parser.remark(edit self) -> Line? {
     @joining_words(edit remark)
   }
 
-  // "She is my cousin" points at someone new, but "she is also …" and "she was born …" go on about
-  // the last person.
+  // "She is my cousin" points at someone new, unless it answers Vi. An answer goes on about the
+  // last person, as "she is also …" and "she was born …" do.
   if remark.subject is some(:recent(_)) and remark.is_related() and not is_follow_up {
     remark = Remark { ..remark, subject: none, is_pointed_at: true }
   }
@@ -388,8 +389,9 @@ fn Line.reach(self) -> Int {
   relatives.sum(relative => relative.chain.sum(term => term.ways * term.kin.distance()))
 }
 
-pub fn parse(text: Str) -> Line {
-  var parser = Parser { tokens: tokenize(text) }
+// If Vi is waiting to hear whose somebody was, `awaited` has each sex that they could be.
+pub fn parse(text: Str, awaited: [Sex] = []) -> Line {
+  var parser = Parser { tokens: tokenize(text), awaited }
   parser.tokens.eat("vi ,|aunt vi ,|great aunt vi ,")
   parser.tokens.eat("i think|and|but|so")
   if parser.tokens.is_done() { return :blank }
