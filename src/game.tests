@@ -234,6 +234,37 @@ test "only 'he' or 'she' with no name answers Vi, and only if she has asked" {
   expect last_reply(["she is my aunt"]).starts_with("Oh, that's ")
 }
 
+const one_at_a_time = "One at a time, dear."
+
+test "several people aren't taken for one" {
+  line = each(
+    "those are Edna's parents",
+    "These are my cousins",
+    "they are Edna's sons",
+    "the twins are Edna's children",
+    "both are Edna's brothers",
+  )
+  said = replies([line, "statements"], seed: 5)
+  expect said[0] == one_at_a_time and said[1].ends_with("  2. Vi: \"that is Edna\"")
+  expect last_reply(["Rose is Edna's mother", "Bill is Edna's father", line]) == one_at_a_time
+}
+
+test "pairs, questions and a plural that only leads to the subject are followed" {
+  said = replies(
+    [
+      "Tom and Rose are cousins",
+      "who are Tom's cousins?",
+      "Joe is my grandparents' son",
+      "they are my cousin",
+      "the man behind everyone is my uncle",
+    ],
+    seed: 6,
+  )
+  expect said[0].starts_with("Oh, that's Tom, ") and said[1] == "That would be Rose."
+  expect said[2].starts_with("Oh, that's Joe, ") and said[3].starts_with("Oh, that's Basil, ")
+  expect said[4].starts_with("Oh, that's Ambrose, the man behind everyone.")
+}
+
 // Words that are likely to make a line that Vi can follow, or nearly.
 table Subject | text: Str {
   that        | "that is"

@@ -20,6 +20,13 @@ test "a remark in place of the names isn't lost" with scenarios {
   })
 }
 
+test "a remark about several people in place of the names gets its reply" with scenarios {
+  with_tool(() => {
+    run = run_command("--seed 1", input: "those are Edna's parents\n")
+    expect run.stdout.contains("Who else is pictured, Ducky?\n\nOne at a time, dear.\n")
+  })
+}
+
 test "nothing is read after goodnight, and control characters aren't echoed" with scenarios {
   with_tool(() => {
     run = run_command("Ann", input: "that is Edna's \u{1b}[2J\ngoodnight\nhelp\n")
