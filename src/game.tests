@@ -387,6 +387,100 @@ test "an answer that fits the person whom Vi asked about is heard as 'also', and
   expect game.vi.evening.family.statements == twin.vi.evening.family.statements
 }
 
+// Returns Vi's reply to a line that has to leave the tree, the statements, the turn and her
+// question as they were.
+fn reply_without_change(line: Str) -> Text {
+  var game = Game(["Ann", "Ben"], 1)
+  _ = game.reply("that is Joe")
+  before = copy game.vi.evening
+  reply = game.reply(line)
+  after = game.vi.evening
+  expect after.family == before.family and after.quotes == before.quotes
+  expect after.speaker() == before.speaker() and after.asked_about == before.asked_about
+  reply.join("\n")
+}
+
+const plurals: List<(Text, Text)> = [
+  ("parent", "parents"),
+  ("mum", "mums"),
+  ("son", "sons"),
+  ("daughter", "DAUGHTERS"),
+  ("child", "children"),
+  ("grandchild", "grandchildren"),
+  ("stepchild", "Step-Children"),
+  ("husband", "husbands"),
+  ("sibling", "siblings"),
+  ("half-brother", "half-brothers"),
+  ("auntie", "aunties"),
+  ("great-nephew", "great-nephews"),
+  ("cousin twice over", "cousins twice over"),
+  ("second cousin once removed", "second cousins once removed"),
+  ("sister-in-law", "sisters-in-law"),
+  ("sister-in-law", "sister-in-laws"),
+  ("son in law", "son in laws"),
+  ("uncle by marriage", "uncles by marriage"),
+]
+
+test "no plural relationship is given to a subject, however it's put" {
+  (one, several) = each(plurals)
+  line = each(
+    "they are Edna's ?",
+    "Tom is my ?",
+    "he is Edna's ?",
+    "I am also your ?",
+    "that is my mother's ?",
+    "the people in front are the ? of Edna",
+    "that is Tom, aged 40, my ? and Edna's cousin",
+    "Edna's ? are Tom",
+    "the ? of my cousin are Tom",
+  )
+  expect reply_without_change(line.replace("?", several)) == one_at_a_time
+  expect lines.parse(line.replace("?", one)) is :remark(_)
+}
+
+test "a plural that isn't the subject's relationship means what the singular does" {
+  (one, several) = each(plurals)
+  line = each(
+    "Tom is my ?'s cousin",
+    "Tom is the cousin of my ?",
+    "Tom is the cousin of the ? of Edna",
+    "my ?'s cousin is Tom",
+    "Tom married Edna's ?",
+    "who are Edna's ?",
+    "is Tom Edna's ?",
+  )
+  expect lines.parse(line.replace("?", several)) == lines.parse(line.replace("?", one))
+}
+
+// They aren't among the other plurals, since Vi doesn't follow "twin" in a chain of relatives.
+test "twins are several people, except in a pair" {
+  line = each(
+    "they are Edna's twins",
+    "they are the twins of Edna",
+    "they are my twin sisters",
+    "my twins are Tom",
+    "they are twins, aged 5",
+  )
+  expect reply_without_change(line) == one_at_a_time
+  expect last_reply(["Tom and Rose are twins"]).starts_with("Oh, that's Tom, ")
+  expect last_reply(["Tom is my twin"]).starts_with("Oh, that's Tom, ")
+}
+
+test "these, those and both are several people, whatever is said of them" {
+  subject = each("these", "Those", "BOTH", "Vi, I think those")
+  rest = each(
+    "are my cousin",
+    "is Edna's mother",
+    "must be 40",
+    "married Edna",
+    "were born in 1890",
+    "and Tom are cousins",
+    "Tom and Rose are cousins",
+    "two are Edna's sons",
+  )
+  expect reply_without_change("{subject} {rest}") == one_at_a_time
+}
+
 test "no line makes Vi panic" (line: Text, words: List<Subject>) {
   var game = Game(["Ann"], 1)
   expect game.reply(words.map(word => copy word.text).join(" ") + line) succeeds
