@@ -21,11 +21,17 @@
 6. What Vi says about how two people are related is true in her tree.
 7. When Vi has asked whose somebody was, an answer about "he" or "she" that fits them never adds a
    stranger to the picture.
+8. A line that Vi doesn't take as a remark leaves the tree, the statements and the turn as they were,
+   except that "pass" gives up the turn.
 
 ## Other rules
 - The evening opens with two statements of Vi's: she is the first player's great-aunt, and Edna is a
   woman in the picture. No player can be called Vi. With no names, there's one player, Ducky.
 - A remark ends the turn, whether it's accepted or refused. A line that Vi can't follow doesn't.
+- Vi says only "One at a time, dear." to a remark whose subject is "these", "those" or "both", or that
+  gives its subject a plural relationship, even if it's typed in place of the players' names. It counts
+  as a line that she can't follow. She does follow "Tom and Rose are cousins", "they are my cousin"
+  and "Joe is my grandparents' son".
 - Different names are different people, and capitals don't matter.
 - Whoever is pointed at, or is a remark's new subject, is in the picture, and so was born by the time
   it was taken. Someone who is only named as a relative isn't.

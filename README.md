@@ -38,6 +38,7 @@ Leave out the names and she asks for them. Leave out the seed for different stor
 | miss a turn, or stop | `pass`, `goodnight` (or the end of input) |
 
 Vi knows great-, grand-, half, step, in-law, by marriage, numbered cousins, removed and twice over.
+Point people out one at a time: she won't take `those are Edna's parents` or `they are Edna's sons`.
 
 ## What you can rely on
 **Checked on every accepted remark.** The program would stop sooner than go on with a tree that fails,

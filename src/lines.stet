@@ -59,6 +59,7 @@ pub type Confusion =
   | denial
   | vague  // "ancestor"
   | too_far
+  | several  // "those are Edna's parents"
 
 const verbs = "must be|has to be|is|was|am|are|were|'s"
 
@@ -141,7 +142,12 @@ fn read_object(edit tokens: Tokens) -> Someone? {
 }
 
 // `furthest` is the position of the first word that no reading could use.
-type Parser { tokens: Tokens, awaited: List<Sex>, furthest: Size = 0 }
+type Parser {
+  tokens: Tokens,
+  awaited: List<Sex>,
+  furthest: Size = 0,
+  is_about_several: Bool = false,
+}
 
 fn Parser.attempt<T>(edit self, read: fn(edit Parser) -> T? fails words.Misuse) -> T? {
   start = @tokens.at
@@ -189,6 +195,12 @@ fn traits_of(anchor: Someone, phrases: [Phrase]) -> List<Trait>? {
   }
 
   traits
+}
+
+// In "my grandparents' son", only the last word says how many people the subject is.
+fn Parser.traits_of_subject(edit self, anchor: Someone, phrases: [Phrase]) -> List<Trait>? {
+  if phrases.last() is some(last) and last.is_plural { @is_about_several = true }
+  traits_of(anchor, phrases)
 }
 
 fn Parser.relative(edit self) -> Relative? {
@@ -263,7 +275,7 @@ fn Parser.opening(edit self) -> Remark? {
   if @tokens.eat("i'm") { return Remark { subject: :me } }
   if @tokens.eat("you're") { return Remark { subject: :vi } }
   if @phrases() is some((anchor, phrases)) {
-    remark.traits = try traits_of(anchor, phrases)
+    remark.traits = try @traits_of_subject(anchor, phrases)
   } else if @tokens.eat("that one|this one|that|this|there|here|it|the") {
     remark.is_pointed_at = true
     @description(edit remark)
@@ -280,7 +292,7 @@ fn Parser.year(edit self) -> Year? {
 }
 
 fn Parser.traits(edit self) -> List<Trait>? {
-  if @phrases() is some((anchor, phrases)) { return traits_of(anchor, phrases) }
+  if @phrases() is some((anchor, phrases)) { return @traits_of_subject(anchor, phrases) }
   if @tokens.eat("married to|married") {
     relative = try @relative()
     return [:relative(Relative { ..relative, chain: relative.chain + [Term { kin: :spouse }] })]
@@ -345,6 +357,7 @@ fn Parser.remark(edit self) -> Line? {
     if @attempt((edit parser) => parser.traits()) is some(traits) {
       remark.traits.append(traits)
     } else if is_nameless {
+      if @tokens.sees("twins") { @is_about_several = true }
       remark.is_pointed_at = remark.is_pointed_at or remark.subject is not none
       remark.subject = try @identity()
     } else {
@@ -389,6 +402,14 @@ fn Line.reach(self) -> Int {
   relatives.sum(relative => relative.chain.sum(term => term.ways * term.kin.distance()))
 }
 
+// Whether a remark such as "those are …" or "both of them were …" comes next.
+fn sees_plural_subject(tokens: Tokens) -> Bool {
+  var ahead = copy tokens
+  ahead.eat("these|those|both")
+    and not ahead.sees("'s")
+    and (ahead.sees("married|{verbs}") or ahead.has("are") or ahead.has("were"))
+}
+
 // If Vi is waiting to hear whose somebody was, `awaited` has each sex that they could be.
 pub fn parse(text: Str, awaited: [Sex] = []) -> Line {
   var parser = Parser { tokens: tokenize(text), awaited }
@@ -399,8 +420,10 @@ pub fn parse(text: Str, awaited: [Sex] = []) -> Line {
     fail Confusion.denial
   }
 
+  if sees_plural_subject(parser.tokens) { fail Confusion.several }
   line = parser.whole_line() catch misuse { fail Confusion.misuse(misuse) }
   if line is some(found) {
+    if parser.is_about_several { fail Confusion.several }
     if found.reach() > longest_reach { fail Confusion.too_far }
     return found
   }

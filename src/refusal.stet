@@ -67,5 +67,6 @@ pub fn puzzled(confusion: Confusion) -> Text {
     :denial => "Tell me who they are, dear, and never mind who they aren't."
     :vague => "How far back? Say father, or great-great-grandmother, or whichever it is."
     :too_far => "That is further than the tablecloth goes. Take it a few relatives at a time."
+    :several => "One at a time, dear."
   }
 }

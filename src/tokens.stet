@@ -2,7 +2,11 @@
 import unicode
 
 // `key` is in lower case. A possessive ending is the word "'s", and a pause is ",".
-pub data Token { text: Text, key: Text }
+pub data Token { text: Text, key: Text, is_plural: Bool }
+
+pub fn Token.new(text: Str, is_plural: Bool = false) -> Token {
+  Token { text, key: unicode.lower(text), is_plural }
+}
 
 pub type Tokens { words: List<Token>, pub at: Size = 0 }
 
@@ -13,12 +17,10 @@ const fillers: List<Text> = [
 
 const abbreviations: List<Text> = ["mr", "mrs", "ms", "dr", "st", "rev"]
 
-fn token(text: Str) -> Token { Token { text, key: unicode.lower(text) } }
-
 fn is_pause(c: Char) -> Bool { c is ',' | '.' | ';' | ':' | '!' | '?' | '(' | ')' | '—' }
 
 // `split` may cut a word up further, as "stepmother" is.
-pub fn Tokens.new(line: Str, split: fn(Str) -> List<Text>) -> Tokens {
+pub fn Tokens.new(line: Str, split: fn(Str) -> List<Token>) -> Tokens {
   var spaced = ""
   for c in line.chars {
     if is_pause(c) {
@@ -36,8 +38,8 @@ pub fn Tokens.new(line: Str, split: fn(Str) -> List<Text>) -> Tokens {
     if word == "," and (previous == "," or abbreviations.has(previous)) { continue }
     if fillers.has(unicode.lower(word)) { continue }
     owner = word.strip_suffix("'s") else word.strip_suffix("'S") else word.strip_suffix("'")
-    words.append(split(owner else word).map(part => token(part)))
-    if owner is not none { words.push(token("'s")) }
+    words.append(split(owner else word))
+    if owner is not none { words.push(Token("'s")) }
   }
 
   if words.last()?.key == "," { words.pop() }
@@ -47,6 +49,8 @@ pub fn Tokens.new(line: Str, split: fn(Str) -> List<Text>) -> Tokens {
 pub fn Tokens.is_done(self) -> Bool { @at >= @words.size }
 pub fn Tokens.peek(self) -> Token? { @words.get(@at) }
 pub fn Tokens.has(self, key: Str) -> Bool { @words.any(word => word.key == key) }
+
+pub fn Tokens.read_since(self, start: Size) -> [Token] { @words[start..@at] }
 
 pub fn Tokens.next(edit self) -> ignorable Token? {
   word = try @peek()

@@ -1,7 +1,7 @@
 // English for relatives, written and read.
 import unicode
 import ./kin { Kin, Term, Tie }
-import ./tokens { Tokens }
+import ./tokens { Token, Tokens }
 import ./tree { Sex }
 
 table Noun | kin: Kin       | female: Str         | male: Str         | either: Str {
@@ -84,36 +84,37 @@ pub fn is_noun(key: Str) -> Bool {
   Noun.all.any(noun => [noun.female, noun.male, noun.either].any(all => all.split('|').has(key)))
 }
 
-// Cuts up a word such as "Great-grandmothers" into "great", "grand" and "mother". A word such as
-// "Stephen" or "Mary-Jane" stays whole.
-pub fn split(word: Str) -> List<Text> {
+// Cuts up a word such as "Great-grandmothers" into "great", "grand" and "mother", and marks that
+// last as a plural. A word such as "Stephen" or "Mary-Jane" stays whole.
+pub fn split(word: Str) -> List<Token> {
   lower = unicode.lower(word)
-  if lower is "granny" | "gran" | "nana" { return ["grand", "mother"] }
-  if lower == "grandad" { return ["grand", "father"] }
+  if lower is "granny" | "gran" | "nana" { return [Token("grand"), Token("mother")] }
+  if lower == "grandad" { return [Token("grand"), Token("father")] }
 
-  var parts = List<Text>()
+  var parts = List<Token>()
   for piece in lower.split('-') {
     var rest: Str = piece
     while prefixes.first_where(prefix => rest.starts_with(prefix)) is some(prefix) {
-      parts.push(prefix)
+      parts.push(Token(prefix))
       rest = rest[prefix.size..]
     }
 
     singular = rest.trim_suffix("s")
     if not rest.is_empty() {
-      parts.push(if is_noun(singular) or singular == "law" { singular } else { rest })
+      text = if is_noun(singular) or singular == "law" { singular } else { rest }
+      parts.push(Token(text, is_plural: text != rest or text is "children" | "twins"))
     }
   }
 
-  is_for_relatives =
-    parts.any(part => is_noun(part) or part == "removed") or parts.all(part => prefixes.has(part))
-  if is_for_relatives { parts } else { [word] }
+  is_for_relatives = parts.any(part => is_noun(part.key) or part.key == "removed")
+    or parts.all(part => prefixes.has(part.key))
+  if is_for_relatives { parts } else { [Token(word, is_plural: lower is "twins" | "laws")] }
 }
 
 // How a sibling's or a cousin's age compares.
 pub type Seniority = elder | younger | twin
 
-pub data Phrase { term: Term, seniority: Seniority? }
+pub data Phrase { term: Term, seniority: Seniority?, is_plural: Bool = false }
 
 // A phrase that's made of the right words, but that Vi can't use.
 pub type Misuse = no_such_relative | numbered_marriage
@@ -232,10 +233,16 @@ fn Modifiers.kin(self, noun: Noun) -> Kin? {
 pub fn read_phrase(edit tokens: Tokens) -> Phrase? {
   tokens.attempt((edit ahead) => {
     var modifiers = Modifiers {}
+    start = ahead.at
     modifiers.read_before(edit ahead)
+    noun_at = ahead.at
     twin: (Noun, Sex?)? = if modifiers.seniority == :twin { (:sibling, none) } else { none }
     (noun, sex) = try (read_noun(edit ahead) else twin)
+
+    // The words before the noun only count if there is none, as in "Edna's twins".
+    head = if ahead.at > noun_at { noun_at } else { start }
     modifiers.read_after(edit ahead)
+    is_plural = ahead.read_since(head).any(word => word.is_plural)
 
     if noun == :spouse and modifiers.degree is not none { fail Misuse.numbered_marriage }
     kin = modifiers.kin(noun) else fail Misuse.no_such_relative
@@ -244,6 +251,6 @@ pub fn read_phrase(edit tokens: Tokens) -> Phrase? {
       fail Misuse.no_such_relative
     }
 
-    Phrase { term, seniority: modifiers.seniority }
+    Phrase { term, seniority: modifiers.seniority, is_plural }
   })
 }

@@ -55,4 +55,4 @@ test "phrases that mean nothing" {
   expect phrase("second wife") fails Misuse.numbered_marriage
 }
 
-expect split("Stephen") == ["Stephen"] and split("Mary-Jane") == ["Mary-Jane"]
+expect split("Stephen") == [Token("Stephen")] and split("Mary-Jane") == [Token("Mary-Jane")]
