@@ -265,6 +265,24 @@ test "pairs, questions and a plural that only leads to the subject are followed"
   expect said[4].starts_with("Oh, that's Ambrose, the man behind everyone.")
 }
 
+fn lost_at(word: Str) -> Text {
+  "I lost you at \"{word}\", dear. Say \"help\" to hear what I can follow."
+}
+
+test "nobody, someone and everyone get no place in the tree" {
+  said = replies(
+    [
+      "nobody is Edna's brother",
+      "that is Someone's mother",
+      "Tom is everyone's uncle",
+      "statements",
+    ],
+    seed: 7,
+  )
+  expect said[..3] == [lost_at("nobody"), lost_at("Someone"), lost_at("everyone")]
+  expect said[3].ends_with("  2. Vi: \"that is Edna\"")
+}
+
 // Words that are likely to make a line that Vi can follow, or nearly.
 table Subject | text: Str {
   that        | "that is"
