@@ -499,6 +499,63 @@ test "these, those and both are several people, whatever is said of them" {
   expect reply_without_change("{subject} {rest}") == one_at_a_time
 }
 
+fn any_word_that_is_no_name() -> Text {
+  word = each(
+    "these",
+    "those",
+    "both",
+    "none",
+    "nobody",
+    "somebody",
+    "someone",
+    "anybody",
+    "anyone",
+    "everybody",
+    "everyone",
+  )
+  each(copy word, word.upper_ascii(), word[..1].upper_ascii() + word[1..])
+}
+
+test "wherever a name can stand, Vi is lost at a word that's never one" {
+  word = any_word_that_is_no_name()
+  line = each(
+    "that is ?",
+    "that is ?, Edna's brother",
+    "that is ?'s mother",
+    "he is the son of ?",
+    "Edna's mother is ?",
+    "?'s mother is Rose",
+    "the mother of ? is Rose",
+    "Tom married ?",
+    "Tom is older than ?",
+    "Tom and ? are cousins",
+    "Tom ? is my uncle",
+    "Aunt ? is my cousin",
+    "who is ?",
+    "is ? my uncle",
+    "is Tom ?'s uncle",
+    "how is Edna related to ?",
+  )
+  expect lines.parse(line.replace("?", "Zed")) succeeds
+  expect reply_without_change(line.replace("?", word)) == lost_at(word)
+}
+
+test "a word that's never a name is no subject, and several people come first" {
+  word = any_word_that_is_no_name()
+  is_plural = word.lower_ascii() is "these" | "those" | "both"
+  expect reply_without_change("{word} is Edna's brother")
+    == if is_plural { one_at_a_time } else { lost_at(word) }
+  expect reply_without_change(word) == lost_at(word)
+  expect reply_without_change("{word} are Edna's brothers") == one_at_a_time
+  expect reply_without_change("they are {word}'s brothers") == one_at_a_time
+}
+
+test "a word that's never a name can't be a player, but can be in a description" {
+  word = any_word_that_is_no_name()
+  expect lines.parse_names(each("?", "Ann ?", "?, Ann", "Ann and ?").replace("?", word)) is none
+  expect last_reply(["the man behind {word} is my uncle"]).contains(", the man behind {word}. ")
+}
+
 test "no line makes Vi panic" (line: Text, words: List<Subject>) {
   var game = Game(["Ann"], 1)
   expect game.reply(words.map(word => copy word.text).join(" ") + line) succeeds

@@ -34,6 +34,15 @@ test "nothing is read after goodnight, and control characters aren't echoed" wit
   })
 }
 
+test "no player is called Nobody or Both" with scenarios {
+  with_tool(() => {
+    name = each("Nobody", "Both")
+    expect run_command("Ann {name}").exit_code == 2
+    expect run_command("--seed 1", input: "{name} and Ann\n")
+      == run_command("--seed 1", input: "Vi\n")
+  })
+}
+
 test "the command line" with scenarios {
   with_tool(() => {
     expect run_command("Vi").exit_code == 2 and run_command("Ann 12").exit_code == 2
