@@ -33,6 +33,9 @@
   as a line that she can't follow. She does follow "Tom and Rose are cousins", "they are my cousin"
   and "Joe is my grandparents' son".
 - Different names are different people, and capitals don't matter.
+- These are never names, not even a player's: these, those, both, none, nobody, somebody, someone,
+  anybody, anyone, everybody, everyone. Where a name belongs, Vi says that she lost you at the word,
+  unless she says "One at a time". They can be part of a description: "the man behind everyone".
 - Whoever is pointed at, or is a remark's new subject, is in the picture, and so was born by the time
   it was taken. Someone who is only named as a relative isn't.
 - "She is" or "he is" before a relationship points at a stranger, unless it answers Vi. "She is

@@ -40,6 +40,10 @@ Leave out the names and she asks for them. Leave out the seed for different stor
 Vi knows great-, grand-, half, step, in-law, by marriage, numbered cousins, removed and twice over.
 Point people out one at a time: she won't take `those are Edna's parents` or `they are Edna's sons`.
 
+An unfamiliar word where a name belongs is taken for one, so `whoever is Edna's brother` adds a man
+called Whoever, and a statement can't be taken back. She does know that words such as nobody,
+someone and everyone aren't names.
+
 ## What you can rely on
 **Checked on every accepted remark.** The program would stop sooner than go on with a tree that fails,
 and it's proved that no tree gets in without passing.

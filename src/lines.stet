@@ -70,6 +70,11 @@ const reserved = """
   married related half step great grand once twice man woman boy girl lady gentleman yes no
   """
 
+// Nor are these. They're read as names and then rejected, so that the rest of the line is still
+// read, and "everyone is my cousins" is seen to be about several people.
+const false_names =
+  "these|those|both|none|nobody|somebody|someone|anybody|anyone|everybody|everyone"
+
 fn tokenize(line: Str) -> Tokens { Tokens(line, word => words.split(word)) }
 
 fn is_capitalized(word: Str) -> Bool {
@@ -88,6 +93,11 @@ fn sees_name(tokens: Tokens) -> Bool {
     and not words.is_noun(word.key)
 }
 
+fn read_word_of_name(edit tokens: Tokens) -> Text {
+  if tokens.sees(false_names) { tokens.reject() }
+  (tokens.next() else panic("a name comes next")).text
+}
+
 // A name of several words needs its capitals, and a title as in "Aunt Edna" is dropped.
 fn read_name(edit tokens: Tokens) -> Text? {
   tokens.attempt((edit ahead) => {
@@ -95,14 +105,13 @@ fn read_name(edit tokens: Tokens) -> Text? {
       "great aunt|great uncle|aunt|auntie|uncle|cousin|grand mother|grand ma|grand pa|old|little"
     )
     if not sees_name(ahead) { return none }
-    var name = (try ahead.next()).text
+    var name = read_word_of_name(edit ahead)
     if has_title and not is_capitalized(name) { return none }
     while is_capitalized(name)
         and sees_name(ahead)
         and ahead.peek() is some(word)
         and is_capitalized(word.text) {
-      name.add(" {word.text}")
-      ahead.next()
+      name.add(" {read_word_of_name(edit ahead)}")
     }
 
     name
@@ -421,15 +430,19 @@ pub fn parse(text: Str, awaited: [Sex] = []) -> Line {
   }
 
   if sees_plural_subject(parser.tokens) { fail Confusion.several }
-  line = parser.whole_line() catch misuse { fail Confusion.misuse(misuse) }
-  if line is some(found) {
-    if parser.is_about_several { fail Confusion.several }
+  line = parser.whole_line() catch misuse {
+    if parser.tokens.rejected is none { fail Confusion.misuse(misuse) }
+    none
+  }
+
+  if line is not none and parser.is_about_several { fail Confusion.several }
+  if line is some(found) and parser.tokens.rejected is none {
     if found.reach() > longest_reach { fail Confusion.too_far }
     return found
   }
 
   if parser.tokens.has("ancestor") or parser.tokens.has("descendant") { fail Confusion.vague }
-  parser.tokens.at = parser.furthest
+  parser.tokens.at = parser.tokens.rejected else parser.furthest
   fail Confusion.lost_at(parser.tokens.peek().map(word => copy word.text))
 }
 
@@ -463,5 +476,6 @@ pub fn parse_names(text: Str) -> List<Text>? {
     while tokens.eat(",|and") {}
   }
 
+  if tokens.rejected is not none { return none }
   if names is [only] and not text.has(',') { only.words().map(name => copy name) } else { names }
 }

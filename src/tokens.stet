@@ -8,7 +8,11 @@ pub fn Token.new(text: Str, is_plural: Bool = false) -> Token {
   Token { text, key: unicode.lower(text), is_plural }
 }
 
-pub type Tokens { words: List<Token>, pub at: Size = 0 }
+pub type Tokens {
+  words: List<Token>,
+  pub at: Size = 0,
+  pub readonly rejected: Size? = none,  // the position of the first word that was rejected
+}
 
 const fillers: List<Text> = [
   "oh", "ah", "well", "look", "surely", "clearly", "obviously", "actually", "probably",
@@ -57,6 +61,10 @@ pub fn Tokens.next(edit self) -> ignorable Token? {
   @at += 1
   word
 }
+
+// Marks the next word as one that spoils the line. Reading can go on, and going back keeps the
+// mark.
+pub fn Tokens.reject(edit self) { @rejected = @rejected else @at }
 
 // Whether one of the phrases comes next. They're written as in "must be|is".
 pub fn Tokens.sees(self, phrases: Str) -> Bool { @length_of(phrases) is not none }
