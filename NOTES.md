@@ -10,6 +10,8 @@
 - **What if a claim is too tangled to decide?** After several seconds' work, Vi says that she can
   see neither how it could be true nor why not, lists the statements that she keeps tripping over,
   and doesn't accept it. It takes something like "my second cousin nine times over".
+- **Is `Edna's brother is him` an answer to "tell me whose Tom was"?** Here only a line that begins
+  with "he" or "she" is, so that one points at a stranger.
 
 ## Rules that must always hold
 1. Nobody becomes their own ancestor.

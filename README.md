@@ -53,13 +53,17 @@ and it's proved that no tree gets in without passing.
   against definitions that were written separately.
 
 **Proved:** accepting a statement adds just that one, and none is ever dropped or changed. Refusing
-one leaves the tree and the statements as they were.
+one leaves the tree and the statements as they were. A question, a command or a line that Vi can't
+follow leaves them as they were too, and the turn as well unless it's `pass`. Which lines those are
+is only tested, and so is that nothing changes when she asks "Who do you mean?"
 
 **Only tested:**
 - Vi refuses nothing that's true of a real family, and needs each statement that she cites. This is
   tried on generated families and evenings.
 - She reuses known relatives, and keeps scandal down. Her search for the least isn't exhaustive: in a
   few generated evenings in a hundred, she ended with more than the family that the remarks came from.
+- When she has asked whose somebody was, an answer about "he" or "she" that fits them adds no stranger
+  to the picture. This is tried on generated evenings.
 - Turning your words into statements, and her answers, anecdotes and caption.
 
 ## How it works

@@ -39,6 +39,12 @@ pub fn Game.opening(edit self) -> List<Text> {
 pub fn Game.prompt(edit self) -> Text { "Who else is pictured, {@vi.name(@vi.evening.speaker())}?" }
 
 pub fn Game.reply(edit self, text: Str) -> List<Text> {
+  // Only a remark changes the tree or the statements, and only that or a pass moves the turn on.
+  claim lines.parse returned :remark(_) or identical(@vi.evening.family, old @vi.evening.family)
+  claim lines.parse returned :remark(_)
+    or lines.parse returned :command(:pass)
+    or @vi.evening.speaker() == old @vi.evening.speaker()
+
   line = lines.parse(text, @vi.evening.awaited_sexes()) catch confusion {
     return [refusal.puzzled(confusion)]
   }

@@ -418,6 +418,16 @@ fn reply_without_change(line: Str) -> Text {
   reply.join("\n")
 }
 
+test "a remark about a man whom nobody has mentioned changes nothing" {
+  line = each("that is his son", "Tom is Araminta's brother and his son", "he is also my uncle")
+  var game = Game(["Ann", "Ben"], 1)
+  _ = game.reply("Rose is Edna's sister")
+  before = copy game.vi.evening
+  expect before.cast.find("Araminta") is not none
+  expect game.reply(line) == ["Who do you mean, dear? Give me a name."]
+  expect game.vi.evening.family == before.family and game.vi.evening.speaker() == before.speaker()
+}
+
 const plurals: List<(Text, Text)> = [
   ("parent", "parents"),
   ("mum", "mums"),
