@@ -366,6 +366,7 @@ fn Parser.remark(edit self) -> Line? {
     if @attempt((edit parser) => parser.traits()) is some(traits) {
       remark.traits.append(traits)
     } else if is_nameless {
+      // In "they are twins, aged 5", the word would pass for a name.
       if @tokens.sees("twins") { @is_about_several = true }
       remark.is_pointed_at = remark.is_pointed_at or remark.subject is not none
       remark.subject = try @identity()
