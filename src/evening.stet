@@ -20,7 +20,7 @@ pub data Quote { speaker: Id, words: Text, pointed_at: Id? = none }
 
 pub type Evening {
   pub readonly family: Family,
-  pub readonly quotes: List<Quote> = [],  // one for each of the family's statements
+  pub readonly quotes: List<Quote> = [],
   pub readonly players: List<Id>,
   pub readonly descriptions: Map<Id, Text> = Map(),  // such as "the man with the tuba"
   pub readonly asked_about: Id? = none,  // the latest subject, if Vi wants to know whose they were
@@ -29,6 +29,10 @@ pub type Evening {
   turn: Size = 0,
   recent: List<Id> = [edna],  // the subjects of the remarks so far, for "her" and "him"
 }
+  // A statement is cited by its position, so it gets its quote at once, and neither ever moves.
+  claim @quotes.size == @family.statements.size
+  claim every method { @quotes.starts_with(old @quotes) }
+  claim every method { @family.statements.starts_with(old @family.statements) }
 
 // A remark has "his", say, and no man has been spoken of.
 pub data NoSuchPronoun {}
@@ -72,10 +76,23 @@ pub fn Evening.new(names: [Text], seed: Int) -> Evening {
   evening
 }
 
+// Puts a statement to the family, and keeps its words if it's accepted.
+fn Evening.submit(edit self, newcomers: [Person], statement: Statement, quote: Quote) -> Verdict {
+  claim if result is :accepted(_) {
+    @family.statements == old @family.statements + [statement] and @quotes == old @quotes + [quote]
+  } else {
+    identical(self, old self)
+  }
+
+  verdict = @family.consider(newcomers, statement)
+  if verdict is :accepted(_) { @quotes.push(quote) }
+  verdict
+}
+
 // Makes a statement of Vi's own, which she knows can be true.
 fn Evening.declare(edit self, statement: Statement, wording: Str) {
-  if @family.consider([], statement) is not :accepted(_) { panic("Vi contradicted herself") }
-  @quotes.push(Quote { speaker: vi, words: wording })
+  quote = Quote { speaker: vi, words: wording }
+  if @submit([], statement, quote) is not :accepted(_) { panic("Vi contradicted herself") }
 }
 
 pub fn Evening.name(edit self, id: Id) -> Text { @cast.name(@family.tree, id) }
@@ -235,6 +252,14 @@ fn Evening.subjects(self, remark: Remark) -> List<Id?> {
 
 // Puts the speaker's remark to the family, which ends their turn.
 pub fn Evening.hear(edit self, remark: Remark, wording: Str) -> Outcome {
+  // An accepted remark is the latest statement, under its speaker's name and in their words.
+  claim if succeeds and result.verdict is :accepted(_) {
+    @family.statements.last() == result.facts
+      and @quotes.last() is some(quote)
+      and quote.speaker == old @speaker()
+      and quote.words == wording
+  }
+
   var reported: Outcome? = none
   for subject in @subjects(remark) {
     outcome = @put(remark, subject, wording)
@@ -253,8 +278,10 @@ fn Evening.put(edit self, remark: Remark, known: Id?, wording: Str) -> Outcome {
   if known is none and remark.subject is none { @choose_strangers_sex(edit proposal) }
 
   before = copy @family.tree
-  verdict = @family.consider(proposal.newcomers, proposal.facts)
   subject = proposal.subject
+  pointed_at = if remark.subject is none | some(:recent(_)) { subject } else { none }
+  quote = Quote { speaker: @speaker(), words: wording, pointed_at }
+  verdict = @submit(proposal.newcomers, proposal.facts, quote)
   new_names = Map.of_pairs(proposal.names.values())
   var outcome = Outcome { verdict, subject, facts: proposal.facts, new_names }
   :accepted(became) = verdict else return outcome
@@ -262,8 +289,6 @@ fn Evening.put(edit self, remark: Remark, known: Id?, wording: Str) -> Outcome {
   for id, name in new_names { @cast.christen(id, name) }
   outcome.revisions = @revise(Change { before, after: @family.tree, became })
   if remark.description is some(description) { @descriptions[subject] = description }
-  pointed_at = if remark.subject is none | some(:recent(_)) { subject } else { none }
-  @quotes.push(Quote { speaker: @speaker(), words: wording, pointed_at })
   @recent.push(subject)
   @asked_about = if known is none and not remark.is_related() { subject } else { none }
   outcome

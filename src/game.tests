@@ -81,6 +81,26 @@ test "an invention that a player builds on becomes a statement of Vi's" {
   expect reply.ends_with("in the way:\n  4. Vi: \"Araminta is Edna's mother\"")
 }
 
+test "statements keep their numbers and their words among refusals and Vi's own" {
+  said = replies([
+    half_brother,
+    "Tom married Edna",
+    "Joe is Araminta's brother",
+    "she is my cousin",
+    "statements",
+    "Joe is Edna's father",
+  ])
+  expect said[4].lines() == [
+    `  1. Vi: "I am Ann's great-aunt"`,
+    `  2. Vi: "that is Edna"`,
+    `  3. Ann: "Tom is Edna's half brother"`,
+    `  4. Vi: "Araminta is Edna's mother"`,
+    `  5. Ann: "Joe is Araminta's brother"`,
+    `  6. Ben, of Ursula: "she is my cousin"`,
+  ]
+  expect said[5].lines()[1..] == said[4].lines()[3..5]
+}
+
 test "a stranger can be someone who was named but not yet seen" {
   reply = last_reply(["Tom is Rose's son", "that is Tom's mother"])
   expect reply.starts_with("Why, that's Rose")
