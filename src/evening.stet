@@ -76,6 +76,14 @@ pub fn Evening.new(names: [Text], seed: Int) -> Evening {
   evening
 }
 
+// Whether the tree is as it was, and any new statements are Vi's own. Like all the others, those
+// are true in that tree.
+pub spec fn only_vi_spoke(before: Evening, after: Evening) -> Bool {
+  after.family.tree == before.family.tree
+    and after.quotes.starts_with(before.quotes)
+    and every at in before.quotes.size..after.quotes.size { after.quotes[at].speaker == vi }
+}
+
 // Puts a statement to the family, and keeps its words if it's accepted.
 fn Evening.submit(edit self, newcomers: [Person], statement: Statement, quote: Quote) -> Verdict {
   claim if result is :accepted(_) {
@@ -91,6 +99,8 @@ fn Evening.submit(edit self, newcomers: [Person], statement: Statement, quote: Q
 
 // Makes a statement of Vi's own, which she knows can be true.
 fn Evening.declare(edit self, statement: Statement, wording: Str) {
+  claim if facts.is_true(statement, old @family.tree) { only_vi_spoke(old self, self) }
+
   quote = Quote { speaker: vi, words: wording }
   if @submit([], statement, quote) is not :accepted(_) { panic("Vi contradicted herself") }
 }
@@ -129,6 +139,7 @@ pub fn Evening.identify(self, someone: Someone) -> Id? {
 
 // A remark as facts. Its newcomers only join the family if it's accepted.
 type Proposal {
+  known: Id?,  // the subject, if they're in the family already
   subject: Id = 0,
   facts: Statement = [],
   newcomers: List<Person> = [],
@@ -151,9 +162,8 @@ fn Evening.id_of(self, edit proposal: Proposal, someone: Someone) -> Id {
   id
 }
 
-// `known` is the subject, if they're in the family already.
 fn Evening.propose(self, remark: Remark, known: Id?) -> Proposal {
-  var proposal = Proposal {}
+  var proposal = Proposal { known }
   subject = match (known, remark.subject) {
     (some(id), _) => id
     (none, some(someone)) => @id_of(edit proposal, someone)
@@ -203,6 +213,8 @@ fn Evening.revise(edit self, change: Change) -> List<Revision> {
 // Once a player builds on one of Vi's inventions, that person has to stay who Vi said they were. So
 // she makes a statement of it.
 fn Evening.put_on_record(edit self, id: Id) {
+  claim only_vi_spoke(old self, self)
+
   if not @family.tree.has(id) or not @is_invention(id) { return }
   anchor = relation.nearest(@family.tree, id, other => @is_on_record(other))?.end()
     else panic("an invented person is related to someone on record")
@@ -211,7 +223,9 @@ fn Evening.put_on_record(edit self, id: Id) {
   chain = relation.chain_of(@family.tree, route)
   sex = @family.tree.people[id].sex else panic("an invented person has a sex")
   wording = "{@name(id)} is {@name(anchor)}'s {words.spell_chain(chain)}"
-  @declare([:related(id, anchor, chain), :sex(id, sex)], wording)
+  statement: Statement = [:related(id, anchor, chain), :sex(id, sex)]
+  if not facts.is_true(statement, @family.tree) { panic("Vi misread her own tree") }
+  @declare(statement, wording)
 }
 
 // In the order that they were pointed out.
@@ -260,11 +274,16 @@ pub fn Evening.hear(edit self, remark: Remark, wording: Str) -> Outcome {
       and quote.words == wording
   }
 
+  claim if succeeds and result.verdict is not :accepted(_) { only_vi_spoke(old self, self) }
+  claim if succeeds { @turn == (old @turn + 1) % @players.size } else { identical(self, old self) }
+
+  // Every pronoun is looked up before anything changes.
+  proposals = @subjects(remark).map(known => @propose(remark, known))
   var reported: Outcome? = none
-  for subject in @subjects(remark) {
-    outcome = @put(remark, subject, wording)
+  for proposal in proposals {
+    outcome = @put(remark, proposal, wording)
     is_accepted = outcome.verdict is :accepted(_)
-    if is_accepted or subject is none or reported is none { reported = outcome }
+    if is_accepted or proposal.known is none or reported is none { reported = outcome }
     if is_accepted { break }
   }
 
@@ -272,8 +291,10 @@ pub fn Evening.hear(edit self, remark: Remark, wording: Str) -> Outcome {
   reported else panic("a remark has at least one possible subject")
 }
 
-fn Evening.put(edit self, remark: Remark, known: Id?, wording: Str) -> Outcome {
-  var proposal = @propose(remark, known)
+fn Evening.put(edit self, remark: Remark, take proposal: Proposal, wording: Str) -> Outcome {
+  claim if result.verdict is not :accepted(_) { only_vi_spoke(old self, self) }
+
+  known = proposal.known
   for id in proposal.facts.flat_map(fact => fact.people()) { @put_on_record(id) }
   if known is none and remark.subject is none { @choose_strangers_sex(edit proposal) }
 

@@ -35,6 +35,11 @@ pub fn Family.consider(
     identical(self, old self)
   }
 
+  // What's true already is accepted, and nobody is moved or invented for it.
+  claim if newcomers.is_empty() and is_true(statement, old @tree) {
+    result is :accepted(_) and @tree == old @tree
+  }
+
   before = Tree { ..@tree, people: @tree.people + newcomers }
   fitted = fit.fit(before, @statements, statement, patience) catch e {
     return match e {

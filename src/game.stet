@@ -4,7 +4,7 @@ import ./anecdote
 import ./answers
 import ./caption
 import ./cast { listed }
-import ./evening { Evening, NoSuchPronoun }
+import ./evening { Evening, NoSuchPronoun, Outcome, only_vi_spoke }
 import ./lines { Command, Remark }
 import ./refusal
 import ./teller { Teller }
@@ -44,6 +44,19 @@ pub fn Game.reply(edit self, text: Str) -> List<Text> {
   claim lines.parse returned :remark(_)
     or lines.parse returned :command(:pass)
     or @vi.evening.speaker() == old @vi.evening.speaker()
+
+  // Nor does a remark that gets "Who do you mean?"
+  claim Evening.hear never failed
+    or (identical(@vi.evening.family, old @vi.evening.family)
+      and @vi.evening.speaker() == old @vi.evening.speaker())
+
+  // A remark that isn't accepted adds at most what Vi had in her tree already.
+  claim Evening.hear returned Outcome { verdict: :accepted(_), .. }
+    or only_vi_spoke(old @vi.evening, @vi.evening)
+
+  // No reply drops, moves or rewords a statement.
+  claim @vi.evening.family.statements.starts_with(old @vi.evening.family.statements)
+  claim @vi.evening.quotes.starts_with(old @vi.evening.quotes)
 
   line = lines.parse(text, @vi.evening.awaited_sexes()) catch confusion {
     return [refusal.puzzled(confusion)]

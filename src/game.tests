@@ -101,6 +101,15 @@ test "statements keep their numbers and their words among refusals and Vi's own"
   expect said[5].lines()[1..] == said[4].lines()[3..5]
 }
 
+test "a refused remark about an invention adds Vi's statement, and leaves the tree alone" {
+  var game = Game(["Ann", "Ben"], 1)
+  _ = game.reply(half_brother)
+  before = copy game.vi.evening.family.tree
+  expect game.reply("Araminta is Edna's daughter")[0].starts_with("No, dear.")
+  expect game.vi.evening.family.tree == before
+  expect game.reply("statements")[3..] == [`  4. Vi: "Araminta is Edna's mother"`]
+}
+
 test "a stranger can be someone who was named but not yet seen" {
   reply = last_reply(["Tom is Rose's son", "that is Tom's mother"])
   expect reply.starts_with("Why, that's Rose")
