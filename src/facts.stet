@@ -1,5 +1,6 @@
 // What a statement can say, and whether a tree bears it out.
 import ./kin { Route, Term }
+import ./meaning { are_so, is_so }
 import ./tree { Id, Sex, Tree }
 
 pub type Year = Int where 0 <= it <= 9999
@@ -30,6 +31,8 @@ pub fn Fact.routes(self, tree: Tree) -> List<Route>? {
 }
 
 pub fn Fact.holds(self, tree: Tree) -> Bool {
+  claim if result { is_so(self, tree) }
+
   if not @people().all(id => tree.has(id)) { return false }
   match self {
     :related(_, _, _) => @routes(tree) is not none
@@ -42,4 +45,8 @@ pub fn Fact.holds(self, tree: Tree) -> Bool {
   }
 }
 
-pub fn is_true(statement: [Fact], tree: Tree) -> Bool { statement.all(fact => fact.holds(tree)) }
+pub fn is_true(statement: [Fact], tree: Tree) -> Bool {
+  claim if result { are_so(statement, tree) }
+
+  statement.all(fact => fact.holds(tree))
+}

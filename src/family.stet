@@ -2,12 +2,15 @@
 // it checks whatever the search comes up with.
 import ./facts { Statement, is_true }
 import ./fit
+import ./meaning { are_so, is_possible }
 import ./puzzle { Conflict }
 import ./tree { Id, Person, Tree, is_line_of_ancestors, parents_are_older }
 
 pub type Family { pub readonly tree: Tree, pub readonly statements: List<Statement> }
   claim parents_are_older(@tree)
   claim every statement in @statements { is_true(statement, @tree) }
+  claim is_possible(@tree)
+  claim every statement in @statements { are_so(statement, @tree) }
   // No statement is ever taken back or reworded.
   claim every method { @statements.starts_with(old @statements) }
 

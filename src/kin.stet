@@ -1,4 +1,5 @@
 // The words for relatives, and what each means as a walk through a tree.
+import ./meaning { is_move, is_related, is_relative, is_route, is_walk }
 import ./tree { Id, Sex, Tree }
 
 // One step from a person to a relative.
@@ -120,6 +121,10 @@ pub fn parents_in_common(tree: Tree, a: Id, b: Id) -> Int {
 
 // Everyone who is one move on from the end of `walked`.
 pub fn next_people(tree: Tree, walked: [Id], move: Move) -> List<Id> {
+  claim every id in result {
+    is_move(tree, walked.get(walked.size - 2), walked[walked.size - 1], move, id)
+  }
+
   from = walked[walked.size - 1]
   match move {
     :parent => tree.parents(from)
@@ -137,8 +142,14 @@ pub fn next_people(tree: Tree, walked: [Id], move: Move) -> List<Id> {
 
 // Every route that starts at `from` and makes these moves.
 pub fn follow(tree: Tree, from: Id, moves: [Move]) -> List<Route> {
+  claim every route in result {
+    route.moves == moves and is_walk(tree, from, moves, route.people)
+  }
+
   var walks: List<List<Id>> = [[from]]
-  for move in moves {
+  for at, move in moves {
+    invariant every walked in walks { is_walk(tree, from, moves[..at], walked) }
+
     walks = walks.flat_map(walked => next_people(tree, walked, move).map(id => walked + [id]))
   }
 
@@ -147,21 +158,43 @@ pub fn follow(tree: Tree, from: Id, moves: [Move]) -> List<Route> {
 
 // Everyone who is `from`'s relative of this kind, each with one route for each of the term's ways.
 pub fn Term.relatives(self, tree: Tree, from: Id) -> Map<Id, List<Route>> {
-  routes = @readings().flat_map(moves => follow(tree, from, moves))
-  var found = routes.group_by(route => route.end())
+  claim every id, routes in result { is_relative(tree, from, self, id, routes) }
+
+  var found = Map<Id, List<Route>>()
+  for route in @readings().flat_map(moves => follow(tree, from, moves)) {
+    invariant every id, ways in found {
+      (every way in ways { is_route(tree, from, self, id, way) }) and every later in 0..ways.size {
+        every earlier in 0..later { ways[earlier] != ways[later] }
+      }
+    }
+
+    edit ways = found.get_or_insert(route.end(), [])
+    if ways.size < @ways { ways.push_unique(route) }
+  }
+
   found.retain((id, ways) => ways.size >= @ways and (@sex is none or tree.people[id].sex == @sex))
-  for _, edit ways in found { ways.truncate(@ways) }
   found
 }
 
 // Everyone that a chain such as "mother's cousin" leads to, each with the routes that show it.
 pub fn relatives(tree: Tree, from: Id, chain: [Term]) -> Map<Id, List<Route>> {
+  claim every id, _ in result { is_related(tree, from, chain, id) }
+
   var reached = Map<Id, List<Route>>()
   reached[from] = []
-  for term in chain {
+  proof meaning.related_to_themselves(tree, from)
+  for at, term in chain {
+    invariant every id, _ in reached { is_related(tree, from, chain[..at], id) }
+
     var next = Map<Id, List<Route>>()
     for id, so_far in reached {
+      invariant every found, _ in next { is_related(tree, from, chain[..at + 1], found) }
+
       for relative, routes in term.relatives(tree, id) {
+        invariant every found, _ in next { is_related(tree, from, chain[..at + 1], found) }
+
+        proof meaning.related_by_one_more_word(tree, from, chain[..at], id, term, relative, routes)
+        prove chain[..at] + [term] == chain[..at + 1]
         if not next.has(relative) { next[relative] = so_far + routes }
       }
     }

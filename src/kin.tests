@@ -22,6 +22,12 @@ test "a cousin twice over is a cousin on both sides" {
   expect relatives_of(:flo, [Term { kin: :cousin(1, 0), ways: 2 }]) == "eve ed"
 }
 
+test "a marriage that's listed twice is only one way of being related" {
+  var tree = sample_tree()
+  tree.marriages.push((Sample.dan.id(), Sample.bea.id()))
+  expect relatives(tree, Sample.dan.id(), [Term { kin: :spouse, ways: 2 }]).is_empty()
+}
+
 test "an uncle or a nephew may be one by marriage" {
   expect relatives_of(:flo, [Term { kin: :uncle(1), sex: :male }]) == "dan gus"
   expect relatives_of(:gus, [Term { kin: :nephew(1) }]) == "flo"

@@ -1,4 +1,5 @@
 // A family tree, and what makes one sound.
+import ./meaning { descends, is_possible }
 
 pub const youngest_parent = 16
 
@@ -54,12 +55,34 @@ pub fn Tree.has_relatives(self, id: Id) -> Bool {
 // Returns the person and all their ancestors, each with the fewest generations that lead up to
 // them.
 pub fn Tree.lineage(self, id: Id) -> Map<Id, Int> {
-  var found = Map<Id, Int>(), waiting = Deque<(Id, Int)>()
-  waiting.push_back((id, 0))
-  while waiting.pop_front() is some((person, generations)) {
+  claim every ancestor: Id {
+    if descends(self, id, ancestor) { result.has(ancestor) }
+  }
+
+  var found = Map<Id, Int>(), waiting: List<(Id, Int)> = [(id, 0)], done = 0
+  while waiting.get(done) is some((person, generations)) {
+    invariant 0 <= done <= waiting.size and waiting.first() == (id, 0)
+    invariant every at in 0..done { found.has(waiting[at].0) }
+    invariant every child: Id {
+      every parent: Id {
+        if found.has(child) and @is_parent(parent, child) {
+          waiting.any(((next, _)) => next == parent)
+        }
+      }
+    }
+
+    done += 1
     if found.has(person) { continue }
     found[person] = generations
-    for parent in @parents(person) { waiting.push_back((parent, generations + 1)) }
+    parents = @people[person].parents else continue
+    waiting.push((parents.mother, generations + 1))
+    waiting.push((parents.father, generations + 1))
+  }
+
+  prove every ancestor: Id {
+    if descends(self, id, ancestor) { found.has(ancestor) }
+  } by {
+    meaning.has_every_ancestor(self, found, id, ancestor)
   }
 
   found
@@ -72,6 +95,10 @@ fn Tree.descends_from_house_of(self, a: Id, b: Id) -> Bool {
 }
 
 fn Tree.may_marry(self, a: Id, b: Id) -> Bool {
+  claim if result {
+    meaning.may_marry(self, a, b) and meaning.may_marry(self, b, a)
+  }
+
   @has(a) and @has(b) and not @descends_from_house_of(a, b) and not @descends_from_house_of(b, a)
 }
 
@@ -92,6 +119,7 @@ fn Tree.has_fit_parents(self, child: Person) -> Bool {
 // closer than cousins.
 pub fn Tree.is_sound(self) -> Bool {
   claim if result { parents_are_older(self) }
+  claim if result { is_possible(self) }
 
   @people.all(person => @has_fit_parents(person)) and @marriages.all(((a, b)) => @may_marry(a, b))
 }
