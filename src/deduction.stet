@@ -1,5 +1,7 @@
 // What follows from some clues. It only draws conclusions that are proved, so when it fails with
 // Absurd, no possible family bears the clues out.
+part absurdity
+
 import ./clues { Choice, Clue, Part, World }
 import ./meaning { has_possible_parents, is_possible, person }
 
@@ -89,6 +91,7 @@ pub fn Deduction.assume(edit self, option: [Clue]) {
   }
 
   @settle()
+  if @is_absurd() { fail Absurd {} }
 }
 
 fn Deduction.add(edit self, clue: Clue) {

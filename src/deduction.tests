@@ -42,3 +42,37 @@ test "two parents leave a choice until their sexes are known" {
   deduction.assume(same_or_opposite(x, y).options[each(0, 1)])
   expect deduction.open_choices().is_empty()
 }
+
+test "nobody is their own ancestor, even by way of a sibling" {
+  expect_absurd([:parent(x, y), :parent(y, z), :parent(z, x)])
+  expect_absurd([:parent(x, y), :siblings(y, z), :parent(z, x)])
+}
+
+test "a parent is at least 16 years older" {
+  expect_absurd([:parent(x, y), :gap(Gap { earlier: :birth(y), years: -15, later: :birth(x) })])
+  _ = deduce([:parent(x, y), :gap(Gap { earlier: :birth(y), years: -16, later: :birth(x) })])
+}
+
+test "nobody is their own sibling, or their own stepparent's child" {
+  expect_absurd([:siblings(x, y), :same(x, y)])
+  expect_absurd([:parent(ann, x), :siblings(x, y), :not_parent(ann, y)])
+}
+
+test "nobody marries closer than a cousin, or has a child by such a relative" {
+  expect_absurd([:married(x, y), :same(x, y)])
+  expect_absurd([:married(x, y), :parent(x, z), :parent(z, y)])
+  expect_absurd([:married(x, y), :siblings(x, z), :parent(z, y)])
+  expect_absurd([:married(x, y), :parent(z, x), :parent(z, y)])
+  expect_absurd([:parent(x, z), :parent(y, z), :opposite_sexes(x, y), :siblings(x, y)])
+  _ = deduce([:married(x, y), :parent(ann, x), :parent(bob, y), :siblings(ann, bob)])
+}
+
+test "one route doesn't count as two" {
+  (first, second) = (Way { fact: 0, word: 0, number: 0 }, Way { fact: 0, word: 0, number: 1 })
+  expect_absurd([
+    :makes(first, [:spouse]),
+    :makes(second, [:spouse]),
+    :same(:on_route(first, 0), :on_route(second, 0)),
+    :same(:on_route(first, 1), :on_route(second, 1)),
+  ])
+}

@@ -149,6 +149,24 @@ pub proof fn related_by_one_more_word(
   }
 }
 
+pub proof fn descends_from_themselves(tree: Tree, id: Id) {
+  claim descends(tree, id, id)
+
+  prove Descent { people: [id] }.leads(tree, id, id)
+}
+
+pub proof fn descends_from_parent(tree: Tree, id: Id, ancestor: Id, parent: Id) {
+  require descends(tree, id, ancestor), tree.is_parent(parent, ancestor)
+  claim descends(tree, id, parent)
+
+  unfold descends(tree, id, ancestor)
+  prove every descent: Descent {
+    if descent.leads(tree, id, ancestor) { descends(tree, id, parent) }
+  } by {
+    prove Descent { people: descent.people + [parent] }.leads(tree, id, parent)
+  }
+}
+
 // A group that has everyone's parents has all their ancestors.
 pub proof fn has_every_ancestor(tree: Tree, group: Map<Id, Int>, id: Id, ancestor: Id) {
   require group.has(id), descends(tree, id, ancestor)
