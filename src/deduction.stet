@@ -59,6 +59,8 @@ pub fn Deduction.new() -> Deduction {
   Deduction {}
 }
 
+pub fn Deduction.size(self) -> Size { @clues.size }
+
 spec fn are_parents(world: World, parents: [Part], child: Part) -> Bool {
   every parent in parents { world.bears_out(:parent(parent, child)) }
 }

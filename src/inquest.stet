@@ -1,0 +1,136 @@
+// A second opinion on a refusal. It tries every way that the facts could be so, and it's proved to
+// overlook none.
+import ./clues { Choice, Clue, Part, World }
+import ./deduction { Absurd, Deduction }
+import ./facts { Fact }
+import ./meaning { are_so, is_possible }
+import ./tree { Tree }
+
+pub type Finding = impossible | conceivable | undecided
+
+// Whether no possible family, of any size, makes all these facts so.
+pub spec fn are_impossible(facts: [Fact]) -> Bool {
+  opaque
+  every tree: Tree { not (is_possible(tree) and are_so(facts, tree)) }
+}
+
+// Each clue that an option is tried against spends one unit of patience.
+pub fn examine(facts: [Fact], patience: Int) -> Finding {
+  claim if result == :impossible { are_impossible(facts) }
+
+  choices = clues.choices_in(facts)
+  var inquest = Inquest { patience }
+  finding = inquest.search(choices)
+  prove if finding == :impossible {
+    every tree: Tree { not (is_possible(tree) and are_so(facts, tree)) }
+  } by {
+    prove every tree: Tree { not (is_possible(tree) and are_so(facts, tree)) } by {
+      clues.some_world_shows(facts, tree)
+    }
+  }
+
+  finding
+}
+
+// What has been deduced along one line of inquiry, and the readings that it has yet to choose.
+data Lead { deduction: Deduction, open: List<Choice> }
+
+spec fn Lead.fits(self, world: World) -> Bool { @deduction.fits(world) and world.allows_all(@open) }
+
+spec fn any_fits(leads: [Lead], world: World) -> Bool {
+  any lead in leads { lead.fits(world) }
+}
+
+type Inquest {
+  patience: Int,
+  blame: Map<Choice, Int> = Map(),  // the dead ends that each choice has been
+}
+
+fn Inquest.search(edit self, choices: [Choice]) -> Finding {
+  claim if result == :impossible {
+    every world: World { not (is_possible(world.tree) and world.allows_all(choices)) }
+  }
+
+  open = choices.filter(choice => choice.options.size != 1)
+  var waiting = @follow(Deduction(), certainties(choices), open)
+  while waiting.pop() is some(lead) {
+    invariant every world: World {
+      if is_possible(world.tree) and world.allows_all(choices) { any_fits(waiting, world) }
+    }
+
+    if @patience < 0 { return :undecided }
+    next = @narrowest(lead) else return :conceivable
+    waiting.append(next)
+  }
+
+  :impossible
+}
+
+fn certainties(choices: [Choice]) -> Choice {
+  claim every world: World {
+    if world.allows_all(choices) { world.allows(result) }
+  }
+
+  var certain = List<Clue>()
+  for choice in choices {
+    invariant every world: World {
+      if world.allows_all(choices) { world.bears_out_all(certain) }
+    }
+
+    if choice.options is [only] { certain.extend(only) }
+  }
+
+  Choice { options: [certain] }
+}
+
+// Returns a lead for each option that isn't absurd.
+fn Inquest.follow(edit self, deduction: Deduction, choice: Choice, open: [Choice]) -> List<Lead> {
+  claim every world: World {
+    if deduction.fits(world) and world.allows(choice) and world.allows_all(open) {
+      any_fits(result, world)
+    }
+  }
+
+  var leads = List<Lead>()
+  for at, option in choice.options {
+    invariant every world: World {
+      if deduction.fits(world) and world.allows_all(open) {
+        any_fits(leads, world)
+          or every done in 0..at { not world.bears_out_all(choice.options[done]) }
+      }
+    }
+
+    @patience -= deduction.size() + 1
+    var next = copy deduction
+    next.assume(option) catch Absurd(_) { continue }
+    leads.push(Lead { deduction: next, open: open.filter(other => other != choice) })
+  }
+
+  leads
+}
+
+// Follows the choice that leaves the fewest leads, and of those the most troublesome. It's none if
+// there's nothing left to choose.
+fn Inquest.narrowest(edit self, lead: Lead) -> List<Lead>? {
+  claim every world: World {
+    if lead.fits(world) and result is some(leads) { any_fits(leads, world) }
+  }
+
+  choices =
+    (lead.deduction.open_choices() + lead.open).sorted_by(choice => -(@blame.get(choice) else 0))
+  var narrowest: List<Lead>? = none
+  for choice in choices {
+    invariant every world: World {
+      if lead.fits(world) and narrowest is some(leads) { any_fits(leads, world) }
+    }
+
+    leads = @follow(lead.deduction, choice, lead.open)
+    if leads.is_empty() { @blame.increment(choice) }
+    if leads.size <= 1 { return leads }
+    if narrowest is none or narrowest is some(found) and leads.size < found.size {
+      narrowest = leads
+    }
+  }
+
+  narrowest
+}
