@@ -15,6 +15,10 @@ pub type Part =
   // The parents of the half sibling at this step: the one that the next shares, and the other.
   | parent_of_half(Way, step: Int, is_shared: Bool)
 
+pub fn Part.way(self) -> Way? {
+  if self is :on_route(way, _) | :parent_of_half(way, _, _) { way } else { none }
+}
+
 pub type Date = year_zero | photograph | birth(Part)
 
 // `later` is at least `years` after `earlier`.

@@ -2,6 +2,7 @@
 // it checks whatever the search comes up with.
 import ./facts { Statement, is_true }
 import ./fit
+import ./inquest
 import ./meaning { are_so, is_possible }
 import ./puzzle { Conflict }
 import ./tree { Id, Person, Tree, is_line_of_ancestors, parents_are_older }
@@ -43,10 +44,13 @@ pub fn Family.consider(
     result is :accepted(_) and @tree == old @tree
   }
 
+  // No family could have both what's refused and what's cited against it.
+  claim if result is :refused(conflict) { rule_out(@statements, conflict.statements, statement) }
+
   before = Tree { ..@tree, people: @tree.people + newcomers }
   fitted = fit.fit(before, @statements, statement, patience) catch e {
     return match e {
-      Conflict(conflict) => :refused(conflict)
+      Conflict(conflict) => @confirm(conflict, statement, patience)
       fit.Tangle(tangle) => :baffled(tangle.statements)
     }
   }
@@ -58,6 +62,28 @@ pub fn Family.consider(
 
   self = Family { tree: fitted.tree, statements }
   :accepted(fitted.became)
+}
+
+// A refusal only stands if the inquest agrees with the search.
+fn Family.confirm(self, conflict: Conflict, statement: Statement, patience: Int) -> Verdict {
+  claim result is not :accepted(_)
+  claim if result is :refused(sure) { rule_out(@statements, sure.statements, statement) }
+
+  cited = conflict.statements.map(at => @statements[at])
+  match inquest.examine(cited.flatten() + statement, patience) {
+    :impossible => :refused(conflict)
+    :undecided => :baffled(conflict.statements)
+    :conceivable => panic("the search cited statements that don't stand in the way")
+  }
+}
+
+// Whether no possible family, of any size, has the cited statements and the new one all so.
+pub spec fn rule_out(statements: [Statement], cited: [Int], new: Statement) -> Bool {
+  (every at in cited { 0 <= at < statements.size }) and every tree: Tree {
+    not (is_possible(tree)
+      and are_so(new, tree)
+      and every at in cited { are_so(statements[at], tree) })
+  }
 }
 
 pub proof fn nobody_is_their_own_ancestor(family: Family, line: [Id]) {

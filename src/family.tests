@@ -68,6 +68,13 @@ test "running out of patience isn't mistaken for a conflict" {
   expect family.consider([], [related(2, 0, cousin)], patience: 30) == :baffled([])
 }
 
+test "a refusal that the inquest has no patience for isn't passed off as certain" {
+  conflict = Conflict { statements: [], snags: [:too_close] }
+  claimed: Statement = [related(1, 0, Term { ..cousin, ways: 3 })]
+  expect family_of([]).confirm(conflict, claimed, 10) == :baffled([])
+  expect family_of([]).confirm(conflict, claimed, fit.patience) == :refused(conflict)
+}
+
 fn invented(family: Family) -> Int {
   List
     .filled_by(family.tree.people.size, id => id)

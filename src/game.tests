@@ -36,6 +36,14 @@ test "each kind of refusal gives its reason" {
   expect reply.contains(reason) and reply.ends_with("in the way:\n  3. Ann: \"{first}\"")
 }
 
+test "when Vi can't decide, she says so, and doesn't say that anything stands in the way" {
+  var game = Game(["Ann"], 1)
+  apology = "I can't see how that could be true, nor why it couldn't, so I shan't write it down."
+  expect refusal.give_up(edit game.vi.evening, []) == [apology]
+  expect refusal.give_up(edit game.vi.evening, [1])
+    == ["{apology} I keep tripping over this:", `  2. Vi: "that is Edna"`]
+}
+
 expect last_reply(["I am my own grandpa"]).ends_with("That one falls over all by itself.")
 expect last_reply(["Edna is a man"]).ends_with("  2. Vi: \"that is Edna\"")
 

@@ -1,6 +1,6 @@
 // A second opinion on a refusal. It tries every way that the facts could be so, and it's proved to
 // overlook none.
-import ./clues { Choice, Clue, Part, World }
+import ./clues { Choice, Clue, Way, World }
 import ./deduction { Absurd, Deduction }
 import ./facts { Fact }
 import ./meaning { are_so, is_possible }
@@ -8,13 +8,16 @@ import ./tree { Tree }
 
 pub type Finding = impossible | conceivable | undecided
 
+// What it costs to try an option against one clue, so that patience lasts about as long here as it
+// does in the search.
+const units_per_clue = 5
+
 // Whether no possible family, of any size, makes all these facts so.
 pub spec fn are_impossible(facts: [Fact]) -> Bool {
   opaque
   every tree: Tree { not (is_possible(tree) and are_so(facts, tree)) }
 }
 
-// Each clue that an option is tried against spends one unit of patience.
 pub fn examine(facts: [Fact], patience: Int) -> Finding {
   claim if result == :impossible { are_impossible(facts) }
 
@@ -43,7 +46,7 @@ spec fn any_fits(leads: [Lead], world: World) -> Bool {
 
 type Inquest {
   patience: Int,
-  blame: Map<Choice, Int> = Map(),  // the dead ends that each choice has been
+  blame: Map<Way, Int> = Map(),  // the dead ends that each route has had a hand in
 }
 
 fn Inquest.search(edit self, choices: [Choice]) -> Finding {
@@ -100,13 +103,26 @@ fn Inquest.follow(edit self, deduction: Deduction, choice: Choice, open: [Choice
       }
     }
 
-    @patience -= deduction.size() + 1
+    @patience -= units_per_clue * (deduction.size() + 1)
     var next = copy deduction
     next.assume(option) catch Absurd(_) { continue }
     leads.push(Lead { deduction: next, open: open.filter(other => other != choice) })
   }
 
   leads
+}
+
+// The routes that a choice bears on.
+fn ways_in(choice: Choice) -> List<Way> {
+  match choice.options.first()?.first() {
+    some(:makes(way, _)) => [way]
+    some(:same(a, b)) => [a, b].filter_map(part => part.way())
+    else => []
+  }
+}
+
+fn Inquest.blame_for(self, choice: Choice) -> Int {
+  ways_in(choice).sum(way => @blame.get(way) else 0)
 }
 
 // Follows the choice that leaves the fewest leads, and of those the most troublesome. It's none if
@@ -116,8 +132,7 @@ fn Inquest.narrowest(edit self, lead: Lead) -> List<Lead>? {
     if lead.fits(world) and result is some(leads) { any_fits(leads, world) }
   }
 
-  choices =
-    (lead.deduction.open_choices() + lead.open).sorted_by(choice => -(@blame.get(choice) else 0))
+  choices = (lead.deduction.open_choices() + lead.open).sorted_by(choice => -@blame_for(choice))
   var narrowest: List<Lead>? = none
   for choice in choices {
     invariant every world: World {
@@ -125,7 +140,10 @@ fn Inquest.narrowest(edit self, lead: Lead) -> List<Lead>? {
     }
 
     leads = @follow(lead.deduction, choice, lead.open)
-    if leads.is_empty() { @blame.increment(choice) }
+    if leads.is_empty() {
+      for way in ways_in(choice) { @blame.increment(way) }
+    }
+
     if leads.size <= 1 { return leads }
     if narrowest is none or narrowest is some(found) and leads.size < found.size {
       narrowest = leads
