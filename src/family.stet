@@ -4,7 +4,7 @@ import ./facts { Statement, is_true }
 import ./fit
 import ./inquest
 import ./meaning { are_so, is_possible }
-import ./puzzle { Conflict }
+import ./puzzle { Conflict, Impasse }
 import ./tree { Id, Person, Tree, is_line_of_ancestors, parents_are_older }
 
 pub type Family { pub readonly tree: Tree, pub readonly statements: List<Statement> }
@@ -47,10 +47,13 @@ pub fn Family.consider(
   // No family could have both what's refused and what's cited against it.
   claim if result is :refused(conflict) { rule_out(@statements, conflict.statements, statement) }
 
+  // Nothing is cited needlessly.
+  claim if result is :refused(conflict) { are_needed(@statements, conflict.statements, statement) }
+
   before = Tree { ..@tree, people: @tree.people + newcomers }
   fitted = fit.fit(before, @statements, statement, patience) catch e {
     return match e {
-      Conflict(conflict) => @confirm(conflict, statement, patience)
+      Impasse(impasse) => @confirm(impasse, statement, patience)
       fit.Tangle(tangle) => :baffled(tangle.statements)
     }
   }
@@ -64,10 +67,24 @@ pub fn Family.consider(
   :accepted(fitted.became)
 }
 
-// A refusal only stands if the inquest agrees with the search.
-fn Family.confirm(self, conflict: Conflict, statement: Statement, patience: Int) -> Verdict {
+// A refusal only stands if each cited statement is shown to matter, and the inquest agrees with the
+// search.
+fn Family.confirm(self, impasse: Impasse, statement: Statement, patience: Int) -> Verdict {
   claim result is not :accepted(_)
   claim if result is :refused(sure) { rule_out(@statements, sure.statements, statement) }
+  claim if result is :refused(sure) { are_needed(@statements, sure.statements, statement) }
+
+  conflict = impasse.conflict
+  for index, spared in conflict.statements {
+    invariant every done in conflict.statements[..index] {
+      not rule_out(@statements, all_but(done, conflict.statements), statement)
+    }
+
+    others = conflict.statements.filter(at => at != spared)
+    if not @has_room(impasse.without[index], others, statement) {
+      panic("the search cited a statement that it couldn't show to matter")
+    }
+  }
 
   cited = conflict.statements.map(at => @statements[at])
   match inquest.examine(cited.flatten() + statement, patience) {
@@ -77,6 +94,15 @@ fn Family.confirm(self, conflict: Conflict, statement: Statement, patience: Int)
   }
 }
 
+// Whether the tree is a family in which these statements and the new one are all true.
+fn Family.has_room(self, example: Tree, cited: [Int], new: Statement) -> Bool {
+  claim if result { not rule_out(@statements, cited, new) }
+
+  example.is_sound()
+    and is_true(new, example)
+    and cited.all(at => is_true(@statements[at], example))
+}
+
 // Whether no possible family, of any size, has the cited statements and the new one all so.
 pub spec fn rule_out(statements: [Statement], cited: [Int], new: Statement) -> Bool {
   (every at in cited { 0 <= at < statements.size }) and every tree: Tree {
@@ -84,6 +110,13 @@ pub spec fn rule_out(statements: [Statement], cited: [Int], new: Statement) -> B
       and are_so(new, tree)
       and every at in cited { are_so(statements[at], tree) })
   }
+}
+
+spec fn all_but(spared: Int, cited: [Int]) -> [Int] { cited.filter(at => at != spared) }
+
+// Whether some family has the new statement and all the cited ones but one, whichever that is.
+pub spec fn are_needed(statements: [Statement], cited: [Int], new: Statement) -> Bool {
+  every spared in cited { not rule_out(statements, all_but(spared, cited), new) }
 }
 
 pub proof fn nobody_is_their_own_ancestor(family: Family, line: [Id]) {

@@ -19,7 +19,7 @@ const second_thoughts = 50
 // Patience ran out before it was clear whether these statements rule the new one out.
 pub data Tangle { statements: List<Int> }
 
-// Fails with a Conflict or a Tangle.
+// Fails with an Impasse or a Tangle.
 pub fn fit(tree: Tree, earlier: [Statement], new: Statement, budget: Int) -> Fitted {
   if is_true(new, tree) { return Fitted { tree, became: Map() } }
 

@@ -4,6 +4,7 @@
 // or loose, which lets it be true in any way. Only as many are loosened as have to be.
 import ./draft { Draft }
 import ./facts { Fact, Statement }
+import ./ink { ink }
 import ./kin { Route }
 import ./search { Search }
 import ./sketch { Sketch, Snag }
@@ -22,6 +23,9 @@ pub type Puzzle {
 
 // These statements can't all be true with the new one, though they could without any one of them.
 pub data Conflict { statements: List<Int>, snags: List<Snag> }
+
+// For each of the conflict's statements, `without` has a tree in which all but that one are true.
+pub data Impasse { conflict: Conflict, without: List<Tree> }
 
 // Every earlier statement has to be true in `tree`, which has to have the new one's people too.
 pub fn Puzzle.new(tree: Tree, statements: [Statement], new: Statement) -> Puzzle {
@@ -89,11 +93,11 @@ fn Puzzle.is_solvable(self, edit search: Search, pinned: [Int], loose: [Int]) ->
   @solve(edit search, pinned, loose) is not none
 }
 
-// Adds to `loose` until the puzzle can be solved with the rest pinned, or fails with a Conflict.
+// Adds to `loose` until the puzzle can be solved with the rest pinned, or fails with an Impasse.
 // If patience runs out, `loose` has the statements that were found to be in the way so far.
 pub fn Puzzle.loosen(self, edit search: Search, edit loose: List<Int>) {
   loop {
-    if not @is_solvable(edit search, [], loose) { fail @conflict(edit search, loose) }
+    if not @is_solvable(edit search, [], loose) { fail @impasse(edit search, loose) }
     pinned = @others(loose)
     if @is_solvable(edit search, pinned, loose) { break }
     loose.push(@first_in_the_way(edit search, pinned, loose))
@@ -120,15 +124,18 @@ fn Puzzle.first_in_the_way(self, edit search: Search, pinned: [Int], loose: [Int
   pinned[solvable]
 }
 
-fn Puzzle.conflict(self, edit search: Search, suspects: [Int]) -> Conflict {
-  var statements = suspects.sorted()
+fn Puzzle.impasse(self, edit search: Search, suspects: [Int]) -> Impasse {
+  var statements = suspects.sorted(), without = List<Tree>()
   for suspect in statements.reversed() {
     fewer = statements.filter(at => at != suspect)
-    if not @is_solvable(edit search, [], fewer) { statements = fewer }
+    match @solve(edit search, [], fewer) {
+      some(sketch) => without.insert(0, ink(sketch, @tree))
+      none => statements = fewer
+    }
   }
 
   // Search once more, to collect the snags of just these statements.
   search.snags.clear()
   _ = @is_solvable(edit search, [], statements)
-  Conflict { statements, snags: search.snags }
+  Impasse { conflict: Conflict { statements, snags: search.snags }, without }
 }
