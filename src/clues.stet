@@ -1,7 +1,7 @@
 // Breaks facts down into small clues about the people who play each part in them.
 import ./facts { Fact }
 import ./kin { Move, Route, Term }
-import ./meaning { Trail, are_so, is_move, is_relative, is_so, is_walk, person }
+import ./meaning { Trail, are_so_of, is_move, is_relative, is_so, is_walk, person }
 import ./tree { Id, Sex, Tree }
 
 // One of the routes for one word of a fact. "Twice over" has two.
@@ -10,6 +10,7 @@ pub data Way { fact: Int, word: Int, number: Int }
 // Somebody whom the facts call for. One person may play many parts.
 pub type Part =
   | named(Id)
+  | stranger                    // who may be anybody, even somebody who is named
   | stop(fact: Int, word: Int)  // whoever a word of a chain starts from
   | on_route(Way, step: Int)
   // The parents of the half sibling at this step: the one that the next shares, and the other.
@@ -38,8 +39,9 @@ pub type Clue =
 // All the clues of at least one of these options are true.
 pub data Choice { options: List<List<Clue>> }
 
-// A tree, with a trail through it for each fact. That settles who plays each part.
-pub spec data World { tree: Tree, trails: List<Trail> }
+// A tree, with a trail through it for each fact, and somebody to be the stranger. That settles who
+// plays each part.
+pub spec data World { tree: Tree, trails: List<Trail>, stranger: Id }
 
 spec fn World.trail(self, fact: Int) -> Trail { @trails.get(fact) else Trail {} }
 
@@ -51,6 +53,7 @@ pub spec fn World.who(self, part: Part) -> Id {
   opaque
   match part {
     :named(id) => id
+    :stranger => @stranger
     :stop(fact, word) => @trail(fact).stops.get(word) else 0
     :on_route(way, step) => @route(way).people.get(step) else 0
     :parent_of_half(way, step, is_shared) => {
@@ -112,23 +115,23 @@ spec fn World.shows(self, at: Int, fact: Fact) -> Bool {
   }
 }
 
-pub spec fn World.shows_all(self, facts: [Fact]) -> Bool {
-  every at, fact in facts { @shows(at, fact) }
+pub spec fn World.shows_all(self, facts: [Fact], stranger: Id?) -> Bool {
+  every at, fact in facts { @shows(at, fact.recast(stranger, @stranger)) }
 }
 
 // Wherever the facts are so, each of these choices has an option that's true.
-pub fn choices_in(facts: [Fact]) -> List<Choice> {
+pub fn choices_in(facts: [Fact], stranger: Id? = none) -> List<Choice> {
   claim every world: World {
-    if world.shows_all(facts) { world.allows_all(result) }
+    if world.shows_all(facts, stranger) { world.allows_all(result) }
   }
 
   var choices = List<Choice>()
   for at, fact in facts {
     invariant every world: World {
-      if world.shows_all(facts) { world.allows_all(choices) }
+      if world.shows_all(facts, stranger) { world.allows_all(choices) }
     }
 
-    choices.append(of_fact(at, fact))
+    choices.append(of_fact(at, fact, stranger))
   }
 
   choices
@@ -146,40 +149,48 @@ fn exactly(earlier: Date, years: Int, later: Date) -> List<Clue> {
   [:gap(Gap { earlier, years, later }), :gap(Gap { earlier: later, years: -years, later: earlier })]
 }
 
-fn birth(id: Id) -> Date { :birth(:named(id)) }
+fn part_of(id: Id, stranger: Id?) -> Part {
+  if id == stranger { :stranger } else { :named(id) }
+}
 
-fn of_fact(at: Int, fact: Fact) -> List<Choice> {
+fn birth(id: Id, stranger: Id?) -> Date { :birth(part_of(id, stranger)) }
+
+fn of_fact(at: Int, fact: Fact, stranger: Id?) -> List<Choice> {
   claim every world: World {
-    if world.shows(at, fact) { world.allows_all(result) }
+    if world.shows(at, fact.recast(stranger, world.stranger)) { world.allows_all(result) }
   }
 
   clues: List<Clue> = match fact {
-    :related(subject, anchor, chain) => return of_chain(at, anchor, chain, subject)
-    :sex(id, sex) => [:sex(:named(id), sex)]
-    :older(elder, younger) => [:gap(Gap { earlier: birth(elder), years: 1, later: birth(younger) })]
-    :same_age(a, b) => exactly(birth(a), 0, birth(b))
-    :born(id, year) => exactly(:year_zero, year, birth(id))
-    :aged(id, years) => exactly(birth(id), years, :photograph)
-    :pictured(id) => [:gap(Gap { earlier: birth(id), years: 0, later: :photograph })]
+    :related(subject, anchor, chain) =>
+      return of_chain(at, part_of(anchor, stranger), chain, part_of(subject, stranger))
+    :sex(id, sex) => [:sex(part_of(id, stranger), sex)]
+    :older(elder, younger) => [
+      :gap(Gap { earlier: birth(elder, stranger), years: 1, later: birth(younger, stranger) }),
+    ]
+    :same_age(a, b) => exactly(birth(a, stranger), 0, birth(b, stranger))
+    :born(id, year) => exactly(:year_zero, year, birth(id, stranger))
+    :aged(id, years) => exactly(birth(id, stranger), years, :photograph)
+    :pictured(id) => [:gap(Gap { earlier: birth(id, stranger), years: 0, later: :photograph })]
   }
 
   [certainly(clues)]
 }
 
-fn of_chain(fact: Int, anchor: Id, chain: [Term], subject: Id) -> List<Choice> {
+fn of_chain(fact: Int, anchor: Part, chain: [Term], subject: Part) -> List<Choice> {
   claim every world: World {
-    if world.trail(fact).leads(world.tree, anchor, chain, subject) { world.allows_all(result) }
+    if world.trail(fact).leads(world.tree, world.who(anchor), chain, world.who(subject)) {
+      world.allows_all(result)
+    }
   }
 
   var choices: List<Choice> = [
-    certainly([
-      :same(:named(anchor), :stop(fact, 0)),
-      :same(:named(subject), :stop(fact, chain.size)),
-    ]),
+    certainly([:same(anchor, :stop(fact, 0)), :same(subject, :stop(fact, chain.size))]),
   ]
   for word, term in chain {
     invariant every world: World {
-      if world.trail(fact).leads(world.tree, anchor, chain, subject) { world.allows_all(choices) }
+      if world.trail(fact).leads(world.tree, world.who(anchor), chain, world.who(subject)) {
+        world.allows_all(choices)
+      }
     }
 
     choices.append(of_word(fact, word, term))
@@ -288,36 +299,37 @@ fn of_move(way: Way, step: Size, move: Move) -> List<Clue> {
   }
 }
 
+spec fn World.is_witness(self, facts: [Fact], stranger: Id?, who: Id, tree: Tree) -> Bool {
+  @tree == tree and @stranger == who and @trails.size == facts.size and @shows_all(facts, stranger)
+}
+
 // So if no world shows the facts, no tree makes them so.
-pub proof fn some_world_shows(facts: [Fact], tree: Tree) {
-  require are_so(facts, tree)
-  claim any world: World {
-    world.tree == tree and world.trails.size == facts.size and world.shows_all(facts)
-  }
+pub proof fn some_world_shows(facts: [Fact], stranger: Id?, who: Id, tree: Tree) {
+  require are_so_of(facts, stranger, who, tree)
+  claim any world: World { world.is_witness(facts, stranger, who, tree) }
 
   if facts.is_empty() {
-    prove World { tree, trails: [] }.shows_all(facts)
+    prove World { tree, trails: [], stranger: who }.is_witness(facts, stranger, who, tree)
     return
   }
 
   (earlier, last) = (facts[..facts.size - 1], facts[facts.size - 1])
-  some_world_shows(earlier, tree)
+  some_world_shows(earlier, stranger, who, tree)
   prove every before: World {
-    if before.tree == tree and before.trails.size == earlier.size and before.shows_all(earlier) {
-      any world: World {
-        world.tree == tree and world.trails.size == facts.size and world.shows_all(facts)
-      }
+    if before.is_witness(earlier, stranger, who, tree) {
+      any world: World { world.is_witness(facts, stranger, who, tree) }
     }
   } by {
-    if last is :related(subject, anchor, chain) {
+    if last.recast(stranger, who) is :related(subject, anchor, chain) {
       unfold meaning.is_related(tree, anchor, chain, subject)
       prove every trail: Trail {
         if trail.leads(tree, anchor, chain, subject) {
-          World { tree, trails: before.trails + [trail] }.shows_all(facts)
+          World { ..before, trails: before.trails + [trail] }.is_witness(facts, stranger, who, tree)
         }
       }
     } else {
-      prove World { tree, trails: before.trails + [Trail {}] }.shows_all(facts)
+      longer = World { ..before, trails: before.trails + [Trail {}] }
+      prove longer.is_witness(facts, stranger, who, tree)
     }
   }
 }

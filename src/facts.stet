@@ -24,6 +24,26 @@ pub fn Fact.people(self) -> List<Id> {
   }
 }
 
+// The same fact, once the stranger has turned out to be `who`.
+pub fn Fact.recast(self, stranger: Id?, who: Id) -> Fact {
+  claim if not @people().any(id => id == stranger) { result == self }
+
+  match self {
+    :related(subject, anchor, chain) =>
+      :related(swapped(subject, stranger, who), swapped(anchor, stranger, who), chain)
+    :sex(id, sex) => :sex(swapped(id, stranger, who), sex)
+    :older(elder, younger) => :older(swapped(elder, stranger, who), swapped(younger, stranger, who))
+    :same_age(a, b) => :same_age(swapped(a, stranger, who), swapped(b, stranger, who))
+    :born(id, year) => :born(swapped(id, stranger, who), year)
+    :aged(id, years) => :aged(swapped(id, stranger, who), years)
+    :pictured(id) => :pictured(swapped(id, stranger, who))
+  }
+}
+
+fn swapped(id: Id, stranger: Id?, who: Id) -> Id {
+  if id == stranger { who } else { id }
+}
+
 // The routes by which a relationship holds in the tree. It's none for any other fact.
 pub fn Fact.routes(self, tree: Tree) -> List<Route>? {
   :related(subject, anchor, chain) = self else return none

@@ -17,3 +17,16 @@ test "each kind of fact is true of the right people only" {
 test "nobody is pictured before they're born" {
   expect not Fact.pictured(Sample.hal.id()).holds(Tree { ..sample_tree(), taken: 1909 })
 }
+
+test "a stranger is recast wherever they stand, and nobody else is" {
+  chain: List<Term> = [Term { kin: :sibling }]
+  (a, b) = each((7, 1), (1, 7), (7, 7), (1, 2))
+  (c, d) = (if a == 7 { 3 } else { a }, if b == 7 { 3 } else { b })
+  expect Fact.related(a, b, chain).recast(7, 3) == :related(c, d, chain)
+  expect Fact.older(a, b).recast(7, 3) == :older(c, d)
+  expect Fact.same_age(a, b).recast(7, 3) == :same_age(c, d)
+  expect Fact.sex(a, :male).recast(7, 3) == :sex(c, :male)
+  expect Fact.born(a, 1900).recast(7, 3) == :born(c, 1900)
+  expect Fact.aged(a, 20).recast(7, 3) == :aged(c, 20)
+  expect Fact.pictured(a).recast(7, 3) == :pictured(c)
+}

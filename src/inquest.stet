@@ -3,8 +3,8 @@
 import ./clues { Choice, Clue, Way, World }
 import ./deduction { Absurd, Deduction }
 import ./facts { Fact }
-import ./meaning { are_so, is_possible }
-import ./tree { Tree }
+import ./meaning { are_so_of, is_possible }
+import ./tree { Id, Tree }
 
 pub type Finding = impossible | conceivable | undecided
 
@@ -12,23 +12,30 @@ pub type Finding = impossible | conceivable | undecided
 // does in the search.
 const units_per_clue = 5
 
-// Whether no possible family, of any size, makes all these facts so.
-pub spec fn are_impossible(facts: [Fact]) -> Bool {
+// Whether no possible family, of any size, makes all these facts so, whoever the stranger is.
+pub spec fn are_impossible(facts: [Fact], stranger: Id?) -> Bool {
   opaque
-  every tree: Tree { not (is_possible(tree) and are_so(facts, tree)) }
+  every tree: Tree {
+    every who: Id {
+      not (is_possible(tree) and are_so_of(facts, stranger, who, tree))
+    }
+  }
 }
 
-pub fn examine(facts: [Fact], patience: Int) -> Finding {
-  claim if result == :impossible { are_impossible(facts) }
+// Different ids are different people, except that the stranger may be anybody.
+pub fn examine(facts: [Fact], patience: Int, stranger: Id? = none) -> Finding {
+  claim if result == :impossible { are_impossible(facts, stranger) }
 
-  choices = clues.choices_in(facts)
+  choices = clues.choices_in(facts, stranger)
   var inquest = Inquest { patience }
   finding = inquest.search(choices)
-  prove if finding == :impossible {
-    every tree: Tree { not (is_possible(tree) and are_so(facts, tree)) }
-  } by {
-    prove every tree: Tree { not (is_possible(tree) and are_so(facts, tree)) } by {
-      clues.some_world_shows(facts, tree)
+  prove if finding == :impossible { are_impossible(facts, stranger) } by {
+    prove every tree: Tree {
+      every who: Id {
+        not (is_possible(tree) and are_so_of(facts, stranger, who, tree))
+      }
+    } by {
+      clues.some_world_shows(facts, stranger, who, tree)
     }
   }
 

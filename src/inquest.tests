@@ -15,6 +15,14 @@ expect examine(cousins(1, 3), plenty) == :impossible
 expect examine(cousins(1, 3), 50) == :undecided
 expect examine([], plenty) == :conceivable
 
+test "a stranger may be somebody who is named, unless the facts tell them apart" {
+  mother: List<Term> = [Term { kin: :ancestor(1), sex: :female }]
+  two_mothers: List<Fact> = [:related(1, 0, mother), :related(2, 0, mother)]
+  expect examine(two_mothers, plenty) == :impossible
+  expect examine(two_mothers, plenty, stranger: 2) == :conceivable
+  expect examine(two_mothers + [Fact.older(1, 2)], plenty, stranger: 2) == :impossible
+}
+
 test "what's true of a real family is conceivable" {
   var rng = random.new(each(0..20))
   real = hidden_family(edit rng, 18, is_respectable: false)

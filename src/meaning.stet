@@ -122,6 +122,11 @@ pub spec fn are_so(facts: [Fact], tree: Tree) -> Bool {
   every fact in facts { is_so(fact, tree) }
 }
 
+// Whether the facts are so with `who` in the place of the stranger, if there is one.
+pub spec fn are_so_of(facts: [Fact], stranger: Id?, who: Id, tree: Tree) -> Bool {
+  every fact in facts { is_so(fact.recast(stranger, who), tree) }
+}
+
 pub proof fn related_to_themselves(tree: Tree, id: Id) {
   claim is_related(tree, id, [], id)
 
