@@ -47,7 +47,8 @@
   it refused. It's no answer if it names its subject, or if she takes Tom for the other sex. Her
   opening words about Edna aren't such a question.
 - A stranger may turn out to be someone who was spoken of but not yet seen, or, if there's no room for
-  another such relative, someone who was pointed out before. Otherwise Vi supplies a name.
+  another such relative, anyone at all: "that is Edna's son's mother" is Edna. Otherwise Vi supplies a
+  name. She only refuses a stranger who could be nobody, new or known, and cites what shows that.
 - Once a remark names one of Vi's inventions, she makes a numbered statement of who they are, even if
   she then refuses the remark. Until then she may rename, move or forget them.
 - Everyone has one mother and one father, who were married. Any two people may marry, unless one

@@ -3,7 +3,7 @@ import random { Rng }
 import unicode
 import ./cast { Cast }
 import ./facts { Fact, Statement }
-import ./family { Family, Verdict }
+import ./family { Family, Verdict, is_fair }
 import ./kin { Term }
 import ./relation
 import ./words
@@ -139,7 +139,7 @@ pub fn Evening.identify(self, someone: Someone) -> Id? {
 
 // A remark as facts. Its newcomers only join the family if it's accepted.
 type Proposal {
-  known: Id?,  // the subject, if they're in the family already
+  known: Id?,  // the subject, unless Vi takes them for somebody new
   subject: Id = 0,
   facts: Statement = [],
   newcomers: List<Person> = [],
@@ -244,24 +244,18 @@ fn Evening.lookalikes(self, remark: Remark) -> List<Id> {
   })
 }
 
-// Whom a remark could be about, the likeliest first, where none stands for someone new.
-fn Evening.subjects(self, remark: Remark) -> List<Id?> {
-  if remark.subject is some(someone) { return [@identify(someone)] }
+// Whoever has been described in these words before.
+fn Evening.described(self, remark: Remark) -> Id? {
+  given = try remark.description
   for id, description in @descriptions {
-    if remark.description is some(given) and unicode.equals_no_case(given, description) {
-      return [id]
-    }
+    if unicode.equals_no_case(given, description) { return id }
   }
 
-  // A face that has been pointed out before comes last, for when there's no room for another, as
-  // with "Edna's mother".
-  var unseen = List<Id?>(), seen = List<Id?>()
-  for id in @lookalikes(remark) {
-    if @pictured().has(id) or @is_in_the_room(id) { seen.push(id) } else { unseen.push(id) }
-  }
+  none
+}
 
-  unseen.push(none)
-  unseen + seen
+pub fn Evening.is_about_a_stranger(self, remark: Remark) -> Bool {
+  remark.subject is none and @described(remark) is none
 }
 
 // Puts the speaker's remark to the family, which ends their turn.
@@ -274,21 +268,88 @@ pub fn Evening.hear(edit self, remark: Remark, wording: Str) -> Outcome {
       and quote.words == wording
   }
 
+  // If a remark doesn't say whom it's about, what's cited has to rule it out for everybody.
+  claim if succeeds {
+    is_fair(
+      result.verdict,
+      @family.statements,
+      result.facts,
+      if (old self).is_about_a_stranger(remark) { result.subject } else { none },
+    )
+  }
+
   claim if succeeds and result.verdict is not :accepted(_) { only_vi_spoke(old self, self) }
   claim if succeeds { @turn == (old @turn + 1) % @players.size } else { identical(self, old self) }
 
-  // Every pronoun is looked up before anything changes.
-  proposals = @subjects(remark).map(known => @propose(remark, known))
-  var reported: Outcome? = none
-  for proposal in proposals {
-    outcome = @put(remark, proposal, wording)
-    is_accepted = outcome.verdict is :accepted(_)
-    if is_accepted or proposal.known is none or reported is none { reported = outcome }
-    if is_accepted { break }
+  outcome = if @is_about_a_stranger(remark) {
+    @place_stranger(remark, wording)
+  } else {
+    known = if remark.subject is some(someone) { @identify(someone) } else { @described(remark) }
+    @put(remark, @propose(remark, known), wording)
   }
 
   @pass()
-  reported else panic("a remark has at least one possible subject")
+  outcome
+}
+
+// Tries everyone whom a stranger could be, the likeliest first. A face that has been pointed out
+// before is for when there's no room for another, as with "Edna's mother".
+fn Evening.place_stranger(edit self, remark: Remark, wording: Str) -> Outcome {
+  claim if succeeds {
+    is_fair(result.verdict, @family.statements, result.facts, result.subject)
+  }
+
+  claim if succeeds and result.verdict is not :accepted(_) { only_vi_spoke(old self, self) }
+
+  // Every pronoun is looked up before anything changes.
+  stranger = @propose(remark, none)
+  var unseen = List<Proposal>(), seen = List<Proposal>()
+  for id in @lookalikes(remark) {
+    proposal = @propose(remark, id)
+    if @pictured().has(id) or @is_in_the_room(id) {
+      seen.push(proposal)
+    } else {
+      unseen.push(proposal)
+    }
+  }
+
+  if @put_any(remark, unseen, wording) is some(accepted) { return accepted }
+  outcome = @put(remark, stranger, wording)
+  if outcome.verdict is :accepted(_) { return outcome }
+  if @put_any(remark, seen, wording) is some(accepted) { return accepted }
+  if outcome.verdict is :baffled(_) { return outcome }
+
+  // That only shows that they're nobody new, and nobody who fits Vi's present guesses.
+  match @family.identify(stranger.newcomers, stranger.facts, stranger.subject) {
+    :nobody(verdict) => Outcome { ..outcome, verdict }
+    :could_be(who) => {
+      facts = stranger.facts.map(fact => fact.recast(stranger.subject, who))
+      found = @put(remark, Proposal { ..stranger, known: who, subject: who, facts }, wording)
+      if found.verdict is :refused(_) {
+        panic("the stranger could be this person, and then couldn't")
+      }
+
+      found
+    }
+  }
+}
+
+// Returns the outcome of the first proposal that's accepted.
+fn Evening.put_any(edit self, remark: Remark, proposals: [Proposal], wording: Str) -> Outcome? {
+  claim if result is some(outcome) {
+    outcome.verdict is :accepted(_)
+  } else {
+    only_vi_spoke(old self, self)
+  }
+
+  for proposal in proposals {
+    invariant only_vi_spoke(old self, self)
+
+    outcome = @put(remark, proposal, wording)
+    if outcome.verdict is :accepted(_) { return outcome }
+  }
+
+  none
 }
 
 fn Evening.put(edit self, remark: Remark, take proposal: Proposal, wording: Str) -> Outcome {

@@ -38,3 +38,37 @@ test "a stranger's sex is whichever saves a marriage" {
   spouse = evening.say("that is Edna's spouse").subject
   expect evening.family.tree.spouses(edna) == [spouse] and lore.seems(evening.name(spouse)) == :male
 }
+
+// Whether a family that has heard only these of the evening's statements accepts the facts, with
+// somebody or other as the stranger.
+fn Evening.has_room_for(self, cited: [Int], facts: Statement, stranger: Id) -> Bool {
+  var family = Family(List.filled(stranger + 1, Person {}))
+  for at in cited {
+    expect family.consider([], @family.statements[at]) is :accepted(_)
+  }
+
+  List<Id>.filled_by(stranger + 1, id => id).any(who => {
+    var trial = copy family
+    trial.consider([], facts.map(fact => fact.recast(stranger, who))) is :accepted(_)
+  })
+}
+
+// There are so few of these that a stranger often has to be somebody who is known.
+const forebears = "mother father parent grandmother grandfather mother's_father father's_mother"
+
+test "what's cited against a stranger leaves nobody for them to be, and each statement is needed" {
+  var rng = random.new(each(0..30)), evening = evening_of(["Ann"])
+  for _ in 0..12 {
+    relative = forebears.words().list()[rng.below(7)].replace("_", " ")
+    subject = ["that", "that", "Kim", "Lee"][rng.below(4)]
+    outcome = evening.say("{subject} is Edna's {relative}, aged {30 + 20 * rng.below(3)}")
+    expect outcome.verdict is not :baffled(_)
+    :refused(conflict) = outcome.verdict else continue
+    if subject != "that" { continue }
+    cited = conflict.statements
+    expect not evening.has_room_for(cited, outcome.facts, outcome.subject)
+    for spared in cited {
+      expect evening.has_room_for(cited.filter(at => at != spared), outcome.facts, outcome.subject)
+    }
+  }
+}

@@ -3,8 +3,8 @@
 import ./facts { Statement, is_true }
 import ./fit
 import ./inquest
-import ./meaning { are_so, is_possible }
-import ./puzzle { Conflict, Impasse }
+import ./meaning { are_so, are_so_of, is_possible }
+import ./puzzle { Conflict, Example, Impasse }
 import ./tree { Id, Person, Tree, is_line_of_ancestors, parents_are_older }
 
 pub type Family { pub readonly tree: Tree, pub readonly statements: List<Statement> }
@@ -19,6 +19,8 @@ pub type Verdict =
   | accepted(became: Map<Id, Id>)  // who each invented person turned out to be
   | refused(Conflict)
   | baffled(List<Int>)  // patience ran out, with these statements in the way
+
+pub type Identity = could_be(Id) | nobody(Verdict)
 
 pub fn Family.new(take people: List<Person>) -> Family {
   start = Tree { people }
@@ -44,16 +46,12 @@ pub fn Family.consider(
     result is :accepted(_) and @tree == old @tree
   }
 
-  // No family could have both what's refused and what's cited against it.
-  claim if result is :refused(conflict) { rule_out(@statements, conflict.statements, statement) }
-
-  // Nothing is cited needlessly.
-  claim if result is :refused(conflict) { are_needed(@statements, conflict.statements, statement) }
+  claim is_fair(result, @statements, statement, none)
 
   before = Tree { ..@tree, people: @tree.people + newcomers }
   fitted = fit.fit(before, @statements, statement, patience) catch e {
     return match e {
-      Impasse(impasse) => @confirm(impasse, statement, patience)
+      Impasse(impasse) => @confirm(impasse, statement, none, patience)
       fit.Tangle(tangle) => :baffled(tangle.statements)
     }
   }
@@ -67,56 +65,85 @@ pub fn Family.consider(
   :accepted(fitted.became)
 }
 
+// Looks for somebody whom a stranger could be, among everyone that the statements name as well.
+pub fn Family.identify(self, newcomers: [Person], statement: Statement, stranger: Id) -> Identity {
+  require not @tree.has(stranger)
+  claim if result is :nobody(verdict) {
+    verdict is not :accepted(_) and is_fair(verdict, @statements, statement, stranger)
+  }
+
+  before = Tree { ..@tree, people: @tree.people + newcomers }
+  who = fit.identify(before, @statements, statement, stranger, fit.patience) catch e {
+    return :nobody(match e {
+      Impasse(impasse) => @confirm(impasse, statement, stranger, fit.patience)
+      fit.Tangle(tangle) => :baffled(tangle.statements)
+    })
+  }
+
+  :could_be(who)
+}
+
 // A refusal only stands if each cited statement is shown to matter, and the inquest agrees with the
 // search.
-fn Family.confirm(self, impasse: Impasse, statement: Statement, patience: Int) -> Verdict {
-  claim result is not :accepted(_)
-  claim if result is :refused(sure) { rule_out(@statements, sure.statements, statement) }
-  claim if result is :refused(sure) { are_needed(@statements, sure.statements, statement) }
+fn Family.confirm(self, impasse: Impasse, new: Statement, stranger: Id?, patience: Int) -> Verdict {
+  require if stranger is some(id) { not @tree.has(id) }
+  claim result is not :accepted(_) and is_fair(result, @statements, new, stranger)
 
   conflict = impasse.conflict
   for index, spared in conflict.statements {
     invariant every done in conflict.statements[..index] {
-      not rule_out(@statements, all_but(done, conflict.statements), statement)
+      not rule_out(@statements, all_but(done, conflict.statements), new, stranger)
     }
 
     others = conflict.statements.filter(at => at != spared)
-    if not @has_room(impasse.without[index], others, statement) {
+    if not @has_room(impasse.without[index], others, new, stranger) {
       panic("the search cited a statement that it couldn't show to matter")
     }
   }
 
   cited = conflict.statements.map(at => @statements[at])
-  match inquest.examine(cited.flatten() + statement, patience) {
+  match inquest.examine(cited.flatten() + new, patience, stranger) {
     :impossible => :refused(conflict)
     :undecided => :baffled(conflict.statements)
     :conceivable => panic("the search cited statements that don't stand in the way")
   }
 }
 
-// Whether the tree is a family in which these statements and the new one are all true.
-fn Family.has_room(self, example: Tree, cited: [Int], new: Statement) -> Bool {
-  claim if result { not rule_out(@statements, cited, new) }
+// Whether the example is a family in which these statements and the new one are all true.
+fn Family.has_room(self, example: Example, cited: [Int], new: Statement, stranger: Id?) -> Bool {
+  claim if result { not rule_out(@statements, cited, new, stranger) }
 
-  example.is_sound()
-    and is_true(new, example)
-    and cited.all(at => is_true(@statements[at], example))
+  example.tree.is_sound()
+    and is_true(new.map(fact => fact.recast(stranger, example.who)), example.tree)
+    and cited.all(at => is_true(@statements[at], example.tree))
 }
 
-// Whether no possible family, of any size, has the cited statements and the new one all so.
-pub spec fn rule_out(statements: [Statement], cited: [Int], new: Statement) -> Bool {
+// Whether no possible family, of any size, has the cited statements and the new one all so, whoever
+// the stranger is.
+pub spec fn rule_out(statements: [Statement], cited: [Int], new: Statement, stranger: Id?) -> Bool {
   (every at in cited { 0 <= at < statements.size }) and every tree: Tree {
-    not (is_possible(tree)
-      and are_so(new, tree)
-      and every at in cited { are_so(statements[at], tree) })
+    every who: Id {
+      not (is_possible(tree)
+        and are_so_of(new, stranger, who, tree)
+        and every at in cited { are_so(statements[at], tree) })
+    }
   }
 }
 
 spec fn all_but(spared: Int, cited: [Int]) -> [Int] { cited.filter(at => at != spared) }
 
-// Whether some family has the new statement and all the cited ones but one, whichever that is.
-pub spec fn are_needed(statements: [Statement], cited: [Int], new: Statement) -> Bool {
-  every spared in cited { not rule_out(statements, all_but(spared, cited), new) }
+// A refusal is fair if what it cites rules the new statement out, and wouldn't with any one fewer.
+pub spec fn is_fair(
+  verdict: Verdict,
+  statements: [Statement],
+  new: Statement,
+  stranger: Id?,
+) -> Bool {
+  :refused(conflict) = verdict else return true
+  cited = conflict.statements
+  rule_out(statements, cited, new, stranger) and every spared in cited {
+    not rule_out(statements, all_but(spared, cited), new, stranger)
+  }
 }
 
 pub proof fn nobody_is_their_own_ancestor(family: Family, line: [Id]) {

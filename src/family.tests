@@ -71,18 +71,19 @@ test "running out of patience isn't mistaken for a conflict" {
 test "a refusal that the inquest has no patience for isn't passed off as certain" {
   impasse = Impasse { conflict: Conflict { statements: [], snags: [:too_close] }, without: [] }
   claimed: Statement = [related(1, 0, Term { ..cousin, ways: 3 })]
-  expect family_of([]).confirm(impasse, claimed, 10) == :baffled([])
-  expect family_of([]).confirm(impasse, claimed, fit.patience) == :refused(impasse.conflict)
+  expect family_of([]).confirm(impasse, claimed, none, 10) == :baffled([])
+  expect family_of([]).confirm(impasse, claimed, none, fit.patience) == :refused(impasse.conflict)
 }
 
 test "an example only shows that there's room if it's sound, and has every statement" {
   family = family_of([related(1, 0, parent)])
   new: Statement = [related(2, 0, spouse)]
   both = family_of([related(1, 0, parent), related(2, 0, spouse)]).tree
-  expect family.has_room(both, [0], new)
-  expect not family.has_room(family.tree, [0], new)
-  expect not family.has_room(family_of(new).tree, [0], new)
-  expect not family.has_room(Tree { ..both, marriages: both.marriages + [(0, 1)] }, [0], new)
+  expect family.has_room(Example { tree: both }, [0], new, none)
+  unsound = Tree { ..both, marriages: both.marriages + [(0, 1)] }
+  for tree in [family.tree, family_of(new).tree, unsound] {
+    expect not family.has_room(Example { tree }, [0], new, none)
+  }
 }
 
 fn invented(family: Family) -> Int {

@@ -4,8 +4,9 @@ import ./facts { Statement, is_true }
 import ./puzzle { Puzzle }
 import ./scandal
 import ./search { OutOfPatience, Search }
+import ./sketch { Sketch }
 import ./tidy { Candidate, Tidier }
-import ./tree { Tree }
+import ./tree { Id, Tree }
 
 // For deciding whether a statement can be true. It's a few seconds' work.
 pub const patience = 50_000_000
@@ -24,19 +25,28 @@ pub fn fit(tree: Tree, earlier: [Statement], new: Statement, budget: Int) -> Fit
   if is_true(new, tree) { return Fitted { tree, became: Map() } }
 
   puzzle = Puzzle(tree, earlier, new)
-  var search = Search(budget), loose = List<Int>()
-  first = {
+  var loose = List<Int>()
+  var best = Candidate(first_solution(puzzle, budget, edit loose), tree)
+  improve(puzzle, loose, edit best)
+  rethink(puzzle, loose, edit best)
+  carry_over(best, tree)
+}
+
+// Finds somebody whom the stranger could be. It fails with an Impasse or a Tangle.
+pub fn identify(tree: Tree, earlier: [Statement], new: Statement, stranger: Id, budget: Int) -> Id {
+  var loose = List<Int>()
+  first_solution(Puzzle(tree, earlier, new, stranger), budget, edit loose).who(stranger)
+}
+
+fn first_solution(puzzle: Puzzle, budget: Int, edit loose: List<Int>) -> Sketch {
+  var search = Search(budget)
+  {
     puzzle.loosen(edit search, edit loose)
     puzzle.solve(edit search, puzzle.others(loose), loose)
       else panic("the puzzle was loosened until it had a solution")
   } catch OutOfPatience(_) {
     fail Tangle { statements: loose.sorted() }
   }
-
-  var best = Candidate(first, tree)
-  improve(puzzle, loose, edit best)
-  rethink(puzzle, loose, edit best)
-  carry_over(best, tree)
 }
 
 // Tidies the solutions that have these statements loose, and keeps the cheapest in `best`.

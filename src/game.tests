@@ -131,6 +131,29 @@ test "pointing at someone twice is no contradiction" {
   expect last_reply(["Rose is Edna's aunt", "she is Edna's aunt"]).starts_with("Oh, that's ")
 }
 
+test "a refusal of a stranger cites why they can't be somebody whom Vi knows, too" {
+  reply = last_reply(["Rose is Edna's mother", "Rose is 60", "that is Edna's mother, aged 50"])
+  expect reply.lines()[1..] == [`  3. Ann: "Rose is Edna's mother"`, `  4. Ben: "Rose is 60"`]
+}
+
+test "a stranger isn't refused for a guess of Vi's" {
+  side = each("mother", "father")
+  reply = last_reply([
+    "Tom is Edna's grandfather",
+    "Joe is Edna's grandfather",
+    "Tom is 90",
+    "Joe is 70",
+    "that is Edna's {side}'s father, aged 70",
+  ])
+  expect reply.starts_with("Why, that's Joe, ")
+}
+
+test "a stranger can be somebody whom the same remark names" {
+  expect last_reply(["that is Edna's son's mother"]).starts_with("Why, that's Edna, ")
+  expect last_reply(["that is Zed's son's mother and Zed's mother's daughter"])
+    .starts_with("Oh, that's Zed, ")
+}
+
 test "someone who wasn't born yet isn't mistaken for the stranger" {
   reply = last_reply(["Tom is Rose's elder brother", "Tom is 0", "that is Tom's sister"])
   expect reply.starts_with("Oh, that's ") and not reply.starts_with("Oh, that's Rose")

@@ -19,16 +19,25 @@ pub type Puzzle {
   earlier: List<Earlier>,
   count: Size,
   new: Statement,
+  stranger: Id?,  // who is in the new statement, and may turn out to be anybody
 }
 
 // These statements can't all be true with the new one, though they could without any one of them.
 pub data Conflict { statements: List<Int>, snags: List<Snag> }
 
-// For each of the conflict's statements, `without` has a tree in which all but that one are true.
-pub data Impasse { conflict: Conflict, without: List<Tree> }
+// `who` is the stranger in this tree, if the puzzle has one.
+pub data Example { tree: Tree, who: Id = 0 }
+
+// For each of the conflict's statements, `without` has an example of all but that one being true.
+pub data Impasse { conflict: Conflict, without: List<Example> }
 
 // Every earlier statement has to be true in `tree`, which has to have the new one's people too.
-pub fn Puzzle.new(tree: Tree, statements: [Statement], new: Statement) -> Puzzle {
+pub fn Puzzle.new(
+  tree: Tree,
+  statements: [Statement],
+  new: Statement,
+  stranger: Id? = none,
+) -> Puzzle {
   var earlier = List<Earlier>(), named = Set.of(new.flat_map(fact => fact.people()))
   for statement, facts in statements {
     for fact in facts {
@@ -37,7 +46,8 @@ pub fn Puzzle.new(tree: Tree, statements: [Statement], new: Statement) -> Puzzle
     }
   }
 
-  Puzzle { tree, named, earlier, count: statements.size, new }
+  named.retain(id => id != stranger)
+  Puzzle { tree, named, earlier, count: statements.size, new, stranger }
 }
 
 pub fn Puzzle.others(self, loose: [Int]) -> List<Int> {
@@ -124,12 +134,18 @@ fn Puzzle.first_in_the_way(self, edit search: Search, pinned: [Int], loose: [Int
   pinned[solvable]
 }
 
+fn Puzzle.example(self, take sketch: Sketch) -> Example {
+  stranger = @stranger else return Example { tree: ink(sketch, @tree) }
+  sketch.name(stranger)  // Or they'd be left out, if they have no relatives.
+  Example { tree: ink(sketch, @tree), who: sketch.who(stranger) }
+}
+
 fn Puzzle.impasse(self, edit search: Search, suspects: [Int]) -> Impasse {
-  var statements = suspects.sorted(), without = List<Tree>()
+  var statements = suspects.sorted(), without = List<Example>()
   for suspect in statements.reversed() {
     fewer = statements.filter(at => at != suspect)
     match @solve(edit search, [], fewer) {
-      some(sketch) => without.insert(0, ink(sketch, @tree))
+      some(sketch) => without.insert(0, @example(sketch))
       none => statements = fewer
     }
   }

@@ -78,6 +78,8 @@ pub fn Sketch.add_person(edit self, is_named: Bool = false) -> ignorable Id {
   id
 }
 
+pub fn Sketch.name(edit self, id: Id) { @named[@who(id)] = true }
+
 fn Sketch.join_sides(edit self, a: Side, b: Side) {
   if a == b { return }
   if a == (b ^ 1) { fail Snag.wrong_sex }
