@@ -54,6 +54,23 @@ pub fn Game.reply(edit self, text: Str) -> List<Text> {
   claim Evening.hear returned Outcome { verdict: :accepted(_), .. }
     or only_vi_spoke(old @vi.evening, @vi.evening)
 
+  // A refusal quotes just those statements that were shown to stand in the way.
+  claim every Evening.hear returned outcome {
+    if outcome.verdict is :refused(conflict) {
+      refusal.cites(result, @vi.evening.quotes, conflict.statements)
+    }
+  }
+
+  // A remark that's accepted is the latest statement, as it was typed and by whoever had the turn.
+  claim every Evening.hear returned outcome {
+    if outcome.verdict is :accepted(_) {
+      @vi.evening.family.statements.last() == outcome.facts
+        and @vi.evening.quotes.last() is some(quote)
+        and quote.speaker == old @vi.evening.speaker()
+        and quote.words == unicode.trim(text)
+    }
+  }
+
   // No reply drops, moves or rewords a statement.
   claim @vi.evening.family.statements.starts_with(old @vi.evening.family.statements)
   claim @vi.evening.quotes.starts_with(old @vi.evening.quotes)

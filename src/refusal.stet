@@ -1,19 +1,36 @@
 // What Vi says when she won't have a remark, or can't follow it.
 import ./cast { listed }
-import ./evening { Evening, Outcome }
+import ./evening { Evening, Outcome, Quote }
 import ./lines { Confusion }
 import ./puzzle { Conflict }
 import ./sketch { Snag }
 import ./tree { Id, youngest_parent }
 
+// Whether the line has a statement's number, and that statement's words.
+spec fn is_citation(line: Str, quotes: [Quote], statement: Int) -> Bool {
+  0 <= statement < quotes.size
+    and line.starts_with("  {statement + 1}. ")
+    and line.ends_with(": \"{quotes[statement].words}\"")
+}
+
+// Whether the reply has a line for each of these statements after its first, and nothing more.
+pub spec fn cites(reply: [Text], quotes: [Quote], cited: [Int]) -> Bool {
+  reply.size == cited.size + 1
+    and every at, statement in cited { is_citation(reply[at + 1], quotes, statement) }
+}
+
 // As in `  3. Ann, of Maud: "she is my cousin"`.
 pub fn cite(edit evening: Evening, statement: Int) -> Text {
+  claim is_citation(result, evening.quotes, statement)
+
   quote = copy evening.quotes[statement]
   about = if quote.pointed_at is some(id) { ", of {evening.name(id)}" } else { "" }
   "  {statement + 1}. {evening.name(quote.speaker)}{about}: \"{quote.words}\""
 }
 
 pub fn refuse(edit evening: Evening, outcome: Outcome, conflict: Conflict) -> List<Text> {
+  claim cites(result, evening.quotes, conflict.statements)
+
   var reasons = List<Text>()
   for snag in conflict.snags { reasons.push_unique(reason(edit evening, outcome, snag)) }
   why = if reasons.size == 1 {
