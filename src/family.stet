@@ -152,3 +152,16 @@ pub proof fn nobody_is_their_own_ancestor(family: Family, line: [Id]) {
 
   tree.nobody_is_their_own_ancestor(family.tree, line)
 }
+
+// However the tree grows afterwards, it never has what was refused.
+pub proof fn what_is_refused_stays_out(
+  verdict: Verdict,
+  then: Family,
+  new: Statement,
+  stranger: Id?,
+  later: Family,
+) {
+  require verdict is :refused(_), is_fair(verdict, then.statements, new, stranger)
+  require later.statements.starts_with(then.statements)
+  claim every who: Id { not are_so_of(new, stranger, who, later.tree) }
+}
