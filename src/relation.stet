@@ -1,10 +1,22 @@
 // Finds the words for how two people in a tree are related.
 import ./kin { Kin, Move, Route, Term, Tie, next_people }
+import ./meaning { is_related }
 import ./tree { Id, Tree }
 
 // Every single word for what `subject` is to `anchor`, the closest first. If there's none, it's
 // one chain of words, and if they aren't related, nothing.
 pub fn relations(tree: Tree, subject: Id, anchor: Id) -> List<List<Term>> {
+  claim every chain in result { is_related(tree, anchor, chain, subject) }
+
+  chains = likely_words(tree, subject, anchor)
+  if not chains.all(chain => kin.relatives(tree, anchor, chain).has(subject)) {
+    panic("Vi found words for a relationship that her tree doesn't have")
+  }
+
+  chains
+}
+
+fn likely_words(tree: Tree, subject: Id, anchor: Id) -> List<List<Term>> {
   terms = (by_blood(tree, subject, anchor) + by_marriage(tree, subject, anchor)).sorted_by(
     term => term.kin.distance()
   )
