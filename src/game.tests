@@ -1,5 +1,6 @@
 import random
-import ./tree { Id }
+import ./hidden { Word }
+import ./tree { Id, Sex }
 
 // Plays the lines, and returns Vi's reply to each.
 fn replies(said: [Str], seed: Int = 1) -> List<Text> {
@@ -414,6 +415,46 @@ test "in a rambling evening, whatever Vi says of two people is something she'd a
   }
 
   expect game.reply("goodnight").has("WHO ELSE IS PICTURED") and game.is_over
+}
+
+// What a sentence makes the person after these words to the one before them.
+table Link  | words: Str         | word: Word | sex: Sex? {
+  mother    | "'s mother was "   | :parent    | :female
+  father    | "'s father was "   | :parent    | :male
+  born      | " was born to "    | :parent    | none
+  sister    | " had a sister, "  | :sibling   | :female
+  brother   | " had a brother, " | :sibling   | :male
+  married   | " married "        | :spouse    | none
+  remarried | " also married "   | :spouse    | none
+  had       | " had "            | :child     | none
+}
+
+// The two people whom the sentence links in this way, if it does.
+fn Game.linked(self, sentence: Str, link: Link) -> (Id, Id)? {
+  (first, rest) = sentence.cut_text(link.words)
+  second = (try rest).cut(',').0.cut_text(" and ").0.cut_text(" with ").0
+  (try @vi.evening.cast.find(first), try @vi.evening.cast.find(second))
+}
+
+test "each step of an anecdote is true in the tree" {
+  var seen = Set<Link>()
+  for seed in 0..15 {
+    var rng = random.new(seed), game = Game(["Ann", "Sam"], seed)
+    for _ in 0..20 {
+      reply = game.reply(any_line(edit rng, game.known_names()))[0]
+      tree = game.vi.evening.family.tree
+      for sentence in reply.split('.') {
+        for link in Link.all {
+          (a, b) = game.linked(sentence.trim(), link) else continue
+          expect link.word.is_true(tree, b, a)
+          expect link.sex is none or tree.people[b].sex == link.sex
+          seen.add(link)
+        }
+      }
+    }
+  }
+
+  expect seen.size == Link.all.size
 }
 
 fn one_of(choices: Str, edit rng: random.Rng) -> Text {
