@@ -70,7 +70,7 @@ fn name(edit evening: Evening, outcome: Outcome, id: Id) -> Text {
   if evening.family.tree.has(id) {
     evening.name(id)
   } else {
-    outcome.new_names.get(id) else "this stranger"
+    outcome.new_names.get(id) else panic("a refusal only tells people apart by their names")
   }
 }
 
