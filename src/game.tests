@@ -45,6 +45,12 @@ test "when Vi can't decide, she says so, and doesn't say that anything stands in
     == ["{apology} I keep tripping over this:", `  2. Vi: "that is Edna"`]
 }
 
+test "two sisters are both women" {
+  name = each("Kim", "Lee")
+  expect last_reply(["Kim and Lee are sisters", "{name} is my uncle"])
+    .ends_with(`  3. Ann: "Kim and Lee are sisters"`)
+}
+
 expect last_reply(["I am my own grandpa"]).ends_with("That one falls over all by itself.")
 expect last_reply(["Edna is a man"]).ends_with("  2. Vi: \"that is Edna\"")
 
@@ -517,6 +523,17 @@ fn reply_without_change(line: Str) -> Text {
   expect after.family == before.family and after.quotes == before.quotes
   expect after.speaker() == before.speaker() and after.asked_about == before.asked_about
   reply.join("\n")
+}
+
+test "Vi says why she can't follow a line, and it changes nothing" {
+  (line, reply) = each(
+    ("Tom is my half mother", "There is no such relative"),
+    ("Tom is Edna's second husband", "Just say husband or wife"),
+    ("Tom is my ancestor", "How far back?"),
+    ("Tom is my 25th cousin", "That is further than the tablecloth goes"),
+    ("Tom is not my uncle", "Tell me who they are"),
+  )
+  expect reply_without_change(line).starts_with(reply)
 }
 
 test "a remark about a man whom nobody has mentioned changes nothing" {

@@ -45,6 +45,21 @@ test "a name can come before or after the relationship" {
   expect gist("that is Zoë") == "*Zoë: "
 }
 
+test "every way of saying whose, and how many times" {
+  (line, plainly) = each(
+    ("I'm Edna's son", "I am Edna's son"),
+    ("you're Edna's aunt", "you are Edna's aunt"),
+    ("Tom is a cousin of yours", "Tom is your cousin"),
+    ("Tom is a cousin of hers", "Tom is her cousin"),
+    ("Tom is a cousin of his", "Tom is his cousin"),
+    ("Tom is the son of them", "Tom is their son"),
+    ("Tom is the son of himself", "Tom is his own son"),
+    ("Tom is my grandad", "Tom is my grandfather"),
+    ("Tom is my cousin thrice removed", "Tom is my cousin three times removed"),
+  )
+  expect parse(line) == parse(plainly)
+}
+
 test "chains, and several traits at once" {
   expect gist("Tom is the son of my mother's cousin") == "Tom: me's mother's cousin's son"
   expect gist("Tom married your niece") == "Tom: vi's niece's spouse"
