@@ -18,7 +18,7 @@
 2. Every parent is older than their child.
 3. What Vi has accepted stays true as the tree grows, and what she refuses stays out of it.
 4. When Vi refuses a claim, the statements that she cites really stand in its way, and she cites
-   none that doesn't.
+   none that doesn't. Each is cited by its own number, in its own words.
 5. Vi reuses the relatives that she knows before she invents a marriage.
 6. What Vi says about how two people are related is true in her tree.
 7. When Vi has asked whose somebody was, an answer about "he" or "she" that fits them never adds a

@@ -45,30 +45,53 @@ called Whoever, and a statement can't be taken back. She does know that words su
 someone and everyone aren't names.
 
 ## What you can rely on
-**Checked on every accepted remark.** The program would stop sooner than go on with a tree that fails,
-and it's proved that no tree gets in without passing.
-- Every parent is at least 16 years older than their child. It's proved that this leaves nobody their
-  own ancestor.
-- Every accepted statement is true in the new tree. What each word means there is only tested,
+A *possible family* is one in which everyone's parents are a married woman and man, each at least 16
+years older, and no marriage is closer than cousins. `src/meaning.stet` says so, and says what makes a
+statement true in one.
+
+**Checked as you play.** Vi's search isn't proved. Its answers are checked, and it's proved that the
+checks are right and can't be skipped. If one failed, the program would stop. That none does is only
+tested.
+- After every accepted remark, the tree is a possible family in which every statement is true. It's
+  proved that this leaves nobody their own ancestor.
+- When Vi refuses a remark, no possible family of any size has both it and the statements that she
+  cites. For a stranger, that holds whoever they might be. If she runs out of patience before she
+  has shown this, she says that she can't decide, and the statements that she lists come with no
+  promise.
+- She needs every statement that she cites: without any one, some possible family has the remark and
+  the rest. Other statements may stand in its way as well.
+- Each relationship that she works out, such as "half brother" or "cousin's wife", is true in her
+  tree.
+
+**Proved,** of each reply:
+- No statement is ever dropped, renumbered or reworded. An accepted remark becomes the latest, in the
+  words that were typed and under the name of whoever had the turn.
+- A refusal lists just the statements that were checked as above, each with its own number and words.
+  What she has refused is never true in a later tree.
+- A remark that's refused, or that she can't decide, leaves the tree as it was. It may still add
+  statements of Vi's own, which were true in that tree already. She makes one when a remark names
+  somebody whom she invented.
+- A question, a command, a line that she can't follow, or one that gets "Who do you mean?" leaves the
+  tree and the statements as they were, and the turn as well unless it's `pass`.
+
+**Only tested,** which is where the proofs stop:
+- Turning your words into a statement, and telling a remark from any other line. The proofs are about
+  the statement that she took you to mean.
+- What each word for a relative means. The proofs take that from `Term.readings`, which is tested
   against definitions that were written separately.
-
-**Proved:** accepting a statement adds just that one, and none is ever dropped or changed. Refusing
-one leaves the tree and the statements as they were. A question, a command or a line that Vi can't
-follow leaves them as they were too, and the turn as well unless it's `pass`. Which lines those are
-is only tested, and so is that nothing changes when she asks "Who do you mean?"
-
-**Only tested:**
-- Vi refuses nothing that's true of a real family, and needs each statement that she cites. This is
-  tried on generated families and evenings.
+- What she says around those facts: people's names, the reason for a refusal, the wording of her own
+  statements, her answers, anecdotes and caption, and how the lines are wrapped.
+- That she accepts what's true of a real family, and seldom runs out of patience. This is tried on
+  generated families and evenings.
 - She reuses known relatives, and keeps scandal down. Her search for the least isn't exhaustive: in a
   few generated evenings in a hundred, she ended with more than the family that the remarks came from.
 - When she has asked whose somebody was, an answer about "he" or "she" that fits them adds no stranger
   to the picture. This is tried on generated evenings.
-- Turning your words into statements, and her answers, anecdotes and caption.
 
 ## How it works
 `lines` parses a remark and `evening` turns it into `facts`. `puzzle` finds which earlier guesses have
 to give way, or which statements rule it out, by a `search` over `sketch`es in which people can be
 merged. `tidy` hands invented parts to known relatives, and `fit` keeps the tree with the least
-`scandal`. `family` checks it and keeps it. `anecdote`, `answers`, `refusal` and `caption` do the
-talking.
+`scandal`. `family` checks it and keeps it. Before a refusal stands, `family` has an `inquest` go
+through every way that the cited statements could be so, by `deduction` from small `clues`.
+`anecdote`, `answers`, `refusal` and `caption` do the talking.
