@@ -97,7 +97,6 @@ fn Deduction.is_too_close(self, a: Part, b: Part) -> Bool {
   prove every world: World {
     if @fits(world) { not may_marry(world.tree, world.who(a), world.who(b)) }
   } by {
-    prove share_a_house(world, relative, b)
     if person(world.tree, world.who(relative)).parents is some(both) {
       meaning.descends_from_parent(world.tree, world.who(a), world.who(relative), both.mother)
     }
@@ -159,10 +158,6 @@ fn Deduction.gaps(self) -> List<Gap> {
   }
 
   for child in children {
-    invariant every world: World {
-      if @fits(world) { keeps_all(world, gaps) }
-    }
-
     gaps.append(@parents_of(child).map(parent => generation_gap(parent, child)))
   }
 
@@ -172,10 +167,6 @@ fn Deduction.gaps(self) -> List<Gap> {
 fn generation_gap(parent: Part, child: Part) -> Gap {
   claim every world: World {
     if is_possible(world.tree) and world.bears_out(:parent(parent, child)) { world.keeps(result) }
-  }
-
-  prove every world: World {
-    if is_possible(world.tree) { has_possible_parents(world.tree, world.who(child)) }
   }
 
   Gap { earlier: :birth(parent), years: youngest_parent, later: :birth(child) }

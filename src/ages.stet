@@ -15,10 +15,6 @@ pub fn are_contradictory(given: [Gap]) -> Bool {
 
   var gaps = copy given
   while gaps.first()?.earlier is some(date) {
-    invariant every world: World {
-      if keeps_all(world, given) { keeps_all(world, gaps) }
-    }
-
     if gaps.any(gap => gap.earlier == gap.later and gap.years > 0) { return true }
     gaps = without(date, gaps)
   }
@@ -34,16 +30,8 @@ fn without(date: Date, gaps: [Gap]) -> List<Gap> {
   var rest = gaps.filter(gap => gap.earlier != date and gap.later != date)
   onward = gaps.filter(gap => gap.earlier == date and gap.later != date)
   for first in gaps {
-    invariant every world: World {
-      if keeps_all(world, gaps) { keeps_all(world, rest) }
-    }
-
     if first.later != date or first.earlier == date { continue }
     for second in onward {
-      invariant every world: World {
-        if keeps_all(world, gaps) { keeps_all(world, rest) }
-      }
-
       add(edit rest, Gap { ..first, years: first.years + second.years, later: second.later })
     }
   }

@@ -126,13 +126,7 @@ pub fn choices_in(facts: [Fact], stranger: Id? = none) -> List<Choice> {
   }
 
   var choices = List<Choice>()
-  for at, fact in facts {
-    invariant every world: World {
-      if world.shows_all(facts, stranger) { world.allows_all(choices) }
-    }
-
-    choices.append(of_fact(at, fact, stranger))
-  }
+  for at, fact in facts { choices.append(of_fact(at, fact, stranger)) }
 
   choices
 }
@@ -186,15 +180,7 @@ fn of_chain(fact: Int, anchor: Part, chain: [Term], subject: Part) -> List<Choic
   var choices: List<Choice> = [
     certainly([:same(anchor, :stop(fact, 0)), :same(subject, :stop(fact, chain.size))]),
   ]
-  for word, term in chain {
-    invariant every world: World {
-      if world.trail(fact).leads(world.tree, world.who(anchor), chain, world.who(subject)) {
-        world.allows_all(choices)
-      }
-    }
-
-    choices.append(of_word(fact, word, term))
-  }
+  for word, term in chain { choices.append(of_word(fact, word, term)) }
 
   choices
 }
@@ -236,16 +222,7 @@ fn of_way(way: Way, readings: [List<Move>]) -> Choice {
   }
 
   var options = List<List<Clue>>()
-  for at, moves in readings {
-    invariant options.size == at
-    invariant every world: World {
-      every done in 0..at {
-        if world.goes(way, readings[done]) { world.bears_out_all(options[done]) }
-      }
-    }
-
-    options.push(of_route(way, moves))
-  }
+  for moves in readings { options.push(of_route(way, moves)) }
 
   Choice { options }
 }
@@ -260,13 +237,7 @@ fn of_route(way: Way, moves: [Move]) -> List<Clue> {
     :same(:stop(way.fact, way.word), :on_route(way, 0)),
     :same(:stop(way.fact, way.word + 1), :on_route(way, moves.size)),
   ]
-  for step, move in moves {
-    invariant every world: World {
-      if world.goes(way, moves) { world.bears_out_all(clues) }
-    }
-
-    clues.append(of_move(way, step, move))
-  }
+  for step, move in moves { clues.append(of_move(way, step, move)) }
 
   clues
 }

@@ -179,13 +179,7 @@ fn Deduction.settle(edit self) {
       }
     }
 
-    for (a, b) in doubles {
-      invariant every world: World {
-        if gathered.fits(world) { @fits(world) }
-      }
-
-      @merge(a, b)
-    }
+    for (a, b) in doubles { @merge(a, b) }
   }
 }
 
@@ -198,12 +192,6 @@ fn Deduction.gather_parents(self) -> Map<Part, List<Part>> {
 
   var gathered = Map<Part, List<Part>>()
   for clue in @clues {
-    invariant every world: World {
-      if @fits(world) {
-        every house, parents in gathered { are_parents(world, parents, house) }
-      }
-    }
-
     :parent(parent, child) = clue else continue
     gathered.get_or_insert(@houses.leader(child), []).push_unique(@people.leader(parent))
   }

@@ -343,8 +343,6 @@ fn Evening.put_any(edit self, remark: Remark, proposals: [Proposal], wording: St
   }
 
   for proposal in proposals {
-    invariant only_vi_spoke(old self, self)
-
     outcome = @put(remark, proposal, wording)
     if outcome.verdict is :accepted(_) { return outcome }
   }

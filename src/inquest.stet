@@ -83,10 +83,6 @@ fn certainties(choices: [Choice]) -> Choice {
 
   var certain = List<Clue>()
   for choice in choices {
-    invariant every world: World {
-      if world.allows_all(choices) { world.bears_out_all(certain) }
-    }
-
     if choice.options is [only] { certain.extend(only) }
   }
 
@@ -142,10 +138,6 @@ fn Inquest.narrowest(edit self, lead: Lead) -> List<Lead>? {
   choices = (lead.deduction.open_choices() + lead.open).sorted_by(choice => -@blame_for(choice))
   var narrowest: List<Lead>? = none
   for choice in choices {
-    invariant every world: World {
-      if lead.fits(world) and narrowest is some(leads) { any_fits(leads, world) }
-    }
-
     leads = @follow(lead.deduction, choice, lead.open)
     if leads.is_empty() {
       for way in ways_in(choice) { @blame.increment(way) }

@@ -191,10 +191,7 @@ pub fn relatives(tree: Tree, from: Id, chain: [Term]) -> Map<Id, List<Route>> {
       invariant every found, _ in next { is_related(tree, from, chain[..at + 1], found) }
 
       for relative, routes in term.relatives(tree, id) {
-        invariant every found, _ in next { is_related(tree, from, chain[..at + 1], found) }
-
         proof meaning.related_by_one_more_word(tree, from, chain[..at], id, term, relative, routes)
-        prove chain[..at] + [term] == chain[..at + 1]
         if not next.has(relative) { next[relative] = so_far + routes }
       }
     }

@@ -164,7 +164,6 @@ pub proof fn descends_from_parent(tree: Tree, id: Id, ancestor: Id, parent: Id) 
   require descends(tree, id, ancestor), tree.is_parent(parent, ancestor)
   claim descends(tree, id, parent)
 
-  unfold descends(tree, id, ancestor)
   prove every descent: Descent {
     if descent.leads(tree, id, ancestor) { descends(tree, id, parent) }
   } by {
@@ -183,6 +182,7 @@ pub proof fn has_every_ancestor(tree: Tree, group: Map<Id, Int>, id: Id, ancesto
 
   claim group.has(ancestor)
 
+  // A line of descent starts in the group, and no step up it can leave.
   unfold descends(tree, id, ancestor)
   prove every descent: Descent {
     if descent.leads(tree, id, ancestor) { group.has(ancestor) }

@@ -61,8 +61,6 @@ pub fn Tree.lineage(self, id: Id) -> Map<Id, Int> {
 
   var found = Map<Id, Int>(), waiting: List<(Id, Int)> = [(id, 0)], done = 0
   while waiting.get(done) is some((person, generations)) {
-    invariant 0 <= done <= waiting.size and waiting.first() == (id, 0)
-    invariant every at in 0..done { found.has(waiting[at].0) }
     invariant every child: Id {
       every parent: Id {
         if found.has(child) and @is_parent(parent, child) {
