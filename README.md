@@ -60,8 +60,8 @@ tested.
   promise.
 - She needs every statement that she cites: without any one, some possible family has the remark and
   the rest. Other statements may stand in its way as well.
-- Each relationship that she works out, such as "half brother" or "cousin's wife", is true in her
-  tree.
+- The words that she finds for how two people are related, such as "half brother" or "cousin's wife",
+  are true in her tree. That her sentences use those words, and rightly, is only tested.
 
 **Proved,** of each reply:
 - No statement is ever dropped, renumbered or reworded. An accepted remark becomes the latest, in the

@@ -5,6 +5,7 @@ import ./answers
 import ./caption
 import ./cast { listed }
 import ./evening { Evening, NoSuchPronoun, Outcome, only_vi_spoke }
+import ./family { is_fair }
 import ./lines { Command, Remark }
 import ./refusal
 import ./teller { Teller }
@@ -58,6 +59,10 @@ pub fn Game.reply(edit self, text: Str) -> List<Text> {
   claim every Evening.hear returned outcome {
     if outcome.verdict is :refused(conflict) {
       refusal.cites(result, @vi.evening.quotes, conflict.statements)
+        and (is_fair(outcome.verdict, @vi.evening.family.statements, outcome.facts, none)
+          or is_fair(
+            outcome.verdict, @vi.evening.family.statements, outcome.facts, outcome.subject,
+          ))
     }
   }
 
