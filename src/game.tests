@@ -161,6 +161,16 @@ test "a stranger can be somebody whom the same remark names" {
     .starts_with("Oh, that's Zed, ")
 }
 
+test "a mother isn't made a father to leave room for a stranger" {
+  said = replies(["that is Rose", "Tom is Rose's son", "that is Tom's mother", "who is Rose?"])
+  expect said[2].starts_with("Why, that's Rose, ") and said[3] == "Rose is Tom's mother."
+  expect last_reply(["she is Mary's son's mother"]).starts_with("Oh, that's Mary, ")
+}
+
+test "a strange man isn't taken for a woman who was spoken of" {
+  expect last_reply(["Tom and Rose are cousins", "he is Tom's cousin"]).starts_with("Oh, that's ")
+}
+
 test "someone who wasn't born yet isn't mistaken for the stranger" {
   reply = last_reply(["Tom is Rose's elder brother", "Tom is 0", "that is Tom's sister"])
   expect reply.starts_with("Oh, that's ") and not reply.starts_with("Oh, that's Rose")
