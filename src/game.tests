@@ -1,5 +1,6 @@
 import random
 import ./hidden { Word }
+import ./lore
 import ./tree { Id, Sex }
 
 // Plays the lines, and returns Vi's reply to each.
@@ -483,6 +484,33 @@ fn under_way(edit rng: random.Rng) -> Game {
   var game = Game(["Ann", "Sam"], rng.below(1000))
   for _ in 0..rng.below(8) { _ = game.reply(any_line(edit rng, game.known_names())) }
   game
+}
+
+// How many people have a name that suggests the other sex.
+fn Game.misnamed(self) -> Int {
+  @known_names().count(name => {
+    id = @vi.evening.cast.find(name) else panic("the name is known")
+    lore.seems(name) is some(sex) and @vi.evening.family.tree.people[id].sex == sex.opposite()
+  })
+}
+
+const close_relatives =
+  "mother|father|parent|son|child|spouse|cousin|son's mother|child's father|father's mother"
+
+test "a stranger only overrules somebody's name if they would whoever they were" {
+  var rng = random.new(each(0..60)), game = Game(["Ann"], 1)
+  for _ in 0..8 {
+    relative = "{one_of("my|Tom's|Rose's|Joe's", edit rng)} {one_of(close_relatives, edit rng)}"
+    subject = one_of("that|he|she|Tom|Rose", edit rng)
+    before = copy game
+    _ = game.reply("{subject} is {relative}")
+    if subject is "Tom" | "Rose" or game.misnamed() <= before.misnamed() { continue }
+    for name in before.known_names() + ["Tom", "Rose", "Joe", "Zed"].map(each => copy each) {
+      var other = copy before
+      reply = other.reply("{subject} is {name}, {relative}")[0]
+      expect reply.starts_with("No, dear.") or other.misnamed() > before.misnamed()
+    }
+  }
 }
 
 const introductions = """
