@@ -49,6 +49,8 @@
 - A stranger may turn out to be someone who was spoken of but not yet seen, or, if there's no room for
   another such relative, anyone at all: "that is Edna's son's mother" is Edna. Otherwise Vi supplies a
   name. She only refuses a stranger who could be nobody, new or known, and cites what shows that.
+- In choosing who a stranger is, Vi doesn't go against anybody's name if she can help it. If Tom is
+  Rose's son, "that is Tom's mother" is Rose, though Rose could be his father.
 - Once a remark names one of Vi's inventions, she makes a numbered statement of who they are, even if
   she then refuses the remark. Until then she may rename, move or forget them.
 - Everyone has one mother and one father, who were married. Any two people may marry, unless one

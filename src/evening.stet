@@ -146,6 +146,12 @@ type Proposal {
   names: Map<Text, (Id, Text)> = Map(),
 }
 
+// The same proposal, once its stranger has turned out to be `who`.
+fn Proposal.about(self, who: Id) -> Proposal {
+  facts = @facts.map(fact => fact.recast(@subject, who))
+  Proposal { ..self, known: who, subject: who, facts }
+}
+
 fn Evening.admit(self, edit proposal: Proposal, seems: Sex?) -> Id {
   proposal.newcomers.push(newcomer(seems))
   @family.tree.people.size + proposal.newcomers.size - 1
@@ -235,13 +241,23 @@ pub fn Evening.pictured(self) -> List<Id> {
     .keys()
 }
 
-// The people on record who are already related as a stranger is said to be.
-fn Evening.lookalikes(self, remark: Remark) -> List<Id> {
-  if not remark.is_related() { return [] }
-  List<Id>.filled_by(@family.tree.people.size, id => id).filter(id => {
-    ties = @propose(remark, id).facts.filter(fact => fact is :related(_, _, _))
-    @is_on_record(id) and facts.is_true(ties, @family.tree)
-  })
+// The people on record who are already related as a stranger is said to be: those who haven't been
+// seen, and then those who have.
+fn Evening.lookalikes(self, remark: Remark) -> (List<Proposal>, List<Proposal>) {
+  var unseen = List<Proposal>(), seen = List<Proposal>()
+  if not remark.is_related() { return (unseen, seen) }
+  for id in 0..@family.tree.people.size {
+    proposal = @propose(remark, id)
+    ties = proposal.facts.filter(fact => fact is :related(_, _, _))
+    if not @is_on_record(id) or not facts.is_true(ties, @family.tree) { continue }
+    if @pictured().has(id) or @is_in_the_room(id) {
+      seen.push(proposal)
+    } else {
+      unseen.push(proposal)
+    }
+  }
+
+  (unseen, seen)
 }
 
 // Whoever has been described in these words before.
@@ -258,15 +274,18 @@ pub fn Evening.is_about_a_stranger(self, remark: Remark) -> Bool {
   remark.subject is none and @described(remark) is none
 }
 
+// An accepted remark is the latest statement, under its speaker's name and in their words.
+spec fn Evening.has_written_down(self, outcome: Outcome, speaker: Id, wording: Str) -> Bool {
+  if outcome.verdict is not :accepted(_) { return true }
+  @family.statements.last() == outcome.facts
+    and @quotes.last() is some(quote)
+    and quote.speaker == speaker
+    and quote.words == wording
+}
+
 // Puts the speaker's remark to the family, which ends their turn.
 pub fn Evening.hear(edit self, remark: Remark, wording: Str) -> Outcome {
-  // An accepted remark is the latest statement, under its speaker's name and in their words.
-  claim if succeeds and result.verdict is :accepted(_) {
-    @family.statements.last() == result.facts
-      and @quotes.last() is some(quote)
-      and quote.speaker == old @speaker()
-      and quote.words == wording
-  }
+  claim if succeeds { @has_written_down(result, old @speaker(), wording) }
 
   // If a remark doesn't say whom it's about, what's cited has to rule it out for everybody.
   claim if succeeds {
@@ -292,9 +311,65 @@ pub fn Evening.hear(edit self, remark: Remark, wording: Str) -> Outcome {
   outcome
 }
 
+// A stranger is whoever is likeliest, unless that goes against somebody's name and needn't. Rose
+// isn't made Tom's father just so that "Tom's mother" can be a new face.
+fn Evening.place_stranger(edit self, remark: Remark, wording: Str) -> Outcome {
+  claim if succeeds { @has_written_down(result, old @speaker(), wording) }
+  claim if succeeds {
+    @turn == old @turn and @players == old @players
+  } else {
+    identical(self, old self)
+  }
+
+  claim if succeeds {
+    is_fair(result.verdict, @family.statements, result.facts, result.subject)
+  }
+
+  claim if succeeds and result.verdict is not :accepted(_) { only_vi_spoke(old self, self) }
+
+  before = copy self
+  likeliest = @place_likeliest(remark, wording)
+  if @family.tree.misnamed() <= before.family.tree.misnamed() { return likeliest }
+  for proposal in before.suspects(remark) {
+    var trial = copy before
+    outcome = trial.put(remark, proposal, wording)
+    if outcome.verdict is :accepted(_)
+        and trial.family.tree.misnamed() <= before.family.tree.misnamed() {
+      self = trial
+      return outcome
+    }
+  }
+
+  likeliest
+}
+
+// The people whom a stranger might be without going against anybody's name.
+fn Evening.suspects(self, remark: Remark) -> List<Proposal> {
+  stranger = @propose(remark, none)
+  (unseen, seen) = @lookalikes(remark)
+  var suspects = unseen + [stranger] + seen, as_named = copy stranger.facts
+  for id, person in @family.tree.people + stranger.newcomers {
+    if person.seems is some(sex) and person.sex == sex { as_named.push(:sex(id, sex)) }
+  }
+
+  if @family.identify(stranger.newcomers, as_named, stranger.subject) is :could_be(who)
+      and who != stranger.subject {
+    suspects.push(stranger.about(who))
+  }
+
+  suspects
+}
+
 // Tries everyone whom a stranger could be, the likeliest first. A face that has been pointed out
 // before is for when there's no room for another, as with "Edna's mother".
-fn Evening.place_stranger(edit self, remark: Remark, wording: Str) -> Outcome {
+fn Evening.place_likeliest(edit self, remark: Remark, wording: Str) -> Outcome {
+  claim if succeeds { @has_written_down(result, old @speaker(), wording) }
+  claim if succeeds {
+    @turn == old @turn and @players == old @players
+  } else {
+    identical(self, old self)
+  }
+
   claim if succeeds {
     is_fair(result.verdict, @family.statements, result.facts, result.subject)
   }
@@ -303,15 +378,7 @@ fn Evening.place_stranger(edit self, remark: Remark, wording: Str) -> Outcome {
 
   // Every pronoun is looked up before anything changes.
   stranger = @propose(remark, none)
-  var unseen = List<Proposal>(), seen = List<Proposal>()
-  for id in @lookalikes(remark) {
-    proposal = @propose(remark, id)
-    if @pictured().has(id) or @is_in_the_room(id) {
-      seen.push(proposal)
-    } else {
-      unseen.push(proposal)
-    }
-  }
+  (unseen, seen) = @lookalikes(remark)
 
   if @put_any(remark, unseen, wording) is some(accepted) { return accepted }
   outcome = @put(remark, stranger, wording)
@@ -323,8 +390,7 @@ fn Evening.place_stranger(edit self, remark: Remark, wording: Str) -> Outcome {
   match @family.identify(stranger.newcomers, stranger.facts, stranger.subject) {
     :nobody(verdict) => Outcome { ..outcome, verdict }
     :could_be(who) => {
-      facts = stranger.facts.map(fact => fact.recast(stranger.subject, who))
-      found = @put(remark, Proposal { ..stranger, known: who, subject: who, facts }, wording)
+      found = @put(remark, stranger.about(who), wording)
       if found.verdict is :refused(_) {
         panic("the stranger could be this person, and then couldn't")
       }
@@ -351,6 +417,7 @@ fn Evening.put_any(edit self, remark: Remark, proposals: [Proposal], wording: St
 }
 
 fn Evening.put(edit self, remark: Remark, take proposal: Proposal, wording: Str) -> Outcome {
+  claim @has_written_down(result, old @speaker(), wording)
   claim if result.verdict is not :accepted(_) { only_vi_spoke(old self, self) }
 
   known = proposal.known

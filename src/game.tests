@@ -504,12 +504,13 @@ test "a stranger only overrules somebody's name if they would whoever they were"
     subject = one_of("that|he|she|Tom|Rose", edit rng)
     before = copy game
     _ = game.reply("{subject} is {relative}")
-    if subject is "Tom" | "Rose" or game.misnamed() <= before.misnamed() { continue }
-    for name in before.known_names() + ["Tom", "Rose", "Joe", "Zed"].map(each => copy each) {
+    if subject is "Tom" | "Rose" { continue }
+    everyone = before.known_names() + ["Tom", "Rose", "Joe", "Zed"].map(each => copy each)
+    expect game.misnamed() <= before.misnamed() or everyone.all(name => {
       var other = copy before
       reply = other.reply("{subject} is {name}, {relative}")[0]
-      expect reply.starts_with("No, dear.") or other.misnamed() > before.misnamed()
-    }
+      reply.starts_with("No, dear.") or other.misnamed() > before.misnamed()
+    })
   }
 }
 

@@ -7,8 +7,7 @@ import ./search { Search }
 import ./sketch { Couple, Sketch }
 import ./tree { Id, Tree }
 
-// What Vi will change her earlier guesses to avoid. `misnamed` counts the people whose sex isn't
-// the one that their name suggests, and matters more.
+// What Vi will change her earlier guesses to avoid. The first matters more.
 pub data Shame { misnamed: Int, scandal: Int }
 
 // What Vi dislikes about a tree. Each field matters more than all those after it.
@@ -27,8 +26,7 @@ pub Cost is Ordered
 pub data Candidate { sketch: Sketch, tree: Tree, cost: Cost }
 
 pub fn shame(tree: Tree) -> Shame {
-  misnamed = tree.people.count(person => person.sex is some(sex) and person.seems == sex.opposite())
-  Shame { misnamed, scandal: scandal.total(tree) }
+  Shame { misnamed: tree.misnamed(), scandal: scandal.total(tree) }
 }
 
 fn cost(tree: Tree, sketch: Sketch, before: Tree) -> Cost {

@@ -52,6 +52,11 @@ pub fn Tree.has_relatives(self, id: Id) -> Bool {
   @people[id].parents is not none or @marriages.any(((a, b)) => a == id or b == id)
 }
 
+// How many people's sex isn't the one that their name suggests.
+pub fn Tree.misnamed(self) -> Int {
+  @people.count(person => person.sex is some(sex) and person.seems == sex.opposite())
+}
+
 // Returns the person and all their ancestors, each with the fewest generations that lead up to
 // them.
 pub fn Tree.lineage(self, id: Id) -> Map<Id, Int> {
