@@ -585,6 +585,22 @@ test "a remark about a man whom nobody has mentioned changes nothing" {
   expect game.vi.evening.family == before.family and game.vi.evening.speaker() == before.speaker()
 }
 
+test "a second person in a remark isn't taken for its subject" {
+  line = each(
+    "Tom married Rose, Edna's sister",
+    "that is Tom and Rose's son",
+    "that is the son of Tom and Rose",
+    "that is Edna's brother and Tom is my uncle",
+    "he is my cousin and she is 40",
+  )
+  expect reply_without_change(line).starts_with("I lost you at ")
+}
+
+test "a stranger who is called 'she' late in a remark is a woman" {
+  line = each("that is Edna's child, she is 4", "Edna's child is her")
+  expect replies([line, "who is Edna's daughter?"], each(0..6))[1].starts_with("That would be ")
+}
+
 const plurals: List<(Text, Text)> = [
   ("parent", "parents"),
   ("mum", "mums"),
