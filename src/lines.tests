@@ -73,6 +73,41 @@ test "a pronoun can go on about the last person" {
   expect gist("he is younger than me") == "him: male, younger me"
 }
 
+test "a remark that turns to somebody else isn't followed" {
+  subject =
+    each("that is", "he is", "he is also", "Tom is", "that is Tom,", "the man in front is", "I am")
+  said = each("Edna's son", "the uncle of Edna", "a nephew of mine", "a man, aged 40")
+  joint = each(" and", ",", ".", ", and")
+  other =
+    each("Rose is my cousin", "Rose's 40", "Rose married Joe", "she is my cousin", "you are 90")
+  expect parse("{subject} {said}") is :remark(_)
+  expect parse("{subject} {said}{joint} {other}") fails Confusion.lost_at(_)
+}
+
+test "what's said of the other person in a relationship isn't given to the subject" {
+  subject = each("that is", "they are", "Kim is")
+  said = each("married to", "the child of", "a cousin to")
+  other = each("Rose", "Edna's sister", "a cousin of mine")
+  more = each(", my aunt", ", who is 40", " who married Joe", ", Mary", " and Joe", ", a woman")
+  expect parse("{subject} {said} {other}") is :remark(_)
+  expect parse("{subject} {said} {other}{more}") fails Confusion.lost_at(_)
+}
+
+test "a remark that goes on about its subject says both things" {
+  subject =
+    each("that is", "Tom is", "that is Tom,", "that is Tom, who is", "that is Tom and he is")
+  said = each("Edna's son", "the uncle of Edna", "married to Rose", "older than Rose")
+  (more, meant) = each(
+    (" and my cousin", "me's cousin"),
+    (", also my cousin", "me's cousin"),
+    (", and is Joe's son", "Joe's son"),
+    (", married to Mary", "Mary's spouse"),
+    (", aged 40", "aged(40)"),
+    (", 40 years old", "aged(40)"),
+  )
+  expect gist("{subject} {said}{more}") == "{gist("{subject} {said}")}, {meant}"
+}
+
 test "a description is kept, and may give the sex" {
   :remark(remark) =
     parse("That tall man beside the woman is my uncle") else panic("expected a remark")
