@@ -34,6 +34,8 @@
   gives its subject a plural relationship, even if it's typed in place of the players' names. It counts
   as a line that she can't follow. She does follow "Tom and Rose are cousins", "they are my cousin"
   and "Joe is my grandparents' son".
+- A remark is about one person. Vi doesn't follow one that may turn to somebody else, such as "Tom
+  married Rose, Edna's sister", "that is Tom and Rose's son" or "he is my uncle and she is 40".
 - Different names are different people, and capitals don't matter.
 - These are never names, not even a player's: these, those, both, none, nobody, somebody, someone,
   anybody, anyone, everybody, everyone. Where a name belongs, Vi says that she lost you at the word,

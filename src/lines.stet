@@ -3,7 +3,7 @@ import unicode
 import ./facts { Year }
 import ./kin { Term }
 import ./lore
-import ./tokens { Tokens }
+import ./tokens { Token, Tokens }
 import ./tree { Sex }
 import ./words { Phrase, Seniority, read_phrase }
 
@@ -362,20 +362,9 @@ fn Parser.remark(edit self) -> Line? {
   is_answer = remark.subject is some(:recent(some(sex))) and @awaited.has(sex)
   is_follow_up = @tokens.eat("also") or is_answer
   loop {
-    is_nameless = remark.subject is none | some(:recent(_))
-    if @attempt((edit parser) => parser.traits()) is some(traits) {
-      remark.traits.append(traits)
-    } else if is_nameless {
-      // In "they are twins, aged 5", the word would pass for a name.
-      if @tokens.sees("twins") { @is_about_several = true }
-      remark.is_pointed_at = remark.is_pointed_at or remark.subject is not none
-      remark.subject = try @identity()
-    } else {
-      return none
-    }
-
+    ending = try @part(edit remark)
     if @tokens.is_done() { break }
-    @joining_words(edit remark)
+    if not @goes_on_about_subject(edit remark, ending) { return none }
   }
 
   // "She is my cousin" points at someone new, unless it answers Vi. An answer goes on about the
@@ -387,17 +376,87 @@ fn Parser.remark(edit self) -> Line? {
   if remark.subject is none and not remark.is_pointed_at { none } else { :remark(remark) }
 }
 
-fn Parser.joining_words(edit self, edit remark: Remark) {
-  while @tokens.eat(",|and|who") {}
+// The last thing that a part of a remark mentions.
+type Ending =
+  | subjects_name
+  | subjects_trait
+  | somebody_else  // "married Rose"
 
-  // After a relationship, "she" could as well be the other person in it.
-  if not remark.is_related() {
-    if @tokens.eat("she") { remark.traits.push(:sex(:female)) }
-    if @tokens.eat("he") { remark.traits.push(:sex(:male)) }
+// Reads one thing that a remark says of its subject, or else who they are.
+fn Parser.part(edit self, edit remark: Remark) -> Ending? {
+  start = @tokens.at
+  if @attempt((edit parser) => parser.traits()) is some(traits) {
+    remark.traits.append(traits)
+    return ending_of(@tokens.read_since(start))
   }
 
-  @tokens.eat(verbs)
-  @tokens.eat("also")
+  // A name is a second person's if it follows "and", or has a verb of its own.
+  if not remark.is_nameless() or @tokens.read_since(0).last()?.key == "and" { return none }
+
+  // In "they are twins, aged 5", the word would pass for a name.
+  if @tokens.sees("twins") { @is_about_several = true }
+  remark.is_pointed_at = remark.is_pointed_at or remark.subject is not none
+  remark.subject = try @identity()
+  if remark.subject is some(:recent(some(sex))) { remark.traits.push(:sex(sex)) }
+  if @tokens.sees("married|{verbs}") and not @tokens.sees("married to") { return none }
+  :subjects_name
+}
+
+// "A cousin of Rose" ends with Rose, but "a cousin of Rose's" is still about the cousin.
+fn ending_of(said: [Token]) -> Ending {
+  others = said.count(word => word.key is "of" | "to" | "married" | "than")
+  is_possessive = said[said.size - 1].key is "'s" | "mine" | "yours" | "hers" | "his"
+  if others > Int(is_possessive) { :somebody_else } else { :subjects_trait }
+}
+
+// Reads the words between two parts. It's false if the next could well be about somebody else.
+fn Parser.goes_on_about_subject(edit self, edit remark: Remark, ending: Ending) -> Bool {
+  start = @tokens.at
+  while @tokens.eat(",|and|who") {}
+  joint = @tokens.read_since(start).map(word => copy word.key)
+  has_pronoun = @tokens.sees("she|he")
+  if has_pronoun {
+    sex: Sex = if @tokens.sees("she") { :female } else { :male }
+    if not remark.is_meant_by_pronoun(sex, ending) { return false }
+    remark.traits.push(:sex(sex))
+    @tokens.next()
+  }
+
+  has_verb = @tokens.eat(verbs)
+  has_also = @tokens.eat("also")
+  has_pronoun or match ending {
+    :subjects_trait => true
+    :subjects_name => not joint.has("and") or has_verb or has_also  // not "Tom and Rose's son"
+    :somebody_else =>
+      joint.has("and") or (not joint.has("who") and (has_also or sees_adjective(@tokens)))
+  }
+}
+
+// Whether words such as "aged 40" come next, which can't stand for a person as "my aunt" can.
+fn sees_adjective(tokens: Tokens) -> Bool {
+  var ahead = copy tokens
+  ahead.sees("aged|born|married|older than|younger than")
+    or words.read_number(edit ahead) is not none
+}
+
+// Whether "she" or "he", partway through the remark, is its subject.
+fn Remark.is_meant_by_pronoun(self, sex: Sex, ending: Ending) -> Bool {
+  if @subject is some(:me | :vi) { return false }
+
+  // After a relationship between two names, it could as well be the other.
+  if @is_related() and not @is_nameless() { return false }
+  if @apparent_sex() is some(apparent) { apparent == sex } else { ending != :somebody_else }
+}
+
+fn Remark.is_nameless(self) -> Bool { @subject is none | some(:recent(_)) }
+
+fn Remark.apparent_sex(self) -> Sex? {
+  for each in @traits {
+    if each is :sex(sex) { return sex }
+    if each is :relative(relative) and relative.chain.last()?.sex is some(sex) { return sex }
+  }
+
+  if @subject is some(:named(name)) { lore.seems(name) } else { none }
 }
 
 fn Line.reach(self) -> Int {
