@@ -46,6 +46,11 @@ test "when Vi can't decide, she says so, and doesn't say that anything stands in
     == ["{apology} I keep tripping over this:", `  2. Vi: "that is Edna"`]
 }
 
+test "an elder daughter needn't be older than her mother" {
+  relative = each("elder daughter", "twin son", "little old grandmother")
+  expect last_reply(["that is Edna's {relative}"]).starts_with("Oh, that's ")
+}
+
 test "two sisters are both women" {
   name = each("Kim", "Lee")
   expect last_reply(["Kim and Lee are sisters", "{name} is my uncle"])
