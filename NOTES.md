@@ -66,5 +66,7 @@
 - Vi guesses a sex from a name that she knows, and keeps to it even at the price of scandal, until a
   statement overrules it. Other things being equal, she doesn't guess at a same-sex marriage.
 - Ages are in whole years, so twins are the same age, and "older" means by a year or more.
+- "Elder", "little", "twin" and the like compare the ages of two siblings, cousins or spouses. Before
+  any other relative, as in "Edna's elder daughter", they say nothing that Vi keeps.
 - Vi takes no denials, such as "Tom is not my uncle", and no line that spans more than 50 steps from
   relative to relative.

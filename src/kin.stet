@@ -33,6 +33,9 @@ pub fn Kin.distance(self) -> Int {
   }
 }
 
+// Whether the word is the same both ways round.
+pub fn Kin.is_mutual(self) -> Bool { self is :spouse | :sibling | :cousin(_, _) }
+
 pub type Tie = plain | half | step | in_law
 
 // A word for a relative. `ways` is 2 for "twice over".

@@ -200,7 +200,9 @@ fn traits_of(anchor: Someone, phrases: [Phrase]) -> List<Trait>? {
   for phrase in phrases {
     seniority = phrase.seniority else continue
     if phrases.size > 1 { return none }
-    traits.push(:seniority(seniority, anchor))
+
+    // An elder daughter is older than some other daughter, and not than her mother.
+    if phrase.term.kin.is_mutual() { traits.push(:seniority(seniority, anchor)) }
   }
 
   traits
@@ -348,7 +350,7 @@ fn Parser.pair(edit self) -> Line? {
     try read_phrase(edit @tokens)
   }
 
-  if phrase.term.kin is not :spouse | :sibling | :cousin(_, _) { return none }
+  if not phrase.term.kin.is_mutual() { return none }
   var traits = try traits_of(anchor, [phrase])
 
   // "Sisters" says as much of the second as of the first.

@@ -111,7 +111,7 @@ pub fn split(word: Str) -> List<Token> {
   if is_for_relatives { parts } else { [Token(word, is_plural: lower is "twins" | "laws")] }
 }
 
-// How a sibling's or a cousin's age compares.
+// How a relative's age compares with somebody's.
 pub type Seniority = elder | younger | twin
 
 pub data Phrase { term: Term, seniority: Seniority?, is_plural: Bool = false }
