@@ -156,6 +156,29 @@ test "pointing at someone twice is no contradiction" {
   expect last_reply(["Rose is Edna's aunt", "she is Edna's aunt"]).starts_with("Oh, that's ")
 }
 
+test "'that man' isn't always the same man" {
+  reply = last_reply(["that man is Edna's father", "that man is Edna's son"])
+  expect reply.starts_with("Oh, that's ")
+}
+
+test "a second description doesn't make Vi forget the first" {
+  reply = last_reply([
+    "the man with the tuba is Tom",
+    "the man in the hat is Tom",
+    "the man with the tuba is my uncle",
+  ])
+  expect reply.starts_with("Why, that's Tom, ")
+}
+
+test "standing by the bride doesn't make somebody a woman" {
+  expect last_reply(["the one to the left of the bride is my uncle"]).starts_with("Oh, that's ")
+}
+
+test "nobody is captioned as 'the man who'" {
+  expect not last_reply(["the man who is Edna's brother is Joe", "caption"])
+    .contains("(the man who)")
+}
+
 test "a refusal of a stranger cites why they can't be somebody whom Vi knows, too" {
   reply = last_reply(["Rose is Edna's mother", "Rose is 60", "that is Edna's mother, aged 50"])
   expect reply.lines()[1..] == [`  3. Ann: "Rose is Edna's mother"`, `  4. Ben: "Rose is 60"`]
