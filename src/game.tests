@@ -554,6 +554,38 @@ test "a stranger only overrules somebody's name if they would whoever they were"
   }
 }
 
+const descriptions = "the man in the hat|the vicar|that tall man|the one under the lady|the baby"
+const gestures = "that|that one|that man|this man|this boy|that person"
+
+test "two remarks are about one person just if they describe them alike" {
+  var rng = random.new(each(0..20)), game = Game(["Ann"], 1), described = Map<Text, Id>()
+  _ = game.reply("that is Tom, aged 30")
+  tom = game.vi.evening.cast.find("Tom") else panic("Tom was just named")
+  for _ in 0..10 {
+    is_description = rng.below(2) == 0
+    subject = one_of(if is_description { descriptions } else { gestures }, edit rng)
+    is_tom = not described.has(subject) and rng.below(3) == 0
+    stranger: Id = game.vi.evening.family.tree.people.size
+    meant = if is_tom { tom } else { described.get(subject) else stranger }
+    _ = game.reply("{subject} is {if is_tom { "Tom, " } else { "" }}Edna's son")
+    expect game.vi.evening.family.statements.last()?.first() == :pictured(meant)
+    if is_description { described[subject] = meant }
+  }
+}
+
+test "a description's sex is that of the person described, whoever they're near" {
+  noun = each("one", "baby", "tall person")
+  place = each("beside", "under", "opposite", "to the left of", "facing", "hugging", "between")
+  (neighbour, relative) = each(
+    ("the bride", "son"),
+    ("that old man", "daughter"),
+    ("a lady", "son"),
+    ("her boy", "daughter"),
+  )
+  expect last_reply(["the {noun} {place} {neighbour} is Edna's {relative}"])
+    .starts_with("Oh, that's ")
+}
+
 const introductions = """
   that is Joe|Mabel is 40|that is Zed|she is Zed|Zed is older than Edna|the boy with the hoop is 3|that is 50
   """
