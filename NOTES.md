@@ -42,6 +42,8 @@
   unless she says "One at a time". They can be part of a description: "the man behind everyone".
 - Whoever is pointed at, or is a remark's new subject, is in the picture, and so was born by the time
   it was taken. Someone who is only named as a relative isn't.
+- A description that's used again, word for word, means the same person, unless the remark names
+  another. "That" or "this" with one word, as in "that man", only points, and isn't a description.
 - "She is" or "he is" before a relationship points at a stranger, unless it answers Vi. "She is
   also", "her" and "his" mean the latest subject whose sex fits.
 - When Vi ends with "tell me whose Tom was", her question stands until she next accepts a remark.

@@ -22,7 +22,7 @@ pub type Evening {
   pub readonly family: Family,
   pub readonly quotes: List<Quote> = [],
   pub readonly players: List<Id>,
-  pub readonly descriptions: Map<Id, Text> = Map(),  // such as "the man with the tuba"
+  pub readonly descriptions: List<(Id, Text)> = [],  // such as "the man with the tuba"
   pub readonly asked_about: Id? = none,  // the latest subject, if Vi wants to know whose they were
   pub cast: Cast,
   pub rng: Rng,
@@ -263,7 +263,7 @@ fn Evening.lookalikes(self, remark: Remark) -> (List<Proposal>, List<Proposal>) 
 // Whoever has been described in these words before.
 fn Evening.described(self, remark: Remark) -> Id? {
   given = try remark.description
-  for id, description in @descriptions {
+  for (id, description) in @descriptions {
     if unicode.equals_no_case(given, description) { return id }
   }
 
@@ -435,7 +435,7 @@ fn Evening.put(edit self, remark: Remark, take proposal: Proposal, wording: Str)
 
   for id, name in new_names { @cast.christen(id, name) }
   outcome.revisions = @revise(Change { before, after: @family.tree, became })
-  if remark.description is some(description) { @descriptions[subject] = description }
+  if remark.description is some(description) { @descriptions.push((subject, description)) }
   @recent.push(subject)
   @asked_about = if known is none and not remark.is_related() { subject } else { none }
   outcome

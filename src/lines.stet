@@ -262,22 +262,29 @@ fn read_sex(edit tokens: Tokens) -> Sex? {
   none
 }
 
-// Reads "the man in the bowler hat", up to the verb.
+// After one of these, a noun is no longer the person who is being described.
+const placings = "in|with|on|at|by|of|to|behind|beside|next|near|holding"
+const determiners = "the|a|an|that|this|my|your|his|her|their"
+
+// Reads "the man in the bowler hat", from its second word up to the verb.
 fn Parser.description(edit self, edit remark: Remark) {
+  start = @tokens.at - 1
   var text = "the", has_noun = false
   while not @tokens.sees(verbs) and @tokens.peek() is some(word) {
     if not has_noun and read_sex(edit @tokens) is some(sex) {
       remark.traits.push(:sex(sex))
       has_noun = true
     } else {
-      has_noun = has_noun or @tokens.sees("in|with|on|at|by|behind|beside|next|near|holding")
+      has_noun = has_noun or @tokens.sees(placings) or @tokens.sees(determiners)
       @tokens.next()
     }
 
     text.add(if word.key == "," { "," } else { " {word.text}" })
   }
 
-  if text != "the" { remark.description = text }
+  // "That man" only points, and may point at another man next time.
+  is_gesture = @tokens.read_since(start) is [first, _] and first.key is "that" | "this"
+  if text != "the" and not is_gesture { remark.description = text }
 }
 
 // Reads as far as the verb.
@@ -290,6 +297,9 @@ fn Parser.opening(edit self) -> Remark? {
   } else if @tokens.eat("that one|this one|that|this|there|here|it|the") {
     remark.is_pointed_at = true
     @description(edit remark)
+
+    // In "the man who is …", the verb is part of the description.
+    if @tokens.follows("who") { return none }
   } else {
     remark.subject = try read_someone(edit @tokens)
     if remark.subject is some(:recent(some(sex))) { remark.traits.push(:sex(sex)) }
@@ -393,7 +403,7 @@ fn Parser.part(edit self, edit remark: Remark) -> Ending? {
   }
 
   // A name is a second person's if it follows "and", or has a verb of its own.
-  if not remark.is_nameless() or @tokens.read_since(0).last()?.key == "and" { return none }
+  if not remark.is_nameless() or @tokens.follows("and") { return none }
 
   // In "they are twins, aged 5", the word would pass for a name.
   if @tokens.sees("twins") { @is_about_several = true }

@@ -39,7 +39,8 @@ pub fn Teller.names(edit self, ids: [Id]) -> Text { listed(ids.map(id => @name(i
 
 // How to pick someone out in the picture.
 pub fn Teller.pose(edit self, id: Id) -> Text {
-  if @evening.descriptions.get(id) is some(description) { return description }
+  latest = @evening.descriptions.last_where(((who, _)) => who == id)
+  if latest is some((_, description)) { return description }
   if id == edna { "in the middle" } else { @poses.about(id) }
 }
 
