@@ -647,6 +647,10 @@ test "Vi says why she can't follow a line, and it changes nothing" {
   expect reply_without_change(line).starts_with(reply)
 }
 
+test "asking where somebody is adds nobody called Where" {
+  expect reply_without_change("where is Edna's mother?") == lost_at("where")
+}
+
 test "a remark about a man whom nobody has mentioned changes nothing" {
   line = each("that is his son", "Tom is Araminta's brother and his son", "he is also my uncle")
   var game = Game(["Ann", "Ben"], 1)
