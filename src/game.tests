@@ -651,6 +651,18 @@ test "asking where somebody is adds nobody called Where" {
   expect reply_without_change("where is Edna's mother?") == lost_at("where")
 }
 
+test "no question changes anything, however it begins" {
+  opening = if each(true, false) {
+    each("who", "Whom", "whose", "What", "which", "Where", "when", "Why", "how")
+      + each(" is", "'s", " was Joe")
+  } else {
+    each("Is", "Was", "Were", "Has", "Had", "Are") + each(" Joe", "n't Joe")
+  }
+
+  rest = each("Edna's brother", "married to Edna", "older than Edna")
+  expect not reply_without_change("{opening} {rest}?").is_empty()
+}
+
 test "a remark about a man whom nobody has mentioned changes nothing" {
   line = each("that is his son", "Tom is Araminta's brother and his son", "he is also my uncle")
   var game = Game(["Ann", "Ben"], 1)
