@@ -40,6 +40,7 @@
 - These are never names, not even a player's: these, those, both, none, nobody, somebody, someone,
   anybody, anyone, everybody, everyone. Where a name belongs, Vi says that she lost you at the word,
   unless she says "One at a time". They can be part of a description: "the man behind everyone".
+- Nor is a word that opens a question, such as "where" or "which", ever a name.
 - Whoever is pointed at, or is a remark's new subject, is in the picture, and so was born by the time
   it was taken. Someone who is only named as a relative isn't.
 - A description that's used again, word for word, means the same person, unless the remark names

@@ -68,6 +68,7 @@ const reserved = """
   i i'm me my mine myself we you you're your she her he him his they them their it that this there here
   the a an and or of to in is was am are were must has who how what also own than born aged
   married related half step great grand once twice man woman boy girl lady gentleman yes no
+  whom whose which where when why had aren't wasn't weren't hasn't hadn't
   """
 
 // Nor are these. They're read as names and then rejected, so that the rest of the line is still
