@@ -237,6 +237,10 @@ test "whether someone is" {
   expect answer("is Bill Edna's father?").starts_with("Not as I have it. Bill is Edna's uncle.")
 }
 
+test "whether someone is the son of a person with two names" {
+  expect last_reply(["Tom is Mary Jane's son", "is Tom Mary Jane's son?"]).starts_with("Yes. ")
+}
+
 test "who someone is" {
   expect answer("who is Tom?") == "Tom is Bill's son. Tom is Edna's cousin."
   expect answer("who are Edna's cousins?") == "That would be Tom."
