@@ -241,6 +241,13 @@ test "whether someone is the son of a person with two names" {
   expect last_reply(["Tom is Mary Jane's son", "is Tom Mary Jane's son?"]).starts_with("Yes. ")
 }
 
+test "Vi confirms what she was just told, however long the names are" {
+  subject = each("Tom", "Tom Lee", "John Henry Lee")
+  owner = each("Rose", "Mary Jane", "Mrs Mary Pym")
+  expect last_reply(["{subject} is {owner}'s son", "is {subject} {owner}'s son?"])
+    .starts_with("Yes. {subject} is {owner}'s son.")
+}
+
 test "who someone is" {
   expect answer("who is Tom?") == "Tom is Bill's son. Tom is Edna's cousin."
   expect answer("who are Edna's cousins?") == "That would be Tom."
