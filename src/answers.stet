@@ -1,4 +1,5 @@
 // Vi's answers to questions. They take no turn, and never change the tree.
+import ./cast { Cast }
 import ./evening { edna }
 import ./kin
 import ./lines { Relative, Someone }
@@ -45,9 +46,24 @@ fn state(edit teller: Teller, subject: Id, anchor: Id) -> Text? {
   "{teller.name(subject)} is {teller.possessive(anchor)} {what}."
 }
 
+// In "is Tom Mary Jane's son?", only the names that Vi knows can show where the first one ends.
+fn tell_apart(cast: Cast, first: Someone, second: Someone) -> (Someone, Someone) {
+  (:named(one), :named(other)) = (first, second) else return (first, second)
+  parts = "{one} {other}".words().list()
+  for at in reverse 1..=one.words().count() {
+    (left, right) = (parts[..at].join(" "), parts[at..].join(" "))
+    if cast.find(left) is not none and cast.find(right) is not none {
+      return (:named(left), :named(right))
+    }
+  }
+
+  (first, second)
+}
+
 pub fn is_it(edit teller: Teller, someone: Someone, relative: Relative) -> Text {
-  subject = Relative { anchor: someone }
-  owner = Relative { anchor: if relative.anchor is :subject { someone } else { relative.anchor } }
+  (first, second) = tell_apart(teller.evening.cast, someone, relative.anchor)
+  subject = Relative { anchor: first }
+  owner = Relative { anchor: if second is :subject { first } else { second } }
   (id, anchor) = (people_meant(edit teller, subject)[0], people_meant(edit teller, owner)[0])
   is_so = kin.relatives(teller.evening.family.tree, anchor, relative.chain).has(id)
   "{if is_so { "Yes." } else { "Not as I have it." }} {how_related(edit teller, subject, owner)}"
