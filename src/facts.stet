@@ -27,6 +27,10 @@ pub fn Fact.people(self) -> List<Id> {
 // The same fact, once the stranger has turned out to be `who`.
 pub fn Fact.recast(self, stranger: Id?, who: Id) -> Fact {
   claim if not @people().any(id => id == stranger) { result == self }
+  claim result.people().size == @people().size
+  claim every at, id in @people() {
+    result.people()[at] == if id == stranger { who } else { id }
+  }
 
   match self {
     :related(subject, anchor, chain) =>

@@ -40,6 +40,9 @@ pub fn Game.opening(edit self) -> List<Text> {
 pub fn Game.prompt(edit self) -> Text { "Who else is pictured, {@vi.name(@vi.evening.speaker())}?" }
 
 pub fn Game.reply(edit self, text: Str) -> List<Text> {
+  // No remark goes unheard, so the claims below about hearing one cover them all.
+  claim after lines.parse(_, _) returned :remark(said) { Evening.hear(remark: said) called }
+
   // Only a remark changes the tree or the statements, and only that or a pass moves the turn on.
   claim lines.parse returned :remark(_) or identical(@vi.evening.family, old @vi.evening.family)
   claim lines.parse returned :remark(_)
