@@ -695,6 +695,12 @@ test "a second person in a remark isn't taken for its subject" {
   expect reply_without_change(line).starts_with("I lost you at ")
 }
 
+test "'her twin's son' adds nobody called Twin" {
+  line =
+    each("that is her twin's daughter", "she is her friend's daughter", "that is Edna's twin's son")
+  expect reply_without_change(line).contains("Say \"help\"")
+}
+
 test "a stranger who is called 'she' late in a remark is a woman" {
   line = each("that is Edna's child, she is 4", "Edna's child is her")
   expect replies([line, "who is Edna's daughter?"], each(0..6))[1].starts_with("That would be ")
