@@ -701,6 +701,12 @@ test "'her twin's son' adds nobody called Twin" {
   expect reply_without_change(line).contains("Say \"help\"")
 }
 
+test "no chain with a link that Vi can't use is taken for a remark" {
+  owner = owners.split('|').list()[each(0..owners.split('|').count())].replace("?", "Zed")
+  link = each("twin", "elder brother", "friend", "old lodger", "baby")
+  expect lines.parse("{each(Subject.all).text} {owner} {link}'s daughter") fails _
+}
+
 test "a stranger who is called 'she' late in a remark is a woman" {
   line = each("that is Edna's child, she is 4", "Edna's child is her")
   expect replies([line, "who is Edna's daughter?"], each(0..6))[1].starts_with("That would be ")
