@@ -122,10 +122,16 @@ fn read_name(edit tokens: Tokens) -> Text? {
 fn read_someone(edit tokens: Tokens) -> Someone? {
   if tokens.eat("i|me|myself") { return :me }
   if tokens.eat("you|yourself") { return :vi }
-  if tokens.eat("she|her") { return :recent(:female) }
+  if tokens.eat("she") { return :recent(:female) }
   if tokens.eat("he|him") { return :recent(:male) }
   if tokens.eat("they|them") { return :recent(none) }
   if tokens.eat("himself|herself") { return :subject }
+
+  // "Her friend's son" isn't "her, Friend's son".
+  if tokens.eat("her") {
+    return if sees_name(tokens) { none } else { :recent(:female) }
+  }
+
   :named(try read_name(edit tokens))
 }
 
