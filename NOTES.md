@@ -12,6 +12,20 @@
   and doesn't accept it. It takes something like "my second cousin nine times over".
 - **Is `Edna's brother is him` an answer to "tell me whose Tom was"?** Here only a line that begins
   with "he" or "she" is, so that one points at a stranger.
+- **Should a stranger cost a marriage?** After "Rose married Tom", Rose is in the picture, so here
+  "that is Tom's wife" is a second wife. It could be Rose again, with no scandal.
+- **Whose cousin is it in `Rose married her cousin`?** Here it's the last woman's before this remark,
+  and Rose's takes "her own cousin". It could be Rose's whenever the word fits her.
+- **Can a player name or pick out someone whom Vi has placed?** Here "he is Tom" after her "that's
+  Hector" adds a second man, and so does "the man with the ferret" after her "Tom, with the ferret".
+- **Should Vi ask before she takes an odd word for a name?** Here "Maybe Edna is my aunt" adds Maybe
+  Edna, and "that's right, she is my aunt" adds Right, for good.
+- **Is `Tom is my uncle?` a question?** Here a question mark makes no difference, so it's a remark.
+- **Are Old Tom and Little Tom two people?** Here both words are dropped, as "Aunt" is.
+- **Should Vi say when she changes her mind about a sex?** If Tom is Ann's son and then Rose is his
+  mother, Ann becomes his father without comment.
+- **How hard should Vi look for the least scandal?** Here she stops after a fixed amount of work, so
+  the same remarks in another order now and then cost more.
 
 ## Rules that must always hold
 1. Nobody becomes their own ancestor.
@@ -46,7 +60,7 @@
 - A description that's used again, word for word, means the same person, unless the remark names
   another. "That" or "this" with one word, as in "that man", only points, and isn't a description.
 - "She is" or "he is" before a relationship points at a stranger, unless it answers Vi. "She is
-  also", "her" and "his" mean the latest subject whose sex fits.
+  also", "her" and "his" mean the latest earlier subject whose sex fits.
 - When Vi ends with "tell me whose Tom was", her question stands until she next accepts a remark.
   Until then, a line that begins "he is" or "he married" is heard as "he is also", even if that gets
   it refused. It's no answer if it names its subject, or if she takes Tom for the other sex. Her

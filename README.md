@@ -38,11 +38,12 @@ Leave out the names and she asks for them. Leave out the seed for different stor
 | miss a turn, or stop | `pass`, `goodnight` (or the end of input) |
 
 Vi knows great-, grand-, half, step, in-law, by marriage, numbered cousins, removed and twice over.
-Point people out one at a time: she won't take `those are Edna's parents` or `they are Edna's sons`.
+Point people out one at a time: she won't take `those are Edna's parents`, `they are Edna's sons` or
+`Tom married Rose, Edna's sister`.
 
 An unfamiliar word where a name belongs is taken for one, so `whoever is Edna's brother` adds a man
 called Whoever, and a statement can't be taken back. She does know that words such as nobody,
-someone and everyone aren't names.
+someone, where and which aren't names.
 
 ## What you can rely on
 A *possible family* is one in which everyone's parents are a married woman and man, each at least 16
@@ -61,7 +62,8 @@ tested.
 - She needs every statement that she cites: without any one, some possible family has the remark and
   the rest. Other statements may stand in its way as well.
 - The words that she finds for how two people are related, such as "half brother" or "cousin's wife",
-  are true in her tree. That her sentences use those words, and rightly, is only tested.
+  are true in her tree. That she misses no relationship, and that her sentences use those words
+  rightly, is only tested.
 
 **Proved,** of each reply:
 - No statement is ever dropped, renumbered or reworded. An accepted remark becomes the latest, in the
@@ -71,12 +73,14 @@ tested.
 - A remark that's refused, or that she can't decide, leaves the tree as it was. It may still add
   statements of Vi's own, which were true in that tree already. She makes one when a remark names
   somebody whom she invented.
-- A question, a command, a line that she can't follow, or one that gets "Who do you mean?" leaves the
-  tree and the statements as they were, and the turn as well unless it's `pass`.
+- A line that she takes for a question or a command, or can't follow, or that gets "Who do you mean?",
+  leaves the tree and the statements as they were, and the turn as well unless it's `pass`.
 
 **Only tested,** which is where the proofs stop:
 - Turning your words into a statement, and telling a remark from any other line. The proofs are about
   the statement that she took you to mean.
+- Who she takes a stranger, a description or a pronoun for, and that she keeps to the sex that a name
+  suggests.
 - What each word for a relative means. The proofs take that from `Term.readings`, which is tested
   against definitions that were written separately.
 - What she says around those facts: people's names, the reason for a refusal, the wording of her own
