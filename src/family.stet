@@ -101,9 +101,12 @@ fn Family.confirm(self, impasse: Impasse, new: Statement, stranger: Id?, patienc
     }
   }
 
-  cited = conflict.statements.map(at => @statements[at])
-  match inquest.examine(cited.flatten() + new, patience, stranger) {
-    :impossible => :refused(conflict)
+  evidence = conflict.statements.map(at => @statements[at]).flatten() + new
+  match inquest.examine(evidence, patience, stranger) {
+    :impossible => {
+      proof impossible_facts_rule_out(self, conflict.statements, evidence, new, stranger)
+      :refused(conflict)
+    }
     :undecided => :baffled(conflict.statements)
     :conceivable => panic("the search cited statements that don't stand in the way")
   }
@@ -143,6 +146,38 @@ pub spec fn is_fair(
   cited = conflict.statements
   rule_out(statements, cited, new, stranger) and every spared in cited {
     not rule_out(statements, all_but(spared, cited), new, stranger)
+  }
+}
+
+// No earlier statement is about the stranger, so each means the same whoever that is.
+proof fn impossible_facts_rule_out(
+  family: Family,
+  cited: [Int],
+  evidence: Statement,
+  new: Statement,
+  stranger: Id?,
+) {
+  require if stranger is some(id) { not family.tree.has(id) }
+  require every at in cited { 0 <= at < family.statements.size }
+  require every fact in evidence {
+    new.has(fact) or any at in cited { family.statements[at].has(fact) }
+  }
+
+  require inquest.are_impossible(evidence, stranger)
+  claim rule_out(family.statements, cited, new, stranger)
+
+  unfold inquest.are_impossible(evidence, stranger)
+  prove every tree: Tree {
+    every who: Id {
+      if are_so_of(new, stranger, who, tree)
+          and (every at in cited { are_so(family.statements[at], tree) }) {
+        are_so_of(evidence, stranger, who, tree)
+      }
+    }
+  } by {
+    prove every statement in family.statements {
+      every fact in statement { fact.recast(stranger, who) == fact }
+    }
   }
 }
 
