@@ -91,6 +91,7 @@ fn Family.confirm(self, impasse: Impasse, new: Statement, stranger: Id?, patienc
 
   conflict = impasse.conflict
   for index, spared in conflict.statements {
+    // Each statement so far has been shown to be needed.
     invariant every done in conflict.statements[..index] {
       not rule_out(@statements, all_but(done, conflict.statements), new, stranger)
     }
@@ -149,7 +150,7 @@ pub spec fn is_fair(
   }
 }
 
-// No earlier statement is about the stranger, so each means the same whoever that is.
+// The inquest is given the cited statements and the new one as a single list of facts.
 proof fn impossible_facts_rule_out(
   family: Family,
   cited: [Int],
@@ -166,7 +167,6 @@ proof fn impossible_facts_rule_out(
   require inquest.are_impossible(evidence, stranger)
   claim rule_out(family.statements, cited, new, stranger)
 
-  unfold inquest.are_impossible(evidence, stranger)
   prove every tree: Tree {
     every who: Id {
       if are_so_of(new, stranger, who, tree)
@@ -175,6 +175,7 @@ proof fn impossible_facts_rule_out(
       }
     }
   } by {
+    // No earlier statement is about the stranger, so each means the same whoever that is.
     prove every statement in family.statements {
       every fact in statement { fact.recast(stranger, who) == fact }
     }
