@@ -1,17 +1,6 @@
 # Notes
 
 ## Open questions about the spec
-- **Is there a scandal too great for Vi?** The spec only asks for as little as she can manage. Here
-  she refuses any marriage closer than cousins, and puts up with everything else.
-- **Does "each accepted relationship" cover Vi's own guesses?** Here it covers the numbered
-  statements. She revises a guess, and says so, since otherwise she would refuse claims that no
-  statement stands in the way of.
-- **How much older is a parent?** The spec says "older". Here it's at least 16 years.
-- **What if a claim is too tangled to decide?** After several seconds' work, Vi says that she can
-  see neither how it could be true nor why not, lists the statements that she keeps tripping over,
-  and doesn't accept it. It takes something like "my second cousin nine times over".
-- **Is `Edna's brother is him` an answer to "tell me whose Tom was"?** Here only a line that begins
-  with "he" or "she" is, so that one points at a stranger.
 - **Should a stranger cost a marriage?** After "Rose married Tom", Rose is in the picture, so here
   "that is Tom's wife" is a second wife. It could be Rose again, with no scandal.
 - **Whose cousin is it in `Rose married her cousin`?** Here it's the last woman's before this remark,
@@ -21,11 +10,6 @@
 - **Should Vi ask before she takes an odd word for a name?** Here "Maybe Edna is my aunt" adds Maybe
   Edna, and "that's right, she is my aunt" adds Right, for good.
 - **Is `Tom is my uncle?` a question?** Here a question mark makes no difference, so it's a remark.
-- **Are Old Tom and Little Tom two people?** Here both words are dropped, as "Aunt" is.
-- **Should Vi say when she changes her mind about a sex?** If Tom is Ann's son and then Rose is his
-  mother, Ann becomes his father without comment.
-- **How hard should Vi look for the least scandal?** Here she stops after a fixed amount of work, so
-  the same remarks in another order now and then cost more.
 
 ## Rules that must always hold
 1. Nobody becomes their own ancestor.
@@ -50,7 +34,8 @@
   and "Joe is my grandparents' son".
 - A remark is about one person. Vi doesn't follow one that may turn to somebody else, such as "Tom
   married Rose, Edna's sister", "that is Tom and Rose's son" or "he is my uncle and she is 40".
-- Different names are different people, and capitals don't matter.
+- Different names are different people, and capitals don't matter. So "he is Tom" after Vi's "that's
+  Hector" adds a second man, and doesn't rename her stranger.
 - These are never names, not even a player's: these, those, both, none, nobody, somebody, someone,
   anybody, anyone, everybody, everyone. Where a name belongs, Vi says that she lost you at the word,
   unless she says "One at a time". They can be part of a description: "the man behind everyone".
@@ -64,7 +49,8 @@
 - When Vi ends with "tell me whose Tom was", her question stands until she next accepts a remark.
   Until then, a line that begins "he is" or "he married" is heard as "he is also", even if that gets
   it refused. It's no answer if it names its subject, or if she takes Tom for the other sex. Her
-  opening words about Edna aren't such a question.
+  opening words about Edna aren't such a question. Only a line that begins with "he" or "she"
+  answers her, so "Edna's brother is him" points at a stranger.
 - A stranger may turn out to be someone who was spoken of but not yet seen, or, if there's no room for
   another such relative, anyone at all: "that is Edna's son's mother" is Edna. Otherwise Vi supplies a
   name. She only refuses a stranger who could be nobody, new or known, and cites what shows that.
@@ -72,14 +58,21 @@
   Rose's son, "that is Tom's mother" is Rose, though Rose could be his father.
 - Once a remark names one of Vi's inventions, she makes a numbered statement of who they are, even if
   she then refuses the remark. Until then she may rename, move or forget them.
-- Everyone has one mother and one father, who were married. Any two people may marry, unless one
-  descends from the other or from a parent of the other. Marriages have no order, so "second husband"
-  isn't understood, and "ex-wife" means wife.
+- Only the numbered statements have to stay true. Vi may revise her own guesses. She says so, but
+  needn't announce a change of sex: if Tom is Ann's son and then Rose is his mother, Ann becomes his
+  father without comment.
+- If several seconds' work doesn't decide a remark, Vi says that she can see neither how it could be
+  true nor why not, lists the statements that she keeps tripping over, and doesn't accept it.
+- Everyone has one mother and one father, who were married, and are each at least 16 years older.
+- No marriage is closer than cousins: any two people may marry, unless one descends from the other or
+  from a parent of the other. Marriages have no order, so "second husband" isn't understood, and
+  "ex-wife" means wife.
 - A brother or sister has both parents in common, and a half one exactly one. A cousin is a first
   cousin. An aunt, uncle, niece or nephew may be one by marriage. "Twice over" means in at least two
   ways.
 - Scandal counts 2 for each extra marriage, 3 for distant cousins who marry, 5 for first cousins, and
-  8 for marrying both a person and their descendant.
+  8 for marrying both a person and their descendant. Vi stops looking for less after a fixed amount of
+  work, so the same remarks in another order now and then cost more.
 - Vi guesses a sex from a name that she knows, and keeps to it even at the price of scandal, until a
   statement overrules it. Other things being equal, she doesn't guess at a same-sex marriage.
 - Ages are in whole years, so twins are the same age, and "older" means by a year or more.

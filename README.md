@@ -43,7 +43,8 @@ Point people out one at a time: she won't take `those are Edna's parents`, `they
 
 An unfamiliar word where a name belongs is taken for one, so `whoever is Edna's brother` adds a man
 called Whoever, and a statement can't be taken back. She does know that words such as nobody,
-someone, where and which aren't names.
+someone, where and which aren't names. She drops "Old" and "Little" before a name, as she does "Aunt",
+so Old Tom and Little Tom are one person.
 
 ## What you can rely on
 A *possible family* is one in which everyone's parents are a married woman and man, each at least 16
