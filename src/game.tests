@@ -850,6 +850,44 @@ test "a word that's never a name can't be a player, but can be in a description"
   expect last_reply(["the man behind {word} is my uncle"]).contains(", the man behind {word}. ")
 }
 
+test "Joe's father is the man whom Vi has just called so" {
+  said = replies(
+    [
+      "Tom is Edna's cousin",
+      "Rose is Tom's wife",
+      "Joe is Rose's son",
+      "that is Joe's father",
+      "statements",
+      "caption",
+    ],
+    seed: 11,
+  )
+  expect said[2].ends_with("That makes Joe Tom's son.")
+  expect said[3].starts_with(
+    "Why, that's Tom, whom we've met already. Joe was born to Tom and Rose."
+  )
+  expect said[4].ends_with(`  6. Ben, of Tom: "that is Joe's father"`)
+  expect said[5].contains("There is no scandal")
+}
+
+test "a second brother is a new face, but a second wife needs a name or a description" {
+  said = replies(
+    [
+      "that is Edna's brother",
+      "that is Edna's brother",
+      "Rose married Tom",
+      "Mary is Tom's wife",
+      "she is Tom's wife",
+      "the woman with the tuba is Tom's wife",
+    ],
+    seed: 12,
+  )
+  expect said[0].starts_with("Oh, that's Barnaby, ") and said[1].starts_with("Oh, that's Jethro, ")
+  expect said[3].starts_with("Oh, that's Mary, ") and said[3].contains("Tom married twice")
+  expect said[4].starts_with("Why, that's Rose, ")
+  expect said[5].contains("Tom married three times")
+}
+
 test "no line makes Vi panic" (line: Text, words: List<Subject>) {
   var game = Game(["Ann"], 1)
   expect game.reply(words.map(word => copy word.text).join(" ") + line) succeeds
