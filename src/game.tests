@@ -1,6 +1,7 @@
 import random
 import ./hidden { Word }
 import ./lore
+import ./scandal
 import ./tree { Id, Sex }
 
 // Plays the lines, and returns Vi's reply to each.
@@ -886,6 +887,68 @@ test "a second brother is a new face, but a second wife needs a name or a descri
   expect said[3].starts_with("Oh, that's Mary, ") and said[3].contains("Tom married twice")
   expect said[4].starts_with("Why, that's Rose, ")
   expect said[5].contains("Tom married three times")
+}
+
+fn Game.scandal(self) -> Int { scandal.total(@vi.evening.family.tree) }
+
+// Whether somebody in the picture or the room is already this relative, and could be named in the
+// remark with no more scandal, and without going against anybody's name.
+fn Game.has_harmless_face(self, subject: Str, relative: Str, more: Str) -> Bool {
+  @known_names().any(name => {
+    id = @vi.evening.cast.find(name) else panic("the name is known")
+    var named = copy self
+    (@vi.evening.pictured().has(id) or @vi.evening.is_in_the_room(id))
+      and named.reply("is {name} {relative}?")[0].starts_with("Yes.")
+      and named.reply("{subject} is {name}, {relative}{more}")[0].starts_with("Why, that's ")
+      and named.scandal() <= @scandal()
+      and named.misnamed() <= @misnamed()
+  })
+}
+
+const costly_relatives =
+  "wife|husband|spouse|father|mother|parent|son|stepmother|father-in-law|wife's husband"
+
+test "pointing never adds scandal when a face that Vi knows fits with none" {
+  var reused = 0
+  for seed in 0..40 {
+    var rng = random.new(seed), game = Game(["Ann"], seed)
+    for _ in 0..10 {
+      relative = "{one_of("my|Tom's|Rose's", edit rng)} {one_of(costly_relatives, edit rng)}"
+      more = one_of("|||, aged 30|, aged 60", edit rng)
+      only_points = rng.below(3) > 0
+      subject = one_of(if only_points { "that|he|she|that man" } else { "Tom|Rose|Kim" }, edit rng)
+      before = copy game
+      _ = game.reply("{subject} is {relative}{more}")
+      if only_points and before.has_harmless_face(subject, relative, more) {
+        expect game.vi.evening.quotes.size > before.vi.evening.quotes.size
+        expect game.scandal() <= before.scandal()
+        reused += Int(game.known_names() == before.known_names())
+      }
+    }
+  }
+
+  expect reused >= 20
+}
+
+test "of several who fit with no scandal, Vi takes the one whom she has known longest" {
+  (said, meant) = each(
+    ("Rose married Tom|Mary married Tom|that is Tom's wife", "Rose"),
+    ("Tom married Mary|Rose married Tom|that is Mary|that is Tom's wife", "Mary"),
+    ("Rose married Tom|you married Tom|that is Tom's wife", "Vi"),
+    ("Rose married Tom|Mary married Tom|Rose is 60|that is Tom's wife, aged 30", "Mary"),
+    ("Rose married Kim|Tom married Kim|he is Kim's spouse", "Tom"),
+  )
+  expect last_reply(said.split('|').list()).starts_with("Why, that's {meant}, ")
+}
+
+test "Vi has known one of her inventions since she first spoke of them" {
+  reply = last_reply([
+    half_brother,
+    "Bill is Tom's father",
+    each("that is Hector", "that is Edna's father"),
+    "that is Araminta's husband",
+  ])
+  expect reply.starts_with("Why, that's Hector, ")
 }
 
 test "no line makes Vi panic" (line: Text, words: List<Subject>) {
