@@ -1,8 +1,6 @@
 # Notes
 
 ## Open questions about the spec
-- **Should a stranger cost a marriage?** After "Rose married Tom", Rose is in the picture, so here
-  "that is Tom's wife" is a second wife. It could be Rose again, with no scandal.
 - **Whose cousin is it in `Rose married her cousin`?** Here it's the last woman's before this remark,
   and Rose's takes "her own cousin". It could be Rose's whenever the word fits her.
 - **Can a player name or pick out someone whom Vi has placed?** Here "he is Tom" after her "that's
@@ -23,6 +21,8 @@
    stranger to the picture.
 8. A line that Vi doesn't take as a remark leaves the tree, the statements and the turn as they were,
    except that "pass" gives up the turn.
+9. A remark that only points never adds scandal when somebody in the picture is already that relative
+   and fits it with none.
 
 ## Other rules
 - The evening opens with two statements of Vi's: she is the first player's great-aunt, and Edna is a
@@ -54,6 +54,10 @@
 - A stranger may turn out to be someone who was spoken of but not yet seen, or, if there's no room for
   another such relative, anyone at all: "that is Edna's son's mother" is Edna. Otherwise Vi supplies a
   name. She only refuses a stranger who could be nobody, new or known, and cites what shows that.
+- When a remark only points, with no name or description, and a new face would add to the scandal, Vi
+  takes somebody in the picture or the room who is already so related and adds none. Of several, she
+  takes the one she has known longest, which is the one whose name came up first. So "that is Edna's
+  brother", said twice, gives two brothers, but a second wife needs a name or a description.
 - In choosing who a stranger is, Vi doesn't go against anybody's name if she can help it. If Tom is
   Rose's son, "that is Tom's mother" is Rose, though Rose could be his father.
 - Once a remark names one of Vi's inventions, she makes a numbered statement of who they are, even if

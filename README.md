@@ -90,6 +90,8 @@ tested.
   generated families and evenings.
 - She reuses known relatives, and keeps scandal down. Her search for the least isn't exhaustive: in a
   few generated evenings in a hundred, she ended with more than the family that the remarks came from.
+- A remark that only points adds no scandal when somebody in the picture or the room is already that
+  relative and fits it with none. This is tried on generated evenings.
 - When she has asked whose somebody was, an answer about "he" or "she" that fits them adds no stranger
   to the picture. This is tried on generated evenings.
 

@@ -17,7 +17,12 @@ pub fn Deck.deal(edit self) -> Text {
   @cards[(@dealt - 1) % @cards.size]
 }
 
-pub type Cast { names: Map<Id, Text> = Map(), ids: Map<Text, Id> = Map(), women: Deck, men: Deck }
+pub type Cast {
+  names: Map<Id, Text> = Map(),
+  ids: Map<Text, Id> = Map(),  // in the order that the names came up
+  women: Deck,
+  men: Deck,
+}
 
 pub fn Cast.new(edit rng: Rng) -> Cast {
   women = Deck(lore.first_names(:female), edit rng)
@@ -35,9 +40,18 @@ pub fn Cast.christen(edit self, id: Id, name: Str) {
 // Returns the name that the person had, which is then free for the players to use.
 pub fn Cast.forget(edit self, id: Id) -> Text? {
   name = try @names.swap_remove(id)
-  _ = @ids.swap_remove(unicode.name_key(name))
+  @ids.retain((_, named) => named != id)
   name
 }
+
+// The name keeps its place in the order.
+pub fn Cast.hand_on(edit self, from: Id, to: Id) {
+  name = @names.swap_remove(from) else return
+  @christen(to, name)
+}
+
+// How many names came up before this person's.
+pub fn Cast.known_before(self, id: Id) -> Int { @ids.values().find(id) else @ids.size }
 
 pub fn Cast.name(edit self, tree: Tree, id: Id) -> Text {
   if @names.get(id) is some(name) { return name }

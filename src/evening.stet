@@ -10,7 +10,8 @@ import ./words
 import ./lines { Remark, Someone }
 import ./lore
 import ./revision { Change, Revision }
-import ./tree { Id, Person, Sex }
+import ./scandal
+import ./tree { Id, Person, Sex, Tree }
 
 pub const vi: Id = 0
 pub const edna: Id = 1
@@ -311,8 +312,9 @@ pub fn Evening.hear(edit self, remark: Remark, wording: Str) -> Outcome {
   outcome
 }
 
-// A stranger is whoever is likeliest, unless that goes against somebody's name and needn't. Rose
-// isn't made Tom's father just so that "Tom's mother" can be a new face.
+// A stranger is whoever is likeliest, unless that goes against somebody's name or adds scandal, and
+// needn't. Rose isn't made Tom's father just so that "Tom's mother" can be a new face, and nor does
+// she marry twice so that "Tom's father" can.
 fn Evening.place_stranger(edit self, remark: Remark, wording: Str) -> Outcome {
   claim if succeeds { @has_written_down(result, old @speaker(), wording) }
   claim if succeeds {
@@ -328,19 +330,55 @@ fn Evening.place_stranger(edit self, remark: Remark, wording: Str) -> Outcome {
   claim if succeeds and result.verdict is not :accepted(_) { only_vi_spoke(old self, self) }
 
   before = copy self
-  likeliest = @place_likeliest(remark, wording)
-  if @family.tree.misnamed() <= before.family.tree.misnamed() { return likeliest }
-  for proposal in before.suspects(remark) {
-    var trial = copy before
-    outcome = trial.put(remark, proposal, wording)
-    if outcome.verdict is :accepted(_)
-        and trial.family.tree.misnamed() <= before.family.tree.misnamed() {
-      self = trial
-      return outcome
+  var outcome = @place_likeliest(remark, wording)
+
+  misnamed = before.family.tree.misnamed()
+  if @family.tree.misnamed() > misnamed {
+    suspects = before.suspects(remark)
+    found = before.try_each(remark, suspects, wording, tree => tree.misnamed() <= misnamed)
+    if found is some(trial) {
+      self = trial.evening
+      outcome = trial.outcome
     }
   }
 
-  likeliest
+  scandal_before = scandal.total(before.family.tree)
+  if remark.description is none and scandal.total(@family.tree) > scandal_before {
+    (_, seen) = before.lookalikes(remark)
+    faces = seen.sorted_by(proposal => before.cast.known_before(proposal.subject))
+    found = before.try_each(remark, faces, wording, tree => {
+      scandal.total(tree) <= scandal_before and tree.misnamed() <= @family.tree.misnamed()
+    })
+
+    if found is some(trial) {
+      self = trial.evening
+      outcome = trial.outcome
+    }
+  }
+
+  outcome
+}
+
+// A copy of the evening, in which a proposal has been accepted.
+type Trial { evening: Evening, outcome: Outcome }
+
+// Returns the trial of the first proposal that's accepted and leaves a good tree.
+fn Evening.try_each(
+  self,
+  remark: Remark,
+  proposals: [Proposal],
+  wording: Str,
+  is_good: fn(Tree) -> Bool,
+) -> Trial? {
+  for proposal in proposals {
+    var evening = copy self
+    outcome = evening.put(remark, proposal, wording)
+    if outcome.verdict is :accepted(_) and is_good(evening.family.tree) {
+      return Trial { evening, outcome }
+    }
+  }
+
+  none
 }
 
 // The people whom a stranger might be without going against anybody's name.

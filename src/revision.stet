@@ -20,13 +20,10 @@ pub fn Change.rename(self, edit cast: Cast, inventions: [Id]) -> List<Revision> 
     now = @now(id)
     is_recognizable = @after.has_relatives(now) and @after.people[now].sex == @before.people[id].sex
     if is_recognizable and now == id { continue }
-    name = cast.forget(id) else continue
-    if not is_recognizable {
-      revisions.push(:forgotten(name))
-    } else if cast.has_name(now) {
-      revisions.push(:same_person(name, now))
-    } else {
-      cast.christen(now, name)
+    if is_recognizable and not cast.has_name(now) {
+      cast.hand_on(id, now)
+    } else if cast.forget(id) is some(name) {
+      revisions.push(if is_recognizable { :same_person(name, now) } else { :forgotten(name) })
     }
   }
 
