@@ -951,6 +951,27 @@ test "Vi has known one of her inventions since she first spoke of them" {
   expect reply.starts_with("Why, that's Hector, ")
 }
 
+test "the one in the borrowed hat is whoever Vi said was wearing it" {
+  said = replies([
+    "that is Tom",
+    "that is Rose",
+    "the man looking at the wrong camera is my uncle",
+    "the one in the borrowed hat is Edna's sister",
+    "the woman in the middle is my cousin",
+    "caption",
+  ])
+  expect said[1].starts_with("Oh, that's Rose, in the borrowed hat.")
+  expect said[2].starts_with("Why, that's Tom, ") and said[3].starts_with("Why, that's Rose, ")
+  expect said[4].starts_with("Why, that's Edna, ")
+  expect said[5].contains(
+    ": Tom (the man looking at the wrong camera), Ann's uncle and Edna's father; Edna (the woman in the middle), Ann's cousin; and Rose (the one in the borrowed hat), Edna's sister and Ann's cousin.\n"
+  )
+}
+
+test "'that one in the hat' is captioned as 'the one in the hat'" {
+  expect last_reply(["that one in the hat is Tom", "caption"]).contains("Tom (the one in the hat)")
+}
+
 test "no line makes Vi panic" (line: Text, words: List<Subject>) {
   var game = Game(["Ann"], 1)
   expect game.reply(words.map(word => copy word.text).join(" ") + line) succeeds
