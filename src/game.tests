@@ -972,6 +972,86 @@ test "'that one in the hat' is captioned as 'the one in the hat'" {
   expect last_reply(["that one in the hat is Tom", "caption"]).contains("Tom (the one in the hat)")
 }
 
+const nouns: List<(Text, Sex?)> = [
+  ("the man", :male),
+  ("That chap", :male),
+  ("the guy", :male),
+  ("the woman", :female),
+  ("this girl", :female),
+  ("the one", none),
+  ("that one", none),
+  ("THE PERSON", none),
+]
+
+// There are more people than poses, so Vi uses every one, and some twice.
+test "any words that Vi has used mean the latest who fits, as if they had been named" {
+  var rng = random.new(each(0..3)), game = Game(["Ann"], rng.below(1000))
+  var told: List<(Text, Text)> = [("Edna", "in the middle")]
+  for round in 1..=lore.poses().size + 6 {
+    name = one_of("Tom|Rose|Kim", edit rng) + lore.surname(round)
+    pose = game.reply("that is {name}")[0].cut('.').0.trim_prefix("Oh, that's {name}, ")
+    told.push((name, pose))
+  }
+
+  for (_, pose) in told {
+    for (noun, sex) in nouns {
+      meant = told.last_where(((name, used)) => {
+        used == pose and (sex is none or lore.seems(name) is none or lore.seems(name) == sex)
+      })
+
+      var described = copy game, named = copy game
+      reply = described.reply("{noun} {pose} is 40")
+      if meant is some((name, _)) {
+        expect reply == named.reply("{noun} {pose} is {name}, 40")
+        expect described.vi.evening.family == named.vi.evening.family
+      } else {
+        expect reply[0].starts_with("Oh, that's ")
+      }
+    }
+  }
+}
+
+// With this seed, Vi has Tom looking at the wrong camera, and Rose in the borrowed hat.
+fn after_tom_and_rose(said: Str) -> Text {
+  last_reply("that is Tom|that is Rose|{said}".split('|').list())
+}
+
+test "Vi's words mean their person however they're typed, and whatever came between" {
+  said = each(
+    "The Woman, In The Borrowed Hat, is my aunt",
+    "the woman in the borrowed hat's my aunt",
+    "the woman in the borrowed hat married Tom",
+    "the woman with the tuba is Rose|the woman in the borrowed hat is my aunt",
+    "the one in the borrowed hat is my uncle",
+  )
+  expect after_tom_and_rose(said).starts_with("Why, that's Rose, ")
+}
+
+test "a name, a player's own description or any other words outrank Vi's" {
+  (said, reply) = each(
+    ("the woman looking at the wrong camera is my aunt", "Oh, that's Araminta, "),
+    ("the woman in the borrowed hat is Mary", "Oh, that's Mary, "),
+    ("the one in the borrowed hat is Joe|the one in the borrowed hat is 40", "Why, that's Joe, "),
+    ("the other woman in the borrowed hat is 40", "Oh, that's "),
+    ("the one beside the woman in the borrowed hat is 40", "Oh, that's "),
+    ("the woman in the borrowed hat and gloves is 40", "Oh, that's "),
+    ("the man with the ferret is 40", "Oh, that's "),
+    ("the woman in the middle is Edna's sister", "No, dear."),
+  )
+  expect after_tom_and_rose(said).starts_with(reply)
+}
+
+test "somebody else's coat is captioned as it's spelled" {
+  said = replies(["that is Tom", "the man in somebody else’s coat is 40", "caption"], seed: 11)
+  expect said[2].contains("Tom (the man in somebody else's coat), aged 40")
+}
+
+test "words that Vi first uses in a caption count as well" {
+  said = replies([half_brother, "that is Hector", "caption", "the man in the borrowed hat is 60"])
+  expect said[2].contains("Hector (in the borrowed hat)")
+  expect said[3].starts_with("Why, that's Hector, ")
+}
+
 test "no line makes Vi panic" (line: Text, words: List<Subject>) {
   var game = Game(["Ann"], 1)
   expect game.reply(words.map(word => copy word.text).join(" ") + line) succeeds
