@@ -1,10 +1,11 @@
 # Notes
 
 ## Open questions about the spec
+- **Is `the one in the borrowed hat is my uncle` about Rose, who wears it?** Here it is, and she
+  becomes a man as if she had been named, since only a noun such as "the man" can rule her out. The
+  relationship could count as well, and then it would add a stranger in the same hat.
 - **Whose cousin is it in `Rose married her cousin`?** Here it's the last woman's before this remark,
   and Rose's takes "her own cousin". It could be Rose's whenever the word fits her.
-- **Can a player name or pick out someone whom Vi has placed?** Here "he is Tom" after her "that's
-  Hector" adds a second man, and so does "the man with the ferret" after her "Tom, with the ferret".
 - **Should Vi ask before she takes an odd word for a name?** Here "Maybe Edna is my aunt" adds Maybe
   Edna, and "that's right, she is my aunt" adds Right, for good.
 - **Is `Tom is my uncle?` a question?** Here a question mark makes no difference, so it's a remark.
@@ -44,6 +45,11 @@
   it was taken. Someone who is only named as a relative isn't.
 - A description that's used again, word for word, means the same person, unless the remark names
   another. "That" or "this" with one word, as in "that man", only points, and isn't a description.
+- "The man", "that lady", "the one", "the person" or the like, followed by just the words that Vi has
+  used for somebody, means that person, as if they had been named. It doesn't if she takes them for the
+  other sex than the noun's, if the remark names another, or if a player has used that description
+  already. Of several, it's the latest to get those words who fits. With anything more, as in "the
+  tall man with the ferret", it's a description of the player's own.
 - "She is" or "he is" before a relationship points at a stranger, unless it answers Vi. "She is
   also", "her" and "his" mean the latest earlier subject whose sex fits.
 - When Vi ends with "tell me whose Tom was", her question stands until she next accepts a remark.

@@ -25,6 +25,7 @@ pub type Evening {
   pub readonly players: List<Id>,
   pub readonly descriptions: List<(Id, Text)> = [],  // such as "the man with the tuba"
   pub readonly asked_about: Id? = none,  // the latest subject, if Vi wants to know whose they were
+  pub poses: Map<Id, Text> = Map(),  // Vi's own words for people, in the order that she gave them
   pub cast: Cast,
   pub rng: Rng,
   turn: Size = 0,
@@ -74,6 +75,7 @@ pub fn Evening.new(names: [Text], seed: Int) -> Evening {
     "I am {evening.name(players[0])}'s great-aunt",
   )
   evening.declare([:sex(edna, :female), :pictured(edna)], "that is Edna")
+  evening.poses[edna] = lore.ednas_pose
   evening
 }
 
@@ -261,14 +263,17 @@ fn Evening.lookalikes(self, remark: Remark) -> (List<Proposal>, List<Proposal>) 
   (unseen, seen)
 }
 
-// Whoever has been described in these words before.
+// Whoever a player has described in these words before, or else Vi has.
 fn Evening.described(self, remark: Remark) -> Id? {
   given = try remark.description
   for (id, description) in @descriptions {
     if unicode.equals_no_case(given, description) { return id }
   }
 
-  none
+  pose = try remark.pose
+  @poses.keys().last_where(id => {
+    @poses.get(id) == pose.words and (pose.sex.map(sex => @could_be(id, sex)) else true)
+  })
 }
 
 pub fn Evening.is_about_a_stranger(self, remark: Remark) -> Bool {

@@ -7,6 +7,7 @@ import ./cast { listed }
 import ./evening { Evening, NoSuchPronoun, Outcome, only_vi_spoke }
 import ./family { is_fair }
 import ./lines { Command, Remark }
+import ./lore
 import ./refusal
 import ./teller { Teller }
 
@@ -33,7 +34,7 @@ pub fn Game.new(players: [Text], seed: Int) -> Game { Game { vi: Teller(Evening(
 pub fn Game.opening(edit self) -> List<Text> {
   players = (copy @vi.evening.players).map(id => @vi.name(id))
   [
-    "Sit down, {listed(players)}. I am {players[0]}'s great-aunt, and I keep the family tree. That is Edna in the middle, though I can't think whose she was. The rest you must tell me: \"that is Edna's half brother\", say, or \"she is my cousin twice over\". Say \"help\" if you're stuck.",
+    "Sit down, {listed(players)}. I am {players[0]}'s great-aunt, and I keep the family tree. That is Edna {lore.ednas_pose}, though I can't think whose she was. The rest you must tell me: \"that is Edna's half brother\", say, or \"she is my cousin twice over\". Say \"help\" if you're stuck.",
   ]
 }
 

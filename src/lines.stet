@@ -28,11 +28,15 @@ pub type Trait =
   | born(Year)
   | aged(Year)
 
+// A description in words that Vi may have used for somebody. `sex` is that of the noun before them.
+pub data Pose { words: Text, sex: Sex? }
+
 // The subject is none for a stranger whose name isn't given.
 pub data Remark {
   subject: Someone? = none,
   is_pointed_at: Bool = false,
   description: Text? = none,
+  pose: Pose? = none,
   traits: List<Trait> = [],
 }
 
@@ -269,6 +273,25 @@ fn read_sex(edit tokens: Tokens) -> Sex? {
   none
 }
 
+// Reads "man with the ferret", if that's one of Vi's poses and the verb comes next.
+fn read_pose(edit tokens: Tokens) -> Pose? {
+  sex: Sex? = if tokens.eat("one|person|figure|child|kid|baby") {
+    none
+  } else if tokens.eat("guy|gent|bloke") {
+    :male
+  } else if tokens.eat("lass") {
+    :female
+  } else {
+    try read_sex(edit tokens)
+  }
+
+  tokens.eat(",")
+  poses = lore.poses() + [lore.ednas_pose]
+  pose = try poses.first_where(each => tokens.eat(each.replace("'s", " 's")))
+  tokens.eat(",")
+  if tokens.sees("married|{verbs}") { Pose { words: pose, sex } } else { none }
+}
+
 // After one of these, a noun is no longer the person who is being described.
 const placings = "in|with|on|at|by|of|to|behind|beside|next|near|holding"
 const determiners = "the|a|an|that|this|my|your|his|her|their"
@@ -276,8 +299,12 @@ const determiners = "the|a|an|that|this|my|your|his|her|their"
 // Reads "the man in the bowler hat", from its second word up to the verb.
 fn Parser.description(edit self, edit remark: Remark) {
   start = @tokens.at - 1
-  var text = "the", has_noun = false
-  while not @tokens.sees(verbs) and @tokens.peek() is some(word) {
+  var text = "the", has_noun = false, past_pose = copy @tokens
+  remark.pose = read_pose(edit past_pose)
+  while @tokens.peek() is some(word) {
+    // A pose may have what looks like a verb, as "in somebody else's coat" does.
+    is_over = if remark.pose is none { @tokens.sees(verbs) } else { @tokens.at == past_pose.at }
+    if is_over { break }
     if not has_noun and read_sex(edit @tokens) is some(sex) {
       remark.traits.push(:sex(sex))
       has_noun = true
@@ -286,7 +313,7 @@ fn Parser.description(edit self, edit remark: Remark) {
       @tokens.next()
     }
 
-    text.add(if word.key == "," { "," } else { " {word.text}" })
+    text.add(if word.key is "," | "'s" { word.text } else { " {word.text}" })
   }
 
   // "That man" only points, and may point at another man next time.
@@ -301,7 +328,7 @@ fn Parser.opening(edit self) -> Remark? {
   if @tokens.eat("you're") { return Remark { subject: :vi } }
   if @phrases() is some((anchor, phrases)) {
     remark.traits = try @traits_of_subject(anchor, phrases)
-  } else if @tokens.eat("that one|this one|that|this|there|here|it|the") {
+  } else if @tokens.eat("that|this|there|here|it|the") {
     remark.is_pointed_at = true
     @description(edit remark)
 

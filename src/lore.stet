@@ -150,7 +150,9 @@ pub fn excuses() -> List<Text> {
     """)
 }
 
-// Where Vi sees someone in the picture.
+pub const ednas_pose = "in the middle"
+
+// Where Vi sees anyone else in the picture.
 pub fn poses() -> List<Text> {
   each_line("""
     behind the aspidistra

@@ -1,7 +1,7 @@
 // Vi's way of speaking about the tree, and her memory of the stories that she has told.
 import random
 import ./cast { Deck, listed }
-import ./evening { Evening, edna, vi }
+import ./evening { Evening, vi }
 import ./kin { Move, Route, Term }
 import ./lore
 import ./relation
@@ -24,13 +24,13 @@ fn Stock.hand_on(edit self, from: Id, to: Id) {
   if not @told.has(to) { @told[to] = story }
 }
 
-pub type Teller { pub evening: Evening, quirks: Stock, excuses: Stock, poses: Stock, stories: Deck }
+pub type Teller { pub evening: Evening, quirks: Stock, excuses: Stock, poses: Deck, stories: Deck }
 
 pub fn Teller.new(take evening: Evening) -> Teller {
   var rng = random.new(evening.rng.next())
   quirks = Stock { deck: Deck(lore.quirks(), edit rng) }
   excuses = Stock { deck: Deck(lore.excuses(), edit rng) }
-  poses = Stock { deck: Deck(lore.poses(), edit rng) }
+  poses = Deck(lore.poses(), edit rng)
   Teller { evening, quirks, excuses, poses, stories: Deck(lore.stories(), edit rng) }
 }
 
@@ -41,7 +41,7 @@ pub fn Teller.names(edit self, ids: [Id]) -> Text { listed(ids.map(id => @name(i
 pub fn Teller.pose(edit self, id: Id) -> Text {
   latest = @evening.descriptions.last_where(((who, _)) => who == id)
   if latest is some((_, description)) { return description }
-  if id == edna { "in the middle" } else { @poses.about(id) }
+  @evening.poses.get_or_insert_by(id, () => @poses.deal())
 }
 
 // What has been said of someone, to follow "who".
