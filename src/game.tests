@@ -1052,6 +1052,17 @@ test "words that Vi first uses in a caption count as well" {
   expect said[3].starts_with("Why, that's Hector, ")
 }
 
+test "Rose married her own cousin, and Tom his" {
+  said = replies(
+    ["Rose married her cousin", "Tom married his second cousin", "Joe married her sister"],
+    seed: 14,
+  )
+  expect said[0].contains("Yes, Rose and Barnaby were cousins as well as married")
+  expect said[1].contains("Yes, Tom and Hepzibah were distant cousins as well as married")
+  expect said[2].contains("Rose and Philippa were both born to ")
+  expect said[2].contains("Philippa married Joe.")
+}
+
 test "no line makes Vi panic" (line: Text, words: List<Subject>) {
   var game = Game(["Ann"], 1)
   expect game.reply(words.map(word => copy word.text).join(" ") + line) succeeds
