@@ -1063,6 +1063,57 @@ test "Rose married her own cousin, and Tom his" {
   expect said[2].contains("Philippa married Joe.")
 }
 
+test "after 'married', a pronoun is the subject's unless Vi takes them for the other sex" {
+  var game = Game(["Ann"], 1)
+  for line in [
+    "Ivy is a man",
+    "the vicar is Lee, a woman",
+    "that is Joe",
+    "that is Mary, your niece",
+  ] {
+    _ = game.reply(line)
+  }
+
+  (subject, fitting) = each(
+    ("Rose", "her"),
+    ("Tom is", "his"),
+    ("Kim", "her his"),
+    ("Ivy", "his"),
+    ("I", "her"),
+    ("she", "her"),
+    ("he", "his"),
+    ("they", "her his"),
+    ("that is Tom, who", "his"),
+    ("that is Edna's brother, who", "his"),
+    ("Rose is a man and", "his"),
+    ("the vicar is", "her"),
+    ("the one in the middle", "her"),
+  )
+  (pronoun, form, latest) = each(
+    ("her", "her cousin", "Mary"),
+    ("her", "a cousin of hers", "Mary"),
+    ("his", "his cousin", "Joe"),
+    ("his", "a cousin of his", "Joe"),
+  )
+  whose = if fitting.words().has(pronoun) { "{pronoun} own" } else { "{latest}'s" }
+  married = each("married", "married to")
+  var plainly = copy game
+  expect game.reply("{subject} {married} {form}")
+    == plainly.reply("{subject} {married} {whose} cousin")
+  expect game.vi.evening.family == plainly.vi.evening.family and game.vi.evening.quotes.size == 7
+}
+
+test "any other pronoun still means an earlier subject" {
+  (line, plainly) = each(
+    ("Rose is her sister", "Rose is Edna's sister"),
+    ("Rose married her", "Rose married Edna"),
+    ("Tom married the sister of him", "Tom married Joe's sister"),
+    ("Tom married their sister", "Tom married Joe's sister"),
+    ("Rose married Tom and is her sister", "Rose married Tom and is Edna's sister"),
+  )
+  expect last_reply(["that is Joe", line]) == last_reply(["that is Joe", plainly])
+}
+
 test "no line makes Vi panic" (line: Text, words: List<Subject>) {
   var game = Game(["Ann"], 1)
   expect game.reply(words.map(word => copy word.text).join(" ") + line) succeeds
