@@ -4,8 +4,6 @@
 - **Is `the one in the borrowed hat is my uncle` about Rose, who wears it?** Here it is, and she
   becomes a man as if she had been named, since only a noun such as "the man" can rule her out. The
   relationship could count as well, and then it would add a stranger in the same hat.
-- **Whose cousin is it in `Rose married her cousin`?** Here it's the last woman's before this remark,
-  and Rose's takes "her own cousin". It could be Rose's whenever the word fits her.
 - **Should Vi ask before she takes an odd word for a name?** Here "Maybe Edna is my aunt" adds Maybe
   Edna, and "that's right, she is my aunt" adds Right, for good.
 - **Is `Tom is my uncle?` a question?** Here a question mark makes no difference, so it's a remark.
@@ -52,6 +50,9 @@
   tall man with the ferret", it's a description of the player's own.
 - "She is" or "he is" before a relationship points at a stranger, unless it answers Vi. "She is
   also", "her" and "his" mean the latest earlier subject whose sex fits.
+- After "married", though, "her" or "his" means the subject's own, and so does "a cousin of hers". It
+  doesn't if Vi takes the subject for the other sex, going first by the remark, and then by her tree or
+  their name. The pronoun gives the subject no sex, and "Rose married her" still means somebody else.
 - When Vi ends with "tell me whose Tom was", her question stands until she next accepts a remark.
   Until then, a line that begins "he is" or "he married" is heard as "he is also", even if that gets
   it refused. It's no answer if it names its subject, or if she takes Tom for the other sex. Her

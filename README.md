@@ -32,7 +32,7 @@ Leave out the names and she asks for them. Leave out the seed for different stor
 | point someone out | `she is my cousin twice over`, `the man with the tuba is Tom, Edna's mother's great-nephew` |
 | answer "tell me whose Tom was" | `he is Edna's brother`, which at any other time points at a stranger |
 | pick someone out in Vi's own words | `the woman in the middle is my cousin`, `the one in the borrowed hat is 40` |
-| add to what's known | `he is also my stepfather`, `Tom married Rose`, `Tom and I are cousins` |
+| add to what's known | `he is also my stepfather`, `Tom married Rose`, `Joe married his cousin`, `Tom and I are cousins` |
 | give ages | `Tom is older than Edna`, `Tom is 40`, `Tom was born in 1890`, `that is his twin sister` |
 | ask, without using a turn | `how is Tom related to me?`, `is Tom my uncle?`, `who is Tom?`, `who are Edna's cousins?` |
 | look | `tree`, `statements`, `caption`, `help` |

@@ -7,7 +7,7 @@ import ./family { Family, Verdict, is_fair }
 import ./kin { Term }
 import ./relation
 import ./words
-import ./lines { Remark, Someone }
+import ./lines { Relative, Remark, Someone }
 import ./lore
 import ./revision { Change, Revision }
 import ./scandal
@@ -135,7 +135,8 @@ pub fn Evening.identify(self, someone: Someone) -> Id? {
     :me => @speaker()
     :vi => vi
     :named(name) => @cast.find(name)
-    :recent(some(sex)) => @recent.last_where(id => @could_be(id, sex)) else fail NoSuchPronoun {}
+    :recent(some(sex)) | :subject_or_recent(sex) => @recent.last_where(id => @could_be(id, sex))
+      else fail NoSuchPronoun {}
     :recent(none) | :subject => @recent.last() else fail NoSuchPronoun {}
   }
 }
@@ -171,6 +172,23 @@ fn Evening.id_of(self, edit proposal: Proposal, someone: Someone) -> Id {
   id
 }
 
+// It's none for a stranger, or a name that Vi hasn't heard.
+fn Evening.known_subject(self, remark: Remark) -> Id? {
+  if remark.subject is some(someone) { @identify(someone) } else { @described(remark) }
+}
+
+// Rose married her own cousin, but Joe married some earlier woman's. It's the same whoever a
+// stranger turns out to be.
+fn Evening.anchor_of(self, remark: Remark, relative: Relative) -> Someone {
+  :subject_or_recent(sex) = relative.anchor else return relative.anchor
+  taken_for = match @known_subject(remark) {
+    some(id) => remark.stated_sex() else @family.tree.people[id].sex
+    none => remark.apparent_sex()
+  }
+
+  if taken_for == sex.opposite() { :recent(sex) } else { :subject }
+}
+
 fn Evening.propose(self, remark: Remark, known: Id?) -> Proposal {
   var proposal = Proposal { known }
   subject = match (known, remark.subject) {
@@ -184,7 +202,7 @@ fn Evening.propose(self, remark: Remark, known: Id?) -> Proposal {
   for each in remark.traits {
     fact: Fact = match each {
       :relative(relative) =>
-        :related(subject, @id_of(edit proposal, relative.anchor), relative.chain)
+        :related(subject, @id_of(edit proposal, @anchor_of(remark, relative)), relative.chain)
       :sex(sex) => :sex(subject, sex)
       :sex_of(other, sex) => :sex(@id_of(edit proposal, other), sex)
       :seniority(:elder, other) => :older(subject, @id_of(edit proposal, other))
@@ -309,8 +327,7 @@ pub fn Evening.hear(edit self, remark: Remark, wording: Str) -> Outcome {
   outcome = if @is_about_a_stranger(remark) {
     @place_stranger(remark, wording)
   } else {
-    known = if remark.subject is some(someone) { @identify(someone) } else { @described(remark) }
-    @put(remark, @propose(remark, known), wording)
+    @put(remark, @propose(remark, @known_subject(remark)), wording)
   }
 
   @pass()

@@ -14,8 +14,9 @@ pub type Someone =
   | me
   | vi
   | named(Text)
-  | recent(Sex?)  // "her", "him" or "them"
-  | subject       // as in "his own"
+  | recent(Sex?)            // "her", "him" or "them"
+  | subject                 // as in "his own"
+  | subject_or_recent(Sex)  // as in "married his cousin"
 
 // The chain is empty for the anchor themselves.
 pub data Relative { anchor: Someone, chain: List<Term> = [] }
@@ -349,7 +350,13 @@ fn Parser.year(edit self) -> Year? {
 fn Parser.traits(edit self) -> List<Trait>? {
   if @phrases() is some((anchor, phrases)) { return @traits_of_subject(anchor, phrases) }
   if @tokens.eat("married to|married") {
-    relative = try @relative()
+    start = @tokens.at
+    var relative = try @relative()
+    is_possessive = @tokens.read_since(start).any(word => word.key is "her" | "hers" | "his")
+    if relative.anchor is :recent(some(sex)) and is_possessive and not relative.chain.is_empty() {
+      relative.anchor = :subject_or_recent(sex)
+    }
+
     return [:relative(Relative { ..relative, chain: relative.chain + [Term { kin: :spouse }] })]
   }
 
@@ -496,13 +503,18 @@ fn Remark.is_meant_by_pronoun(self, sex: Sex, ending: Ending) -> Bool {
 
 fn Remark.is_nameless(self) -> Bool { @subject is none | some(:recent(_)) }
 
-fn Remark.apparent_sex(self) -> Sex? {
+// The sex that the remark itself gives its subject.
+pub fn Remark.stated_sex(self) -> Sex? {
   for each in @traits {
     if each is :sex(sex) { return sex }
     if each is :relative(relative) and relative.chain.last()?.sex is some(sex) { return sex }
   }
 
-  if @subject is some(:named(name)) { lore.seems(name) } else { none }
+  none
+}
+
+pub fn Remark.apparent_sex(self) -> Sex? {
+  @stated_sex() else if @subject is some(:named(name)) { lore.seems(name) } else { none }
 }
 
 fn Line.reach(self) -> Int {
