@@ -1114,6 +1114,18 @@ test "any other pronoun still means an earlier subject" {
   expect last_reply(["that is Joe", line]) == last_reply(["that is Joe", plainly])
 }
 
+const asking_or_telling = "Are you asking me or telling me, dear?"
+
+test "'Tom is my uncle?' doesn't make him my uncle" {
+  said = replies(
+    ["Tom is my uncle?", "that is Edna's brother?", "is Edna my aunt?", "statements"],
+    seed: 15,
+  )
+  expect said[..2] == [asking_or_telling, asking_or_telling]
+  expect said[2] == "Not as I have it. Edna and Ann are no relation that I know of. Yet."
+  expect said[3].ends_with(`  2. Vi: "that is Edna"`)
+}
+
 test "no line makes Vi panic" (line: Text, words: List<Subject>) {
   var game = Game(["Ann"], 1)
   expect game.reply(words.map(word => copy word.text).join(" ") + line) succeeds

@@ -27,6 +27,13 @@ test "a remark about several people in place of the names gets its reply" with s
   })
 }
 
+test "a remark with a question mark in place of the names gets its reply" with scenarios {
+  with_tool(() => {
+    run = run_command("--seed 1", input: "Tom is my uncle?\n")
+    expect run.stdout.contains("Ducky?\n\nAre you asking me or telling me, dear?\n")
+  })
+}
+
 test "nothing is read after goodnight, and control characters aren't echoed" with scenarios {
   with_tool(() => {
     run = run_command("Ann", input: "that is Edna's \u{1b}[2J\ngoodnight\nhelp\n")
