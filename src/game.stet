@@ -55,6 +55,11 @@ pub fn Game.reply(edit self, text: Str) -> List<Text> {
     or (identical(@vi.evening.family, old @vi.evening.family)
       and @vi.evening.speaker() == old @vi.evening.speaker())
 
+  // Nor does any line that ends in a question mark.
+  claim if unicode.trim(text).ends_with("?") {
+    identical(@vi.evening.family, old @vi.evening.family)
+  }
+
   // A remark that isn't accepted adds at most what Vi had in her tree already.
   claim Evening.hear returned Outcome { verdict: :accepted(_), .. }
     or only_vi_spoke(old @vi.evening, @vi.evening)

@@ -635,6 +635,11 @@ test "an answer that fits the person whom Vi asked about is heard as 'also', and
   expect game.vi.evening.family.statements == twin.vi.evening.family.statements
 }
 
+fn expect_same(one: Evening, other: Evening) {
+  expect one.family == other.family and one.quotes == other.quotes
+  expect one.speaker() == other.speaker() and one.asked_about == other.asked_about
+}
+
 // Returns Vi's reply to a line that has to leave the tree, the statements, the turn and her
 // question as they were.
 fn reply_without_change(line: Str) -> Text {
@@ -642,9 +647,7 @@ fn reply_without_change(line: Str) -> Text {
   _ = game.reply("that is Joe")
   before = copy game.vi.evening
   reply = game.reply(line)
-  after = game.vi.evening
-  expect after.family == before.family and after.quotes == before.quotes
-  expect after.speaker() == before.speaker() and after.asked_about == before.asked_about
+  expect_same(game.vi.evening, before)
   reply.join("\n")
 }
 
@@ -1124,6 +1127,35 @@ test "'Tom is my uncle?' doesn't make him my uncle" {
   expect said[..2] == [asking_or_telling, asking_or_telling]
   expect said[2] == "Not as I have it. Edna and Ann are no relation that I know of. Yet."
   expect said[3].ends_with(`  2. Vi: "that is Edna"`)
+}
+
+test "a question mark at the end stops any remark, and makes no difference to any other line" {
+  var rng = random.new(each(0..20)), game = under_way(edit rng)
+  for _ in 0..15 {
+    line = if rng.below(4) == 0 {
+      one_of("Tom and I are cousins|that is Joe|he married Rose|{interruptions}", edit rng)
+    } else {
+      any_line(edit rng, game.known_names())
+    }
+
+    asked = one_of(`<>?|<> ? |<>??|<>?!|<>!?|"<>?"|“<>?”|(<>?)|<>, really?`, edit rng)
+    is_remark = { lines.parse(line) is :remark(_) } catch _ { false }
+    var asking = copy game
+    reply = asking.reply(asked.replace("<>", line))
+    if is_remark {
+      expect reply == [asking_or_telling]
+      expect_same(asking.vi.evening, game.vi.evening)
+      expect game.reply(line) != reply
+    } else {
+      expect game.reply(line) == reply
+      expect_same(asking.vi.evening, game.vi.evening)
+    }
+  }
+}
+
+test "a question mark before the end is only a pause" {
+  line = each("that is Tom? he is my uncle", "Vi? Tom is my uncle", "really? Tom is my uncle.")
+  expect last_reply([line]) == last_reply(["Tom is my uncle"])
 }
 
 test "no line makes Vi panic" (line: Text, words: List<Subject>) {
