@@ -6,7 +6,6 @@
   relationship could count as well, and then it would add a stranger in the same hat.
 - **Should Vi ask before she takes an odd word for a name?** Here "Maybe Edna is my aunt" adds Maybe
   Edna, and "that's right, she is my aunt" adds Right, for good.
-- **Is `Tom is my uncle?` a question?** Here a question mark makes no difference, so it's a remark.
 
 ## Rules that must always hold
 1. Nobody becomes their own ancestor.
@@ -22,6 +21,7 @@
    except that "pass" gives up the turn.
 9. A remark that only points never adds scandal when somebody in the picture is already that relative
    and fits it with none.
+10. A line that ends in a question mark never changes the tree or the statements.
 
 ## Other rules
 - The evening opens with two statements of Vi's: she is the first player's great-aunt, and Edna is a
@@ -31,6 +31,9 @@
   gives its subject a plural relationship, even if it's typed in place of the players' names. It counts
   as a line that she can't follow. She does follow "Tom and Rose are cousins", "they are my cousin"
   and "Joe is my grandparents' son".
+- Vi says only "Are you asking me or telling me, dear?" to a line that would be a remark but ends in a
+  question mark, even if it's typed in place of the players' names. It counts as a line that she can't
+  follow. Other punctuation may come after the mark, as in "?!". Before a word, it's only a pause.
 - A remark is about one person. Vi doesn't follow one that may turn to somebody else, such as "Tom
   married Rose, Edna's sister", "that is Tom and Rose's son" or "he is my uncle and she is 40".
 - Different names are different people, and capitals don't matter. So "he is Tom" after Vi's "that's

@@ -40,7 +40,8 @@ Leave out the names and she asks for them. Leave out the seed for different stor
 
 Vi knows great-, grand-, half, step, in-law, by marriage, numbered cousins, removed and twice over.
 Point people out one at a time: she won't take `those are Edna's parents`, `they are Edna's sons` or
-`Tom married Rose, Edna's sister`.
+`Tom married Rose, Edna's sister`. Nor will she take a remark that ends in a question mark, such as
+`Tom is my uncle?`
 
 An unfamiliar word where a name belongs is taken for one, so `whoever is Edna's brother` adds a man
 called Whoever, and a statement can't be taken back. She does know that words such as nobody,
@@ -77,6 +78,8 @@ tested.
   somebody whom she invented.
 - A line that she takes for a question or a command, or can't follow, or that gets "Who do you mean?",
   leaves the tree and the statements as they were, and the turn as well unless it's `pass`.
+- A line that ends in a question mark leaves the tree and the statements as they were. That's only
+  tested if other punctuation follows the mark.
 
 **Only tested,** which is where the proofs stop:
 - Turning your words into a statement, and telling a remark from any other line. The proofs are about

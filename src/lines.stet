@@ -3,7 +3,7 @@ import unicode
 import ./facts { Year }
 import ./kin { Term }
 import ./lore
-import ./tokens { Token, Tokens }
+import ./tokens { Token, Tokens, ends_in_question_mark }
 import ./tree { Sex }
 import ./words { Phrase, Seniority, read_phrase }
 
@@ -65,6 +65,7 @@ pub type Confusion =
   | vague  // "ancestor"
   | too_far
   | several  // "those are Edna's parents"
+  | asked    // "Tom is my uncle?"
 
 const verbs = "must be|has to be|is|was|am|are|were|'s"
 
@@ -539,6 +540,8 @@ fn sees_plural_subject(tokens: Tokens) -> Bool {
 
 // If Vi is waiting to hear whose somebody was, `awaited` has each sex that they could be.
 pub fn parse(text: Str, awaited: [Sex] = []) -> Line {
+  claim if succeeds and result is :remark(_) { not unicode.trim(text).ends_with("?") }
+
   var parser = Parser { tokens: tokenize(text), awaited }
   parser.tokens.eat("vi ,|aunt vi ,|great aunt vi ,")
   parser.tokens.eat("i think|and|but|so")
@@ -556,6 +559,7 @@ pub fn parse(text: Str, awaited: [Sex] = []) -> Line {
   if line is not none and parser.is_about_several { fail Confusion.several }
   if line is some(found) and parser.tokens.rejected is none {
     if found.reach() > longest_reach { fail Confusion.too_far }
+    if found is :remark(_) and ends_in_question_mark(text) { fail Confusion.asked }
     return found
   }
 

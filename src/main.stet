@@ -49,7 +49,12 @@ fn play(given: List<Text>?, seed: Int) {
     answer = listen(edit input) else ""
 
     // Someone who starts straight in on the photograph shouldn't lose their remark.
-    is_for_vi = { lines.parse(answer) is not :blank } catch confusion { confusion is :several }
+    is_for_vi = {
+      lines.parse(answer) is not :blank
+    } catch confusion {
+      confusion is :several | :asked
+    }
+
     if is_for_vi { early = answer } else { players = read_players(answer) }
   }
 

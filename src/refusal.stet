@@ -85,5 +85,6 @@ pub fn puzzled(confusion: Confusion) -> Text {
     :vague => "How far back? Say father, or great-great-grandmother, or whichever it is."
     :too_far => "That is further than the tablecloth goes. Take it a few relatives at a time."
     :several => "One at a time, dear."
+    :asked => "Are you asking me or telling me, dear?"
   }
 }

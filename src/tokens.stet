@@ -22,6 +22,13 @@ const fillers: List<Text> = [
 const abbreviations: List<Text> = ["mr", "mrs", "ms", "dr", "st", "rev"]
 
 fn is_pause(c: Char) -> Bool { c is ',' | '.' | ';' | ':' | '!' | '?' | '(' | ')' | '—' }
+fn is_quotation_mark(c: Char) -> Bool { c is '"' | '“' | '”' }
+
+// Other punctuation may come after it, as in "Tom is my uncle?!"
+pub fn ends_in_question_mark(line: Str) -> Bool {
+  (_, some(rest)) = unicode.trim(line).cut_last('?') else return false
+  rest.char_list().all(c => is_pause(c) or is_quotation_mark(c) or c.is_space())
+}
 
 // `split` may cut a word up further, as "stepmother" is.
 pub fn Tokens.new(line: Str, split: fn(Str) -> List<Token>) -> Tokens {
@@ -31,7 +38,7 @@ pub fn Tokens.new(line: Str, split: fn(Str) -> List<Token>) -> Tokens {
       spaced.add(" , ")
     } else if c is '’' | '‘' {
       spaced.add("'")
-    } else if c is not '"' | '“' | '”' {
+    } else if not is_quotation_mark(c) {
       spaced.push_char(c)
     }
   }
