@@ -1158,6 +1158,26 @@ test "a question mark before the end is only a pause" {
   expect last_reply([line]) == last_reply(["Tom is my uncle"])
 }
 
+test "nobody is called Maybe Edna or Right, and the statements keep those words" {
+  said = replies(
+    [
+      "Maybe Edna is my aunt",
+      "that's right, she is my aunt",
+      "okay, perhaps that is Edna's son",
+      "statements",
+    ],
+    seed: 16,
+  )
+  expect said[0].starts_with("Quite right. Ann's mother was Philippa, ")
+  expect said[1].starts_with("Oh, that's Honoria, ")
+    and said[2].starts_with("Oh, that's Cuthbert, ")
+  expect said[3].lines()[2..] == [
+    `  3. Ann: "Maybe Edna is my aunt"`,
+    `  4. Ben, of Honoria: "that's right, she is my aunt"`,
+    `  5. Ann, of Cuthbert: "okay, perhaps that is Edna's son"`,
+  ]
+}
+
 test "no line makes Vi panic" (line: Text, words: List<Subject>) {
   var game = Game(["Ann"], 1)
   expect game.reply(words.map(word => copy word.text).join(" ") + line) succeeds
