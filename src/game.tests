@@ -1178,6 +1178,64 @@ test "nobody is called Maybe Edna or Right, and the statements keep those words"
   ]
 }
 
+// What Vi takes the line to mean while she's asking about a man, or else why she can't follow it.
+fn understood(line: Str) -> (lines.Line?, lines.Confusion?) {
+  (lines.parse(line, [:male]), none) catch confusion { (none, confusion) }
+}
+
+test "a word that Vi passes over makes no difference, wherever it stands in a line" {
+  word = each("probably", "maybe", "perhaps", "possibly", "okay", "ok", "yes")
+  typed = each(copy word, word.upper_ascii(), word[..1].upper_ascii() + word[1..])
+  var rng = random.new(1)
+  for _ in 0..20 {
+    line = any_line(edit rng, [])
+    expect understood("{typed}, {line}") == understood(line)
+    expect understood("{line}, {typed}.") == understood(line)
+    parts = line.words().map(part => copy part)
+    for at in 0..=parts.size {
+      expect understood((parts[..at] + [typed] + parts[at..]).join(" ")) == understood(line)
+    }
+  }
+}
+
+test "'that's right' makes no difference to the remark after it" {
+  opening = each(
+    "that's right,",
+    "That is right.",
+    "that’s right",
+    "THAT'S RIGHT!",
+    "Yes, that's right, and",
+    "Vi, I think that is right:",
+    "that's right, Vi,",
+    "that's right, that's right, I think",
+  )
+  var rng = random.new(1)
+  for line in List.filled_by(60, _ => any_line(edit rng, [])) {
+    if understood(line).0 is some(:remark(_)) {
+      expect understood("{opening} {line}") == understood(line)
+    }
+  }
+
+  for line in [
+    "he is Edna's brother",
+    "Tom and I are cousins",
+    "Edna's mother is Rose",
+    "I'm 40",
+    "Tom is my uncle?",
+    "Tom is my lodger",
+    "my half mother is Rose",
+    "those are Edna's parents",
+  ] {
+    expect understood("{opening} {line}") == understood(line)
+  }
+}
+
+test "with no remark after it, 'right' is an unfamiliar word like any other" {
+  expect reply_without_change(each("that's right", "that is right.")) == lost_at("right")
+  line = each("that is Right", "that's right, Edna's brother", "Right is my uncle")
+  expect last_reply([line]).starts_with("Oh, that's Right, ")
+}
+
 test "no line makes Vi panic" (line: Text, words: List<Subject>) {
   var game = Game(["Ann"], 1)
   expect game.reply(words.map(word => copy word.text).join(" ") + line) succeeds
