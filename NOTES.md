@@ -4,8 +4,8 @@
 - **Is `the one in the borrowed hat is my uncle` about Rose, who wears it?** Here it is, and she
   becomes a man as if she had been named, since only a noun such as "the man" can rule her out. The
   relationship could count as well, and then it would add a stranger in the same hat.
-- **Should Vi ask before she takes an odd word for a name?** Here "Maybe Edna is my aunt" adds Maybe
-  Edna, and "that's right, she is my aunt" adds Right, for good.
+- **Should `that's right, Edna's brother` add a man called Right?** Here it does, as "that's Tom, Edna's
+  brother" adds Tom, since "Edna's brother" isn't a remark. Vi could say that she doesn't follow it.
 
 ## Rules that must always hold
 1. Nobody becomes their own ancestor.
@@ -42,6 +42,10 @@
   anybody, anyone, everybody, everyone. Where a name belongs, Vi says that she lost you at the word,
   unless she says "One at a time". They can be part of a description: "the man behind everyone".
 - Nor is a word that opens a question, such as "where" or "which", ever a name.
+- Vi passes over small talk anywhere in a line, as if it weren't there: oh, well, probably, maybe,
+  perhaps, possibly, okay, ok, yes and the like. She passes over an opening "that's right" or "that is
+  right" too, if a remark comes next. So "that's right, he is my uncle" can answer her. The statement
+  keeps the words as typed.
 - Whoever is pointed at, or is a remark's new subject, is in the picture, and so was born by the time
   it was taken. Someone who is only named as a relative isn't.
 - A description that's used again, word for word, means the same person, unless the remark names

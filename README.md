@@ -45,7 +45,8 @@ Point people out one at a time: she won't take `those are Edna's parents`, `they
 
 An unfamiliar word where a name belongs is taken for one, so `whoever is Edna's brother` adds a man
 called Whoever, and a statement can't be taken back. She does know that words such as nobody,
-someone, where and which aren't names. She drops "Old" and "Little" before a name, as she does "Aunt",
+someone, where and which aren't names. She passes over maybe, perhaps, okay, yes and the like, and
+"that's right" before a whole remark. She drops "Old" and "Little" before a name, as she does "Aunt",
 so Old Tom and Little Tom are one person.
 
 ## What you can rely on

@@ -538,13 +538,41 @@ fn sees_plural_subject(tokens: Tokens) -> Bool {
     and (ahead.sees("married|{verbs}") or ahead.has("are") or ahead.has("were"))
 }
 
+// Whether a remark begins here, even one that Vi won't be able to follow to its end.
+fn Parser.sees_remark(self) -> Bool {
+  var ahead = copy self
+  {
+    sees_plural_subject(@tokens)
+      or ahead.attempt((edit parser) => parser.pair()) is not none
+      or ahead.opening() is not none
+  } catch _ {
+    true  // "my half mother is …"
+  }
+}
+
+fn skip_lead_in(edit tokens: Tokens) {
+  tokens.eat("vi ,|aunt vi ,|great aunt vi ,")
+  tokens.eat("i think|and|but|so")
+}
+
+// "That's right" only agrees with Vi if a remark comes next. Otherwise it may name somebody.
+fn Parser.skip_preamble(edit self) {
+  skip_lead_in(edit @tokens)
+  start = @tokens.at
+  while @tokens.eat("that 's right|that is right") {
+    @tokens.eat(",")
+    skip_lead_in(edit @tokens)
+  }
+
+  if @tokens.at > start and not @sees_remark() { @tokens.at = start }
+}
+
 // If Vi is waiting to hear whose somebody was, `awaited` has each sex that they could be.
 pub fn parse(text: Str, awaited: [Sex] = []) -> Line {
   claim if succeeds and result is :remark(_) { not unicode.trim(text).ends_with("?") }
 
   var parser = Parser { tokens: tokenize(text), awaited }
-  parser.tokens.eat("vi ,|aunt vi ,|great aunt vi ,")
-  parser.tokens.eat("i think|and|but|so")
+  parser.skip_preamble()
   if parser.tokens.is_done() { return :blank }
   if parser.tokens.has("not") or parser.tokens.has("isn't") or parser.tokens.has("never") {
     fail Confusion.denial

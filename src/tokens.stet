@@ -16,7 +16,8 @@ pub type Tokens {
 
 const fillers: List<Text> = [
   "oh", "ah", "well", "look", "surely", "clearly", "obviously", "actually", "probably",
-  "definitely", "certainly", "really", "please",
+  "definitely", "certainly", "really", "please", "maybe", "perhaps", "possibly", "okay", "ok",
+  "yes",
 ]
 
 const abbreviations: List<Text> = ["mr", "mrs", "ms", "dr", "st", "rev"]
