@@ -477,6 +477,7 @@ fn Evening.put_any(edit self, remark: Remark, proposals: [Proposal], wording: St
 }
 
 fn Evening.put(edit self, remark: Remark, take proposal: Proposal, wording: Str) -> Outcome {
+  claim result.subject == old proposal.subject and result.facts == old proposal.facts
   claim @has_written_down(result, old @speaker(), wording)
   claim if result.verdict is not :accepted(_) { only_vi_spoke(old self, self) }
 
