@@ -1,16 +1,17 @@
 # Notes
 
 ## Open questions about the spec
-- **Is `the one in the borrowed hat is my uncle` about Rose, who wears it?** Here it is, and she
-  becomes a man as if she had been named, since only a noun such as "the man" can rule her out. The
-  relationship could count as well, and then it would add a stranger in the same hat.
-- **Should `that's right, Edna's brother` add a man called Right?** Here it does, as "that's Tom, Edna's
-  brother" adds Tom, since "Edna's brother" isn't a remark. Vi could say that she doesn't follow it.
+- **Should `take back` undo a guess that does no harm?** Here only `undo` does. If Vi moved two cousins
+  to opposite sides of the family so that they could marry, they stay there when the marriage is taken
+  back by number, with the relatives whom that takes. She could make them siblings again, with fewer.
+- **Should an excuse go with its scandal?** Here it stays with its person, as a quirk does. So the
+  caption may still say that Hector was mislaid on a walking tour, though his wife now married once.
 
 ## Rules that must always hold
 1. Nobody becomes their own ancestor.
 2. Every parent is older than their child.
-3. What Vi has accepted stays true as the tree grows, and what she refuses stays out of it.
+3. What Vi has accepted stays true until it's taken back, and what she refuses stays out of the tree
+   while the statements that she cited stand.
 4. When Vi refuses a claim, the statements that she cites really stand in its way, and she cites
    none that doesn't. Each is cited by its own number, in its own words.
 5. Vi reuses the relatives that she knows before she invents a marriage.
@@ -18,10 +19,14 @@
 7. When Vi has asked whose somebody was, an answer about "he" or "she" that fits them never adds a
    stranger to the picture.
 8. A line that Vi doesn't take as a remark leaves the tree, the statements and the turn as they were,
-   except that "pass" gives up the turn.
+   except that "pass" gives up the turn, and that "take back" and "undo" do as they say.
 9. A remark that only points never adds scandal when somebody in the picture is already that relative
    and fits it with none.
 10. A line that ends in a question mark never changes the tree or the statements.
+11. A statement that has been taken back never stands in the way of a remark, and leaves nobody in the
+    tree or the caption whom the rest don't need.
+12. When one is taken back, every other statement stays true, about the same people, with its own number
+    and words. No number is ever used again.
 
 ## Other rules
 - The evening opens with two statements of Vi's: she is the first player's great-aunt, and Edna is a
@@ -31,9 +36,10 @@
   gives its subject a plural relationship, even if it's typed in place of the players' names. It counts
   as a line that she can't follow. She does follow "Tom and Rose are cousins", "they are my cousin"
   and "Joe is my grandparents' son".
-- Vi says only "Are you asking me or telling me, dear?" to a line that would be a remark but ends in a
-  question mark, even if it's typed in place of the players' names. It counts as a line that she can't
-  follow. Other punctuation may come after the mark, as in "?!". Before a word, it's only a pause.
+- Vi says only "Are you asking me or telling me, dear?" to a line that would be a remark, or take one
+  back, but ends in a question mark, even if it's typed in place of the players' names. It counts as a
+  line that she can't follow. Other punctuation may come after the mark, as in "?!". Before a word,
+  it's only a pause.
 - A remark is about one person. Vi doesn't follow one that may turn to somebody else, such as "Tom
   married Rose, Edna's sister", "that is Tom and Rose's son" or "he is my uncle and she is 40".
 - Different names are different people, and capitals don't matter. So "he is Tom" after Vi's "that's
@@ -45,7 +51,8 @@
 - Vi passes over small talk anywhere in a line, as if it weren't there: oh, well, probably, maybe,
   perhaps, possibly, okay, ok, yes and the like. She passes over an opening "that's right" or "that is
   right" too, if a remark comes next. So "that's right, he is my uncle" can answer her. The statement
-  keeps the words as typed.
+  keeps the words as typed. With no remark after it, as in "that's right, Edna's brother", she's lost at
+  "right", unless it's spelled "Right", as a name is.
 - Whoever is pointed at, or is a remark's new subject, is in the picture, and so was born by the time
   it was taken. Someone who is only named as a relative isn't.
 - A description that's used again, word for word, means the same person, unless the remark names
@@ -54,7 +61,8 @@
   used for somebody, means that person, as if they had been named. It doesn't if she takes them for the
   other sex than the noun's, if the remark names another, or if a player has used that description
   already. Of several, it's the latest to get those words who fits. With anything more, as in "the
-  tall man with the ferret", it's a description of the player's own.
+  tall man with the ferret", it's a description of the player's own. Only the noun can rule somebody
+  out, so "the one in the borrowed hat is my uncle" is about Rose if she wears it, and makes her a man.
 - "She is" or "he is" before a relationship points at a stranger, unless it answers Vi. "She is
   also", "her" and "his" mean the latest earlier subject whose sex fits.
 - After "married", though, "her" or "his" means the subject's own, and so does "a cousin of hers". It
@@ -98,3 +106,32 @@
   any other relative, as in "Edna's elder daughter", they say nothing that Vi keeps.
 - Vi takes no denials, such as "Tom is not my uncle", and no line that spans more than 50 steps from
   relative to relative.
+
+### Taking back
+- "Take back 4" costs no turn. "Undo" or "I take that back" takes back the latest remark not yet taken
+  back, and gives the turn to whoever made it. If Vi never accepted it, she says "I never wrote that
+  down, dear.", and only the turn changes. A pass isn't a remark.
+- Statements 1 and 2 get "I know what I know, dear." With no such statement standing, or nothing to
+  undo, it's "There's nothing there to take back, dear." Neither changes anything.
+- Vi lists each statement that goes, in number order, and then any names that have gone, in the order
+  that they came up. She says no more, even if she changes a guess.
+- Whenever a statement goes, so does each of Vi's own, after the first two, whose subject no other
+  standing statement mentions, until there are no more such.
+- If a player's statement was the first to mention somebody and put them in the picture, they stay there
+  while a standing statement mentions them. Unless another puts them there, Vi adds "that is Tom", which
+  can be taken back too. It doesn't make him the subject for "his".
+- The tree keeps no invented person, marriage or parentage that the standing statements don't need. So
+  Rose stops being Edna's mother when that's taken back, even if Rose stays and Edna needs a mother. Vi
+  reuses known relatives as ever, so a scandal that only that statement caused goes.
+- Somebody whom no standing statement mentions leaves the picture, and loses any name that a player gave.
+  They stay only as an invention, if the rest need one in their place. Otherwise, whoever stays keeps
+  their name, pose and quirk. An invention whose sex has to change is forgotten.
+- Vi's words for somebody who has left the picture don't pick them out.
+- "Undo" also restores the guesses, and names of Vi's, that the remark made her change, unless something
+  has been taken back by number since that remark.
+- Sexes, ages, descriptions, "her" and "his", and the question "whose Tom was" go by the standing
+  statements alone. So that question stands again if the latest standing remark is one that led to it.
+- A remark that was refused or taken back is judged afresh if it's made again, and a name that has gone
+  is free for players to use.
+- For a given seed, Vi goes on through her names, poses and stories from where she was, and uses none up
+  in taking back.
