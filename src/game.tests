@@ -1230,9 +1230,16 @@ test "'that's right' makes no difference to the remark after it" {
   }
 }
 
-test "with no remark after it, 'right' is an unfamiliar word like any other" {
-  expect reply_without_change(each("that's right", "that is right.")) == lost_at("right")
-  line = each("that is Right", "that's right, Edna's brother", "Right is my uncle")
+test "with no remark after it, 'that's right' adds nobody called Right" {
+  opening = each("that's right", "Yes, that is right", "that's right, that's right")
+  rest = each("", ".", ", Edna's brother", ". Edna's brother?", ", who is my aunt", "! 40", ", Tom")
+  expect reply_without_change(opening + rest) == lost_at("right")
+}
+
+expect reply_without_change("THAT'S RIGHT, EDNA'S BROTHER") == lost_at("RIGHT")
+
+test "somebody can still be called Right" {
+  line = each("that is Right", "that's Right, Edna's brother", "Right is my uncle")
   expect last_reply([line]).starts_with("Oh, that's Right, ")
 }
 

@@ -555,7 +555,8 @@ fn skip_lead_in(edit tokens: Tokens) {
   tokens.eat("i think|and|but|so")
 }
 
-// "That's right" only agrees with Vi if a remark comes next. Otherwise it may name somebody.
+// "That's right" only agrees with Vi if a remark comes next. Before anything else, it only names
+// somebody if it's spelled as a name is.
 fn Parser.skip_preamble(edit self) {
   skip_lead_in(edit @tokens)
   start = @tokens.at
@@ -564,7 +565,10 @@ fn Parser.skip_preamble(edit self) {
     skip_lead_in(edit @tokens)
   }
 
-  if @tokens.at > start and not @sees_remark() { @tokens.at = start }
+  if @tokens.at == start or @sees_remark() { return }
+  @tokens.at = start + 2
+  if @tokens.sees("right ,") and @tokens.peek()?.text != "Right" { @tokens.reject() }
+  @tokens.at = start
 }
 
 // If Vi is waiting to hear whose somebody was, `awaited` has each sex that they could be.
