@@ -30,7 +30,7 @@ pub fn tell(
     }
 
     if consequence(edit teller, outcome, before) is some(sentence) { sentences.push(sentence) }
-  } else if teller.evening.asked_about == outcome.subject {
+  } else if teller.evening.asked_about() == outcome.subject {
     sentences.push("Now somebody must tell me whose {teller.name(outcome.subject)} was.")
   }
 

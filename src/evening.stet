@@ -16,20 +16,24 @@ import ./tree { Id, Person, Sex, Tree }
 pub const vi: Id = 0
 pub const edna: Id = 1
 
-// How a statement was put. `pointed_at` is its subject, if the words don't name them.
-pub data Quote { speaker: Id, words: Text, pointed_at: Id? = none }
+// How a statement was put.
+pub data Quote {
+  speaker: Id,
+  words: Text,
+  subject: Id,
+  is_unnamed: Bool = false,       // the words don't name the subject
+  description: Text? = none,      // such as "the man with the tuba"
+  raises_question: Bool = false,  // Vi then wanted to know whose the subject was
+}
 
 pub type Evening {
   pub readonly family: Family,
   pub readonly quotes: List<Quote> = [],
   pub readonly players: List<Id>,
-  pub readonly descriptions: List<(Id, Text)> = [],  // such as "the man with the tuba"
-  pub readonly asked_about: Id? = none,  // the latest subject, if Vi wants to know whose they were
   pub poses: Map<Id, Text> = Map(),  // Vi's own words for people, in the order that she gave them
   pub cast: Cast,
   pub rng: Rng,
   turn: Size = 0,
-  recent: List<Id> = [edna],  // the subjects of the remarks so far, for "her" and "him"
 }
   // A statement is cited by its position, so it gets its quote at once, and neither ever moves.
   claim @quotes.size == @family.statements.size
@@ -71,10 +75,11 @@ pub fn Evening.new(names: [Text], seed: Int) -> Evening {
   var evening = Evening { family: Family(people), players, cast, rng }
   great_aunt = Term { kin: :uncle(2), sex: :female }
   evening.declare(
+    vi,
     [:related(vi, players[0], [great_aunt])],
     "I am {evening.name(players[0])}'s great-aunt",
   )
-  evening.declare([:sex(edna, :female), :pictured(edna)], "that is Edna")
+  evening.declare(edna, [:sex(edna, :female), :pictured(edna)], "that is Edna")
   evening.poses[edna] = lore.ednas_pose
   evening
 }
@@ -101,10 +106,10 @@ fn Evening.submit(edit self, newcomers: [Person], statement: Statement, quote: Q
 }
 
 // Makes a statement of Vi's own, which she knows can be true.
-fn Evening.declare(edit self, statement: Statement, wording: Str) {
+fn Evening.declare(edit self, subject: Id, statement: Statement, wording: Str) {
   claim if facts.is_true(statement, old @family.tree) { only_vi_spoke(old self, self) }
 
-  quote = Quote { speaker: vi, words: wording }
+  quote = Quote { speaker: vi, words: wording, subject }
   if @submit([], statement, quote) is not :accepted(_) { panic("Vi contradicted herself") }
 }
 
@@ -123,11 +128,35 @@ fn Evening.could_be(self, id: Id, sex: Sex) -> Bool {
   @family.tree.people[id].sex != sex.opposite()
 }
 
+// The players' statements, which are what pronouns, descriptions and Vi's question go by.
+fn Evening.remarks(self) -> List<read Quote> {
+  var remarks = List<read Quote>()
+  for quote in @quotes {
+    if quote.speaker != vi { remarks.push(quote) }
+  }
+
+  remarks
+}
+
+// The latest subject, if Vi wants to know whose they were.
+pub fn Evening.asked_about(self) -> Id? {
+  latest = try @remarks().last()
+  if latest.raises_question { latest.subject } else { none }
+}
+
+// The latest words that a player has used for somebody.
+pub fn Evening.description(self, id: Id) -> Text? {
+  @remarks().filter_map(quote => if quote.subject == id { quote.description } else { none }).last()
+}
+
 // Whether "she", "he" or either would fit the person whom Vi has asked about.
 pub fn Evening.awaited_sexes(self) -> List<Sex> {
-  id = @asked_about else return []
+  id = @asked_about() else return []
   Sex.all.filter(sex => @could_be(id, sex))
 }
+
+// The subjects so far, for "her" and "him".
+fn Evening.recent(self) -> List<Id> { [edna] + @remarks().map(quote => quote.subject) }
 
 // It's none for a name that Vi hasn't heard.
 pub fn Evening.identify(self, someone: Someone) -> Id? {
@@ -135,9 +164,9 @@ pub fn Evening.identify(self, someone: Someone) -> Id? {
     :me => @speaker()
     :vi => vi
     :named(name) => @cast.find(name)
-    :recent(some(sex)) | :subject_or_recent(sex) => @recent.last_where(id => @could_be(id, sex))
+    :recent(some(sex)) | :subject_or_recent(sex) => @recent().last_where(id => @could_be(id, sex))
       else fail NoSuchPronoun {}
-    :recent(none) | :subject => @recent.last() else fail NoSuchPronoun {}
+    :recent(none) | :subject => @recent().last() else fail NoSuchPronoun {}
   }
 }
 
@@ -252,7 +281,7 @@ fn Evening.put_on_record(edit self, id: Id) {
   wording = "{@name(id)} is {@name(anchor)}'s {words.spell_chain(chain)}"
   statement: Statement = [:related(id, anchor, chain), :sex(id, sex)]
   if not facts.is_true(statement, @family.tree) { panic("Vi misread her own tree") }
-  @declare(statement, wording)
+  @declare(id, statement, wording)
 }
 
 // In the order that they were pointed out.
@@ -284,8 +313,10 @@ fn Evening.lookalikes(self, remark: Remark) -> (List<Proposal>, List<Proposal>) 
 // Whoever a player has described in these words before, or else Vi has.
 fn Evening.described(self, remark: Remark) -> Id? {
   given = try remark.description
-  for (id, description) in @descriptions {
-    if unicode.equals_no_case(given, description) { return id }
+  for quote in @remarks() {
+    if quote.description is some(used) and unicode.equals_no_case(given, used) {
+      return quote.subject
+    }
   }
 
   pose = try remark.pose
@@ -487,8 +518,15 @@ fn Evening.put(edit self, remark: Remark, take proposal: Proposal, wording: Str)
 
   before = copy @family.tree
   subject = proposal.subject
-  pointed_at = if remark.subject is none | some(:recent(_)) { subject } else { none }
-  quote = Quote { speaker: @speaker(), words: wording, pointed_at }
+  quote = Quote {
+    speaker: @speaker(),
+    words: wording,
+    subject,
+    is_unnamed: remark.subject is none | some(:recent(_)),
+    description: remark.description,
+    raises_question: known is none and not remark.is_related(),
+  }
+
   verdict = @submit(proposal.newcomers, proposal.facts, quote)
   new_names = Map.of_pairs(proposal.names.values())
   var outcome = Outcome { verdict, subject, facts: proposal.facts, new_names }
@@ -496,8 +534,5 @@ fn Evening.put(edit self, remark: Remark, take proposal: Proposal, wording: Str)
 
   for id, name in new_names { @cast.christen(id, name) }
   outcome.revisions = @revise(Change { before, after: @family.tree, became })
-  if remark.description is some(description) { @descriptions.push((subject, description)) }
-  @recent.push(subject)
-  @asked_about = if known is none and not remark.is_related() { subject } else { none }
   outcome
 }

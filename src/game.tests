@@ -637,7 +637,7 @@ test "an answer that fits the person whom Vi asked about is heard as 'also', and
 
 fn expect_same(one: Evening, other: Evening) {
   expect one.family == other.family and one.quotes == other.quotes
-  expect one.speaker() == other.speaker() and one.asked_about == other.asked_about
+  expect one.speaker() == other.speaker() and one.asked_about() == other.asked_about()
 }
 
 // Returns Vi's reply to a line that has to leave the tree, the statements, the turn and her

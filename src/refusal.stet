@@ -24,7 +24,7 @@ pub fn cite(edit evening: Evening, statement: Int) -> Text {
   claim is_citation(result, evening.quotes, statement)
 
   quote = copy evening.quotes[statement]
-  about = if quote.pointed_at is some(id) { ", of {evening.name(id)}" } else { "" }
+  about = if quote.is_unnamed { ", of {evening.name(quote.subject)}" } else { "" }
   "  {statement + 1}. {evening.name(quote.speaker)}{about}: \"{quote.words}\""
 }
 

@@ -39,8 +39,7 @@ pub fn Teller.names(edit self, ids: [Id]) -> Text { listed(ids.map(id => @name(i
 
 // How to pick someone out in the picture.
 pub fn Teller.pose(edit self, id: Id) -> Text {
-  latest = @evening.descriptions.last_where(((who, _)) => who == id)
-  if latest is some((_, description)) { return description }
+  if @evening.description(id) is some(description) { return description }
   @evening.poses.get_or_insert_by(id, () => @poses.deal())
 }
 
