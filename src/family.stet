@@ -1,19 +1,21 @@
-// The tree, and the statements that it has to keep true. Only `Family.consider` changes them, and
-// it checks whatever the search comes up with.
+// The tree, and the statements that it has to keep true. Only the methods here change them, and
+// they check whatever the search comes up with.
 import ./facts { Statement, is_true }
 import ./fit
 import ./inquest
 import ./meaning { are_so, are_so_of, is_possible }
 import ./puzzle { Conflict, Example, Impasse }
 import ./tree { Id, Person, Tree, is_line_of_ancestors, parents_are_older }
+import ./unpick { Known }
 
+// A statement that has been taken back is left empty, so that the others keep their positions.
 pub type Family { pub readonly tree: Tree, pub readonly statements: List<Statement> }
   claim parents_are_older(@tree)
   claim every statement in @statements { is_true(statement, @tree) }
   claim is_possible(@tree)
   claim every statement in @statements { are_so(statement, @tree) }
-  // No statement is ever taken back or reworded.
-  claim every method { @statements.starts_with(old @statements) }
+  // Nothing else takes a statement back, or rewords one.
+  claim every method except [strike] { @statements.starts_with(old @statements) }
 
 pub type Verdict =
   | accepted(became: Map<Id, Id>)  // who each invented person turned out to be
@@ -56,13 +58,27 @@ pub fn Family.consider(
     }
   }
 
-  statements = @statements + [statement]
-  if not fitted.tree.is_sound() or not statements.all(each => is_true(each, fitted.tree)) {
+  self = checked(fitted.tree, @statements + [statement])
+  :accepted(fitted.became)
+}
+
+fn checked(take tree: Tree, take statements: List<Statement>) -> Family {
+  if not tree.is_sound() or not statements.all(each => is_true(each, tree)) {
     panic("the search came up with a tree that breaks a rule")
   }
 
-  self = Family { tree: fitted.tree, statements }
-  :accepted(fitted.became)
+  Family { tree, statements }
+}
+
+// Takes a statement back. The tree stays as it is until it's refitted.
+pub fn Family.strike(edit self, at: Int) { @statements[at] = [] }
+
+// Rids the tree of what the statements don't need, and returns who each invention that was merged
+// turned out to be.
+pub fn Family.refit(edit self, known: Known) -> Map<Id, Id> {
+  fitted = fit.refit(@tree, @statements, known)
+  self = checked(fitted.tree, @statements)
+  fitted.became
 }
 
 // Looks for somebody whom a stranger could be, among everyone that the statements name as well.

@@ -153,3 +153,47 @@ test "invented people outlast a change of mind about the statement that they cam
   expect family.consider([], [related(if is_shared { 3 } else { 2 }, 1, mother)]) is :accepted(_)
   expect family.tree.parents(0) == before.parents(0)
 }
+
+// The family once the statement at this position has been taken back.
+fn without(at: Int, accepted: [Fact]) -> Family {
+  var family = family_of(accepted)
+  family.strike(at)
+  _ = family.refit(
+    Map.of(family.statements.flatten().flat_map(fact => fact.people()), id => (id, none))
+  )
+  family
+}
+
+test "a statement that's taken back stands in nobody's way, and the rest keep their positions" {
+  var family = without(0, [related(1, 0, sibling), related(2, 1, spouse)])
+  expect invented(family) == 0 and family.tree.marriages == [(1, 2)]
+  expect family.consider([], [related(1, 0, spouse)]) is :accepted(_)
+  expect family.consider([], [related(1, 2, sibling)]) == refusal([1], :too_close)
+}
+
+test "somebody who stays gives up a place that only the statement gave them" {
+  family = without(0, [related(1, 0, mother), related(2, 0, sibling), :born(1, 1900)])
+  expect not family.tree.has_relatives(1) and family.tree.people[1].sex is none
+  expect invented(family) == 2
+}
+
+test "two families that only the statement joined come apart" {
+  pairs: List<Fact> = [:pictured(0), related(1, 0, sibling), related(3, 2, sibling)]
+  family = without(3, pairs + [related(2, 0, sibling)])
+  expect invented(family) == 4 and kin.parents_in_common(family.tree, 0, 2) == 0
+  expect family.tree.parents(0) == family_of(pairs).tree.parents(0)
+}
+
+test "an invention gives way to a known relative whom only the statement ruled out" {
+  said: List<Fact> = [related(1, 0, spouse), related(0, 2, parent), :older(2, 3), :older(3, 1)]
+  expect invented(family_of(said)) == 1
+  family = without(each(2, 3), said)
+  expect invented(family) == 0 and family.tree.is_parent(1, 2)
+}
+
+test "a statement that's true in two ways keeps the one that the others need" {
+  side: Sex = each(Sex.all)
+  nephew = Fact.related(1, 0, [Term { ..parent, sex: side }, sibling, Term { kin: :descendant(1) }])
+  family = without(1, [related(1, 0, cousin), related(1, 0, Term { ..cousin, ways: 2 }), nephew])
+  expect invented(family) == 6
+}

@@ -1,12 +1,14 @@
 // Finds the best tree that it can in which a new statement is true, as well as the earlier ones.
 import ./carry_over { Fitted, carry_over }
 import ./facts { Statement, is_true }
+import ./ink { ink }
 import ./puzzle { Puzzle }
 import ./scandal
 import ./search { OutOfPatience, Search }
 import ./sketch { Sketch }
 import ./tidy { Candidate, Tidier }
 import ./tree { Id, Tree }
+import ./unpick { Known, unpick }
 
 // For deciding whether a statement can be true. It's a few seconds' work.
 pub const patience = 50_000_000
@@ -30,6 +32,71 @@ pub fn fit(tree: Tree, earlier: [Statement], new: Statement, budget: Int) -> Fit
   improve(puzzle, loose, edit best)
   rethink(puzzle, loose, edit best)
   carry_over(best, tree)
+}
+
+// Finds a tree that has only what the statements need, once some others have been taken back.
+pub fn refit(tree: Tree, statements: [Statement], known: Known) -> Fitted {
+  fitted = tidied(unpick(tree, statements, known), statements)
+  spare = without_spare_ties(fitted.tree, statements)
+  Fitted { ..fitted, tree: with_open_sexes(spare, statements, known) }
+}
+
+// The sketch that keeps every statement true just as the tree has it.
+fn as_it_stands(puzzle: Puzzle) -> Sketch {
+  var search = Search(patience)
+  (puzzle.solve(edit search, puzzle.others([]), []) catch OutOfPatience(_) { none })
+    else panic("the tree's own ways leave nothing to search for")
+}
+
+// An age that has been taken back can have kept people apart anywhere in the tree.
+fn tidied(tree: Tree, statements: [Statement]) -> Fitted {
+  var best = Candidate(as_it_stands(Puzzle(tree, statements, [])), tree)
+  var search = Search(second_thoughts * fussiness)
+  tidier = Tidier { before: tree, focus: List<Id>.filled_by(tree.people.size, id => id) }
+  tidier.tidy(edit search, edit best) catch OutOfPatience(_) {}
+  carry_over(best, tree)
+}
+
+// A statement may be true in two ways, one of which the others can do without. The latest people's
+// ties are the first to go.
+fn without_spare_ties(tree: Tree, statements: [Statement]) -> Tree {
+  puzzle = Puzzle(tree, statements, [])
+  casts = puzzle.casts()
+  var rest = copy tree
+  for id in reverse 0..tree.people.size {
+    if tree.people[id].parents is none { continue }
+    rest.people[id].parents = none
+    if not are_true(statements, casts, id, rest) { rest.people[id] = tree.people[id] }
+  }
+
+  for at, (a, b) in reverse tree.marriages {
+    if rest.people.any(
+      child => child.parents is some(of) and [(a, b), (b, a)].has((of.mother, of.father))
+    ) {
+      continue
+    }
+
+    _ = rest.marriages.remove(at)
+    if not are_true(statements, casts, a, rest) { rest.marriages.insert(at, (a, b)) }
+  }
+
+  rest
+}
+
+// The statements whose casts have the suspect are tried first, to save time.
+fn are_true(statements: [Statement], casts: [Set<Id>], suspect: Id, tree: Tree) -> Bool {
+  for at, statement in statements {
+    if casts[at].has(suspect) and not is_true(statement, tree) { return false }
+  }
+
+  statements.all(statement => is_true(statement, tree))
+}
+
+// Inks the tree again, so that somebody who is known only has a sex if something still hints at it.
+fn with_open_sexes(tree: Tree, statements: [Statement], known: Known) -> Tree {
+  var guesses = copy tree
+  for id, _ in known { guesses.people[id].sex = none }
+  ink(as_it_stands(Puzzle(tree, statements, [])), guesses)
 }
 
 // Finds somebody whom the stranger could be. It fails with an Impasse or a Tangle.
