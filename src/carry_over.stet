@@ -9,6 +9,12 @@ import ./tree { Id, Parents, Person, Tree }
 // `became` says who each person of the old tree was merged into, if they were.
 pub data Fitted { tree: Tree, became: Map<Id, Id> }
 
+// One change followed by another.
+pub fn Fitted.then(self, take next: Fitted) -> Fitted {
+  for id, was in @became { next.became[id] = next.became.get(was) else was }
+  next
+}
+
 pub fn carry_over(candidate: Candidate, before: Tree) -> Fitted {
   var ids = Map<Id, Id>(), vacant = Set<Id>(), became = Map<Id, Id>()
   for id in 0..before.people.size {

@@ -74,9 +74,9 @@ fn checked(take tree: Tree, take statements: List<Statement>) -> Family {
 pub fn Family.strike(edit self, at: Int) { @statements[at] = [] }
 
 // Rids the tree of what the statements don't need, and returns who each invention that was merged
-// turned out to be.
-pub fn Family.refit(edit self, known: Known) -> Map<Id, Id> {
-  fitted = fit.refit(@tree, @statements, known)
+// turned out to be. `near` has the people whom the struck statements named.
+pub fn Family.refit(edit self, known: Known, near: [Id]) -> Map<Id, Id> {
+  fitted = fit.refit(@tree, @statements, known, near)
   self = checked(fitted.tree, @statements)
   fitted.became
 }

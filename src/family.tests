@@ -159,7 +159,8 @@ fn without(at: Int, accepted: [Fact]) -> Family {
   var family = family_of(accepted)
   family.strike(at)
   _ = family.refit(
-    Map.of(family.statements.flatten().flat_map(fact => fact.people()), id => (id, none))
+    Map.of(family.statements.flatten().flat_map(fact => fact.people()), id => (id, none)),
+    accepted[at].people(),
   )
   family
 }
@@ -196,4 +197,17 @@ test "a statement that's true in two ways keeps the one that the others need" {
   nephew = Fact.related(1, 0, [Term { ..parent, sex: side }, sibling, Term { kin: :descendant(1) }])
   family = without(1, [related(1, 0, cousin), related(1, 0, Term { ..cousin, ways: 2 }), nephew])
   expect invented(family) == 6
+}
+
+test "a guess is taken back when only the statement made it a scandal" {
+  // 1 and 2 are first cousins through their mothers, until they needn't both be 0's that way.
+  by_mother: List<Term> = [mother, sibling, Term { kin: :descendant(1) }]
+  said = [
+    Fact.related(1, 0, by_mother),
+    related(2, 0, cousin),
+    Fact.related(2, 0, by_mother),
+    related(1, 2, spouse),
+  ]
+  expect scandal.total(family_of(said).tree) == 5
+  expect scandal.total(without(2, said).tree) == 0
 }

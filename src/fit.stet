@@ -35,8 +35,10 @@ pub fn fit(tree: Tree, earlier: [Statement], new: Statement, budget: Int) -> Fit
 }
 
 // Finds a tree that has only what the statements need, once some others have been taken back.
-pub fn refit(tree: Tree, statements: [Statement], known: Known) -> Fitted {
-  fitted = tidied(unpick(tree, statements, known), statements)
+// `near` has the people whom those named.
+pub fn refit(tree: Tree, statements: [Statement], known: Known, near: [Id]) -> Fitted {
+  var fitted = tidied(unpick(tree, statements, known), statements)
+  live_down(edit fitted, statements, near)
   spare = without_spare_ties(fitted.tree, statements)
   Fitted { ..fitted, tree: with_open_sexes(spare, statements, known) }
 }
@@ -52,16 +54,49 @@ fn as_it_stands(puzzle: Puzzle) -> Sketch {
 fn tidied(tree: Tree, statements: [Statement]) -> Fitted {
   var best = Candidate(as_it_stands(Puzzle(tree, statements, [])), tree)
   var search = Search(second_thoughts * fussiness)
-  tidier = Tidier { before: tree, focus: List<Id>.filled_by(tree.people.size, id => id) }
+  tidier = Tidier { before: tree, focus: tree.everyone() }
   tidier.tidy(edit search, edit best) catch OutOfPatience(_) {}
   carry_over(best, tree)
+}
+
+// Tries other guesses around each scandal and each person whose sex goes against their name, since
+// the statements that called for them may be the ones that have gone.
+fn live_down(edit fitted: Fitted, statements: [Statement], near: [Id]) {
+  var effort = second_thoughts * fussiness
+  loop {
+    puzzle = Puzzle(fitted.tree, statements, [])
+    better = less_shameful(puzzle, near, edit effort) else return
+    fitted = fitted.then(carry_over(better, puzzle.tree))
+  }
+}
+
+fn less_shameful(puzzle: Puzzle, near: [Id], edit effort: Int) -> Candidate? {
+  standing = Candidate(as_it_stands(puzzle), puzzle.tree)
+  for loose in behind_shame(puzzle, near) {
+    if effort <= 0 { break }
+    var rival = copy standing
+    effort -= improve(puzzle, loose, edit rival)
+    if rival.cost.shame < standing.cost.shame { return rival }
+  }
+
+  none
+}
+
+// Sets of statements that may be behind what's wrong with the tree, the closest to `near` first.
+fn behind_shame(puzzle: Puzzle, near: [Id]) -> Set<List<Int>> {
+  (tree, casts) = (puzzle.tree, puzzle.casts())
+  misnamed = tree.everyone().filter(id => tree.people[id].is_misnamed())
+  var troubles = misnamed.map(id => tree.spouses(id) + [id])
+  troubles.append(scandal.scandals(tree).map(found => found.people()))
+  close = Set.of(casts.filter(cast => near.any(id => cast.has(id))).flat_map(cast => cast.keys()))
+  troubles.sort_by(ids => (not ids.any(id => near.has(id)), not ids.any(id => close.has(id))))
+  Set.of(troubles.flat_map(ids => around(ids, casts)).map(set => Set.of(set).keys().sorted()))
 }
 
 // A statement may be true in two ways, one of which the others can do without. The latest people's
 // ties are the first to go.
 fn without_spare_ties(tree: Tree, statements: [Statement]) -> Tree {
-  puzzle = Puzzle(tree, statements, [])
-  casts = puzzle.casts()
+  casts = Puzzle(tree, statements, []).casts()
   var rest = copy tree
   for id in reverse 0..tree.people.size {
     if tree.people[id].parents is none { continue }
@@ -70,12 +105,7 @@ fn without_spare_ties(tree: Tree, statements: [Statement]) -> Tree {
   }
 
   for at, (a, b) in reverse tree.marriages {
-    if rest.people.any(
-      child => child.parents is some(of) and [(a, b), (b, a)].has((of.mother, of.father))
-    ) {
-      continue
-    }
-
+    if rest.everyone().any(id => rest.is_parent(a, id) and rest.is_parent(b, id)) { continue }
     _ = rest.marriages.remove(at)
     if not are_true(statements, casts, a, rest) { rest.marriages.insert(at, (a, b)) }
   }
@@ -116,8 +146,9 @@ fn first_solution(puzzle: Puzzle, budget: Int, edit loose: List<Int>) -> Sketch 
   }
 }
 
-// Tidies the solutions that have these statements loose, and keeps the cheapest in `best`.
-fn improve(puzzle: Puzzle, loose: [Int], edit best: Candidate) {
+// Tidies the solutions that have these statements loose, and keeps the cheapest in `best`. Returns
+// the patience that it spent.
+fn improve(puzzle: Puzzle, loose: [Int], edit best: Candidate) -> ignorable Int {
   tidier = Tidier { before: puzzle.tree, focus: puzzle.people_named_in(loose) }
   var search = Search(fussiness)
   {
@@ -128,6 +159,8 @@ fn improve(puzzle: Puzzle, loose: [Int], edit best: Candidate) {
       if candidate.cost < best.cost { best = candidate }
     }
   } catch OutOfPatience(_) {}
+
+  fussiness - search.patience
 }
 
 // Whether a fresh scandal is down to an earlier guess can only be found by trying other guesses.
@@ -152,8 +185,13 @@ fn suspects(puzzle: Puzzle, candidate: Candidate) -> List<List<Int>> {
   casts = puzzle.casts().map(cast => Set.of(cast.map(id => candidate.sketch.who(id))))
   known = scandal.scandals(puzzle.tree)
   fresh = scandal.scandals(candidate.tree).filter(found => not known.has(found))
-  people = fresh.flat_map(found => found.people()) + puzzle.people_named_in([])
-  around = people.map(id => puzzle.others([]).filter(statement => casts[statement].has(id)))
-  singles = around.flatten().sorted().reversed().map(statement => List.filled(1, statement))
-  (singles + around + [around.flatten()]).sorted_by(statements => statements.size)
+  around(fresh.flat_map(found => found.people()) + puzzle.people_named_in([]), casts)
+}
+
+// Sets of statements whose casts have these people, the smallest first.
+fn around(people: [Id], casts: [Set<Id>]) -> List<List<Int>> {
+  all = List.filled_by(casts.size, at => at)
+  sets = people.map(id => all.filter(statement => casts[statement].has(id)))
+  singles = sets.flatten().sorted().reversed().map(statement => List.filled(1, statement))
+  (singles + sets + [sets.flatten()]).sorted_by(statements => statements.size)
 }

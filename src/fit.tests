@@ -78,9 +78,12 @@ fn after_taking_back(seed: Int, length: Int) -> (Family, List<Remark>) {
   }
 
   at = rng.below(said.size)
-  _ = said.remove(at)
+  gone = said.remove(at)
   family.strike(at)
-  _ = family.refit(Map.of(List<Id>.filled_by(10, id => id), id => (id, none)))
+  _ = family.refit(Map.of(List<Id>.filled_by(10, id => id), id => (id, none)), [
+    gone.subject,
+    gone.anchor,
+  ])
   (family, said)
 }
 
@@ -100,4 +103,11 @@ test "after a remark is taken back, the rest are true, and need everybody and ev
     parted = Tree { ..tree, marriages: tree.marriages.filter(other => other != couple) }
     expect not parted.is_sound() or not said.all(remark => remark.is_true(parted))
   }
+}
+
+test "taking a remark back leaves no more scandal than if it had never been made" {
+  (family, said) = after_taking_back(each(0..100), 5)
+  var fresh = strangers(10)
+  for remark in said { expect fresh.consider([], remark.facts()) is :accepted(_) }
+  expect scandal.total(family.tree) <= scandal.total(fresh.tree)
 }

@@ -7,7 +7,7 @@ pub data OutOfPatience {}
 // Fitting relatives together can take exponential time, so a search has a budget. Settling a sketch
 // spends one unit for each of its people.
 pub type Search {
-  patience: Int,
+  pub readonly patience: Int,
   pub snags: List<Snag> = [],
   blame: Map<Int, Int> = Map(),  // the dead ends that each source has had a hand in
   dead_ends: Int = 0,

@@ -22,11 +22,14 @@ pub data Person {
   born: Int = 0,
 }
 
+pub fn Person.is_misnamed(self) -> Bool { @sex is some(sex) and @seems == sex.opposite() }
+
 // `taken` is the year of the photograph. It and the years of birth only show that the ages can add
 // up, and needn't be likely, so they're never printed.
 pub data Tree { people: List<Person> = [], marriages: List<(Id, Id)> = [], taken: Int = 0 }
 
 pub fn Tree.has(self, id: Id) -> Bool { id < @people.size }
+pub fn Tree.everyone(self) -> List<Id> { List<Id>.filled_by(@people.size, id => id) }
 
 pub fn Tree.is_parent(self, parent: Id, child: Id) -> Bool {
   @has(child)
@@ -53,9 +56,7 @@ pub fn Tree.has_relatives(self, id: Id) -> Bool {
 }
 
 // How many people's sex isn't the one that their name suggests.
-pub fn Tree.misnamed(self) -> Int {
-  @people.count(person => person.sex is some(sex) and person.seems == sex.opposite())
-}
+pub fn Tree.misnamed(self) -> Int { @people.count(person => person.is_misnamed()) }
 
 // Returns the person and all their ancestors, each with the fewest generations that lead up to
 // them.
