@@ -17,9 +17,13 @@ pub fn Deck.deal(edit self) -> Text {
   @cards[(@dealt - 1) % @cards.size]
 }
 
+// `order` counts the names that came up before this one.
+pub data Name { text: Text, order: Size, is_vis_choice: Bool }
+
 pub type Cast {
-  names: Map<Id, Text> = Map(),
-  ids: Map<Text, Id> = Map(),  // in the order that the names came up
+  pub readonly names: Map<Id, Name> = Map(),
+  ids: Map<Text, Id> = Map(),
+  count: Size = 0,  // of all the names that have come up
   women: Deck,
   men: Deck,
 }
@@ -32,31 +36,42 @@ pub fn Cast.new(edit rng: Rng) -> Cast {
 pub fn Cast.find(self, name: Str) -> Id? { @ids.get(unicode.name_key(name)) }
 pub fn Cast.has_name(self, id: Id) -> Bool { @names.has(id) }
 
-pub fn Cast.christen(edit self, id: Id, name: Str) {
-  @names[id] = capitalized(name)
-  @ids[unicode.name_key(name)] = id
+pub fn Cast.christen(edit self, id: Id, name: Str, is_vis_choice: Bool = false) {
+  @give(id, Name { text: capitalized(name), order: @count, is_vis_choice })
+  @count += 1
+}
+
+fn Cast.give(edit self, id: Id, name: Name) {
+  @names[id] = name
+  @ids[unicode.name_key(name.text)] = id
 }
 
 // Returns the name that the person had, which is then free for the players to use.
 pub fn Cast.forget(edit self, id: Id) -> Text? {
   name = try @names.swap_remove(id)
   @ids.retain((_, named) => named != id)
-  name
+  name.text
 }
 
 // The name keeps its place in the order.
 pub fn Cast.hand_on(edit self, from: Id, to: Id) {
   name = @names.swap_remove(from) else return
-  @christen(to, name)
+  @give(to, name)
 }
 
 // How many names came up before this person's.
-pub fn Cast.known_before(self, id: Id) -> Int { @ids.values().find(id) else @ids.size }
+pub fn Cast.known_before(self, id: Id) -> Int { @names.get(id)?.order else @count }
+
+// The names that an earlier cast had and this one hasn't, in the order that they came up.
+pub fn Cast.lost_since(self, earlier: Cast) -> List<Text> {
+  lost = earlier.names.values().filter(name => @find(name.text) is none)
+  lost.sorted_by(name => name.order).map(name => copy name.text)
+}
 
 pub fn Cast.name(edit self, tree: Tree, id: Id) -> Text {
-  if @names.get(id) is some(name) { return name }
+  if @names.get(id) is some(name) { return name.text }
   name = @unused_name(tree.people[id].sex else panic("whoever Vi has to name has a sex"))
-  @christen(id, name)
+  @christen(id, name, is_vis_choice: true)
   name
 }
 
