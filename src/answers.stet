@@ -99,7 +99,7 @@ pub fn whole_tree(edit teller: Teller) -> List<Text> {
     rows.push(if names.is_empty() { "  {couple}" } else { "  {couple}: {names.join(", ")}" })
   }
 
-  loose = teller.evening.pictured().filter(id => not tree.has_relatives(id))
+  loose = teller.evening.pictured.filter(id => not tree.has_relatives(id))
   if not loose.is_empty() { rows.push("  Not yet placed: {teller.names(loose)}") }
   rows
 }

@@ -8,7 +8,7 @@ import ./teller { Teller, relation_words }
 import ./tree { Id }
 
 pub fn caption(edit teller: Teller) -> List<Text> {
-  var row = teller.evening.pictured().filter(id => id != edna)
+  var row = teller.evening.pictured.filter(id => id != edna)
   row.insert(row.size / 2, edna)
   entries = row.map(id => pictured_entry(edit teller, id))
   opening = if row.size == 1 { "Pictured, all alone" } else { "From left to right" }

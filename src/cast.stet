@@ -35,6 +35,7 @@ pub fn Cast.new(edit rng: Rng) -> Cast {
 
 pub fn Cast.find(self, name: Str) -> Id? { @ids.get(unicode.name_key(name)) }
 pub fn Cast.has_name(self, id: Id) -> Bool { @names.has(id) }
+pub fn Cast.seems(self, id: Id) -> Sex? { lore.seems(try @names.get(id)?.text) }
 
 pub fn Cast.christen(edit self, id: Id, name: Str, is_vis_choice: Bool = false) {
   @give(id, Name { text: capitalized(name), order: @count, is_vis_choice })

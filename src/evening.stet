@@ -9,12 +9,15 @@ import ./relation
 import ./words
 import ./lines { Relative, Remark, Someone }
 import ./lore
-import ./revision { Change, Revision }
+import ./revision { Change, Heirs, Revision }
 import ./scandal
 import ./tree { Id, Person, Sex, Tree }
 
 pub const vi: Id = 0
 pub const edna: Id = 1
+
+// Vi's first two, which can't be taken back.
+pub const opening_statements = 2
 
 // How a statement was put.
 pub data Quote {
@@ -22,13 +25,15 @@ pub data Quote {
   words: Text,
   subject: Id,
   is_unnamed: Bool = false,       // the words don't name the subject
+  is_newcomer: Bool = false,      // the statement brought its subject in
   description: Text? = none,      // such as "the man with the tuba"
   raises_question: Bool = false,  // Vi then wanted to know whose the subject was
 }
 
 pub type Evening {
   pub readonly family: Family,
-  pub readonly quotes: List<Quote> = [],
+  pub readonly quotes: List<Quote> = [],  // including those of statements that have been taken back
+  pub readonly pictured: List<Id> = [],   // in the order that they were pointed out
   pub readonly players: List<Id>,
   pub poses: Map<Id, Text> = Map(),  // Vi's own words for people, in the order that she gave them
   pub cast: Cast,
@@ -38,7 +43,7 @@ pub type Evening {
   // A statement is cited by its position, so it gets its quote at once, and neither ever moves.
   claim @quotes.size == @family.statements.size
   claim every method { @quotes.starts_with(old @quotes) }
-  claim every method { @family.statements.starts_with(old @family.statements) }
+  claim every method except [strike] { @family.statements.starts_with(old @family.statements) }
 
 // A remark has "his", say, and no man has been spoken of.
 pub data NoSuchPronoun {}
@@ -101,7 +106,11 @@ fn Evening.submit(edit self, newcomers: [Person], statement: Statement, quote: Q
   }
 
   verdict = @family.consider(newcomers, statement)
-  if verdict is :accepted(_) { @quotes.push(quote) }
+  if verdict is :accepted(_) {
+    @quotes.push(quote)
+    if statement.has(:pictured(quote.subject)) { @pictured.push_unique(quote.subject) }
+  }
+
   verdict
 }
 
@@ -119,20 +128,31 @@ pub fn Evening.pass(edit self) { @turn = (@turn + 1) % @players.size }
 
 pub fn Evening.is_in_the_room(self, id: Id) -> Bool { id == vi or @players.has(id) }
 
+// Whether there's a statement at this position that hasn't been taken back.
+pub fn Evening.stands(self, at: Int) -> Bool {
+  @family.statements.get(at) is some(statement) and not statement.is_empty()
+}
+
+pub fn Evening.standing(self) -> List<Int> {
+  List.filled_by(@quotes.size, at => at).filter(at => @stands(at))
+}
+
 // Whether a statement names the person. Anyone else in the tree is Vi's own idea.
 pub fn Evening.is_on_record(self, id: Id) -> Bool {
-  @family.statements.any(statement => statement.any(fact => fact.people().has(id)))
+  @family.statements.any(each => mentions(each, id))
 }
+
+fn mentions(statement: Statement, id: Id) -> Bool { statement.any(fact => fact.people().has(id)) }
 
 fn Evening.could_be(self, id: Id, sex: Sex) -> Bool {
   @family.tree.people[id].sex != sex.opposite()
 }
 
-// The players' statements, which are what pronouns, descriptions and Vi's question go by.
+// The players' standing statements, which pronouns, descriptions and Vi's question go by.
 fn Evening.remarks(self) -> List<read Quote> {
   var remarks = List<read Quote>()
-  for quote in @quotes {
-    if quote.speaker != vi { remarks.push(quote) }
+  for at, quote in @quotes {
+    if quote.speaker != vi and @stands(at) { remarks.push(quote) }
   }
 
   remarks
@@ -284,13 +304,6 @@ fn Evening.put_on_record(edit self, id: Id) {
   @declare(id, statement, wording)
 }
 
-// In the order that they were pointed out.
-pub fn Evening.pictured(self) -> List<Id> {
-  Set.of(@family.statements.flatten()
-      .filter_map(fact => if fact is :pictured(id) { id } else { none }))
-    .keys()
-}
-
 // The people on record who are already related as a stranger is said to be: those who haven't been
 // seen, and then those who have.
 fn Evening.lookalikes(self, remark: Remark) -> (List<Proposal>, List<Proposal>) {
@@ -300,7 +313,7 @@ fn Evening.lookalikes(self, remark: Remark) -> (List<Proposal>, List<Proposal>) 
     proposal = @propose(remark, id)
     ties = proposal.facts.filter(fact => fact is :related(_, _, _))
     if not @is_on_record(id) or not facts.is_true(ties, @family.tree) { continue }
-    if @pictured().has(id) or @is_in_the_room(id) {
+    if @pictured.has(id) or @is_in_the_room(id) {
       seen.push(proposal)
     } else {
       unseen.push(proposal)
@@ -321,7 +334,9 @@ fn Evening.described(self, remark: Remark) -> Id? {
 
   pose = try remark.pose
   @poses.keys().last_where(id => {
-    @poses.get(id) == pose.words and (pose.sex.map(sex => @could_be(id, sex)) else true)
+    @poses.get(id) == pose.words
+      and @pictured.has(id)
+      and (pose.sex.map(sex => @could_be(id, sex)) else true)
   })
 }
 
@@ -523,6 +538,7 @@ fn Evening.put(edit self, remark: Remark, take proposal: Proposal, wording: Str)
     words: wording,
     subject,
     is_unnamed: remark.subject is none | some(:recent(_)),
+    is_newcomer: not before.has(subject),
     description: remark.description,
     raises_question: known is none and not remark.is_related(),
   }
@@ -535,4 +551,59 @@ fn Evening.put(edit self, remark: Remark, take proposal: Proposal, wording: Str)
   for id, name in new_names { @cast.christen(id, name) }
   outcome.revisions = @revise(Change { before, after: @family.tree, became })
   outcome
+}
+
+// Takes back a statement, and those of Vi's that were only there for it. Returns their positions,
+// in order. The tree is then due to be refitted.
+pub fn Evening.strike(edit self, at: Int) -> List<Int> {
+  require at >= opening_statements, @stands(at)
+
+  var gone = List<Int>(), next: Int? = at
+  while next is some(going) {
+    @family.strike(going)
+    gone.push(going)
+    next = @standing().first_where(other => @is_idle(other))
+  }
+
+  (subject, is_newcomer) = (@quotes[at].subject, @quotes[at].is_newcomer)
+  if is_newcomer and @is_on_record(subject) and not @is_said_to_be_pictured(subject) {
+    @declare(subject, [:pictured(subject)], "that is {@name(subject)}")
+  }
+
+  @pictured = @pictured.filter(id => @is_said_to_be_pictured(id))
+  gone.sorted()
+}
+
+// Whether it's one of Vi's later statements, and no other mentions its subject.
+fn Evening.is_idle(self, at: Int) -> Bool {
+  at >= opening_statements
+    and @quotes[at].speaker == vi
+    and @family.statements.count(each => mentions(each, @quotes[at].subject)) == 1
+}
+
+fn Evening.is_said_to_be_pictured(self, id: Id) -> Bool {
+  @family.statements.any(statement => statement.has(:pictured(id)))
+}
+
+// Rids the tree of what only the struck statements needed. `near` has the people whom they named.
+pub fn Evening.refit(edit self, near: [Id]) -> Heirs {
+  before = copy @family.tree
+  known = before.everyone().filter(id => not @is_invention(id))
+  became = @family.refit(Map.of(known, id => (id, @cast.seems(id))), near)
+  @let_go(Change { before, after: @family.tree, became })
+}
+
+// Whoever is now an invention keeps a name only if Vi chose it, and it still suits them.
+fn Evening.let_go(edit self, change: Change) -> Heirs {
+  inventions = change.before.everyone().filter(id => @is_invention(id))
+  for id in inventions {
+    name = @cast.names.get(id) else continue
+    if not name.is_vis_choice or @cast.seems(id) != change.before.people[id].sex {
+      _ = @cast.forget(id)
+    }
+  }
+
+  heirs = change.bequeath(edit @cast, inventions)
+  revision.inherit(edit @poses, heirs)
+  heirs
 }

@@ -9,6 +9,7 @@ import ./family { is_fair }
 import ./lines { Command, Remark }
 import ./lore
 import ./refusal
+import ./retraction
 import ./teller { Teller }
 
 pub const greeting = "Great-aunt Vi has found a photograph at the back of the piano stool."
@@ -24,6 +25,8 @@ const help: List<Text> = [
   "Anyone may ask me things, and it doesn't cost a turn:",
   "  how is Tom related to me? / is Tom my uncle? / who is Tom?",
   "  who are Edna's cousins? / tree / statements / caption",
+  "Anyone may put a slip right, too:",
+  "  take back 4 (that statement, and it doesn't cost a turn)",
   "Say \"pass\" to miss a turn, and \"goodnight\" for the finished caption.",
 ]
 
@@ -44,8 +47,11 @@ pub fn Game.reply(edit self, text: Str) -> List<Text> {
   // No remark goes unheard, so the claims below about hearing one cover them all.
   claim after lines.parse(_, _) returned :remark(said) { Evening.hear(remark: said) called }
 
-  // Only a remark changes the tree or the statements, and only that or a pass moves the turn on.
-  claim lines.parse returned :remark(_) or identical(@vi.evening.family, old @vi.evening.family)
+  // Only a remark or taking one back changes the tree or the statements, and only a remark or a
+  // pass moves the turn on.
+  claim lines.parse returned :remark(_)
+    or lines.parse returned :take_back(_)
+    or identical(@vi.evening.family, old @vi.evening.family)
   claim lines.parse returned :remark(_)
     or lines.parse returned :command(:pass)
     or @vi.evening.speaker() == old @vi.evening.speaker()
@@ -62,6 +68,7 @@ pub fn Game.reply(edit self, text: Str) -> List<Text> {
 
   // A remark that isn't accepted adds at most what Vi had in her tree already.
   claim Evening.hear returned Outcome { verdict: :accepted(_), .. }
+    or lines.parse returned :take_back(_)
     or only_vi_spoke(old @vi.evening, @vi.evening)
 
   // A refusal quotes just those statements that were shown to stand in the way.
@@ -85,8 +92,9 @@ pub fn Game.reply(edit self, text: Str) -> List<Text> {
     }
   }
 
-  // No reply drops, moves or rewords a statement.
-  claim @vi.evening.family.statements.starts_with(old @vi.evening.family.statements)
+  // No other reply drops a statement, and none moves or rewords one.
+  claim lines.parse returned :take_back(_)
+    or @vi.evening.family.statements.starts_with(old @vi.evening.family.statements)
   claim @vi.evening.quotes.starts_with(old @vi.evening.quotes)
 
   line = lines.parse(text, @vi.evening.awaited_sexes()) catch confusion {
@@ -98,6 +106,7 @@ pub fn Game.reply(edit self, text: Str) -> List<Text> {
       :blank => []
       :command(command) => @obey(command)
       :remark(remark) => @hear(remark, unicode.trim(text))
+      :take_back(number) => retraction.take_back(edit @vi, number)
       :how_related(first, second) => [answers.how_related(edit @vi, first, second)]
       :is_it(someone, relative) => [answers.is_it(edit @vi, someone, relative)]
       :who_is(relative) => [answers.who_is(edit @vi, relative)]
@@ -124,7 +133,7 @@ fn Game.obey(edit self, command: Command) -> List<Text> {
     :help => help
     :caption => caption.caption(edit @vi)
     :tree => answers.whole_tree(edit @vi)
-    :statements => List.filled_by(@vi.evening.quotes.size, at => refusal.cite(edit @vi.evening, at))
+    :statements => @vi.evening.standing().map(at => refusal.cite(edit @vi.evening, at))
     :pass => {
       @vi.evening.pass()
       ["Very wise."]

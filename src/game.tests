@@ -609,7 +609,7 @@ const interruptions =
 test "an answer that fits the person whom Vi asked about is heard as 'also', and adds nobody" {
   var rng = random.new(each(0..150)), game = under_way(edit rng)
   question = game.reply(one_of(introductions, edit rng))[0]
-  pictured = game.vi.evening.pictured()
+  pictured = copy game.vi.evening.pictured
   asked_about = pictured[pictured.size - 1]
   expect question.ends_with("tell me whose {game.vi.name(asked_about)} was.")
   for _ in 0..rng.below(3) { _ = game.reply(one_of(interruptions, edit rng)) }
@@ -630,7 +630,7 @@ test "an answer that fits the person whom Vi asked about is heard as 'also', and
 
   var twin = copy game
   reply = game.reply(pronoun + answer)
-  expect game.vi.evening.pictured() == pictured
+  expect game.vi.evening.pictured == pictured
   expect reply == twin.reply(pronoun + with_also)
   expect game.vi.evening.family.statements == twin.vi.evening.family.statements
 }
@@ -900,7 +900,7 @@ fn Game.has_harmless_face(self, subject: Str, relative: Str, more: Str) -> Bool 
   @known_names().any(name => {
     id = @vi.evening.cast.find(name) else panic("the name is known")
     var named = copy self
-    (@vi.evening.pictured().has(id) or @vi.evening.is_in_the_room(id))
+    (@vi.evening.pictured.has(id) or @vi.evening.is_in_the_room(id))
       and named.reply("is {name} {relative}?")[0].starts_with("Yes.")
       and named.reply("{subject} is {name}, {relative}{more}")[0].starts_with("Why, that's ")
       and named.scandal() <= @scandal()

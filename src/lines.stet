@@ -54,6 +54,7 @@ pub type Line =
   | blank
   | command(Command)
   | remark(Remark)
+  | take_back(Size?)  // a statement's number, or none if it's too large to hold
   | how_related(Relative, Relative)
   | who_is(Relative)
   | is_it(Someone, Relative)
@@ -520,7 +521,7 @@ pub fn Remark.apparent_sex(self) -> Sex? {
 
 fn Line.reach(self) -> Int {
   relatives: List<Relative> = match self {
-    :blank | :command(_) => []
+    :blank | :command(_) | :take_back(_) => []
     :remark(remark) =>
       remark.traits.filter_map(each => if each is :relative(it) { it } else { none })
     :how_related(a, b) => [a, b]
@@ -571,9 +572,12 @@ fn Parser.skip_preamble(edit self) {
   @tokens.at = start
 }
 
+// Whether the line may change the tree or the statements.
+pub fn Line.is_telling(self) -> Bool { self is :remark(_) | :take_back(_) }
+
 // If Vi is waiting to hear whose somebody was, `awaited` has each sex that they could be.
 pub fn parse(text: Str, awaited: [Sex] = []) -> Line {
-  claim if succeeds and result is :remark(_) { not unicode.trim(text).ends_with("?") }
+  claim if succeeds and result.is_telling() { not unicode.trim(text).ends_with("?") }
 
   var parser = Parser { tokens: tokenize(text), awaited }
   parser.skip_preamble()
@@ -591,7 +595,7 @@ pub fn parse(text: Str, awaited: [Sex] = []) -> Line {
   if line is not none and parser.is_about_several { fail Confusion.several }
   if line is some(found) and parser.tokens.rejected is none {
     if found.reach() > longest_reach { fail Confusion.too_far }
-    if found is :remark(_) and ends_in_question_mark(text) { fail Confusion.asked }
+    if found.is_telling() and ends_in_question_mark(text) { fail Confusion.asked }
     return found
   }
 
@@ -600,17 +604,29 @@ pub fn parse(text: Str, awaited: [Sex] = []) -> Line {
   fail Confusion.lost_at(parser.tokens.peek().map(word => copy word.text))
 }
 
-fn Parser.whole_line(edit self) -> Line? {
-  start = @tokens.at
-  for command in Command.all {
-    if @tokens.eat(command.phrases) {
-      @tokens.eat(", vi|vi")
-      if @tokens.is_done() { return :command(command) }
-    }
-
-    @tokens.at = start
+fn read_command(edit tokens: Tokens) -> Line? {
+  if Command.all.first_where(command => tokens.eat(command.phrases)) is some(command) {
+    return :command(command)
   }
 
+  if not tokens.eat("take back") { return none }
+  if tokens.peek() is some(word) and word.key.bytes.all(byte => byte.is_digit()) {
+    number = word.key.to_int()
+    tokens.next()
+    return :take_back(if number is some(n) { Size.of(n) } else { none })
+  }
+
+  :take_back(try words.read_number(edit tokens))
+}
+
+fn Parser.whole_line(edit self) -> Line? {
+  start = @tokens.at
+  if read_command(edit @tokens) is some(line) {
+    @tokens.eat(", vi|vi")
+    if @tokens.is_done() { return line }
+  }
+
+  @tokens.at = start
   @attempt((edit parser) => {
     line = try if parser.tokens.sees("who|how|what|is|are|am|was") {
       parser.question()

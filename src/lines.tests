@@ -26,6 +26,7 @@ fn gist(text: Str) -> Text {
     :who_is(relative) => "who {show_relative(relative)}"
     :is_it(anchor, relative) => "is {show_relative(Relative { anchor })}, {show_relative(relative)}"
     :command(command) => command.name
+    :take_back(number) => "take back {number else 0}"
     :blank => ""
   }
 }
@@ -131,6 +132,15 @@ test "questions and commands" {
   expect gist("how are Tom and Edna's mother related") == "how Tom, Edna's mother"
   expect gist("who are my cousins?") == "who me's cousin"
   expect gist("Good night, Vi") == "goodnight" and gist(" ... ") == ""
+}
+
+test "taking a statement back" {
+  expect parse(each("take back 4", "Take back four, Vi.", "Vi, please take back 04"))
+    == :take_back(4)
+  expect parse("take back 70000") == :take_back(70000)
+  expect parse("take back 99999999999999999999") == :take_back(none)
+  expect parse(each("take back 4?", "take back 1?!")) fails Confusion.asked
+  expect parse(each("take back", "take back Tom", "take back 3 and 4")) fails Confusion.lost_at(_)
 }
 
 test "what isn't understood" {

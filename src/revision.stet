@@ -12,13 +12,19 @@ pub data Change { before: Tree, after: Tree, became: Map<Id, Id> }
 
 pub fn Change.now(self, id: Id) -> Id { @became.get(id) else id }
 
+// Whether the invention is still in the tree, and of the same sex.
+fn Change.is_recognizable(self, id: Id) -> Bool {
+  now = @now(id)
+  @after.has_relatives(now) and @after.people[now].sex == @before.people[id].sex
+}
+
 // Brings the names of Vi's own inventions up to date. One who was merged with a nameless person
 // just hands the name on, which needs no mention.
 pub fn Change.rename(self, edit cast: Cast, inventions: [Id]) -> List<Revision> {
   var revisions = List<Revision>()
   for id in inventions {
     now = @now(id)
-    is_recognizable = @after.has_relatives(now) and @after.people[now].sex == @before.people[id].sex
+    is_recognizable = @is_recognizable(id)
     if is_recognizable and now == id { continue }
     if is_recognizable and not cast.has_name(now) {
       cast.hand_on(id, now)
@@ -28,6 +34,36 @@ pub fn Change.rename(self, edit cast: Cast, inventions: [Id]) -> List<Revision> 
   }
 
   revisions
+}
+
+// For each person who has gone, the nameless one who takes their place, if there is one.
+pub type Heirs = Map<Id, Id?>
+
+// Brings the names of Vi's inventions up to date without a word, after something is taken back.
+pub fn Change.bequeath(self, edit cast: Cast, inventions: [Id]) -> Heirs {
+  var heirs = Heirs()
+  for id in inventions {
+    now = @now(id)
+    if @is_recognizable(id) and now == id { continue }
+    if @is_recognizable(id) and not cast.has_name(now) {
+      cast.hand_on(id, now)
+      heirs[id] = now
+    } else {
+      _ = cast.forget(id)
+      heirs[id] = none
+    }
+  }
+
+  heirs
+}
+
+// Has the words that were said of people, such as their poses or quirks, go where their names went.
+pub fn inherit(edit said: Map<Id, Text>, heirs: Heirs) {
+  for id, heir in heirs {
+    words = copy said.get(id) else continue
+    said.retain((who, _) => who != id)
+    if heir is some(next) { said[next] = words }
+  }
 }
 
 // The ties between people with names that the new tree no longer has.

@@ -5,6 +5,7 @@ import ./evening { Evening, vi }
 import ./kin { Move, Route, Term }
 import ./lore
 import ./relation
+import ./revision { Heirs }
 import ./scandal { Scandal }
 import ./tree { Id, Tree }
 import ./words
@@ -52,6 +53,12 @@ pub fn Teller.follow(edit self, became: Map<Id, Id>) {
     @quirks.hand_on(from, to)
     @excuses.hand_on(from, to)
   }
+}
+
+// After something is taken back, stories go where the names went, or are forgotten with them.
+pub fn Teller.inherit(edit self, heirs: Heirs) {
+  revision.inherit(edit @quirks.told, heirs)
+  revision.inherit(edit @excuses.told, heirs)
 }
 
 // For the end of a sentence. Someone who has never been mentioned gets a quirk along with a name.

@@ -1,0 +1,170 @@
+// Whole evenings in which something is taken back. A bar separates the lines that are typed.
+import ./game { Game }
+
+// Plays the lines, and returns Vi's reply to each, followed by her next prompt.
+fn turns(said: Str, seed: Int) -> List<(Text, Text)> {
+  var game = Game(["Ann", "Ben"], seed)
+  said.split('|').map(line => (game.reply(line).join("\n"), game.prompt()))
+}
+
+fn replies(said: Str, seed: Int = 1) -> List<Text> { turns(said, seed).map(turn => copy turn.0) }
+fn last_reply(said: Str) -> Text { replies(said).last() else panic("something was said") }
+
+// The first letter of whoever has the turn after each line.
+fn whose_turns(said: Str) -> Text {
+  turns(said, 1).map(turn => turn.1.trim_prefix("Who else is pictured, ").first_bytes(1)).join("")
+}
+
+// All that Vi would now say of the evening.
+fn all_of(take game: Game) -> List<Text> {
+  [game.prompt()] + game.reply("statements") + game.reply("tree") + game.reply("caption")
+}
+
+fn rubbed_out(rows: [Text]) -> Text { "Very well, dear. I've rubbed out:\n{rows.join("\n")}" }
+
+test "a statement that stood in the way is cleared away, and Tom keeps his place in the picture" {
+  lines = "Tom is Edna's brother|Joe is Tom's son|Tom is Edna's husband|take back 3|Tom is Edna's husband|statements|caption"
+  said = replies(lines, seed: 22)
+  expect said[3] == rubbed_out([`  3. Ann: "Tom is Edna's brother"`, "Forget Dorcas and Godfrey."])
+  expect said[4].starts_with(
+    "Quite right. When I said Ursula I meant Edna, of course. Edna married Tom. Edna dared Tom "
+  )
+  expect said[5].lines()[2..] == [
+    `  4. Ben: "Joe is Tom's son"`,
+    `  5. Vi: "that is Tom"`,
+    `  6. Ben: "Tom is Edna's husband"`,
+  ]
+  expect said[6].contains(
+    ": Tom (under the umbrella), Edna's husband; Edna (in the middle), Joe's mother; and Joe (looking at the wrong camera), Tom's son and Edna's son.\n"
+  )
+  expect whose_turns(lines) == "BABBAAA"
+}
+
+test "a scandal that only the statement caused goes, whether or not Bill does" {
+  (last, forgotten) = each(("Rose is Joe's wife", "\nForget Bill."), ("Bill is 60", ""))
+  said = replies(
+    "Tom is Edna's husband|Joe is Edna's son|Bill is Joe's father|{last}|take back 5|who is Joe's father?|caption",
+    seed: 23,
+  )
+  expect said[4] == rubbed_out([`  5. Ann: "Bill is Joe's father"`]) + forgotten
+  expect said[5] == "That would be Tom." and said[6].contains("There is no scandal")
+}
+
+test "Rose is a woman again, and an invention whose sex has to change is forgotten" {
+  said =
+    replies("Rose is my uncle|Joe is Rose's son|take back 3|who is Joe's mother?|caption", seed: 28)
+  expect said[2] == rubbed_out([`  3. Ann: "Rose is my uncle"`, "Forget Georgiana."])
+  expect said[3] == "That would be Rose."
+  expect said[4].contains("\nNot pictured: Dorcas, Ann's mother, who wore two hats in winter.\n")
+}
+
+test "Rose is a woman again even if Vi had given her a wife for it" {
+  expect last_reply(
+    "Rose is my uncle|Mary is Rose's wife|Joe is Rose's son|take back 3|who is Joe's mother?"
+  ) == "That would be Rose."
+}
+
+test "what can't be taken back changes nothing" {
+  (line, reply) = each(
+    ("take back 1", "I know what I know, dear."),
+    ("take back 2", "I know what I know, dear."),
+    ("take back 0", nothing_there),
+    ("take back 4", nothing_there),
+    ("take back 5", nothing_there),
+    ("take back 99999999999999999999", nothing_there),
+    ("take back 3?", "Are you asking me or telling me, dear?"),
+  )
+  var game = Game(["Ann", "Ben"], 1)
+  for earlier in ["Tom is 40", "Joe is 9", "take back 4"] { _ = game.reply(earlier) }
+  before = copy game
+  expect game.reply(line) == [reply] and all_of(game) == all_of(before)
+}
+
+// With this seed, Vi's story of Tom has Araminta as the mother, Hector as Edna's father and Basil
+// as Tom's.
+const half_brother = "Tom is Edna's half brother"
+
+test "Vi's own statements go once nothing else mentions their subjects" {
+  said = replies(
+    "{half_brother}|Hector is Edna's son|Joe is Tom's son|take back 3|take back 5|statements"
+  )
+  expect said[3] == rubbed_out([
+    `  3. Ann: "Tom is Edna's half brother"`,
+    `  4. Vi: "Hector is Edna's father"`,
+    "Forget Araminta, Hector and Basil.",
+  ])
+  expect said[4].starts_with(rubbed_out([
+    `  5. Ann: "Joe is Tom's son"`,
+    `  6. Vi: "that is Tom"`,
+    "Forget Tom, Joe and ",
+  ]))
+  expect said[5].lines().size == 2
+}
+
+test "a statement of Vi's can be taken back, and then no longer holds anybody in place" {
+  said = replies(
+    "{half_brother}|Joe is Araminta's brother|take back 4|Rose is Edna's mother|who is Joe's sister?"
+  )
+  expect said[2] == rubbed_out([`  4. Vi: "Araminta is Edna's mother"`])
+  expect said[3].starts_with("Oh, that's Rose, ") and said[4] == "That would be Araminta."
+}
+
+test "only the statement that brought somebody in leaves them in the picture" {
+  (lines, is_pictured, added) = each(
+    ("Tom is 40|Joe is Tom's son|take back 3", true, 1),
+    ("Tom is 40|that is Tom|take back 3", true, 0),
+    ("Tom is 40|Joe is Tom's son|take back 3|take back 5", false, 0),
+    ("Joe is Tom's son|that is Tom|take back 4", false, 0),
+    ("Joe is Tom's son|Tom is 40|take back 3", false, 0),
+  )
+  said = replies("{lines}|statements|caption").reversed()
+  expect said[0].contains("Tom (") == is_pictured and said[1].count(`Vi: "that is Tom"`) == added
+}
+
+test "somebody whom the rest need stays as an invention, with a name only if Vi chose it" {
+  said = replies(
+    "{half_brother}|Rose is Edna's mother|that is Edna's father|take back 4|take back 5|caption|Rose is my aunt"
+  )
+  expect said[3].ends_with("\nForget Rose.") and not said[4].contains("Forget")
+  expect said[5].contains(
+    "Not pictured: Hortense, Edna's mother, who wore two hats in winter; and Hector, Edna's father, who was mislaid"
+  )
+  expect said[6].starts_with("Oh, that's Rose, ")
+}
+
+test "a player doesn't stay in the tree as an invention, or lose their name" {
+  said = replies("Tom is Edna's son|I am Tom's father|take back 4|who is Tom's father?|who is Ben?")
+  expect not said[2].contains("Forget") and said[3] != "That would be Ben."
+  expect said[4] == "Nobody has told me yet whose Ben was."
+}
+
+test "an invention who was taken for two people's mother goes back to being the first one's" {
+  said = replies(
+    "Tom is Edna's brother|Edna is my sister|Edna is Ann's sister|take back 5|who is Edna's mother?"
+  )
+  expect said[4] == "That would be Araminta."
+}
+
+test "sexes, ages, descriptions, pronouns and Vi's question go by the standing statements" {
+  (lines, reply) = each(
+    (
+      "Kim is my uncle|Kim is 40|take back 3|pass|she is also my cousin|how is Kim related to Ben?",
+      "Kim is Ben's cousin.",
+    ),
+    ("Kim is a man|Kim is Edna's child|take back 3|who is Kim?", "Kim is Edna's child."),
+    ("Tom is 40|Joe is Tom's son|take back 3|Tom is 30", "Quite right."),
+    (
+      "that is Tom|the man with the tuba is Tom|take back 4|the man with the tuba is 9",
+      "Oh, that's ",
+    ),
+    (
+      "Tom is 40|Joe is Tom's son|take back 3|take back 5|the man looking at the wrong camera is 9",
+      "Oh, that's ",
+    ),
+    ("Tom is 40|Joe is 9|take back 4|Rose is his wife|who is Rose?", "Rose is Tom's wife."),
+    ("Tom is 40|take back 3|Rose is his wife", "Who do you mean"),
+    ("that is Tom|Rose is my aunt|take back 4|he is my uncle", "Quite right."),
+    ("that is Tom|he is my uncle|Rose is my aunt|take back 4|he is my uncle", "Oh, that's "),
+  )
+  expect last_reply(lines).starts_with(reply)
+}
