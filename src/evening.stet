@@ -126,6 +126,10 @@ pub fn Evening.name(edit self, id: Id) -> Text { @cast.name(@family.tree, id) }
 pub fn Evening.speaker(self) -> Id { @players[@turn] }
 pub fn Evening.pass(edit self) { @turn = (@turn + 1) % @players.size }
 
+pub fn Evening.give_turn(edit self, player: Id) {
+  @turn = @players.find(player) else panic("only players have turns")
+}
+
 pub fn Evening.is_in_the_room(self, id: Id) -> Bool { id == vi or @players.has(id) }
 
 // Whether there's a statement at this position that hasn't been taken back.

@@ -9,7 +9,7 @@ import ./family { is_fair }
 import ./lines { Command, Remark }
 import ./lore
 import ./refusal
-import ./retraction
+import ./retraction { History }
 import ./teller { Teller }
 
 pub const greeting = "Great-aunt Vi has found a photograph at the back of the piano stool."
@@ -27,12 +27,15 @@ const help: List<Text> = [
   "  who are Edna's cousins? / tree / statements / caption",
   "Anyone may put a slip right, too:",
   "  take back 4 (that statement, and it doesn't cost a turn)",
+  "  undo / I take that back (the latest remark, whose maker goes again)",
   "Say \"pass\" to miss a turn, and \"goodnight\" for the finished caption.",
 ]
 
-pub type Game { vi: Teller, pub readonly is_over: Bool = false }
+pub type Game { vi: Teller, history: History, pub readonly is_over: Bool = false }
 
-pub fn Game.new(players: [Text], seed: Int) -> Game { Game { vi: Teller(Evening(players, seed)) } }
+pub fn Game.new(players: [Text], seed: Int) -> Game {
+  Game { vi: Teller(Evening(players, seed)), history: History() }
+}
 
 pub fn Game.opening(edit self) -> List<Text> {
   players = (copy @vi.evening.players).map(id => @vi.name(id))
@@ -47,13 +50,13 @@ pub fn Game.reply(edit self, text: Str) -> List<Text> {
   // No remark goes unheard, so the claims below about hearing one cover them all.
   claim after lines.parse(_, _) returned :remark(said) { Evening.hear(remark: said) called }
 
-  // Only a remark or taking one back changes the tree or the statements, and only a remark or a
-  // pass moves the turn on.
+  // Only a remark or taking one back changes the tree or the statements, and only a remark, a pass
+  // or an undo moves the turn.
   claim lines.parse returned :remark(_)
-    or lines.parse returned :take_back(_)
+    or lines.parse returned (:take_back(_) | :undo)
     or identical(@vi.evening.family, old @vi.evening.family)
   claim lines.parse returned :remark(_)
-    or lines.parse returned :command(:pass)
+    or lines.parse returned (:command(:pass) | :undo)
     or @vi.evening.speaker() == old @vi.evening.speaker()
 
   // Nor does a remark that gets "Who do you mean?"
@@ -68,7 +71,7 @@ pub fn Game.reply(edit self, text: Str) -> List<Text> {
 
   // A remark that isn't accepted adds at most what Vi had in her tree already.
   claim Evening.hear returned Outcome { verdict: :accepted(_), .. }
-    or lines.parse returned :take_back(_)
+    or lines.parse returned (:take_back(_) | :undo)
     or only_vi_spoke(old @vi.evening, @vi.evening)
 
   // A refusal quotes just those statements that were shown to stand in the way.
@@ -93,7 +96,7 @@ pub fn Game.reply(edit self, text: Str) -> List<Text> {
   }
 
   // No other reply drops a statement, and none moves or rewords one.
-  claim lines.parse returned :take_back(_)
+  claim lines.parse returned (:take_back(_) | :undo)
     or @vi.evening.family.statements.starts_with(old @vi.evening.family.statements)
   claim @vi.evening.quotes.starts_with(old @vi.evening.quotes)
 
@@ -106,7 +109,8 @@ pub fn Game.reply(edit self, text: Str) -> List<Text> {
       :blank => []
       :command(command) => @obey(command)
       :remark(remark) => @hear(remark, unicode.trim(text))
-      :take_back(number) => retraction.take_back(edit @vi, number)
+      :take_back(number) => @history.take_back(edit @vi, number)
+      :undo => @history.undo(edit @vi)
       :how_related(first, second) => [answers.how_related(edit @vi, first, second)]
       :is_it(someone, relative) => [answers.is_it(edit @vi, someone, relative)]
       :who_is(relative) => [answers.who_is(edit @vi, relative)]
@@ -144,7 +148,9 @@ fn Game.obey(edit self, command: Command) -> List<Text> {
 
 fn Game.hear(edit self, remark: Remark, words: Str) -> List<Text> {
   before = copy @vi.evening.family.tree
+  speaker = @vi.evening.speaker()
   outcome = @vi.evening.hear(remark, words)
+  @history.note(@vi, speaker, outcome.verdict)
   match outcome.verdict {
     :accepted(became) => anecdote.tell(edit @vi, outcome, before, became)
     :refused(conflict) => refusal.refuse(edit @vi.evening, outcome, conflict)

@@ -55,6 +55,7 @@ pub type Line =
   | command(Command)
   | remark(Remark)
   | take_back(Size?)  // a statement's number, or none if it's too large to hold
+  | undo
   | how_related(Relative, Relative)
   | who_is(Relative)
   | is_it(Someone, Relative)
@@ -521,7 +522,7 @@ pub fn Remark.apparent_sex(self) -> Sex? {
 
 fn Line.reach(self) -> Int {
   relatives: List<Relative> = match self {
-    :blank | :command(_) | :take_back(_) => []
+    :blank | :command(_) | :take_back(_) | :undo => []
     :remark(remark) =>
       remark.traits.filter_map(each => if each is :relative(it) { it } else { none })
     :how_related(a, b) => [a, b]
@@ -573,7 +574,7 @@ fn Parser.skip_preamble(edit self) {
 }
 
 // Whether the line may change the tree or the statements.
-pub fn Line.is_telling(self) -> Bool { self is :remark(_) | :take_back(_) }
+pub fn Line.is_telling(self) -> Bool { self is :remark(_) | :take_back(_) | :undo }
 
 // If Vi is waiting to hear whose somebody was, `awaited` has each sex that they could be.
 pub fn parse(text: Str, awaited: [Sex] = []) -> Line {
@@ -609,6 +610,7 @@ fn read_command(edit tokens: Tokens) -> Line? {
     return :command(command)
   }
 
+  if tokens.eat("undo|i take that back") { return :undo }
   if not tokens.eat("take back") { return none }
   if tokens.peek() is some(word) and word.key.bytes.all(byte => byte.is_digit()) {
     number = word.key.to_int()

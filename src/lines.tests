@@ -27,6 +27,7 @@ fn gist(text: Str) -> Text {
     :is_it(anchor, relative) => "is {show_relative(Relative { anchor })}, {show_relative(relative)}"
     :command(command) => command.name
     :take_back(number) => "take back {number else 0}"
+    :undo => "undo"
     :blank => ""
   }
 }
@@ -139,7 +140,11 @@ test "taking a statement back" {
     == :take_back(4)
   expect parse("take back 70000") == :take_back(70000)
   expect parse("take back 99999999999999999999") == :take_back(none)
-  expect parse(each("take back 4?", "take back 1?!")) fails Confusion.asked
+  expect parse(
+    each("take back 4?", "take back 1?!", "undo?", "I take that back?")
+  ) fails Confusion.asked
+  expect parse(each("undo", "Undo, Vi", "oh, I take that back!")) == :undo
+  expect gist("Undo is my uncle") == "Undo: me's uncle"
   expect parse(each("take back", "take back Tom", "take back 3 and 4")) fails Confusion.lost_at(_)
 }
 

@@ -34,6 +34,13 @@ test "a remark with a question mark in place of the names gets its reply" with s
   })
 }
 
+test "nobody is called Undo for typing that in place of the names" with scenarios {
+  with_tool(() => {
+    run = run_command("--seed 1", input: "undo\n")
+    expect run.stdout.contains("Ducky?\n\nThere's nothing there to take back, dear.\n")
+  })
+}
+
 test "nothing is read after goodnight, and control characters aren't echoed" with scenarios {
   with_tool(() => {
     run = run_command("Ann", input: "that is Edna's \u{1b}[2J\ngoodnight\nhelp\n")

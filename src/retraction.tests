@@ -73,6 +73,7 @@ test "what can't be taken back changes nothing" {
     ("take back 5", nothing_there),
     ("take back 99999999999999999999", nothing_there),
     ("take back 3?", "Are you asking me or telling me, dear?"),
+    ("undo?", "Are you asking me or telling me, dear?"),
   )
   var game = Game(["Ann", "Ben"], 1)
   for earlier in ["Tom is 40", "Joe is 9", "take back 4"] { _ = game.reply(earlier) }
@@ -167,4 +168,72 @@ test "sexes, ages, descriptions, pronouns and Vi's question go by the standing s
     ("that is Tom|he is my uncle|Rose is my aunt|take back 4|he is my uncle", "Oh, that's "),
   )
   expect last_reply(lines).starts_with(reply)
+}
+
+test "a slip is undone, and whoever made it goes again" {
+  lines = "Edan is my aunt|undo|Edna is my aunt|who is Edan?|statements|caption"
+  said = replies(lines, seed: 21)
+  expect said[1] == rubbed_out([`  3. Ann: "Edan is my aunt"`, "Forget Edan."])
+  expect said[2].starts_with(
+    "Quite right. Ann's mother was Tabitha. Tabitha had a sister, Edna. Tabitha knitted "
+  )
+  expect said[3] == "I don't believe we've had any Edan, dear."
+  expect said[4].lines()[2..] == [`  4. Ann: "Edna is my aunt"`]
+  expect said[5].contains(
+    "Ann's aunt.\n\nNot pictured: Tabitha, Edna's sister, who wore two hats in winter.\n"
+  )
+  expect whose_turns(lines) == "BABBBB"
+}
+
+test "undo goes back a remark at a time, until there are none" {
+  lines = "that is Edna's half brother|Tom is Philippa's brother|undo|who is Edna's mother?|undo|undo|statements"
+  said = replies(lines, seed: 24)
+  expect said[2] == rubbed_out([
+    `  4. Vi: "Philippa is Edna's mother"`,
+    `  5. Ben: "Tom is Philippa's brother"`,
+    "Forget Tom, Gertrude and Phineas.",
+  ])
+  expect said[3] == "That would be Philippa."
+  expect said[4] == rubbed_out([
+    `  3. Ann, of Mortimer: "that is Edna's half brother"`,
+    "Forget Mortimer, Philippa, Montague and Godfrey.",
+  ])
+  expect said[5] == nothing_there and said[6].lines().size == 2
+  expect whose_turns(lines) == "BABBAAA"
+}
+
+const never_wrote = "I never wrote that down, dear."
+
+test "undoing a refused remark only gives the turn back" {
+  lines =
+    "Tom is 40|undo?|Tom is 3|I take that back|take back 2|take back 9|take back 3|take back 3|undo"
+  expect replies(lines, seed: 25)[3..] == [
+    never_wrote,
+    "I know what I know, dear.",
+    nothing_there,
+    rubbed_out([`  3. Ann: "Tom is 40"`, "Forget Tom."]),
+    nothing_there,
+    nothing_there,
+  ]
+  expect whose_turns(lines) == "BBABBBBBB"
+  said = replies("{half_brother}|Hector is Edna's son|statements|undo|statements")
+  expect said[3] == never_wrote and said[4] == said[2] and said[4].contains("4. Vi: ")
+}
+
+test "undo skips a pass, a line that Vi didn't follow, and what has gone by number" {
+  lines = "Tom is 40|Joe is 9|pass|gibberish|Rose is her lodger|take back 4|undo"
+  expect last_reply(lines) == rubbed_out([`  3. Ann: "Tom is 40"`, "Forget Tom."])
+  expect whose_turns(lines) == "BABBBBA"
+}
+
+test "undoing the answer to Vi's question lets it be answered again" {
+  said = replies("that is Tom|he is Edna's brother|undo|he is Edna's husband|statements", seed: 26)
+  expect said[2]
+    == rubbed_out([`  4. Ben, of Tom: "he is Edna's brother"`, "Forget Ottoline and Wilberforce."])
+  expect said[3].starts_with("Quite right. Edna married Tom. Tom did an impression of Edna ")
+  expect said[4].ends_with(`  5. Ben, of Tom: "he is Edna's husband"`)
+}
+
+test "the help says how to take something back" {
+  expect last_reply("help").contains(each("take back 4", "undo", "I take that back"))
 }
