@@ -60,6 +60,13 @@ pub fn Cast.hand_on(edit self, from: Id, to: Id) {
   @give(to, name)
 }
 
+// Gives somebody a name that they had before, in place of any that they have now.
+pub fn Cast.restore(edit self, id: Id, name: Name) {
+  _ = @forget(id)
+  if @find(name.text) is some(bearer) { _ = @forget(bearer) }
+  @give(id, name)
+}
+
 // How many names came up before this person's.
 pub fn Cast.known_before(self, id: Id) -> Int { @names.get(id)?.order else @count }
 

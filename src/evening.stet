@@ -597,6 +597,14 @@ pub fn Evening.refit(edit self, near: [Id]) -> Heirs {
   @let_go(Change { before, after: @family.tree, became })
 }
 
+// Goes back to the tree as it was before a remark that has been struck. `became` says who is now
+// taken for whom in that tree.
+pub fn Evening.revert(edit self, tree: Tree, became: Map<Id, Id>) -> Heirs {
+  change = Change { before: @family.tree, after: tree, became }
+  @family.revert(tree)
+  @let_go(change)
+}
+
 // Whoever is now an invention keeps a name only if Vi chose it, and it still suits them.
 fn Evening.let_go(edit self, change: Change) -> Heirs {
   inventions = change.before.everyone().filter(id => @is_invention(id))

@@ -81,6 +81,9 @@ pub fn Family.refit(edit self, known: Known, near: [Id]) -> Map<Id, Id> {
   fitted.became
 }
 
+// Goes back to an earlier tree, which has to bear out every statement that stands.
+pub fn Family.revert(edit self, tree: Tree) { self = checked(tree, @statements) }
+
 // Looks for somebody whom a stranger could be, among everyone that the statements name as well.
 pub fn Family.identify(self, newcomers: [Person], statement: Statement, stranger: Id) -> Identity {
   require not @tree.has(stranger)

@@ -148,9 +148,9 @@ fn Game.obey(edit self, command: Command) -> List<Text> {
 
 fn Game.hear(edit self, remark: Remark, words: Str) -> List<Text> {
   before = copy @vi.evening.family.tree
-  speaker = @vi.evening.speaker()
+  (speaker, guesses) = (@vi.evening.speaker(), @vi.guesses())
   outcome = @vi.evening.hear(remark, words)
-  @history.note(@vi, speaker, outcome.verdict)
+  @history.note(@vi.evening, speaker, outcome.verdict, guesses)
   match outcome.verdict {
     :accepted(became) => anecdote.tell(edit @vi, outcome, before, became)
     :refused(conflict) => refusal.refuse(edit @vi.evening, outcome, conflict)

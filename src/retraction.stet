@@ -1,31 +1,40 @@
 // What Vi does and says when a player takes something back.
 import ./cast { listed }
-import ./evening { opening_statements }
+import ./evening { Evening, opening_statements }
 import ./family { Verdict }
 import ./refusal
-import ./teller { Teller }
+import ./teller { Guesses, Teller }
 import ./tree { Id }
 
 const nothing_there = "There's nothing there to take back, dear."
 
-// A remark, with its statement's position if Vi accepted it.
-type Said { speaker: Id, statement: Int? }
+// A remark, with its statement's position if Vi accepted it. The guesses from before it are only
+// kept until something is taken back by number.
+type Said { speaker: Id, statement: Int? = none, guesses: Guesses? = none }
 
 // The remarks that haven't been taken back, in order.
 pub type History { remarks: List<Said> }
 
 pub fn History.new() -> History { History { remarks: [] } }
 
-// Notes the remark that Vi has just heard.
-pub fn History.note(edit self, teller: Teller, speaker: Id, verdict: Verdict) {
-  statement = if verdict is :accepted(_) { teller.evening.quotes.size - 1 } else { none }
-  @remarks.push(Said { speaker, statement })
+// Notes the remark that Vi has just heard. She made the guesses before it.
+pub fn History.note(
+  edit self,
+  evening: Evening,
+  speaker: Id,
+  verdict: Verdict,
+  take guesses: Guesses,
+) {
+  :accepted(became) = verdict else return @remarks.push(Said { speaker })
+  changed = guesses.changed_by(evening.family.tree, became)
+  @remarks.push(Said { speaker, statement: evening.quotes.size - 1, guesses: changed })
 }
 
 pub fn History.undo(edit self, edit teller: Teller) -> List<Text> {
   said = @remarks.pop() else return [nothing_there]
   teller.evening.give_turn(said.speaker)
-  rub_out(edit teller, said.statement else return ["I never wrote that down, dear."])
+  at = said.statement else return ["I never wrote that down, dear."]
+  rub_out(edit teller, at, said.guesses)
 }
 
 // The number is none if it's too large for any statement to have.
@@ -34,15 +43,22 @@ pub fn History.take_back(edit self, edit teller: Teller, number: Size?) -> List<
   if not teller.evening.stands(at) { return [nothing_there] }
   if at < opening_statements { return ["I know what I know, dear."] }
   @remarks.retain(said => said.statement != at)
-  rub_out(edit teller, at)
+  for edit said in @remarks { said.guesses = none }
+  rub_out(edit teller, at, none)
 }
 
-fn rub_out(edit teller: Teller, at: Int) -> List<Text> {
+fn rub_out(edit teller: Teller, at: Int, guesses: Guesses?) -> List<Text> {
   names = copy teller.evening.cast
   near = teller.evening.family.statements[at].flat_map(fact => fact.people())
   var reply: List<Text> = ["Very well, dear. I've rubbed out:"]
   for gone in teller.evening.strike(at) { reply.push(refusal.cite(edit teller.evening, gone)) }
-  teller.inherit(teller.evening.refit(near))
+  if guesses is some(earlier) { teller.restore(earlier) }
+
+  // The earlier guesses may have made room for a statement of Vi's that has now gone as well.
+  if guesses?.standing != teller.evening.standing().size {
+    teller.inherit(teller.evening.refit(near))
+  }
+
   lost = teller.evening.cast.lost_since(names)
   if not lost.is_empty() { reply.push("Forget {listed(lost)}.") }
   reply

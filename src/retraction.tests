@@ -237,3 +237,59 @@ test "undoing the answer to Vi's question lets it be answered again" {
 test "the help says how to take something back" {
   expect last_reply("help").contains(each("take back 4", "undo", "I take that back"))
 }
+
+test "undo gives an invention her name back, and her place among the names" {
+  said = replies(
+    "that is Edna's brother|Mray is Edna's mother|undo|who is Edna's mother?|caption|undo",
+    seed: 27,
+  )
+  expect said[2] == rubbed_out([`  4. Ben: "Mray is Edna's mother"`, "Forget Mray."])
+  expect said[3] == "That would be Lavinia."
+  expect said[4].contains(
+    "\nNot pictured: Erasmus, Edna's father, who claimed to have invented the sandwich tin.\n"
+  )
+  expect said[5].ends_with("Forget Hector, Lavinia and Erasmus.")
+}
+
+test "undo doesn't, once something has been taken back by number" {
+  (between, mother) = each(("take back 4", "Hortense"), ("take back 9|take back 1", "Araminta"))
+  expect last_reply(
+    "Tom is Edna's brother|Joe is 9|Rose is Edna's mother|{between}|undo|who is Edna's mother?"
+  ) == "That would be {mother}."
+}
+
+test "undo restores the guesses and stories that the remark made Vi change" {
+  (lines, remark) = each(
+    ("Tom is Edna's cousin|Jane is Edna's cousin", "Tom married Jane"),
+    (half_brother, "Rose is Edna's mother"),
+    (half_brother, "that is Edna's father"),
+    ("{half_brother}|Rose is 60", "Rose is Edna's mother"),
+    ("Kim is Edna's child|Joe is Kim's son", "Kim is a man"),
+    ("Tom is Edna's brother", "Edna is Ann's sister"),
+    ("Tom is Edna's brother|Joe is Rose's brother", "Rose is Edna's sister"),
+  )
+  var game = Game(["Ann", "Ben"], 1)
+  for line in "{lines}|tree".split('|') { _ = game.reply(line) }
+  before = all_of(game)
+  _ = game.reply(remark)
+  expect game.reply("undo")[0].starts_with("Very well") and all_of(game) == before
+}
+
+test "undo leaves a stranger the name that Vi gave them, if the rest need somebody there" {
+  said = replies("that is my mother|undo|who is my mother?|caption")
+  expect said[1] == rubbed_out([`  3. Ann, of Araminta: "that is my mother"`])
+  expect said[2] == "That would be Araminta." and said[3].contains("Pictured, all alone: Edna")
+}
+
+test "undo doesn't keep what was only there for an older statement of Vi's" {
+  said = replies(
+    "Tom is Edna's cousin|Hector is Tom's son|Bill is Hortense's husband|Joe is 9|undo|who is Tom's father?"
+  )
+  expect said[2].contains("Hortense married twice")
+  expect said[4] == rubbed_out([
+    `  4. Vi: "Hector is Tom's father"`,
+    `  7. Ben: "Joe is 9"`,
+    "Forget Hector and Joe.",
+  ])
+  expect said[5] == "That would be Bill."
+}

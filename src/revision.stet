@@ -15,7 +15,13 @@ pub fn Change.now(self, id: Id) -> Id { @became.get(id) else id }
 // Whether the invention is still in the tree, and of the same sex.
 fn Change.is_recognizable(self, id: Id) -> Bool {
   now = @now(id)
-  @after.has_relatives(now) and @after.people[now].sex == @before.people[id].sex
+  @after.has(now) and @after.has_relatives(now) and @after.people[now].sex == @before.people[id].sex
+}
+
+// Whether the person was merged with another, or can't be found in the new tree as they were.
+pub fn Change.disturbs(self, id: Id) -> Bool {
+  @before.has_relatives(id)
+    and (@became.any((from, to) => id == from or id == to) or not @is_recognizable(id))
 }
 
 // Brings the names of Vi's own inventions up to date. One who was merged with a nameless person

@@ -1,11 +1,11 @@
 // Vi's way of speaking about the tree, and her memory of the stories that she has told.
 import random
-import ./cast { Deck, listed }
+import ./cast { Deck, Name, listed }
 import ./evening { Evening, vi }
 import ./kin { Move, Route, Term }
 import ./lore
 import ./relation
-import ./revision { Heirs }
+import ./revision { Change, Heirs }
 import ./scandal { Scandal }
 import ./tree { Id, Tree }
 import ./words
@@ -23,6 +23,26 @@ fn Stock.about(edit self, id: Id) -> Text {
 fn Stock.hand_on(edit self, from: Id, to: Id) {
   story = @told.swap_remove(from) else return
   if not @told.has(to) { @told[to] = story }
+}
+
+// Gives people back the stories that they had before they were merged as `became` says.
+fn Stock.restore(edit self, told: Map<Id, Text>, became: Map<Id, Id>, heirs: Heirs) {
+  for from, to in became {
+    if @told.get(to) == told.get(from) { @told.swap_remove(to) }
+  }
+
+  revision.inherit(edit @told, heirs)
+  for id, story in told { @told[id] = story }
+}
+
+// Vi's guesses before a remark, with the names and stories of those whom it disturbed.
+pub type Guesses {
+  pub readonly standing: Size,  // how many statements they had to fit
+  tree: Tree,
+  names: Map<Id, Name>,
+  quirks: Map<Id, Text>,
+  excuses: Map<Id, Text>,
+  became: Map<Id, Id> = Map(),
 }
 
 pub type Teller { pub evening: Evening, quirks: Stock, excuses: Stock, poses: Deck, stories: Deck }
@@ -59,6 +79,44 @@ pub fn Teller.follow(edit self, became: Map<Id, Id>) {
 pub fn Teller.inherit(edit self, heirs: Heirs) {
   revision.inherit(edit @quirks.told, heirs)
   revision.inherit(edit @excuses.told, heirs)
+}
+
+pub fn Teller.guesses(self) -> Guesses {
+  Guesses {
+    standing: @evening.standing().size,
+    tree: @evening.family.tree,
+    names: @evening.cast.names,
+    quirks: @quirks.told,
+    excuses: @excuses.told,
+  }
+}
+
+// Keeps just what it takes to undo a remark that has been accepted since.
+pub fn Guesses.changed_by(take self, after: Tree, became: Map<Id, Id>) -> Guesses {
+  change = Change { before: @tree, after, became }
+  Guesses {
+    ..self,
+    names: @names.filter((id, _) => change.disturbs(id)),
+    quirks: @quirks.filter((id, _) => change.disturbs(id)),
+    excuses: @excuses.filter((id, _) => change.disturbs(id)),
+    became,
+  }
+}
+
+// Goes back to the guesses from before a remark that has been struck. Whoever stays also keeps a
+// name or a story that Vi has given them since.
+pub fn Teller.restore(edit self, guesses: Guesses) {
+  // Whoever took over an invention's name gives it back, and a newcomer gives back their place.
+  var back = Map<Id, Id>()
+  for from, to in guesses.became {
+    took_name = guesses.names.has(from) and not guesses.names.has(to)
+    if took_name or not (guesses.tree.has(to) or back.has(to)) { back[to] = from }
+  }
+
+  heirs = @evening.revert(guesses.tree, back)
+  for id, name in guesses.names { @evening.cast.restore(id, name) }
+  @quirks.restore(guesses.quirks, guesses.became, heirs)
+  @excuses.restore(guesses.excuses, guesses.became, heirs)
 }
 
 // For the end of a sentence. Someone who has never been mentioned gets a quirk along with a name.
