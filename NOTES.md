@@ -1,9 +1,6 @@
 # Notes
 
 ## Open questions about the spec
-- **Should `take back` undo a guess that does no harm?** Here only `undo` does. If Vi moved two cousins
-  to opposite sides of the family so that they could marry, they stay there when the marriage is taken
-  back by number, with the relatives whom that takes. She could make them siblings again, with fewer.
 - **Should an excuse go with its scandal?** Here it stays with its person, as a quirk does. So the
   caption may still say that Hector was mislaid on a walking tour, though his wife now married once.
 
@@ -122,7 +119,8 @@
   can be taken back too. It doesn't make him the subject for "his".
 - The tree keeps no invented person, marriage or parentage that the standing statements don't need. So
   Rose stops being Edna's mother when that's taken back, even if Rose stays and Edna needs a mother. Vi
-  reuses known relatives as ever, so a scandal that only that statement caused goes.
+  reuses known relatives as ever, so a scandal that only that statement caused goes. So does a guess
+  that it forced on her, if she can now do with fewer inventions or marriages. She keeps any other guess.
 - Somebody whom no standing statement mentions leaves the picture, and loses any name that a player gave.
   They stay only as an invention, if the rest need one in their place. Otherwise, whoever stays keeps
   their name, pose and quirk. An invention whose sex has to change is forgotten.

@@ -589,11 +589,11 @@ fn Evening.is_said_to_be_pictured(self, id: Id) -> Bool {
   @family.statements.any(statement => statement.has(:pictured(id)))
 }
 
-// Rids the tree of what only the struck statements needed. `near` has the people whom they named.
-pub fn Evening.refit(edit self, near: [Id]) -> Heirs {
+// Rids the tree of what only the struck statements needed.
+pub fn Evening.refit(edit self, struck: [Statement]) -> Heirs {
   before = copy @family.tree
   known = before.everyone().filter(id => not @is_invention(id))
-  became = @family.refit(Map.of(known, id => (id, @cast.seems(id))), near)
+  became = @family.refit(struck, Map.of(known, id => (id, @cast.seems(id))))
   @let_go(Change { before, after: @family.tree, became })
 }
 

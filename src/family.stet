@@ -74,9 +74,9 @@ fn checked(take tree: Tree, take statements: List<Statement>) -> Family {
 pub fn Family.strike(edit self, at: Int) { @statements[at] = [] }
 
 // Rids the tree of what the statements don't need, and returns who each invention that was merged
-// turned out to be. `near` has the people whom the struck statements named.
-pub fn Family.refit(edit self, known: Known, near: [Id]) -> Map<Id, Id> {
-  fitted = fit.refit(@tree, @statements, known, near)
+// turned out to be. The struck statements have to be true in the tree still.
+pub fn Family.refit(edit self, struck: [Statement], known: Known) -> Map<Id, Id> {
+  fitted = fit.refit(@tree, @statements, struck, known)
   self = checked(fitted.tree, @statements)
   fitted.became
 }

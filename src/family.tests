@@ -159,8 +159,8 @@ fn without(at: Int, accepted: [Fact]) -> Family {
   var family = family_of(accepted)
   family.strike(at)
   _ = family.refit(
+    [[accepted[at]]],
     Map.of(family.statements.flatten().flat_map(fact => fact.people()), id => (id, none)),
-    accepted[at].people(),
   )
   family
 }

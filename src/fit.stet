@@ -34,13 +34,26 @@ pub fn fit(tree: Tree, earlier: [Statement], new: Statement, budget: Int) -> Fit
   carry_over(best, tree)
 }
 
-// Finds a tree that has only what the statements need, once some others have been taken back.
-// `near` has the people whom those named.
-pub fn refit(tree: Tree, statements: [Statement], known: Known, near: [Id]) -> Fitted {
+// Finds a tree that has only what the statements need, once the `struck` ones have been taken back.
+pub fn refit(tree: Tree, statements: [Statement], struck: [Statement], known: Known) -> Fitted {
   var fitted = tidied(unpick(tree, statements, known), statements)
-  live_down(edit fitted, statements, near)
+  think_again(edit fitted, statements, Past(tree, statements, struck))
   spare = without_spare_ties(fitted.tree, statements)
   Fitted { ..fitted, tree: with_open_sexes(spare, statements, known) }
+}
+
+// The puzzle as it was, with the struck statements at its end. `near` has everyone they involved.
+type Past { puzzle: Puzzle, struck: List<Int>, near: List<Id> }
+
+fn Past.new(tree: Tree, statements: [Statement], struck: [Statement]) -> Past {
+  puzzle = Puzzle(tree, statements + struck, [])
+  positions = List.filled_by(struck.size, at => statements.size + at)
+  involved = puzzle.casts()[statements.size..].flat_map(cast => cast.keys())
+  Past {
+    near: Set.of(puzzle.people_named_in(positions) + involved).keys(),
+    puzzle,
+    struck: positions,
+  }
 }
 
 // The sketch that keeps every statement true just as the tree has it.
@@ -59,38 +72,64 @@ fn tidied(tree: Tree, statements: [Statement]) -> Fitted {
   carry_over(best, tree)
 }
 
-// Tries other guesses around each scandal and each person whose sex goes against their name, since
-// the statements that called for them may be the ones that have gone.
-fn live_down(edit fitted: Fitted, statements: [Statement], near: [Id]) {
-  var effort = second_thoughts * fussiness
+// Tries other guesses, in case the struck statements were all that called for the present ones.
+fn think_again(edit fitted: Fitted, statements: [Statement], past: Past) {
+  var for_size = Search(second_thoughts * fussiness), for_shame = copy for_size
   loop {
     puzzle = Puzzle(fitted.tree, statements, [])
-    better = less_shameful(puzzle, near, edit effort) else return
+    better = (smaller(puzzle, past, edit for_size) catch OutOfPatience(_) { none })
+      else (less_shameful(puzzle, past.near, edit for_shame) catch OutOfPatience(_) { none })
+      else return
     fitted = fitted.then(carry_over(better, puzzle.tree))
   }
 }
 
-fn less_shameful(puzzle: Puzzle, near: [Id], edit effort: Int) -> Candidate? {
-  standing = Candidate(as_it_stands(puzzle), puzzle.tree)
-  for loose in behind_shame(puzzle, near) {
-    if effort <= 0 { break }
-    var rival = copy standing
-    effort -= improve(puzzle, loose, edit rival)
-    if rival.cost.shame < standing.cost.shame { return rival }
+// Vi only makes a saving that she couldn't have made before, so that taking back one statement
+// doesn't stir up guesses that had nothing to do with it.
+fn smaller(puzzle: Puzzle, past: Past, edit effort: Search) -> Candidate? {
+  now = Candidate(as_it_stands(puzzle), puzzle.tree)
+  then = Candidate(as_it_stands(past.puzzle), past.puzzle.tree)
+  for loose in distinct(around(past.near, puzzle.casts())) {
+    rival = second_thought(puzzle, loose, edit effort) else continue
+    if not rival.is_better_than(now) { continue }
+    earlier = second_thought(past.puzzle, loose + copy past.struck, edit effort)
+    if not (earlier is some(found) and found.is_better_than(then)) { return rival }
   }
 
   none
 }
 
+fn less_shameful(puzzle: Puzzle, near: [Id], edit effort: Search) -> Candidate? {
+  shame = tidy.shame(puzzle.tree)
+  for loose in distinct(behind_shame(puzzle, near)) {
+    rival = second_thought(puzzle, loose, edit effort) else continue
+    if rival.cost.shame < shame { return rival }
+  }
+
+  none
+}
+
+// Takes the work out of `effort`.
+fn second_thought(puzzle: Puzzle, loose: [Int], edit effort: Search) -> Candidate? {
+  var search = Search(fussiness)
+  rival = cheapest(puzzle, loose, edit search)
+  effort.spend(fussiness - search.patience)
+  rival
+}
+
+fn distinct(sets: [List<Int>]) -> Set<List<Int>> {
+  Set.of(sets.filter(set => not set.is_empty()).map(set => Set.of(set).keys().sorted()))
+}
+
 // Sets of statements that may be behind what's wrong with the tree, the closest to `near` first.
-fn behind_shame(puzzle: Puzzle, near: [Id]) -> Set<List<Int>> {
+fn behind_shame(puzzle: Puzzle, near: [Id]) -> List<List<Int>> {
   (tree, casts) = (puzzle.tree, puzzle.casts())
   misnamed = tree.everyone().filter(id => tree.people[id].is_misnamed())
   var troubles = misnamed.map(id => tree.spouses(id) + [id])
   troubles.append(scandal.scandals(tree).map(found => found.people()))
   close = Set.of(casts.filter(cast => near.any(id => cast.has(id))).flat_map(cast => cast.keys()))
   troubles.sort_by(ids => (not ids.any(id => near.has(id)), not ids.any(id => close.has(id))))
-  Set.of(troubles.flat_map(ids => around(ids, casts)).map(set => Set.of(set).keys().sorted()))
+  troubles.flat_map(ids => around(ids, casts))
 }
 
 // A statement may be true in two ways, one of which the others can do without. The latest people's
@@ -146,21 +185,26 @@ fn first_solution(puzzle: Puzzle, budget: Int, edit loose: List<Int>) -> Sketch 
   }
 }
 
-// Tidies the solutions that have these statements loose, and keeps the cheapest in `best`. Returns
-// the patience that it spent.
-fn improve(puzzle: Puzzle, loose: [Int], edit best: Candidate) -> ignorable Int {
-  tidier = Tidier { before: puzzle.tree, focus: puzzle.people_named_in(loose) }
+// Keeps the cheapest solution that has these statements loose in `best`, if it's any cheaper.
+fn improve(puzzle: Puzzle, loose: [Int], edit best: Candidate) {
   var search = Search(fussiness)
+  if cheapest(puzzle, loose, edit search) is some(found) and found.cost < best.cost { best = found }
+}
+
+// Tidies the solutions that have these statements loose, for as long as patience lasts.
+fn cheapest(puzzle: Puzzle, loose: [Int], edit search: Search) -> Candidate? {
+  tidier = Tidier { before: puzzle.tree, focus: puzzle.people_named_in(loose) }
+  var best: Candidate? = none
   {
     var waiting = puzzle.drafts(edit search, puzzle.others(loose), loose)
     while search.next(edit waiting) is some(sketch) {
       var candidate = Candidate(sketch, puzzle.tree)
       tidier.tidy(edit search, edit candidate) catch OutOfPatience(_) {}
-      if candidate.cost < best.cost { best = candidate }
+      if best is none or best is some(found) and candidate.cost < found.cost { best = candidate }
     }
   } catch OutOfPatience(_) {}
 
-  fussiness - search.patience
+  best
 }
 
 // Whether a fresh scandal is down to an earlier guess can only be found by trying other guesses.

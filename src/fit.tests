@@ -80,10 +80,7 @@ fn after_taking_back(seed: Int, length: Int) -> (Family, List<Remark>) {
   at = rng.below(said.size)
   gone = said.remove(at)
   family.strike(at)
-  _ = family.refit(Map.of(List<Id>.filled_by(10, id => id), id => (id, none)), [
-    gone.subject,
-    gone.anchor,
-  ])
+  _ = family.refit([gone.facts()], Map.of(List<Id>.filled_by(10, id => id), id => (id, none)))
   (family, said)
 }
 

@@ -48,18 +48,20 @@ pub fn History.take_back(edit self, edit teller: Teller, number: Size?) -> List<
 }
 
 fn rub_out(edit teller: Teller, at: Int, guesses: Guesses?) -> List<Text> {
-  names = copy teller.evening.cast
-  near = teller.evening.family.statements[at].flat_map(fact => fact.people())
+  before = copy teller.evening
+  gone = teller.evening.strike(at)
   var reply: List<Text> = ["Very well, dear. I've rubbed out:"]
-  for gone in teller.evening.strike(at) { reply.push(refusal.cite(edit teller.evening, gone)) }
-  if guesses is some(earlier) { teller.restore(earlier) }
+  for each in gone { reply.push(refusal.cite(edit teller.evening, each)) }
 
-  // The earlier guesses may have made room for a statement of Vi's that has now gone as well.
-  if guesses?.standing != teller.evening.standing().size {
-    teller.inherit(teller.evening.refit(near))
+  // Earlier guesses may have made room for an older statement of Vi's, which has now gone as well.
+  var struck = gone.map(each => copy before.family.statements[each])
+  if guesses is some(earlier) {
+    teller.restore(earlier)
+    struck.truncate(gone.count(each => each < earlier.statement_count))
   }
 
-  lost = teller.evening.cast.lost_since(names)
+  if not struck.is_empty() { teller.inherit(teller.evening.refit(struck)) }
+  lost = teller.evening.cast.lost_since(before.cast)
   if not lost.is_empty() { reply.push("Forget {listed(lost)}.") }
   reply
 }

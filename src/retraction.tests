@@ -64,6 +64,45 @@ test "Rose is a woman again even if Vi had given her a wife for it" {
   ) == "That would be Rose."
 }
 
+test "a marriage or an invention goes if only the statement made Vi guess at it" {
+  (lines, question, answer) = each(
+    ("Tom is Edna's uncle|Rose is Edna's aunt|Tom married Rose|take back 5", "Tom's wife", none),
+    ("Tom married Rose|Rose is Edna's aunt|Tom is Edna's uncle|take back 3", "Tom's wife", none),
+    ("Tom is Edna's uncle|Tom is Edna's husband|take back 4", "Tom's wife", none),
+    (
+      "Mary is Edna's mother|Rose is Edna's stepmother|Rose is Mary's wife|take back 5",
+      "Mary's wife",
+      none,
+    ),
+    (
+      "Tom is Edna's cousin|Jane is Edna's cousin|Tom married Jane|take back 5",
+      "Tom's sister",
+      some("Jane"),
+    ),
+  )
+  reply = if answer is some(name) {
+    "That would be {name}."
+  } else {
+    "I've not heard of {question}. Yet."
+  }
+
+  expect last_reply("{lines}|who is {question}?") == reply
+}
+
+test "guesses that had nothing to do with the statement stay as they were" {
+  var game = Game(["Ann", "Ben"], 1)
+  for line in ["Tom is Edna's cousin", "Bill is Edna's father's brother", "tree"] {
+    _ = game.reply(line)
+  }
+
+  before = all_of(game)
+  for line in [each("Joe is Edna's son", "Joe is Edna's cousin", "Bill is 40"), "pass"] {
+    _ = game.reply(line)
+  }
+
+  expect game.reply("take back 5")[0].starts_with("Very well") and all_of(game) == before
+}
+
 test "what can't be taken back changes nothing" {
   (line, reply) = each(
     ("take back 1", "I know what I know, dear."),

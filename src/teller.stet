@@ -37,7 +37,7 @@ fn Stock.restore(edit self, told: Map<Id, Text>, became: Map<Id, Id>, heirs: Hei
 
 // Vi's guesses before a remark, with the names and stories of those whom it disturbed.
 pub type Guesses {
-  pub readonly standing: Size,  // how many statements they had to fit
+  pub readonly statement_count: Size,  // how many statements had been made
   tree: Tree,
   names: Map<Id, Name>,
   quirks: Map<Id, Text>,
@@ -83,7 +83,7 @@ pub fn Teller.inherit(edit self, heirs: Heirs) {
 
 pub fn Teller.guesses(self) -> Guesses {
   Guesses {
-    standing: @evening.standing().size,
+    statement_count: @evening.quotes.size,
     tree: @evening.family.tree,
     names: @evening.cast.names,
     quirks: @quirks.told,

@@ -53,6 +53,11 @@ pub fn Candidate.new(take sketch: Sketch, before: Tree) -> Candidate {
   Candidate { cost: cost(tree, sketch, before), sketch, tree }
 }
 
+// An uncle by marriage may cost no more than one by blood, but he takes a marriage more.
+pub fn Candidate.is_better_than(self, other: Candidate) -> Bool {
+  (@cost, @tree.marriages.size) < (other.cost, other.tree.marriages.size)
+}
+
 // The rest of the tree was tidied on earlier turns, so merges are only tried around `focus` and the
 // people who have been added or merged since `before`.
 pub data Tidier { before: Tree, focus: List<Id> }
