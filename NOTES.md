@@ -120,7 +120,8 @@
 - The tree keeps no invented person, marriage or parentage that the standing statements don't need. So
   Rose stops being Edna's mother when that's taken back, even if Rose stays and Edna needs a mother. Vi
   reuses known relatives as ever, so a scandal that only that statement caused goes. So does a guess
-  that it forced on her, if she can now do with fewer inventions or marriages. She keeps any other guess.
+  that it forced on her, if she can now do with fewer inventions or marriages. She keeps any other guess,
+  unless it's a longer way to a relative than she now needs.
 - Somebody whom no standing statement mentions leaves the picture, and loses any name that a player gave.
   They stay only as an invention, if the rest need one in their place. Otherwise, whoever stays keeps
   their name, pose and quirk. An invention whose sex has to change is forgotten.

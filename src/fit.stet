@@ -1,6 +1,6 @@
 // Finds the best tree that it can in which a new statement is true, as well as the earlier ones.
 import ./carry_over { Fitted, carry_over }
-import ./facts { Statement, is_true }
+import ./facts { Fact, Statement, is_true }
 import ./ink { ink }
 import ./puzzle { Puzzle }
 import ./scandal
@@ -77,26 +77,33 @@ fn think_again(edit fitted: Fitted, statements: [Statement], past: Past) {
   var for_size = Search(second_thoughts * fussiness), for_shame = copy for_size
   loop {
     puzzle = Puzzle(fitted.tree, statements, [])
-    better = (smaller(puzzle, past, edit for_size) catch OutOfPatience(_) { none })
+    better = (smaller(puzzle, statements, past, edit for_size) catch OutOfPatience(_) { none })
       else (less_shameful(puzzle, past.near, edit for_shame) catch OutOfPatience(_) { none })
       else return
     fitted = fitted.then(carry_over(better, puzzle.tree))
   }
 }
 
-// Vi only makes a saving that she couldn't have made before, so that taking back one statement
-// doesn't stir up guesses that had nothing to do with it.
-fn smaller(puzzle: Puzzle, past: Past, edit effort: Search) -> Candidate? {
+// Vi takes a shorter way to a relative wherever that saves something. She only makes any other
+// saving if she couldn't have before, so that she doesn't stir up guesses that had nothing to do
+// with what was struck.
+fn smaller(puzzle: Puzzle, statements: [Statement], past: Past, edit effort: Search) -> Candidate? {
   now = Candidate(as_it_stands(puzzle), puzzle.tree)
   then = Candidate(as_it_stands(past.puzzle), past.puzzle.tree)
   for loose in distinct(around(past.near, puzzle.casts())) {
     rival = second_thought(puzzle, loose, edit effort) else continue
     if not rival.is_better_than(now) { continue }
+    facts = loose.flat_map(at => statements[at])
+    if steps(facts, rival.tree) < steps(facts, now.tree) { return rival }
     earlier = second_thought(past.puzzle, loose + copy past.struck, edit effort)
     if not (earlier is some(found) and found.is_better_than(then)) { return rival }
   }
 
   none
+}
+
+fn steps(facts: [Fact], tree: Tree) -> Int {
+  facts.flat_map(fact => fact.routes(tree) else []).sum(route => route.moves.size)
 }
 
 fn less_shameful(puzzle: Puzzle, near: [Id], edit effort: Search) -> Candidate? {

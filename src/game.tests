@@ -1294,7 +1294,7 @@ fn Game.expect_to_take_back(edit self, line: Str) {
 }
 
 test "in a rambling evening, what's taken back goes, and can all be taken back in the end" {
-  seed = each(0..30)
+  seed = if each(true, false) { each(0..30) } else { 206 }
   var rng = random.new(seed), game = Game(["Ann", "Sam"], seed)
   for _ in 0..30 {
     match rng.below(8) {
@@ -1320,16 +1320,21 @@ test "in a rambling evening, what's taken back goes, and can all be taken back i
 }
 
 test "undoing any remarks puts everything back as it was, but for the numbers and the decks" {
-  var rng = random.new(each(0..60)), game = under_way(edit rng)
+  var rng = random.new(each(0..100)), game = under_way(edit rng)
 
   // This has Vi name everybody first. It also clears away any statement of hers that's left over.
   for line in ["Zed is 9", "undo", "tree", "caption"] { _ = game.reply(line) }
   var before = copy game, remarks = 0
   for _ in 0..4 {
     line = any_line(edit rng, game.known_names())
-    speaker = game.vi.evening.speaker()
-    if line != "pass" { _ = game.reply(line) }
-    remarks += Int(game.vi.evening.speaker() != speaker)
+    var next = copy game
+    _ = next.reply(line)
+
+    // A statement that Vi makes for a refused remark goes with any other, and she thinks again.
+    quotes = next.vi.evening.quotes[game.vi.evening.quotes.size..]
+    if line == "pass" or quotes.last()?.speaker == evening.vi { continue }
+    remarks += Int(next.vi.evening.speaker() != game.vi.evening.speaker())
+    game = next
   }
 
   for _ in 0..remarks { game.expect_to_take_back("undo") }

@@ -53,11 +53,12 @@ fn rub_out(edit teller: Teller, at: Int, guesses: Guesses?) -> List<Text> {
   var reply: List<Text> = ["Very well, dear. I've rubbed out:"]
   for each in gone { reply.push(refusal.cite(edit teller.evening, each)) }
 
-  // Earlier guesses may have made room for an older statement of Vi's, which has now gone as well.
-  var struck = gone.map(each => copy before.family.statements[each])
-  if guesses is some(earlier) {
+  // Earlier guesses may have made room for statements of Vi's that have gone since.
+  struck = if guesses is some(earlier) {
     teller.restore(earlier)
-    struck.truncate(gone.count(each => each < earlier.statement_count))
+    earlier.own_statements.filter(own => not teller.evening.stands(own.0)).map(own => copy own.1)
+  } else {
+    gone.map(each => copy before.family.statements[each])
   }
 
   if not struck.is_empty() { teller.inherit(teller.evening.refit(struck)) }

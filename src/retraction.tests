@@ -332,3 +332,8 @@ test "undo doesn't keep what was only there for an older statement of Vi's" {
   ])
   expect said[5] == "That would be Bill."
 }
+
+test "a second undo doesn't bring it back" {
+  lines = "Tom is Edna's cousin|Hector is Tom's son|Bill is Hortense's husband|Joe is 9|Sue is 8"
+  expect last_reply("{lines}|undo|undo|who is Tom's father?") == "That would be Bill."
+}

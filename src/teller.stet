@@ -2,6 +2,7 @@
 import random
 import ./cast { Deck, Name, listed }
 import ./evening { Evening, vi }
+import ./facts { Statement }
 import ./kin { Move, Route, Term }
 import ./lore
 import ./relation
@@ -37,7 +38,7 @@ fn Stock.restore(edit self, told: Map<Id, Text>, became: Map<Id, Id>, heirs: Hei
 
 // Vi's guesses before a remark, with the names and stories of those whom it disturbed.
 pub type Guesses {
-  pub readonly statement_count: Size,  // how many statements had been made
+  pub readonly own_statements: List<(Int, Statement)>,  // those of Vi's that stood, by position
   tree: Tree,
   names: Map<Id, Name>,
   quirks: Map<Id, Text>,
@@ -82,8 +83,9 @@ pub fn Teller.inherit(edit self, heirs: Heirs) {
 }
 
 pub fn Teller.guesses(self) -> Guesses {
+  own = @evening.standing().filter(at => @evening.quotes[at].speaker == vi)
   Guesses {
-    statement_count: @evening.quotes.size,
+    own_statements: own.map(at => (at, copy @evening.family.statements[at])),
     tree: @evening.family.tree,
     names: @evening.cast.names,
     quirks: @quirks.told,
