@@ -97,6 +97,18 @@ pub spec fn only_vi_spoke(before: Evening, after: Evening) -> Bool {
     and every at in before.quotes.size..after.quotes.size { after.quotes[at].speaker == vi }
 }
 
+// Whether each statement is as it was, or else has gone. Only Vi's later ones, and the one that
+// was asked for, may go, and any new one is hers.
+pub spec fn only_took_back(before: Evening, after: Evening, asked: Int?) -> Bool {
+  after.quotes.starts_with(before.quotes)
+    and (every at in before.quotes.size..after.quotes.size { after.quotes[at].speaker == vi })
+    and every at, statement in before.family.statements {
+      after.family.statements.get(at) is some(now)
+        and (now == statement
+          or (now.is_empty() and at >= 2 and (at == asked or before.quotes[at].speaker == vi)))
+    }
+}
+
 // Puts a statement to the family, and keeps its words if it's accepted.
 fn Evening.submit(edit self, newcomers: [Person], statement: Statement, quote: Quote) -> Verdict {
   claim if result is :accepted(_) {
@@ -561,9 +573,16 @@ fn Evening.put(edit self, remark: Remark, take proposal: Proposal, wording: Str)
 // in order. The tree is then due to be refitted.
 pub fn Evening.strike(edit self, at: Int) -> List<Int> {
   require at >= opening_statements, @stands(at)
+  claim only_took_back(old self, self, at) and not @stands(at)
 
   var gone = List<Int>(), next: Int? = at
   while next is some(going) {
+    invariant @quotes == old @quotes and only_took_back(old self, self, at)
+    invariant next == at or not @stands(at)
+    invariant if next is some(other) {
+      other == at or (2 <= other < @quotes.size and @quotes[other].speaker == vi)
+    }
+
     @family.strike(going)
     gone.push(going)
     next = @standing().first_where(other => @is_idle(other))
@@ -591,6 +610,8 @@ fn Evening.is_said_to_be_pictured(self, id: Id) -> Bool {
 
 // Rids the tree of what only the struck statements needed.
 pub fn Evening.refit(edit self, struck: [Statement]) -> Heirs {
+  claim @family.statements == old @family.statements and @quotes == old @quotes
+
   before = copy @family.tree
   known = before.everyone().filter(id => not @is_invention(id))
   became = @family.refit(struck, Map.of(known, id => (id, @cast.seems(id))))
@@ -600,6 +621,8 @@ pub fn Evening.refit(edit self, struck: [Statement]) -> Heirs {
 // Goes back to the tree as it was before a remark that has been struck. `became` says who is now
 // taken for whom in that tree.
 pub fn Evening.revert(edit self, tree: Tree, became: Map<Id, Id>) -> Heirs {
+  claim @family.statements == old @family.statements and @quotes == old @quotes
+
   change = Change { before: @family.tree, after: tree, became }
   @family.revert(tree)
   @let_go(change)

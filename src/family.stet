@@ -71,18 +71,33 @@ fn checked(take tree: Tree, take statements: List<Statement>) -> Family {
 }
 
 // Takes a statement back. The tree stays as it is until it's refitted.
-pub fn Family.strike(edit self, at: Int) { @statements[at] = [] }
+pub fn Family.strike(edit self, at: Int) {
+  claim @statements.size == old @statements.size and @tree == old @tree
+  claim every other, statement in @statements {
+    if other == at { statement.is_empty() } else { statement == (old @statements)[other] }
+  }
+
+  var statements = copy @statements
+  statements[at] = []
+  self = checked(@tree, statements)
+}
 
 // Rids the tree of what the statements don't need, and returns who each invention that was merged
 // turned out to be. The struck statements have to be true in the tree still.
 pub fn Family.refit(edit self, struck: [Statement], known: Known) -> Map<Id, Id> {
+  claim @statements == old @statements
+
   fitted = fit.refit(@tree, @statements, struck, known)
   self = checked(fitted.tree, @statements)
   fitted.became
 }
 
 // Goes back to an earlier tree, which has to bear out every statement that stands.
-pub fn Family.revert(edit self, tree: Tree) { self = checked(tree, @statements) }
+pub fn Family.revert(edit self, tree: Tree) {
+  claim @statements == old @statements and @tree == tree
+
+  self = checked(tree, @statements)
+}
 
 // Looks for somebody whom a stranger could be, among everyone that the statements name as well.
 pub fn Family.identify(self, newcomers: [Person], statement: Statement, stranger: Id) -> Identity {
@@ -208,15 +223,27 @@ pub proof fn nobody_is_their_own_ancestor(family: Family, line: [Id]) {
   tree.nobody_is_their_own_ancestor(family.tree, line)
 }
 
-// However the tree grows afterwards, it never has what was refused.
+// However the tree changes afterwards, it never has what was refused while the cited statements
+// stand.
 pub proof fn what_is_refused_stays_out(
-  verdict: Verdict,
+  conflict: Conflict,
   then: Family,
   new: Statement,
   stranger: Id?,
   later: Family,
 ) {
-  require verdict is :refused(_), is_fair(verdict, then.statements, new, stranger)
-  require later.statements.starts_with(then.statements)
+  require is_fair(:refused(conflict), then.statements, new, stranger)
+  require every at in conflict.statements { later.statements.get(at) == then.statements[at] }
   claim every who: Id { not are_so_of(new, stranger, who, later.tree) }
+}
+
+// A statement that has been taken back never stands in the way of a remark.
+pub proof fn what_is_taken_back_is_never_cited(
+  conflict: Conflict,
+  statements: [Statement],
+  new: Statement,
+  stranger: Id?,
+) {
+  require is_fair(:refused(conflict), statements, new, stranger)
+  claim every at in conflict.statements { not statements[at].is_empty() }
 }

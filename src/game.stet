@@ -4,7 +4,7 @@ import ./anecdote
 import ./answers
 import ./caption
 import ./cast { listed }
-import ./evening { Evening, NoSuchPronoun, Outcome, only_vi_spoke }
+import ./evening { Evening, NoSuchPronoun, Outcome, only_took_back, only_vi_spoke }
 import ./family { is_fair }
 import ./lines { Command, Remark }
 import ./lore
@@ -99,6 +99,19 @@ pub fn Game.reply(edit self, text: Str) -> List<Text> {
   claim lines.parse returned (:take_back(_) | :undo)
     or @vi.evening.family.statements.starts_with(old @vi.evening.family.statements)
   claim @vi.evening.quotes.starts_with(old @vi.evening.quotes)
+
+  // Taking back a number removes that statement, unless it's 1 or 2, and no other of a player's.
+  claim every lines.parse returned line {
+    if line is :take_back(some(number)) {
+      only_took_back(old @vi.evening, @vi.evening, number - 1)
+        and (number <= 2 or not @vi.evening.stands(number - 1))
+    }
+  }
+
+  // An undo, too, removes at most one of the players' statements.
+  claim if lines.parse returned (:take_back(_) | :undo) {
+    any at: Int { only_took_back(old @vi.evening, @vi.evening, at) }
+  }
 
   line = lines.parse(text, @vi.evening.awaited_sexes()) catch confusion {
     return [refusal.puzzled(confusion)]

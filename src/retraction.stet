@@ -1,6 +1,6 @@
 // What Vi does and says when a player takes something back.
 import ./cast { listed }
-import ./evening { Evening, opening_statements }
+import ./evening { Evening, only_took_back, opening_statements }
 import ./family { Verdict }
 import ./refusal
 import ./teller { Guesses, Teller }
@@ -48,6 +48,9 @@ pub fn History.take_back(edit self, edit teller: Teller, number: Size?) -> List<
 }
 
 fn rub_out(edit teller: Teller, at: Int, guesses: Guesses?) -> List<Text> {
+  claim only_took_back(old teller.evening, teller.evening, at) and not teller.evening.stands(at)
+  claim teller.evening.speaker() == old teller.evening.speaker()
+
   before = copy teller.evening
   gone = teller.evening.strike(at)
   var reply: List<Text> = ["Very well, dear. I've rubbed out:"]
