@@ -127,7 +127,8 @@
   their name, pose and quirk. An invention whose sex has to change is forgotten.
 - Vi's words for somebody who has left the picture don't pick them out.
 - "Undo" also restores the guesses, and names of Vi's, that the remark made her change, unless something
-  has been taken back by number since that remark.
+  has been taken back by number since that remark. She only thinks again about that earlier tree if one
+  of her own statements that it had to fit has gone.
 - Sexes, ages, descriptions, "her" and "his", and the question "whose Tom was" go by the standing
   statements alone. So that question stands again if the latest standing remark is one that led to it.
 - A remark that was refused or taken back is judged afresh if it's made again, and a name that has gone

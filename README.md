@@ -36,6 +36,8 @@ Leave out the names and she asks for them. Leave out the seed for different stor
 | give ages | `Tom is older than Edna`, `Tom is 40`, `Tom was born in 1890`, `that is his twin sister` |
 | ask, without using a turn | `how is Tom related to me?`, `is Tom my uncle?`, `who is Tom?`, `who are Edna's cousins?` |
 | look | `tree`, `statements`, `caption`, `help` |
+| take back a statement, without using a turn | `take back 4` |
+| take back the latest remark, and let its maker go again | `undo`, `I take that back` |
 | miss a turn, or stop | `pass`, `goodnight` (or the end of input) |
 
 Vi knows great-, grand-, half, step, in-law, by marriage, numbered cousins, removed and twice over.
@@ -44,10 +46,16 @@ Point people out one at a time: she won't take `those are Edna's parents`, `they
 `Tom is my uncle?`
 
 An unfamiliar word where a name belongs is taken for one, so `whoever is Edna's brother` adds a man
-called Whoever, and a statement can't be taken back. She does know that words such as nobody,
-someone, where and which aren't names. She passes over maybe, perhaps, okay, yes and the like, and
-"that's right" before a whole remark. She drops "Old" and "Little" before a name, as she does "Aunt",
-so Old Tom and Little Tom are one person.
+called Whoever, until somebody says `undo`. She does know that words such as nobody, someone, where
+and which aren't names. She passes over maybe, perhaps, okay, yes and the like, and "that's right"
+before a whole remark. She drops "Old" and "Little" before a name, as she does "Aunt", so Old Tom and
+Little Tom are one person.
+
+A statement stays true, and keeps other remarks out, until it's taken back. Anyone may take back any
+but Vi's first two. She lists what she has rubbed out, which may include statements of her own, and
+the names to forget. The rest keep their numbers, and the tree keeps only what they need. `undo` also
+puts back the guesses and names that the remark made her change, unless something has been taken back
+by number since.
 
 ## What you can rely on
 A *possible family* is one in which everyone's parents are a married woman and man, each at least 16
@@ -57,28 +65,32 @@ statement true in one.
 **Checked as you play.** Vi's search isn't proved. Its answers are checked, and it's proved that the
 checks are right and can't be skipped. If one failed, the program would stop. That none does is only
 tested.
-- After every accepted remark, the tree is a possible family in which every statement is true. It's
-  proved that this leaves nobody their own ancestor.
+- After every accepted remark, and whenever something is taken back, the tree is a possible family in
+  which every standing statement is true. It's proved that this leaves nobody their own ancestor.
 - When Vi refuses a remark, no possible family of any size has both it and the statements that she
   cites. For a stranger, that holds whoever they might be. If she runs out of patience before she
   has shown this, she says that she can't decide, and the statements that she lists come with no
   promise.
 - She needs every statement that she cites: without any one, some possible family has the remark and
-  the rest. Other statements may stand in its way as well.
+  the rest. Other statements may stand in its way as well. So a refusal never cites one that has been
+  taken back.
 - The words that she finds for how two people are related, such as "half brother" or "cousin's wife",
   are true in her tree. That she misses no relationship, and that her sentences use those words
   rightly, is only tested.
 
 **Proved,** of each reply:
-- No statement is ever dropped, renumbered or reworded. An accepted remark becomes the latest, in the
-  words that were typed and under the name of whoever had the turn.
+- No statement is ever renumbered or reworded, no number is used twice, and only `take back` or `undo`
+  drops one. An accepted remark becomes the latest, in the words that were typed and under the name of
+  whoever had the turn.
+- `take back 4` drops statement 4 and no other of a player's, and leaves the turn alone. `undo` drops at
+  most one of a player's. Neither drops statement 1 or 2, or adds any but Vi's own.
 - A refusal lists just the statements that were checked as above, each with its own number and words.
-  What she has refused is never true in a later tree.
+  What she has refused is never true in a later tree, while the statements that she cited stand.
 - A remark that's refused, or that she can't decide, leaves the tree as it was. It may still add
   statements of Vi's own, which were true in that tree already. She makes one when a remark names
   somebody whom she invented.
-- A line that she takes for a question or a command, or can't follow, or that gets "Who do you mean?",
-  leaves the tree and the statements as they were, and the turn as well unless it's `pass`.
+- A line that she takes for a question or any other command, or can't follow, or that gets "Who do you
+  mean?", leaves the tree and the statements as they were, and the turn as well unless it's `pass`.
 - A line that ends in a question mark leaves the tree and the statements as they were. That's only
   tested if other punctuation follows the mark.
 
@@ -97,6 +109,12 @@ tested.
   few generated evenings in a hundred, she ended with more than the family that the remarks came from.
 - A remark that only points adds no scandal when somebody in the picture or the room is already that
   relative and fits it with none. This is tried on generated evenings.
+- The rest of taking back: which remark `undo` picks and what it restores, which of Vi's statements go
+  or are added, what she lists, and who keeps a name or a place in the picture.
+- That the tree then keeps nobody and no tie that the standing statements can do without, and no scandal
+  that only the statement caused. This is tried on generated evenings. She doesn't search every other
+  tree: in about one very tangled evening in sixty, she was left with more scandal, or more inventions,
+  than if the remark had never been made.
 - When she has asked whose somebody was, an answer about "he" or "she" that fits them adds no stranger
   to the picture. This is tried on generated evenings.
 
@@ -106,4 +124,6 @@ to give way, or which statements rule it out, by a `search` over `sketch`es in w
 merged. `tidy` hands invented parts to known relatives, and `fit` keeps the tree with the least
 `scandal`. `family` checks it and keeps it. Before a refusal stands, `family` has an `inquest` go
 through every way that the cited statements could be so, by `deduction` from small `clues`.
+When `retraction` has a statement struck, `unpick` takes out of the tree what the others don't need,
+and `fit` thinks again about the guesses around it.
 `anecdote`, `answers`, `refusal` and `caption` do the talking.

@@ -15,6 +15,19 @@ accepted=$(grep -c "^Oh, that's N" out)
 pictured=$(sed -n '/^WHO ELSE IS PICTURED/,$p' out | tr '\n' ' ' | grep -o 'N[a-z][a-z]x (' | wc -l)
 [ "$pictured" -eq 200 ] || { echo "the caption has $pictured of 200"; exit 1; }
 
+# The same evening, with an early and a late statement taken back, and then with all undone.
+{
+  cat in
+  printf 'take back 3\ntake back 150\nundo\nstatements\n'
+} | "$PROGRAM" Ann Ben --seed 1 > out
+grep -q '^  203\. Vi: "that is Nabx"' out
+[ "$(grep -c "^Very well, dear" out)" = 3 ] || { echo "expected three to be taken back"; exit 1; }
+{
+  cat in
+  awk 'BEGIN { for (n = 0; n < 200; n++) print "undo" }'
+} | "$PROGRAM" Ann Ben --seed 1 > out
+grep -q '^Pictured, all alone: Edna' out
+
 awk 'BEGIN {
   printf "Tom is my "; for (n = 0; n < 100000; n++) printf "great-"; print "grandfather"
   print "Tom is my 24th cousin"
