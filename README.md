@@ -113,7 +113,7 @@ tested.
   or are added, what she lists, and who keeps a name or a place in the picture.
 - That the tree then keeps nobody and no tie that the standing statements can do without, and no scandal
   that only the statement caused. This is tried on generated evenings. She doesn't search every other
-  tree: in about one very tangled evening in sixty, she was left with more scandal, or more inventions,
+  tree: in one or two tangled evenings in a hundred, she was left with more scandal, or more inventions,
   than if the remark had never been made.
 - When she has asked whose somebody was, an answer about "he" or "she" that fits them adds no stranger
   to the picture. This is tried on generated evenings.

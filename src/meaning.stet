@@ -182,8 +182,10 @@ pub proof fn has_every_ancestor(tree: Tree, group: Map<Id, Int>, id: Id, ancesto
 
   claim group.has(ancestor)
 
-  // A line of descent starts in the group, and no step up it can leave.
+  // There's a line of descent from the ancestor.
   unfold descends(tree, id, ancestor)
+
+  // It starts in the group, and no step up it can leave.
   prove every descent: Descent {
     if descent.leads(tree, id, ancestor) { group.has(ancestor) }
   } by {
