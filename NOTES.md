@@ -1,8 +1,11 @@
 # Notes
 
 ## Open questions about the spec
-- **Should an excuse go with its scandal?** Here it stays with its person, as a quirk does. So the
-  caption may still say that Hector was mislaid on a walking tour, though his wife now married once.
+- **What if the new name is somebody else's?** Different names are different people, so here "Hector is
+  called Edna" gets "I have somebody else down as Edna, dear.", and changes nothing. That's so even if
+  the other is one of Vi's inventions.
+- **Should a statement's own words show a name that has been put right?** Here they don't, because of
+  rules 4 and 12. So Vi still quotes "Rsoe is my aunt", and her own "Hector is Edna's father".
 
 ## Rules that must always hold
 1. Nobody becomes their own ancestor.
@@ -16,7 +19,8 @@
 7. When Vi has asked whose somebody was, an answer about "he" or "she" that fits them never adds a
    stranger to the picture.
 8. A line that Vi doesn't take as a remark leaves the tree, the statements and the turn as they were,
-   except that "pass" gives up the turn, and that "take back" and "undo" do as they say.
+   except that "pass" gives up the turn, and that "take back" and "undo" do as they say. Putting a name
+   right changes the tree only as far as the sex that the name suggests calls for.
 9. A remark that only points never adds scandal when somebody in the picture is already that relative
    and fits it with none.
 10. A line that ends in a question mark never changes the tree or the statements.
@@ -24,6 +28,8 @@
     tree or the caption whom the rest don't need.
 12. When one is taken back, every other statement stays true, about the same people, with its own number
     and words. No number is ever used again.
+13. Putting a name right adds nobody to the picture, and takes nobody out of it.
+14. Vi never goes back to a name that has been put right, of her own accord.
 
 ## Other rules
 - The evening opens with two statements of Vi's: she is the first player's great-aunt, and Edna is a
@@ -33,10 +39,10 @@
   gives its subject a plural relationship, even if it's typed in place of the players' names. It counts
   as a line that she can't follow. She does follow "Tom and Rose are cousins", "they are my cousin"
   and "Joe is my grandparents' son".
-- Vi says only "Are you asking me or telling me, dear?" to a line that would be a remark, or take one
-  back, but ends in a question mark, even if it's typed in place of the players' names. It counts as a
-  line that she can't follow. Other punctuation may come after the mark, as in "?!". Before a word,
-  it's only a pause.
+- Vi says only "Are you asking me or telling me, dear?" to a line that would be a remark, take one
+  back or put a name right, but ends in a question mark, even if it's typed in place of the players'
+  names. It counts as a line that she can't follow. Other punctuation may come after the mark, as in
+  "?!". Before a word, it's only a pause.
 - A remark is about one person. Vi doesn't follow one that may turn to somebody else, such as "Tom
   married Rose, Edna's sister", "that is Tom and Rose's son" or "he is my uncle and she is 40".
 - Different names are different people, and capitals don't matter. So "he is Tom" after Vi's "that's
@@ -96,6 +102,8 @@
 - Scandal counts 2 for each extra marriage, 3 for distant cousins who marry, 5 for first cousins, and
   8 for marrying both a person and their descendant. Vi stops looking for less after a fixed amount of
   work, so the same remarks in another order now and then cost more.
+- An excuse stays with its person after the scandal has gone, as a quirk does. So the caption may still
+  say that Hector was mislaid on a walking tour, though his wife now married once.
 - Vi guesses a sex from a name that she knows, and keeps to it even at the price of scandal, until a
   statement overrules it. Other things being equal, she doesn't guess at a same-sex marriage.
 - Ages are in whole years, so twins are the same age, and "older" means by a year or more.
@@ -135,3 +143,23 @@
   is free for players to use.
 - For a given seed, Vi goes on through her names, poses and stories from where she was, and uses none up
   in taking back.
+
+### Putting a name right
+- "Hector is called Walter" or "Hector's name is Walter" gets only "Walter, of course. I can't think why
+  I said Hector." It isn't a remark, so it costs no turn, gets no number, and "undo" passes over it. She
+  needs the old name, and doesn't follow "he is called Walter".
+- It's for anybody in the picture, even Edna. They keep their place, pose and quirk, and Vi's question
+  about them stands. She uses up none of her names, poses or stories.
+- These change nothing, and the first that applies is her reply. Somebody unknown gets "I don't believe
+  we've had any Zed, dear." Vi, a player (even as "I" or "you") or anybody who isn't in the picture gets
+  "I only put names to faces, dear." The name that they have, whatever its capitals, gets "Quite right."
+- Vi uses the new name everywhere but in a statement's quoted words. That includes "Ann, of Walter", the
+  help's Edna, and a player's description such as "the man behind Hector", which then picks out its
+  person either way. There, a name needs its capital unless it comes straight after "behind" or the like.
+- The new name counts as one that a player gave, and as having come up when the old one did.
+- Vi guesses their sex from it as from any such name, so a statement overrules it, and "Kim" leaves it
+  open. Without a word, she forgets an invention whose sex has to change. She only changes a marriage or
+  a parentage if that lets the person's sex change, and so suits more names or saves scandal.
+- The old name is free for players to use, but Vi never gives it to anybody again. "Undo" doesn't restore
+  it, or a name that somebody has been given in putting theirs right, or a guess that goes against the
+  new name. An invention who is left without a name gets a fresh one.
