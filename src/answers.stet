@@ -8,16 +8,19 @@ import ./teller { Teller, relation_words }
 import ./tree { Id }
 import ./words
 
-// The question is about someone whom Vi doesn't know, and this is what she says instead.
+// The line is about someone whom Vi doesn't know, and this is what she says instead.
 pub data Unknown { reply: Text }
+
+pub fn person_meant(teller: Teller, someone: Someone) -> Id {
+  teller.evening.identify(someone) else {
+    :named(name) = someone else panic("only a name can be unknown")
+    fail Unknown { reply: "I don't believe we've had any {name}, dear." }
+  }
+}
 
 // There's always at least one.
 fn people_meant(edit teller: Teller, relative: Relative) -> List<Id> {
-  anchor = teller.evening.identify(relative.anchor) else {
-    :named(name) = relative.anchor else panic("only a name can be unknown")
-    fail Unknown { reply: "I don't believe we've had any {name}, dear." }
-  }
-
+  anchor = person_meant(teller, relative.anchor)
   found = kin.relatives(teller.evening.family.tree, anchor, relative.chain).keys()
   if found.is_empty() {
     whose = teller.possessive(anchor)

@@ -60,6 +60,13 @@ pub fn Cast.hand_on(edit self, from: Id, to: Id) {
   @give(to, name)
 }
 
+// A player's new name for somebody takes the old one's place in the order.
+pub fn Cast.put_right(edit self, id: Id, name: Str) {
+  order = @known_before(id)
+  _ = @forget(id)
+  @give(id, Name { text: capitalized(name), order, is_vis_choice: false })
+}
+
 // Gives somebody a name that they had before, in place of any that they have now.
 pub fn Cast.restore(edit self, id: Id, name: Name) {
   _ = @forget(id)

@@ -4,6 +4,7 @@ import ./anecdote
 import ./answers
 import ./caption
 import ./cast { listed }
+import ./correction
 import ./evening { Evening, NoSuchPronoun, Outcome, only_took_back, only_vi_spoke }
 import ./family { is_fair }
 import ./lines { Command, Remark }
@@ -28,6 +29,7 @@ const help: List<Text> = [
   "Anyone may put a slip right, too:",
   "  take back 4 (that statement, and it doesn't cost a turn)",
   "  undo / I take that back (the latest remark, whose maker goes again)",
+  "  Tom is called Walter / Tom's name is Walter (which doesn't cost a turn)",
   "Say \"pass\" to miss a turn, and \"goodnight\" for the finished caption.",
 ]
 
@@ -124,6 +126,7 @@ pub fn Game.reply(edit self, text: Str) -> List<Text> {
       :remark(remark) => @hear(remark, unicode.trim(text))
       :take_back(number) => @history.take_back(edit @vi, number)
       :undo => @history.undo(edit @vi)
+      :correction(someone, name) => [correction.put_right(edit @vi, someone, name)]
       :how_related(first, second) => [answers.how_related(edit @vi, first, second)]
       :is_it(someone, relative) => [answers.is_it(edit @vi, someone, relative)]
       :who_is(relative) => [answers.who_is(edit @vi, relative)]

@@ -833,6 +833,8 @@ test "wherever a name can stand, Vi is lost at a word that's never one" {
     "is ? my uncle",
     "is Tom ?'s uncle",
     "how is Edna related to ?",
+    "Joe is called ?",
+    "?'s name is Tom",
   )
   expect lines.parse(line.replace("?", "Zed")) succeeds
   expect reply_without_change(line.replace("?", word)) == lost_at(word)

@@ -56,6 +56,7 @@ pub type Line =
   | remark(Remark)
   | take_back(Size?)  // a statement's number, or none if it's too large to hold
   | undo
+  | correction(Someone, name: Text)  // "Hector is called Walter"
   | how_related(Relative, Relative)
   | who_is(Relative)
   | is_it(Someone, Relative)
@@ -522,7 +523,7 @@ pub fn Remark.apparent_sex(self) -> Sex? {
 
 fn Line.reach(self) -> Int {
   relatives: List<Relative> = match self {
-    :blank | :command(_) | :take_back(_) | :undo => []
+    :blank | :command(_) | :take_back(_) | :undo | :correction(_, _) => []
     :remark(remark) =>
       remark.traits.filter_map(each => if each is :relative(it) { it } else { none })
     :how_related(a, b) => [a, b]
@@ -574,7 +575,9 @@ fn Parser.skip_preamble(edit self) {
 }
 
 // Whether the line may change the tree or the statements.
-pub fn Line.is_telling(self) -> Bool { self is :remark(_) | :take_back(_) | :undo }
+pub fn Line.is_telling(self) -> Bool {
+  self is :remark(_) | :take_back(_) | :undo | :correction(_, _)
+}
 
 // If Vi is waiting to hear whose somebody was, `awaited` has each sex that they could be.
 pub fn parse(text: Str, awaited: [Sex] = []) -> Line {
@@ -621,6 +624,30 @@ fn read_command(edit tokens: Tokens) -> Line? {
   :take_back(try words.read_number(edit tokens))
 }
 
+// Reads "Hector is called" or "Hector's name is". It takes no "he" or "she", who may be a stranger.
+fn read_miscalled(edit tokens: Tokens) -> Someone? {
+  if tokens.eat("i am called|i'm called|my name is") { return :me }
+  if tokens.eat("you are called|you're called|your name is") { return :vi }
+  name = try read_name(edit tokens)
+  is_about_name = if tokens.eat("'s name") {
+    tokens.eat(verbs)
+  } else {
+    tokens.eat(verbs) and tokens.eat("called")
+  }
+
+  if is_about_name { :named(name) } else { none }
+}
+
+fn Parser.correction(edit self) -> Line? {
+  someone = try read_miscalled(edit @tokens)
+  :correction(someone, try read_name(edit @tokens))
+}
+
+fn sees_correction(tokens: Tokens) -> Bool {
+  var ahead = copy tokens
+  read_miscalled(edit ahead) is not none
+}
+
 fn Parser.whole_line(edit self) -> Line? {
   start = @tokens.at
   if read_command(edit @tokens) is some(line) {
@@ -632,6 +659,8 @@ fn Parser.whole_line(edit self) -> Line? {
   @attempt((edit parser) => {
     line = try if parser.tokens.sees("who|how|what|is|are|am|was") {
       parser.question()
+    } else if sees_correction(parser.tokens) {
+      parser.correction()
     } else {
       parser.remark()
     }

@@ -28,6 +28,7 @@ fn gist(text: Str) -> Text {
     :command(command) => command.name
     :take_back(number) => "take back {number else 0}"
     :undo => "undo"
+    :correction(anchor, name) => "call {show_relative(Relative { anchor })} {name}"
     :blank => ""
   }
 }
@@ -146,6 +147,23 @@ test "taking a statement back" {
   expect parse(each("undo", "Undo, Vi", "oh, I take that back!")) == :undo
   expect gist("Undo is my uncle") == "Undo: me's uncle"
   expect parse(each("take back", "take back Tom", "take back 3 and 4")) fails Confusion.lost_at(_)
+}
+
+test "putting a name right" {
+  line = each(
+    "Hector is called Walter",
+    "Hector’s name is Walter.",
+    "Vi, I think Uncle Hector was really called Walter!",
+    "that's right, Hector's called Walter",
+  )
+  expect gist(line) == "call Hector Walter"
+  expect gist("James' name is Mary Jane") == "call James Mary Jane"
+  expect gist("my name is Mabel") == "call me Mabel" and gist("you're called Di") == "call vi Di"
+  expect parse("{line}?") fails Confusion.asked
+  expect parse("Hector is called") fails Confusion.lost_at(none)
+  expect parse("Hector is called where") fails Confusion.lost_at("where")
+  expect parse("Hector is called Walter and is my uncle") fails Confusion.lost_at("and")
+  expect parse("he is called Walter") fails Confusion.lost_at("called")
 }
 
 test "what isn't understood" {

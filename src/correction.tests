@@ -1,0 +1,88 @@
+// Whole evenings in which a name is put right. A bar separates the lines that are typed.
+import ./game { Game }
+import ./playing { all_of, last_reply, replies, whose_turns }
+
+const only_faces = "I only put names to faces, dear."
+
+test "Hector is Walter in Vi's replies, the tree and the caption, and it costs no turn" {
+  lines =
+    "that is Edna's brother|Hector is called Walter|who is Walter?|tree|caption|who is Hector?"
+  said = replies(lines)
+  expect said[1] == "Walter, of course. I can't think why I said Hector."
+  expect said[2] == "Walter is Edna's brother."
+  expect said[3].contains("\n  Araminta* = Basil*: Edna, Walter\n")
+  expect said[4].contains(
+    ": Edna (in the middle), Walter's sister; and Walter (looking at the wrong camera), Edna's brother.\n"
+  )
+  expect said[5] == "I don't believe we've had any Hector, dear."
+  expect whose_turns(lines) == "BBBBBB"
+}
+
+test "it gets no number, and uses up no name, pose or story" {
+  said = replies("that is Edna's cousin|Hector's name is Walter|Joe is Walter's son|statements")
+  expect said[2].starts_with(
+    "Oh, that's Joe, in the borrowed hat. Walter married Ursula, and along came Joe. Walter dared Joe "
+  )
+  expect said[3].lines()[2..]
+    == [`  3. Ann, of Walter: "that is Edna's cousin"`, `  4. Ben: "Joe is Walter's son"`]
+}
+
+test "a mistyped name is put right, and its statement keeps its words" {
+  said =
+    replies("Rsoe is my aunt|rsoe is called rose|Tom is Rose's husband|caption|statements", seed: 2)
+  expect said[1] == "Rose, of course. I can't think why I said Rsoe."
+  expect said[2].starts_with("Oh, that's Tom, sitting on the hamper. Rose married Tom. ")
+  expect said[3].contains("Rose (behind the aspidistra), Ann's aunt;")
+  expect not said[3].contains("Rsoe") and said[4].contains(`  3. Ann: "Rsoe is my aunt"`)
+}
+
+test "Vi's question stands" {
+  expect replies("that is Tom|Tom is called Joe|he is Edna's brother", seed: 4)[2]
+    .starts_with("Quite right. Edna and Joe were both born to Ottoline and Erasmus, ")
+}
+
+test "undo passes over it, and the name has the old one's place in the order" {
+  lines = "that is Edna's brother|Hector is called Walter|undo"
+  expect last_reply(lines).lines()[1..]
+    == [`  3. Ann, of Walter: "that is Edna's brother"`, "Forget Walter, Araminta and Basil."]
+  expect whose_turns(lines) == "BBA"
+}
+
+test "the name is a player's, so an invention doesn't keep it" {
+  expect last_reply("that is my mother|Araminta is called Maud|take back 3")
+    .ends_with("\nForget Maud.")
+}
+
+test "what can't be put right changes nothing" {
+  (line, reply) = each(
+    ("Zed is called Fred", "I don't believe we've had any Zed, dear."),
+    ("Araminta is called Mabel", only_faces),
+    ("Sue is called Mabel", only_faces),
+    ("Ann is called Mabel", only_faces),
+    ("Ben is called Ben", only_faces),
+    ("I am called Mabel", only_faces),
+    ("Vi's name is Mabel", only_faces),
+    ("Hector is called Hector", "Quite right."),
+    ("Hector is called HECTOR", "Quite right."),
+    ("Hector is called edna", "I have somebody else down as Edna, dear."),
+    ("Hector is called Basil", "I have somebody else down as Basil, dear."),
+    ("Hector is called Ben", "I have somebody else down as Ben, dear."),
+    ("Hector is called Vi", "I have somebody else down as Vi, dear."),
+    (
+      "Hector is called nobody",
+      `I lost you at "nobody", dear. Say "help" to hear what I can follow.`,
+    ),
+    ("Hector is called Walter?", "Are you asking me or telling me, dear?"),
+  )
+  var game = Game(["Ann", "Ben"], 1)
+  for earlier in ["that is Edna's brother", "Joe is Sue's son", "that is Ann", "that is Vi"] {
+    _ = game.reply(earlier)
+  }
+
+  before = copy game
+  expect game.reply(line) == [reply] and all_of(game) == all_of(before)
+}
+
+test "the help says how to put a name right" {
+  expect last_reply("help").contains(each("Tom is called Walter", "Tom's name is Walter"))
+}
