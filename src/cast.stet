@@ -23,7 +23,8 @@ pub data Name { text: Text, order: Size, is_vis_choice: Bool }
 pub type Cast {
   pub readonly names: Map<Id, Name> = Map(),
   ids: Map<Text, Id> = Map(),
-  count: Size = 0,  // of all the names that have come up
+  count: Size = 0,              // of all the names that have come up
+  mistakes: Set<Text> = Set(),  // the keys of names that have been put right
   women: Deck,
   men: Deck,
 }
@@ -63,12 +64,21 @@ pub fn Cast.hand_on(edit self, from: Id, to: Id) {
 // A player's new name for somebody takes the old one's place in the order.
 pub fn Cast.put_right(edit self, id: Id, name: Str) {
   order = @known_before(id)
-  _ = @forget(id)
+  mistake = @forget(id) else panic("only somebody with a name can have it put right")
+  @mistakes.add(unicode.name_key(mistake))
   @give(id, Name { text: capitalized(name), order, is_vis_choice: false })
 }
 
-// Gives somebody a name that they had before, in place of any that they have now.
+// Whether a player has ever put this name right. If so, Vi doesn't give it to anybody.
+pub fn Cast.was_mistake(self, name: Str) -> Bool { @mistakes.has(unicode.name_key(name)) }
+
+pub fn Cast.is_players_choice(self, id: Id) -> Bool { @names.get(id)?.is_vis_choice == false }
+
+// Gives somebody a name that they had before, in place of any that they have now, unless that would
+// go against a player who has put a name right since.
 pub fn Cast.restore(edit self, id: Id, name: Name) {
+  is_taken = @find(name.text) is some(bearer) and @is_players_choice(bearer)
+  if is_taken or @was_mistake(name.text) { return }
   _ = @forget(id)
   if @find(name.text) is some(bearer) { _ = @forget(bearer) }
   @give(id, name)
@@ -91,11 +101,11 @@ pub fn Cast.name(edit self, tree: Tree, id: Id) -> Text {
 }
 
 fn Cast.unused_name(edit self, sex: Sex) -> Text {
-  edit deck = if sex == :female { @women } else { @men }
   loop {
+    edit deck = if sex == :female { @women } else { @men }
     round = deck.dealt / deck.cards.size
     name = deck.deal() + lore.surname(round)
-    if not @ids.has(unicode.name_key(name)) { return name }
+    if not @ids.has(unicode.name_key(name)) and not @was_mistake(name) { return name }
   }
 }
 

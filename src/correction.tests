@@ -83,6 +83,31 @@ test "what can't be put right changes nothing" {
   expect game.reply(line) == [reply] and all_of(game) == all_of(before)
 }
 
+test "Vi doesn't deal the old name to somebody else, though a player may use it" {
+  said = replies("Hector is 40|Hector is called Walter|that is Edna's brother|Hector is 9")
+  expect said[2].starts_with("Oh, that's Basil, ") and said[3].starts_with("Oh, that's Hector, ")
+}
+
+// With this seed, Vi's story of Tom has Araminta as the mother, and Hector as Edna's father.
+const half_brother = "Tom is Edna's half brother"
+
+test "undo doesn't give an invention back a name that was put right" {
+  said = replies(
+    "{half_brother}|that is Edna's father|Hector is called Walter|undo|who is Edna's father?|caption"
+  )
+  expect said[3].ends_with("\nForget Walter.") and said[4] == "That would be Cuthbert."
+  expect said[5].contains("Cuthbert, Edna's father, who was mislaid")
+}
+
+test "undo doesn't take the new name from somebody who stays" {
+  (name, father) = each(("Walter", "Hector"), ("Hector", "Cuthbert"))
+  said = replies(
+    "{half_brother}|Bill is 60|Bill is Edna's father|Bill is called {name}|undo|who is Edna's father?|caption"
+  )
+  expect not said[4].contains("Forget") and said[5] == "That would be {father}."
+  expect said[6].contains("{name} (in the borrowed hat), aged 60") and not said[6].contains("Bill")
+}
+
 test "the help says how to put a name right" {
   expect last_reply("help").contains(each("Tom is called Walter", "Tom's name is Walter"))
 }
