@@ -159,7 +159,7 @@
 - The new name counts as one that a player gave, and as having come up when the old one did.
 - Vi guesses their sex from it as from any such name, so a statement overrules it, and "Kim" leaves it
   open. Without a word, she forgets an invention whose sex has to change. She only changes a marriage or
-  a parentage if that lets the person's sex change, and so suits more names or saves scandal.
+  a parentage to suit more names, or to be rid of a scandal that the old name forced on her.
 - The old name is free for players to use, but Vi never gives it to anybody again. "Undo" doesn't restore
   it, or a name that somebody has been given in putting theirs right, or a guess that goes against the
   new name. An invention who is left without a name gets a fresh one.

@@ -15,6 +15,6 @@ pub fn put_right(edit teller: Teller, someone: Someone, name: Str) -> Text {
   }
 
   mistake = teller.name(id)
-  teller.evening.cast.put_right(id, name)
+  teller.inherit(teller.evening.put_right(id, name))
   "{teller.name(id)}, of course. I can't think why I said {mistake}."
 }

@@ -108,6 +108,48 @@ test "undo doesn't take the new name from somebody who stays" {
   expect said[6].contains("{name} (in the borrowed hat), aged 60") and not said[6].contains("Bill")
 }
 
+test "Vi guesses a sex from the new name, unless a statement overrules it" {
+  (relative, name, answer) = each(
+    ("child", "Gladys", "daughter"),
+    ("child", "Walter", "son"),
+    ("child", "Kim", "child"),
+    ("son", "Gladys", "son"),
+    ("son", "Kim", "son"),
+  )
+  expect last_reply("that is Edna's {relative}|Hector is called {name}|who is {name}?")
+    == "{name} is Edna's {answer}."
+}
+
+test "the new name's sex decides who answers Vi" {
+  (pronoun, reply) = each(("she", "Quite right."), ("he", "Oh, that's "))
+  expect last_reply("that is Tom|Tom is called Rose|{pronoun} is Edna's cousin").starts_with(reply)
+}
+
+test "an invention whose sex has to change is forgotten, and the others stay" {
+  said = replies(
+    "Tom is Edna's child|Joe is Tom's son|who is Joe's mother?|Tom is called Rose|who are Joe's parents?|who is Araminta?|who is Rose's father?"
+  )
+  expect said[2] == "That would be Araminta." and said[4] == "That would be Rose and Basil."
+  expect said[5].starts_with("I don't believe") and said[6] == "That would be Hector."
+}
+
+test "Vi keeps to the new name at the price of scandal, and drops one that the old name caused" {
+  (mistake, name, is_father) =
+    each(("Tom", "Rose", false), ("Rose", "Tom", true), ("Rose", "Kim", true), ("Tom", "Kim", true))
+  said = replies(
+    "{mistake} is Edna's spouse|Joe is Edna's son|{mistake} is called {name}|who is Joe's father?|caption"
+  )
+  expect (said[3] == "That would be {name}.") == is_father
+  expect said[4].contains("There is no scandal") == is_father
+}
+
+test "Rose isn't made a father to suit the name of somebody whom Vi only took for one" {
+  said = replies(
+    "Tom married Rose|Joe is Rose's child|Tom is called Mary|who is Joe's mother?|who is Mary?"
+  )
+  expect said[3] == "That would be Rose." and said[4] == "Mary is Rose's wife."
+}
+
 test "the help says how to put a name right" {
   expect last_reply("help").contains(each("Tom is called Walter", "Tom's name is Walter"))
 }

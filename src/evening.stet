@@ -628,6 +628,14 @@ pub fn Evening.revert(edit self, tree: Tree, became: Map<Id, Id>) -> Heirs {
   @let_go(change)
 }
 
+// Calls somebody by a name that nobody else has, and guesses their sex from it.
+pub fn Evening.put_right(edit self, id: Id, name: Str) -> Heirs {
+  @cast.put_right(id, name)
+  before = copy @family.tree
+  became = @family.suit(Map.of([id], each => (each, @cast.seems(each))))
+  @let_go(Change { before, after: @family.tree, became })
+}
+
 // Whoever is now an invention keeps a name only if Vi chose it, and it still suits them.
 fn Evening.let_go(edit self, change: Change) -> Heirs {
   inventions = change.before.everyone().filter(id => @is_invention(id))

@@ -5,6 +5,7 @@ import ./fit
 import ./inquest
 import ./meaning { are_so, are_so_of, is_possible }
 import ./puzzle { Conflict, Example, Impasse }
+import ./suit { suit }
 import ./tree { Id, Person, Tree, is_line_of_ancestors, parents_are_older }
 import ./unpick { Known }
 
@@ -88,6 +89,16 @@ pub fn Family.refit(edit self, struck: [Statement], known: Known) -> Map<Id, Id>
   claim @statements == old @statements
 
   fitted = fit.refit(@tree, @statements, struck, known)
+  self = checked(fitted.tree, @statements)
+  fitted.became
+}
+
+// Guesses people's sexes from their new names, and returns who each invention that was merged
+// turned out to be.
+pub fn Family.suit(edit self, hints: Known) -> Map<Id, Id> {
+  claim @statements == old @statements
+
+  fitted = suit(@tree, @statements, hints)
   self = checked(fitted.tree, @statements)
   fitted.became
 }

@@ -57,7 +57,7 @@ fn Past.new(tree: Tree, statements: [Statement], struck: [Statement]) -> Past {
 }
 
 // The sketch that keeps every statement true just as the tree has it.
-fn as_it_stands(puzzle: Puzzle) -> Sketch {
+pub fn as_it_stands(puzzle: Puzzle) -> Sketch {
   var search = Search(patience)
   (puzzle.solve(edit search, puzzle.others([]), []) catch OutOfPatience(_) { none })
     else panic("the tree's own ways leave nothing to search for")
@@ -114,6 +114,18 @@ fn less_shameful(puzzle: Puzzle, near: [Id], edit effort: Search) -> Candidate? 
   }
 
   none
+}
+
+// The trees that Vi finds by thinking again about these people and their spouses.
+pub fn other_guesses(puzzle: Puzzle, people: [Id]) -> List<Candidate> {
+  var effort = Search(second_thoughts * fussiness), found = List<Candidate>()
+  couples = people.flat_map(id => puzzle.tree.spouses(id) + [id])
+  for loose in distinct(around(couples, puzzle.casts())) {
+    rival = second_thought(puzzle, loose, edit effort) catch OutOfPatience(_) { break }
+    if rival is some(candidate) { found.push(candidate) }
+  }
+
+  found
 }
 
 // Takes the work out of `effort`.

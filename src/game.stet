@@ -52,10 +52,10 @@ pub fn Game.reply(edit self, text: Str) -> List<Text> {
   // No remark goes unheard, so the claims below about hearing one cover them all.
   claim after lines.parse(_, _) returned :remark(said) { Evening.hear(remark: said) called }
 
-  // Only a remark or taking one back changes the tree or the statements, and only a remark, a pass
-  // or an undo moves the turn.
+  // Only a remark, taking one back or putting a name right changes the family, and only a remark, a
+  // pass or an undo moves the turn.
   claim lines.parse returned :remark(_)
-    or lines.parse returned (:take_back(_) | :undo)
+    or lines.parse returned (:take_back(_) | :undo | :correction(_, _))
     or identical(@vi.evening.family, old @vi.evening.family)
   claim lines.parse returned :remark(_)
     or lines.parse returned (:command(:pass) | :undo)
@@ -73,8 +73,14 @@ pub fn Game.reply(edit self, text: Str) -> List<Text> {
 
   // A remark that isn't accepted adds at most what Vi had in her tree already.
   claim Evening.hear returned Outcome { verdict: :accepted(_), .. }
-    or lines.parse returned (:take_back(_) | :undo)
+    or lines.parse returned (:take_back(_) | :undo | :correction(_, _))
     or only_vi_spoke(old @vi.evening, @vi.evening)
+
+  // Putting a name right changes no statement, and adds nobody to the picture or takes them out.
+  claim if lines.parse returned :correction(_, _) {
+    @vi.evening.family.statements == old @vi.evening.family.statements
+      and @vi.evening.pictured == old @vi.evening.pictured
+  }
 
   // A refusal quotes just those statements that were shown to stand in the way.
   claim every Evening.hear returned outcome {

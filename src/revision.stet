@@ -45,7 +45,7 @@ pub fn Change.rename(self, edit cast: Cast, inventions: [Id]) -> List<Revision> 
 // For each person who has gone, the nameless one who takes their place, if there is one.
 pub type Heirs = Map<Id, Id?>
 
-// Brings the names of Vi's inventions up to date without a word, after something is taken back.
+// Brings the names of Vi's inventions up to date without a word, after a slip is put right.
 pub fn Change.bequeath(self, edit cast: Cast, inventions: [Id]) -> Heirs {
   var heirs = Heirs()
   for id in inventions {

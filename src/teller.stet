@@ -76,7 +76,7 @@ pub fn Teller.follow(edit self, became: Map<Id, Id>) {
   }
 }
 
-// After something is taken back, stories go where the names went, or are forgotten with them.
+// After a slip is put right, stories go where the names went, or are forgotten with them.
 pub fn Teller.inherit(edit self, heirs: Heirs) {
   revision.inherit(edit @quirks.told, heirs)
   revision.inherit(edit @excuses.told, heirs)

@@ -1,0 +1,53 @@
+// Has a tree suit the names that people have been given in place of others.
+import ./carry_over { Fitted, carry_over }
+import ./facts { Statement }
+import ./fit
+import ./ink { ink }
+import ./puzzle { Puzzle }
+import ./tidy { Candidate }
+import ./tree { Id, Person, Tree }
+import ./unpick { Known }
+
+// `hints` has the sex that each new name suggests.
+pub fn suit(tree: Tree, statements: [Statement], hints: Known) -> Fitted {
+  var hinted = copy tree, doubtful = List<Id>()
+  for id, seems in hints {
+    if seems != tree.people[id].seems and seems != tree.people[id].sex { doubtful.push(id) }
+    hinted.people[id].seems = seems
+  }
+
+  if doubtful.is_empty() { return Fitted { tree: hinted, became: Map() } }
+
+  plain = with_fresh_sexes(hinted, statements, doubtful)
+  rivals = fit.other_guesses(Puzzle(hinted, statements, []), doubtful)
+  best = rivals.filter(rival => suits_better(rival, plain, tree)).min_by(rival => rival.cost)
+    else return Fitted { tree: plain, became: Map() }
+  fitted = carry_over(best, hinted)
+  Fitted { ..fitted, tree: with_fresh_sexes(fitted.tree, statements, doubtful) }
+}
+
+// Less scandal only counts if the old names stood in its way, so that Vi doesn't stir up guesses
+// that have nothing to do with them.
+fn suits_better(rival: Candidate, plain: Tree, before: Tree) -> Bool {
+  shame = tidy.shame(plain)
+  rival.cost.shame.misnamed < shame.misnamed
+    or (rival.cost.shame < shame and tidy.shame(ink(rival.sketch, before)) >= tidy.shame(before))
+}
+
+// Guesses these people's sexes afresh, and changes any that depend on them. Every tie stays, even
+// one that the statements could do without.
+fn with_fresh_sexes(tree: Tree, statements: [Statement], doubtful: [Id]) -> Tree {
+  var sketch = fit.as_it_stands(Puzzle(tree, statements, [])), guesses = copy tree
+  for (a, b) in tree.marriages { sketch.marry(a, b) }
+  for id, person in tree.people {
+    parents = person.parents else continue
+    sketch.add_birth(id, (parents.mother, parents.father)) catch _ {
+      panic("the tree's own sexes fit all of its ties")
+    }
+  }
+
+  for id in doubtful { guesses.people[id].sex = none }
+  inked = ink(sketch, guesses)
+  people = tree.everyone().map(id => Person { ..inked.people[id], born: tree.people[id].born })
+  Tree { ..tree, people }
+}
