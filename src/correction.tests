@@ -150,6 +150,35 @@ test "Rose isn't made a father to suit the name of somebody whom Vi only took fo
   expect said[3] == "That would be Rose." and said[4] == "Mary is Rose's wife."
 }
 
+test "undoing an earlier remark keeps the sex that the new name suggests" {
+  (name, answer) = each(("Gladys", "daughter"), ("Kim", "child"))
+  remark = each("Joe is 9", "Hector is a man", "Joe is Hector's son")
+  expect last_reply("that is Edna's child|{remark}|Hector is called {name}|undo|who is {name}?")
+    == "{name} is Edna's {answer}."
+}
+
+test "undo restores the guesses that the new name leaves room for, and keeps Vi's names since" {
+  said = replies(
+    "Tom is Edna's child|Joe is Tom's son|Bill is Tom's father|Tom is called Rose|who is Joe's father?|undo|who are Joe's parents?|who is Rose's father?"
+  )
+  expect said[4] == "That would be Basil." and said[5].ends_with("\nForget Bill.")
+  expect said[6] == "That would be Rose and Basil." and said[7] == "That would be Hector."
+}
+
+test "undo doesn't restore a name to an invention whose sex has had to change" {
+  expect last_reply(
+    "Tom is Edna's child|Joe is Tom's son|Kim is Joe's parent|Tom is called Rose|undo|who is Joe's father?"
+  ) == "That would be Basil."
+}
+
+test "undo doesn't make Rose a father again, or take the stranger who has gone for one" {
+  said = replies(
+    "Tom is Edna's spouse|Joe is Edna's son|that is my brother|Tom is called Rose|undo|who is Joe's father?"
+  )
+  expect said[2].starts_with("Oh, that's Hector, ") and said[4].ends_with("\nForget Hector.")
+  expect said[5].starts_with("That would be ") and not said[5].contains(each("Rose", "Hector"))
+}
+
 test "the help says how to put a name right" {
   expect last_reply("help").contains(each("Tom is called Walter", "Tom's name is Walter"))
 }

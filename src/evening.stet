@@ -1,6 +1,7 @@
 // One evening with the photograph: whose turn it is, what has been said, and who is who.
 import random { Rng }
 import unicode
+import ./carry_over { Fitted }
 import ./cast { Cast }
 import ./facts { Fact, Statement }
 import ./family { Family, Verdict, is_fair }
@@ -11,7 +12,9 @@ import ./lines { Relative, Remark, Someone }
 import ./lore
 import ./revision { Change, Heirs, Revision }
 import ./scandal
+import ./suit { suit }
 import ./tree { Id, Person, Sex, Tree }
+import ./unpick { Known }
 
 pub const vi: Id = 0
 pub const edna: Id = 1
@@ -614,9 +617,26 @@ pub fn Evening.refit(edit self, struck: [Statement]) -> Heirs {
 
   before = copy @family.tree
   known = before.everyone().filter(id => not @is_invention(id))
-  became = @family.refit(struck, Map.of(known, id => (id, @cast.seems(id))))
+  became = @family.refit(struck, @hints(known))
   @let_go(Change { before, after: @family.tree, became })
 }
+
+// Has an earlier tree suit the names that have been put right since. The struck statements were
+// true in it, and stay so.
+pub fn Evening.up_to_date(self, take tree: Tree, struck: [Statement]) -> Fitted {
+  renamed = tree.everyone().filter(id => {
+    @cast.is_players_choice(id) and @cast.seems(id) != tree.people[id].seems and @is_on_record(id)
+  })
+
+  if renamed.is_empty() { return Fitted { tree, became: Map() } }
+
+  // Whoever has to be invented mustn't be taken for somebody in the present tree.
+  tree.people.grow_to(@family.tree.people.size, Person {})
+  suit(tree, @family.statements + struck, @hints(renamed))
+}
+
+// The sex that each of these people's names suggests.
+fn Evening.hints(self, ids: [Id]) -> Known { Map.of(ids, id => (id, @cast.seems(id))) }
 
 // Goes back to the tree as it was before a remark that has been struck. `became` says who is now
 // taken for whom in that tree.
@@ -632,7 +652,7 @@ pub fn Evening.revert(edit self, tree: Tree, became: Map<Id, Id>) -> Heirs {
 pub fn Evening.put_right(edit self, id: Id, name: Str) -> Heirs {
   @cast.put_right(id, name)
   before = copy @family.tree
-  became = @family.suit(Map.of([id], each => (each, @cast.seems(each))))
+  became = @family.suit(@hints([id]))
   @let_go(Change { before, after: @family.tree, became })
 }
 

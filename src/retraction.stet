@@ -58,12 +58,12 @@ fn rub_out(edit teller: Teller, at: Int, guesses: Guesses?) -> List<Text> {
 
   // Earlier guesses may have made room for statements of Vi's that have gone since.
   struck = if guesses is some(earlier) {
-    teller.restore(earlier)
     earlier.own_statements.filter(own => not teller.evening.stands(own.0)).map(own => copy own.1)
   } else {
     gone.map(each => copy before.family.statements[each])
   }
 
+  if guesses is some(earlier) { teller.restore(earlier, struck) }
   if not struck.is_empty() { teller.inherit(teller.evening.refit(struck)) }
   lost = teller.evening.cast.lost_since(before.cast)
   if not lost.is_empty() { reply.push("Forget {listed(lost)}.") }

@@ -96,18 +96,21 @@ pub fn Teller.guesses(self) -> Guesses {
 // Keeps just what it takes to undo a remark that has been accepted since.
 pub fn Guesses.changed_by(take self, after: Tree, became: Map<Id, Id>) -> Guesses {
   change = Change { before: @tree, after, became }
-  Guesses {
-    ..self,
-    names: @names.filter((id, _) => change.disturbs(id)),
-    quirks: @quirks.filter((id, _) => change.disturbs(id)),
-    excuses: @excuses.filter((id, _) => change.disturbs(id)),
-    became,
-  }
+  Guesses { ..@about(id => change.disturbs(id)), became }
+}
+
+// Keeps the names and stories of just these people.
+fn Guesses.about(take self, is_kept: fn(Id) -> Bool) -> Guesses {
+  @names.retain((id, _) => is_kept(id))
+  @quirks.retain((id, _) => is_kept(id))
+  @excuses.retain((id, _) => is_kept(id))
+  self
 }
 
 // Goes back to the guesses from before a remark that has been struck. Whoever stays also keeps a
-// name or a story that Vi has given them since.
-pub fn Teller.restore(edit self, guesses: Guesses) {
+// name or a story that Vi has given them since. `struck` has those of her own statements that the
+// guesses had to fit, and that have gone.
+pub fn Teller.restore(edit self, guesses: Guesses, struck: [Statement]) {
   // Whoever took over an invention's name gives it back, and a newcomer gives back their place.
   var back = Map<Id, Id>()
   for from, to in guesses.became {
@@ -115,10 +118,15 @@ pub fn Teller.restore(edit self, guesses: Guesses) {
     if took_name or not (guesses.tree.has(to) or back.has(to)) { back[to] = from }
   }
 
-  heirs = @evening.revert(guesses.tree, back)
-  for id, name in guesses.names { @evening.cast.restore(id, name) }
-  @quirks.restore(guesses.quirks, guesses.became, heirs)
-  @excuses.restore(guesses.excuses, guesses.became, heirs)
+  // A name that has been put right since may rule some of them out.
+  fitted = @evening.up_to_date(guesses.tree, struck)
+  change = Change { before: guesses.tree, after: fitted.tree, became: fitted.became }
+  kept = guesses.about(id => not change.disturbs(id))
+
+  heirs = @evening.revert(fitted.tree, back)
+  for id, name in kept.names { @evening.cast.restore(id, name) }
+  @quirks.restore(kept.quirks, guesses.became, heirs)
+  @excuses.restore(kept.excuses, guesses.became, heirs)
 }
 
 // For the end of a sentence. Someone who has never been mentioned gets a quirk along with a name.
