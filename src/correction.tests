@@ -179,6 +179,27 @@ test "undo doesn't make Rose a father again, or take the stranger who has gone f
   expect said[5].starts_with("That would be ") and not said[5].contains(each("Rose", "Hector"))
 }
 
+test "the name is put right in a player's description, which picks out its person either way" {
+  name = each("Tmo", "Joe")
+  said = replies(
+    "Tmo is 40|the man behind Tmo is Bill|Tmo is called Tom|Tom is called Joe|the man behind {name} is 9|caption"
+  )
+  expect said[4].starts_with("Why, that's Bill, ")
+  expect said[5].contains("Bill (the man behind Joe), aged 9") and not said[5].contains("Tmo")
+}
+
+test "a description that was taken back is judged afresh" {
+  line = "the man behind Tom is Bill"
+  expect last_reply("Tom is 40|{line}|Tom is called Joe|undo|{line}")
+    == "Oh, that's Bill, the man behind Tom. Now somebody must tell me whose Bill was."
+}
+
+test "Edna's name can be put right, even in the help" {
+  said = replies("Edna is called Enid|help|caption")
+  expect said[1].contains("that is Enid's half brother") and not said[1].contains("Edna")
+  expect said[2].contains("Enid (in the middle)")
+}
+
 test "the help says how to put a name right" {
   expect last_reply("help").contains(each("Tom is called Walter", "Tom's name is Walter"))
 }

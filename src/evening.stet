@@ -38,7 +38,8 @@ pub type Evening {
   pub readonly quotes: List<Quote> = [],  // including those of statements that have been taken back
   pub readonly pictured: List<Id> = [],   // in the order that they were pointed out
   pub readonly players: List<Id>,
-  pub poses: Map<Id, Text> = Map(),  // Vi's own words for people, in the order that she gave them
+  pub poses: Map<Id, Text> = Map(),   // Vi's own words for people, in the order that she gave them
+  reworded: Map<Text, Text> = Map(),  // players' descriptions, with the names in them put right
   pub cast: Cast,
   pub rng: Rng,
   turn: Size = 0,
@@ -185,7 +186,16 @@ pub fn Evening.asked_about(self) -> Id? {
 
 // The latest words that a player has used for somebody.
 pub fn Evening.description(self, id: Id) -> Text? {
-  @remarks().filter_map(quote => if quote.subject == id { quote.description } else { none }).last()
+  latest = try @remarks().last_where(quote => quote.subject == id and quote.description is not none)
+  @as_put_right(try latest.description)
+}
+
+fn Evening.descriptions(self) -> Set<Text> {
+  Set.of(@remarks().filter_map(quote => quote.description))
+}
+
+fn Evening.as_put_right(self, description: Str) -> Text {
+  @reworded.get(description) else description
 }
 
 // Whether "she", "he" or either would fit the person whom Vi has asked about.
@@ -346,7 +356,8 @@ fn Evening.lookalikes(self, remark: Remark) -> (List<Proposal>, List<Proposal>) 
 fn Evening.described(self, remark: Remark) -> Id? {
   given = try remark.description
   for quote in @remarks() {
-    if quote.description is some(used) and unicode.equals_no_case(given, used) {
+    used = quote.description else continue
+    if unicode.equals_no_case(given, used) or unicode.equals_no_case(given, @as_put_right(used)) {
       return quote.subject
     }
   }
@@ -597,6 +608,8 @@ pub fn Evening.strike(edit self, at: Int) -> List<Int> {
   }
 
   @pictured = @pictured.filter(id => @is_said_to_be_pictured(id))
+  in_use = @descriptions()
+  @reworded.retain((used, _) => in_use.has(used))
   gone.sorted()
 }
 
@@ -650,7 +663,12 @@ pub fn Evening.revert(edit self, tree: Tree, became: Map<Id, Id>) -> Heirs {
 
 // Calls somebody by a name that nobody else has, and guesses their sex from it.
 pub fn Evening.put_right(edit self, id: Id, name: Str) -> Heirs {
+  mistake = @name(id)
   @cast.put_right(id, name)
+  for used in @descriptions() {
+    @reworded[used] = lines.with_name(@as_put_right(used), mistake, @name(id))
+  }
+
   before = copy @family.tree
   became = @family.suit(@hints([id]))
   @let_go(Change { before, after: @family.tree, became })

@@ -5,7 +5,7 @@ import ./answers
 import ./caption
 import ./cast { listed }
 import ./correction
-import ./evening { Evening, NoSuchPronoun, Outcome, only_took_back, only_vi_spoke }
+import ./evening { Evening, NoSuchPronoun, Outcome, edna, only_took_back, only_vi_spoke }
 import ./family { is_fair }
 import ./lines { Command, Remark }
 import ./lore
@@ -156,7 +156,7 @@ pub fn Game.finish(edit self) -> List<Text> {
 
 fn Game.obey(edit self, command: Command) -> List<Text> {
   match command {
-    :help => help
+    :help => help.map(line => line.replace("Edna", @vi.name(edna)))
     :caption => caption.caption(edit @vi)
     :tree => answers.whole_tree(edit @vi)
     :statements => @vi.evening.standing().map(at => refusal.cite(edit @vi.evening, at))

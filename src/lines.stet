@@ -301,6 +301,28 @@ fn read_pose(edit tokens: Tokens) -> Pose? {
 const placings = "in|with|on|at|by|of|to|behind|beside|next|near|holding"
 const determiners = "the|a|an|that|this|my|your|his|her|their"
 
+fn spaced(word: Token) -> Text {
+  if word.key is "," | "'s" { word.text } else { " {word.text}" }
+}
+
+// Puts a name right in a description, such as "the man behind Hector". "Holding a rose" has none.
+pub fn with_name(description: Str, mistake: Str, name: Str) -> Text {
+  var tokens = tokenize(description), text = "", is_placed = false
+  while tokens.peek() is some(word) {
+    start = tokens.at
+    found = if is_placed or is_capitalized(word.text) { read_name(edit tokens) } else { none }
+    is_placed = found is none and tokens.sees(placings)
+    if found is none { tokens.next() }
+    if found is some(used) and unicode.name_key(used) == unicode.name_key(mistake) {
+      text.add(" {name}")
+    } else {
+      for each in tokens.read_since(start) { text.add(spaced(each)) }
+    }
+  }
+
+  text.trim()
+}
+
 // Reads "the man in the bowler hat", from its second word up to the verb.
 fn Parser.description(edit self, edit remark: Remark) {
   start = @tokens.at - 1
@@ -318,7 +340,7 @@ fn Parser.description(edit self, edit remark: Remark) {
       @tokens.next()
     }
 
-    text.add(if word.key is "," | "'s" { word.text } else { " {word.text}" })
+    text.add(spaced(word))
   }
 
   // "That man" only points, and may point at another man next time.

@@ -166,6 +166,16 @@ test "putting a name right" {
   expect parse("he is called Walter") fails Confusion.lost_at("called")
 }
 
+test "a name is put right in a description, and no other word is" {
+  (description, expected) = each(
+    ("the man behind Rose", "the man behind May"),
+    ("the man, next to rose, with Aunt Rose's dog", "the man, next to May, with May's dog"),
+    ("the man holding a rose", "the man holding a rose"),
+    ("the man between Rose Lee and Rosemary", "the man between Rose Lee and Rosemary"),
+  )
+  expect with_name(description, "Rose", "May") == expected
+}
+
 test "what isn't understood" {
   expect parse("that is Edna's lodger") fails Confusion.lost_at("lodger")
   expect parse("Tom is") fails Confusion.lost_at(none)
