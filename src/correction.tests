@@ -150,6 +150,12 @@ test "Rose isn't made a father to suit the name of somebody whom Vi only took fo
   expect said[3] == "That would be Rose." and said[4] == "Mary is Rose's wife."
 }
 
+test "Vi even becomes a great-aunt by marriage, if that's what it takes to suit the name" {
+  lines = "Lee is my sibling|Bill is a man|Kim is Bill's child|Kim is Lee's child|Tom married Vi|Kim is Tom's half sibling|Rose is Tom's parent|that is Rose"
+  said = replies("{lines}|who is Tom's father?|Rose is called Fred|who is Tom's father?")
+  expect said[8] == "That would be Bill." and said[10] == "That would be Fred."
+}
+
 test "undoing an earlier remark keeps the sex that the new name suggests" {
   (name, answer) = each(("Gladys", "daughter"), ("Kim", "child"))
   remark = each("Joe is 9", "Hector is a man", "Joe is Hector's son")

@@ -26,12 +26,16 @@ pub data Tangle { statements: List<Int> }
 pub fn fit(tree: Tree, earlier: [Statement], new: Statement, budget: Int) -> Fitted {
   if is_true(new, tree) { return Fitted { tree, became: Map() } }
 
-  puzzle = Puzzle(tree, earlier, new)
+  carry_over(best_solution(Puzzle(tree, earlier, new), budget), tree)
+}
+
+// Fails with an Impasse or a Tangle.
+pub fn best_solution(puzzle: Puzzle, budget: Int) -> Candidate {
   var loose = List<Int>()
-  var best = Candidate(first_solution(puzzle, budget, edit loose), tree)
+  var best = Candidate(first_solution(puzzle, budget, edit loose), puzzle.tree)
   improve(puzzle, loose, edit best)
   rethink(puzzle, loose, edit best)
-  carry_over(best, tree)
+  best
 }
 
 // Finds a tree that has only what the statements need, once the `struck` ones have been taken back.

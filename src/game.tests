@@ -1350,6 +1350,94 @@ test "undoing any remarks puts everything back as it was, but for the numbers an
   }
 }
 
+// Puts the name of somebody in the picture right, and holds what follows to the rules. Returns who
+// it was, unless Vi declined.
+fn Game.expect_to_put_right(edit self, name: Str, edit rng: random.Rng) -> Id? {
+  var before = copy self
+  id = before.vi.evening.pictured[rng.below(before.vi.evening.pictured.size)]
+  mistake = before.vi.name(id)
+  reply = @reply("{mistake} is called {name}")
+  (was, now) = (copy before.vi.evening, copy @vi.evening)
+  if was.is_in_the_room(id) or before.known_names().has(name) {
+    expect_same(now, was)
+    expect now.cast.names == was.cast.names
+    return none
+  }
+
+  expect reply == ["{name}, of course. I can't think why I said {mistake}."]
+  expect now.cast.find(name) == id and now.cast.find(mistake) is none
+  expect now.pictured == was.pictured
+    and now.pictured.all(who => now.poses.get(who) == was.poses.get(who))
+  expect now.family.statements == was.family.statements and now.quotes == was.quotes
+  expect now.speaker() == was.speaker() and now.asked_about() == was.asked_about()
+  expect before.vi.reputation(id) is none or @vi.reputation(id) is not none
+  for other in was.family.tree.everyone().filter(who => who != id and was.is_on_record(who)) {
+    expect now.cast.names.get(other) == was.cast.names.get(other)
+  }
+
+  // A name of the same sex changes nothing else.
+  if lore.seems(name) is some(sex) and sex == was.family.tree.people[id].sex {
+    var tree = copy was.family.tree
+    tree.people[id].seems = sex
+    expect now.family.tree == tree
+  }
+
+  // She only goes against the name if being told their sex would get it refused, or do no better.
+  if lore.seems(name) is some(sex) and now.family.tree.people[id].sex != sex {
+    var told = copy self
+    answer = told.reply("{name} is a {if sex == :female { "woman" } else { "man" }}")[0]
+    expect answer.starts_with("No, dear.") or told.misnamed() >= @misnamed()
+  }
+
+  id
+}
+
+// Some are Vi's own, and some are ones that the remarks use.
+const new_names = "Gladys|Walter|Kim|Lee|Tom|Rose|Hector|Basil|Maud|Araminta|Mabel|Fred"
+
+// A remark that leaves everybody's sex for Vi to guess.
+fn sexless_line(edit rng: random.Rng, known: [Text]) -> Text {
+  subject = one_of("that|that|{new_names}", edit rng)
+  relative = one_of("parent|child|child|spouse|sibling|half sibling|stepchild|cousin", edit rng)
+  "{subject} is {known[rng.below(known.size)]}'s {relative}"
+}
+
+test "in a rambling evening, a name that's put right stays so, and Vi never goes back to the old one" {
+  seed = if each(true, false) { each(0..40) } else { 1970 }
+  var rng = random.new(seed), game = Game(["Ann", "Sam"], seed)
+  var mistakes = Set<Text>(), given = Map<Id, Text>()
+  for _ in 0..30 {
+    before = copy game.vi.evening.cast
+    match rng.below(13) {
+      0 => game.expect_to_take_back("take back {rng.below(game.vi.evening.quotes.size + 2)}")
+      1 | 2 => game.expect_to_take_back("undo")
+      3 | 4 | 5 => {
+        name = one_of(new_names, edit rng)
+        id = game.expect_to_put_right(name, edit rng) else continue
+        mistakes.add(before.names[id].text)
+        given[id] = name
+      }
+      6 | 7 => _ = game.reply(any_line(edit rng, game.known_names()))
+      else => _ = game.reply(sexless_line(edit rng, game.known_names()))
+    }
+
+    evening = game.vi.evening
+    given.retain((id, _) => evening.is_on_record(id))
+    for id, name in given {
+      expect evening.cast.names.get(id)?.text == name
+      expect evening.family.tree.people[id].seems == lore.seems(name)
+    }
+
+    for id, name in evening.cast.names {
+      expect evening.cast.find(name.text) == id
+      expect not (name.is_vis_choice and mistakes.has(name.text))
+      if name.is_vis_choice and not evening.is_on_record(id) {
+        expect lore.seems(name.text) == evening.family.tree.people[id].sex
+      }
+    }
+  }
+}
+
 test "no line makes Vi panic" (line: Text, words: List<Subject>) {
   var game = Game(["Ann"], 1)
   expect game.reply(words.map(word => copy word.text).join(" ") + line) succeeds

@@ -20,10 +20,20 @@ pub fn suit(tree: Tree, statements: [Statement], hints: Known) -> Fitted {
 
   plain = with_fresh_sexes(hinted, statements, doubtful)
   rivals = fit.other_guesses(Puzzle(hinted, statements, []), doubtful)
+    + doubtful.filter_map(id => as_if_told(hinted, statements, plain, id))
   best = rivals.filter(rival => suits_better(rival, plain, tree)).min_by(rival => rival.cost)
     else return Fitted { tree: plain, became: Map() }
   fitted = carry_over(best, hinted)
   Fitted { ..fitted, tree: with_fresh_sexes(fitted.tree, statements, doubtful) }
+}
+
+// What goes against a name may be a guess that's far away in the tree. Vi finds it just as she
+// would if she were told the person's sex. It's none if the statements rule that out, or she can't
+// tell.
+fn as_if_told(tree: Tree, statements: [Statement], plain: Tree, id: Id) -> Candidate? {
+  if not plain.people[id].is_misnamed() { return none }
+  puzzle = Puzzle(tree, statements, [:sex(id, try tree.people[id].seems)])
+  fit.best_solution(puzzle, fit.patience) catch _ { none }
 }
 
 // Less scandal only counts if the old names stood in its way, so that Vi doesn't stir up guesses
