@@ -28,6 +28,8 @@ pub type Cast {
   women: Deck,
   men: Deck,
 }
+  // Vi never forgets that a name was put right.
+  claim every method { every key in old @mistakes { @mistakes.has(key) } }
 
 pub fn Cast.new(edit rng: Rng) -> Cast {
   women = Deck(lore.first_names(:female), edit rng)
@@ -63,6 +65,12 @@ pub fn Cast.hand_on(edit self, from: Id, to: Id) {
 
 // A player's new name for somebody takes the old one's place in the order.
 pub fn Cast.put_right(edit self, id: Id, name: Str) {
+  claim (old @names).get(id) is some(was)
+    and @was_mistake(was.text)
+    and @names.get(id) is some(now)
+    and now.order == was.order
+    and not now.is_vis_choice
+
   order = @known_before(id)
   mistake = @forget(id) else panic("only somebody with a name can have it put right")
   @mistakes.add(unicode.name_key(mistake))
@@ -77,6 +85,8 @@ pub fn Cast.is_players_choice(self, id: Id) -> Bool { @names.get(id)?.is_vis_cho
 // Gives somebody a name that they had before, in place of any that they have now, unless that would
 // go against a player who has put a name right since.
 pub fn Cast.restore(edit self, id: Id, name: Name) {
+  claim if (old self).was_mistake(name.text) { identical(self, old self) }
+
   is_taken = @find(name.text) is some(bearer) and @is_players_choice(bearer)
   if is_taken or @was_mistake(name.text) { return }
   _ = @forget(id)
@@ -94,6 +104,9 @@ pub fn Cast.lost_since(self, earlier: Cast) -> List<Text> {
 }
 
 pub fn Cast.name(edit self, tree: Tree, id: Id) -> Text {
+  // She never thinks of a name that has been put right.
+  claim (old self).has_name(id) or not @was_mistake(result)
+
   if @names.get(id) is some(name) { return name.text }
   name = @unused_name(tree.people[id].sex else panic("whoever Vi has to name has a sex"))
   @christen(id, name, is_vis_choice: true)
