@@ -162,4 +162,5 @@
   a parentage to suit more names, or to be rid of a scandal that the old name forced on her.
 - The old name is free for players to use, but Vi never gives it to anybody again. "Undo" doesn't restore
   it, or a name that somebody has been given in putting theirs right, or a guess that goes against the
-  new name. An invention who is left without a name gets a fresh one.
+  new name. An invention who is left without a name gets a fresh one. So does one whom Vi only thought of
+  to suit the new name, once an earlier remark is undone.

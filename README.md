@@ -38,6 +38,7 @@ Leave out the names and she asks for them. Leave out the seed for different stor
 | look | `tree`, `statements`, `caption`, `help` |
 | take back a statement, without using a turn | `take back 4` |
 | take back the latest remark, and let its maker go again | `undo`, `I take that back` |
+| put the name of somebody in the picture right, without using a turn | `Hector is called Walter`, `Hector's name is Walter` |
 | miss a turn, or stop | `pass`, `goodnight` (or the end of input) |
 
 Vi knows great-, grand-, half, step, in-law, by marriage, numbered cousins, removed and twice over.
@@ -57,6 +58,11 @@ the names to forget. The rest keep their numbers, and the tree keeps only what t
 puts back the guesses and names that the remark made her change, unless something has been taken back
 by number since.
 
+Anyone may put a name right, for anybody in the picture but Vi and the players. It isn't a remark, so it
+gets no number and `undo` passes over it: to change it back, put it right again. Vi uses the new name
+from then on, though a statement that she quotes keeps its words. She guesses their sex from it, and
+silently changes any other guess that has to go with that. She won't take a name that's somebody else's.
+
 ## What you can rely on
 A *possible family* is one in which everyone's parents are a married woman and man, each at least 16
 years older, and no marriage is closer than cousins. `src/meaning.stet` says so, and says what makes a
@@ -65,8 +71,9 @@ statement true in one.
 **Checked as you play.** Vi's search isn't proved. Its answers are checked, and it's proved that the
 checks are right and can't be skipped. If one failed, the program would stop. That none does is only
 tested.
-- After every accepted remark, and whenever something is taken back, the tree is a possible family in
-  which every standing statement is true. It's proved that this leaves nobody their own ancestor.
+- After every accepted remark, and whenever something is taken back or a name is put right, the tree is
+  a possible family in which every standing statement is true. It's proved that this leaves nobody their
+  own ancestor.
 - When Vi refuses a remark, no possible family of any size has both it and the statements that she
   cites. For a stranger, that holds whoever they might be. If she runs out of patience before she
   has shown this, she says that she can't decide, and the statements that she lists come with no
@@ -84,6 +91,8 @@ tested.
   whoever had the turn.
 - `take back 4` drops statement 4 and no other of a player's, and leaves the turn alone. `undo` drops at
   most one of a player's. Neither drops statement 1 or 2, or adds any but Vi's own.
+- Putting a name right adds nobody to the picture, takes nobody out, and leaves their order, the
+  statements and the turn as they were.
 - A refusal lists just the statements that were checked as above, each with its own number and words.
   What she has refused is never true in a later tree, while the statements that she cited stand.
 - A remark that's refused, or that she can't decide, leaves the tree as it was. It may still add
@@ -115,6 +124,10 @@ tested.
   that only the statement caused. This is tried on generated evenings. She doesn't search every other
   tree: in one or two tangled evenings in a hundred, she was left with more scandal, or more inventions,
   than if the remark had never been made.
+- The rest of putting a name right: whose she'll change, where she uses it, and the sex that she guesses.
+- That she never goes back to the old name. It's proved that she neither thinks of nor restores a name
+  that's on her list of mistakes, and that none leaves the list. That she comes by a name in no other
+  way is tried on generated evenings.
 - When she has asked whose somebody was, an answer about "he" or "she" that fits them adds no stranger
   to the picture. This is tried on generated evenings.
 
@@ -125,5 +138,6 @@ merged. `tidy` hands invented parts to known relatives, and `fit` keeps the tree
 `scandal`. `family` checks it and keeps it. Before a refusal stands, `family` has an `inquest` go
 through every way that the cited statements could be so, by `deduction` from small `clues`.
 When `retraction` has a statement struck, `unpick` takes out of the tree what the others don't need,
-and `fit` thinks again about the guesses around it.
+and `fit` thinks again about the guesses around it. When `correction` has a name put right, `suit`
+changes the guesses that went with the old one.
 `anecdote`, `answers`, `refusal` and `caption` do the talking.

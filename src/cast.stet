@@ -29,7 +29,9 @@ pub type Cast {
   men: Deck,
 }
   // Vi never forgets that a name was put right.
-  claim every method { every key in old @mistakes { @mistakes.has(key) } }
+  claim every method {
+    every key in old @mistakes { @mistakes.has(key) }
+  }
 
 pub fn Cast.new(edit rng: Rng) -> Cast {
   women = Deck(lore.first_names(:female), edit rng)

@@ -28,6 +28,18 @@ grep -q '^  203\. Vi: "that is Nabx"' out
 } | "$PROGRAM" Ann Ben --seed 1 > out
 grep -q '^Pictured, all alone: Edna' out
 
+# The same evening, with every name put right, to a woman's or a man's, and an undo.
+{
+  cat in
+  awk '{ print $1 " is called " (NR % 3 % 2 ? "Gladys " : "Walter ") $1 "y" }' in
+  echo undo
+} | "$PROGRAM" Ann Ben --seed 1 > out
+[ "$(grep -c "of course. I can't think why" out)" = 200 ] || { echo "expected 200 new names"; exit 1; }
+sed -n '/^WHO ELSE IS PICTURED/,$p' out | tr '\n' ' ' > caption
+pictured=$(grep -o 'N[a-z][a-z]xy (' caption | wc -l)
+[ "$pictured" -eq 199 ] || { echo "the caption has $pictured of 199 new names"; exit 1; }
+if grep -q 'N[a-z][a-z]x[^y]' caption; then echo "the caption has an old name"; exit 1; fi
+
 awk 'BEGIN {
   printf "Tom is my "; for (n = 0; n < 100000; n++) printf "great-"; print "grandfather"
   print "Tom is my 24th cousin"
