@@ -68,46 +68,50 @@ A *possible family* is one in which everyone's parents are a married woman and m
 years older, and no marriage is closer than cousins. `src/meaning.stet` says so, and says what makes a
 statement true in one.
 
-**Checked as you play.** Vi's search isn't proved. Its answers are checked, and it's proved that the
-checks are right and can't be skipped. If one failed, the program would stop. That none does is only
-tested.
+Every promise below is about what Vi took a line to mean, and whom she took it to be about. That step
+is only tested. If she misreads a remark, she still quotes it in full, but keeps only her reading true.
+
+**Checked as you play.** Vi's search isn't proved, so each of its answers is checked. It's proved that
+the checks are right and can't be skipped. A failed check would stop the program, and it's only tested
+that none fails.
 - After every accepted remark, and whenever something is taken back or a name is put right, the tree is
   a possible family in which every standing statement is true. It's proved that this leaves nobody their
   own ancestor.
 - When Vi refuses a remark, no possible family of any size has both it and the statements that she
-  cites. For a stranger, that holds whoever they might be. If she runs out of patience before she
-  has shown this, she says that she can't decide, and the statements that she lists come with no
-  promise.
+  cites. For a stranger, that holds whoever they might be. If she says instead that she can't decide,
+  the statements that she lists come with no promise.
 - She needs every statement that she cites: without any one, some possible family has the remark and
-  the rest. Other statements may stand in its way as well. So a refusal never cites one that has been
-  taken back.
+  the rest. So she never cites one that has been taken back. Others that she doesn't cite may stand in
+  the way as well.
 - The words that she finds for how two people are related, such as "half brother" or "cousin's wife",
-  are true in her tree. That she misses no relationship, and that her sentences use those words
-  rightly, is only tested.
+  are true in her tree. It's only tested that she misses no relationship, and puts those words into
+  the right sentence.
 
 **Proved,** of each reply:
 - No statement is ever renumbered or reworded, no number is used twice, and only `take back` or `undo`
   drops one. An accepted remark becomes the latest, in the words that were typed and under the name of
   whoever had the turn.
-- `take back 4` drops statement 4 and no other of a player's, and leaves the turn alone. `undo` drops at
-  most one of a player's. Neither drops statement 1 or 2, or adds any but Vi's own.
+- `take back 4` drops statement 4, and leaves the turn and the players' other statements alone. `undo`
+  drops at most one of the players' statements. Either may also drop or add statements of Vi's own, but
+  her first two always stay.
 - Putting a name right adds nobody to the picture, takes nobody out, and leaves their order, the
   statements and the turn as they were.
-- A refusal lists just the statements that were checked as above, each with its own number and words.
-  What she has refused is never true in a later tree, while the statements that she cited stand.
+- A refusal lists just the statements that were checked as above, each with its own number and original
+  words. If a name has been put right since, those words may now seem to be about somebody else.
+- What she has refused never becomes true of those people, while the statements that she cited stand.
 - A remark that's refused, or that she can't decide, leaves the tree as it was. It may still add
-  statements of Vi's own, which were true in that tree already. She makes one when a remark names
-  somebody whom she invented.
-- A line that she takes for a question or any other command, or can't follow, or that gets "Who do you
-  mean?", leaves the tree and the statements as they were, and the turn as well unless it's `pass`.
-- A line that ends in a question mark leaves the tree and the statements as they were. That's only
-  tested if other punctuation follows the mark.
+  statements of Vi's own, which were true in that tree already.
+- Only a remark, taking back or putting a name right changes the tree or the statements. Only a remark,
+  `undo` or `pass` moves the turn. A line that she can't follow, or that gets "Who do you mean?", does
+  neither.
+- A line that ends in a question mark leaves the tree and the statements as they were. An ending such
+  as "?!" is only tested.
 
 **Only tested,** which is where the proofs stop:
-- Turning your words into a statement, and telling a remark from any other line. The proofs are about
-  the statement that she took you to mean.
+- Turning your words into a statement, and telling a remark from any other line.
 - Who she takes a stranger, a description or a pronoun for, and that she keeps to the sex that a name
   suggests.
+- That she makes a statement of her own when a remark names somebody whom she invented.
 - What each word for a relative means. The proofs take that from `Term.readings`, which is tested
   against definitions that were written separately.
 - What she says around those facts: people's names, the reason for a refusal, the wording of her own
