@@ -1442,3 +1442,22 @@ test "no line makes Vi panic" (line: Text, words: List<Subject>) {
   var game = Game(["Ann"], 1)
   expect game.reply(words.map(word => copy word.text).join(" ") + line) succeeds
 }
+
+test "my brother Tom's son isn't taken for my brother" {
+  line = each(
+    "that is my brother Tom's son",
+    "that is my uncle Tom's wife",
+    "Joe is Ann's brother Tom's son",
+    "that is a cousin of mine Tom's son",
+    "that is my brother Tom's lodger",
+  )
+  expect reply_without_change(line) == lost_at("Tom")
+}
+
+test "a name on its own, or after a comma, can still follow a relationship" {
+  said = replies(["that is my brother Tom", "that is my sister, Rose's daughter"])
+  expect said[0].starts_with("Oh, that's Tom, looking at the wrong camera. Ann and Tom were both ")
+  expect said[1].starts_with(
+    "Oh, that's Hortense, in the borrowed hat. Ben and Hortense were both born to Rose and Basil, "
+  )
+}
