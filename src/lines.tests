@@ -1,3 +1,9 @@
+import random { Rng }
+import ./hidden { true_remark }
+import ./kin
+import ./samples { Sample, sample_tree }
+import ./tree { Id }
+
 fn show_relative(relative: Relative) -> Text {
   anchor = match relative.anchor {
     :named(name) => name
@@ -189,3 +195,58 @@ test "what isn't understood" {
 expect parse_names("Ann, Ben Lee and cy") == ["Ann", "Ben Lee", "cy"]
 expect parse_names("Ann Ben") == ["Ann", "Ben"]
 expect parse_names("that is Edna's brother") is none
+
+fn name_of(id: Id) -> Text {
+  name = Sample.all[id].name
+  name[..1].upper_ascii() + name[1..]
+}
+
+// A true remark about the sample family, in which `id` is the subject or else the anchor.
+fn tie_of(id: Id, edit rng: Rng, is_anchor: Bool = false) -> hidden.Remark {
+  tree = sample_tree()
+  loop {
+    tie = true_remark(edit rng, tree)
+    if id == (if is_anchor { tie.anchor } else { tie.subject }) { return tie }
+  }
+}
+
+fn word_for(tie: hidden.Remark) -> Text { words.spell(Term { ..tie.word.term, sex: tie.sex }) }
+
+// As in "Eve's aunt" or "an aunt of Eve's".
+fn relationship(tie: hidden.Remark, edit rng: Rng) -> Text {
+  (word, anchor) = (word_for(tie), name_of(tie.anchor))
+  if rng.below(2) == 0 { "{anchor}'s {word}" } else { "a {word} of {anchor}'s" }
+}
+
+// Whether Vi follows a line that's true of this member of the sample family. If she does, each
+// relationship that she has heard in it has to be theirs.
+fn is_followed_truly(line: Str, subject: Id) -> Bool {
+  :remark(remark) = (parse(line) catch _ { return false }) else panic("expected a remark")
+  for heard in remark.traits {
+    :relative(relative) = heard else continue
+    :named(name) = relative.anchor else panic("the line has only names")
+    anchor = Sample.from_name(name.lower_ascii()) else panic("{name} is in the family")
+    expect kin.relatives(sample_tree(), anchor.id(), relative.chain).has(subject)
+  }
+
+  true
+}
+
+test "a relative whom a remark only passes through is never taken for its subject" {
+  var rng = random.new(each(0..40))
+  middle = true_remark(edit rng, sample_tree())
+  last = tie_of(middle.subject, edit rng, is_anchor: true)
+  (between, name) = (relationship(middle, edit rng), name_of(middle.subject))
+  opening = each("that is", "the one in front is", "? is", "that is ?,", "? is 40 and")
+    .replace("?", name_of(last.subject))
+  for way in [
+    "{between} {name}'s {word_for(last)}",
+    "{between} {name.lower_ascii()}'s {word_for(last)}",
+    "{between} Cousin {name}'s {word_for(last)}",
+    "the {word_for(last)} of {name_of(middle.anchor)}'s {word_for(middle)} {name}",
+  ] {
+    _ = is_followed_truly("{opening} {way}", last.subject)
+  }
+
+  expect is_followed_truly("{opening} {name}'s {word_for(last)}", last.subject)
+}
