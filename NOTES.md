@@ -45,6 +45,8 @@
   "?!". Before a word, it's only a pause.
 - A remark is about one person. Vi doesn't follow one that may turn to somebody else, such as "Tom
   married Rose, Edna's sister", "that is Tom and Rose's son" or "he is my uncle and she is 40".
+- When a name with 's comes straight after a relationship, as in "that is my brother Tom's son", Vi says
+  that she lost you at the name. She follows "that is my brother Tom" and "that is my brother, Tom's son".
 - Different names are different people, and capitals don't matter. So "he is Tom" after Vi's "that's
   Hector" adds a second man, and doesn't rename her stranger.
 - These are never names, not even a player's: these, those, both, none, nobody, somebody, someone,

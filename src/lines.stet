@@ -155,6 +155,11 @@ fn read_owner(edit tokens: Tokens) -> Someone? {
   if tokens.eat("'s own|'s") { :named(name) } else { none }
 }
 
+fn sees_named_owner(tokens: Tokens) -> Bool {
+  var ahead = copy tokens
+  read_name(edit ahead) is not none and ahead.sees("'s")
+}
+
 // Reads what follows "a cousin of".
 fn read_object(edit tokens: Tokens) -> Someone? {
   if tokens.eat("mine") { return :me }
@@ -465,6 +470,8 @@ type Ending =
 fn Parser.part(edit self, edit remark: Remark) -> Ending? {
   start = @tokens.at
   if @attempt((edit parser) => parser.traits()) is some(traits) {
+    // "My brother Tom's son" isn't "my brother, Tom's son".
+    if traits[0] is :relative(_) and sees_named_owner(@tokens) { return none }
     remark.traits.append(traits)
     return ending_of(@tokens.read_since(start))
   }

@@ -9,7 +9,7 @@ pub fn Token.new(text: Str, is_plural: Bool = false) -> Token {
 }
 
 pub type Tokens {
-  words: List<Token>,
+  words: Frozen<List<Token>>,  // so that it costs little to look ahead in a copy
   pub at: Size = 0,
   pub readonly rejected: Size? = none,  // the position of the first word that was rejected
 }
@@ -55,7 +55,7 @@ pub fn Tokens.new(line: Str, split: fn(Str) -> List<Token>) -> Tokens {
   }
 
   if words.last()?.key == "," { words.pop() }
-  Tokens { words }
+  Tokens { words: Frozen.of(words) }
 }
 
 pub fn Tokens.is_done(self) -> Bool { @at >= @words.size }
