@@ -1461,3 +1461,42 @@ test "a name on its own, or after a comma, can still follow a relationship" {
     "Oh, that's Hortense, in the borrowed hat. Ben and Hortense were both born to Rose and Basil, "
   )
 }
+
+test "a second person after 'and' isn't folded into the first" {
+  line = each(
+    "Joe married my mother and my aunt",
+    "that is my aunt and her daughter",
+    "Tom is married to Rose and her sister",
+    "that is my cousin and his wife",
+    "Tom married Rose, and a cousin of mine",
+    "Tom is 40 and his son",
+  )
+  expect reply_without_change(line + each("", "?")) == one_at_a_time
+}
+
+test "after 'and is' or 'and also', or any other 'and', a relationship is still the subject's" {
+  line = each(
+    "that is my aunt and Edna's daughter",
+    "that is my aunt and is her daughter",
+    "that is my aunt and also her daughter",
+    "that is my aunt and the daughter of her",
+    "Tom married Rose and is Edna's brother",
+    "Tom married Rose and also Edna's brother",
+    "Tom married Rose and is Edna's brother and my uncle",
+    "Joe married my mother and married my aunt",
+    "Rose is my aunt and married her cousin",
+  )
+  expect last_reply([line]).starts_with("Oh, that's ")
+}
+
+test "a line about two people that loses Vi anyway gets no 'One at a time'" {
+  (line, word) = each(
+    ("that is Tom and his wife", "his"),
+    ("Tom married Rose and Mary", "Mary"),
+    ("Tom married Rose and her lodger", "lodger"),
+    ("Tom married Rose and her sister apparently", "apparently"),
+    ("Tom married nobody and my aunt", "nobody"),
+    ("that is someone's aunt and her daughter", "someone"),
+  )
+  expect reply_without_change(line) == lost_at(word)
+}
