@@ -201,6 +201,10 @@ fn name_of(id: Id) -> Text {
   name[..1].upper_ascii() + name[1..]
 }
 
+fn id_of(name: Str) -> Id {
+  (Sample.from_name(name.lower_ascii()) else panic("{name} is in the family")).id()
+}
+
 // A true remark about the sample family, in which `id` is the subject or else the anchor.
 fn tie_of(id: Id, edit rng: Rng, is_anchor: Bool = false) -> hidden.Remark {
   tree = sample_tree()
@@ -219,14 +223,13 @@ fn relationship(tie: hidden.Remark, edit rng: Rng) -> Text {
 }
 
 // Whether Vi follows a line that's true of this member of the sample family. If she does, each
-// relationship that she has heard in it has to be theirs.
+// relationship that she has heard in it has to be theirs. "Her" or "his" is meant to be them, too.
 fn is_followed_truly(line: Str, subject: Id) -> Bool {
   :remark(remark) = (parse(line) catch _ { return false }) else panic("expected a remark")
   for heard in remark.traits {
     :relative(relative) = heard else continue
-    :named(name) = relative.anchor else panic("the line has only names")
-    anchor = Sample.from_name(name.lower_ascii()) else panic("{name} is in the family")
-    expect kin.relatives(sample_tree(), anchor.id(), relative.chain).has(subject)
+    anchor = if relative.anchor is :named(name) { id_of(name) } else { subject }
+    expect kin.relatives(sample_tree(), anchor, relative.chain).has(subject)
   }
 
   true
@@ -249,4 +252,35 @@ test "a relative whom a remark only passes through is never taken for its subjec
   }
 
   expect is_followed_truly("{opening} {name}'s {word_for(last)}", last.subject)
+}
+
+test "of two people whom the subject married, the second is never taken for the subject" {
+  var rng = random.new(each(0..10))
+  subject = each(Sample.bea, Sample.gus).id()
+  spouses = sample_tree().spouses(subject)
+  first = each(name_of(spouses[0]), relationship(tie_of(spouses[0], edit rng), edit rng))
+  opening = each("? married", "? is married to", "that is ?, who married", "? is 40 and married")
+    .replace("?", name_of(subject))
+  joint = each(" and", ", and", " and, oh,")
+  second = relationship(tie_of(spouses[1], edit rng), edit rng)
+  expect not is_followed_truly("{opening} {first}{joint} {second}", subject)
+  expect parse("{opening} {first}{joint} {second}") fails Confusion.several
+
+  own = relationship(tie_of(subject, edit rng), edit rng)
+  for more in ["is {own}", "was {own}", "also {own}", "married {second}"] {
+    expect is_followed_truly("{opening} {first}{joint} {more}", subject)
+  }
+}
+
+test "a relative who is pointed out along with the subject is never taken for the subject" {
+  var rng = random.new(each(0..20))
+  subject = true_remark(edit rng, sample_tree()).subject
+  said = each(relationship(tie_of(subject, edit rng), edit rng), "40", "born in 1890")
+  opening = each("that is", "the one in front is", "that is {name_of(subject)},")
+  line = "{opening} {said}{each(" and", ", and")}"
+  pronoun = if Sample.all[subject].sex == :female { "her" } else { "his" }
+  other = "{pronoun} {word_for(tie_of(subject, edit rng, is_anchor: true))}"
+  expect not is_followed_truly("{line} {other}", subject)
+  expect parse("{line} {other}") fails Confusion.several
+  expect is_followed_truly("{line} {relationship(tie_of(subject, edit rng), edit rng)}", subject)
 }
