@@ -39,6 +39,10 @@
   gives its subject a plural relationship, even if it's typed in place of the players' names. It counts
   as a line that she can't follow. She does follow "Tom and Rose are cousins", "they are my cousin"
   and "Joe is my grandparents' son".
+- She says the same when a relationship comes straight after "and", and either begins with "her" or "his",
+  or is next after "married" or "married to" and a person: "that is my aunt and her daughter", "Joe married
+  my mother and my aunt". With "is" or "also" after the "and", it's about the subject, and so is "that is
+  my aunt and Edna's daughter". If she's lost anyway, as in "that is Tom and his wife", she says that.
 - Vi says only "Are you asking me or telling me, dear?" to a line that would be a remark, take one
   back or put a name right, but ends in a question mark, even if it's typed in place of the players'
   names. It counts as a line that she can't follow. Other punctuation may come after the mark, as in

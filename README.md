@@ -42,8 +42,9 @@ Leave out the names and she asks for them. Leave out the seed for different stor
 | miss a turn, or stop | `pass`, `goodnight` (or the end of input) |
 
 Vi knows great-, grand-, half, step, in-law, by marriage, numbered cousins, removed and twice over.
-Point people out one at a time: she won't take `those are Edna's parents`, `they are Edna's sons` or
-`Tom married Rose, Edna's sister`. Nor will she take a remark that ends in a question mark, such as
+Point people out one at a time: she won't take `those are Edna's parents`, `they are Edna's sons`,
+`Tom married Rose, Edna's sister`, `Joe married my mother and my aunt`, `that is my aunt and her daughter`
+or `that is my brother Tom's son`. Nor will she take a remark that ends in a question mark, such as
 `Tom is my uncle?`
 
 An unfamiliar word where a name belongs is taken for one, so `whoever is Edna's brother` adds a man

@@ -679,7 +679,7 @@ test "no question changes anything, however it begins" {
 }
 
 test "a remark about a man whom nobody has mentioned changes nothing" {
-  line = each("that is his son", "Tom is Araminta's brother and his son", "he is also my uncle")
+  line = each("that is his son", "Tom is Araminta's brother and is his son", "he is also my uncle")
   var game = Game(["Ann", "Ben"], 1)
   _ = game.reply("Rose is Edna's sister")
   before = copy game.vi.evening

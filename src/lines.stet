@@ -177,6 +177,7 @@ type Parser {
   awaited: List<Sex>,
   furthest: Size = 0,
   is_about_several: Bool = false,
+  has_second_person: Bool = false,  // "my aunt and her daughter"
 }
 
 fn Parser.attempt<T>(edit self, read: fn(edit Parser) -> T? fails words.Misuse) -> T? {
@@ -464,7 +465,8 @@ fn Parser.remark(edit self) -> Line? {
 type Ending =
   | subjects_name
   | subjects_trait
-  | somebody_else  // "married Rose"
+  | spouse         // "married Rose"
+  | somebody_else  // "older than Rose"
 
 // Reads one thing that a remark says of its subject, or else who they are.
 fn Parser.part(edit self, edit remark: Remark) -> Ending? {
@@ -490,7 +492,8 @@ fn Parser.part(edit self, edit remark: Remark) -> Ending? {
 
 // "A cousin of Rose" ends with Rose, but "a cousin of Rose's" is still about the cousin.
 fn ending_of(said: [Token]) -> Ending {
-  others = said.count(word => word.key is "of" | "to" | "married" | "than")
+  if said[0].key == "married" { return :spouse }
+  others = said.count(word => word.key is "of" | "to" | "than")
   is_possessive = said[said.size - 1].key is "'s" | "mine" | "yours" | "hers" | "his"
   if others > Int(is_possessive) { :somebody_else } else { :subjects_trait }
 }
@@ -510,12 +513,24 @@ fn Parser.goes_on_about_subject(edit self, edit remark: Remark, ending: Ending) 
 
   has_verb = @tokens.eat(verbs)
   has_also = @tokens.eat("also")
-  has_pronoun or match ending {
+  if has_pronoun { return true }
+
+  is_bare_and = joint.has("and") and not has_verb and not has_also
+  if is_bare_and and (ending == :spouse or @tokens.sees("her|his")) and @sees_relationship() {
+    @has_second_person = true
+  }
+
+  match ending {
     :subjects_trait => true
-    :subjects_name => not joint.has("and") or has_verb or has_also  // not "Tom and Rose's son"
-    :somebody_else =>
+    :subjects_name => not is_bare_and  // not "Tom and Rose's son"
+    :spouse | :somebody_else =>
       joint.has("and") or (not joint.has("who") and (has_also or sees_adjective(@tokens)))
   }
+}
+
+fn Parser.sees_relationship(self) -> Bool {
+  var ahead = copy self
+  (ahead.phrases() is not none) catch _ { true }  // "my half mother"
 }
 
 // Whether words such as "aged 40" come next, which can't stand for a person as "my aunt" can.
@@ -531,7 +546,8 @@ fn Remark.is_meant_by_pronoun(self, sex: Sex, ending: Ending) -> Bool {
 
   // After a relationship between two names, it could as well be the other.
   if @is_related() and not @is_nameless() { return false }
-  if @apparent_sex() is some(apparent) { apparent == sex } else { ending != :somebody_else }
+  if @apparent_sex() is some(apparent) { return apparent == sex }
+  ending is :subjects_name | :subjects_trait
 }
 
 fn Remark.is_nameless(self) -> Bool { @subject is none | some(:recent(_)) }
@@ -627,6 +643,7 @@ pub fn parse(text: Str, awaited: [Sex] = []) -> Line {
 
   if line is not none and parser.is_about_several { fail Confusion.several }
   if line is some(found) and parser.tokens.rejected is none {
+    if parser.has_second_person { fail Confusion.several }
     if found.reach() > longest_reach { fail Confusion.too_far }
     if found.is_telling() and ends_in_question_mark(text) { fail Confusion.asked }
     return found

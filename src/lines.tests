@@ -114,7 +114,11 @@ test "a remark that goes on about its subject says both things" {
     (", aged 40", "aged(40)"),
     (", 40 years old", "aged(40)"),
   )
-  expect gist("{subject} {said}{more}") == "{gist("{subject} {said}")}, {meant}"
+  if said == "married to Rose" and more == " and my cousin" {
+    expect parse("{subject} {said}{more}") fails Confusion.several
+  } else {
+    expect gist("{subject} {said}{more}") == "{gist("{subject} {said}")}, {meant}"
+  }
 }
 
 test "a description is kept, and may give the sex" {
