@@ -1500,3 +1500,36 @@ test "a line about two people that loses Vi anyway gets no 'One at a time'" {
   )
   expect reply_without_change(line) == lost_at(word)
 }
+
+test "a marriage between a description and 'is' is made true" {
+  said = replies([
+    "the man with the tuba married Edna and is my uncle",
+    "who is Edna's husband?",
+    "Hector is Edna's brother",
+    "caption",
+  ])
+  expect said[0].starts_with(
+    "Oh, that's Hector, the man with the tuba. Edna married Hector. Ann's mother was Araminta, "
+  )
+  expect said[1] == "That would be Hector."
+  expect said[2].lines()[1..]
+    == [`  3. Ann, of Hector: "the man with the tuba married Edna and is my uncle"`]
+  expect said[3].contains("Hector (the man with the tuba), Edna's husband and Ann's uncle.")
+}
+
+test "a name or a relationship between a description and 'is' is made true" {
+  said = replies([
+    "the man in the hat, Tom, is my uncle",
+    "the lady with the fan, my aunt, is Rose",
+    "the tall, thin man is Tom's son",
+    "caption",
+  ])
+  expect said[3].contains(
+    ": Tom (the man in the hat), Ann's uncle; Edna (in the middle), whom nobody has claimed; Rose (the lady with the fan), Ben's aunt; and Hector (the tall, thin man), Tom's son and Ann's cousin.\n"
+  )
+}
+
+test "Vi's own words still mean their person when more comes before 'is'" {
+  said = each(", my aunt, is 40", ", aged 40, is my aunt", " married Tom and is my aunt")
+  expect after_tom_and_rose("the woman in the borrowed hat{said}").starts_with("Why, that's Rose, ")
+}
