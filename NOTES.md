@@ -66,6 +66,9 @@
   it was taken. Someone who is only named as a relative isn't.
 - A description that's used again, word for word, means the same person, unless the remark names
   another. "That" or "this" with one word, as in "that man", only points, and isn't a description.
+- Vi is lost at "the man who married Edna is Tom", "the man married to Edna is Tom" and "the man in the
+  hat, Tom is my uncle", which may turn to somebody else. "The married couple" and "the man between Tom,
+  Rose and Edna" are descriptions.
 - "The man", "that lady", "the one", "the person" or the like, followed by just the words that Vi has
   used for somebody, means that person, as if they had been named. It doesn't if she takes them for the
   other sex than the noun's, if the remark names another, or if a player has used that description

@@ -47,6 +47,12 @@ Point people out one at a time: she won't take `those are Edna's parents`, `they
 or `that is my brother Tom's son`. Nor will she take a remark that ends in a question mark, such as
 `Tom is my uncle?`
 
+A description ends at its verb, at "married" and a person, or at a comma that's followed by just a name,
+a relationship or an age, and it never ends in a comma. Vi makes the rest true, or says that she's lost.
+So she hears all of `the man in the hat, Tom, is my uncle` and `the man with the tuba married Edna and is
+my uncle`, while `the tall, thin man` and `the man with my uncle` are only descriptions. After the comma,
+a name that isn't a common one needs its capital, or she takes it for a word like "smiling".
+
 An unfamiliar word where a name belongs is taken for one, so `whoever is Edna's brother` adds a man
 called Whoever, until somebody says `undo`. She does know that words such as nobody, someone, where
 and which aren't names. She passes over maybe, perhaps, okay, yes and the like, and "that's right"

@@ -178,6 +178,7 @@ type Parser {
   furthest: Size = 0,
   is_about_several: Bool = false,
   has_second_person: Bool = false,  // "my aunt and her daughter"
+  is_in_aside: Bool = false,        // between a description and its verb, as in ", my uncle, is"
 }
 
 fn Parser.attempt<T>(edit self, read: fn(edit Parser) -> T? fails words.Misuse) -> T? {
@@ -284,7 +285,7 @@ fn read_sex(edit tokens: Tokens) -> Sex? {
   none
 }
 
-// Reads "man with the ferret", if that's one of Vi's poses and the verb comes next.
+// Reads "man with the ferret", if that's one of Vi's poses.
 fn read_pose(edit tokens: Tokens) -> Pose? {
   sex: Sex? = if tokens.eat("one|person|figure|child|kid|baby") {
     none
@@ -298,9 +299,7 @@ fn read_pose(edit tokens: Tokens) -> Pose? {
 
   tokens.eat(",")
   poses = lore.poses() + [lore.ednas_pose]
-  pose = try poses.first_where(each => tokens.eat(each.replace("'s", " 's")))
-  tokens.eat(",")
-  if tokens.sees("married|{verbs}") { Pose { words: pose, sex } } else { none }
+  Pose { words: try poses.first_where(each => tokens.eat(each.replace("'s", " 's"))), sex }
 }
 
 // After one of these, a noun is no longer the person who is being described.
@@ -329,14 +328,70 @@ pub fn with_name(description: Str, mistake: Str, name: Str) -> Text {
   text.trim()
 }
 
-// Reads "the man in the bowler hat", from its second word up to the verb.
+fn Parser.sees_end_of_description(self) -> Bool {
+  var ahead = copy self
+  has_comma = ahead.tokens.eat(",")
+  ahead.tokens.sees(verbs) or ahead.sees_marriage() or (has_comma and ahead.sees_aside())
+}
+
+// Whether "married" and a person come next, as they don't in "the married couple".
+fn Parser.sees_marriage(self) -> Bool {
+  var ahead = copy self
+  if not ahead.tokens.eat("married") { return false }
+  if ahead.tokens.sees("to|{determiners}") or ahead.sees_relationship() { return true }
+  someone = read_someone(edit ahead.tokens) else return false
+  not is_plain_word(someone) or @tokens.follows("who") or ahead.tokens.sees("and|, and")
+}
+
+// Whether nothing but names, relationships and ages come before the next comma or verb.
+fn Parser.sees_aside(self) -> Bool {
+  var ahead = Parser { ..self, is_in_aside: true }
+  {
+    while ahead.skip_detail() {
+      if ahead.tokens.sees(",|married|{verbs}") or ahead.tokens.follows("'s") { return true }
+    }
+
+    if ahead.tokens.at == @tokens.at { return false }
+
+    // "The man between my aunt, my uncle and my son is Tom" has only a list.
+    while ahead.tokens.eat("and") and ahead.attempt((edit parser) => parser.traits()) is not none {}
+    (ahead.tokens.follows("and") or ahead.tokens.eat(",")) and ahead.tokens.sees(verbs)
+  } catch _ {
+    true  // ", my half mother,"
+  }
+}
+
+// Reads a name, a relationship or an age, or as much of a relationship as Vi can follow.
+fn Parser.skip_detail(edit self) -> Bool {
+  if @tokens.sees("married") { return false }
+  if @attempt((edit parser) => parser.traits()) is some(traits) { return traits[0] is not :sex(_) }
+  if @identity() is some(someone) { return someone is :named(_) | :me | :vi }
+  start_of_chain = @attempt((edit parser) => {
+    while parser.attempt((edit ahead) => ahead.phrase_of()) is not none {}
+    _ = try read_owner(edit parser.tokens)
+    read_phrase(edit parser.tokens)
+  })
+
+  start_of_chain is not none
+}
+
+// Reads "the man in the bowler hat", from its second word on.
 fn Parser.description(edit self, edit remark: Remark) {
   start = @tokens.at - 1
-  var text = "the", has_noun = false, past_pose = copy @tokens
-  remark.pose = read_pose(edit past_pose)
+  var text = "the", has_noun = false, past_pose = copy self
+  pose = read_pose(edit past_pose.tokens)
+  if past_pose.tokens.sees("married|, married") or past_pose.sees_end_of_description() {
+    remark.pose = pose
+  }
+
   while @tokens.peek() is some(word) {
     // A pose may have what looks like a verb, as "in somebody else's coat" does.
-    is_over = if remark.pose is none { @tokens.sees(verbs) } else { @tokens.at == past_pose.at }
+    is_over = if remark.pose is none {
+      @sees_end_of_description()
+    } else {
+      @tokens.at == past_pose.tokens.at
+    }
+
     if is_over { break }
     if not has_noun and read_sex(edit @tokens) is some(sex) {
       remark.traits.push(:sex(sex))
@@ -354,7 +409,10 @@ fn Parser.description(edit self, edit remark: Remark) {
   if text != "the" and not is_gesture { remark.description = text }
 }
 
-// Reads as far as the verb.
+// These belong with a "married" that follows, and would leave a description unfinished.
+const loose_ends = "the|a|that|and|also|has|had|got|once|then|later"
+
+// Reads as far as the verb, or as far as an aside that comes before it.
 fn Parser.opening(edit self) -> Remark? {
   var remark = Remark {}
   if @tokens.eat("i'm") { return Remark { subject: :me } }
@@ -363,10 +421,14 @@ fn Parser.opening(edit self) -> Remark? {
     remark.traits = try @traits_of_subject(anchor, phrases)
   } else if @tokens.eat("that|this|there|here|it|the") {
     remark.is_pointed_at = true
+    can_marry = @tokens.follows("that|this|the")  // not "it seems Tom married Rose"
     @description(edit remark)
 
     // In "the man who is …", the verb is part of the description.
     if @tokens.follows("who") { return none }
+    if @tokens.sees("married") and (not can_marry or @tokens.follows(loose_ends)) { return none }
+    @is_in_aside = @tokens.eat(",") and not @tokens.sees(verbs)
+    if @is_in_aside { return remark }
   } else {
     remark.subject = try read_someone(edit @tokens)
     if remark.subject is some(:recent(some(sex))) { remark.traits.push(:sex(sex)) }
@@ -408,14 +470,17 @@ fn Parser.traits(edit self) -> List<Trait>? {
   [:aged(age)]
 }
 
+fn is_plain_word(someone: Someone) -> Bool {
+  someone is :named(name) and not is_capitalized(name) and lore.seems(name) is none
+}
+
 // Reads who a stranger is, as in "that is Edna". Any word would do as a name, so an unfamiliar one
-// needs a capital, or a comma after it.
+// needs a capital, or a comma after it. In an aside, every word may have a comma.
 fn Parser.identity(edit self) -> Someone? {
+  is_in_aside = @is_in_aside
   @tokens.attempt((edit ahead) => {
     someone = try read_someone(edit ahead)
-    is_plain_word =
-      someone is :named(name) and not is_capitalized(name) and lore.seems(name) is none
-    if is_plain_word and not ahead.sees(",") { none } else { someone }
+    if is_plain_word(someone) and (is_in_aside or not ahead.sees(",")) { none } else { someone }
   })
 }
 
@@ -513,7 +578,9 @@ fn Parser.goes_on_about_subject(edit self, edit remark: Remark, ending: Ending) 
 
   has_verb = @tokens.eat(verbs)
   has_also = @tokens.eat("also")
-  if has_pronoun { return true }
+  ends_aside = @is_in_aside and has_verb and joint == [","]
+  if has_verb { @is_in_aside = false }
+  if has_pronoun or ends_aside { return true }
 
   is_bare_and = joint.has("and") and not has_verb and not has_also
   if is_bare_and and (ending == :spouse or @tokens.sees("her|his")) and @sees_relationship() {

@@ -399,5 +399,8 @@ test "a list of the relatives around somebody is part of their description" {
 
 test "a word that only describes somebody doesn't become their name" {
   expect parse("the man in the hat, my uncle, smiling, is 40") fails Confusion.lost_at("smiling")
-  expect parse(each("that will do, Vi", "the man in the hat, Tom")) fails Confusion.lost_at(none)
+}
+
+test "a line that only begins as a description does is no remark" {
+  expect parse(each("that will do, Vi", "it seems Tom married Rose")) fails Confusion.lost_at(_)
 }

@@ -61,7 +61,11 @@ pub fn Tokens.new(line: Str, split: fn(Str) -> List<Token>) -> Tokens {
 pub fn Tokens.is_done(self) -> Bool { @at >= @words.size }
 pub fn Tokens.peek(self) -> Token? { @words.get(@at) }
 pub fn Tokens.has(self, key: Str) -> Bool { @words.any(word => word.key == key) }
-pub fn Tokens.follows(self, key: Str) -> Bool { @words.get(@at - 1)?.key == key }
+
+// Whether the last word that was read is one of these, which are written as in "has|had".
+pub fn Tokens.follows(self, keys: Str) -> Bool {
+  @words.get(@at - 1) is some(word) and keys.split('|').has(word.key)
+}
 
 pub fn Tokens.read_since(self, start: Size) -> [Token] { @words[start..@at] }
 
