@@ -209,3 +209,60 @@ test "Edna's name can be put right, even in the help" {
 test "the help says how to put a name right" {
   expect last_reply("help").contains(each("Tom is called Walter", "Tom's name is Walter"))
 }
+
+test "a quoted statement says who its Tom is now" {
+  said = replies(
+    "Tom is Edna's brother|Tom is called Joe|Tom is Edna's husband|Joe is Edna's father|statements"
+  )
+  noted = `  3. Ann: "Tom is Edna's brother" (Tom is now Joe)`
+  expect said[3].lines()[1..] == [noted]
+  expect said[4].lines()[2..] == [noted, `  4. Ben: "Tom is Edna's husband"`]
+}
+
+test "a note has only the latest name, goes if it's put back, and stays on what's rubbed out" {
+  said = replies(
+    "Tom is Edna's father|Tom is called Sam|Sam is called Joe|Edna is called Mabel|statements|Mabel is called Edna|take back 3"
+  )
+  expect said[4].lines() == [
+    `  1. Vi: "I am Ann's great-aunt"`,
+    `  2. Vi: "that is Edna" (Edna is now Mabel)`,
+    `  3. Ann: "Tom is Edna's father" (Tom is now Joe, Edna is now Mabel)`,
+  ]
+  expect said[6].lines()[1..]
+    == [`  3. Ann: "Tom is Edna's father" (Tom is now Joe)`, "Forget Joe and Araminta."]
+}
+
+test "a note has each name once, in the order of the words, with Vi's capitals" {
+  (line, note) = each(
+    ("Edna's brother is Tom", " (Edna is now Mabel, Tom is now Joe)"),
+    ("that is Edna's brother Tom, older than Edna", " (Edna is now Mabel, Tom is now Joe)"),
+    (
+      "TOM is aunt edna's brother and tom's cousin's cousin",
+      " (Tom is now Joe, Edna is now Mabel)",
+    ),
+    ("the man behind Edna, Tom, is Edna's brother", " (Tom is now Joe, Edna is now Mabel)"),
+    ("the man behind Edna is Tom", " (Tom is now Joe)"),
+    ("he is also her brother", ""),
+  )
+  expect last_reply("tom is 40|{line}|Tom is called joe|Edna is called Mabel|statements")
+    .ends_with(": \"{line}\"{note}")
+}
+
+test "a name that's put back with other capitals gets no note" {
+  expect last_reply("Tom is 40|Tom is called Joe|Joe is called TOM|statements")
+    .ends_with(`  3. Ann: "Tom is 40"`)
+}
+
+test "Vi's own statements get notes" {
+  (lines, listed) = each(
+    (
+      "{half_brother}|that is Hector|Hector is called Walter|Edna is called Mabel",
+      `  4. Vi: "Hector is Edna's father" (Hector is now Walter, Edna is now Mabel)`,
+    ),
+    (
+      "Tom is 40|Joe is Tom's son|take back 3|Tom is called Sam",
+      `  5. Vi: "that is Tom" (Tom is now Sam)`,
+    ),
+  )
+  expect last_reply("{lines}|statements").lines().has(listed)
+}

@@ -64,3 +64,13 @@ test "the command line" with scenarios {
     expect run_command("").exit_code == 0
   })
 }
+
+test "a note wraps with its statement" with scenarios {
+  with_tool(() => {
+    run = run_command(
+      "Ann --seed 1",
+      input: "Tom is Edna's second cousin twice removed, aged 40\nTom is called Joe\nEdna is called Mabel\nstatements\n",
+    )
+    expect run.stdout.contains(", aged 40\" (Tom is now\n     Joe, Edna is now Mabel)\n")
+  })
+}
