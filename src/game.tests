@@ -1438,6 +1438,58 @@ test "in a rambling evening, a name that's put right stays so, and Vi never goes
   }
 }
 
+// The names in some words, in order, each with the person who has it now.
+fn Game.people_named(self, words: Str) -> List<(Text, Id)> {
+  var named = List<(Text, Id)>()
+  for word in words.words() {
+    name = word.trim_suffix(",").trim_suffix("'s")
+    if @vi.evening.cast.find(name) is some(id) { named.push_unique((name, id)) }
+  }
+
+  named
+}
+
+// Reads each statement in a reply as a player would. Its names have to lead to the people who had
+// them when it was made, and its note may say no more than it takes for that.
+fn Game.expect_clear(self, reply: [Text], meant: [List<(Text, Id)>]) {
+  for row in reply.filter(each => each.starts_with("  ") and each.has('"')) {
+    number = row.trim().cut('.').0.to_int() else panic("a statement has a number")
+    changes = meant[number - 1].filter_map(((name, id)) => {
+      if @vi.evening.cast.find(name) == id { return none }
+      "{name} is now {@vi.evening.cast.names[id].text}"
+    })
+
+    expect row.cut_last('"').1 == if changes.is_empty() { "" } else { " ({changes.join(", ")})" }
+  }
+}
+
+test "in a rambling evening, a name in a listed statement always leads to the person it meant" {
+  var rng = random.new(each(0..30)), game = Game(["Ann", "Sam"], rng.below(1000))
+  var meant = game.vi.evening.quotes.map(quote => game.people_named(quote.words))
+  for _ in 0..30 {
+    (before, known) = (copy game, game.known_names())
+    face = game.vi.name(game.vi.evening.pictured[rng.below(game.vi.evening.pictured.size)])
+    line = match rng.below(12) {
+      0 => one_of("undo|take back {rng.below(meant.size + 1)}", edit rng)
+      1..=4 => "{face} is called {one_of("Edna|{new_names}", edit rng)}"
+      5 | 6 => any_line(edit rng, known)
+      7 => "{face}'s cousin is {one_of(new_names, edit rng)}"
+      else => sexless_line(edit rng, known)
+    }
+
+    reply = game.reply(line)
+    meant.append(game.vi.evening.quotes[meant.size..].map(quote => game.people_named(quote.words)))
+    if reply[0].starts_with("Very well") {
+      before.expect_clear(reply, meant)
+    } else {
+      game.expect_clear(reply, meant)
+    }
+
+    listed = game.reply("statements")
+    game.expect_clear(listed, meant)
+  }
+}
+
 test "no line makes Vi panic" (line: Text, words: List<Subject>) {
   var game = Game(["Ann"], 1)
   expect game.reply(words.map(word => copy word.text).join(" ") + line) succeeds
