@@ -1,11 +1,7 @@
 # Notes
 
 ## Open questions about the spec
-- **What if the new name is somebody else's?** Different names are different people, so here "Hector is
-  called Edna" gets "I have somebody else down as Edna, dear.", and changes nothing. That's so even if
-  the other is one of Vi's inventions.
-- **Should a statement's own words show a name that has been put right?** Here they don't, because of
-  rules 4 and 12. So Vi still quotes "Rsoe is my aunt", and her own "Hector is Edna's father".
+None.
 
 ## Rules that must always hold
 1. Nobody becomes their own ancestor.
@@ -30,6 +26,8 @@
     and words. No number is ever used again.
 13. Putting a name right adds nobody to the picture, and takes nobody out of it.
 14. Vi never goes back to a name that has been put right, of her own accord.
+15. A name in a listed statement means the person who has it now, unless it's inside a description or
+    the note says who is meant.
 
 ## Other rules
 - The evening opens with two statements of Vi's: she is the first player's great-aunt, and Edna is a
@@ -162,6 +160,12 @@
 - These change nothing, and the first that applies is her reply. Somebody unknown gets "I don't believe
   we've had any Zed, dear." Vi, a player (even as "I" or "you") or anybody who isn't in the picture gets
   "I only put names to faces, dear." The name that they have, whatever its capitals, gets "Quite right."
+- Different names are different people, so "Hector is called Edna" gets "I have somebody else down as
+  Edna, dear.", and changes nothing. That's so even if the other is one of Vi's inventions.
+- Wherever a statement is listed, Vi's own too, it keeps its words and is followed by a note: "(Tom is
+  now Joe, Edna is now Mabel)". That has each name in the words whose person is now called something else,
+  once, in the order of the words, with Vi's capitals and only the latest name. A name that's put back
+  gets none, and nor does one inside a description. What's rubbed out has the note that it had just before.
 - Vi uses the new name everywhere but in a statement's quoted words. That includes "Ann, of Walter", the
   help's Edna, and a player's description such as "the man behind Hector", which then picks out its
   person either way. There, a name needs its capital unless it comes straight after "behind" or the like.

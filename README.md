@@ -67,7 +67,8 @@ by number since.
 
 Anyone may put a name right, for anybody in the picture but Vi and the players. It isn't a remark, so it
 gets no number and `undo` passes over it: to change it back, put it right again. Vi uses the new name
-from then on, though a statement that she quotes keeps its words. She guesses their sex from it, and
+from then on. A statement that she quotes keeps its words, and gets a note such as "(Hector is now
+Walter)", unless the name is only in a description. She guesses their sex from the new name, and
 silently changes any other guess that has to go with that. She won't take a name that's somebody else's.
 
 ## What you can rely on
@@ -104,7 +105,7 @@ that none fails.
 - Putting a name right adds nobody to the picture, takes nobody out, and leaves their order, the
   statements and the turn as they were.
 - A refusal lists just the statements that were checked as above, each with its own number and original
-  words. If a name has been put right since, those words may now seem to be about somebody else.
+  words. What a note after those words says, and when there is one, is only tested.
 - What she has refused never becomes true of those people, while the statements that she cited stand.
 - A remark that's refused, or that she can't decide, leaves the tree as it was. It may still add
   statements of Vi's own, which were true in that tree already.
@@ -136,6 +137,8 @@ that none fails.
   tree: in one or two tangled evenings in a hundred, she was left with more scandal, or more inventions,
   than if the remark had never been made.
 - The rest of putting a name right: whose she'll change, where she uses it, and the sex that she guesses.
+- That a name in a listed statement means whoever has it now, unless it's in a description or the note
+  says who is meant. This is tried on generated evenings.
 - That she never goes back to the old name. It's proved that she neither thinks of nor restores a name
   that's on her list of mistakes, and that none leaves the list. That she comes by a name in no other
   way is tried on generated evenings.

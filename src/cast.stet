@@ -124,7 +124,7 @@ fn Cast.unused_name(edit self, sex: Sex) -> Text {
   }
 }
 
-fn capitalized(text: Str) -> Text {
+pub fn capitalized(text: Str) -> Text {
   first = text.char_list().first() else return ""
   "{unicode.title_char(first)}{text[first.utf8_size()..]}"
 }

@@ -237,7 +237,7 @@ test "a note has each name once, in the order of the words, with Vi's capitals" 
     ("Edna's brother is Tom", " (Edna is now Mabel, Tom is now Joe)"),
     ("that is Edna's brother Tom, older than Edna", " (Edna is now Mabel, Tom is now Joe)"),
     (
-      "TOM is aunt edna's brother and tom's cousin's cousin",
+      "TOM is Aunt EDNA's brother and tom's cousin's cousin",
       " (Tom is now Joe, Edna is now Mabel)",
     ),
     ("the man behind Edna, Tom, is Edna's brother", " (Tom is now Joe, Edna is now Mabel)"),

@@ -2,7 +2,7 @@
 import random { Rng }
 import unicode
 import ./carry_over { Fitted }
-import ./cast { Cast }
+import ./cast { Cast, capitalized }
 import ./facts { Fact, Statement }
 import ./family { Family, Verdict, is_fair }
 import ./kin { Term }
@@ -26,6 +26,7 @@ pub const opening_statements = 2
 pub data Quote {
   speaker: Id,
   words: Text,
+  names: List<(Text, Id)>,  // who had each name in the words, leaving out a description's
   subject: Id,
   is_unnamed: Bool = false,       // the words don't name the subject
   is_newcomer: Bool = false,      // the statement brought its subject in
@@ -87,8 +88,9 @@ pub fn Evening.new(names: [Text], seed: Int) -> Evening {
     vi,
     [:related(vi, players[0], [great_aunt])],
     "I am {evening.name(players[0])}'s great-aunt",
+    [players[0]],
   )
-  evening.declare(edna, [:sex(edna, :female), :pictured(edna)], "that is Edna")
+  evening.declare(edna, [:sex(edna, :female), :pictured(edna)], "that is Edna", [edna])
   evening.poses[edna] = lore.ednas_pose
   evening
 }
@@ -130,11 +132,11 @@ fn Evening.submit(edit self, newcomers: [Person], statement: Statement, quote: Q
   verdict
 }
 
-// Makes a statement of Vi's own, which she knows can be true.
-fn Evening.declare(edit self, subject: Id, statement: Statement, wording: Str) {
+// Makes a statement of Vi's own, which she knows can be true. `named` has the people in its words.
+fn Evening.declare(edit self, subject: Id, statement: Statement, wording: Str, named: [Id]) {
   claim if facts.is_true(statement, old @family.tree) { only_vi_spoke(old self, self) }
 
-  quote = Quote { speaker: vi, words: wording, subject }
+  quote = Quote { speaker: vi, words: wording, names: named.map(id => (@name(id), id)), subject }
   if @submit([], statement, quote) is not :accepted(_) { panic("Vi contradicted herself") }
 }
 
@@ -296,6 +298,21 @@ fn Evening.propose(self, remark: Remark, known: Id?) -> Proposal {
   proposal
 }
 
+// Each name in a remark, once, as Vi spells it and with whoever has it.
+fn Evening.names_in(self, remark: Remark, proposal: Proposal) -> List<(Text, Id)> {
+  var names = List<(Text, Id)>()
+  for typed in remark.names() {
+    (id, name) = proposal.names.get(unicode.name_key(typed)) else {
+      known = @cast.find(typed) else panic("a name that isn't new is known")
+      (known, copy @cast.names[known].text)
+    }
+
+    names.push_unique((capitalized(name), id))
+  }
+
+  names
+}
+
 // Vi will have to think of a name, which has to go on suiting the stranger. So she tries them in
 // the tree first, to see whether they had better be a man or a woman.
 fn Evening.choose_strangers_sex(edit self, edit proposal: Proposal) {
@@ -330,7 +347,7 @@ fn Evening.put_on_record(edit self, id: Id) {
   wording = "{@name(id)} is {@name(anchor)}'s {words.spell_chain(chain)}"
   statement: Statement = [:related(id, anchor, chain), :sex(id, sex)]
   if not facts.is_true(statement, @family.tree) { panic("Vi misread her own tree") }
-  @declare(id, statement, wording)
+  @declare(id, statement, wording, [id, anchor])
 }
 
 // The people on record who are already related as a stranger is said to be: those who haven't been
@@ -566,6 +583,7 @@ fn Evening.put(edit self, remark: Remark, take proposal: Proposal, wording: Str)
   quote = Quote {
     speaker: @speaker(),
     words: wording,
+    names: @names_in(remark, proposal),
     subject,
     is_unnamed: remark.subject is none | some(:recent(_)),
     is_newcomer: not before.has(subject),
@@ -604,7 +622,7 @@ pub fn Evening.strike(edit self, at: Int) -> List<Int> {
 
   (subject, is_newcomer) = (@quotes[at].subject, @quotes[at].is_newcomer)
   if is_newcomer and @is_on_record(subject) and not @is_said_to_be_pictured(subject) {
-    @declare(subject, [:pictured(subject)], "that is {@name(subject)}")
+    @declare(subject, [:pictured(subject)], "that is {@name(subject)}", [subject])
   }
 
   @pictured = @pictured.filter(id => @is_said_to_be_pictured(id))

@@ -39,6 +39,7 @@ pub data Remark {
   description: Text? = none,
   pose: Pose? = none,
   traits: List<Trait> = [],
+  subject_at: Size = 0,  // how many of the traits were said before the subject
 }
 
 pub table Command | phrases: Str {
@@ -486,6 +487,21 @@ fn Parser.identity(edit self) -> Someone? {
 
 pub fn Remark.is_related(self) -> Bool { @traits.any(each => each is :relative(_)) }
 
+// Every name outside the description, in the order of the words.
+pub fn Remark.names(self) -> List<Text> {
+  var people = @traits.map(each => each.other_person())
+  people.insert(@subject_at, @subject)
+  people.filter_map(each => if each is some(:named(name)) { copy name } else { none })
+}
+
+fn Trait.other_person(self) -> Someone? {
+  match self {
+    :relative(relative) => relative.anchor
+    :sex_of(other, _) | :seniority(_, other) => other
+    :sex(_) | :born(_) | :aged(_) => none
+  }
+}
+
 // Reads "Tom and Rose are cousins", for the words that are the same both ways round.
 fn Parser.pair(edit self) -> Line? {
   subject = try read_someone(edit @tokens)
@@ -550,6 +566,7 @@ fn Parser.part(edit self, edit remark: Remark) -> Ending? {
   if @tokens.sees("twins") { @is_about_several = true }
   remark.is_pointed_at = remark.is_pointed_at or remark.subject is not none
   remark.subject = try @identity()
+  remark.subject_at = remark.traits.size
   if remark.subject is some(:recent(some(sex))) { remark.traits.push(:sex(sex)) }
   if @tokens.sees("married|{verbs}") and not @tokens.sees("married to") { return none }
   :subjects_name
