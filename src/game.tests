@@ -1585,3 +1585,42 @@ test "Vi's own words still mean their person when more comes before 'is'" {
   said = each(", my aunt, is 40", ", aged 40, is my aunt", " married Tom and is my aunt")
   expect after_tom_and_rose("the woman in the borrowed hat{said}").starts_with("Why, that's Rose, ")
 }
+
+fn Game.same_sex_marriages(self) -> List<(Id, Id)> {
+  tree = @vi.evening.family.tree
+  tree.marriages.filter(((a, b)) => tree.people[a].sex is some(sex) and tree.people[b].sex == sex)
+}
+
+fn after(said: Str, seed: Int = 1) -> Game {
+  var game = Game(["Ann", "Ben"], seed)
+  for line in said.split('|') { _ = game.reply(line) }
+  game
+}
+
+test "a stepmother marries the father, and a stepson's father marries Edna" {
+  expect last_reply(["Mary is Edna's stepmother"]) == """
+    Oh, that's Mary, looking at the wrong camera. Edna's father was Hector, who wore two hats in winter. Hector also married Mary. Mary once rowed Hector across the estuary to avoid a christening.
+    Yes, Hector married twice, but it was perfectly proper, as Araminta was mislaid on a walking tour.
+    """
+  expect last_reply(["Joe is Edna's stepson"]) == """
+    Oh, that's Joe, looking at the wrong camera. Edna married Hector, who wore two hats in winter. Hector married Araminta, and along came Joe. Joe once rowed Hector across the estuary to avoid a christening.
+    Yes, Hector married twice, but it was perfectly proper, as Araminta was mislaid on a walking tour.
+    """
+}
+
+test "no step-relative alone makes Vi guess at a same-sex marriage" {
+  subject = each("that", "Mary", "Tom")
+  owner = each("Edna's", "my", "Joe's")
+  relative = each("mother", "father", "parent", "son", "sister", "grandmother", "grandchild")
+  expect after("{subject} is {owner} step{relative}").same_sex_marriages().is_empty()
+}
+
+test "a statement can still call for a same-sex marriage" {
+  said = each(
+    "Mary is Edna's stepmother|Mary married Edna's mother",
+    "Rose is Edna's wife|Joe is Rose's son|Joe is Edna's stepson",
+    "Tom is Edna's father|Mary is Tom's sister|Mary is Edna's stepmother",
+  )
+  game = after(said)
+  expect game.same_sex_marriages().size == 1 and game.vi.evening.quotes.size == 3 + said.count("|")
+}
