@@ -28,6 +28,7 @@ None.
 14. Vi never goes back to a name that has been put right, of her own accord.
 15. A name in a listed statement means the person who has it now, unless it's inside a description or
     the note says who is meant.
+16. Vi never guesses at a same-sex marriage for a step-relative when another would do as well.
 
 ## Other rules
 - The evening opens with two statements of Vi's: she is the first player's great-aunt, and Edna is a
@@ -112,7 +113,10 @@ None.
 - An excuse stays with its person after the scandal has gone, as a quirk does. So the caption may still
   say that Hector was mislaid on a walking tour, though his wife now married once.
 - Vi guesses a sex from a name that she knows, and keeps to it even at the price of scandal, until a
-  statement overrules it. Other things being equal, she doesn't guess at a same-sex marriage.
+  statement overrules it. Other things being equal, she doesn't guess at a same-sex marriage, even in
+  picking a stranger's sex. She does if it saves scandal, and a statement can always call for one.
+- To spare a step-relative such a marriage, she changes an earlier guess. So if Kim is Edna's stepparent
+  and turns out to be a woman, Kim married Edna's father after all.
 - Ages are in whole years, so twins are the same age, and "older" means by a year or more.
 - "Elder", "little", "twin" and the like compare the ages of two siblings, cousins or spouses. Before
   any other relative, as in "Edna's elder daughter", they say nothing that Vi keeps.
@@ -172,7 +176,8 @@ None.
 - The new name counts as one that a player gave, and as having come up when the old one did.
 - Vi guesses their sex from it as from any such name, so a statement overrules it, and "Kim" leaves it
   open. Without a word, she forgets an invention whose sex has to change. She only changes a marriage or
-  a parentage to suit more names, or to be rid of a scandal that the old name forced on her.
+  a parentage to suit more names, to be rid of a scandal that the old name forced on her, or to have a
+  step-relative marry the other parent, where the new name would make it a same-sex marriage.
 - The old name is free for players to use, but Vi never gives it to anybody again. "Undo" doesn't restore
   it, or a name that somebody has been given in putting theirs right, or a guess that goes against the
   new name. An invention who is left without a name gets a fresh one. So does one whom Vi only thought of

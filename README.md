@@ -128,6 +128,9 @@ that none fails.
   generated families and evenings.
 - She reuses known relatives, and keeps scandal down. Her search for the least isn't exhaustive: in a
   few generated evenings in a hundred, she ended with more than the family that the remarks came from.
+- She keeps no same-sex marriage for a step-relative if the other parent could have made it, with every
+  statement true and no more scandal. This is tried on generated evenings. She also changes other guesses
+  to avoid one, but that search isn't exhaustive either.
 - A remark that only points adds no scandal when somebody in the picture or the room is already that
   relative and fits it with none. This is tried on generated evenings.
 - The rest of taking back: which remark `undo` picks and what it restores, which of Vi's statements go
@@ -149,8 +152,9 @@ that none fails.
 `lines` parses a remark and `evening` turns it into `facts`. `puzzle` finds which earlier guesses have
 to give way, or which statements rule it out, by a `search` over `sketch`es in which people can be
 merged. `tidy` hands invented parts to known relatives, and `fit` keeps the tree with the least
-`scandal`. `family` checks it and keeps it. Before a refusal stands, `family` has an `inquest` go
-through every way that the cited statements could be so, by `deduction` from small `clues`.
+`scandal`, in which `remarriage` sees to which parent a step-relative married. `family` checks it and
+keeps it. Before a refusal stands, `family` has an `inquest` go through every way that the cited
+statements could be so, by `deduction` from small `clues`.
 When `retraction` has a statement struck, `unpick` takes out of the tree what the others don't need,
 and `fit` thinks again about the guesses around it. When `correction` has a name put right, `suit`
 changes the guesses that went with the old one.

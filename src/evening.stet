@@ -318,8 +318,17 @@ fn Evening.names_in(self, remark: Remark, proposal: Proposal) -> List<(Text, Id)
 fn Evening.choose_strangers_sex(edit self, edit proposal: Proposal) {
   var trial = copy @family
   _ = trial.consider(proposal.newcomers, proposal.facts)
-  sex = trial.tree.people.get(proposal.subject)?.sex else Sex.all[@rng.below(2)]
+  needed = trial.tree.people.get(proposal.subject)?.sex
+  sex = needed else Sex.all[@rng.below(2)]
   proposal.newcomers[0] = newcomer(sex)
+  if needed is not none or trial.tree.spouses(proposal.subject).is_empty() { return }
+
+  // A sex that's picked at random shouldn't be all that makes a same-sex marriage.
+  var retrial = copy @family
+  _ = retrial.consider(proposal.newcomers, proposal.facts)
+  if retrial.tree.same_sex_marriages().size > trial.tree.same_sex_marriages().size {
+    proposal.newcomers[0] = newcomer(sex.opposite())
+  }
 }
 
 fn Evening.is_invention(self, id: Id) -> Bool { not @is_in_the_room(id) and not @is_on_record(id) }

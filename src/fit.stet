@@ -3,10 +3,11 @@ import ./carry_over { Fitted, carry_over }
 import ./facts { Fact, Statement, is_true }
 import ./ink { ink }
 import ./puzzle { Puzzle }
+import ./remarriage
 import ./scandal
 import ./search { OutOfPatience, Search }
 import ./sketch { Sketch }
-import ./tidy { Candidate, Tidier }
+import ./tidy { Candidate, Cost, Tidier }
 import ./tree { Id, Tree }
 import ./unpick { Known, unpick }
 
@@ -26,7 +27,8 @@ pub data Tangle { statements: List<Int> }
 pub fn fit(tree: Tree, earlier: [Statement], new: Statement, budget: Int) -> Fitted {
   if is_true(new, tree) { return Fitted { tree, became: Map() } }
 
-  carry_over(best_solution(Puzzle(tree, earlier, new), budget), tree)
+  fitted = carry_over(best_solution(Puzzle(tree, earlier, new), budget), tree)
+  Fitted { ..fitted, tree: remarriage.by_other_parent(fitted.tree, earlier + [new]) }
 }
 
 // Fails with an Impasse or a Tangle.
@@ -34,7 +36,10 @@ pub fn best_solution(puzzle: Puzzle, budget: Int) -> Candidate {
   var loose = List<Int>()
   var best = Candidate(first_solution(puzzle, budget, edit loose), puzzle.tree)
   improve(puzzle, loose, edit best)
-  rethink(puzzle, loose, edit best)
+  rethink(puzzle, edit loose, edit best, in_fresh_shame, cost => cost.shame)
+
+  // A stepfather who was taken for the mother's brother would have to marry the father.
+  rethink(puzzle, edit loose, edit best, in_fresh_remarriage, cost => cost.same_sex_marriages)
   best
 }
 
@@ -43,7 +48,8 @@ pub fn refit(tree: Tree, statements: [Statement], struck: [Statement], known: Kn
   var fitted = tidied(unpick(tree, statements, known), statements)
   think_again(edit fitted, statements, Past(tree, statements, struck))
   spare = without_spare_ties(fitted.tree, statements)
-  Fitted { ..fitted, tree: with_open_sexes(spare, statements, known) }
+  open = with_open_sexes(spare, statements, known)
+  Fitted { ..fitted, tree: remarriage.by_other_parent(open, statements) }
 }
 
 // The puzzle as it was, with the struck statements at its end. `near` has everyone they involved.
@@ -230,29 +236,44 @@ fn cheapest(puzzle: Puzzle, loose: [Int], edit search: Search) -> Candidate? {
   best
 }
 
-// Whether a fresh scandal is down to an earlier guess can only be found by trying other guesses.
-fn rethink(puzzle: Puzzle, needed: [Int], edit best: Candidate) {
-  unavoidable = tidy.shame(puzzle.tree)
-  var loose = copy needed, tried: List<List<Int>> = [needed.sorted()]
-  while best.cost.shame > unavoidable and tried.size <= second_thoughts {
-    wider = suspects(puzzle, best).map(more => Set.of(copy loose + more).keys().sorted())
+// Whether something that's newly wrong is down to an earlier guess can only be found by trying
+// other guesses. `suspects` finds the people who are involved, and `harm` says how much it matters.
+fn rethink<Harm: Ordered>(
+  puzzle: Puzzle,
+  edit loose: List<Int>,
+  edit best: Candidate,
+  suspects: fn(Puzzle, Candidate) -> List<Id>,
+  harm: fn(Cost) -> Harm,
+) {
+  var tried: List<List<Int>> = [loose.sorted()]
+  while tried.size <= second_thoughts {
+    people = suspects(puzzle, best)
+    if people.is_empty() { return }
+    casts = puzzle.casts().map(cast => Set.of(cast.map(id => best.sketch.who(id))))
+    wider = around(people, casts).map(more => Set.of(copy loose + more).keys().sorted())
     next = wider.first_where(statements => not tried.has(statements)) else return
     tried.push(next)
     var rival = copy best
     improve(puzzle, next, edit rival)
-    if rival.cost.shame < best.cost.shame {
+    if harm(rival.cost) < harm(best.cost) {
       best = rival
       loose = next
     }
   }
 }
 
-// Sets of statements that may be behind what's newly wrong with a candidate, the smallest first.
-fn suspects(puzzle: Puzzle, candidate: Candidate) -> List<List<Int>> {
-  casts = puzzle.casts().map(cast => Set.of(cast.map(id => candidate.sketch.who(id))))
+fn in_fresh_shame(puzzle: Puzzle, candidate: Candidate) -> List<Id> {
+  if candidate.cost.shame <= tidy.shame(puzzle.tree) { return [] }
   known = scandal.scandals(puzzle.tree)
   fresh = scandal.scandals(candidate.tree).filter(found => not known.has(found))
-  around(fresh.flat_map(found => found.people()) + puzzle.people_named_in([]), casts)
+  fresh.flat_map(found => found.people()) + puzzle.people_named_in([])
+}
+
+fn in_fresh_remarriage(puzzle: Puzzle, candidate: Candidate) -> List<Id> {
+  facts = puzzle.facts()
+  couples = remarriage.same_sex(candidate.tree, facts)
+  if couples.size <= remarriage.same_sex(puzzle.tree, facts).size { return [] }
+  couples.flat_map(((a, b)) => [a, b])
 }
 
 // Sets of statements whose casts have these people, the smallest first.

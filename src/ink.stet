@@ -12,6 +12,20 @@ fn Sexes.prefer(edit self, side: Side, sex: Sex) {
   @by_side[side ^ 1] = sex.opposite()
 }
 
+// Gives the first of each couple the other sex from the second, wherever that's still open.
+fn Sexes.follow_spouses(edit self, couples: [(Side, Side)]) {
+  var is_done = false
+  while not is_done {
+    is_done = true
+    for (side, of_spouse) in couples {
+      if @by_side[side] is none and @by_side[of_spouse] is some(sex) {
+        @prefer(side, sex.opposite())
+        is_done = false
+      }
+    }
+  }
+}
+
 // Where the statements leave a sex open, it follows the person's name, or else what Vi thought
 // before. Only parents and invented people get one on no evidence.
 fn choose_sexes(sketch: Sketch, before: Tree) -> Sexes {
@@ -25,15 +39,26 @@ fn choose_sexes(sketch: Sketch, before: Tree) -> Sexes {
     if person.sex is some(sex) { sexes.prefer(sketch.side(id), sex) }
   }
 
+  // Each sex that's picked on no evidence settles those of the spouses, before the next is picked.
+  var open = List<Side>()
   for id in 0..sketch.size() {
-    if sketch.parents_of(id) is some((parent, _)) { sexes.prefer(sketch.side(parent), :female) }
+    if sketch.parents_of(id) is some((parent, _)) { open.push(sketch.side(parent)) }
   }
 
-  for (a, b) in sketch.couples() {
-    for (person, spouse) in [(a, b), (b, a)] {
-      if sketch.is_named(person) { continue }
-      sexes.prefer(sketch.side(person), (sexes.by_side[sketch.side(spouse)] else :male).opposite())
-    }
+  couples = sketch.couples().flat_map(((a, b)) => [(a, b), (b, a)])
+  for (person, _) in couples {
+    if not sketch.is_named(person) { open.push(sketch.side(person)) }
+  }
+
+  wanted = Set.of(open.flat_map(side => [side, side ^ 1]))
+  matches = couples
+    .map(((person, spouse)) => (sketch.side(person), sketch.side(spouse)))
+    .filter(((side, _)) => wanted.has(side))
+  sexes.follow_spouses(matches)
+  for side in open {
+    if sexes.by_side[side] is not none { continue }
+    sexes.prefer(side, :female)
+    sexes.follow_spouses(matches)
   }
 
   // That leaves the unmarried, such as the one in the middle of "my cousin's cousin".

@@ -73,6 +73,8 @@ pub fn Puzzle.casts(self) -> List<Set<Id>> {
   casts
 }
 
+pub fn Puzzle.facts(self) -> List<Fact> { @earlier.map(earlier => earlier.fact) + @new }
+
 // Returns the settled draft of these statements and the new one, or nothing if that snags.
 pub fn Puzzle.drafts(self, edit search: Search, pinned: [Int], loose: [Int]) -> List<Draft> {
   drafted = search.attempt(Draft(@tree.people.size, @named), (edit draft) => {

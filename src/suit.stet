@@ -4,6 +4,7 @@ import ./facts { Statement }
 import ./fit
 import ./ink { ink }
 import ./puzzle { Puzzle }
+import ./remarriage
 import ./tidy { Candidate }
 import ./tree { Id, Person, Tree }
 import ./unpick { Known }
@@ -22,9 +23,10 @@ pub fn suit(tree: Tree, statements: [Statement], hints: Known) -> Fitted {
   rivals = fit.other_guesses(Puzzle(hinted, statements, []), doubtful)
     + doubtful.filter_map(id => as_if_told(hinted, statements, plain, id))
   best = rivals.filter(rival => suits_better(rival, plain, tree)).min_by(rival => rival.cost)
-    else return Fitted { tree: plain, became: Map() }
+    else return Fitted { tree: remarriage.by_other_parent(plain, statements), became: Map() }
   fitted = carry_over(best, hinted)
-  Fitted { ..fitted, tree: with_fresh_sexes(fitted.tree, statements, doubtful) }
+  fresh = with_fresh_sexes(fitted.tree, statements, doubtful)
+  Fitted { ..fitted, tree: remarriage.by_other_parent(fresh, statements) }
 }
 
 // What goes against a name may be a guess that's far away in the tree. Vi finds it just as she

@@ -42,9 +42,7 @@ fn cost(tree: Tree, sketch: Sketch, before: Tree) -> Cost {
     if not sketch.is_named(id) and person.sex is not none { invented += 1 }
   }
 
-  same_sex_marriages = tree.marriages.count(
-    ((a, b)) => tree.people[a].sex is not none and tree.people[a].sex == tree.people[b].sex
-  )
+  same_sex_marriages = tree.same_sex_marriages().size
   Cost { shame: shame(tree), changed_sexes, same_sex_marriages, invented }
 }
 

@@ -55,6 +55,10 @@ pub fn Tree.has_relatives(self, id: Id) -> Bool {
   @people[id].parents is not none or @marriages.any(((a, b)) => a == id or b == id)
 }
 
+pub fn Tree.same_sex_marriages(self) -> List<(Id, Id)> {
+  @marriages.filter(((a, b)) => @people[a].sex is not none and @people[a].sex == @people[b].sex)
+}
+
 // How many people's sex isn't the one that their name suggests.
 pub fn Tree.misnamed(self) -> Int { @people.count(person => person.is_misnamed()) }
 
