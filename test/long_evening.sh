@@ -32,9 +32,11 @@ grep -q '^Pictured, all alone: Edna' out
 {
   cat in
   awk '{ print $1 " is called " (NR % 3 % 2 ? "Gladys " : "Walter ") $1 "y" }' in
-  echo undo
+  printf 'undo\nstatements\n'
 } | "$PROGRAM" Ann Ben --seed 1 > out
 [ "$(grep -c "of course. I can't think why" out)" = 200 ] || { echo "expected 200 new names"; exit 1; }
+noted=$(tr -s '\n ' ' ' < out | grep -o '" (N[a-z][a-z]x is now [A-Za-z]* N[a-z][a-z]xy' | wc -l)
+[ "$noted" -eq 200 ] || { echo "only $noted of 200 statements have a note"; exit 1; }
 sed -n '/^WHO ELSE IS PICTURED/,$p' out | tr '\n' ' ' > caption
 pictured=$(grep -o 'N[a-z][a-z]xy (' caption | wc -l)
 [ "$pictured" -eq 199 ] || { echo "the caption has $pictured of 199 new names"; exit 1; }
@@ -47,3 +49,8 @@ awk 'BEGIN {
 "$PROGRAM" Ann < in > out
 grep -q 'further than the tablecloth goes' out
 grep -q "^Oh, that's Tom" out
+
+# Vi looks ahead at every comma of a description, to see whether it ends there.
+awk 'BEGIN { printf "the man"; for (n = 0; n < 50000; n++) printf ", tall"; print ", Joe, is my uncle" }' > in
+"$PROGRAM" Ann < in > out
+grep -q "^Oh, that's Joe" out
