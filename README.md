@@ -50,8 +50,8 @@ or `that is my brother Tom's son`. Nor will she take a remark that ends in a que
 A description ends at its verb, at "married" and a person, or at a comma that's followed by just a name,
 a relationship or an age, and it never ends in a comma. Vi makes the rest true, or says that she's lost.
 So she hears all of `the man in the hat, Tom, is my uncle` and `the man with the tuba married Edna and is
-my uncle`, while `the tall, thin man` and `the man with my uncle` are only descriptions. After the comma,
-a name that isn't a common one needs its capital, or she takes it for a word like "smiling".
+my uncle`, while `the tall, thin man` and `the man with my uncle` are only descriptions. A name that isn't
+a common one should have its capital there, or she may take it for a word like "smiling".
 
 An unfamiliar word where a name belongs is taken for one, so `whoever is Edna's brother` adds a man
 called Whoever, until somebody says `undo`. She does know that words such as nobody, someone, where

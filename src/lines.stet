@@ -346,13 +346,14 @@ fn Parser.sees_marriage(self) -> Bool {
 
 // Whether nothing but names, relationships and ages come before the next comma or verb.
 fn Parser.sees_aside(self) -> Bool {
-  var ahead = Parser { ..self, is_in_aside: true }
+  var ahead = Parser { ..self, is_in_aside: true }, has_detail = false
   {
     while ahead.skip_detail() {
       if ahead.tokens.sees(",|married|{verbs}") or ahead.tokens.follows("'s") { return true }
+      has_detail = true
     }
 
-    if ahead.tokens.at == @tokens.at { return false }
+    if not has_detail { return false }
 
     // "The man between my aunt, my uncle and my son is Tom" has only a list.
     while ahead.tokens.eat("and") and ahead.attempt((edit parser) => parser.traits()) is not none {}

@@ -380,6 +380,7 @@ test "any other words are part of the description, which never ends in a comma" 
     "the tall, thin, bearded man",
     "the man with my uncle",
     "the man in the hat, smiling",
+    "the one in the hat, a woman",
     "the man in the hat, Tom behind him",
     "the man on the left, 3 from the end",
     "the man between Tom, Rose and Edna",
