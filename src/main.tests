@@ -3,6 +3,23 @@ import server/scenarios { becomes_true, run_command, start_command }
 
 fn with_tool(scene: fn()) { scenarios.run(main, autostart: false, scene) }
 
+// A transcript has the command, and then all that's printed. Each typed line begins with "> ".
+fn expect_to_run_as_shown(transcript: Str) {
+  rows = transcript.lines()
+  arguments = rows[0].strip_prefix("$ tmp/main ") else panic("the command comes first")
+  typed = rows.filter_map(row => "{try row.strip_prefix("> ")}\n")
+  printed = rows[1..].filter(row => not row.starts_with("> ")).map(row => "{row}\n")
+  run = run_command(arguments, input: typed.join(""))
+  expect run.stdout == printed.join("") and run.exit_code == 0 and run.stderr == ""
+}
+
+const transcripts = embed "transcripts/"
+
+test "each whole evening in transcripts/ runs as shown" with scenarios {
+  (_, bytes) = transcripts[each(0..transcripts.size)]
+  with_tool(() => expect_to_run_as_shown(bytes.utf8() else panic("a transcript is text")))
+}
+
 test "Vi asks who is playing, and they take turns" with scenarios {
   with_tool(() => {
     run = run_command("--seed 1", input: "Ann and Ben\nthat is Edna's half brother\npass\n")
