@@ -1,6 +1,5 @@
-// Whole evenings in which a name is put right. A bar separates the lines that are typed.
-import ./game { Game }
-import ./playing { all_of, last_reply, replies, whose_turns }
+// Whole evenings in which a name is put right.
+import ./playing { all_of, game_after, half_brother, last_reply, replies, whose_turns }
 
 const only_faces = "I only put names to faces, dear."
 
@@ -74,11 +73,7 @@ test "what can't be put right changes nothing" {
     ),
     ("Hector is called Walter?", "Are you asking me or telling me, dear?"),
   )
-  var game = Game(["Ann", "Ben"], 1)
-  for earlier in ["that is Edna's brother", "Joe is Sue's son", "that is Ann", "that is Vi"] {
-    _ = game.reply(earlier)
-  }
-
+  var game = game_after("that is Edna's brother|Joe is Sue's son|that is Ann|that is Vi")
   before = copy game
   expect game.reply(line) == [reply] and all_of(game) == all_of(before)
 }
@@ -87,9 +82,6 @@ test "Vi doesn't deal the old name to somebody else, though a player may use it"
   said = replies("Hector is 40|Hector is called Walter|that is Edna's brother|Hector is 9")
   expect said[2].starts_with("Oh, that's Basil, ") and said[3].starts_with("Oh, that's Hector, ")
 }
-
-// With this seed, Vi's story of Tom has Araminta as the mother, and Hector as Edna's father.
-const half_brother = "Tom is Edna's half brother"
 
 test "undo doesn't give an invention back a name that was put right" {
   said = replies(

@@ -2,24 +2,14 @@ import random
 import ./facts
 import ./hidden { Word }
 import ./lore
+import ./playing { game_after, half_brother, last_reply, replies }
 import ./scandal
 import ./tree { Id, Sex }
 
-// Plays the lines, and returns Vi's reply to each.
-fn replies(said: [Str], seed: Int = 1) -> List<Text> {
-  var game = Game(["Ann", "Ben"], seed)
-  said.map(line => game.reply(line).join("\n"))
-}
-
-fn last_reply(said: [Str]) -> Text { replies(said)[said.size - 1] }
-
 test "a refusal quotes the statements in its way, and no others" {
-  reply = last_reply([
-    "Tom is Edna's father",
-    "Joe is Edna's cousin",
-    "Bill is Tom's father",
-    "Edna is Bill's mother",
-  ])
+  reply = last_reply(
+    "Tom is Edna's father|Joe is Edna's cousin|Bill is Tom's father|Edna is Bill's mother"
+  )
   expect reply == """
     No, dear. Then somebody would be their own ancestor. This stands in the way:
       3. Ann: "Tom is Edna's father"
@@ -36,7 +26,7 @@ test "each kind of refusal gives its reason" {
     ("Tom is Edna's brother", "Tom is Edna's half brother", "both parents in common"),
     ("Tom is Edna's father", "Tom is Edna's stepfather", "would be the real parent"),
   )
-  reply = last_reply([first, second])
+  reply = last_reply("{first}|{second}")
   expect reply.contains(reason) and reply.ends_with("in the way:\n  3. Ann: \"{first}\"")
 }
 
@@ -50,81 +40,78 @@ test "when Vi can't decide, she says so, and doesn't say that anything stands in
 
 test "an elder daughter needn't be older than her mother" {
   relative = each("elder daughter", "twin son", "little old grandmother")
-  expect last_reply(["that is Edna's {relative}"]).starts_with("Oh, that's ")
+  expect last_reply("that is Edna's {relative}").starts_with("Oh, that's ")
 }
 
 test "no word for an age makes a relative impossible" {
   word = each("elder", "older", "big", "younger", "little", "baby", "twin")
   relative = relatives.words().list()[each(0..relatives.words().count())]
-  expect last_reply(["Kim is Edna's {word} {relative}"]).starts_with("Oh, that's Kim, ")
+  expect last_reply("Kim is Edna's {word} {relative}").starts_with("Oh, that's Kim, ")
 }
 
 test "within a generation, 'elder' compares the two people" {
   relative = each("sister", "half brother", "cousin", "husband", "sister-in-law")
-  expect last_reply(["Kim is Edna's elder {relative}", "Edna is older than Kim"])
+  expect last_reply("Kim is Edna's elder {relative}|Edna is older than Kim")
     .starts_with("No, dear.")
 }
 
 test "two sisters are both women" {
   name = each("Kim", "Lee")
-  expect last_reply(["Kim and Lee are sisters", "{name} is my uncle"])
+  expect last_reply("Kim and Lee are sisters|{name} is my uncle")
     .ends_with(`  3. Ann: "Kim and Lee are sisters"`)
 }
 
-expect last_reply(["I am my own grandpa"]).ends_with("That one falls over all by itself.")
-expect last_reply(["Edna is a man"]).ends_with("  2. Vi: \"that is Edna\"")
+expect last_reply("I am my own grandpa").ends_with("That one falls over all by itself.")
+expect last_reply("Edna is a man").ends_with("  2. Vi: \"that is Edna\"")
 
 test "an anecdote goes through the relatives in between, and owns up to a second marriage" {
-  expect last_reply(["Tom is Edna's half brother"]) == """
+  expect last_reply("Tom is Edna's half brother") == """
     Oh, that's Tom, looking at the wrong camera. Edna's mother was Araminta, who wore two hats in winter. Araminta had Edna with Hector, and Tom with Basil. Tom once rowed Edna across the estuary to avoid a christening.
     Yes, Araminta married twice, but it was perfectly proper, as Hector was mislaid on a walking tour.
     """
 }
 
 test "an anecdote reuses known relatives, and says what follows" {
-  reply = last_reply(["Rose is Edna's mother", "Bill is Rose's brother", "Tom is Edna's cousin"])
+  reply = last_reply("Rose is Edna's mother|Bill is Rose's brother|Tom is Edna's cousin")
   expect reply.contains("Edna's mother was Rose. Rose had a brother, Bill. Bill married ")
   expect reply.ends_with("That makes Tom Bill's son.")
 }
 
 test "a scandal is only owned up to once" {
-  reply = last_reply(["Tom is Edna's half brother", "Joe is Edna's half brother"])
+  reply = last_reply("Tom is Edna's half brother|Joe is Edna's half brother")
   expect not reply.contains("married twice") and reply.ends_with("That makes Joe Tom's brother.")
 }
 
-// With this seed, Vi's story of Tom has Araminta as the mother, and Hector as Edna's father.
-const half_brother = "Tom is Edna's half brother"
-
 test "a name that Vi made up gives way to the real one" {
-  reply = last_reply([half_brother, "Rose is Edna's mother"])
+  reply = last_reply("{half_brother}|Rose is Edna's mother")
   expect reply.contains("When I said Araminta I meant Rose, of course.")
   expect not reply.contains("married twice")
 }
 
 test "a stranger can be someone whom Vi has only spoken of" {
-  expect last_reply([half_brother, "that is Edna's father"]).starts_with("Why, that's Hector")
+  expect last_reply("{half_brother}|that is Edna's father").starts_with("Why, that's Hector")
 }
 
 test "Vi says when she changes a guess" {
-  reply = last_reply(["Tom is Edna's cousin", "Jane is Edna's cousin", "Tom married Jane"])
+  reply = last_reply("Tom is Edna's cousin|Jane is Edna's cousin|Tom married Jane")
   expect reply.contains("I guessed wrong before: Jane's parents were really ")
 }
 
 test "an invention that a player builds on becomes a statement of Vi's" {
-  reply = last_reply([half_brother, "Joe is Araminta's brother", "Rose is Edna's mother"])
+  reply = last_reply("{half_brother}|Joe is Araminta's brother|Rose is Edna's mother")
   expect reply.contains("Araminta and Rose would be the same person")
   expect reply.ends_with("in the way:\n  4. Vi: \"Araminta is Edna's mother\"")
 }
 
 test "statements keep their numbers and their words among refusals and Vi's own" {
-  said = replies([
-    half_brother,
-    "Tom married Edna",
-    "Joe is Araminta's brother",
-    "she is my cousin",
-    "statements",
-    "Joe is Edna's father",
-  ])
+  said = replies("""
+    {half_brother}
+    Tom married Edna
+    Joe is Araminta's brother
+    she is my cousin
+    statements
+    Joe is Edna's father
+    """)
   expect said[4].lines() == [
     `  1. Vi: "I am Ann's great-aunt"`,
     `  2. Vi: "that is Edna"`,
@@ -137,8 +124,7 @@ test "statements keep their numbers and their words among refusals and Vi's own"
 }
 
 test "a refused remark about an invention adds Vi's statement, and leaves the tree alone" {
-  var game = Game(["Ann", "Ben"], 1)
-  _ = game.reply(half_brother)
+  var game = game_after(half_brother)
   before = copy game.vi.evening.family.tree
   expect game.reply("Araminta is Edna's daughter")[0].starts_with("No, dear.")
   expect game.vi.evening.family.tree == before
@@ -146,135 +132,130 @@ test "a refused remark about an invention adds Vi's statement, and leaves the tr
 }
 
 test "a stranger can be someone who was named but not yet seen" {
-  reply = last_reply(["Tom is Rose's son", "that is Tom's mother"])
+  reply = last_reply("Tom is Rose's son|that is Tom's mother")
   expect reply.starts_with("Why, that's Rose")
 }
 
 test "pointing at someone twice is no contradiction" {
-  expect last_reply(["Rose is Edna's mother", "she is Edna's mother"])
-    .starts_with("Why, that's Rose")
-  expect last_reply(["the man with the tuba is Tom", "the man with the tuba is my uncle"])
+  expect last_reply("Rose is Edna's mother|she is Edna's mother").starts_with("Why, that's Rose")
+  expect last_reply("the man with the tuba is Tom|the man with the tuba is my uncle")
     .starts_with("Why, that's Tom")
-  expect last_reply(["Rose is Edna's aunt", "she is Edna's aunt"]).starts_with("Oh, that's ")
+  expect last_reply("Rose is Edna's aunt|she is Edna's aunt").starts_with("Oh, that's ")
 }
 
 test "'that man' isn't always the same man" {
-  reply = last_reply(["that man is Edna's father", "that man is Edna's son"])
+  reply = last_reply("that man is Edna's father|that man is Edna's son")
   expect reply.starts_with("Oh, that's ")
 }
 
 test "a second description doesn't make Vi forget the first" {
-  reply = last_reply([
-    "the man with the tuba is Tom",
-    "the man in the hat is Tom",
-    "the man with the tuba is my uncle",
-  ])
+  reply = last_reply(
+    "the man with the tuba is Tom|the man in the hat is Tom|the man with the tuba is my uncle"
+  )
   expect reply.starts_with("Why, that's Tom, ")
 }
 
 test "standing by the bride doesn't make somebody a woman" {
-  expect last_reply(["the one to the left of the bride is my uncle"]).starts_with("Oh, that's ")
+  expect last_reply("the one to the left of the bride is my uncle").starts_with("Oh, that's ")
 }
 
 test "nobody is captioned as 'the man who'" {
-  expect not last_reply(["the man who is Edna's brother is Joe", "caption"])
-    .contains("(the man who)")
+  expect not last_reply("the man who is Edna's brother is Joe|caption").contains("(the man who)")
 }
 
 test "a refusal of a stranger cites why they can't be somebody whom Vi knows, too" {
-  reply = last_reply(["Rose is Edna's mother", "Rose is 60", "that is Edna's mother, aged 50"])
+  reply = last_reply("Rose is Edna's mother|Rose is 60|that is Edna's mother, aged 50")
   expect reply.lines()[1..] == [`  3. Ann: "Rose is Edna's mother"`, `  4. Ben: "Rose is 60"`]
 }
 
 test "a stranger isn't refused for a guess of Vi's" {
   side = each("mother", "father")
-  reply = last_reply([
-    "Tom is Edna's grandfather",
-    "Joe is Edna's grandfather",
-    "Tom is 90",
-    "Joe is 70",
-    "that is Edna's {side}'s father, aged 70",
-  ])
+  reply = last_reply("""
+    Tom is Edna's grandfather
+    Joe is Edna's grandfather
+    Tom is 90
+    Joe is 70
+    that is Edna's {side}'s father, aged 70
+    """)
   expect reply.starts_with("Why, that's Joe, ")
 }
 
 test "a stranger can be somebody whom the same remark names" {
-  expect last_reply(["that is Edna's son's mother"]).starts_with("Why, that's Edna, ")
-  expect last_reply(["that is Zed's son's mother and Zed's mother's daughter"])
+  expect last_reply("that is Edna's son's mother").starts_with("Why, that's Edna, ")
+  expect last_reply("that is Zed's son's mother and Zed's mother's daughter")
     .starts_with("Oh, that's Zed, ")
 }
 
 test "a mother isn't made a father to leave room for a stranger" {
-  said = replies(["that is Rose", "Tom is Rose's son", "that is Tom's mother", "who is Rose?"])
+  said = replies("that is Rose|Tom is Rose's son|that is Tom's mother|who is Rose?")
   expect said[2].starts_with("Why, that's Rose, ") and said[3] == "Rose is Tom's mother."
-  expect last_reply(["she is Mary's son's mother"]).starts_with("Oh, that's Mary, ")
+  expect last_reply("she is Mary's son's mother").starts_with("Oh, that's Mary, ")
 }
 
 test "a strange man isn't taken for a woman who was spoken of" {
-  expect last_reply(["Tom and Rose are cousins", "he is Tom's cousin"]).starts_with("Oh, that's ")
+  expect last_reply("Tom and Rose are cousins|he is Tom's cousin").starts_with("Oh, that's ")
 }
 
 test "someone who wasn't born yet isn't mistaken for the stranger" {
-  reply = last_reply(["Tom is Rose's elder brother", "Tom is 0", "that is Tom's sister"])
+  reply = last_reply("Tom is Rose's elder brother|Tom is 0|that is Tom's sister")
   expect reply.starts_with("Oh, that's ") and not reply.starts_with("Oh, that's Rose")
 }
 
-const cousins: List<Text> = ["Rose is Edna's mother", "Bill is Rose's brother", "Tom is Bill's son"]
-
-fn answer(question: Str) -> Text { last_reply(cousins.map(line => line[..]) + [question]) }
+const cousins = "Rose is Edna's mother|Bill is Rose's brother|Tom is Bill's son"
 
 test "how two people are related, and through whom" {
-  expect answer("how is Tom related to Edna?").starts_with(
+  expect last_reply("{cousins}|how is Tom related to Edna?").starts_with(
     "Tom is Edna's cousin. Edna's mother was Rose. Rose had a brother, Bill. Bill married "
   )
-  expect answer("how are Bill and Edna's mother related?").starts_with("Bill is Rose's brother.")
-  expect answer("how are you related to Ann?").starts_with("Vi is Ann's great-aunt.")
-  expect answer("how is Tom related to me?") == "Tom and Ben are no relation that I know of. Yet."
-  expect answer("how is Tom related to him?") == "That's one and the same person, dear."
-  expect answer("how is Zed related to me?") == "I don't believe we've had any Zed, dear."
+  expect last_reply("{cousins}|how are Bill and Edna's mother related?")
+    .starts_with("Bill is Rose's brother.")
+  expect last_reply("{cousins}|how are you related to Ann?").starts_with("Vi is Ann's great-aunt.")
+  expect last_reply("{cousins}|how is Tom related to me?")
+    == "Tom and Ben are no relation that I know of. Yet."
+  expect last_reply("{cousins}|how is Tom related to him?")
+    == "That's one and the same person, dear."
+  expect last_reply("{cousins}|how is Zed related to me?")
+    == "I don't believe we've had any Zed, dear."
 }
 
 test "whether someone is" {
-  expect answer("is Tom Edna's cousin?").starts_with("Yes. Tom is Edna's cousin.")
-  expect answer("is Bill Edna's father?").starts_with("Not as I have it. Bill is Edna's uncle.")
+  expect last_reply("{cousins}|is Tom Edna's cousin?").starts_with("Yes. Tom is Edna's cousin.")
+  expect last_reply("{cousins}|is Bill Edna's father?")
+    .starts_with("Not as I have it. Bill is Edna's uncle.")
 }
 
 test "whether someone is the son of a person with two names" {
-  expect last_reply(["Tom is Mary Jane's son", "is Tom Mary Jane's son?"]).starts_with("Yes. ")
+  expect last_reply("Tom is Mary Jane's son|is Tom Mary Jane's son?").starts_with("Yes. ")
 }
 
 test "Vi confirms what she was just told, however long the names are" {
   subject = each("Tom", "Tom Lee", "John Henry Lee")
   owner = each("Rose", "Mary Jane", "Mrs Mary Pym")
-  expect last_reply(["{subject} is {owner}'s son", "is {subject} {owner}'s son?"])
+  expect last_reply("{subject} is {owner}'s son|is {subject} {owner}'s son?")
     .starts_with("Yes. {subject} is {owner}'s son.")
 }
 
 test "who someone is" {
-  expect answer("who is Tom?") == "Tom is Bill's son. Tom is Edna's cousin."
-  expect answer("who are Edna's cousins?") == "That would be Tom."
-  expect answer("who is Edna's sister?") == "I've not heard of Edna's sister. Yet."
+  expect last_reply("{cousins}|who is Tom?") == "Tom is Bill's son. Tom is Edna's cousin."
+  expect last_reply("{cousins}|who are Edna's cousins?") == "That would be Tom."
+  expect last_reply("{cousins}|who is Edna's sister?") == "I've not heard of Edna's sister. Yet."
 }
 
 test "a question doesn't take a turn" {
-  var game = Game(["Ann", "Ben"], 1)
-  for line in ["who is Edna?", "tree", "gibberish", "that is his son"] { _ = game.reply(line) }
+  var game = game_after("who is Edna?|tree|gibberish|that is his son")
   expect game.prompt() == "Who else is pictured, Ann?"
 }
 
 test "the tree lists every marriage, and stars Vi's inventions" {
-  rows = answer("tree").lines()
+  rows = last_reply("{cousins}|tree").lines()
   expect rows.size == 7
   expect rows.any(row => row.starts_with("  Bill = ") and row.ends_with("*: Tom"))
 }
 
 test "the evening ends with a caption of everyone" {
-  reply = last_reply([
-    half_brother,
-    "the girl with the hoop is Rose, Tom's daughter, aged 9",
-    "that is Bill",
-    "goodnight",
-  ])
+  reply = last_reply(
+    "{half_brother}|the girl with the hoop is Rose, Tom's daughter, aged 9|that is Bill|goodnight"
+  )
   expect reply == """
     That's enough for one evening. Fetch my pen, and I'll write it on the back.
 
@@ -291,34 +272,24 @@ test "the evening ends with a caption of everyone" {
 }
 
 test "a caption can be asked for before anything has been said" {
-  expect last_reply(["caption"]).contains(
+  expect last_reply("caption").contains(
     "Pictured, all alone: Edna (in the middle), whom nobody has claimed.\n\nThere is no scandal"
   )
 }
 
 test "a stepmother is taken for the father's wife, until Vi hears otherwise" {
   stepmother = "Rose is Edna's stepmother"
-  expect last_reply(["Mary is Edna's mother", stepmother]).contains("Edna's father was ")
-  expect last_reply([
-    "Mary is Edna's mother",
-    stepmother,
-    "Rose is Mary's wife",
-    "who is Rose's spouse?",
-  ]) == "That would be Mary."
+  expect last_reply("Mary is Edna's mother|{stepmother}").contains("Edna's father was ")
+  expect last_reply("Mary is Edna's mother|{stepmother}|Rose is Mary's wife|who is Rose's spouse?")
+    == "That would be Mary."
 }
 
 test "an unmarried relative in the middle of a chain can be named" {
-  expect last_reply(["Tom is Edna's second cousin's cousin"]).starts_with("Oh, that's Tom")
+  expect last_reply("Tom is Edna's second cousin's cousin").starts_with("Oh, that's Tom")
 }
 
 test "when Vi asks whose somebody was, 'he is' answers her" {
-  said = replies([
-    "that is Tom",
-    "he is Edna's brother",
-    "how is Tom related to Edna?",
-    "statements",
-    "caption",
-  ])
+  said = replies("that is Tom|he is Edna's brother|how is Tom related to Edna?|statements|caption")
   expect said[0].ends_with("Now somebody must tell me whose Tom was.")
   expect said[1].starts_with("Quite right. Edna and Tom were both born to Araminta and Hector, ")
   expect said[2] == "Tom is Edna's brother. Edna and Tom were both born to Araminta and Hector."
@@ -329,10 +300,8 @@ test "when Vi asks whose somebody was, 'he is' answers her" {
 }
 
 test "Vi's question outlasts a question and a pass, and is only answered once" {
-  said = replies(
-    ["that is Rose", "who is Rose?", "pass", "she's my aunt", "she is Edna's sister", "statements"],
-    seed: 2,
-  )
+  said =
+    replies("that is Rose|who is Rose?|pass|she's my aunt|she is Edna's sister|statements", seed: 2)
   expect said[3].starts_with("Quite right.") and said[4].starts_with("Oh, that's Bathsheba, ")
   expect said[5].ends_with(
     "  4. Ann, of Rose: \"she's my aunt\"\n  5. Ben, of Bathsheba: \"she is Edna's sister\""
@@ -340,14 +309,14 @@ test "Vi's question outlasts a question and a pass, and is only answered once" {
 }
 
 test "a refused answer brings in no stranger, and leaves Vi's question standing" {
-  said = replies(["Tom is 3", "he is Edna's father", "he is Edna's nephew", "statements"], seed: 3)
+  said = replies("Tom is 3|he is Edna's father|he is Edna's nephew|statements", seed: 3)
   expect said[1].starts_with("No, dear. Then the ages wouldn't add up")
   expect said[2].starts_with("Quite right. Edna had a sister, Isadora, ")
   expect said[3].ends_with("  3. Ann: \"Tom is 3\"\n  4. Ann, of Tom: \"he is Edna's nephew\"")
 }
 
 test "a stranger of the other sex is no answer, and ends Vi's question" {
-  said = replies(["that is Tom", "she is Edna's sister", "he is my uncle", "caption"], seed: 4)
+  said = replies("that is Tom|she is Edna's sister|he is my uncle|caption", seed: 4)
   expect said[1].starts_with("Oh, that's Ottoline, ")
     and said[2].starts_with("Oh, that's Godfrey, ")
   expect said[3].contains("Tom (with the ferret), whom nobody has claimed")
@@ -361,8 +330,8 @@ test "only 'he' or 'she' with no name answers Vi, and only if she has asked" {
     "that is Edna's brother, he is 40",
     "they are my cousin",
   )
-  expect last_reply(["that is Tom", line]).starts_with("Oh, that's ")
-  expect last_reply(["she is my aunt"]).starts_with("Oh, that's ")
+  expect last_reply("that is Tom|{line}").starts_with("Oh, that's ")
+  expect last_reply("she is my aunt").starts_with("Oh, that's ")
 }
 
 const one_at_a_time = "One at a time, dear."
@@ -375,20 +344,20 @@ test "several people aren't taken for one" {
     "the twins are Edna's children",
     "both are Edna's brothers",
   )
-  said = replies([line, "statements"], seed: 5)
+  said = replies("{line}|statements", seed: 5)
   expect said[0] == one_at_a_time and said[1].ends_with("  2. Vi: \"that is Edna\"")
-  expect last_reply(["Rose is Edna's mother", "Bill is Edna's father", line]) == one_at_a_time
+  expect last_reply("Rose is Edna's mother|Bill is Edna's father|{line}") == one_at_a_time
 }
 
 test "pairs, questions and a plural that only leads to the subject are followed" {
   said = replies(
-    [
-      "Tom and Rose are cousins",
-      "who are Tom's cousins?",
-      "Joe is my grandparents' son",
-      "they are my cousin",
-      "the man behind everyone is my uncle",
-    ],
+    """
+      Tom and Rose are cousins
+      who are Tom's cousins?
+      Joe is my grandparents' son
+      they are my cousin
+      the man behind everyone is my uncle
+      """,
     seed: 6,
   )
   expect said[0].starts_with("Oh, that's Tom, ") and said[1] == "That would be Rose."
@@ -402,12 +371,7 @@ fn lost_at(word: Str) -> Text {
 
 test "nobody, someone and everyone get no place in the tree" {
   said = replies(
-    [
-      "nobody is Edna's brother",
-      "that is Someone's mother",
-      "Tom is everyone's uncle",
-      "statements",
-    ],
+    "nobody is Edna's brother|that is Someone's mother|Tom is everyone's uncle|statements",
     seed: 7,
   )
   expect said[..3] == [lost_at("nobody"), lost_at("Someone"), lost_at("everyone")]
@@ -595,7 +559,7 @@ test "a description's sex is that of the person described, whoever they're near"
     ("a lady", "son"),
     ("her boy", "daughter"),
   )
-  expect last_reply(["the {noun} {place} {neighbour} is Edna's {relative}"])
+  expect last_reply("the {noun} {place} {neighbour} is Edna's {relative}")
     .starts_with("Oh, that's ")
 }
 
@@ -644,8 +608,7 @@ fn expect_same(one: Evening, other: Evening) {
 // Returns Vi's reply to a line that has to leave the tree, the statements, the turn and her
 // question as they were.
 fn reply_without_change(line: Str) -> Text {
-  var game = Game(["Ann", "Ben"], 1)
-  _ = game.reply("that is Joe")
+  var game = game_after("that is Joe")
   before = copy game.vi.evening
   reply = game.reply(line)
   expect_same(game.vi.evening, before)
@@ -681,8 +644,7 @@ test "no question changes anything, however it begins" {
 
 test "a remark about a man whom nobody has mentioned changes nothing" {
   line = each("that is his son", "Tom is Araminta's brother and is his son", "he is also my uncle")
-  var game = Game(["Ann", "Ben"], 1)
-  _ = game.reply("Rose is Edna's sister")
+  var game = game_after("Rose is Edna's sister")
   before = copy game.vi.evening
   expect before.cast.find("Araminta") is not none
   expect game.reply(line) == ["Who do you mean, dear? Give me a name."]
@@ -714,7 +676,7 @@ test "no chain with a link that Vi can't use is taken for a remark" {
 
 test "a stranger who is called 'she' late in a remark is a woman" {
   line = each("that is Edna's child, she is 4", "Edna's child is her")
-  expect replies([line, "who is Edna's daughter?"], each(0..6))[1].starts_with("That would be ")
+  expect replies("{line}|who is Edna's daughter?", each(0..6))[1].starts_with("That would be ")
 }
 
 const plurals: List<(Text, Text)> = [
@@ -779,8 +741,8 @@ test "twins are several people, except in a pair" {
     "they are twins, aged 5",
   )
   expect reply_without_change(line) == one_at_a_time
-  expect last_reply(["Tom and Rose are twins"]).starts_with("Oh, that's Tom, ")
-  expect last_reply(["Tom is my twin"]).starts_with("Oh, that's Tom, ")
+  expect last_reply("Tom and Rose are twins").starts_with("Oh, that's Tom, ")
+  expect last_reply("Tom is my twin").starts_with("Oh, that's Tom, ")
 }
 
 test "these, those and both are several people, whatever is said of them" {
@@ -854,19 +816,19 @@ test "a word that's never a name is no subject, and several people come first" {
 test "a word that's never a name can't be a player, but can be in a description" {
   word = any_word_that_is_no_name()
   expect lines.parse_names(each("?", "Ann ?", "?, Ann", "Ann and ?").replace("?", word)) is none
-  expect last_reply(["the man behind {word} is my uncle"]).contains(", the man behind {word}. ")
+  expect last_reply("the man behind {word} is my uncle").contains(", the man behind {word}. ")
 }
 
 test "Joe's father is the man whom Vi has just called so" {
   said = replies(
-    [
-      "Tom is Edna's cousin",
-      "Rose is Tom's wife",
-      "Joe is Rose's son",
-      "that is Joe's father",
-      "statements",
-      "caption",
-    ],
+    """
+      Tom is Edna's cousin
+      Rose is Tom's wife
+      Joe is Rose's son
+      that is Joe's father
+      statements
+      caption
+      """,
     seed: 11,
   )
   expect said[2].ends_with("That makes Joe Tom's son.")
@@ -879,14 +841,14 @@ test "Joe's father is the man whom Vi has just called so" {
 
 test "a second brother is a new face, but a second wife needs a name or a description" {
   said = replies(
-    [
-      "that is Edna's brother",
-      "that is Edna's brother",
-      "Rose married Tom",
-      "Mary is Tom's wife",
-      "she is Tom's wife",
-      "the woman with the tuba is Tom's wife",
-    ],
+    """
+      that is Edna's brother
+      that is Edna's brother
+      Rose married Tom
+      Mary is Tom's wife
+      she is Tom's wife
+      the woman with the tuba is Tom's wife
+      """,
     seed: 12,
   )
   expect said[0].starts_with("Oh, that's Barnaby, ") and said[1].starts_with("Oh, that's Jethro, ")
@@ -944,28 +906,24 @@ test "of several who fit with no scandal, Vi takes the one whom she has known lo
     ("Rose married Tom|Mary married Tom|Rose is 60|that is Tom's wife, aged 30", "Mary"),
     ("Rose married Kim|Tom married Kim|he is Kim's spouse", "Tom"),
   )
-  expect last_reply(said.split('|').list()).starts_with("Why, that's {meant}, ")
+  expect last_reply(said).starts_with("Why, that's {meant}, ")
 }
 
 test "Vi has known one of her inventions since she first spoke of them" {
-  reply = last_reply([
-    half_brother,
-    "Bill is Tom's father",
-    each("that is Hector", "that is Edna's father"),
-    "that is Araminta's husband",
-  ])
+  pointing = each("that is Hector", "that is Edna's father")
+  reply = last_reply("{half_brother}|Bill is Tom's father|{pointing}|that is Araminta's husband")
   expect reply.starts_with("Why, that's Hector, ")
 }
 
 test "the one in the borrowed hat is whoever Vi said was wearing it" {
-  said = replies([
-    "that is Tom",
-    "that is Rose",
-    "the man looking at the wrong camera is my uncle",
-    "the one in the borrowed hat is Edna's sister",
-    "the woman in the middle is my cousin",
-    "caption",
-  ])
+  said = replies("""
+    that is Tom
+    that is Rose
+    the man looking at the wrong camera is my uncle
+    the one in the borrowed hat is Edna's sister
+    the woman in the middle is my cousin
+    caption
+    """)
   expect said[1].starts_with("Oh, that's Rose, in the borrowed hat.")
   expect said[2].starts_with("Why, that's Tom, ") and said[3].starts_with("Why, that's Rose, ")
   expect said[4].starts_with("Why, that's Edna, ")
@@ -975,7 +933,7 @@ test "the one in the borrowed hat is whoever Vi said was wearing it" {
 }
 
 test "'that one in the hat' is captioned as 'the one in the hat'" {
-  expect last_reply(["that one in the hat is Tom", "caption"]).contains("Tom (the one in the hat)")
+  expect last_reply("that one in the hat is Tom|caption").contains("Tom (the one in the hat)")
 }
 
 const nouns: List<(Text, Sex?)> = [
@@ -1018,9 +976,7 @@ test "any words that Vi has used mean the latest who fits, as if they had been n
 }
 
 // With this seed, Vi has Tom looking at the wrong camera, and Rose in the borrowed hat.
-fn after_tom_and_rose(said: Str) -> Text {
-  last_reply("that is Tom|that is Rose|{said}".split('|').list())
-}
+const tom_and_rose = "that is Tom|that is Rose"
 
 test "Vi's words mean their person however they're typed, and whatever came between" {
   said = each(
@@ -1030,7 +986,7 @@ test "Vi's words mean their person however they're typed, and whatever came betw
     "the woman with the tuba is Rose|the woman in the borrowed hat is my aunt",
     "the one in the borrowed hat is my uncle",
   )
-  expect after_tom_and_rose(said).starts_with("Why, that's Rose, ")
+  expect last_reply("{tom_and_rose}|{said}").starts_with("Why, that's Rose, ")
 }
 
 test "a name, a player's own description or any other words outrank Vi's" {
@@ -1044,23 +1000,23 @@ test "a name, a player's own description or any other words outrank Vi's" {
     ("the man with the ferret is 40", "Oh, that's "),
     ("the woman in the middle is Edna's sister", "No, dear."),
   )
-  expect after_tom_and_rose(said).starts_with(reply)
+  expect last_reply("{tom_and_rose}|{said}").starts_with(reply)
 }
 
 test "somebody else's coat is captioned as it's spelled" {
-  said = replies(["that is Tom", "the man in somebody else’s coat is 40", "caption"], seed: 11)
+  said = replies("that is Tom|the man in somebody else’s coat is 40|caption", seed: 11)
   expect said[2].contains("Tom (the man in somebody else's coat), aged 40")
 }
 
 test "words that Vi first uses in a caption count as well" {
-  said = replies([half_brother, "that is Hector", "caption", "the man in the borrowed hat is 60"])
+  said = replies("{half_brother}|that is Hector|caption|the man in the borrowed hat is 60")
   expect said[2].contains("Hector (in the borrowed hat)")
   expect said[3].starts_with("Why, that's Hector, ")
 }
 
 test "Rose married her own cousin, and Tom his" {
   said = replies(
-    ["Rose married her cousin", "Tom married his second cousin", "Joe married her sister"],
+    "Rose married her cousin|Tom married his second cousin|Joe married her sister",
     seed: 14,
   )
   expect said[0].contains("Yes, Rose and Barnaby were cousins as well as married")
@@ -1117,16 +1073,13 @@ test "any other pronoun still means an earlier subject" {
     ("Tom married their sister", "Tom married Joe's sister"),
     ("Rose married Tom and is her sister", "Rose married Tom and is Edna's sister"),
   )
-  expect last_reply(["that is Joe", line]) == last_reply(["that is Joe", plainly])
+  expect last_reply("that is Joe|{line}") == last_reply("that is Joe|{plainly}")
 }
 
 const asking_or_telling = "Are you asking me or telling me, dear?"
 
 test "'Tom is my uncle?' doesn't make him my uncle" {
-  said = replies(
-    ["Tom is my uncle?", "that is Edna's brother?", "is Edna my aunt?", "statements"],
-    seed: 15,
-  )
+  said = replies("Tom is my uncle?|that is Edna's brother?|is Edna my aunt?|statements", seed: 15)
   expect said[..2] == [asking_or_telling, asking_or_telling]
   expect said[2] == "Not as I have it. Edna and Ann are no relation that I know of. Yet."
   expect said[3].ends_with(`  2. Vi: "that is Edna"`)
@@ -1158,17 +1111,17 @@ test "a question mark at the end stops any remark, and makes no difference to an
 
 test "a question mark before the end is only a pause" {
   line = each("that is Tom? he is my uncle", "Vi? Tom is my uncle", "really? Tom is my uncle.")
-  expect last_reply([line]) == last_reply(["Tom is my uncle"])
+  expect last_reply(line) == last_reply("Tom is my uncle")
 }
 
 test "nobody is called Maybe Edna or Right, and the statements keep those words" {
   said = replies(
-    [
-      "Maybe Edna is my aunt",
-      "that's right, she is my aunt",
-      "okay, perhaps that is Edna's son",
-      "statements",
-    ],
+    """
+      Maybe Edna is my aunt
+      that's right, she is my aunt
+      okay, perhaps that is Edna's son
+      statements
+      """,
     seed: 16,
   )
   expect said[0].starts_with("Quite right. Ann's mother was Philippa, ")
@@ -1243,7 +1196,7 @@ expect reply_without_change("THAT'S RIGHT, EDNA'S BROTHER") == lost_at("RIGHT")
 
 test "somebody can still be called Right" {
   line = each("that is Right", "that's Right, Edna's brother", "Right is my uncle")
-  expect last_reply([line]).starts_with("Oh, that's Right, ")
+  expect last_reply(line).starts_with("Oh, that's Right, ")
 }
 
 // Takes something back, and holds Vi's reply and what's left to the rules.
@@ -1508,7 +1461,7 @@ test "my brother Tom's son isn't taken for my brother" {
 }
 
 test "a name on its own, or after a comma, can still follow a relationship" {
-  said = replies(["that is my brother Tom", "that is my sister, Rose's daughter"])
+  said = replies("that is my brother Tom|that is my sister, Rose's daughter")
   expect said[0].starts_with("Oh, that's Tom, looking at the wrong camera. Ann and Tom were both ")
   expect said[1].starts_with(
     "Oh, that's Hortense, in the borrowed hat. Ben and Hortense were both born to Rose and Basil, "
@@ -1539,7 +1492,7 @@ test "after 'and is' or 'and also', or any other 'and', a relationship is still 
     "Joe married my mother and married my aunt",
     "Rose is my aunt and married her cousin",
   )
-  expect last_reply([line]).starts_with("Oh, that's ")
+  expect last_reply(line).starts_with("Oh, that's ")
 }
 
 test "a line about two people that loses Vi anyway gets no 'One at a time'" {
@@ -1555,12 +1508,12 @@ test "a line about two people that loses Vi anyway gets no 'One at a time'" {
 }
 
 test "a marriage between a description and 'is' is made true" {
-  said = replies([
-    "the man with the tuba married Edna and is my uncle",
-    "who is Edna's husband?",
-    "Hector is Edna's brother",
-    "caption",
-  ])
+  said = replies("""
+    the man with the tuba married Edna and is my uncle
+    who is Edna's husband?
+    Hector is Edna's brother
+    caption
+    """)
   expect said[0].starts_with(
     "Oh, that's Hector, the man with the tuba. Edna married Hector. Ann's mother was Araminta, "
   )
@@ -1571,12 +1524,12 @@ test "a marriage between a description and 'is' is made true" {
 }
 
 test "a name or a relationship between a description and 'is' is made true" {
-  said = replies([
-    "the man in the hat, Tom, is my uncle",
-    "the lady with the fan, my aunt, is Rose",
-    "the tall, thin man is Tom's son",
-    "caption",
-  ])
+  said = replies("""
+    the man in the hat, Tom, is my uncle
+    the lady with the fan, my aunt, is Rose
+    the tall, thin man is Tom's son
+    caption
+    """)
   expect said[3].contains(
     ": Tom (the man in the hat), Ann's uncle; Edna (in the middle), whom nobody has claimed; Rose (the lady with the fan), Ben's aunt; and Hector (the tall, thin man), Tom's son and Ann's cousin.\n"
   )
@@ -1584,7 +1537,8 @@ test "a name or a relationship between a description and 'is' is made true" {
 
 test "Vi's own words still mean their person when more comes before 'is'" {
   said = each(", my aunt, is 40", ", aged 40, is my aunt", " married Tom and is my aunt")
-  expect after_tom_and_rose("the woman in the borrowed hat{said}").starts_with("Why, that's Rose, ")
+  expect last_reply("{tom_and_rose}|the woman in the borrowed hat{said}")
+    .starts_with("Why, that's Rose, ")
 }
 
 fn Game.same_sex_marriages(self) -> List<(Id, Id)> {
@@ -1592,18 +1546,12 @@ fn Game.same_sex_marriages(self) -> List<(Id, Id)> {
   tree.marriages.filter(((a, b)) => tree.people[a].sex is some(sex) and tree.people[b].sex == sex)
 }
 
-fn after(said: Str, seed: Int = 1) -> Game {
-  var game = Game(["Ann", "Ben"], seed)
-  for line in said.split('|') { _ = game.reply(line) }
-  game
-}
-
 test "a stepmother marries the father, and a stepson's father marries Edna" {
-  expect last_reply(["Mary is Edna's stepmother"]) == """
+  expect last_reply("Mary is Edna's stepmother") == """
     Oh, that's Mary, looking at the wrong camera. Edna's father was Hector, who wore two hats in winter. Hector also married Mary. Mary once rowed Hector across the estuary to avoid a christening.
     Yes, Hector married twice, but it was perfectly proper, as Araminta was mislaid on a walking tour.
     """
-  expect last_reply(["Joe is Edna's stepson"]) == """
+  expect last_reply("Joe is Edna's stepson") == """
     Oh, that's Joe, looking at the wrong camera. Edna married Hector, who wore two hats in winter. Hector married Araminta, and along came Joe. Joe once rowed Hector across the estuary to avoid a christening.
     Yes, Hector married twice, but it was perfectly proper, as Araminta was mislaid on a walking tour.
     """
@@ -1613,7 +1561,7 @@ test "no step-relative alone makes Vi guess at a same-sex marriage" {
   subject = each("that", "Mary", "Tom")
   owner = each("Edna's", "my", "Joe's")
   relative = each("mother", "father", "parent", "son", "sister", "grandmother", "grandchild")
-  expect after("{subject} is {owner} step{relative}").same_sex_marriages().is_empty()
+  expect game_after("{subject} is {owner} step{relative}").same_sex_marriages().is_empty()
 }
 
 test "an earlier guess gives way, if it's all that calls for a same-sex marriage" {
@@ -1626,13 +1574,13 @@ test "an earlier guess gives way, if it's all that calls for a same-sex marriage
     "Tom is Edna's stepparent|Tom is called Gladys",
     "Rose is my uncle|Rose is Edna's stepparent|take back 3",
   )
-  expect after(said).same_sex_marriages().is_empty()
+  expect game_after(said).same_sex_marriages().is_empty()
 }
 
 test "a stranger's sex isn't picked so as to make a same-sex marriage" {
   said =
     each("that is Edna's spouse", "Tom is Edna's father|that is Edna's stepparent, married to Tom")
-  expect after(said, each(0..8)).same_sex_marriages().is_empty()
+  expect game_after(said, each(0..8)).same_sex_marriages().is_empty()
 }
 
 test "a statement can still call for a same-sex marriage" {
@@ -1641,7 +1589,7 @@ test "a statement can still call for a same-sex marriage" {
     "Rose is Edna's wife|Joe is Rose's son|Joe is Edna's stepson",
     "Tom is Edna's father|Mary is Tom's sister|Mary is Edna's stepmother",
   )
-  game = after(said)
+  game = game_after(said)
   expect game.same_sex_marriages().size == 1 and game.vi.evening.quotes.size == 3 + said.count("|")
 }
 

@@ -1,6 +1,5 @@
-// Whole evenings in which something is taken back. A bar separates the lines that are typed.
-import ./game { Game }
-import ./playing { all_of, last_reply, replies, whose_turns }
+// Whole evenings in which something is taken back.
+import ./playing { all_of, game_after, half_brother, last_reply, replies, whose_turns }
 
 fn rubbed_out(rows: [Text]) -> Text { "Very well, dear. I've rubbed out:\n{rows.join("\n")}" }
 
@@ -72,11 +71,7 @@ test "a marriage or an invention goes if only the statement made Vi guess at it"
 }
 
 test "guesses that had nothing to do with the statement stay as they were" {
-  var game = Game(["Ann", "Ben"], 1)
-  for line in ["Tom is Edna's cousin", "Bill is Edna's father's brother", "tree"] {
-    _ = game.reply(line)
-  }
-
+  var game = game_after("Tom is Edna's cousin|Bill is Edna's father's brother|tree")
   before = all_of(game)
   for line in [each("Joe is Edna's son", "Joe is Edna's cousin", "Bill is 40"), "pass"] {
     _ = game.reply(line)
@@ -96,15 +91,10 @@ test "what can't be taken back changes nothing" {
     ("take back 3?", "Are you asking me or telling me, dear?"),
     ("undo?", "Are you asking me or telling me, dear?"),
   )
-  var game = Game(["Ann", "Ben"], 1)
-  for earlier in ["Tom is 40", "Joe is 9", "take back 4"] { _ = game.reply(earlier) }
+  var game = game_after("Tom is 40|Joe is 9|take back 4")
   before = copy game
   expect game.reply(line) == [reply] and all_of(game) == all_of(before)
 }
-
-// With this seed, Vi's story of Tom has Araminta as the mother, Hector as Edna's father and Basil
-// as Tom's.
-const half_brother = "Tom is Edna's half brother"
 
 test "Vi's own statements go once nothing else mentions their subjects" {
   said = replies(
@@ -289,8 +279,7 @@ test "undo restores the guesses and stories that the remark made Vi change" {
     ("Tom is Edna's brother", "Edna is Ann's sister"),
     ("Tom is Edna's brother|Joe is Rose's brother", "Rose is Edna's sister"),
   )
-  var game = Game(["Ann", "Ben"], 1)
-  for line in "{lines}|tree".split('|') { _ = game.reply(line) }
+  var game = game_after("{lines}|tree")
   before = all_of(game)
   _ = game.reply(remark)
   expect game.reply("undo")[0].starts_with("Very well") and all_of(game) == before
