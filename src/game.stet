@@ -33,7 +33,7 @@ const help: List<Text> = [
   "Say \"pass\" to miss a turn, and \"goodnight\" for the finished caption.",
 ]
 
-pub type Game { vi: Teller, history: History, pub readonly is_over: Bool = false }
+pub type Game { pub readonly vi: Teller, history: History, pub readonly is_over: Bool = false }
 
 pub fn Game.new(players: [Text], seed: Int) -> Game {
   Game { vi: Teller(Evening(players, seed)), history: History() }

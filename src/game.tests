@@ -2,7 +2,13 @@ import random
 import ./facts
 import ./hidden { Word }
 import ./lore
-import ./playing { game_after, half_brother, last_reply, replies }
+import ./playing {
+  expect_same, game_after, half_brother, known_names, last_reply, lost_at, misnamed, name_of,
+  replies, reply_without_change,
+}
+import ./rambling {
+  Subject, any_line, interruptions, new_names, one_of, owners, relatives, sexless_line, under_way,
+}
 import ./scandal
 import ./tree { Id, Sex }
 
@@ -365,10 +371,6 @@ test "pairs, questions and a plural that only leads to the subject are followed"
   expect said[4].starts_with("Oh, that's Ambrose, the man behind everyone.")
 }
 
-fn lost_at(word: Str) -> Text {
-  "I lost you at \"{word}\", dear. Say \"help\" to hear what I can follow."
-}
-
 test "nobody, someone and everyone get no place in the tree" {
   said = replies(
     "nobody is Edna's brother|that is Someone's mother|Tom is everyone's uncle|statements",
@@ -378,66 +380,16 @@ test "nobody, someone and everyone get no place in the tree" {
   expect said[3].ends_with("  2. Vi: \"that is Edna\"")
 }
 
-// Words that are likely to make a line that Vi can follow, or nearly.
-table Subject | text: Str {
-  that        | "that is"
-  she         | "she is"
-  also        | "he is also"
-  me          | "I am"
-  vi          | "you are"
-  edna        | "Edna is"
-  tom         | "Tom is"
-  rose        | "that is Rose,"
-  described   | "the man in the hat is"
-  invented    | "? is"
-  who         | "who is"
-  how         | "how is Tom related to"
-}
-
-const owners = "my|your|her|his|his own|Edna's|Tom's|Rose's|Sam's|?'s"
-
-const relatives = """
-  mother father son daughter brother twin half-sister elder-brother cousin double-cousin uncle niece
-  second-cousin husband wife spouse grandparent stepson stepsister mother-in-law great-aunt
-  """
-
-fn any_line(edit rng: random.Rng, invented: [Text]) -> Text {
-  (all_owners, all_relatives) = (owners.split('|').list(), relatives.words().list())
-  ending = match rng.below(12) {
-    0 => "{rng.below(60)}"
-    1 => "born in {1850 + rng.below(80)}"
-    2 => "older than ?"
-    4 | 5 => "my {all_relatives[rng.below(all_relatives.size)]}'s {all_relatives[rng.below(all_relatives.size)]}"
-    3 => return ["tree", "caption", "statements", "pass"][rng.below(4)]
-    else =>
-      "{all_owners[rng.below(all_owners.size)]} {all_relatives[rng.below(all_relatives.size)]}"
-  }
-
-  "{Subject.all[rng.below(Subject.all.size)].text} {ending}".replace(
-    "?",
-    rng.choice(invented) else "Edna",
-  )
-}
-
-// The people whom Vi has spoken of so far, by name.
-fn Game.known_names(self) -> List<Text> {
-  var cast = copy @vi.evening.cast
-  ids = List<Id>
-    .filled_by(@vi.evening.family.tree.people.size, id => id)
-    .filter(id => cast.has_name(id))
-  ids.map(id => cast.name(@vi.evening.family.tree, id))
-}
-
 test "in a rambling evening, whatever Vi says of two people is something she'd accept as it is" {
   seed = each(0..25)
   var rng = random.new(seed), game = Game(["Ann", "Sam"], seed)
   for _ in 0..30 {
-    line = any_line(edit rng, game.known_names())
+    line = any_line(edit rng, known_names(game))
     expect not game.reply(line).is_empty()
     expect game.vi.evening.quotes.size == game.vi.evening.family.statements.size
   }
 
-  names = game.known_names()
+  names = known_names(game)
   expect Set.of(names).size == names.size
   for _ in 0..10 {
     (a, b) = (names[rng.below(names.size)], names[rng.below(names.size)])
@@ -475,7 +427,7 @@ test "each step of an anecdote is true in the tree" {
   for seed in 0..15 {
     var rng = random.new(seed), game = Game(["Ann", "Sam"], seed)
     for _ in 0..20 {
-      reply = game.reply(any_line(edit rng, game.known_names()))[0]
+      reply = game.reply(any_line(edit rng, known_names(game)))[0]
       tree = game.vi.evening.family.tree
       for sentence in reply.split('.') {
         for link in Link.all {
@@ -491,26 +443,6 @@ test "each step of an anecdote is true in the tree" {
   expect seen.size == Link.all.size
 }
 
-fn one_of(choices: Str, edit rng: random.Rng) -> Text {
-  all = choices.split('|').list()
-  all[rng.below(all.size)]
-}
-
-// A game with a few random lines behind it.
-fn under_way(edit rng: random.Rng) -> Game {
-  var game = Game(["Ann", "Sam"], rng.below(1000))
-  for _ in 0..rng.below(8) { _ = game.reply(any_line(edit rng, game.known_names())) }
-  game
-}
-
-// How many people have a name that suggests the other sex.
-fn Game.misnamed(self) -> Int {
-  @known_names().count(name => {
-    id = @vi.evening.cast.find(name) else panic("the name is known")
-    lore.seems(name) is some(sex) and @vi.evening.family.tree.people[id].sex == sex.opposite()
-  })
-}
-
 const close_relatives =
   "mother|father|parent|son|child|spouse|cousin|son's mother|child's father|father's mother"
 
@@ -522,11 +454,11 @@ test "a stranger only overrules somebody's name if they would whoever they were"
     before = copy game
     _ = game.reply("{subject} is {relative}")
     if subject is "Tom" | "Rose" { continue }
-    everyone = before.known_names() + ["Tom", "Rose", "Joe", "Zed"].map(each => copy each)
-    expect game.misnamed() <= before.misnamed() or everyone.all(name => {
+    everyone = known_names(before) + ["Tom", "Rose", "Joe", "Zed"].map(each => copy each)
+    expect misnamed(game) <= misnamed(before) or everyone.all(name => {
       var other = copy before
       reply = other.reply("{subject} is {name}, {relative}")[0]
-      reply.starts_with("No, dear.") or other.misnamed() > before.misnamed()
+      reply.starts_with("No, dear.") or misnamed(other) > misnamed(before)
     })
   }
 }
@@ -567,16 +499,12 @@ const introductions = """
   that is Joe|Mabel is 40|that is Zed|she is Zed|Zed is older than Edna|the boy with the hoop is 3|that is 50
   """
 
-// Vi accepts none of these.
-const interruptions =
-  "who is Edna?|pass|caption|statements|gibberish|Edna is a man|he is his own son|"
-
 test "an answer that fits the person whom Vi asked about is heard as 'also', and adds nobody" {
   var rng = random.new(each(0..150)), game = under_way(edit rng)
   question = game.reply(one_of(introductions, edit rng))[0]
   pictured = copy game.vi.evening.pictured
   asked_about = pictured[pictured.size - 1]
-  expect question.ends_with("tell me whose {game.vi.name(asked_about)} was.")
+  expect question.ends_with("tell me whose {name_of(game, asked_about)} was.")
   for _ in 0..rng.below(3) { _ = game.reply(one_of(interruptions, edit rng)) }
 
   pronoun = match game.vi.evening.family.tree.people[asked_about].sex {
@@ -598,21 +526,6 @@ test "an answer that fits the person whom Vi asked about is heard as 'also', and
   expect game.vi.evening.pictured == pictured
   expect reply == twin.reply(pronoun + with_also)
   expect game.vi.evening.family.statements == twin.vi.evening.family.statements
-}
-
-fn expect_same(one: Evening, other: Evening) {
-  expect one.family == other.family and one.quotes == other.quotes
-  expect one.speaker() == other.speaker() and one.asked_about() == other.asked_about()
-}
-
-// Returns Vi's reply to a line that has to leave the tree, the statements, the turn and her
-// question as they were.
-fn reply_without_change(line: Str) -> Text {
-  var game = game_after("that is Joe")
-  before = copy game.vi.evening
-  reply = game.reply(line)
-  expect_same(game.vi.evening, before)
-  reply.join("\n")
 }
 
 test "Vi says why she can't follow a line, and it changes nothing" {
@@ -862,14 +775,14 @@ fn Game.scandal(self) -> Int { scandal.total(@vi.evening.family.tree) }
 // Whether somebody in the picture or the room is already this relative, and could be named in the
 // remark with no more scandal, and without going against anybody's name.
 fn Game.has_harmless_face(self, subject: Str, relative: Str, more: Str) -> Bool {
-  @known_names().any(name => {
+  known_names(self).any(name => {
     id = @vi.evening.cast.find(name) else panic("the name is known")
     var named = copy self
     (@vi.evening.pictured.has(id) or @vi.evening.is_in_the_room(id))
       and named.reply("is {name} {relative}?")[0].starts_with("Yes.")
       and named.reply("{subject} is {name}, {relative}{more}")[0].starts_with("Why, that's ")
       and named.scandal() <= @scandal()
-      and named.misnamed() <= @misnamed()
+      and misnamed(named) <= misnamed(self)
   })
 }
 
@@ -890,7 +803,7 @@ test "pointing never adds scandal when a face that Vi knows fits with none" {
       if only_points and before.has_harmless_face(subject, relative, more) {
         expect game.vi.evening.quotes.size > before.vi.evening.quotes.size
         expect game.scandal() <= before.scandal()
-        reused += Int(game.known_names() == before.known_names())
+        reused += Int(known_names(game) == known_names(before))
       }
     }
   }
@@ -1091,7 +1004,7 @@ test "a question mark at the end stops any remark, and makes no difference to an
     line = if rng.below(4) == 0 {
       one_of("Tom and I are cousins|that is Joe|he married Rose|{interruptions}", edit rng)
     } else {
-      any_line(edit rng, game.known_names())
+      any_line(edit rng, known_names(game))
     }
 
     asked = one_of(`<>?|<> ? |<>??|<>?!|<>!?|"<>?"|“<>?”|(<>?)|<>, really?`, edit rng)
@@ -1205,7 +1118,7 @@ fn Game.expect_to_take_back(edit self, line: Str) {
   (reply, listed_before) = (@reply(line), before.reply("statements"))
   evening = copy @vi.evening
   if reply[0] != "Very well, dear. I've rubbed out:" {
-    expect evening.family == before.vi.evening.family and @known_names() == before.known_names()
+    expect evening.family == before.vi.evening.family and known_names(self) == known_names(before)
     return
   }
 
@@ -1218,12 +1131,12 @@ fn Game.expect_to_take_back(edit self, line: Str) {
     if not evening.stands(at) { continue }
     expect evening.family.statements[at] == statement
     for id in statement.flat_map(fact => fact.people()) {
-      expect @vi.name(id) == before.vi.name(id)
+      expect name_of(self, id) == name_of(before, id)
     }
   }
 
   // Just the names that she lists go.
-  lost = before.known_names().filter(name => evening.cast.find(name) is none)
+  lost = known_names(before).filter(name => evening.cast.find(name) is none)
   forgotten = reply[gone.size + 1..].flat_map(row => {
     row.trim_prefix("Forget ")
       .trim_suffix(".")
@@ -1257,7 +1170,7 @@ test "in a rambling evening, what's taken back goes, and can all be taken back i
       0 => game.expect_to_take_back("take back {rng.below(game.vi.evening.quotes.size + 2)}")
       1 => game.expect_to_take_back("undo")
       else => {
-        reply = game.reply(any_line(edit rng, game.known_names()))
+        reply = game.reply(any_line(edit rng, known_names(game)))
         expect reply[1..].all(
           row => not reply[0].starts_with("No") or game.reply("statements").has(row)
         )
@@ -1282,7 +1195,7 @@ test "undoing any remarks puts everything back as it was, but for the numbers an
   for line in ["Zed is 9", "undo", "tree", "caption"] { _ = game.reply(line) }
   var before = copy game, remarks = 0
   for _ in 0..4 {
-    line = any_line(edit rng, game.known_names())
+    line = any_line(edit rng, known_names(game))
     var next = copy game
     _ = next.reply(line)
 
@@ -1309,10 +1222,10 @@ test "undoing any remarks puts everything back as it was, but for the numbers an
 fn Game.expect_to_put_right(edit self, name: Str, edit rng: random.Rng) -> Id? {
   var before = copy self
   id = before.vi.evening.pictured[rng.below(before.vi.evening.pictured.size)]
-  mistake = before.vi.name(id)
+  mistake = name_of(before, id)
   reply = @reply("{mistake} is called {name}")
   (was, now) = (copy before.vi.evening, copy @vi.evening)
-  if was.is_in_the_room(id) or before.known_names().has(name) {
+  if was.is_in_the_room(id) or known_names(before).has(name) {
     expect_same(now, was)
     expect now.cast.names == was.cast.names
     return none
@@ -1340,20 +1253,10 @@ fn Game.expect_to_put_right(edit self, name: Str, edit rng: random.Rng) -> Id? {
   if lore.seems(name) is some(sex) and now.family.tree.people[id].sex != sex {
     var told = copy self
     answer = told.reply("{name} is a {if sex == :female { "woman" } else { "man" }}")[0]
-    expect answer.starts_with("No, dear.") or told.misnamed() >= @misnamed()
+    expect answer.starts_with("No, dear.") or misnamed(told) >= misnamed(self)
   }
 
   id
-}
-
-// Some are Vi's own, and some are ones that the remarks use.
-const new_names = "Gladys|Walter|Kim|Lee|Tom|Rose|Hector|Basil|Maud|Araminta|Mabel|Fred"
-
-// A remark that leaves everybody's sex for Vi to guess.
-fn sexless_line(edit rng: random.Rng, known: [Text]) -> Text {
-  subject = one_of("that|that|{new_names}", edit rng)
-  relative = one_of("parent|child|child|spouse|sibling|half sibling|stepchild|cousin", edit rng)
-  "{subject} is {known[rng.below(known.size)]}'s {relative}"
 }
 
 test "in a rambling evening, a name that's put right stays so, and Vi never goes back to the old one" {
@@ -1371,8 +1274,8 @@ test "in a rambling evening, a name that's put right stays so, and Vi never goes
         mistakes.add(before.names[id].text)
         given[id] = name
       }
-      6 | 7 => _ = game.reply(any_line(edit rng, game.known_names()))
-      else => _ = game.reply(sexless_line(edit rng, game.known_names()))
+      6 | 7 => _ = game.reply(any_line(edit rng, known_names(game)))
+      else => _ = game.reply(sexless_line(edit rng, known_names(game)))
     }
 
     evening = game.vi.evening
@@ -1421,8 +1324,8 @@ test "in a rambling evening, a name in a listed statement always leads to the pe
   var rng = random.new(each(0..30)), game = Game(["Ann", "Sam"], rng.below(1000))
   var meant = game.vi.evening.quotes.map(quote => game.people_named(quote.words))
   for _ in 0..30 {
-    (before, known) = (copy game, game.known_names())
-    face = game.vi.name(game.vi.evening.pictured[rng.below(game.vi.evening.pictured.size)])
+    (before, known) = (copy game, known_names(game))
+    face = name_of(game, game.vi.evening.pictured[rng.below(game.vi.evening.pictured.size)])
     line = match rng.below(12) {
       0 => one_of("undo|take back {rng.below(meant.size + 1)}", edit rng)
       1..=4 => "{face} is called {one_of("Edna|{new_names}", edit rng)}"
@@ -1629,7 +1532,7 @@ fn step_line(edit rng: random.Rng, game: Game) -> Text {
     0 => one_of("undo|take back 3|take back 4", edit rng)
     1 => "{one_of("Kim|Lee|Sam|Rose", edit rng)} is a {one_of("man|woman", edit rng)}"
     2..=4 => "{subject} is {owner} {one_of("mother|father|child|sibling|aunt|cousin", edit rng)}"
-    5 => "{game.vi.evening.cast.names[face].text} is called {one_of("Gladys|Walter|Pat", edit rng)}"
+    5 => "{name_of(game, face)} is called {one_of("Gladys|Walter|Pat", edit rng)}"
     else => "{subject} is {owner} {one_of(step_relatives, edit rng)}"
   }
 }
