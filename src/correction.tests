@@ -1,5 +1,14 @@
 // Whole evenings in which a name is put right.
-import ./playing { all_of, game_after, half_brother, last_reply, replies, whose_turns }
+import random
+import ./game { Game }
+import ./lore
+import ./playing {
+  all_of, expect_same, game_after, half_brother, known_names, last_reply, misnamed, name_of,
+  replies, whose_turns,
+}
+import ./rambling { any_line, new_names, one_of, sexless_line }
+import ./retraction { expect_to_take_back }
+import ./tree { Id }
 
 const only_faces = "I only put names to faces, dear."
 
@@ -257,4 +266,136 @@ test "Vi's own statements get notes" {
     ),
   )
   expect last_reply("{lines}|statements").lines().has(listed)
+}
+
+// Puts the name of somebody in the picture right, and holds what follows to the rules. Returns who
+// it was, unless Vi declined.
+fn Game.expect_to_put_right(edit self, name: Str, edit rng: random.Rng) -> Id? {
+  var before = copy self
+  id = before.vi.evening.pictured[rng.below(before.vi.evening.pictured.size)]
+  mistake = name_of(before, id)
+  reply = @reply("{mistake} is called {name}")
+  (was, now) = (copy before.vi.evening, copy @vi.evening)
+  if was.is_in_the_room(id) or known_names(before).has(name) {
+    expect_same(now, was)
+    expect now.cast.names == was.cast.names
+    return none
+  }
+
+  expect reply == ["{name}, of course. I can't think why I said {mistake}."]
+  expect now.cast.find(name) == id and now.cast.find(mistake) is none
+  expect now.pictured == was.pictured
+    and now.pictured.all(who => now.poses.get(who) == was.poses.get(who))
+  expect now.family.statements == was.family.statements and now.quotes == was.quotes
+  expect now.speaker() == was.speaker() and now.asked_about() == was.asked_about()
+  expect before.vi.reputation(id) is none or @vi.reputation(id) is not none
+  for other in was.family.tree.everyone().filter(who => who != id and was.is_on_record(who)) {
+    expect now.cast.names.get(other) == was.cast.names.get(other)
+  }
+
+  // A name of the same sex changes nothing else.
+  if lore.seems(name) is some(sex) and sex == was.family.tree.people[id].sex {
+    var tree = copy was.family.tree
+    tree.people[id].seems = sex
+    expect now.family.tree == tree
+  }
+
+  // She only goes against the name if being told their sex would get it refused, or do no better.
+  if lore.seems(name) is some(sex) and now.family.tree.people[id].sex != sex {
+    var told = copy self
+    answer = told.reply("{name} is a {if sex == :female { "woman" } else { "man" }}")[0]
+    expect answer.starts_with("No, dear.") or misnamed(told) >= misnamed(self)
+  }
+
+  id
+}
+
+test "in a rambling evening, a name that's put right stays so, and Vi never goes back to the old one" {
+  // In seed 1970 alone of 2,000, what goes against a new name is a guess that's far away in the
+  // tree.
+  seed = if each(true, false) { each(0..40) } else { 1970 }
+  var rng = random.new(seed), game = Game(["Ann", "Sam"], seed)
+  var mistakes = Set<Text>(), given = Map<Id, Text>()
+  for _ in 0..30 {
+    before = copy game.vi.evening.cast
+    match rng.below(13) {
+      0 => expect_to_take_back(edit game, "take back {rng.below(game.vi.evening.quotes.size + 2)}")
+      1 | 2 => expect_to_take_back(edit game, "undo")
+      3 | 4 | 5 => {
+        name = one_of(new_names, edit rng)
+        id = game.expect_to_put_right(name, edit rng) else continue
+        mistakes.add(before.names[id].text)
+        given[id] = name
+      }
+      6 | 7 => _ = game.reply(any_line(edit rng, known_names(game)))
+      else => _ = game.reply(sexless_line(edit rng, known_names(game)))
+    }
+
+    evening = game.vi.evening
+    given.retain((id, _) => evening.is_on_record(id))
+    for id, name in given {
+      expect evening.cast.names.get(id)?.text == name
+      expect evening.family.tree.people[id].seems == lore.seems(name)
+    }
+
+    for id, name in evening.cast.names {
+      expect evening.cast.find(name.text) == id
+      expect not (name.is_vis_choice and mistakes.has(name.text))
+      if name.is_vis_choice and not evening.is_on_record(id) {
+        expect lore.seems(name.text) == evening.family.tree.people[id].sex
+      }
+    }
+  }
+}
+
+// The names in some words, in order, each with the person who has it now.
+fn Game.people_named(self, words: Str) -> List<(Text, Id)> {
+  var named = List<(Text, Id)>()
+  for word in words.words() {
+    name = word.trim_suffix(",").trim_suffix("'s")
+    if @vi.evening.cast.find(name) is some(id) { named.push_unique((name, id)) }
+  }
+
+  named
+}
+
+// Reads each statement in a reply as a player would. Its names have to lead to the people who had
+// them when it was made, and its note may say no more than it takes for that.
+fn Game.expect_clear(self, reply: [Text], meant: [List<(Text, Id)>]) {
+  for row in reply.filter(each => each.starts_with("  ") and each.has('"')) {
+    number = row.trim().cut('.').0.to_int() else panic("a statement has a number")
+    changes = meant[number - 1].filter_map(((name, id)) => {
+      if @vi.evening.cast.find(name) == id { return none }
+      "{name} is now {@vi.evening.cast.names[id].text}"
+    })
+
+    expect row.cut_last('"').1 == if changes.is_empty() { "" } else { " ({changes.join(", ")})" }
+  }
+}
+
+test "in a rambling evening, a name in a listed statement always leads to the person it meant" {
+  var rng = random.new(each(0..30)), game = Game(["Ann", "Sam"], rng.below(1000))
+  var meant = game.vi.evening.quotes.map(quote => game.people_named(quote.words))
+  for _ in 0..30 {
+    (before, known) = (copy game, known_names(game))
+    face = name_of(game, game.vi.evening.pictured[rng.below(game.vi.evening.pictured.size)])
+    line = match rng.below(12) {
+      0 => one_of("undo|take back {rng.below(meant.size + 1)}", edit rng)
+      1..=4 => "{face} is called {one_of("Edna|{new_names}", edit rng)}"
+      5 | 6 => any_line(edit rng, known)
+      7 => "{face}'s cousin is {one_of(new_names, edit rng)}"
+      else => sexless_line(edit rng, known)
+    }
+
+    reply = game.reply(line)
+    meant.append(game.vi.evening.quotes[meant.size..].map(quote => game.people_named(quote.words)))
+    if reply[0].starts_with("Very well") {
+      before.expect_clear(reply, meant)
+    } else {
+      game.expect_clear(reply, meant)
+    }
+
+    listed = game.reply("statements")
+    game.expect_clear(listed, meant)
+  }
 }

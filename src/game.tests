@@ -1,14 +1,11 @@
 import random
 import ./facts
 import ./hidden { Word }
-import ./lore
 import ./playing {
   expect_same, game_after, half_brother, known_names, last_reply, lost_at, misnamed, name_of,
   replies, reply_without_change,
 }
-import ./rambling {
-  Subject, any_line, interruptions, new_names, one_of, owners, relatives, sexless_line, under_way,
-}
+import ./rambling { Subject, any_line, interruptions, one_of, owners, relatives, under_way }
 import ./scandal
 import ./tree { Id, Sex }
 
@@ -1110,241 +1107,6 @@ expect reply_without_change("THAT'S RIGHT, EDNA'S BROTHER") == lost_at("RIGHT")
 test "somebody can still be called Right" {
   line = each("that is Right", "that's Right, Edna's brother", "Right is my uncle")
   expect last_reply(line).starts_with("Oh, that's Right, ")
-}
-
-// Takes something back, and holds Vi's reply and what's left to the rules.
-fn Game.expect_to_take_back(edit self, line: Str) {
-  var before = copy self
-  (reply, listed_before) = (@reply(line), before.reply("statements"))
-  evening = copy @vi.evening
-  if reply[0] != "Very well, dear. I've rubbed out:" {
-    expect evening.family == before.vi.evening.family and known_names(self) == known_names(before)
-    return
-  }
-
-  // Just the statements that she lists go, and the rest are as they were, about the same people.
-  (gone, kept) = (reply.filter(row => row.starts_with("  ")), @reply("statements"))
-  expect gone == listed_before.filter(row => not kept.has(row))
-  added = kept.filter(row => not listed_before.has(row))
-  expect added.all(row => row.starts_with("  {before.vi.evening.quotes.size + 1}. Vi: \"that is "))
-  for at, statement in copy before.vi.evening.family.statements {
-    if not evening.stands(at) { continue }
-    expect evening.family.statements[at] == statement
-    for id in statement.flat_map(fact => fact.people()) {
-      expect name_of(self, id) == name_of(before, id)
-    }
-  }
-
-  // Just the names that she lists go.
-  lost = known_names(before).filter(name => evening.cast.find(name) is none)
-  forgotten = reply[gone.size + 1..].flat_map(row => {
-    row.trim_prefix("Forget ")
-      .trim_suffix(".")
-      .replace(" and ", ", ")
-      .split_text(", ")
-      .map(name => copy name)
-  })
-
-  expect forgotten.sorted() == lost.sorted()
-
-  // The picture has just those whom a statement puts there, and the rest are only inventions.
-  for id in evening.family.tree.everyone() {
-    expect evening.pictured.has(id) == evening.family.statements.flatten().has(:pictured(id))
-    if evening.is_on_record(id) { continue }
-    if evening.is_in_the_room(id) {
-      expect not evening.family.tree.has_relatives(id) and evening.cast.has_name(id)
-    } else if evening.cast.names.get(id) is some(name) {
-      expect evening.family.tree.has_relatives(id) and name.is_vis_choice
-      expect lore.seems(name.text) == evening.family.tree.people[id].sex
-    }
-  }
-
-  expect evening.pictured == before.vi.evening.pictured.filter(id => evening.pictured.has(id))
-}
-
-test "in a rambling evening, what's taken back goes, and can all be taken back in the end" {
-  seed = if each(true, false) { each(0..30) } else { 206 }
-  var rng = random.new(seed), game = Game(["Ann", "Sam"], seed)
-  for _ in 0..30 {
-    match rng.below(8) {
-      0 => game.expect_to_take_back("take back {rng.below(game.vi.evening.quotes.size + 2)}")
-      1 => game.expect_to_take_back("undo")
-      else => {
-        reply = game.reply(any_line(edit rng, known_names(game)))
-        expect reply[1..].all(
-          row => not reply[0].starts_with("No") or game.reply("statements").has(row)
-        )
-      }
-    }
-  }
-
-  while game.vi.evening.standing() is [_, _, at, ..] {
-    game.expect_to_take_back("take back {at + 1}")
-  }
-
-  // That leaves Vi and Ann in the tree, with the six whom it takes to make Vi a great-aunt.
-  tree = game.vi.evening.family.tree
-  expect tree.everyone().count(id => tree.has_relatives(id)) == 2 + 6
-  expect game.vi.evening.pictured == [evening.edna]
-}
-
-test "undoing any remarks puts everything back as it was, but for the numbers and the decks" {
-  var rng = random.new(each(0..100)), game = under_way(edit rng)
-
-  // This has Vi name everybody first. It also clears away any statement of hers that's left over.
-  for line in ["Zed is 9", "undo", "tree", "caption"] { _ = game.reply(line) }
-  var before = copy game, remarks = 0
-  for _ in 0..4 {
-    line = any_line(edit rng, known_names(game))
-    var next = copy game
-    _ = next.reply(line)
-
-    // A statement that Vi makes for a refused remark goes with any other, and she thinks again.
-    quotes = next.vi.evening.quotes[game.vi.evening.quotes.size..]
-    if line == "pass" or quotes.last()?.speaker == evening.vi { continue }
-    remarks += Int(next.vi.evening.speaker() != game.vi.evening.speaker())
-    game = next
-  }
-
-  for _ in 0..remarks { game.expect_to_take_back("undo") }
-  expect game.vi.evening.family.tree == before.vi.evening.family.tree
-  expect game.vi.evening.cast.names == before.vi.evening.cast.names
-  expect game.vi.evening.pictured == before.vi.evening.pictured
-  expect game.prompt() == before.prompt()
-  expect game.vi.evening.asked_about() == before.vi.evening.asked_about()
-  for id in game.vi.evening.family.tree.everyone() {
-    expect before.vi.reputation(id) is none or game.vi.reputation(id) is not none
-  }
-}
-
-// Puts the name of somebody in the picture right, and holds what follows to the rules. Returns who
-// it was, unless Vi declined.
-fn Game.expect_to_put_right(edit self, name: Str, edit rng: random.Rng) -> Id? {
-  var before = copy self
-  id = before.vi.evening.pictured[rng.below(before.vi.evening.pictured.size)]
-  mistake = name_of(before, id)
-  reply = @reply("{mistake} is called {name}")
-  (was, now) = (copy before.vi.evening, copy @vi.evening)
-  if was.is_in_the_room(id) or known_names(before).has(name) {
-    expect_same(now, was)
-    expect now.cast.names == was.cast.names
-    return none
-  }
-
-  expect reply == ["{name}, of course. I can't think why I said {mistake}."]
-  expect now.cast.find(name) == id and now.cast.find(mistake) is none
-  expect now.pictured == was.pictured
-    and now.pictured.all(who => now.poses.get(who) == was.poses.get(who))
-  expect now.family.statements == was.family.statements and now.quotes == was.quotes
-  expect now.speaker() == was.speaker() and now.asked_about() == was.asked_about()
-  expect before.vi.reputation(id) is none or @vi.reputation(id) is not none
-  for other in was.family.tree.everyone().filter(who => who != id and was.is_on_record(who)) {
-    expect now.cast.names.get(other) == was.cast.names.get(other)
-  }
-
-  // A name of the same sex changes nothing else.
-  if lore.seems(name) is some(sex) and sex == was.family.tree.people[id].sex {
-    var tree = copy was.family.tree
-    tree.people[id].seems = sex
-    expect now.family.tree == tree
-  }
-
-  // She only goes against the name if being told their sex would get it refused, or do no better.
-  if lore.seems(name) is some(sex) and now.family.tree.people[id].sex != sex {
-    var told = copy self
-    answer = told.reply("{name} is a {if sex == :female { "woman" } else { "man" }}")[0]
-    expect answer.starts_with("No, dear.") or misnamed(told) >= misnamed(self)
-  }
-
-  id
-}
-
-test "in a rambling evening, a name that's put right stays so, and Vi never goes back to the old one" {
-  seed = if each(true, false) { each(0..40) } else { 1970 }
-  var rng = random.new(seed), game = Game(["Ann", "Sam"], seed)
-  var mistakes = Set<Text>(), given = Map<Id, Text>()
-  for _ in 0..30 {
-    before = copy game.vi.evening.cast
-    match rng.below(13) {
-      0 => game.expect_to_take_back("take back {rng.below(game.vi.evening.quotes.size + 2)}")
-      1 | 2 => game.expect_to_take_back("undo")
-      3 | 4 | 5 => {
-        name = one_of(new_names, edit rng)
-        id = game.expect_to_put_right(name, edit rng) else continue
-        mistakes.add(before.names[id].text)
-        given[id] = name
-      }
-      6 | 7 => _ = game.reply(any_line(edit rng, known_names(game)))
-      else => _ = game.reply(sexless_line(edit rng, known_names(game)))
-    }
-
-    evening = game.vi.evening
-    given.retain((id, _) => evening.is_on_record(id))
-    for id, name in given {
-      expect evening.cast.names.get(id)?.text == name
-      expect evening.family.tree.people[id].seems == lore.seems(name)
-    }
-
-    for id, name in evening.cast.names {
-      expect evening.cast.find(name.text) == id
-      expect not (name.is_vis_choice and mistakes.has(name.text))
-      if name.is_vis_choice and not evening.is_on_record(id) {
-        expect lore.seems(name.text) == evening.family.tree.people[id].sex
-      }
-    }
-  }
-}
-
-// The names in some words, in order, each with the person who has it now.
-fn Game.people_named(self, words: Str) -> List<(Text, Id)> {
-  var named = List<(Text, Id)>()
-  for word in words.words() {
-    name = word.trim_suffix(",").trim_suffix("'s")
-    if @vi.evening.cast.find(name) is some(id) { named.push_unique((name, id)) }
-  }
-
-  named
-}
-
-// Reads each statement in a reply as a player would. Its names have to lead to the people who had
-// them when it was made, and its note may say no more than it takes for that.
-fn Game.expect_clear(self, reply: [Text], meant: [List<(Text, Id)>]) {
-  for row in reply.filter(each => each.starts_with("  ") and each.has('"')) {
-    number = row.trim().cut('.').0.to_int() else panic("a statement has a number")
-    changes = meant[number - 1].filter_map(((name, id)) => {
-      if @vi.evening.cast.find(name) == id { return none }
-      "{name} is now {@vi.evening.cast.names[id].text}"
-    })
-
-    expect row.cut_last('"').1 == if changes.is_empty() { "" } else { " ({changes.join(", ")})" }
-  }
-}
-
-test "in a rambling evening, a name in a listed statement always leads to the person it meant" {
-  var rng = random.new(each(0..30)), game = Game(["Ann", "Sam"], rng.below(1000))
-  var meant = game.vi.evening.quotes.map(quote => game.people_named(quote.words))
-  for _ in 0..30 {
-    (before, known) = (copy game, known_names(game))
-    face = name_of(game, game.vi.evening.pictured[rng.below(game.vi.evening.pictured.size)])
-    line = match rng.below(12) {
-      0 => one_of("undo|take back {rng.below(meant.size + 1)}", edit rng)
-      1..=4 => "{face} is called {one_of("Edna|{new_names}", edit rng)}"
-      5 | 6 => any_line(edit rng, known)
-      7 => "{face}'s cousin is {one_of(new_names, edit rng)}"
-      else => sexless_line(edit rng, known)
-    }
-
-    reply = game.reply(line)
-    meant.append(game.vi.evening.quotes[meant.size..].map(quote => game.people_named(quote.words)))
-    if reply[0].starts_with("Very well") {
-      before.expect_clear(reply, meant)
-    } else {
-      game.expect_clear(reply, meant)
-    }
-
-    listed = game.reply("statements")
-    game.expect_clear(listed, meant)
-  }
 }
 
 test "no line makes Vi panic" (line: Text, words: List<Subject>) {

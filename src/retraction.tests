@@ -1,5 +1,11 @@
 // Whole evenings in which something is taken back.
-import ./playing { all_of, game_after, half_brother, last_reply, replies, whose_turns }
+import random
+import ./game { Game }
+import ./lore
+import ./playing {
+  all_of, game_after, half_brother, known_names, last_reply, name_of, replies, whose_turns,
+}
+import ./rambling { any_line, under_way }
 
 fn rubbed_out(rows: [Text]) -> Text { "Very well, dear. I've rubbed out:\n{rows.join("\n")}" }
 
@@ -307,4 +313,110 @@ test "undo doesn't keep what was only there for an older statement of Vi's" {
 test "a second undo doesn't bring it back" {
   lines = "Tom is Edna's cousin|Hector is Tom's son|Bill is Hortense's husband|Joe is 9|Sue is 8"
   expect last_reply("{lines}|undo|undo|who is Tom's father?") == "That would be Bill."
+}
+
+// Takes something back, and holds Vi's reply and what's left to the rules.
+pub fn expect_to_take_back(edit game: Game, line: Str) {
+  var before = copy game
+  (reply, listed_before) = (game.reply(line), before.reply("statements"))
+  evening = copy game.vi.evening
+  if reply[0] != "Very well, dear. I've rubbed out:" {
+    expect evening.family == before.vi.evening.family and known_names(game) == known_names(before)
+    return
+  }
+
+  // Just the statements that she lists go, and the rest are as they were, about the same people.
+  (gone, kept) = (reply.filter(row => row.starts_with("  ")), game.reply("statements"))
+  expect gone == listed_before.filter(row => not kept.has(row))
+  added = kept.filter(row => not listed_before.has(row))
+  expect added.all(row => row.starts_with("  {before.vi.evening.quotes.size + 1}. Vi: \"that is "))
+  for at, statement in copy before.vi.evening.family.statements {
+    if not evening.stands(at) { continue }
+    expect evening.family.statements[at] == statement
+    for id in statement.flat_map(fact => fact.people()) {
+      expect name_of(game, id) == name_of(before, id)
+    }
+  }
+
+  // Just the names that she lists go.
+  lost = known_names(before).filter(name => evening.cast.find(name) is none)
+  forgotten = reply[gone.size + 1..].flat_map(row => {
+    row.trim_prefix("Forget ")
+      .trim_suffix(".")
+      .replace(" and ", ", ")
+      .split_text(", ")
+      .map(name => copy name)
+  })
+
+  expect forgotten.sorted() == lost.sorted()
+
+  // The picture has just those whom a statement puts there, and the rest are only inventions.
+  for id in evening.family.tree.everyone() {
+    expect evening.pictured.has(id) == evening.family.statements.flatten().has(:pictured(id))
+    if evening.is_on_record(id) { continue }
+    if evening.is_in_the_room(id) {
+      expect not evening.family.tree.has_relatives(id) and evening.cast.has_name(id)
+    } else if evening.cast.names.get(id) is some(name) {
+      expect evening.family.tree.has_relatives(id) and name.is_vis_choice
+      expect lore.seems(name.text) == evening.family.tree.people[id].sex
+    }
+  }
+
+  expect evening.pictured == before.vi.evening.pictured.filter(id => evening.pictured.has(id))
+}
+
+test "in a rambling evening, what's taken back goes, and can all be taken back in the end" {
+  // Seed 206 once left Vi a great-aunt by marriage at the end, which takes one person more.
+  seed = if each(true, false) { each(0..30) } else { 206 }
+  var rng = random.new(seed), game = Game(["Ann", "Sam"], seed)
+  for _ in 0..30 {
+    match rng.below(8) {
+      0 => expect_to_take_back(edit game, "take back {rng.below(game.vi.evening.quotes.size + 2)}")
+      1 => expect_to_take_back(edit game, "undo")
+      else => {
+        reply = game.reply(any_line(edit rng, known_names(game)))
+        expect reply[1..].all(
+          row => not reply[0].starts_with("No") or game.reply("statements").has(row)
+        )
+      }
+    }
+  }
+
+  while game.vi.evening.standing() is [_, _, at, ..] {
+    expect_to_take_back(edit game, "take back {at + 1}")
+  }
+
+  // That leaves Vi and Ann in the tree, with the six whom it takes to make Vi a great-aunt.
+  tree = game.vi.evening.family.tree
+  expect tree.everyone().count(id => tree.has_relatives(id)) == 2 + 6
+  expect game.vi.evening.pictured == [evening.edna]
+}
+
+test "undoing any remarks puts everything back as it was, but for the numbers and the decks" {
+  var rng = random.new(each(0..100)), game = under_way(edit rng)
+
+  // This has Vi name everybody first. It also clears away any statement of hers that's left over.
+  for line in ["Zed is 9", "undo", "tree", "caption"] { _ = game.reply(line) }
+  var before = copy game, remarks = 0
+  for _ in 0..4 {
+    line = any_line(edit rng, known_names(game))
+    var next = copy game
+    _ = next.reply(line)
+
+    // A statement that Vi makes for a refused remark goes with any other, and she thinks again.
+    quotes = next.vi.evening.quotes[game.vi.evening.quotes.size..]
+    if line == "pass" or quotes.last()?.speaker == evening.vi { continue }
+    remarks += Int(next.vi.evening.speaker() != game.vi.evening.speaker())
+    game = next
+  }
+
+  for _ in 0..remarks { expect_to_take_back(edit game, "undo") }
+  expect game.vi.evening.family.tree == before.vi.evening.family.tree
+  expect game.vi.evening.cast.names == before.vi.evening.cast.names
+  expect game.vi.evening.pictured == before.vi.evening.pictured
+  expect game.prompt() == before.prompt()
+  expect game.vi.evening.asked_about() == before.vi.evening.asked_about()
+  for id in game.vi.evening.family.tree.everyone() {
+    expect before.vi.reputation(id) is none or game.vi.reputation(id) is not none
+  }
 }
