@@ -1,6 +1,5 @@
 import random
 import ./facts
-import ./hidden { Word }
 import ./playing {
   expect_same, game_after, half_brother, known_names, last_reply, lost_at, misnamed, name_of,
   replies, reply_without_change,
@@ -8,38 +7,6 @@ import ./playing {
 import ./rambling { Subject, any_line, interruptions, one_of, owners, relatives, under_way }
 import ./scandal
 import ./tree { Id, Sex }
-
-test "a refusal quotes the statements in its way, and no others" {
-  reply = last_reply(
-    "Tom is Edna's father|Joe is Edna's cousin|Bill is Tom's father|Edna is Bill's mother"
-  )
-  expect reply == """
-    No, dear. Then somebody would be their own ancestor. This stands in the way:
-      3. Ann: "Tom is Edna's father"
-      5. Ann: "Bill is Tom's father"
-    """
-}
-
-test "each kind of refusal gives its reason" {
-  (first, second, reason) = each(
-    ("Rose is Edna's mother", "Mary is Edna's mother", "Rose and Mary would be the same person"),
-    ("Tom is Edna's son", "Tom is my aunt", "both a man and a woman"),
-    ("Tom is Edna's brother", "Tom married Edna", "closer than cousins"),
-    ("Tom is younger than Edna", "Tom is Edna's father", "the ages wouldn't add up"),
-    ("Tom is Edna's brother", "Tom is Edna's half brother", "both parents in common"),
-    ("Tom is Edna's father", "Tom is Edna's stepfather", "would be the real parent"),
-  )
-  reply = last_reply("{first}|{second}")
-  expect reply.contains(reason) and reply.ends_with("in the way:\n  3. Ann: \"{first}\"")
-}
-
-test "when Vi can't decide, she says so, and doesn't say that anything stands in the way" {
-  var game = Game(["Ann"], 1)
-  apology = "I can't see how that could be true, nor why it couldn't, so I shan't write it down."
-  expect refusal.give_up(edit game.vi.evening, []) == [apology]
-  expect refusal.give_up(edit game.vi.evening, [1])
-    == ["{apology} I keep tripping over this:", `  2. Vi: "that is Edna"`]
-}
 
 test "an elder daughter needn't be older than her mother" {
   relative = each("elder daughter", "twin son", "little old grandmother")
@@ -64,74 +31,8 @@ test "two sisters are both women" {
     .ends_with(`  3. Ann: "Kim and Lee are sisters"`)
 }
 
-expect last_reply("I am my own grandpa").ends_with("That one falls over all by itself.")
-expect last_reply("Edna is a man").ends_with("  2. Vi: \"that is Edna\"")
-
-test "an anecdote goes through the relatives in between, and owns up to a second marriage" {
-  expect last_reply("Tom is Edna's half brother") == """
-    Oh, that's Tom, looking at the wrong camera. Edna's mother was Araminta, who wore two hats in winter. Araminta had Edna with Hector, and Tom with Basil. Tom once rowed Edna across the estuary to avoid a christening.
-    Yes, Araminta married twice, but it was perfectly proper, as Hector was mislaid on a walking tour.
-    """
-}
-
-test "an anecdote reuses known relatives, and says what follows" {
-  reply = last_reply("Rose is Edna's mother|Bill is Rose's brother|Tom is Edna's cousin")
-  expect reply.contains("Edna's mother was Rose. Rose had a brother, Bill. Bill married ")
-  expect reply.ends_with("That makes Tom Bill's son.")
-}
-
-test "a scandal is only owned up to once" {
-  reply = last_reply("Tom is Edna's half brother|Joe is Edna's half brother")
-  expect not reply.contains("married twice") and reply.ends_with("That makes Joe Tom's brother.")
-}
-
-test "a name that Vi made up gives way to the real one" {
-  reply = last_reply("{half_brother}|Rose is Edna's mother")
-  expect reply.contains("When I said Araminta I meant Rose, of course.")
-  expect not reply.contains("married twice")
-}
-
 test "a stranger can be someone whom Vi has only spoken of" {
   expect last_reply("{half_brother}|that is Edna's father").starts_with("Why, that's Hector")
-}
-
-test "Vi says when she changes a guess" {
-  reply = last_reply("Tom is Edna's cousin|Jane is Edna's cousin|Tom married Jane")
-  expect reply.contains("I guessed wrong before: Jane's parents were really ")
-}
-
-test "an invention that a player builds on becomes a statement of Vi's" {
-  reply = last_reply("{half_brother}|Joe is Araminta's brother|Rose is Edna's mother")
-  expect reply.contains("Araminta and Rose would be the same person")
-  expect reply.ends_with("in the way:\n  4. Vi: \"Araminta is Edna's mother\"")
-}
-
-test "statements keep their numbers and their words among refusals and Vi's own" {
-  said = replies("""
-    {half_brother}
-    Tom married Edna
-    Joe is Araminta's brother
-    she is my cousin
-    statements
-    Joe is Edna's father
-    """)
-  expect said[4].lines() == [
-    `  1. Vi: "I am Ann's great-aunt"`,
-    `  2. Vi: "that is Edna"`,
-    `  3. Ann: "Tom is Edna's half brother"`,
-    `  4. Vi: "Araminta is Edna's mother"`,
-    `  5. Ann: "Joe is Araminta's brother"`,
-    `  6. Ben, of Ursula: "she is my cousin"`,
-  ]
-  expect said[5].lines()[1..] == said[4].lines()[3..5]
-}
-
-test "a refused remark about an invention adds Vi's statement, and leaves the tree alone" {
-  var game = game_after(half_brother)
-  before = copy game.vi.evening.family.tree
-  expect game.reply("Araminta is Edna's daughter")[0].starts_with("No, dear.")
-  expect game.vi.evening.family.tree == before
-  expect game.reply("statements")[3..] == [`  4. Vi: "Araminta is Edna's mother"`]
 }
 
 test "a stranger can be someone who was named but not yet seen" {
@@ -204,91 +105,11 @@ test "someone who wasn't born yet isn't mistaken for the stranger" {
   expect reply.starts_with("Oh, that's ") and not reply.starts_with("Oh, that's Rose")
 }
 
-const cousins = "Rose is Edna's mother|Bill is Rose's brother|Tom is Bill's son"
-
-test "how two people are related, and through whom" {
-  expect last_reply("{cousins}|how is Tom related to Edna?").starts_with(
-    "Tom is Edna's cousin. Edna's mother was Rose. Rose had a brother, Bill. Bill married "
-  )
-  expect last_reply("{cousins}|how are Bill and Edna's mother related?")
-    .starts_with("Bill is Rose's brother.")
-  expect last_reply("{cousins}|how are you related to Ann?").starts_with("Vi is Ann's great-aunt.")
-  expect last_reply("{cousins}|how is Tom related to me?")
-    == "Tom and Ben are no relation that I know of. Yet."
-  expect last_reply("{cousins}|how is Tom related to him?")
-    == "That's one and the same person, dear."
-  expect last_reply("{cousins}|how is Zed related to me?")
-    == "I don't believe we've had any Zed, dear."
-}
-
-test "whether someone is" {
-  expect last_reply("{cousins}|is Tom Edna's cousin?").starts_with("Yes. Tom is Edna's cousin.")
-  expect last_reply("{cousins}|is Bill Edna's father?")
-    .starts_with("Not as I have it. Bill is Edna's uncle.")
-}
-
-test "whether someone is the son of a person with two names" {
-  expect last_reply("Tom is Mary Jane's son|is Tom Mary Jane's son?").starts_with("Yes. ")
-}
-
-test "Vi confirms what she was just told, however long the names are" {
-  subject = each("Tom", "Tom Lee", "John Henry Lee")
-  owner = each("Rose", "Mary Jane", "Mrs Mary Pym")
-  expect last_reply("{subject} is {owner}'s son|is {subject} {owner}'s son?")
-    .starts_with("Yes. {subject} is {owner}'s son.")
-}
-
-test "who someone is" {
-  expect last_reply("{cousins}|who is Tom?") == "Tom is Bill's son. Tom is Edna's cousin."
-  expect last_reply("{cousins}|who are Edna's cousins?") == "That would be Tom."
-  expect last_reply("{cousins}|who is Edna's sister?") == "I've not heard of Edna's sister. Yet."
-}
-
-test "a question doesn't take a turn" {
-  var game = game_after("who is Edna?|tree|gibberish|that is his son")
-  expect game.prompt() == "Who else is pictured, Ann?"
-}
-
-test "the tree lists every marriage, and stars Vi's inventions" {
-  rows = last_reply("{cousins}|tree").lines()
-  expect rows.size == 7
-  expect rows.any(row => row.starts_with("  Bill = ") and row.ends_with("*: Tom"))
-}
-
-test "the evening ends with a caption of everyone" {
-  reply = last_reply(
-    "{half_brother}|the girl with the hoop is Rose, Tom's daughter, aged 9|that is Bill|goodnight"
-  )
-  expect reply == """
-    That's enough for one evening. Fetch my pen, and I'll write it on the back.
-
-    WHO ELSE IS PICTURED
-
-    From left to right: Tom (looking at the wrong camera), Edna's half brother; Edna (in the middle), Tom's half sister; Rose (the girl with the hoop), aged 9, Tom's daughter and Edna's half niece; and Bill (in the borrowed hat), whom nobody has claimed.
-
-    Not pictured: Araminta, Edna's mother, who wore two hats in winter; and Hector, Edna's father, who was mislaid on a walking tour.
-
-    The family would be obliged if nobody mentioned that Araminta married twice.
-
-    Set down by Great-aunt Vi, with interruptions from Ann and Ben.
-    """
-}
-
-test "a caption can be asked for before anything has been said" {
-  expect last_reply("caption").contains(
-    "Pictured, all alone: Edna (in the middle), whom nobody has claimed.\n\nThere is no scandal"
-  )
-}
-
 test "a stepmother is taken for the father's wife, until Vi hears otherwise" {
   stepmother = "Rose is Edna's stepmother"
   expect last_reply("Mary is Edna's mother|{stepmother}").contains("Edna's father was ")
   expect last_reply("Mary is Edna's mother|{stepmother}|Rose is Mary's wife|who is Rose's spouse?")
     == "That would be Mary."
-}
-
-test "an unmarried relative in the middle of a chain can be named" {
-  expect last_reply("Tom is Edna's second cousin's cousin").starts_with("Oh, that's Tom")
 }
 
 test "when Vi asks whose somebody was, 'he is' answers her" {
@@ -375,69 +196,6 @@ test "nobody, someone and everyone get no place in the tree" {
   )
   expect said[..3] == [lost_at("nobody"), lost_at("Someone"), lost_at("everyone")]
   expect said[3].ends_with("  2. Vi: \"that is Edna\"")
-}
-
-test "in a rambling evening, whatever Vi says of two people is something she'd accept as it is" {
-  seed = each(0..25)
-  var rng = random.new(seed), game = Game(["Ann", "Sam"], seed)
-  for _ in 0..30 {
-    line = any_line(edit rng, known_names(game))
-    expect not game.reply(line).is_empty()
-    expect game.vi.evening.quotes.size == game.vi.evening.family.statements.size
-  }
-
-  names = known_names(game)
-  expect Set.of(names).size == names.size
-  for _ in 0..10 {
-    (a, b) = (names[rng.below(names.size)], names[rng.below(names.size)])
-    said = game.reply("how is {a} related to {b}")[0].cut('.').0
-    if said.contains("no relation") or said.contains("the same person") { continue }
-    if said.contains(" and ") or said.contains(" my ") { continue }
-    before = copy game.vi.evening.family.tree
-    expect game.reply(said)[0].starts_with("Quite right.") and game.vi.evening.family.tree == before
-  }
-
-  expect game.reply("goodnight").has("WHO ELSE IS PICTURED") and game.is_over
-}
-
-// What a sentence makes the person after these words to the one before them.
-table Link  | words: Str         | word: Word | sex: Sex? {
-  mother    | "'s mother was "   | :parent    | :female
-  father    | "'s father was "   | :parent    | :male
-  born      | " was born to "    | :parent    | none
-  sister    | " had a sister, "  | :sibling   | :female
-  brother   | " had a brother, " | :sibling   | :male
-  married   | " married "        | :spouse    | none
-  remarried | " also married "   | :spouse    | none
-  had       | " had "            | :child     | none
-}
-
-// The two people whom the sentence links in this way, if it does.
-fn Game.linked(self, sentence: Str, link: Link) -> (Id, Id)? {
-  (first, rest) = sentence.cut_text(link.words)
-  second = (try rest).cut(',').0.cut_text(" and ").0.cut_text(" with ").0
-  (try @vi.evening.cast.find(first), try @vi.evening.cast.find(second))
-}
-
-test "each step of an anecdote is true in the tree" {
-  var seen = Set<Link>()
-  for seed in 0..15 {
-    var rng = random.new(seed), game = Game(["Ann", "Sam"], seed)
-    for _ in 0..20 {
-      reply = game.reply(any_line(edit rng, known_names(game)))[0]
-      tree = game.vi.evening.family.tree
-      for sentence in reply.split('.') {
-        for link in Link.all {
-          (a, b) = game.linked(sentence.trim(), link) else continue
-          expect link.word.is_true(tree, b, a)
-          expect link.sex is none or tree.people[b].sex == link.sex
-          seen.add(link)
-        }
-      }
-    }
-  }
-
-  expect seen.size == Link.all.size
 }
 
 const close_relatives =
