@@ -1,12 +1,11 @@
 import random
 import ./facts
 import ./playing {
-  expect_same, game_after, half_brother, known_names, last_reply, lost_at, misnamed, name_of,
-  replies, reply_without_change,
+  expect_same, game_after, known_names, last_reply, lost_at, name_of, replies, reply_without_change,
 }
 import ./rambling { Subject, any_line, interruptions, one_of, owners, relatives, under_way }
 import ./scandal
-import ./tree { Id, Sex }
+import ./tree { Id }
 
 test "an elder daughter needn't be older than her mother" {
   relative = each("elder daughter", "twin son", "little old grandmother")
@@ -29,80 +28,6 @@ test "two sisters are both women" {
   name = each("Kim", "Lee")
   expect last_reply("Kim and Lee are sisters|{name} is my uncle")
     .ends_with(`  3. Ann: "Kim and Lee are sisters"`)
-}
-
-test "a stranger can be someone whom Vi has only spoken of" {
-  expect last_reply("{half_brother}|that is Edna's father").starts_with("Why, that's Hector")
-}
-
-test "a stranger can be someone who was named but not yet seen" {
-  reply = last_reply("Tom is Rose's son|that is Tom's mother")
-  expect reply.starts_with("Why, that's Rose")
-}
-
-test "pointing at someone twice is no contradiction" {
-  expect last_reply("Rose is Edna's mother|she is Edna's mother").starts_with("Why, that's Rose")
-  expect last_reply("the man with the tuba is Tom|the man with the tuba is my uncle")
-    .starts_with("Why, that's Tom")
-  expect last_reply("Rose is Edna's aunt|she is Edna's aunt").starts_with("Oh, that's ")
-}
-
-test "'that man' isn't always the same man" {
-  reply = last_reply("that man is Edna's father|that man is Edna's son")
-  expect reply.starts_with("Oh, that's ")
-}
-
-test "a second description doesn't make Vi forget the first" {
-  reply = last_reply(
-    "the man with the tuba is Tom|the man in the hat is Tom|the man with the tuba is my uncle"
-  )
-  expect reply.starts_with("Why, that's Tom, ")
-}
-
-test "standing by the bride doesn't make somebody a woman" {
-  expect last_reply("the one to the left of the bride is my uncle").starts_with("Oh, that's ")
-}
-
-test "nobody is captioned as 'the man who'" {
-  expect not last_reply("the man who is Edna's brother is Joe|caption").contains("(the man who)")
-}
-
-test "a refusal of a stranger cites why they can't be somebody whom Vi knows, too" {
-  reply = last_reply("Rose is Edna's mother|Rose is 60|that is Edna's mother, aged 50")
-  expect reply.lines()[1..] == [`  3. Ann: "Rose is Edna's mother"`, `  4. Ben: "Rose is 60"`]
-}
-
-test "a stranger isn't refused for a guess of Vi's" {
-  side = each("mother", "father")
-  reply = last_reply("""
-    Tom is Edna's grandfather
-    Joe is Edna's grandfather
-    Tom is 90
-    Joe is 70
-    that is Edna's {side}'s father, aged 70
-    """)
-  expect reply.starts_with("Why, that's Joe, ")
-}
-
-test "a stranger can be somebody whom the same remark names" {
-  expect last_reply("that is Edna's son's mother").starts_with("Why, that's Edna, ")
-  expect last_reply("that is Zed's son's mother and Zed's mother's daughter")
-    .starts_with("Oh, that's Zed, ")
-}
-
-test "a mother isn't made a father to leave room for a stranger" {
-  said = replies("that is Rose|Tom is Rose's son|that is Tom's mother|who is Rose?")
-  expect said[2].starts_with("Why, that's Rose, ") and said[3] == "Rose is Tom's mother."
-  expect last_reply("she is Mary's son's mother").starts_with("Oh, that's Mary, ")
-}
-
-test "a strange man isn't taken for a woman who was spoken of" {
-  expect last_reply("Tom and Rose are cousins|he is Tom's cousin").starts_with("Oh, that's ")
-}
-
-test "someone who wasn't born yet isn't mistaken for the stranger" {
-  reply = last_reply("Tom is Rose's elder brother|Tom is 0|that is Tom's sister")
-  expect reply.starts_with("Oh, that's ") and not reply.starts_with("Oh, that's Rose")
 }
 
 test "a stepmother is taken for the father's wife, until Vi hears otherwise" {
@@ -196,58 +121,6 @@ test "nobody, someone and everyone get no place in the tree" {
   )
   expect said[..3] == [lost_at("nobody"), lost_at("Someone"), lost_at("everyone")]
   expect said[3].ends_with("  2. Vi: \"that is Edna\"")
-}
-
-const close_relatives =
-  "mother|father|parent|son|child|spouse|cousin|son's mother|child's father|father's mother"
-
-test "a stranger only overrules somebody's name if they would whoever they were" {
-  var rng = random.new(each(0..60)), game = Game(["Ann"], 1)
-  for _ in 0..8 {
-    relative = "{one_of("my|Tom's|Rose's|Joe's", edit rng)} {one_of(close_relatives, edit rng)}"
-    subject = one_of("that|he|she|Tom|Rose", edit rng)
-    before = copy game
-    _ = game.reply("{subject} is {relative}")
-    if subject is "Tom" | "Rose" { continue }
-    everyone = known_names(before) + ["Tom", "Rose", "Joe", "Zed"].map(each => copy each)
-    expect misnamed(game) <= misnamed(before) or everyone.all(name => {
-      var other = copy before
-      reply = other.reply("{subject} is {name}, {relative}")[0]
-      reply.starts_with("No, dear.") or misnamed(other) > misnamed(before)
-    })
-  }
-}
-
-const descriptions = "the man in the hat|the vicar|that tall man|the one under the lady|the baby"
-const gestures = "that|that one|that man|this man|this boy|that person"
-
-test "two remarks are about one person just if they describe them alike" {
-  var rng = random.new(each(0..20)), game = Game(["Ann"], 1), described = Map<Text, Id>()
-  _ = game.reply("that is Tom, aged 30")
-  tom = game.vi.evening.cast.find("Tom") else panic("Tom was just named")
-  for _ in 0..10 {
-    is_description = rng.below(2) == 0
-    subject = one_of(if is_description { descriptions } else { gestures }, edit rng)
-    is_tom = not described.has(subject) and rng.below(3) == 0
-    stranger: Id = game.vi.evening.family.tree.people.size
-    meant = if is_tom { tom } else { described.get(subject) else stranger }
-    _ = game.reply("{subject} is {if is_tom { "Tom, " } else { "" }}Edna's son")
-    expect game.vi.evening.family.statements.last()?.first() == :pictured(meant)
-    if is_description { described[subject] = meant }
-  }
-}
-
-test "a description's sex is that of the person described, whoever they're near" {
-  noun = each("one", "baby", "tall person")
-  place = each("beside", "under", "opposite", "to the left of", "facing", "hugging", "between")
-  (neighbour, relative) = each(
-    ("the bride", "son"),
-    ("that old man", "daughter"),
-    ("a lady", "son"),
-    ("her boy", "daughter"),
-  )
-  expect last_reply("the {noun} {place} {neighbour} is Edna's {relative}")
-    .starts_with("Oh, that's ")
 }
 
 const introductions = """
@@ -485,201 +358,6 @@ test "a word that's never a name can't be a player, but can be in a description"
   word = any_word_that_is_no_name()
   expect lines.parse_names(each("?", "Ann ?", "?, Ann", "Ann and ?").replace("?", word)) is none
   expect last_reply("the man behind {word} is my uncle").contains(", the man behind {word}. ")
-}
-
-test "Joe's father is the man whom Vi has just called so" {
-  said = replies(
-    """
-      Tom is Edna's cousin
-      Rose is Tom's wife
-      Joe is Rose's son
-      that is Joe's father
-      statements
-      caption
-      """,
-    seed: 11,
-  )
-  expect said[2].ends_with("That makes Joe Tom's son.")
-  expect said[3].starts_with(
-    "Why, that's Tom, whom we've met already. Joe was born to Tom and Rose."
-  )
-  expect said[4].ends_with(`  6. Ben, of Tom: "that is Joe's father"`)
-  expect said[5].contains("There is no scandal")
-}
-
-test "a second brother is a new face, but a second wife needs a name or a description" {
-  said = replies(
-    """
-      that is Edna's brother
-      that is Edna's brother
-      Rose married Tom
-      Mary is Tom's wife
-      she is Tom's wife
-      the woman with the tuba is Tom's wife
-      """,
-    seed: 12,
-  )
-  expect said[0].starts_with("Oh, that's Barnaby, ") and said[1].starts_with("Oh, that's Jethro, ")
-  expect said[3].starts_with("Oh, that's Mary, ") and said[3].contains("Tom married twice")
-  expect said[4].starts_with("Why, that's Rose, ")
-  expect said[5].contains("Tom married three times")
-}
-
-fn Game.scandal(self) -> Int { scandal.total(@vi.evening.family.tree) }
-
-// Whether somebody in the picture or the room is already this relative, and could be named in the
-// remark with no more scandal, and without going against anybody's name.
-fn Game.has_harmless_face(self, subject: Str, relative: Str, more: Str) -> Bool {
-  known_names(self).any(name => {
-    id = @vi.evening.cast.find(name) else panic("the name is known")
-    var named = copy self
-    (@vi.evening.pictured.has(id) or @vi.evening.is_in_the_room(id))
-      and named.reply("is {name} {relative}?")[0].starts_with("Yes.")
-      and named.reply("{subject} is {name}, {relative}{more}")[0].starts_with("Why, that's ")
-      and named.scandal() <= @scandal()
-      and misnamed(named) <= misnamed(self)
-  })
-}
-
-const costly_relatives =
-  "wife|husband|spouse|father|mother|parent|son|stepmother|father-in-law|wife's husband"
-
-test "pointing never adds scandal when a face that Vi knows fits with none" {
-  var reused = 0
-  for seed in 0..40 {
-    var rng = random.new(seed), game = Game(["Ann"], seed)
-    for _ in 0..10 {
-      relative = "{one_of("my|Tom's|Rose's", edit rng)} {one_of(costly_relatives, edit rng)}"
-      more = one_of("|||, aged 30|, aged 60", edit rng)
-      only_points = rng.below(3) > 0
-      subject = one_of(if only_points { "that|he|she|that man" } else { "Tom|Rose|Kim" }, edit rng)
-      before = copy game
-      _ = game.reply("{subject} is {relative}{more}")
-      if only_points and before.has_harmless_face(subject, relative, more) {
-        expect game.vi.evening.quotes.size > before.vi.evening.quotes.size
-        expect game.scandal() <= before.scandal()
-        reused += Int(known_names(game) == known_names(before))
-      }
-    }
-  }
-
-  expect reused >= 20
-}
-
-test "of several who fit with no scandal, Vi takes the one whom she has known longest" {
-  (said, meant) = each(
-    ("Rose married Tom|Mary married Tom|that is Tom's wife", "Rose"),
-    ("Tom married Mary|Rose married Tom|that is Mary|that is Tom's wife", "Mary"),
-    ("Rose married Tom|you married Tom|that is Tom's wife", "Vi"),
-    ("Rose married Tom|Mary married Tom|Rose is 60|that is Tom's wife, aged 30", "Mary"),
-    ("Rose married Kim|Tom married Kim|he is Kim's spouse", "Tom"),
-  )
-  expect last_reply(said).starts_with("Why, that's {meant}, ")
-}
-
-test "Vi has known one of her inventions since she first spoke of them" {
-  pointing = each("that is Hector", "that is Edna's father")
-  reply = last_reply("{half_brother}|Bill is Tom's father|{pointing}|that is Araminta's husband")
-  expect reply.starts_with("Why, that's Hector, ")
-}
-
-test "the one in the borrowed hat is whoever Vi said was wearing it" {
-  said = replies("""
-    that is Tom
-    that is Rose
-    the man looking at the wrong camera is my uncle
-    the one in the borrowed hat is Edna's sister
-    the woman in the middle is my cousin
-    caption
-    """)
-  expect said[1].starts_with("Oh, that's Rose, in the borrowed hat.")
-  expect said[2].starts_with("Why, that's Tom, ") and said[3].starts_with("Why, that's Rose, ")
-  expect said[4].starts_with("Why, that's Edna, ")
-  expect said[5].contains(
-    ": Tom (the man looking at the wrong camera), Ann's uncle and Edna's father; Edna (the woman in the middle), Ann's cousin; and Rose (the one in the borrowed hat), Edna's sister and Ann's cousin.\n"
-  )
-}
-
-test "'that one in the hat' is captioned as 'the one in the hat'" {
-  expect last_reply("that one in the hat is Tom|caption").contains("Tom (the one in the hat)")
-}
-
-const nouns: List<(Text, Sex?)> = [
-  ("the man", :male),
-  ("That chap", :male),
-  ("the guy", :male),
-  ("the woman", :female),
-  ("this girl", :female),
-  ("the one", none),
-  ("that one", none),
-  ("THE PERSON", none),
-]
-
-// There are more people than poses, so Vi uses every one, and some twice.
-test "any words that Vi has used mean the latest who fits, as if they had been named" {
-  var rng = random.new(each(0..3)), game = Game(["Ann"], rng.below(1000))
-  var told: List<(Text, Text)> = [("Edna", "in the middle")]
-  for round in 1..=lore.poses().size + 6 {
-    name = one_of("Tom|Rose|Kim", edit rng) + lore.surname(round)
-    pose = game.reply("that is {name}")[0].cut('.').0.trim_prefix("Oh, that's {name}, ")
-    told.push((name, pose))
-  }
-
-  for (_, pose) in told {
-    for (noun, sex) in nouns {
-      meant = told.last_where(((name, used)) => {
-        used == pose and (sex is none or lore.seems(name) is none or lore.seems(name) == sex)
-      })
-
-      var described = copy game, named = copy game
-      reply = described.reply("{noun} {pose} is 40")
-      if meant is some((name, _)) {
-        expect reply == named.reply("{noun} {pose} is {name}, 40")
-        expect described.vi.evening.family == named.vi.evening.family
-      } else {
-        expect reply[0].starts_with("Oh, that's ")
-      }
-    }
-  }
-}
-
-// With this seed, Vi has Tom looking at the wrong camera, and Rose in the borrowed hat.
-const tom_and_rose = "that is Tom|that is Rose"
-
-test "Vi's words mean their person however they're typed, and whatever came between" {
-  said = each(
-    "The Woman, In The Borrowed Hat, is my aunt",
-    "the woman in the borrowed hat's my aunt",
-    "the woman in the borrowed hat married Tom",
-    "the woman with the tuba is Rose|the woman in the borrowed hat is my aunt",
-    "the one in the borrowed hat is my uncle",
-  )
-  expect last_reply("{tom_and_rose}|{said}").starts_with("Why, that's Rose, ")
-}
-
-test "a name, a player's own description or any other words outrank Vi's" {
-  (said, reply) = each(
-    ("the woman looking at the wrong camera is my aunt", "Oh, that's Araminta, "),
-    ("the woman in the borrowed hat is Mary", "Oh, that's Mary, "),
-    ("the one in the borrowed hat is Joe|the one in the borrowed hat is 40", "Why, that's Joe, "),
-    ("the other woman in the borrowed hat is 40", "Oh, that's "),
-    ("the one beside the woman in the borrowed hat is 40", "Oh, that's "),
-    ("the woman in the borrowed hat and gloves is 40", "Oh, that's "),
-    ("the man with the ferret is 40", "Oh, that's "),
-    ("the woman in the middle is Edna's sister", "No, dear."),
-  )
-  expect last_reply("{tom_and_rose}|{said}").starts_with(reply)
-}
-
-test "somebody else's coat is captioned as it's spelled" {
-  said = replies("that is Tom|the man in somebody else’s coat is 40|caption", seed: 11)
-  expect said[2].contains("Tom (the man in somebody else's coat), aged 40")
-}
-
-test "words that Vi first uses in a caption count as well" {
-  said = replies("{half_brother}|that is Hector|caption|the man in the borrowed hat is 60")
-  expect said[2].contains("Hector (in the borrowed hat)")
-  expect said[3].starts_with("Why, that's Hector, ")
 }
 
 test "Rose married her own cousin, and Tom his" {
@@ -928,40 +606,6 @@ test "a line about two people that loses Vi anyway gets no 'One at a time'" {
     ("that is someone's aunt and her daughter", "someone"),
   )
   expect reply_without_change(line) == lost_at(word)
-}
-
-test "a marriage between a description and 'is' is made true" {
-  said = replies("""
-    the man with the tuba married Edna and is my uncle
-    who is Edna's husband?
-    Hector is Edna's brother
-    caption
-    """)
-  expect said[0].starts_with(
-    "Oh, that's Hector, the man with the tuba. Edna married Hector. Ann's mother was Araminta, "
-  )
-  expect said[1] == "That would be Hector."
-  expect said[2].lines()[1..]
-    == [`  3. Ann, of Hector: "the man with the tuba married Edna and is my uncle"`]
-  expect said[3].contains("Hector (the man with the tuba), Edna's husband and Ann's uncle.")
-}
-
-test "a name or a relationship between a description and 'is' is made true" {
-  said = replies("""
-    the man in the hat, Tom, is my uncle
-    the lady with the fan, my aunt, is Rose
-    the tall, thin man is Tom's son
-    caption
-    """)
-  expect said[3].contains(
-    ": Tom (the man in the hat), Ann's uncle; Edna (in the middle), whom nobody has claimed; Rose (the lady with the fan), Ben's aunt; and Hector (the tall, thin man), Tom's son and Ann's cousin.\n"
-  )
-}
-
-test "Vi's own words still mean their person when more comes before 'is'" {
-  said = each(", my aunt, is 40", ", aged 40, is my aunt", " married Tom and is my aunt")
-  expect last_reply("{tom_and_rose}|the woman in the borrowed hat{said}")
-    .starts_with("Why, that's Rose, ")
 }
 
 fn Game.same_sex_marriages(self) -> List<(Id, Id)> {

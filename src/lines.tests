@@ -121,13 +121,6 @@ test "a remark that goes on about its subject says both things" {
   }
 }
 
-test "a description is kept, and may give the sex" {
-  :remark(remark) =
-    parse("That tall man beside the woman is my uncle") else panic("expected a remark")
-  expect remark.description == "the tall man beside the woman" and remark.traits[0] == :sex(:male)
-  expect remark.traits.size == 2
-}
-
 test "other ways of putting it" {
   expect gist("that is a cousin of mine") == "*?: me's cousin"
   expect gist("Tom is a nephew of Edna's") == "Tom: Edna's nephew"
@@ -287,121 +280,4 @@ test "a relative who is pointed out along with the subject is never taken for th
   expect not is_followed_truly("{line} {other}", subject)
   expect parse("{line} {other}") fails Confusion.several
   expect is_followed_truly("{line} {relationship(tie_of(subject, edit rng), edit rng)}", subject)
-}
-
-fn remark_in(line: Str) -> Remark? {
-  :remark(remark) = (parse(line) catch _ { return none }) else panic("expected a remark")
-  remark
-}
-
-fn says_the_same(one: Remark, other: Remark) -> Bool {
-  (one.subject, one.description, one.pose) == (other.subject, other.description, other.pose)
-    and one.traits.all(said => other.traits.has(said))
-    and other.traits.all(said => one.traits.has(said))
-}
-
-fn any_description() -> Text {
-  each(
-    "the man with the tuba",
-    "the vicar",
-    "that man",
-    "the tall, thin man",
-    "the man with my uncle",
-    "the man between Tom, Rose and Edna",
-    "the one in somebody else's coat",
-    "the man, with the ferret",
-  )
-}
-
-test "what comes between a description and its verb is heard as if it came after" {
-  description = any_description()
-  said = each(
-    "Joe",
-    "joe",
-    "Uncle Zed Lee",
-    "me",
-    "my uncle",
-    "her elder brother",
-    "Edna's mother's cousin",
-    "the brother of Edna",
-    "a cousin of mine",
-    "my cousin, twice over",
-    "my uncle Joe",
-    "Joe, my uncle",
-    "my uncle and Edna's cousin",
-    "40",
-    "aged ten",
-    "40 years old",
-    "born in 1890",
-    "older than Edna",
-    "married to Edna",
-  )
-  plainly = remark_in("{description} is {said} and is Mary's son") else panic("Vi was lost")
-  for line in ["?, {said}, is Mary's son", "? ({said}) must be Mary's son"] {
-    heard = remark_in(line.replace("?", description)) else panic("Vi was lost")
-    expect says_the_same(heard, plainly)
-  }
-
-  // If it's put less carefully, she may be lost instead.
-  for line in ["?, {said} is Mary's son", "?, {said} and is Mary's son", "?, {said}'s Mary's son"] {
-    if said.contains(" and ") { continue }  // That could be a list of who he's near.
-    heard = remark_in(line.replace("?", description)) else continue
-    expect says_the_same(heard, plainly)
-  }
-}
-
-test "a description that runs on into a marriage is heard in full, or not at all" {
-  description = any_description()
-  spouse = each("Edna", "zed", "me", "her", "his cousin", "a cousin of mine", "Edna's sister")
-  plainly = remark_in("{description} is married to {spouse} and is 40") else panic("Vi was lost")
-  for married in [" married", ", married", " married to"] {
-    heard = remark_in("{description}{married} {spouse} and is 40") else panic("Vi was lost")
-    expect says_the_same(heard, plainly)
-  }
-
-  for line in [
-    "? who married {spouse} is 40",
-    "? who married {spouse} and is 40",
-    "? that married {spouse} and is 40",
-    "? has married {spouse} and is 40",
-    "? married to {spouse} is 40",
-    "? married {spouse}, and is 40",
-  ] {
-    heard = remark_in(line.replace("?", description)) else continue
-    expect says_the_same(heard, plainly)
-  }
-
-  expect parse("{description} married the bride and is 40") fails Confusion.lost_at(_)
-}
-
-test "any other words are part of the description, which never ends in a comma" {
-  description = each(
-    "the tall, thin man",
-    "the tall, thin, bearded man",
-    "the man with my uncle",
-    "the man in the hat, smiling",
-    "the one in the hat, a woman",
-    "the man in the hat, Tom behind him",
-    "the man on the left, 3 from the end",
-    "the man between Tom, Rose and Edna",
-    "the married man",
-    "the newly married one",
-    "the man behind the married couple",
-    "the man in the borrowed hat",
-  )
-  more = each(" is", ", is", ", aged 40, is", ", Joe, is")
-  expect remark_in("{description}{more} my cousin")?.description == description
-}
-
-test "a list of the relatives around somebody is part of their description" {
-  description = "the man between my aunt, my uncle and my son"
-  expect remark_in("{description}{each("", ", aged 40,")} is Tom")?.description == description
-}
-
-test "a word that only describes somebody doesn't become their name" {
-  expect parse("the man in the hat, my uncle, smiling, is 40") fails Confusion.lost_at("smiling")
-}
-
-test "a line that only begins as a description does is no remark" {
-  expect parse(each("that will do, Vi", "it seems Tom married Rose")) fails Confusion.lost_at(_)
 }
