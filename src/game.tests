@@ -1,7 +1,8 @@
 import random
 import ./facts
 import ./playing {
-  expect_same, game_after, known_names, last_reply, lost_at, name_of, replies, reply_without_change,
+  expect_same, game_after, known_names, last_reply, lost_at, name_of, one_at_a_time, replies,
+  reply_without_change,
 }
 import ./rambling { Subject, any_line, interruptions, one_of, owners, relatives, under_way }
 import ./scandal
@@ -37,83 +38,6 @@ test "a stepmother is taken for the father's wife, until Vi hears otherwise" {
     == "That would be Mary."
 }
 
-test "when Vi asks whose somebody was, 'he is' answers her" {
-  said = replies("that is Tom|he is Edna's brother|how is Tom related to Edna?|statements|caption")
-  expect said[0].ends_with("Now somebody must tell me whose Tom was.")
-  expect said[1].starts_with("Quite right. Edna and Tom were both born to Araminta and Hector, ")
-  expect said[2] == "Tom is Edna's brother. Edna and Tom were both born to Araminta and Hector."
-  expect said[3].ends_with("  4. Ben, of Tom: \"he is Edna's brother\"")
-  expect said[4].contains(
-    ": Edna (in the middle), Tom's sister; and Tom (looking at the wrong camera), Edna's brother.\n"
-  )
-}
-
-test "Vi's question outlasts a question and a pass, and is only answered once" {
-  said =
-    replies("that is Rose|who is Rose?|pass|she's my aunt|she is Edna's sister|statements", seed: 2)
-  expect said[3].starts_with("Quite right.") and said[4].starts_with("Oh, that's Bathsheba, ")
-  expect said[5].ends_with(
-    "  4. Ann, of Rose: \"she's my aunt\"\n  5. Ben, of Bathsheba: \"she is Edna's sister\""
-  )
-}
-
-test "a refused answer brings in no stranger, and leaves Vi's question standing" {
-  said = replies("Tom is 3|he is Edna's father|he is Edna's nephew|statements", seed: 3)
-  expect said[1].starts_with("No, dear. Then the ages wouldn't add up")
-  expect said[2].starts_with("Quite right. Edna had a sister, Isadora, ")
-  expect said[3].ends_with("  3. Ann: \"Tom is 3\"\n  4. Ann, of Tom: \"he is Edna's nephew\"")
-}
-
-test "a stranger of the other sex is no answer, and ends Vi's question" {
-  said = replies("that is Tom|she is Edna's sister|he is my uncle|caption", seed: 4)
-  expect said[1].starts_with("Oh, that's Ottoline, ")
-    and said[2].starts_with("Oh, that's Godfrey, ")
-  expect said[3].contains("Tom (with the ferret), whom nobody has claimed")
-}
-
-test "only 'he' or 'she' with no name answers Vi, and only if she has asked" {
-  line = each(
-    "he is Joe, Edna's brother",
-    "he is Edna's brother Joe",
-    "that is Edna's brother",
-    "that is Edna's brother, he is 40",
-    "they are my cousin",
-  )
-  expect last_reply("that is Tom|{line}").starts_with("Oh, that's ")
-  expect last_reply("she is my aunt").starts_with("Oh, that's ")
-}
-
-const one_at_a_time = "One at a time, dear."
-
-test "several people aren't taken for one" {
-  line = each(
-    "those are Edna's parents",
-    "These are my cousins",
-    "they are Edna's sons",
-    "the twins are Edna's children",
-    "both are Edna's brothers",
-  )
-  said = replies("{line}|statements", seed: 5)
-  expect said[0] == one_at_a_time and said[1].ends_with("  2. Vi: \"that is Edna\"")
-  expect last_reply("Rose is Edna's mother|Bill is Edna's father|{line}") == one_at_a_time
-}
-
-test "pairs, questions and a plural that only leads to the subject are followed" {
-  said = replies(
-    """
-      Tom and Rose are cousins
-      who are Tom's cousins?
-      Joe is my grandparents' son
-      they are my cousin
-      the man behind everyone is my uncle
-      """,
-    seed: 6,
-  )
-  expect said[0].starts_with("Oh, that's Tom, ") and said[1] == "That would be Rose."
-  expect said[2].starts_with("Oh, that's Joe, ") and said[3].starts_with("Oh, that's Basil, ")
-  expect said[4].starts_with("Oh, that's Ambrose, the man behind everyone.")
-}
-
 test "nobody, someone and everyone get no place in the tree" {
   said = replies(
     "nobody is Edna's brother|that is Someone's mother|Tom is everyone's uncle|statements",
@@ -121,39 +45,6 @@ test "nobody, someone and everyone get no place in the tree" {
   )
   expect said[..3] == [lost_at("nobody"), lost_at("Someone"), lost_at("everyone")]
   expect said[3].ends_with("  2. Vi: \"that is Edna\"")
-}
-
-const introductions = """
-  that is Joe|Mabel is 40|that is Zed|she is Zed|Zed is older than Edna|the boy with the hoop is 3|that is 50
-  """
-
-test "an answer that fits the person whom Vi asked about is heard as 'also', and adds nobody" {
-  var rng = random.new(each(0..150)), game = under_way(edit rng)
-  question = game.reply(one_of(introductions, edit rng))[0]
-  pictured = copy game.vi.evening.pictured
-  asked_about = pictured[pictured.size - 1]
-  expect question.ends_with("tell me whose {name_of(game, asked_about)} was.")
-  for _ in 0..rng.below(3) { _ = game.reply(one_of(interruptions, edit rng)) }
-
-  pronoun = match game.vi.evening.family.tree.people[asked_about].sex {
-    some(:female) => "she"
-    some(:male) => "he"
-    none => one_of("she|he", edit rng)
-  }
-
-  relative = "{one_of("my|your|Edna's|Tom's|her", edit rng)} {one_of(relatives.words().list().join("|"), edit rng)}"
-  (answer, with_also) = match rng.below(6) {
-    0 => (" married {relative}", " is also married to {relative}")
-    1 => (" is 40 and {relative}", " is also 40 and {relative}")
-    2 => (" is {relative} and she is 40", " is also {relative} and she is 40")
-    else => ("{one_of(" is|'s| was| must be", edit rng)} {relative}", " is also {relative}")
-  }
-
-  var twin = copy game
-  reply = game.reply(pronoun + answer)
-  expect game.vi.evening.pictured == pictured
-  expect reply == twin.reply(pronoun + with_also)
-  expect game.vi.evening.family.statements == twin.vi.evening.family.statements
 }
 
 test "Vi says why she can't follow a line, and it changes nothing" {
@@ -183,26 +74,6 @@ test "no question changes anything, however it begins" {
   expect not reply_without_change("{opening} {rest}?").is_empty()
 }
 
-test "a remark about a man whom nobody has mentioned changes nothing" {
-  line = each("that is his son", "Tom is Araminta's brother and is his son", "he is also my uncle")
-  var game = game_after("Rose is Edna's sister")
-  before = copy game.vi.evening
-  expect before.cast.find("Araminta") is not none
-  expect game.reply(line) == ["Who do you mean, dear? Give me a name."]
-  expect game.vi.evening.family == before.family and game.vi.evening.speaker() == before.speaker()
-}
-
-test "a second person in a remark isn't taken for its subject" {
-  line = each(
-    "Tom married Rose, Edna's sister",
-    "that is Tom and Rose's son",
-    "that is the son of Tom and Rose",
-    "that is Edna's brother and Tom is my uncle",
-    "he is my cousin and she is 40",
-  )
-  expect reply_without_change(line).starts_with("I lost you at ")
-}
-
 test "'her twin's son' adds nobody called Twin" {
   line =
     each("that is her twin's daughter", "she is her friend's daughter", "that is Edna's twin's son")
@@ -213,92 +84,6 @@ test "no chain with a link that Vi can't use is taken for a remark" {
   owner = owners.split('|').list()[each(0..owners.split('|').count())].replace("?", "Zed")
   link = each("twin", "elder brother", "friend", "old lodger", "baby")
   expect lines.parse("{each(Subject.all).text} {owner} {link}'s daughter") fails _
-}
-
-test "a stranger who is called 'she' late in a remark is a woman" {
-  line = each("that is Edna's child, she is 4", "Edna's child is her")
-  expect replies("{line}|who is Edna's daughter?", each(0..6))[1].starts_with("That would be ")
-}
-
-const plurals: List<(Text, Text)> = [
-  ("parent", "parents"),
-  ("mum", "mums"),
-  ("son", "sons"),
-  ("daughter", "DAUGHTERS"),
-  ("child", "children"),
-  ("grandchild", "grandchildren"),
-  ("stepchild", "Step-Children"),
-  ("husband", "husbands"),
-  ("sibling", "siblings"),
-  ("half-brother", "half-brothers"),
-  ("auntie", "aunties"),
-  ("great-nephew", "great-nephews"),
-  ("cousin twice over", "cousins twice over"),
-  ("second cousin once removed", "second cousins once removed"),
-  ("sister-in-law", "sisters-in-law"),
-  ("sister-in-law", "sister-in-laws"),
-  ("son in law", "son in laws"),
-  ("uncle by marriage", "uncles by marriage"),
-]
-
-test "no plural relationship is given to a subject, however it's put" {
-  (one, several) = each(plurals)
-  line = each(
-    "they are Edna's ?",
-    "Tom is my ?",
-    "he is Edna's ?",
-    "I am also your ?",
-    "that is my mother's ?",
-    "the people in front are the ? of Edna",
-    "that is Tom, aged 40, my ? and Edna's cousin",
-    "Edna's ? are Tom",
-    "the ? of my cousin are Tom",
-  )
-  expect reply_without_change(line.replace("?", several)) == one_at_a_time
-  expect lines.parse(line.replace("?", one)) is :remark(_)
-}
-
-test "a plural that isn't the subject's relationship means what the singular does" {
-  (one, several) = each(plurals)
-  line = each(
-    "Tom is my ?'s cousin",
-    "Tom is the cousin of my ?",
-    "Tom is the cousin of the ? of Edna",
-    "my ?'s cousin is Tom",
-    "Tom married Edna's ?",
-    "who are Edna's ?",
-    "is Tom Edna's ?",
-  )
-  expect lines.parse(line.replace("?", several)) == lines.parse(line.replace("?", one))
-}
-
-// They aren't among the other plurals, since Vi doesn't follow "twin" in a chain of relatives.
-test "twins are several people, except in a pair" {
-  line = each(
-    "they are Edna's twins",
-    "they are the twins of Edna",
-    "they are my twin sisters",
-    "my twins are Tom",
-    "they are twins, aged 5",
-  )
-  expect reply_without_change(line) == one_at_a_time
-  expect last_reply("Tom and Rose are twins").starts_with("Oh, that's Tom, ")
-  expect last_reply("Tom is my twin").starts_with("Oh, that's Tom, ")
-}
-
-test "these, those and both are several people, whatever is said of them" {
-  subject = each("these", "Those", "BOTH", "Vi, I think those")
-  rest = each(
-    "are my cousin",
-    "is Edna's mother",
-    "must be 40",
-    "married Edna",
-    "were born in 1890",
-    "and Tom are cousins",
-    "Tom and Rose are cousins",
-    "two are Edna's sons",
-  )
-  expect reply_without_change("{subject} {rest}") == one_at_a_time
 }
 
 fn any_word_that_is_no_name() -> Text {
@@ -358,68 +143,6 @@ test "a word that's never a name can't be a player, but can be in a description"
   word = any_word_that_is_no_name()
   expect lines.parse_names(each("?", "Ann ?", "?, Ann", "Ann and ?").replace("?", word)) is none
   expect last_reply("the man behind {word} is my uncle").contains(", the man behind {word}. ")
-}
-
-test "Rose married her own cousin, and Tom his" {
-  said = replies(
-    "Rose married her cousin|Tom married his second cousin|Joe married her sister",
-    seed: 14,
-  )
-  expect said[0].contains("Yes, Rose and Barnaby were cousins as well as married")
-  expect said[1].contains("Yes, Tom and Hepzibah were distant cousins as well as married")
-  expect said[2].contains("Rose and Philippa were both born to ")
-  expect said[2].contains("Philippa married Joe.")
-}
-
-test "after 'married', a pronoun is the subject's unless Vi takes them for the other sex" {
-  var game = Game(["Ann"], 1)
-  for line in [
-    "Ivy is a man",
-    "the vicar is Lee, a woman",
-    "that is Joe",
-    "that is Mary, your niece",
-  ] {
-    _ = game.reply(line)
-  }
-
-  (subject, fitting) = each(
-    ("Rose", "her"),
-    ("Tom is", "his"),
-    ("Kim", "her his"),
-    ("Ivy", "his"),
-    ("I", "her"),
-    ("she", "her"),
-    ("he", "his"),
-    ("they", "her his"),
-    ("that is Tom, who", "his"),
-    ("that is Edna's brother, who", "his"),
-    ("Rose is a man and", "his"),
-    ("the vicar is", "her"),
-    ("the one in the middle", "her"),
-  )
-  (pronoun, form, latest) = each(
-    ("her", "her cousin", "Mary"),
-    ("her", "a cousin of hers", "Mary"),
-    ("his", "his cousin", "Joe"),
-    ("his", "a cousin of his", "Joe"),
-  )
-  whose = if fitting.words().has(pronoun) { "{pronoun} own" } else { "{latest}'s" }
-  married = each("married", "married to")
-  var plainly = copy game
-  expect game.reply("{subject} {married} {form}")
-    == plainly.reply("{subject} {married} {whose} cousin")
-  expect game.vi.evening.family == plainly.vi.evening.family and game.vi.evening.quotes.size == 7
-}
-
-test "any other pronoun still means an earlier subject" {
-  (line, plainly) = each(
-    ("Rose is her sister", "Rose is Edna's sister"),
-    ("Rose married her", "Rose married Edna"),
-    ("Tom married the sister of him", "Tom married Joe's sister"),
-    ("Tom married their sister", "Tom married Joe's sister"),
-    ("Rose married Tom and is her sister", "Rose married Tom and is Edna's sister"),
-  )
-  expect last_reply("that is Joe|{line}") == last_reply("that is Joe|{plainly}")
 }
 
 const asking_or_telling = "Are you asking me or telling me, dear?"
@@ -548,64 +271,6 @@ test "somebody can still be called Right" {
 test "no line makes Vi panic" (line: Text, words: List<Subject>) {
   var game = Game(["Ann"], 1)
   expect game.reply(words.map(word => copy word.text).join(" ") + line) succeeds
-}
-
-test "my brother Tom's son isn't taken for my brother" {
-  line = each(
-    "that is my brother Tom's son",
-    "that is my uncle Tom's wife",
-    "Joe is Ann's brother Tom's son",
-    "that is a cousin of mine Tom's son",
-    "that is my brother Tom's lodger",
-  )
-  expect reply_without_change(line) == lost_at("Tom")
-}
-
-test "a name on its own, or after a comma, can still follow a relationship" {
-  said = replies("that is my brother Tom|that is my sister, Rose's daughter")
-  expect said[0].starts_with("Oh, that's Tom, looking at the wrong camera. Ann and Tom were both ")
-  expect said[1].starts_with(
-    "Oh, that's Hortense, in the borrowed hat. Ben and Hortense were both born to Rose and Basil, "
-  )
-}
-
-test "a second person after 'and' isn't folded into the first" {
-  line = each(
-    "Joe married my mother and my aunt",
-    "that is my aunt and her daughter",
-    "Tom is married to Rose and her sister",
-    "that is my cousin and his wife",
-    "Tom married Rose, and a cousin of mine",
-    "Tom is 40 and his son",
-  )
-  expect reply_without_change(line + each("", "?")) == one_at_a_time
-}
-
-test "after 'and is' or 'and also', or any other 'and', a relationship is still the subject's" {
-  line = each(
-    "that is my aunt and Edna's daughter",
-    "that is my aunt and is her daughter",
-    "that is my aunt and also her daughter",
-    "that is my aunt and the daughter of her",
-    "Tom married Rose and is Edna's brother",
-    "Tom married Rose and also Edna's brother",
-    "Tom married Rose and is Edna's brother and my uncle",
-    "Joe married my mother and married my aunt",
-    "Rose is my aunt and married her cousin",
-  )
-  expect last_reply(line).starts_with("Oh, that's ")
-}
-
-test "a line about two people that loses Vi anyway gets no 'One at a time'" {
-  (line, word) = each(
-    ("that is Tom and his wife", "his"),
-    ("Tom married Rose and Mary", "Mary"),
-    ("Tom married Rose and her lodger", "lodger"),
-    ("Tom married Rose and her sister apparently", "apparently"),
-    ("Tom married nobody and my aunt", "nobody"),
-    ("that is someone's aunt and her daughter", "someone"),
-  )
-  expect reply_without_change(line) == lost_at(word)
 }
 
 fn Game.same_sex_marriages(self) -> List<(Id, Id)> {

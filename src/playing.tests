@@ -69,6 +69,8 @@ pub fn reply_without_change(line: Str) -> Text {
   reply.join("\n")
 }
 
+pub const one_at_a_time = "One at a time, dear."
+
 pub fn lost_at(word: Str) -> Text {
   "I lost you at \"{word}\", dear. Say \"help\" to hear what I can follow."
 }
