@@ -37,6 +37,12 @@ test "when Vi can't decide, she says so, and doesn't say that anything stands in
 expect last_reply("I am my own grandpa").ends_with("That one falls over all by itself.")
 expect last_reply("Edna is a man").ends_with("  2. Vi: \"that is Edna\"")
 
+test "two sisters are both women" {
+  name = each("Kim", "Lee")
+  expect last_reply("Kim and Lee are sisters|{name} is my uncle")
+    .ends_with(`  3. Ann: "Kim and Lee are sisters"`)
+}
+
 test "an invention that a player builds on becomes a statement of Vi's" {
   reply = last_reply("{half_brother}|Joe is Araminta's brother|Rose is Edna's mother")
   expect reply.contains("Araminta and Rose would be the same person")
