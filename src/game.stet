@@ -4,6 +4,7 @@ import ./anecdote
 import ./answers
 import ./caption
 import ./cast { listed }
+import ./citation
 import ./correction
 import ./evening { Evening, NoSuchPronoun, Outcome, edna, only_took_back, only_vi_spoke }
 import ./family { is_fair }
@@ -85,7 +86,7 @@ pub fn Game.reply(edit self, text: Str) -> List<Text> {
   // A refusal quotes just those statements that were shown to stand in the way.
   claim every Evening.hear returned outcome {
     if outcome.verdict is :refused(conflict) {
-      refusal.cites(result, @vi.evening.quotes, conflict.statements)
+      citation.cites(result, @vi.evening.quotes, conflict.statements)
         and (is_fair(outcome.verdict, @vi.evening.family.statements, outcome.facts, none)
           or is_fair(
             outcome.verdict, @vi.evening.family.statements, outcome.facts, outcome.subject,
@@ -159,7 +160,7 @@ fn Game.obey(edit self, command: Command) -> List<Text> {
     :help => help.map(line => line.replace("Edna", @vi.name(edna)))
     :caption => caption.caption(edit @vi)
     :tree => answers.whole_tree(edit @vi)
-    :statements => @vi.evening.standing().map(at => refusal.cite(edit @vi.evening, at))
+    :statements => @vi.evening.standing().map(at => citation.cite(edit @vi.evening, at))
     :pass => {
       @vi.evening.pass()
       ["Very wise."]

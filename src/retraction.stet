@@ -1,8 +1,8 @@
 // What Vi does and says when a player takes something back.
 import ./cast { listed }
+import ./citation
 import ./evening { Evening, only_took_back, opening_statements }
 import ./family { Verdict }
-import ./refusal
 import ./teller { Guesses, Teller }
 import ./tree { Id }
 
@@ -54,7 +54,7 @@ fn rub_out(edit teller: Teller, at: Int, guesses: Guesses?) -> List<Text> {
   before = copy teller.evening
   gone = teller.evening.strike(at)
   var reply: List<Text> = ["Very well, dear. I've rubbed out:"]
-  for each in gone { reply.push(refusal.cite(edit teller.evening, each)) }
+  for each in gone { reply.push(citation.cite(edit teller.evening, each)) }
 
   // Earlier guesses may have made room for statements of Vi's that have gone since.
   struck = if guesses is some(earlier) {
