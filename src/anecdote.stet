@@ -1,7 +1,7 @@
 // What Vi says when she accepts a remark.
-import ./cast { listed }
 import ./evening { Outcome }
 import ./facts { Fact }
+import ./prose { listed }
 import ./relation
 import ./revision { Revision }
 import ./scandal

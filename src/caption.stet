@@ -1,7 +1,7 @@
 // The long caption that goes under the picture.
-import ./cast { listed }
 import ./evening { edna }
 import ./facts { Fact }
+import ./prose { listed }
 import ./relation
 import ./scandal
 import ./teller { Teller, relation_words }
@@ -13,18 +13,19 @@ pub fn caption(edit teller: Teller) -> List<Text> {
   entries = row.map(id => pictured_entry(edit teller, id))
   opening = if row.size == 1 { "Pictured, all alone" } else { "From left to right" }
 
-  var paragraphs: List<Text> = ["WHO ELSE IS PICTURED", "{opening}: {in_series(entries)}."]
+  var paragraphs: List<Text> = [
+    "WHO ELSE IS PICTURED",
+    "{opening}: {listed(entries, "; ", "; and ")}.",
+  ]
   absent = absentees(teller, row).map(id => absent_entry(edit teller, id))
-  if not absent.is_empty() { paragraphs.push("Not pictured: {in_series(absent)}.") }
+  if not absent.is_empty() {
+    paragraphs.push("Not pictured: {listed(absent, "; ", "; and ")}.")
+  }
+
   paragraphs.push(apology(edit teller))
   players = copy teller.evening.players
   paragraphs.push("Set down by Great-aunt Vi, with interruptions from {teller.names(players)}.")
   paragraphs.flat_map(paragraph => ["", paragraph])[1..]
-}
-
-fn in_series(entries: [Text]) -> Text {
-  if entries.size < 2 { return entries.join("") }
-  entries[..entries.size - 1].join("; ") + "; and " + entries[entries.size - 1]
 }
 
 fn facts_of(teller: Teller) -> List<Fact> { teller.evening.family.statements.flatten() }
@@ -97,5 +98,5 @@ fn apology(edit teller: Teller) -> Text {
     return "There is no scandal in this photograph, whatever you may have heard."
   }
 
-  "The family would be obliged if nobody mentioned {listed(admissions, ", or ")}."
+  "The family would be obliged if nobody mentioned {listed(admissions, last_joint: ", or ")}."
 }

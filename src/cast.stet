@@ -2,6 +2,7 @@
 import random { Rng }
 import unicode
 import ./lore
+import ./prose { capitalized }
 import ./tree { Id, Sex, Tree }
 
 // Deals its cards in a shuffled order, and then in that order again.
@@ -122,15 +123,4 @@ fn Cast.unused_name(edit self, sex: Sex) -> Text {
     name = deck.deal() + lore.surname(round)
     if not @ids.has(unicode.name_key(name)) and not @was_mistake(name) { return name }
   }
-}
-
-pub fn capitalized(text: Str) -> Text {
-  first = text.char_list().first() else return ""
-  "{unicode.title_char(first)}{text[first.utf8_size()..]}"
-}
-
-// As in "a, b and c".
-pub fn listed(items: [Text], last_joint: Str = " and ") -> Text {
-  if items.size < 2 { return items.join("") }
-  items[..items.size - 1].join(", ") + last_joint + items[items.size - 1]
 }

@@ -19,5 +19,3 @@ test "a name keeps its place in the order when it's handed on, and not when it's
   expect Cast(edit rng).lost_since(cast) == ["Maud", "Basil", "Tom"]
   expect cast.lost_since(cast) == []
 }
-
-expect listed(["a", "b", "c"]) == "a, b and c" and listed(["a"]) == "a"

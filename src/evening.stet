@@ -2,19 +2,20 @@
 import random { Rng }
 import unicode
 import ./carry_over { Fitted }
-import ./cast { Cast, capitalized }
+import ./cast { Cast }
 import ./facts { Fact, Statement }
 import ./family { Family, Verdict, is_fair }
 import ./kin { Term }
-import ./relation
-import ./words
 import ./lines { Relative, Remark, Someone }
 import ./lore
+import ./prose { capitalized }
+import ./relation
 import ./revision { Change, Heirs, Revision }
 import ./scandal
 import ./suit { suit }
 import ./tree { Id, Person, Sex, Tree }
 import ./unpick { Known }
+import ./words
 
 pub const vi: Id = 0
 pub const edna: Id = 1

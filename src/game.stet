@@ -3,13 +3,13 @@ import unicode
 import ./anecdote
 import ./answers
 import ./caption
-import ./cast { listed }
 import ./citation
 import ./correction
 import ./evening { Evening, NoSuchPronoun, Outcome, edna, only_took_back, only_vi_spoke }
 import ./family { is_fair }
 import ./lines { Command, Remark }
 import ./lore
+import ./prose { listed }
 import ./refusal
 import ./retraction { History }
 import ./teller { Teller }

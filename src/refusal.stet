@@ -1,8 +1,8 @@
 // What Vi says when she won't have a remark, or can't follow it.
-import ./cast { listed }
 import ./citation { cite, cites }
 import ./evening { Evening, Outcome }
 import ./lines { Confusion }
+import ./prose { listed }
 import ./puzzle { Conflict }
 import ./sketch { Snag }
 import ./tree { Id, youngest_parent }
@@ -15,7 +15,7 @@ pub fn refuse(edit evening: Evening, outcome: Outcome, conflict: Conflict) -> Li
   why = if reasons.size == 1 {
     "Then {reasons[0]}."
   } else {
-    "However I turn it, {listed(reasons, ", or ")}."
+    "However I turn it, {listed(reasons, last_joint: ", or ")}."
   }
 
   if conflict.statements.is_empty() {

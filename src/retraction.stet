@@ -1,8 +1,8 @@
 // What Vi does and says when a player takes something back.
-import ./cast { listed }
 import ./citation
 import ./evening { Evening, only_took_back, opening_statements }
 import ./family { Verdict }
+import ./prose { listed }
 import ./teller { Guesses, Teller }
 import ./tree { Id }
 

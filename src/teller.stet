@@ -1,10 +1,11 @@
 // Vi's way of speaking about the tree, and her memory of the stories that she has told.
 import random
-import ./cast { Deck, Name, listed }
+import ./cast { Deck, Name }
 import ./evening { Evening, vi }
 import ./facts { Statement }
 import ./kin { Move, Route, Term }
 import ./lore
+import ./prose { listed }
 import ./relation
 import ./revision { Change, Heirs }
 import ./scandal { Scandal }
