@@ -76,7 +76,7 @@ fn pictured_entry(edit teller: Teller, id: Id) -> Text {
 
 // Those who were talked about and never pointed out.
 fn absentees(teller: Teller, pictured: [Id]) -> List<Id> {
-  List<Id>.filled_by(teller.evening.family.tree.people.size, id => id).filter(id => {
+  teller.evening.family.tree.everyone().filter(id => {
     is_remembered = teller.evening.is_on_record(id) or teller.reputation(id) is not none
     is_remembered
       and teller.evening.family.tree.has_relatives(id)

@@ -13,8 +13,7 @@ import ./relation
 import ./revision { Change, Heirs, Revision }
 import ./scandal
 import ./suit { suit }
-import ./tree { Id, Person, Sex, Tree }
-import ./unpick { Known }
+import ./tree { Hints, Id, Person, Sex, Tree }
 import ./words
 
 pub const vi: Id = 0
@@ -335,9 +334,7 @@ fn Evening.choose_strangers_sex(edit self, edit proposal: Proposal) {
 fn Evening.is_invention(self, id: Id) -> Bool { not @is_in_the_room(id) and not @is_on_record(id) }
 
 fn Evening.revise(edit self, change: Change) -> List<Revision> {
-  inventions = List<Id>
-    .filled_by(change.before.people.size, id => id)
-    .filter(id => @cast.has_name(id) and @is_invention(id))
+  inventions = change.before.everyone().filter(id => @cast.has_name(id) and @is_invention(id))
   renamings = change.rename(edit @cast, inventions)
   renamings + change.broken_ties(@cast)
 }
@@ -677,7 +674,7 @@ pub fn Evening.up_to_date(self, take tree: Tree, struck: [Statement]) -> Fitted 
 }
 
 // The sex that each of these people's names suggests.
-fn Evening.hints(self, ids: [Id]) -> Known { Map.of(ids, id => (id, @cast.seems(id))) }
+fn Evening.hints(self, ids: [Id]) -> Hints { Map.of(ids, id => (id, @cast.seems(id))) }
 
 // Goes back to the tree as it was before a remark that has been struck. `became` says who is now
 // taken for whom in that tree.

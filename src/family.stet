@@ -6,8 +6,7 @@ import ./inquest
 import ./meaning { are_so, are_so_of, is_possible }
 import ./puzzle { Conflict, Example, Impasse }
 import ./suit { suit }
-import ./tree { Id, Person, Tree, is_line_of_ancestors, parents_are_older }
-import ./unpick { Known }
+import ./tree { Hints, Id, Person, Tree, is_line_of_ancestors, parents_are_older }
 
 // A statement that has been taken back is left empty, so that the others keep their positions.
 pub type Family { pub readonly tree: Tree, pub readonly statements: List<Statement> }
@@ -84,8 +83,9 @@ pub fn Family.strike(edit self, at: Int) {
 }
 
 // Rids the tree of what the statements don't need, and returns who each invention that was merged
-// turned out to be. The struck statements have to be true in the tree still.
-pub fn Family.refit(edit self, struck: [Statement], known: Known) -> Map<Id, Id> {
+// turned out to be. The struck statements have to be true in the tree still. `known` has everyone
+// who isn't an invention.
+pub fn Family.refit(edit self, struck: [Statement], known: Hints) -> Map<Id, Id> {
   claim @statements == old @statements
 
   fitted = fit.refit(@tree, @statements, struck, known)
@@ -95,10 +95,10 @@ pub fn Family.refit(edit self, struck: [Statement], known: Known) -> Map<Id, Id>
 
 // Guesses people's sexes from their new names, and returns who each invention that was merged
 // turned out to be.
-pub fn Family.suit(edit self, hints: Known) -> Map<Id, Id> {
+pub fn Family.suit(edit self, renamed: Hints) -> Map<Id, Id> {
   claim @statements == old @statements
 
-  fitted = suit(@tree, @statements, hints)
+  fitted = suit(@tree, @statements, renamed)
   self = checked(fitted.tree, @statements)
   fitted.became
 }

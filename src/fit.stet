@@ -8,8 +8,8 @@ import ./scandal
 import ./search { OutOfPatience, Search }
 import ./sketch { Sketch }
 import ./tidy { Candidate, Cost, Tidier }
-import ./tree { Id, Tree }
-import ./unpick { Known, unpick }
+import ./tree { Hints, Id, Tree }
+import ./unpick { unpick }
 
 // For deciding whether a statement can be true. It's a few seconds' work.
 pub const patience = 50_000_000
@@ -44,7 +44,7 @@ pub fn best_solution(puzzle: Puzzle, budget: Int) -> Candidate {
 }
 
 // Finds a tree that has only what the statements need, once the `struck` ones have been taken back.
-pub fn refit(tree: Tree, statements: [Statement], struck: [Statement], known: Known) -> Fitted {
+pub fn refit(tree: Tree, statements: [Statement], struck: [Statement], known: Hints) -> Fitted {
   var fitted = tidied(unpick(tree, statements, known), statements)
   think_again(edit fitted, statements, Past(tree, statements, struck))
   spare = without_spare_ties(fitted.tree, statements)
@@ -191,7 +191,7 @@ fn are_true(statements: [Statement], casts: [Set<Id>], suspect: Id, tree: Tree) 
 }
 
 // Inks the tree again, so that somebody who is known only has a sex if something still hints at it.
-fn with_open_sexes(tree: Tree, statements: [Statement], known: Known) -> Tree {
+fn with_open_sexes(tree: Tree, statements: [Statement], known: Hints) -> Tree {
   var guesses = copy tree
   for id, _ in known { guesses.people[id].sex = none }
   ink(as_it_stands(Puzzle(tree, statements, [])), guesses)

@@ -6,13 +6,12 @@ import ./ink { ink }
 import ./puzzle { Puzzle }
 import ./remarriage
 import ./tidy { Candidate }
-import ./tree { Id, Person, Tree }
-import ./unpick { Known }
+import ./tree { Hints, Id, Person, Tree }
 
-// `hints` has the sex that each new name suggests.
-pub fn suit(tree: Tree, statements: [Statement], hints: Known) -> Fitted {
+// `renamed` has just those whose names are new.
+pub fn suit(tree: Tree, statements: [Statement], renamed: Hints) -> Fitted {
   var hinted = copy tree, doubtful = List<Id>()
-  for id, seems in hints {
+  for id, seems in renamed {
     if seems != tree.people[id].seems and seems != tree.people[id].sex { doubtful.push(id) }
     hinted.people[id].seems = seems
   }

@@ -24,6 +24,9 @@ pub data Person {
 
 pub fn Person.is_misnamed(self) -> Bool { @sex is some(sex) and @seems == sex.opposite() }
 
+// Some people, each with the sex that their name suggests, if it does.
+pub type Hints = Map<Id, Sex?>
+
 // `taken` is the year of the photograph. It and the years of birth only show that the ages can add
 // up, and needn't be likely, so they're never printed.
 pub data Tree { people: List<Person> = [], marriages: List<(Id, Id)> = [], taken: Int = 0 }

@@ -7,17 +7,15 @@
 import ./facts { Fact, Statement }
 import ./kin { Route }
 import ./sketch { Sketch }
-import ./tree { Id, Parents, Person, Sex, Tree }
-
-// Everyone who isn't an invention, with the sex that their name suggests.
-pub type Known = Map<Id, Sex?>
+import ./tree { Hints, Id, Parents, Person, Sex, Tree }
 
 // The sketch starts with the tree's people, under the same ids. `originals` says whom each stands
 // in for.
 type Tracing { tree: read Tree, sketch: Sketch, originals: List<Id> }
 
 // Every statement is true in the result, in the same way as before, and people keep their ids.
-pub fn unpick(tree: Tree, statements: [Statement], known: Known) -> Tree {
+// `known` has everyone who isn't an invention.
+pub fn unpick(tree: Tree, statements: [Statement], known: Hints) -> Tree {
   var tracing = Tracing { tree, sketch: Sketch(), originals: [] }
   for id in 0..tree.people.size {
     tracing.stand_in(id)
@@ -100,7 +98,7 @@ fn Tracing.reunite(edit self) -> Bool {
   has_merged
 }
 
-fn Tracing.to_tree(self, known: Known) -> Tree {
+fn Tracing.to_tree(self, known: Hints) -> Tree {
   var ids = Map.of(known.keys(), id => (id, id)), taken = Set.of(known.keys())
   var people = List.filled(@tree.people.size, Person {})
   for id in @tree.people.size..@sketch.size() {
