@@ -2,8 +2,8 @@
 import ./cast { Cast }
 import ./evening { edna }
 import ./kin
-import ./lines { Relative, Someone }
 import ./relation
+import ./remark { Relative, Someone }
 import ./teller { Teller, relation_words }
 import ./tree { Id }
 import ./words

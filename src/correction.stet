@@ -1,6 +1,6 @@
 // What Vi does and says when a player puts a name right.
 import ./answers
-import ./lines { Someone }
+import ./remark { Someone }
 import ./teller { Teller }
 
 pub fn put_right(edit teller: Teller, someone: Someone, name: Str) -> Text {

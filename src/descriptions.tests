@@ -1,10 +1,11 @@
 // Where a description ends, and whom it picks out, in a player's own words or in Vi's.
 import random
 import ./game { Game }
-import ./lines { Confusion, Remark, parse }
+import ./lines { Confusion, parse }
 import ./lore
 import ./playing { half_brother, last_reply, replies }
 import ./rambling { one_of }
+import ./remark { Remark }
 import ./tree { Id, Sex }
 
 test "'that man' isn't always the same man" {

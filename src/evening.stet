@@ -6,10 +6,11 @@ import ./cast { Cast }
 import ./facts { Fact, Statement }
 import ./family { Family, Verdict, is_fair }
 import ./kin { Term }
-import ./lines { Relative, Remark, Someone }
+import ./lines
 import ./lore
 import ./prose { capitalized }
 import ./relation
+import ./remark { Relative, Remark, Someone }
 import ./revision { Change, Heirs, Revision }
 import ./scandal
 import ./suit { suit }

@@ -7,10 +7,11 @@ import ./citation
 import ./correction
 import ./evening { Evening, NoSuchPronoun, Outcome, edna, only_took_back, only_vi_spoke }
 import ./family { is_fair }
-import ./lines { Command, Remark }
+import ./lines { Command }
 import ./lore
 import ./prose { listed }
 import ./refusal
+import ./remark { Remark }
 import ./retraction { History }
 import ./teller { Teller }
 

@@ -3,44 +3,13 @@ import unicode
 import ./facts { Year }
 import ./kin { Term }
 import ./lore
+import ./remark { Pose, Relative, Remark, Someone, Trait }
 import ./tokens { Token, Tokens, ends_in_question_mark }
 import ./tree { Sex }
-import ./words { Phrase, Seniority, read_phrase }
+import ./words { Phrase, read_phrase }
 
 // How many steps from relative to relative one line may take.
 const longest_reach = 50
-
-pub type Someone =
-  | me
-  | vi
-  | named(Text)
-  | recent(Sex?)            // "her", "him" or "them"
-  | subject                 // as in "his own"
-  | subject_or_recent(Sex)  // as in "married his cousin"
-
-// The chain is empty for the anchor themselves.
-pub data Relative { anchor: Someone, chain: List<Term> = [] }
-
-pub type Trait =
-  | relative(Relative)
-  | sex(Sex)
-  | sex_of(Someone, Sex)
-  | seniority(Seniority, Someone)
-  | born(Year)
-  | aged(Year)
-
-// A description in words that Vi may have used for somebody. `sex` is that of the noun before them.
-pub data Pose { words: Text, sex: Sex? }
-
-// The subject is none for a stranger whose name isn't given.
-pub data Remark {
-  subject: Someone? = none,
-  is_pointed_at: Bool = false,
-  description: Text? = none,
-  pose: Pose? = none,
-  traits: List<Trait> = [],
-  subject_at: Size = 0,  // how many of the traits were said before the subject
-}
 
 pub table Command | phrases: Str {
   help            | "help"
@@ -486,23 +455,6 @@ fn Parser.identity(edit self) -> Someone? {
   })
 }
 
-pub fn Remark.is_related(self) -> Bool { @traits.any(each => each is :relative(_)) }
-
-// Every name outside the description, in the order of the words.
-pub fn Remark.names(self) -> List<Text> {
-  var people = @traits.map(each => each.other_person())
-  people.insert(@subject_at, @subject)
-  people.filter_map(each => if each is some(:named(name)) { copy name } else { none })
-}
-
-fn Trait.other_person(self) -> Someone? {
-  match self {
-    :relative(relative) => relative.anchor
-    :sex_of(other, _) | :seniority(_, other) => other
-    :sex(_) | :born(_) | :aged(_) => none
-  }
-}
-
 // Reads "Tom and Rose are cousins", for the words that are the same both ways round.
 fn Parser.pair(edit self) -> Line? {
   subject = try read_someone(edit @tokens)
@@ -589,7 +541,7 @@ fn Parser.goes_on_about_subject(edit self, edit remark: Remark, ending: Ending) 
   has_pronoun = @tokens.sees("she|he")
   if has_pronoun {
     sex: Sex = if @tokens.sees("she") { :female } else { :male }
-    if not remark.is_meant_by_pronoun(sex, ending) { return false }
+    if not is_meant_by_pronoun(remark, sex, ending) { return false }
     remark.traits.push(:sex(sex))
     @tokens.next()
   }
@@ -626,29 +578,13 @@ fn sees_adjective(tokens: Tokens) -> Bool {
 }
 
 // Whether "she" or "he", partway through the remark, is its subject.
-fn Remark.is_meant_by_pronoun(self, sex: Sex, ending: Ending) -> Bool {
-  if @subject is some(:me | :vi) { return false }
+fn is_meant_by_pronoun(remark: Remark, sex: Sex, ending: Ending) -> Bool {
+  if remark.subject is some(:me | :vi) { return false }
 
   // After a relationship between two names, it could as well be the other.
-  if @is_related() and not @is_nameless() { return false }
-  if @apparent_sex() is some(apparent) { return apparent == sex }
+  if remark.is_related() and not remark.is_nameless() { return false }
+  if remark.apparent_sex() is some(apparent) { return apparent == sex }
   ending is :subjects_name | :subjects_trait
-}
-
-fn Remark.is_nameless(self) -> Bool { @subject is none | some(:recent(_)) }
-
-// The sex that the remark itself gives its subject.
-pub fn Remark.stated_sex(self) -> Sex? {
-  for each in @traits {
-    if each is :sex(sex) { return sex }
-    if each is :relative(relative) and relative.chain.last()?.sex is some(sex) { return sex }
-  }
-
-  none
-}
-
-pub fn Remark.apparent_sex(self) -> Sex? {
-  @stated_sex() else if @subject is some(:named(name)) { lore.seems(name) } else { none }
 }
 
 fn Line.reach(self) -> Int {
