@@ -6,12 +6,12 @@ import ./cast { Cast }
 import ./facts { Fact, Statement }
 import ./family { Family, Verdict, is_fair }
 import ./kin { Term }
-import ./lines
 import ./lore
 import ./prose { capitalized }
 import ./relation
 import ./remark { Relative, Remark, Someone }
 import ./revision { Change, Heirs, Revision }
+import ./rewording
 import ./scandal
 import ./suit { suit }
 import ./tree { Hints, Id, Person, Sex, Tree }
@@ -692,7 +692,7 @@ pub fn Evening.put_right(edit self, id: Id, name: Str) -> Heirs {
   mistake = @name(id)
   @cast.put_right(id, name)
   for used in @descriptions() {
-    @reworded[used] = lines.with_name(@as_put_right(used), mistake, @name(id))
+    @reworded[used] = rewording.with_name(@as_put_right(used), mistake, @name(id))
   }
 
   before = copy @family.tree

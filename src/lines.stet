@@ -3,10 +3,11 @@ import unicode
 import ./facts { Year }
 import ./kin { Term }
 import ./lore
+import ./names { is_plain_word, read_name, read_object, read_owner, read_someone, sees_named_owner }
 import ./remark { Pose, Relative, Remark, Someone, Trait }
 import ./tokens { Token, Tokens, ends_in_question_mark }
 import ./tree { Sex }
-import ./words { Phrase, read_phrase }
+import ./words { Phrase, read_phrase, tokenize }
 
 // How many steps from relative to relative one line may take.
 const longest_reach = 50
@@ -41,105 +42,6 @@ pub type Confusion =
   | asked    // "Tom is my uncle?"
 
 const verbs = "must be|has to be|is|was|am|are|were|'s"
-
-// These are never names.
-const reserved = """
-  i i'm me my mine myself we you you're your she her he him his they them their it that this there here
-  the a an and or of to in is was am are were must has who how what also own than born aged
-  married related half step great grand once twice man woman boy girl lady gentleman yes no
-  whom whose which where when why had aren't wasn't weren't hasn't hadn't
-  """
-
-// Nor are these. They're read as names and then rejected, so that the rest of the line is still
-// read, and "everyone is my cousins" is seen to be about several people.
-const false_names =
-  "these|those|both|none|nobody|somebody|someone|anybody|anyone|everybody|everyone"
-
-fn tokenize(line: Str) -> Tokens { Tokens(line, word => words.split(word)) }
-
-fn is_capitalized(word: Str) -> Bool {
-  word.char_list().first() is some(c) and not unicode.is_lower(c)
-}
-
-fn sees_name(tokens: Tokens) -> Bool {
-  word = tokens.peek() else return false
-  letters = word.text.char_list()
-  letters.first() is some(first)
-    and unicode.is_letter(first)
-    and letters.all(
-      c => unicode.is_letter(c) or unicode.category(c).label.starts_with("M") or c is '-' | '\''
-    )
-    and not reserved.words().has(word.key)
-    and not words.is_noun(word.key)
-}
-
-fn read_word_of_name(edit tokens: Tokens) -> Text {
-  if tokens.sees(false_names) { tokens.reject() }
-  (tokens.next() else panic("a name comes next")).text
-}
-
-// A name of several words needs its capitals, and a title as in "Aunt Edna" is dropped.
-fn read_name(edit tokens: Tokens) -> Text? {
-  tokens.attempt((edit ahead) => {
-    has_title = ahead.eat(
-      "great aunt|great uncle|aunt|auntie|uncle|cousin|grand mother|grand ma|grand pa|old|little"
-    )
-    if not sees_name(ahead) { return none }
-    var name = read_word_of_name(edit ahead)
-    if has_title and not is_capitalized(name) { return none }
-    while is_capitalized(name)
-        and sees_name(ahead)
-        and ahead.peek() is some(word)
-        and is_capitalized(word.text) {
-      name.add(" {read_word_of_name(edit ahead)}")
-    }
-
-    name
-  })
-}
-
-fn read_someone(edit tokens: Tokens) -> Someone? {
-  if tokens.eat("i|me|myself") { return :me }
-  if tokens.eat("you|yourself") { return :vi }
-  if tokens.eat("she") { return :recent(:female) }
-  if tokens.eat("he|him") { return :recent(:male) }
-  if tokens.eat("they|them") { return :recent(none) }
-  if tokens.eat("himself|herself") { return :subject }
-
-  // "Her friend's son" isn't "her, Friend's son".
-  if tokens.eat("her") {
-    return if sees_name(tokens) { none } else { :recent(:female) }
-  }
-
-  :named(try read_name(edit tokens))
-}
-
-fn read_owner(edit tokens: Tokens) -> Someone? {
-  if tokens.eat("my own|my") { return :me }
-  if tokens.eat("your own|your") { return :vi }
-  if tokens.eat("his own|her own|their own") { return :subject }
-  if tokens.eat("her") { return :recent(:female) }
-  if tokens.eat("his") { return :recent(:male) }
-  if tokens.eat("their") { return :recent(none) }
-  name = try read_name(edit tokens)
-  if tokens.eat("'s own|'s") { :named(name) } else { none }
-}
-
-fn sees_named_owner(tokens: Tokens) -> Bool {
-  var ahead = copy tokens
-  read_name(edit ahead) is not none and ahead.sees("'s")
-}
-
-// Reads what follows "a cousin of".
-fn read_object(edit tokens: Tokens) -> Someone? {
-  if tokens.eat("mine") { return :me }
-  if tokens.eat("yours") { return :vi }
-  if tokens.eat("hers") { return :recent(:female) }
-  if tokens.eat("his") { return :recent(:male) }
-  someone = try read_someone(edit tokens)
-  tokens.eat("'s")
-  someone
-}
 
 // `furthest` is the position of the first word that no reading could use.
 type Parser {
@@ -273,30 +175,8 @@ fn read_pose(edit tokens: Tokens) -> Pose? {
 }
 
 // After one of these, a noun is no longer the person who is being described.
-const placings = "in|with|on|at|by|of|to|behind|beside|next|near|holding"
+pub const placings = "in|with|on|at|by|of|to|behind|beside|next|near|holding"
 const determiners = "the|a|an|that|this|my|your|his|her|their"
-
-fn spaced(word: Token) -> Text {
-  if word.key is "," | "'s" { word.text } else { " {word.text}" }
-}
-
-// Puts a name right in a description, such as "the man behind Hector". "Holding a rose" has none.
-pub fn with_name(description: Str, mistake: Str, name: Str) -> Text {
-  var tokens = tokenize(description), text = "", is_placed = false
-  while tokens.peek() is some(word) {
-    start = tokens.at
-    found = if is_placed or is_capitalized(word.text) { read_name(edit tokens) } else { none }
-    is_placed = found is none and tokens.sees(placings)
-    if found is none { tokens.next() }
-    if found is some(used) and unicode.name_key(used) == unicode.name_key(mistake) {
-      text.add(" {name}")
-    } else {
-      for each in tokens.read_since(start) { text.add(spaced(each)) }
-    }
-  }
-
-  text.trim()
-}
 
 fn Parser.sees_end_of_description(self) -> Bool {
   var ahead = copy self
@@ -372,7 +252,7 @@ fn Parser.description(edit self, edit remark: Remark) {
       @tokens.next()
     }
 
-    text.add(spaced(word))
+    text.add(word.spaced())
   }
 
   // "That man" only points, and may point at another man next time.
@@ -439,10 +319,6 @@ fn Parser.traits(edit self) -> List<Trait>? {
   age = try @year()
   @tokens.eat("years old|year old")
   [:aged(age)]
-}
-
-fn is_plain_word(someone: Someone) -> Bool {
-  someone is :named(name) and not is_capitalized(name) and lore.seems(name) is none
 }
 
 // Reads who a stranger is, as in "that is Edna". Any word would do as a name, so an unfamiliar one
@@ -734,16 +610,4 @@ fn Parser.whole_line(edit self) -> Line? {
 
     if parser.tokens.is_done() { line } else { none }
   })
-}
-
-// Reads a list of names such as "Ann, Ben and Cy". Without commas or "and", each word is a name.
-pub fn parse_names(text: Str) -> List<Text>? {
-  var tokens = tokenize(text), names = List<Text>()
-  while not tokens.is_done() {
-    names.push(try read_name(edit tokens))
-    while tokens.eat(",|and") {}
-  }
-
-  if tokens.rejected is not none { return none }
-  if names is [only] and not text.has(',') { only.words().map(name => copy name) } else { names }
 }

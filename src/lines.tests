@@ -169,16 +169,6 @@ test "putting a name right" {
   expect parse("he is called Walter") fails Confusion.lost_at("called")
 }
 
-test "a name is put right in a description, and no other word is" {
-  (description, expected) = each(
-    ("the man behind Rose", "the man behind May"),
-    ("the man, next to rose, with Aunt Rose's dog", "the man, next to May, with May's dog"),
-    ("the man holding a rose", "the man holding a rose"),
-    ("the man between Rose Lee and Rosemary", "the man between Rose Lee and Rosemary"),
-  )
-  expect with_name(description, "Rose", "May") == expected
-}
-
 test "what isn't understood" {
   expect parse("that is Edna's lodger") fails Confusion.lost_at("lodger")
   expect parse("Tom is") fails Confusion.lost_at(none)
@@ -188,10 +178,6 @@ test "what isn't understood" {
   expect parse("I am my own ancestor") fails Confusion.vague
   expect parse("Tom is my 60000th cousin") fails Confusion.too_far
 }
-
-expect parse_names("Ann, Ben Lee and cy") == ["Ann", "Ben Lee", "cy"]
-expect parse_names("Ann Ben") == ["Ann", "Ben"]
-expect parse_names("that is Edna's brother") is none
 
 fn name_of(id: Id) -> Text {
   name = Sample.all[id].name

@@ -9,6 +9,7 @@ import unicode/wrapping
 import ./evening { is_vi }
 import ./game { Game }
 import ./lines
+import ./names { parse_names }
 
 const columns = 78
 
@@ -37,7 +38,7 @@ fn listen(edit input: io.Reader) -> Text? {
 }
 
 fn read_players(text: Str) -> List<Text>? {
-  names = try lines.parse_names(text)
+  names = try parse_names(text)
   if names.is_empty() or names.any(name => is_vi(name)) { none } else { names }
 }
 

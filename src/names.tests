@@ -83,6 +83,10 @@ test "a word that's never a name is no subject, and several people come first" {
 
 test "a word that's never a name can't be a player, but can be in a description" {
   word = any_word_that_is_no_name()
-  expect lines.parse_names(each("?", "Ann ?", "?, Ann", "Ann and ?").replace("?", word)) is none
+  expect parse_names(each("?", "Ann ?", "?, Ann", "Ann and ?").replace("?", word)) is none
   expect last_reply("the man behind {word} is my uncle").contains(", the man behind {word}. ")
 }
+
+expect parse_names("Ann, Ben Lee and cy") == ["Ann", "Ben Lee", "cy"]
+expect parse_names("Ann Ben") == ["Ann", "Ben"]
+expect parse_names("that is Edna's brother") is none

@@ -8,6 +8,11 @@ pub fn Token.new(text: Str, is_plural: Bool = false) -> Token {
   Token { text, key: unicode.lower(text), is_plural }
 }
 
+// The word as it's written after another.
+pub fn Token.spaced(self) -> Text {
+  if @key is "," | "'s" { @text } else { " {@text}" }
+}
+
 pub type Tokens {
   words: Frozen<List<Token>>,  // so that it costs little to look ahead in a copy
   pub at: Size = 0,

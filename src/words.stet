@@ -84,9 +84,11 @@ pub fn is_noun(key: Str) -> Bool {
   Noun.all.any(noun => [noun.female, noun.male, noun.either].any(all => all.split('|').has(key)))
 }
 
+pub fn tokenize(line: Str) -> Tokens { Tokens(line, word => split(word)) }
+
 // Cuts up a word such as "Great-grandmothers" into "great", "grand" and "mother", and marks that
 // last as a plural. A word such as "Stephen" or "Mary-Jane" stays whole.
-pub fn split(word: Str) -> List<Token> {
+fn split(word: Str) -> List<Token> {
   lower = unicode.lower(word)
   if lower is "granny" | "gran" | "nana" { return [Token("grand"), Token("mother")] }
   if lower == "grandad" { return [Token("grand"), Token("father")] }

@@ -1,5 +1,5 @@
 fn phrase(text: Str) -> Phrase? {
-  var tokens = Tokens(text, word => split(word))
+  var tokens = tokenize(text)
   found = try read_phrase(edit tokens)
   if tokens.is_done() { found } else { none }
 }
