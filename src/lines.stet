@@ -52,7 +52,6 @@ type Parser {
   furthest: Size = 0,
   is_about_several: Bool = false,
   has_second_person: Bool = false,  // "my aunt and her daughter"
-  is_in_aside: Bool = false,        // between a description and its verb, as in ", my uncle, is"
 }
 
 fn Parser.attempt<T>(edit self, read: fn(edit Parser) -> T? fails words.Misuse) -> T? {

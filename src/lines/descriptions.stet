@@ -1,4 +1,8 @@
 // Reads a description such as "the man with the tuba", and decides where it ends.
+//
+// It ends at its verb, at "married" and a person, or at an aside. That's some names, relationships
+// or ages between a comma and the verb, as in "the man in the hat, Tom, is my uncle". An aside is
+// then read as the first parts of the remark.
 part of lines
 
 // After one of these, a noun is no longer the person who is being described.
@@ -8,8 +12,22 @@ const determiners = "the|a|an|that|this|my|your|his|her|their"
 // These belong with a "married" that follows, and would leave a description unfinished.
 const loose_ends = "the|a|that|and|also|has|had|got|once|then|later"
 
-// Reads "the man in the bowler hat", from its second word on.
-fn Parser.description(edit self, edit remark: Remark) {
+// What comes after a description. "Married" counts as a verb.
+type Sequel = verb | aside
+
+// Reads "the man in the bowler hat", from its second word on, and any comma after it. It's none if
+// Vi can't be sure that the description ends there.
+fn Parser.description(edit self, edit remark: Remark) -> Sequel? {
+  can_marry = @tokens.follows("that|this|the")  // not "it seems Tom married Rose"
+  @words_of_description(edit remark)
+
+  // In "the man who is …", the verb is part of the description.
+  if @tokens.follows("who") { return none }
+  if @tokens.sees("married") and (not can_marry or @tokens.follows(loose_ends)) { return none }
+  if @tokens.eat(",") and not @tokens.sees(verbs) { :aside } else { :verb }
+}
+
+fn Parser.words_of_description(edit self, edit remark: Remark) {
   start = @tokens.at - 1
   var text = "the", has_noun = false, past_pose = copy self
   pose = read_pose(edit past_pose.tokens)
@@ -59,7 +77,7 @@ fn Parser.sees_marriage(self) -> Bool {
 
 // Whether nothing but names, relationships and ages come before the next comma or verb.
 fn Parser.sees_aside(self) -> Bool {
-  var ahead = Parser { ..self, is_in_aside: true }, has_detail = false
+  var ahead = copy self, has_detail = false
   {
     while ahead.skip_detail() {
       if ahead.tokens.sees(",|married|{verbs}") or ahead.tokens.follows("'s") { return true }
@@ -80,7 +98,7 @@ fn Parser.sees_aside(self) -> Bool {
 fn Parser.skip_detail(edit self) -> Bool {
   if @tokens.sees("married") { return false }
   if @attempt((edit parser) => parser.traits()) is some(traits) { return traits[0] is not :sex(_) }
-  if @identity() is some(someone) { return someone is :named(_) | :me | :vi }
+  if @identity(is_in_aside: true) is some(someone) { return someone is :named(_) | :me | :vi }
   start_of_chain = @attempt((edit parser) => {
     while parser.attempt((edit ahead) => ahead.phrase_of()) is not none {}
     _ = try read_owner(edit parser.tokens)

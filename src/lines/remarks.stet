@@ -3,14 +3,11 @@ part of lines
 
 fn Parser.remark(edit self) -> Line? {
   if @attempt((edit parser) => parser.pair()) is some(line) { return line }
-  var remark = try @opening()
+  (opening, sequel) = try @opening()
+  var remark = opening
   is_answer = remark.subject is some(:recent(some(sex))) and @awaited.has(sex)
   is_follow_up = @tokens.eat("also") or is_answer
-  loop {
-    ending = try @part(edit remark)
-    if @tokens.is_done() { break }
-    if not @goes_on_about_subject(edit remark, ending) { return none }
-  }
+  if not @parts(edit remark, has_aside: sequel == :aside) { return none }
 
   // "She is my cousin" points at someone new, unless it answers Vi. An answer goes on about the
   // last person, as "she is also …" and "she was born …" do.
@@ -41,29 +38,38 @@ fn Parser.pair(edit self) -> Line? {
   :remark(Remark { subject, traits })
 }
 
-// Reads as far as the verb, or as far as an aside that comes before it.
-fn Parser.opening(edit self) -> Remark? {
+// Reads the subject and its verb, or else stops at an aside that comes between them.
+fn Parser.opening(edit self) -> (Remark, Sequel)? {
   var remark = Remark {}
-  if @tokens.eat("i'm") { return Remark { subject: :me } }
-  if @tokens.eat("you're") { return Remark { subject: :vi } }
+  if @tokens.eat("i'm") { return (Remark { subject: :me }, :verb) }
+  if @tokens.eat("you're") { return (Remark { subject: :vi }, :verb) }
   if @phrases() is some((anchor, phrases)) {
     remark.traits = try @traits_of_subject(anchor, phrases)
   } else if @tokens.eat("that|this|there|here|it|the") {
     remark.is_pointed_at = true
-    can_marry = @tokens.follows("that|this|the")  // not "it seems Tom married Rose"
-    @description(edit remark)
-
-    // In "the man who is …", the verb is part of the description.
-    if @tokens.follows("who") { return none }
-    if @tokens.sees("married") and (not can_marry or @tokens.follows(loose_ends)) { return none }
-    @is_in_aside = @tokens.eat(",") and not @tokens.sees(verbs)
-    if @is_in_aside { return remark }
+    sequel = try @description(edit remark)
+    if sequel == :aside { return (remark, sequel) }
   } else {
     remark.subject = try read_someone(edit @tokens)
     if remark.subject is some(:recent(some(sex))) { remark.traits.push(:sex(sex)) }
   }
 
-  if @tokens.sees("married") or @tokens.eat(verbs) { remark } else { none }
+  if @tokens.sees("married") or @tokens.eat(verbs) { (remark, :verb) } else { none }
+}
+
+// Reads the rest of the line. It's false if that isn't all about the subject.
+fn Parser.parts(edit self, edit remark: Remark, has_aside: Bool) -> Bool {
+  var is_in_aside = has_aside
+  loop {
+    ending = @part(edit remark, is_in_aside) else return false
+    if @tokens.is_done() { return true }
+    joint = @joint(edit remark, ending) else return false
+
+    // Any verb ends an aside. After a plain ", is", Vi is sure to be back with the subject.
+    is_back = is_in_aside and joint.has_verb and joint.links == [","]
+    if joint.has_verb { is_in_aside = false }
+    if not is_back and not @goes_on_about_subject(joint, ending) { return false }
+  }
 }
 
 // The last thing that a part of a remark mentions.
@@ -74,7 +80,7 @@ type Ending =
   | somebody_else  // "older than Rose"
 
 // Reads one thing that a remark says of its subject, or else who they are.
-fn Parser.part(edit self, edit remark: Remark) -> Ending? {
+fn Parser.part(edit self, edit remark: Remark, is_in_aside: Bool) -> Ending? {
   start = @tokens.at
   if @attempt((edit parser) => parser.traits()) is some(traits) {
     // "My brother Tom's son" isn't "my brother, Tom's son".
@@ -89,7 +95,7 @@ fn Parser.part(edit self, edit remark: Remark) -> Ending? {
   // In "they are twins, aged 5", the word would pass for a name.
   if @tokens.sees("twins") { @is_about_several = true }
   remark.is_pointed_at = remark.is_pointed_at or remark.subject is not none
-  remark.subject = try @identity()
+  remark.subject = try @identity(is_in_aside)
   remark.subject_at = remark.traits.size
   if remark.subject is some(:recent(some(sex))) { remark.traits.push(:sex(sex)) }
   if @tokens.sees("married|{verbs}") and not @tokens.sees("married to") { return none }
@@ -106,34 +112,38 @@ fn ending_of(said: [Token]) -> Ending {
 
 // Reads who a stranger is, as in "that is Edna". Any word would do as a name, so an unfamiliar one
 // needs a capital, or a comma after it. In an aside, every word may have a comma.
-fn Parser.identity(edit self) -> Someone? {
-  is_in_aside = @is_in_aside
+fn Parser.identity(edit self, is_in_aside: Bool) -> Someone? {
   @tokens.attempt((edit ahead) => {
     someone = try read_someone(edit ahead)
     if is_plain_word(someone) and (is_in_aside or not ahead.sees(",")) { none } else { someone }
   })
 }
 
-// Reads the words between two parts. It's false if the next could well be about somebody else.
-fn Parser.goes_on_about_subject(edit self, edit remark: Remark, ending: Ending) -> Bool {
+// The words between two parts, as in ", and she is also". `links` has any ",", "and" or "who".
+type Joint { links: List<Text>, has_pronoun: Bool, has_verb: Bool, has_also: Bool }
+
+// It's none, and stops there, at a "she" or "he" that may not be the subject.
+fn Parser.joint(edit self, edit remark: Remark, ending: Ending) -> Joint? {
   start = @tokens.at
   while @tokens.eat(",|and|who") {}
-  joint = @tokens.read_since(start).map(word => copy word.key)
+  links = @tokens.read_since(start).map(word => copy word.key)
   has_pronoun = @tokens.sees("she|he")
   if has_pronoun {
     sex: Sex = if @tokens.sees("she") { :female } else { :male }
-    if not is_meant_by_pronoun(remark, sex, ending) { return false }
+    if not is_meant_by_pronoun(remark, sex, ending) { return none }
     remark.traits.push(:sex(sex))
     @tokens.next()
   }
 
   has_verb = @tokens.eat(verbs)
   has_also = @tokens.eat("also")
-  ends_aside = @is_in_aside and has_verb and joint == [","]
-  if has_verb { @is_in_aside = false }
-  if has_pronoun or ends_aside { return true }
+  Joint { links, has_pronoun, has_verb, has_also }
+}
 
-  is_bare_and = joint.has("and") and not has_verb and not has_also
+// It's false if the next part could well be about somebody else.
+fn Parser.goes_on_about_subject(edit self, joint: Joint, ending: Ending) -> Bool {
+  if joint.has_pronoun { return true }
+  is_bare_and = joint.links.has("and") and not joint.has_verb and not joint.has_also
   if is_bare_and and (ending == :spouse or @tokens.sees("her|his")) and @sees_relationship() {
     @has_second_person = true
   }
@@ -141,8 +151,8 @@ fn Parser.goes_on_about_subject(edit self, edit remark: Remark, ending: Ending) 
   match ending {
     :subjects_trait => true
     :subjects_name => not is_bare_and  // not "Tom and Rose's son"
-    :spouse | :somebody_else =>
-      joint.has("and") or (not joint.has("who") and (has_also or sees_adjective(@tokens)))
+    :spouse | :somebody_else => joint.links.has("and")
+      or (not joint.links.has("who") and (joint.has_also or sees_adjective(@tokens)))
   }
 }
 
