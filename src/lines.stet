@@ -50,7 +50,7 @@ type Parser {
   tokens: Tokens,
   awaited: List<Sex>,
   furthest: Size = 0,
-  is_about_several: Bool = false,
+  has_plural: Bool = false,         // "Edna's sons", of the subject
   has_second_person: Bool = false,  // "my aunt and her daughter"
 }
 
@@ -84,17 +84,26 @@ pub fn parse(text: Str, awaited: [Sex] = []) -> Line {
     none
   }
 
-  if line is not none and parser.is_about_several { fail Confusion.several }
-  if line is some(found) and parser.tokens.rejected is none {
-    if parser.has_second_person { fail Confusion.several }
-    if found.reach() > longest_reach { fail Confusion.too_far }
-    if found.is_telling() and ends_in_question_mark(text) { fail Confusion.asked }
-    return found
-  }
+  found = line else fail parser.lost()
 
-  if parser.tokens.has("ancestor") or parser.tokens.has("descendant") { fail Confusion.vague }
-  parser.tokens.at = parser.tokens.rejected else parser.furthest
-  fail Confusion.lost_at(parser.tokens.peek().map(word => copy word.text))
+  // A plural is sure to mean several people, so it outranks a word that's never a name, as in
+  // "everyone is my cousins". A second person is only Vi's guess from the words around "and", so
+  // she first says where she was lost, as in "Tom married nobody and my aunt".
+  if parser.has_plural { fail Confusion.several }
+  if parser.tokens.rejected is not none { fail parser.lost() }
+  if parser.has_second_person { fail Confusion.several }
+
+  if found.reach() > longest_reach { fail Confusion.too_far }
+  if found.is_telling() and ends_in_question_mark(text) { fail Confusion.asked }
+  found
+}
+
+// Why the line couldn't be read.
+fn Parser.lost(self) -> Confusion {
+  if @tokens.has("ancestor") or @tokens.has("descendant") { return :vague }
+  var rest = copy @tokens
+  rest.at = @tokens.rejected else @furthest
+  :lost_at(rest.peek().map(word => copy word.text))
 }
 
 fn Parser.whole_line(edit self) -> Line? {
@@ -123,8 +132,8 @@ fn skip_lead_in(edit tokens: Tokens) {
   tokens.eat("i think|and|but|so")
 }
 
-// "That's right" only agrees with Vi if a remark comes next. Before anything else, it only names
-// somebody if it's spelled as a name is.
+// Skips "Vi, I think" and the like. "That's right" only agrees with Vi if a remark comes next, and
+// otherwise it's left to be read as the start of one.
 fn Parser.skip_preamble(edit self) {
   skip_lead_in(edit @tokens)
   start = @tokens.at
@@ -134,9 +143,17 @@ fn Parser.skip_preamble(edit self) {
   }
 
   if @tokens.at == start or @sees_remark() { return }
-  @tokens.at = start + 2
-  if @tokens.sees("right ,") and @tokens.peek()?.text != "Right" { @tokens.reject() }
   @tokens.at = start
+  reject_right_as_name(edit @tokens)
+}
+
+// In "that's right, Edna's brother", the comma would make a name of "right". It's only one if it's
+// spelled as a name is. This reads nothing.
+fn reject_right_as_name(edit tokens: Tokens) {
+  start = tokens.at
+  tokens.eat("that 's|that is")
+  if tokens.sees("right ,") and tokens.peek()?.text != "Right" { tokens.reject() }
+  tokens.at = start
 }
 
 // Whether a remark begins here, even one that Vi won't be able to follow to its end.

@@ -93,7 +93,7 @@ fn Parser.part(edit self, edit remark: Remark, is_in_aside: Bool) -> Ending? {
   if not remark.is_nameless() or @tokens.follows("and") { return none }
 
   // In "they are twins, aged 5", the word would pass for a name.
-  if @tokens.sees("twins") { @is_about_several = true }
+  if @tokens.sees("twins") { @has_plural = true }
   remark.is_pointed_at = remark.is_pointed_at or remark.subject is not none
   remark.subject = try @identity(is_in_aside)
   remark.subject_at = remark.traits.size
@@ -204,7 +204,7 @@ fn Parser.traits(edit self) -> List<Trait>? {
 
 // In "my grandparents' son", only the last word says how many people the subject is.
 fn Parser.traits_of_subject(edit self, anchor: Someone, phrases: [Phrase]) -> List<Trait>? {
-  if phrases.last() is some(last) and last.is_plural { @is_about_several = true }
+  if phrases.last() is some(last) and last.is_plural { @has_plural = true }
   traits_of(anchor, phrases)
 }
 
