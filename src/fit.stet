@@ -4,6 +4,7 @@ import ./facts { Fact, Statement, is_true }
 import ./ink { ink }
 import ./puzzle { Puzzle }
 import ./remarriage
+import ./retry { around, cheapest, distinct, fussiness, most_retries, patience_for_retries, retry }
 import ./scandal
 import ./search { OutOfPatience, Search }
 import ./sketch { Sketch }
@@ -13,12 +14,6 @@ import ./unpick { unpick }
 
 // For deciding whether a statement can be true. It's a few seconds' work.
 pub const patience = 50_000_000
-
-// For looking for a better tree than the first that's found.
-const fussiness = 300_000
-
-// How many sets of earlier statements Vi will think again about, to avoid a scandal.
-const second_thoughts = 50
 
 // Patience ran out before it was clear whether these statements rule the new one out.
 pub data Tangle { statements: List<Int> }
@@ -35,18 +30,24 @@ pub fn fit(tree: Tree, earlier: [Statement], new: Statement, budget: Int) -> Fit
 pub fn best_solution(puzzle: Puzzle, budget: Int) -> Candidate {
   var loose = List<Int>()
   var best = Candidate(first_solution(puzzle, budget, edit loose), puzzle.tree)
-  improve(puzzle, loose, edit best)
-  rethink(puzzle, edit loose, edit best, in_fresh_shame, cost => cost.shame)
+  keep_if_cheaper(puzzle, loose, edit best)
+  avoid_fresh_harm(puzzle, edit loose, edit best, in_fresh_shame, cost => cost.shame)
 
   // A stepfather who was taken for the mother's brother would have to marry the father.
-  rethink(puzzle, edit loose, edit best, in_fresh_remarriage, cost => cost.same_sex_marriages)
+  avoid_fresh_harm(
+    puzzle,
+    edit loose,
+    edit best,
+    in_fresh_remarriage,
+    cost => cost.same_sex_marriages,
+  )
   best
 }
 
 // Finds a tree that has only what the statements need, once the `struck` ones have been taken back.
 pub fn refit(tree: Tree, statements: [Statement], struck: [Statement], known: Hints) -> Fitted {
   var fitted = tidied(unpick(tree, statements, known), statements)
-  think_again(edit fitted, statements, Past(tree, statements, struck))
+  drop_forced_guesses(edit fitted, statements, Past(tree, statements, struck))
   spare = without_spare_ties(fitted.tree, statements)
   open = with_open_sexes(spare, statements, known)
   Fitted { ..fitted, tree: remarriage.by_other_parent(open, statements) }
@@ -76,15 +77,15 @@ pub fn as_it_stands(puzzle: Puzzle) -> Sketch {
 // An age that has been taken back can have kept people apart anywhere in the tree.
 fn tidied(tree: Tree, statements: [Statement]) -> Fitted {
   var best = Candidate(as_it_stands(Puzzle(tree, statements, [])), tree)
-  var search = Search(second_thoughts * fussiness)
+  var search = Search(patience_for_retries)
   tidier = Tidier { before: tree, focus: tree.everyone() }
   tidier.tidy(edit search, edit best) catch OutOfPatience(_) {}
   carry_over(best, tree)
 }
 
 // Tries other guesses, in case the struck statements were all that called for the present ones.
-fn think_again(edit fitted: Fitted, statements: [Statement], past: Past) {
-  var for_size = Search(second_thoughts * fussiness), for_shame = copy for_size
+fn drop_forced_guesses(edit fitted: Fitted, statements: [Statement], past: Past) {
+  var for_size = Search(patience_for_retries), for_shame = copy for_size
   loop {
     puzzle = Puzzle(fitted.tree, statements, [])
     better = (smaller(puzzle, statements, past, edit for_size) catch OutOfPatience(_) { none })
@@ -101,11 +102,11 @@ fn smaller(puzzle: Puzzle, statements: [Statement], past: Past, edit effort: Sea
   now = Candidate(as_it_stands(puzzle), puzzle.tree)
   then = Candidate(as_it_stands(past.puzzle), past.puzzle.tree)
   for loose in distinct(around(past.near, puzzle.casts())) {
-    rival = second_thought(puzzle, loose, edit effort) else continue
+    rival = retry(puzzle, loose, edit effort) else continue
     if not rival.is_better_than(now) { continue }
     facts = loose.flat_map(at => statements[at])
     if steps(facts, rival.tree) < steps(facts, now.tree) { return rival }
-    earlier = second_thought(past.puzzle, loose + copy past.struck, edit effort)
+    earlier = retry(past.puzzle, loose + copy past.struck, edit effort)
     if not (earlier is some(found) and found.is_better_than(then)) { return rival }
   }
 
@@ -119,35 +120,11 @@ fn steps(facts: [Fact], tree: Tree) -> Int {
 fn less_shameful(puzzle: Puzzle, near: [Id], edit effort: Search) -> Candidate? {
   shame = tidy.shame(puzzle.tree)
   for loose in distinct(behind_shame(puzzle, near)) {
-    rival = second_thought(puzzle, loose, edit effort) else continue
+    rival = retry(puzzle, loose, edit effort) else continue
     if rival.cost.shame < shame { return rival }
   }
 
   none
-}
-
-// The trees that Vi finds by thinking again about these people and their spouses.
-pub fn other_guesses(puzzle: Puzzle, people: [Id]) -> List<Candidate> {
-  var effort = Search(second_thoughts * fussiness), found = List<Candidate>()
-  couples = people.flat_map(id => puzzle.tree.spouses(id) + [id])
-  for loose in distinct(around(couples, puzzle.casts())) {
-    rival = second_thought(puzzle, loose, edit effort) catch OutOfPatience(_) { break }
-    if rival is some(candidate) { found.push(candidate) }
-  }
-
-  found
-}
-
-// Takes the work out of `effort`.
-fn second_thought(puzzle: Puzzle, loose: [Int], edit effort: Search) -> Candidate? {
-  var search = Search(fussiness)
-  rival = cheapest(puzzle, loose, edit search)
-  effort.spend(fussiness - search.patience)
-  rival
-}
-
-fn distinct(sets: [List<Int>]) -> Set<List<Int>> {
-  Set.of(sets.filter(set => not set.is_empty()).map(set => Set.of(set).keys().sorted()))
 }
 
 // Sets of statements that may be behind what's wrong with the tree, the closest to `near` first.
@@ -215,30 +192,14 @@ fn first_solution(puzzle: Puzzle, budget: Int, edit loose: List<Int>) -> Sketch 
 }
 
 // Keeps the cheapest solution that has these statements loose in `best`, if it's any cheaper.
-fn improve(puzzle: Puzzle, loose: [Int], edit best: Candidate) {
+fn keep_if_cheaper(puzzle: Puzzle, loose: [Int], edit best: Candidate) {
   var search = Search(fussiness)
   if cheapest(puzzle, loose, edit search) is some(found) and found.cost < best.cost { best = found }
 }
 
-// Tidies the solutions that have these statements loose, for as long as patience lasts.
-fn cheapest(puzzle: Puzzle, loose: [Int], edit search: Search) -> Candidate? {
-  tidier = Tidier { before: puzzle.tree, focus: puzzle.people_named_in(loose) }
-  var best: Candidate? = none
-  {
-    var waiting = puzzle.drafts(edit search, puzzle.others(loose), loose)
-    while search.next(edit waiting) is some(sketch) {
-      var candidate = Candidate(sketch, puzzle.tree)
-      tidier.tidy(edit search, edit candidate) catch OutOfPatience(_) {}
-      if best is none or best is some(found) and candidate.cost < found.cost { best = candidate }
-    }
-  } catch OutOfPatience(_) {}
-
-  best
-}
-
 // Whether something that's newly wrong is down to an earlier guess can only be found by trying
 // other guesses. `suspects` finds the people who are involved, and `harm` says how much it matters.
-fn rethink<Harm: Ordered>(
+fn avoid_fresh_harm<Harm: Ordered>(
   puzzle: Puzzle,
   edit loose: List<Int>,
   edit best: Candidate,
@@ -246,7 +207,7 @@ fn rethink<Harm: Ordered>(
   harm: fn(Cost) -> Harm,
 ) {
   var tried: List<List<Int>> = [loose.sorted()]
-  while tried.size <= second_thoughts {
+  while tried.size <= most_retries {
     people = suspects(puzzle, best)
     if people.is_empty() { return }
     casts = puzzle.casts().map(cast => Set.of(cast.map(id => best.sketch.who(id))))
@@ -254,7 +215,7 @@ fn rethink<Harm: Ordered>(
     next = wider.first_where(statements => not tried.has(statements)) else return
     tried.push(next)
     var rival = copy best
-    improve(puzzle, next, edit rival)
+    keep_if_cheaper(puzzle, next, edit rival)
     if harm(rival.cost) < harm(best.cost) {
       best = rival
       loose = next
@@ -274,12 +235,4 @@ fn in_fresh_remarriage(puzzle: Puzzle, candidate: Candidate) -> List<Id> {
   couples = remarriage.same_sex(candidate.tree, facts)
   if couples.size <= remarriage.same_sex(puzzle.tree, facts).size { return [] }
   couples.flat_map(((a, b)) => [a, b])
-}
-
-// Sets of statements whose casts have these people, the smallest first.
-fn around(people: [Id], casts: [Set<Id>]) -> List<List<Int>> {
-  all = List.filled_by(casts.size, at => at)
-  sets = people.map(id => all.filter(statement => casts[statement].has(id)))
-  singles = sets.flatten().sorted().reversed().map(statement => List.filled(1, statement))
-  (singles + sets + [sets.flatten()]).sorted_by(statements => statements.size)
 }

@@ -5,6 +5,8 @@ import ./fit
 import ./ink { ink }
 import ./puzzle { Puzzle }
 import ./remarriage
+import ./retry { around, distinct, patience_for_retries, retry }
+import ./search { OutOfPatience, Search }
 import ./tidy { Candidate }
 import ./tree { Hints, Id, Person, Tree }
 
@@ -19,13 +21,25 @@ pub fn suit(tree: Tree, statements: [Statement], renamed: Hints) -> Fitted {
   if doubtful.is_empty() { return Fitted { tree: hinted, became: Map() } }
 
   plain = with_fresh_sexes(hinted, statements, doubtful)
-  rivals = fit.other_guesses(Puzzle(hinted, statements, []), doubtful)
+  rivals = rivals_around(Puzzle(hinted, statements, []), doubtful)
     + doubtful.filter_map(id => as_if_told(hinted, statements, plain, id))
   best = rivals.filter(rival => suits_better(rival, plain, tree)).min_by(rival => rival.cost)
     else return Fitted { tree: remarriage.by_other_parent(plain, statements), became: Map() }
   fitted = carry_over(best, hinted)
   fresh = with_fresh_sexes(fitted.tree, statements, doubtful)
   Fitted { ..fitted, tree: remarriage.by_other_parent(fresh, statements) }
+}
+
+// The trees that Vi finds by retrying the statements about these people and their spouses.
+fn rivals_around(puzzle: Puzzle, people: [Id]) -> List<Candidate> {
+  var effort = Search(patience_for_retries), found = List<Candidate>()
+  couples = people.flat_map(id => puzzle.tree.spouses(id) + [id])
+  for loose in distinct(around(couples, puzzle.casts())) {
+    rival = retry(puzzle, loose, edit effort) catch OutOfPatience(_) { break }
+    if rival is some(candidate) { found.push(candidate) }
+  }
+
+  found
 }
 
 // What goes against a name may be a guess that's far away in the tree. Vi finds it just as she
