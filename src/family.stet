@@ -5,6 +5,7 @@ import ./fit
 import ./inquest
 import ./meaning { are_so, are_so_of, is_possible }
 import ./puzzle { Conflict, Example, Impasse }
+import ./refit { refit }
 import ./suit { suit }
 import ./tree { Hints, Id, Person, Tree, is_line_of_ancestors, parents_are_older }
 
@@ -88,7 +89,7 @@ pub fn Family.strike(edit self, at: Int) {
 pub fn Family.refit(edit self, struck: [Statement], known: Hints) -> Map<Id, Id> {
   claim @statements == old @statements
 
-  fitted = fit.refit(@tree, @statements, struck, known)
+  fitted = refit(@tree, @statements, struck, known)
   self = checked(fitted.tree, @statements)
   fitted.became
 }
