@@ -1,7 +1,6 @@
 // One evening with the photograph: whose turn it is, what has been said, and who is who.
 import random { Rng }
 import unicode
-import ./carry_over { Fitted }
 import ./cast { Cast }
 import ./facts { Fact, Statement }
 import ./family { Family, Verdict, is_fair }
@@ -10,6 +9,7 @@ import ./lore
 import ./prose { capitalized }
 import ./relation
 import ./remark { Relative, Remark, Someone }
+import ./remarriage { Finished }
 import ./revision { Change, Heirs, Revision }
 import ./rewording
 import ./scandal
@@ -662,12 +662,12 @@ pub fn Evening.refit(edit self, struck: [Statement]) -> Heirs {
 
 // Has an earlier tree suit the names that have been put right since. The struck statements were
 // true in it, and stay so.
-pub fn Evening.up_to_date(self, take tree: Tree, struck: [Statement]) -> Fitted {
+pub fn Evening.up_to_date(self, take tree: Tree, struck: [Statement]) -> Finished {
   renamed = tree.everyone().filter(id => {
     @cast.is_players_choice(id) and @cast.seems(id) != tree.people[id].seems and @is_on_record(id)
   })
 
-  if renamed.is_empty() { return Fitted { tree, became: Map() } }
+  if renamed.is_empty() { return remarriage.unchanged(tree) }
 
   // Whoever has to be invented mustn't be taken for somebody in the present tree.
   tree.people.grow_to(@family.tree.people.size, Person {})

@@ -3,7 +3,7 @@ import ./carry_over { Fitted, carry_over }
 import ./facts { Fact, Statement, is_true }
 import ./ink { ink }
 import ./puzzle { Puzzle }
-import ./remarriage
+import ./remarriage { Finished }
 import ./retry { around, cheapest, distinct, fussiness, most_retries, patience_for_retries, retry }
 import ./scandal
 import ./search { OutOfPatience, Search }
@@ -19,11 +19,11 @@ pub const patience = 50_000_000
 pub data Tangle { statements: List<Int> }
 
 // Fails with an Impasse or a Tangle.
-pub fn fit(tree: Tree, earlier: [Statement], new: Statement, budget: Int) -> Fitted {
-  if is_true(new, tree) { return Fitted { tree, became: Map() } }
+pub fn fit(tree: Tree, earlier: [Statement], new: Statement, budget: Int) -> Finished {
+  if is_true(new, tree) { return remarriage.unchanged(tree) }
 
   fitted = carry_over(best_solution(Puzzle(tree, earlier, new), budget), tree)
-  Fitted { ..fitted, tree: remarriage.by_other_parent(fitted.tree, earlier + [new]) }
+  remarriage.finish(fitted, earlier + [new])
 }
 
 // Fails with an Impasse or a Tangle.

@@ -4,7 +4,7 @@ import ./facts { Fact, Statement, is_true }
 import ./fit { as_it_stands }
 import ./ink { ink }
 import ./puzzle { Puzzle }
-import ./remarriage
+import ./remarriage { Finished }
 import ./retry { around, distinct, patience_for_retries, retry }
 import ./scandal
 import ./search { OutOfPatience, Search }
@@ -14,12 +14,12 @@ import ./unpick { unpick }
 
 // The result has only what the statements need, now that the `struck` ones have gone. `known` has
 // everyone who isn't an invention.
-pub fn refit(tree: Tree, statements: [Statement], struck: [Statement], known: Hints) -> Fitted {
+pub fn refit(tree: Tree, statements: [Statement], struck: [Statement], known: Hints) -> Finished {
   var fitted = tidied(unpick(tree, statements, known), statements)
   drop_forced_guesses(edit fitted, statements, Past(tree, statements, struck))
   spare = without_spare_ties(fitted.tree, statements)
-  open = with_open_sexes(spare, statements, known)
-  Fitted { ..fitted, tree: remarriage.by_other_parent(open, statements) }
+  fitted.tree = with_open_sexes(spare, statements, known)
+  remarriage.finish(fitted, statements)
 }
 
 // The puzzle as it was, with the struck statements at its end. `near` has everyone they involved.

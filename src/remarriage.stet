@@ -1,7 +1,20 @@
 // A step-relative takes a second marriage, and it's usually for Vi to guess which parent made it.
+import ./carry_over { Fitted }
 import ./facts { Fact, Statement, is_true }
 import ./scandal
 import ./tree { Id, Tree }
+
+// What `fit`, `refit` and `suit` return. Only this module can make one, so a search can't hand over
+// a tree and forget about its step-relatives. `became` is as in Fitted.
+pub type Finished { pub readonly tree: Tree, pub readonly became: Map<Id, Id> }
+
+// The last step of every search that may have changed a tie or a sex.
+pub fn finish(take fitted: Fitted, statements: [Statement]) -> Finished {
+  Finished { tree: by_other_parent(fitted.tree, statements), became: fitted.became }
+}
+
+// For when there was nothing to search for, so that every tie has to stay as it is.
+pub fn unchanged(take tree: Tree) -> Finished { Finished { tree, became: Map() } }
 
 // The same-sex marriages by which a tree makes anybody the step-relative that they're said to be.
 pub fn same_sex(tree: Tree, facts: [Fact]) -> List<(Id, Id)> {
@@ -14,7 +27,7 @@ pub fn same_sex(tree: Tree, facts: [Fact]) -> List<(Id, Id)> {
 }
 
 // Has the other parent make each such marriage, wherever that does as well.
-pub fn by_other_parent(take tree: Tree, statements: [Statement]) -> Tree {
+fn by_other_parent(take tree: Tree, statements: [Statement]) -> Tree {
   for couple in same_sex(tree, statements.flatten()) {
     for other in alternatives(tree, couple) {
       does_as_well = other.is_sound()

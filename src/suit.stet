@@ -4,30 +4,33 @@ import ./facts { Statement }
 import ./fit
 import ./ink { ink }
 import ./puzzle { Puzzle }
-import ./remarriage
+import ./remarriage { Finished }
 import ./retry { around, distinct, patience_for_retries, retry }
 import ./search { OutOfPatience, Search }
 import ./tidy { Candidate }
 import ./tree { Hints, Id, Person, Tree }
 
 // `renamed` has just those whose names are new.
-pub fn suit(tree: Tree, statements: [Statement], renamed: Hints) -> Fitted {
+pub fn suit(tree: Tree, statements: [Statement], renamed: Hints) -> Finished {
   var hinted = copy tree, doubtful = List<Id>()
   for id, seems in renamed {
     if seems != tree.people[id].seems and seems != tree.people[id].sex { doubtful.push(id) }
     hinted.people[id].seems = seems
   }
 
-  if doubtful.is_empty() { return Fitted { tree: hinted, became: Map() } }
+  if doubtful.is_empty() { return remarriage.unchanged(hinted) }
+  remarriage.finish(best_suited(tree, hinted, statements, doubtful), statements)
+}
 
+// `hinted` is the tree from `before` with the new names' hints, which put some sexes in doubt.
+fn best_suited(before: Tree, hinted: Tree, statements: [Statement], doubtful: [Id]) -> Fitted {
   plain = with_fresh_sexes(hinted, statements, doubtful)
   rivals = rivals_around(Puzzle(hinted, statements, []), doubtful)
     + doubtful.filter_map(id => as_if_told(hinted, statements, plain, id))
-  best = rivals.filter(rival => suits_better(rival, plain, tree)).min_by(rival => rival.cost)
-    else return Fitted { tree: remarriage.by_other_parent(plain, statements), became: Map() }
+  best = rivals.filter(rival => suits_better(rival, plain, before)).min_by(rival => rival.cost)
+    else return Fitted { tree: plain, became: Map() }
   fitted = carry_over(best, hinted)
-  fresh = with_fresh_sexes(fitted.tree, statements, doubtful)
-  Fitted { ..fitted, tree: remarriage.by_other_parent(fresh, statements) }
+  Fitted { ..fitted, tree: with_fresh_sexes(fitted.tree, statements, doubtful) }
 }
 
 // The trees that Vi finds by retrying the statements about these people and their spouses.
