@@ -1,6 +1,5 @@
 // What Vi says when she accepts a remark.
 import ./evening { Outcome }
-import ./facts { Fact }
 import ./prose { listed }
 import ./relation
 import ./revision { Revision }

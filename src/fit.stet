@@ -1,16 +1,14 @@
 // Finds the best tree that it can in which a new statement is true, as well as the earlier ones.
-import ./carry_over { Fitted, carry_over }
-import ./facts { Fact, Statement, is_true }
-import ./ink { ink }
+import ./carry_over { carry_over }
+import ./facts { Statement, is_true }
 import ./puzzle { Puzzle }
 import ./remarriage { Finished }
-import ./retry { around, cheapest, distinct, fussiness, most_retries, patience_for_retries, retry }
+import ./retry { around, cheapest, fussiness, most_retries }
 import ./scandal
 import ./search { OutOfPatience, Search }
 import ./sketch { Sketch }
-import ./tidy { Candidate, Cost, Tidier }
-import ./tree { Hints, Id, Tree }
-import ./unpick { unpick }
+import ./tidy { Candidate, Cost }
+import ./tree { Id, Tree }
 
 // For deciding whether a statement can be true. It's a few seconds' work.
 pub const patience = 50_000_000

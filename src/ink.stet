@@ -1,6 +1,6 @@
 // Turns a sketch that has no open choices into a tree.
 import ./sketch { Side, Sketch, side_of }
-import ./tree { Id, Parents, Person, Sex, Tree }
+import ./tree { Parents, Person, Sex, Tree }
 
 // The sex that has been chosen for each side of a sketch.
 type Sexes { by_side: List<Sex?> }

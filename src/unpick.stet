@@ -7,7 +7,7 @@
 import ./facts { Fact, Statement }
 import ./kin { Route }
 import ./sketch { Sketch }
-import ./tree { Hints, Id, Parents, Person, Sex, Tree }
+import ./tree { Hints, Id, Parents, Person, Tree }
 
 // The sketch starts with the tree's people, under the same ids. `originals` says whom each stands
 // in for.
