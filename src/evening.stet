@@ -336,8 +336,8 @@ fn Evening.is_invention(self, id: Id) -> Bool { not @is_in_the_room(id) and not 
 
 fn Evening.revise(edit self, change: Change) -> List<Revision> {
   inventions = change.before.everyone().filter(id => @cast.has_name(id) and @is_invention(id))
-  renamings = change.rename(edit @cast, inventions)
-  renamings + change.broken_ties(@cast)
+  handover = change.hand_on_names(edit @cast, inventions)
+  handover.revisions + change.broken_ties(@cast)
 }
 
 // Once a player builds on one of Vi's inventions, that person has to stay who Vi said they were. So
@@ -710,7 +710,7 @@ fn Evening.let_go(edit self, change: Change) -> Heirs {
     }
   }
 
-  heirs = change.bequeath(edit @cast, inventions)
+  heirs = change.hand_on_names(edit @cast, inventions).heirs
   revision.inherit(edit @poses, heirs)
   heirs
 }

@@ -24,43 +24,33 @@ pub fn Change.disturbs(self, id: Id) -> Bool {
     and (@became.any((from, to) => id == from or id == to) or not @is_recognizable(id))
 }
 
-// Brings the names of Vi's own inventions up to date. One who was merged with a nameless person
-// just hands the name on, which needs no mention.
-pub fn Change.rename(self, edit cast: Cast, inventions: [Id]) -> List<Revision> {
-  var revisions = List<Revision>()
+// For each person who has gone, the nameless one who takes their place, if there is one.
+pub type Heirs = Map<Id, Id?>
+
+// `revisions` has the names that were lost. One that's only handed on needs no mention.
+pub data Handover { heirs: Heirs = Map(), revisions: List<Revision> = [] }
+
+// Brings the names of Vi's inventions up to date. One who was merged with a nameless person hands
+// the name on, and any other who has gone loses it.
+pub fn Change.hand_on_names(self, edit cast: Cast, inventions: [Id]) -> Handover {
+  var handover = Handover {}
   for id in inventions {
     now = @now(id)
     is_recognizable = @is_recognizable(id)
     if is_recognizable and now == id { continue }
     if is_recognizable and not cast.has_name(now) {
       cast.hand_on(id, now)
-    } else if cast.forget(id) is some(name) {
-      revisions.push(if is_recognizable { :same_person(name, now) } else { :forgotten(name) })
-    }
-  }
-
-  revisions
-}
-
-// For each person who has gone, the nameless one who takes their place, if there is one.
-pub type Heirs = Map<Id, Id?>
-
-// Brings the names of Vi's inventions up to date without a word, after a slip is put right.
-pub fn Change.bequeath(self, edit cast: Cast, inventions: [Id]) -> Heirs {
-  var heirs = Heirs()
-  for id in inventions {
-    now = @now(id)
-    if @is_recognizable(id) and now == id { continue }
-    if @is_recognizable(id) and not cast.has_name(now) {
-      cast.hand_on(id, now)
-      heirs[id] = now
+      handover.heirs[id] = now
     } else {
-      _ = cast.forget(id)
-      heirs[id] = none
+      handover.heirs[id] = none
+      name = cast.forget(id) else continue
+      handover.revisions.push(
+        if is_recognizable { :same_person(name, now) } else { :forgotten(name) }
+      )
     }
   }
 
-  heirs
+  handover
 }
 
 // Has the words that were said of people, such as their poses or quirks, go where their names went.
