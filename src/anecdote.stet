@@ -14,7 +14,7 @@ pub fn tell(
   before: Tree,
   became: Map<Id, Id>,
 ) -> List<Text> {
-  teller.follow(became)
+  teller.merge(became)
   tree = copy teller.evening.family.tree
   routes = outcome.facts.flat_map(fact => fact.routes(tree) else [])
   var sentences: List<Text> = [recognize(edit teller, outcome, before)]

@@ -1,22 +1,10 @@
 // What everyone is called. Someone whom Vi invented gets a name when she first speaks of them.
 import random { Rng }
 import unicode
+import ./deck { Deck }
 import ./lore
 import ./prose { capitalized }
 import ./tree { Id, Sex, Tree }
-
-// Deals its cards in a shuffled order, and then in that order again.
-pub type Deck { cards: List<Text>, dealt: Size = 0 }
-
-pub fn Deck.new(take cards: List<Text>, edit rng: Rng) -> Deck {
-  rng.shuffle(edit cards)
-  Deck { cards }
-}
-
-pub fn Deck.deal(edit self) -> Text {
-  @dealt += 1
-  @cards[(@dealt - 1) % @cards.size]
-}
 
 // `order` counts the names that came up before this one.
 pub data Name { text: Text, order: Size, is_vis_choice: Bool }
@@ -119,7 +107,7 @@ pub fn Cast.name(edit self, tree: Tree, id: Id) -> Text {
 fn Cast.unused_name(edit self, sex: Sex) -> Text {
   loop {
     edit deck = if sex == :female { @women } else { @men }
-    round = deck.dealt / deck.cards.size
+    round = deck.round()
     name = deck.deal() + lore.surname(round)
     if not @ids.has(unicode.name_key(name)) and not @was_mistake(name) { return name }
   }

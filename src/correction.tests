@@ -285,7 +285,7 @@ fn Game.expect_to_put_right(edit self, name: Str, edit rng: random.Rng) -> Id? {
   expect reply == ["{name}, of course. I can't think why I said {mistake}."]
   expect now.cast.find(name) == id and now.cast.find(mistake) is none
   expect now.pictured == was.pictured
-    and now.pictured.all(who => now.poses.get(who) == was.poses.get(who))
+    and now.pictured.all(who => now.poses.told.get(who) == was.poses.told.get(who))
   expect now.family.statements == was.family.statements and now.quotes == was.quotes
   expect now.speaker() == was.speaker() and now.asked_about() == was.asked_about()
   expect before.vi.reputation(id) is none or @vi.reputation(id) is not none

@@ -13,6 +13,7 @@ import ./remarriage { Finished }
 import ./revision { Change, Heirs, Revision }
 import ./rewording
 import ./scandal
+import ./stock { Stock }
 import ./suit { suit }
 import ./tree { Hints, Id, Person, Sex, Tree }
 import ./words
@@ -40,10 +41,10 @@ pub type Evening {
   pub readonly quotes: List<Quote> = [],  // including those of statements that have been taken back
   pub readonly pictured: List<Id> = [],   // in the order that they were pointed out
   pub readonly players: List<Id>,
-  pub poses: Map<Id, Text> = Map(),   // Vi's own words for people, in the order that she gave them
+  pub poses: Stock,                   // Vi's own words for people
   reworded: Map<Text, Text> = Map(),  // players' descriptions, with the names in them put right
   pub cast: Cast,
-  pub rng: Rng,
+  rng: Rng,
   turn: Size = 0,
 }
   // A statement is cited by its position, so it gets its quote at once, and neither ever moves.
@@ -68,10 +69,10 @@ fn newcomer(seems: Sex?) -> Person { Person { sex: seems, seems } }
 pub fn is_vi(name: Str) -> Bool { unicode.name_key(name) == unicode.name_key("Vi") }
 
 // Vi is the first player's great-aunt, and she knows one face in the photograph.
-pub fn Evening.new(names: [Text], seed: Int) -> Evening {
+pub fn Evening.new(names: [Text], take cast: Cast, take poses: Stock, rng: Rng) -> Evening {
   require not names.is_empty(), not names.any(name => is_vi(name))
 
-  var rng = random.new(seed), cast = Cast(edit rng), people = List<Person>(), players = List<Id>()
+  var people = List<Person>(), players = List<Id>()
   for name in ["Vi", "Edna"].map(each => copy each) + names {
     if cast.find(name) is none {
       cast.christen(people.size, name)
@@ -83,7 +84,7 @@ pub fn Evening.new(names: [Text], seed: Int) -> Evening {
     players.push_unique(cast.find(name) else panic("everyone was just named"))
   }
 
-  var evening = Evening { family: Family(people), players, cast, rng }
+  var evening = Evening { family: Family(people), players, poses, cast, rng }
   great_aunt = Term { kin: :uncle(2), sex: :female }
   evening.declare(
     vi,
@@ -92,7 +93,7 @@ pub fn Evening.new(names: [Text], seed: Int) -> Evening {
     [players[0]],
   )
   evening.declare(edna, [:sex(edna, :female), :pictured(edna)], "that is Edna", [edna])
-  evening.poses[edna] = lore.ednas_pose
+  evening.poses.give(edna, lore.ednas_pose)
   evening
 }
 
@@ -388,8 +389,8 @@ fn Evening.described(self, remark: Remark) -> Id? {
   }
 
   pose = try remark.pose
-  @poses.keys().last_where(id => {
-    @poses.get(id) == pose.words
+  @poses.told.keys().last_where(id => {
+    @poses.told.get(id) == pose.words
       and @pictured.has(id)
       and (pose.sex.map(sex => @could_be(id, sex)) else true)
   })
@@ -711,6 +712,6 @@ fn Evening.let_go(edit self, change: Change) -> Heirs {
   }
 
   heirs = change.hand_on_names(edit @cast, inventions).heirs
-  revision.inherit(edit @poses, heirs)
+  @poses.inherit(heirs)
   heirs
 }

@@ -1,6 +1,7 @@
 import ./lines { parse }
+import ./teller { Teller }
 
-fn evening_of(names: [Text]) -> Evening { Evening(names, 1) }
+fn evening_of(names: [Text], seed: Int = 1) -> Evening { Teller(names, seed).evening }
 
 fn Evening.say(edit self, words: Str) -> Outcome {
   :remark(remark) = parse(words, @awaited_sexes()) else panic("expected a remark")
@@ -33,7 +34,7 @@ test "'her' and 'his' mean the last woman and the last man" {
 }
 
 test "a stranger's sex is whichever saves a marriage" {
-  var evening = Evening(["Ann"], each(0..4))
+  var evening = evening_of(["Ann"], each(0..4))
   _ = evening.say("Tom is Edna's son")
   spouse = evening.say("that is Edna's spouse").subject
   expect evening.family.tree.spouses(edna) == [spouse] and lore.seems(evening.name(spouse)) == :male

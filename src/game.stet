@@ -38,7 +38,7 @@ const help: List<Text> = [
 pub type Game { pub readonly vi: Teller, history: History, pub readonly is_over: Bool = false }
 
 pub fn Game.new(players: [Text], seed: Int) -> Game {
-  Game { vi: Teller(Evening(players, seed)), history: History() }
+  Game { vi: Teller(players, seed), history: History() }
 }
 
 pub fn Game.opening(edit self) -> List<Text> {

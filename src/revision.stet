@@ -53,15 +53,6 @@ pub fn Change.hand_on_names(self, edit cast: Cast, inventions: [Id]) -> Handover
   handover
 }
 
-// Has the words that were said of people, such as their poses or quirks, go where their names went.
-pub fn inherit(edit said: Map<Id, Text>, heirs: Heirs) {
-  for id, heir in heirs {
-    words = copy said.get(id) else continue
-    said.retain((who, _) => who != id)
-    if heir is some(next) { said[next] = words }
-  }
-}
-
 // The ties between people with names that the new tree no longer has.
 pub fn Change.broken_ties(self, cast: Cast) -> List<Revision> {
   var revisions = List<Revision>()

@@ -1,6 +1,7 @@
 // Vi's way of speaking about the tree, and her memory of the stories that she has told.
 import random
-import ./cast { Deck, Name }
+import ./cast { Cast, Name }
+import ./deck { Deck }
 import ./evening { Evening, vi }
 import ./facts { Statement }
 import ./kin { Move, Route, Term }
@@ -9,33 +10,9 @@ import ./prose { listed }
 import ./relation
 import ./revision { Change, Heirs }
 import ./scandal { Scandal }
+import ./stock { Stock }
 import ./tree { Id, Tree }
 import ./words
-
-// A story stays with its person, so that the caption agrees with the anecdotes.
-type Stock { deck: Deck, told: Map<Id, Text> = Map() }
-
-fn Stock.about(edit self, id: Id) -> Text {
-  if @told.get(id) is some(story) { return story }
-  story = @deck.deal()
-  @told[id] = story
-  story
-}
-
-fn Stock.hand_on(edit self, from: Id, to: Id) {
-  story = @told.swap_remove(from) else return
-  if not @told.has(to) { @told[to] = story }
-}
-
-// Gives people back the stories that they had before they were merged as `became` says.
-fn Stock.restore(edit self, told: Map<Id, Text>, became: Map<Id, Id>, heirs: Heirs) {
-  for from, to in became {
-    if @told.get(to) == told.get(from) { @told.swap_remove(to) }
-  }
-
-  revision.inherit(edit @told, heirs)
-  for id, story in told { @told[id] = story }
-}
 
 // Vi's guesses before a remark, with the names and stories of those whom it disturbed.
 pub type Guesses {
@@ -47,14 +24,19 @@ pub type Guesses {
   became: Map<Id, Id> = Map(),
 }
 
-pub type Teller { pub evening: Evening, quirks: Stock, excuses: Stock, poses: Deck, stories: Deck }
+// The poses are in the evening, since players can pick people out by them.
+pub type Teller { pub evening: Evening, quirks: Stock, excuses: Stock, stories: Deck }
 
-pub fn Teller.new(take evening: Evening) -> Teller {
-  var rng = random.new(evening.rng.next())
-  quirks = Stock { deck: Deck(lore.quirks(), edit rng) }
-  excuses = Stock { deck: Deck(lore.excuses(), edit rng) }
-  poses = Deck(lore.poses(), edit rng)
-  Teller { evening, quirks, excuses, poses, stories: Deck(lore.stories(), edit rng) }
+// What a seed gives depends on the order in which the decks are shuffled here.
+pub fn Teller.new(players: [Text], seed: Int) -> Teller {
+  var rng = random.new(seed)
+  cast = Cast(edit rng)
+  var shuffler = random.new(rng.next())
+  quirks = Stock(lore.quirks(), edit shuffler)
+  excuses = Stock(lore.excuses(), edit shuffler)
+  poses = Stock(lore.poses(), edit shuffler)
+  stories = Deck(lore.stories(), edit shuffler)
+  Teller { evening: Evening(players, cast, poses, rng), quirks, excuses, stories }
 }
 
 pub fn Teller.name(edit self, id: Id) -> Text { @evening.name(id) }
@@ -63,24 +45,22 @@ pub fn Teller.names(edit self, ids: [Id]) -> Text { listed(ids.map(id => @name(i
 // How to pick someone out in the picture.
 pub fn Teller.pose(edit self, id: Id) -> Text {
   if @evening.description(id) is some(description) { return description }
-  @evening.poses.get_or_insert_by(id, () => @poses.deal())
+  @evening.poses.about(id)
 }
 
 // What has been said of someone, to follow "who".
 pub fn Teller.reputation(self, id: Id) -> Text? { @excuses.told.get(id) else @quirks.told.get(id) }
 
-// Someone who turns out to be someone else brings their stories with them.
-pub fn Teller.follow(edit self, became: Map<Id, Id>) {
-  for from, to in became {
-    @quirks.hand_on(from, to)
-    @excuses.hand_on(from, to)
-  }
+// After a remark. No pose has to move, since nobody in the picture is ever merged away.
+pub fn Teller.merge(edit self, became: Map<Id, Id>) {
+  @quirks.merge(became)
+  @excuses.merge(became)
 }
 
-// After a slip is put right, stories go where the names went, or are forgotten with them.
+// After taking back, or a name that's put right. The evening has already seen to the poses.
 pub fn Teller.inherit(edit self, heirs: Heirs) {
-  revision.inherit(edit @quirks.told, heirs)
-  revision.inherit(edit @excuses.told, heirs)
+  @quirks.inherit(heirs)
+  @excuses.inherit(heirs)
 }
 
 pub fn Teller.guesses(self) -> Guesses {
