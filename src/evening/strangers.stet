@@ -1,9 +1,32 @@
-// Decides who a stranger is.
+// Decides who a stranger is. Vi tries each suspect in a copy of the evening, and keeps the best.
 part of evening
 
-// A stranger is whoever is likeliest, unless that goes against somebody's name or adds scandal, and
-// needn't. Rose isn't made Tom's father just so that "Tom's mother" can be a new face, and nor does
-// she marry twice so that "Tom's father" can.
+// The remark, as it would be for each person whom the stranger might well be. `unseen` and `seen`
+// are on record, and are already related as the stranger is said to be.
+type Suspects {
+  unseen: List<Proposal> = [],  // only spoken of so far
+  new_face: Proposal,
+  seen: List<Proposal> = [],  // in the picture or the room
+}
+
+// A copy of the evening, in which a proposal has been put to the family.
+type Trial { evening: Evening, outcome: Outcome }
+
+fn Trial.is_accepted(self) -> Bool { @outcome.verdict is :accepted(_) }
+fn Trial.tree(self) -> read Tree { @evening.family.tree }
+
+// Whether the trial is this evening with the remark written down, if it was accepted, and otherwise
+// with at most Vi's own statements added. The turn hasn't moved yet.
+spec fn Trial.follows_from(self, before: Evening, wording: Str) -> Bool {
+  @evening.has_written_down(@outcome, before.speaker(), wording)
+    and (@is_accepted() or only_vi_spoke(before, @evening))
+    and @evening.quotes.starts_with(before.quotes)
+    and @evening.family.statements.starts_with(before.family.statements)
+    and @evening.turn == before.turn
+    and @evening.players == before.players
+}
+
+// A stranger is whoever is likeliest, unless that does one of two harms, and needn't.
 fn Evening.place_stranger(edit self, remark: Remark, wording: Str) -> Outcome {
   claim if succeeds { @has_written_down(result, old @speaker(), wording) }
   claim if succeeds {
@@ -18,107 +41,57 @@ fn Evening.place_stranger(edit self, remark: Remark, wording: Str) -> Outcome {
 
   claim if succeeds and result.verdict is not :accepted(_) { only_vi_spoke(old self, self) }
 
-  before = copy self
-  var outcome = @place_likeliest(remark, wording)
+  suspects = @suspects(remark)
+  var best = @likeliest(remark, wording, suspects)
 
-  misnamed = before.family.tree.misnamed()
-  if @family.tree.misnamed() > misnamed {
-    suspects = before.suspects(remark)
-    found = before.try_each(remark, suspects, wording, tree => tree.misnamed() <= misnamed)
-    if found is some(trial) {
-      self = trial.evening
-      outcome = trial.outcome
-    }
+  // Going against a name. Rose isn't made Tom's father just so that his mother can be a new face.
+  misnamed = @family.tree.misnamed()
+  if best.tree().misnamed() > misnamed {
+    everyone =
+      suspects.unseen + [suspects.new_face] + suspects.seen + @true_to_names(suspects.new_face)
+    best = @first_to_fit(remark, wording, everyone, tree => tree.misnamed() <= misnamed) else best
   }
 
-  scandal_before = scandal.total(before.family.tree)
-  if remark.description is none and scandal.total(@family.tree) > scandal_before {
-    (_, seen) = before.lookalikes(remark)
-    faces = seen.sorted_by(proposal => before.cast.known_before(proposal.subject))
-    found = before.try_each(remark, faces, wording, tree => {
-      scandal.total(tree) <= scandal_before and tree.misnamed() <= @family.tree.misnamed()
-    })
-
-    if found is some(trial) {
-      self = trial.evening
-      outcome = trial.outcome
-    }
+  // Adding scandal, if the remark only points. Nor does she marry twice so that his father can be.
+  scandal_before = scandal.total(@family.tree)
+  if remark.description is none and scandal.total(best.tree()) > scandal_before {
+    longest_known = suspects.seen.sorted_by(proposal => @cast.known_before(proposal.subject))
+    best = @first_to_fit(remark, wording, longest_known, tree => {
+      scandal.total(tree) <= scandal_before and tree.misnamed() <= best.tree().misnamed()
+    }) else best
   }
 
+  Trial { evening, outcome } = take best
+  self = evening
   outcome
 }
 
-// A copy of the evening, in which a proposal has been accepted.
-type Trial { evening: Evening, outcome: Outcome }
+// Vi takes the first of these who fits: somebody who has only been spoken of, a new face, a face
+// that she has seen before, and then anybody at all. The last two are for when there's no room for
+// another such relative, as with "Edna's mother".
+fn Evening.likeliest(self, remark: Remark, wording: Str, suspects: Suspects) -> Trial {
+  claim result.follows_from(self, wording)
+  claim is_fair(
+    result.outcome.verdict, result.evening.family.statements, result.outcome.facts,
+    result.outcome.subject,
+  )
 
-// Returns the trial of the first proposal that's accepted and leaves a good tree.
-fn Evening.try_each(
-  self,
-  remark: Remark,
-  proposals: [Proposal],
-  wording: Str,
-  is_good: fn(Tree) -> Bool,
-) -> Trial? {
-  for proposal in proposals {
-    var evening = copy self
-    outcome = evening.put(remark, proposal, wording)
-    if outcome.verdict is :accepted(_) and is_good(evening.family.tree) {
-      return Trial { evening, outcome }
-    }
-  }
+  if @first_to_fit(remark, wording, suspects.unseen, _ => true) is some(trial) { return trial }
+  new_face = @trial(remark, wording, suspects.new_face)
+  if new_face.is_accepted() { return new_face }
 
-  none
-}
-
-// The people whom a stranger might be without going against anybody's name.
-fn Evening.suspects(self, remark: Remark) -> List<Proposal> {
-  stranger = @propose(remark, none)
-  (unseen, seen) = @lookalikes(remark)
-  var suspects = unseen + [stranger] + seen, as_named = copy stranger.facts
-  for id, person in @family.tree.people + stranger.newcomers {
-    if person.seems is some(sex) and person.sex == sex { as_named.push(:sex(id, sex)) }
-  }
-
-  if @family.identify(stranger.newcomers, as_named, stranger.subject) is :could_be(who)
-      and who != stranger.subject {
-    suspects.push(stranger.about(who))
-  }
-
-  suspects
-}
-
-// Tries everyone whom a stranger could be, the likeliest first. A face that has been pointed out
-// before is for when there's no room for another, as with "Edna's mother".
-fn Evening.place_likeliest(edit self, remark: Remark, wording: Str) -> Outcome {
-  claim if succeeds { @has_written_down(result, old @speaker(), wording) }
-  claim if succeeds {
-    @turn == old @turn and @players == old @players
-  } else {
-    identical(self, old self)
-  }
-
-  claim if succeeds {
-    is_fair(result.verdict, @family.statements, result.facts, result.subject)
-  }
-
-  claim if succeeds and result.verdict is not :accepted(_) { only_vi_spoke(old self, self) }
-
-  // Every pronoun is looked up before anything changes.
-  stranger = @propose(remark, none)
-  (unseen, seen) = @lookalikes(remark)
-
-  if @put_any(remark, unseen, wording) is some(accepted) { return accepted }
-  outcome = @put(remark, stranger, wording)
-  if outcome.verdict is :accepted(_) { return outcome }
-  if @put_any(remark, seen, wording) is some(accepted) { return accepted }
-  if outcome.verdict is :baffled(_) { return outcome }
+  // She goes on from that evening, as it has any statement of her own that the remark called for.
+  Trial { evening, outcome } = take new_face
+  if evening.first_to_fit(remark, wording, suspects.seen, _ => true) is some(trial) { return trial }
+  if outcome.verdict is :baffled(_) { return Trial { evening, outcome } }
 
   // That only shows that they're nobody new, and nobody who fits Vi's present guesses.
-  match @family.identify(stranger.newcomers, stranger.facts, stranger.subject) {
-    :nobody(verdict) => Outcome { ..outcome, verdict }
+  stranger = suspects.new_face
+  match evening.family.identify(stranger.newcomers, stranger.facts, stranger.subject) {
+    :nobody(verdict) => Trial { evening, outcome: Outcome { ..outcome, verdict } }
     :could_be(who) => {
-      found = @put(remark, stranger.about(who), wording)
-      if found.verdict is :refused(_) {
+      found = evening.trial(remark, wording, stranger.about(who))
+      if found.outcome.verdict is :refused(_) {
         panic("the stranger could be this person, and then couldn't")
       }
 
@@ -127,39 +100,60 @@ fn Evening.place_likeliest(edit self, remark: Remark, wording: Str) -> Outcome {
   }
 }
 
-// Returns the outcome of the first proposal that's accepted.
-fn Evening.put_any(edit self, remark: Remark, proposals: [Proposal], wording: Str) -> Outcome? {
-  claim if result is some(outcome) {
-    outcome.verdict is :accepted(_)
-  } else {
-    only_vi_spoke(old self, self)
-  }
-
-  for proposal in proposals {
-    outcome = @put(remark, proposal, wording)
-    if outcome.verdict is :accepted(_) { return outcome }
-  }
-
-  none
-}
-
-// The people on record who are already related as a stranger is said to be: those who haven't been
-// seen, and then those who have.
-fn Evening.lookalikes(self, remark: Remark) -> (List<Proposal>, List<Proposal>) {
-  var unseen = List<Proposal>(), seen = List<Proposal>()
-  if not remark.is_related() { return (unseen, seen) }
+fn Evening.suspects(self, remark: Remark) -> Suspects {
+  var suspects = Suspects { new_face: @propose(remark, none) }
+  if not remark.is_related() { return suspects }
   for id in 0..@family.tree.people.size {
     proposal = @propose(remark, id)
     ties = proposal.facts.filter(fact => fact is :related(_, _, _))
     if not @is_on_record(id) or not facts.is_true(ties, @family.tree) { continue }
     if @pictured.has(id) or @is_in_the_room(id) {
-      seen.push(proposal)
+      suspects.seen.push(proposal)
     } else {
-      unseen.push(proposal)
+      suspects.unseen.push(proposal)
     }
   }
 
-  (unseen, seen)
+  suspects
+}
+
+// Searches for somebody known whom the stranger could be while everyone's name goes on suiting
+// them. It finds one at most.
+fn Evening.true_to_names(self, stranger: Proposal) -> List<Proposal> {
+  var as_named = copy stranger.facts
+  for id, person in @family.tree.people + stranger.newcomers {
+    if person.seems is some(sex) and person.sex == sex { as_named.push(:sex(id, sex)) }
+  }
+
+  :could_be(who) = @family.identify(stranger.newcomers, as_named, stranger.subject) else return []
+  if who == stranger.subject { [] } else { [stranger.about(who)] }
+}
+
+// Returns the trial of the first proposal that's accepted and leaves a good tree.
+fn Evening.first_to_fit(
+  self,
+  remark: Remark,
+  wording: Str,
+  proposals: [Proposal],
+  is_good: fn(Tree) -> Bool,
+) -> Trial? {
+  claim if result is some(trial) { trial.is_accepted() and trial.follows_from(self, wording) }
+
+  for proposal in proposals {
+    trial = @trial(remark, wording, proposal)
+    if trial.is_accepted() and is_good(trial.tree()) { return trial }
+  }
+
+  none
+}
+
+fn Evening.trial(self, remark: Remark, wording: Str, proposal: Proposal) -> Trial {
+  claim result.follows_from(self, wording)
+  claim result.outcome.subject == proposal.subject and result.outcome.facts == proposal.facts
+
+  var evening = copy self
+  outcome = evening.put(remark, proposal, wording)
+  Trial { evening, outcome }
 }
 
 // Vi will have to think of a name, which has to go on suiting the stranger. So she tries them in
