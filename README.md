@@ -1,32 +1,81 @@
 # Who Else Is Pictured
 
-Point out strangers in a family photograph, and Great-aunt Vi fits each into the family tree with as
-little scandal as she can manage. She tells you how it came about, answers questions, and ends the
-evening with a long caption.
+This is a game for one or more people at a terminal. You take turns to point out strangers in an old
+family photograph, and Great-aunt Vi fits each into the family tree with as little scandal as she can
+manage. She tells you how it came about, refuses what can't be true, and ends the evening with a long
+caption for the picture.
 
-    stet build
-    tmp/main Ann Ben --seed 3
+## An evening
+Run `stet build`, which writes the program to `tmp/main`, and start it with the players' names. The
+players type the lines that are marked with `>`, without the mark.
 
-Leave out the names and she asks for them. Leave out the seed for different stories each time.
+```
+$ tmp/main Ann Ben --seed 3
+Great-aunt Vi has found a photograph at the back of the piano stool.
 
-    Who else is pictured, Ann?
-    that is Edna's half brother
+Sit down, Ann and Ben. I am Ann's great-aunt, and I keep the family tree. That
+is Edna in the middle, though I can't think whose she was. The rest you must
+tell me: "that is Edna's half brother", say, or "she is my cousin twice over".
+Say "help" if you're stuck.
 
-    Oh, that's Ambrose, in the borrowed hat. Edna's mother was Isadora, who took a
-    hot-water bottle to funerals. Isadora had Edna with Ulysses, and Ambrose with
-    Leopold. Edna hid the sherry from Ambrose in the harmonium, and it never
-    played a true B flat again.
-    Yes, Isadora married twice, but it was perfectly proper, as Ulysses took a
-    post at a lighthouse and didn't care for visitors.
+Who else is pictured, Ann?
+> that is Edna's half brother
 
-    Who else is pictured, Ben?
-    Ambrose is Edna's husband
+Oh, that's Ambrose, in the borrowed hat. Edna's mother was Isadora, who took a
+hot-water bottle to funerals. Isadora had Edna with Ulysses, and Ambrose with
+Leopold. Edna hid the sherry from Ambrose in the harmonium, and it never
+played a true B flat again.
+Yes, Isadora married twice, but it was perfectly proper, as Ulysses took a
+post at a lighthouse and didn't care for visitors.
 
-    No, dear. Then there would be a marriage closer than cousins. This stands in
-    the way:
-      3. Ann, of Ambrose: "that is Edna's half brother"
+Who else is pictured, Ben?
+> Ambrose is Edna's husband
 
-## What you can say
+No, dear. Then there would be a marriage closer than cousins. This stands in
+the way:
+  3. Ann, of Ambrose: "that is Edna's half brother"
+
+Who else is pictured, Ann?
+> the woman with the parasol is Rose, Ambrose's daughter
+
+Oh, that's Rose, the woman with the parasol. Ambrose married Keziah, and along
+came Rose. Rose sent Ambrose the same fruit cake every Christmas, and every
+Easter it came back. That makes Rose Edna's half niece.
+
+Who else is pictured, Ben?
+> how is Rose related to Edna?
+
+Rose is Edna's half niece. Edna's mother was Isadora. Isadora had Edna with
+Ulysses, and Ambrose with Leopold. Ambrose married Keziah, and along came
+Rose.
+
+Who else is pictured, Ben?
+> goodnight
+
+That's enough for one evening. Fetch my pen, and I'll write it on the back.
+
+WHO ELSE IS PICTURED
+
+From left to right: Ambrose (in the borrowed hat), Edna's half brother; Edna
+(in the middle), Ambrose's half sister; and Rose (the woman with the parasol),
+Ambrose's daughter and Edna's half niece.
+
+Not pictured: Isadora, Edna's mother, who took a hot-water bottle to funerals;
+and Ulysses, Edna's father, who took a post at a lighthouse and didn't care
+for visitors.
+
+The family would be obliged if nobody mentioned that Isadora married twice.
+
+Set down by Great-aunt Vi, with interruptions from Ann and Ben.
+```
+
+If you leave out the names, Vi asks for them. If you leave out the seed, her stories differ each time.
+
+## How to play
+There is no real photograph, so say whatever you like about one person at a time. Vi numbers each remark
+that she accepts, and that *statement* stays true until somebody takes it back. A remark ends your turn
+even if she refuses it. Asking, looking, `take back` and putting a name right cost no turn.
+
 | To | Say |
 |-|-|
 | point someone out | `she is my cousin twice over`, `the man with the tuba is Tom, Edna's mother's great-nephew` |
@@ -34,128 +83,80 @@ Leave out the names and she asks for them. Leave out the seed for different stor
 | pick someone out in Vi's own words | `the woman in the middle is my cousin`, `the one in the borrowed hat is 40` |
 | add to what's known | `he is also my stepfather`, `Tom married Rose`, `Joe married his cousin`, `Tom and I are cousins` |
 | give ages | `Tom is older than Edna`, `Tom is 40`, `Tom was born in 1890`, `that is his twin sister` |
-| ask, without using a turn | `how is Tom related to me?`, `is Tom my uncle?`, `who is Tom?`, `who are Edna's cousins?` |
+| ask | `how is Tom related to me?`, `is Tom my uncle?`, `who is Tom?`, `who are Edna's cousins?` |
 | look | `tree`, `statements`, `caption`, `help` |
-| take back a statement, without using a turn | `take back 4` |
+| take back anybody's statement, apart from Vi's first two | `take back 4` |
 | take back the latest remark, and let its maker go again | `undo`, `I take that back` |
-| put the name of somebody in the picture right, without using a turn | `Hector is called Walter`, `Hector's name is Walter` |
+| put the name of somebody in the picture right | `Hector is called Walter`, `Hector's name is Walter` |
 | miss a turn, or stop | `pass`, `goodnight` (or the end of input) |
 
-Vi knows great-, grand-, half, step, in-law, by marriage, numbered cousins, removed and twice over.
-Point people out one at a time: she won't take `those are Edna's parents`, `they are Edna's sons`,
-`Tom married Rose, Edna's sister`, `Joe married my mother and my aunt`, `that is my aunt and her daughter`
-or `that is my brother Tom's son`. Nor will she take a remark that ends in a question mark, such as
-`Tom is my uncle?`
+Vi knows great-, grand-, half, step, in-law, by marriage, numbered cousins, removed and twice over. If
+she can't follow a line, she says so, and it's still your turn. NOTES.md has the finer rules.
 
-A description ends at its verb, at "married" and a person, or at a comma that's followed by just a name,
-a relationship or an age, and it never ends in a comma. Vi makes the rest true, or says that she's lost.
-So she hears all of `the man in the hat, Tom, is my uncle` and `the man with the tuba married Edna and is
-my uncle`, while `the tall, thin man` and `the man with my uncle` are only descriptions. A name that isn't
-a common one should have its capital there, or she may take it for a word like "smiling".
+## Limits
+- She can take an ordinary word for a name, as in `the girl on Edna's knee, aged 2, is my mother`,
+  `he was born 3 May 1890` and `Tom married again`. `undo` mends it.
+- `that is my mother, Vi` is about Vi, and `Joe married my mother and a woman` makes Joe a woman.
+- Every age is an age in the photograph, even a player's.
+- The caption's "From left to right" ignores where the players said that people are.
+- Putting a name right can change too much or too little in a description. Once the old name is somebody
+  else's, `the man behind Tom` can still mean the old Tom's man.
 
-An unfamiliar word where a name belongs is taken for one, so `whoever is Edna's brother` adds a man
-called Whoever, until somebody says `undo`. She does know that words such as nobody, someone, where
-and which aren't names. She passes over maybe, perhaps, okay, yes and the like, and "that's right"
-before a whole remark. She drops "Old" and "Little" before a name, as she does "Aunt", so Old Tom and
-Little Tom are one person.
+## What is proved, and what is only tested
+The proofs are about what Vi took a line to mean, and whom she took it to be about. If she misreads a
+remark, she still quotes it in full, but keeps only her reading true. In a *possible family*, everyone's
+parents are a married woman and man, each at least 16 years older, and no marriage is closer than
+cousins. `src/meaning.stet` says so, and says what makes a statement true in one.
 
-A statement stays true, and keeps other remarks out, until it's taken back. Anyone may take back any
-but Vi's first two. She lists what she has rubbed out, which may include statements of her own, and
-the names to forget. The rest keep their numbers, and the tree keeps only what they need. `undo` also
-puts back the guesses and names that the remark made her change, unless something has been taken back
-by number since.
+**These are checked as you play,** because Vi's search isn't proved. It's proved that the checks are
+right and can't be skipped. A failed check would stop the program, and it's only tested that none fails.
+- The tree is always a possible family in which every standing statement is true. It's proved that this
+  leaves nobody their own ancestor.
+- When Vi refuses a remark, no possible family has both it and the statements that she cites, whoever a
+  stranger might be. Without any one of those, some possible family has the remark and the rest. If she
+  says that she can't decide, the statements that she lists come with no promise.
+- The words that she finds for how two people are related, such as "half brother", are true in her tree.
 
-Anyone may put a name right, for anybody in the picture but Vi and the players. It isn't a remark, so it
-gets no number and `undo` passes over it: to change it back, put it right again. Vi uses the new name
-from then on. A statement that she quotes keeps its words, and gets a note such as "(Hector is now
-Walter)", unless the name is only in a description. She guesses their sex from the new name, and
-silently changes any other guess that has to go with that. She won't take a name that's somebody else's.
+**These are proved** of every reply.
+- An accepted remark becomes the latest statement, as it was typed and under its speaker's name. No
+  statement is renumbered or reworded, and no number is used twice.
+- A refusal lists just the statements that were checked, by their own numbers and words. What she
+  refused never becomes true of those people while they stand.
+- A remark that she doesn't accept leaves the tree alone, and adds at most statements of her own.
+- Only `take back` and `undo` drop a statement. Each drops at most one of the players', which for
+  `take back 4` is number 4. They may drop or add Vi's own, but her first two stay.
+- Putting a name right changes neither the statements nor who is in the picture.
+- Only a remark, taking back or putting a name right changes the tree or the statements, and never if
+  the line ends in "?". Only a remark, `undo` or `pass` moves the turn. A line that she can't follow, or
+  that gets "Who do you mean?", does neither.
+- She neither thinks of nor restores a name on her list of those that were put right, and none leaves
+  that list.
 
-## What you can rely on
-A *possible family* is one in which everyone's parents are a married woman and man, each at least 16
-years older, and no marriage is closer than cousins. `src/meaning.stet` says so, and says what makes a
-statement true in one.
-
-Every promise below is about what Vi took a line to mean, and whom she took it to be about. That step
-is only tested. If she misreads a remark, she still quotes it in full, but keeps only her reading true.
-
-**Checked as you play.** Vi's search isn't proved, so each of its answers is checked. It's proved that
-the checks are right and can't be skipped. A failed check would stop the program, and it's only tested
-that none fails.
-- After every accepted remark, and whenever something is taken back or a name is put right, the tree is
-  a possible family in which every standing statement is true. It's proved that this leaves nobody their
-  own ancestor.
-- When Vi refuses a remark, no possible family of any size has both it and the statements that she
-  cites. For a stranger, that holds whoever they might be. If she says instead that she can't decide,
-  the statements that she lists come with no promise.
-- She needs every statement that she cites: without any one, some possible family has the remark and
-  the rest. So she never cites one that has been taken back. Others that she doesn't cite may stand in
-  the way as well.
-- The words that she finds for how two people are related, such as "half brother" or "cousin's wife",
-  are true in her tree. It's only tested that she misses no relationship, and puts those words into
-  the right sentence.
-
-**Proved,** of each reply:
-- No statement is ever renumbered or reworded, no number is used twice, and only `take back` or `undo`
-  drops one. An accepted remark becomes the latest, in the words that were typed and under the name of
-  whoever had the turn.
-- `take back 4` drops statement 4, and leaves the turn and the players' other statements alone. `undo`
-  drops at most one of the players' statements. Either may also drop or add statements of Vi's own, but
-  her first two always stay.
-- Putting a name right adds nobody to the picture, takes nobody out, and leaves their order, the
-  statements and the turn as they were.
-- A refusal lists just the statements that were checked as above, each with its own number and original
-  words. What a note after those words says, and when there is one, is only tested.
-- What she has refused never becomes true of those people, while the statements that she cited stand.
-- A remark that's refused, or that she can't decide, leaves the tree as it was. It may still add
-  statements of Vi's own, which were true in that tree already.
-- Only a remark, taking back or putting a name right changes the tree or the statements. Only a remark,
-  `undo` or `pass` moves the turn. A line that she can't follow, or that gets "Who do you mean?", does
-  neither.
-- A line that ends in a question mark leaves the tree and the statements as they were. An ending such
-  as "?!" is only tested.
-
-**Only tested,** which is where the proofs stop:
-- Turning your words into a statement, and telling a remark from any other line.
-- Who she takes a stranger, a description or a pronoun for, and that she keeps to the sex that a name
-  suggests.
-- That she makes a statement of her own when a remark names somebody whom she invented.
-- What each word for a relative means. The proofs take that from `Term.readings`, which is tested
-  against definitions that were written separately.
-- What she says around those facts: people's names, the reason for a refusal, the wording of her own
-  statements, her answers, anecdotes and caption, and how the lines are wrapped.
-- That she accepts what's true of a real family, and seldom runs out of patience. This is tried on
-  generated families and evenings.
-- She reuses known relatives, and keeps scandal down. Her search for the least isn't exhaustive: in a
-  few generated evenings in a hundred, she ended with more than the family that the remarks came from.
-- She keeps no same-sex marriage for a step-relative if the other parent could have made it, with every
-  statement true and no more scandal. This is tried on generated evenings. She also changes other guesses
-  to avoid one, but that search isn't exhaustive either.
-- A remark that only points adds no scandal when somebody in the picture or the room is already that
-  relative and fits it with none. This is tried on generated evenings.
-- The rest of taking back: which remark `undo` picks and what it restores, which of Vi's statements go
-  or are added, what she lists, and who keeps a name or a place in the picture.
-- That the tree then keeps nobody and no tie that the standing statements can do without, and no scandal
-  that only the statement caused. This is tried on generated evenings. She doesn't search every other
-  tree: in one or two tangled evenings in a hundred, she was left with more scandal, or more inventions,
-  than if the remark had never been made.
-- The rest of putting a name right: whose she'll change, where she uses it, and the sex that she guesses.
-- That a name in a listed statement means whoever has it now, unless it's in a description or the note
-  says who is meant. This is tried on generated evenings.
-- That she never goes back to the old name. It's proved that she neither thinks of nor restores a name
-  that's on her list of mistakes, and that none leaves the list. That she comes by a name in no other
-  way is tried on generated evenings.
-- When she has asked whose somebody was, an answer about "he" or "she" that fits them adds no stranger
-  to the picture. This is tried on generated evenings.
+**Everything else is only tested,** on evenings that were written by hand or generated.
+- That includes how she reads a line, whom she takes a stranger, a description or a pronoun for, and
+  what each word for a relative means. The proofs take those meanings from `Term.readings`.
+- It includes all that she says around the facts above, such as names, reasons, notes, answers, anecdotes
+  and the caption, and the rest of what taking back and putting a name right do.
+- It includes that she accepts what's true of a real family, misses no relationship, reuses known
+  relatives, and avoids scandal and needless same-sex marriages. Her search isn't exhaustive. In a few
+  generated evenings in a hundred, she ended with more scandal than the family that the remarks came
+  from. In one or two tangled ones, taking a remark back left more scandal or inventions than if it had
+  never been made.
 
 ## How it works
-`lines` parses a remark and `evening` turns it into `facts`. `puzzle` finds which earlier guesses have
-to give way, or which statements rule it out, by a `search` over `sketch`es in which people can be
-merged. `tidy` hands invented parts to known relatives, and `fit` keeps the tree with the least
-`scandal`, in which `remarriage` sees to which parent a step-relative married. `family` checks it and
-keeps it. Before a refusal stands, `family` has an `inquest` go through every way that the cited
-statements could be so, by `deduction` from small `clues`.
-When `retraction` has a statement struck, `unpick` takes out of the tree what the others don't need,
-and `fit` thinks again about the guesses around it. When `correction` has a name put right, `suit`
-changes the guesses that went with the old one.
-`anecdote`, `answers`, `refusal` and `caption` do the talking.
+`lines` parses a line, and `evening` works out who is meant and turns a `remark` into `facts`. Each has
+its parts in a folder of the same name. `puzzle` finds which earlier guesses have to give way, or which
+statements rule the remark out, by a `search` over `sketch`es in which people can be merged. `tidy` hands
+invented parts to known relatives, and `fit` keeps the tree with the least `scandal`.
+
+When `retraction` has a statement struck, `refit` takes out of the tree what the others don't need. When
+`correction` has a name put right, `suit` changes the guesses that went with the old one. Like `fit`, both
+`retry` earlier guesses, and end in `remarriage`, which sees to which parent a step-relative married.
+
+`family` checks each tree and keeps it. Before a refusal stands, it has an `inquest` go through every way
+that the cited statements could be so, by `deduction` from small `clues`. The inquest, `meaning` and the
+tests' own definitions are kept apart from the search on purpose, so that one slip can't change both.
+`anecdote`, `answers`, `refusal`, `citation` and `caption` do the talking.
+
+To check a change, run `stet prove --thorough` and then `stet test --thorough --scripts`. The tests of
+whole evenings are in a file for each topic, and play their lines through `src/playing.tests`.

@@ -20,6 +20,14 @@ test "each whole evening in transcripts/ runs as shown" with scenarios {
   with_tool(() => expect_to_run_as_shown(bytes.utf8() else panic("a transcript is text")))
 }
 
+const readme: [u8] = embed "../README.md"
+
+test "the README's evening runs as shown" with scenarios {
+  page = readme.utf8() else panic("the README is text")
+  example = page.split_text("```\n").get(1) else panic("the README has an example")
+  with_tool(() => expect_to_run_as_shown(example))
+}
+
 test "Vi asks who is playing, and they take turns" with scenarios {
   with_tool(() => {
     run = run_command("--seed 1", input: "Ann and Ben\nthat is Edna's half brother\npass\n")
