@@ -123,8 +123,8 @@ right and can't be skipped. A failed check would stop the program, and it's only
 - A refusal lists just the statements that were checked, by their own numbers and words. What she
   refused never becomes true of those people while they stand.
 - A remark that she doesn't accept leaves the tree alone, and adds at most statements of her own.
-- Only `take back` and `undo` drop a statement. Each drops at most one of the players', which for
-  `take back 4` is number 4. They may drop or add Vi's own, but her first two stay.
+- Only `take back` and `undo` drop a statement. `take back 4` drops number 4 and no other of the players',
+  and `undo` drops at most one of theirs. Either may drop or add Vi's own, but her first two stay.
 - Putting a name right changes neither the statements nor who is in the picture.
 - Only a remark, taking back or putting a name right changes the tree or the statements, and never if
   the line ends in "?". Only a remark, `undo` or `pass` moves the turn. A line that she can't follow, or

@@ -44,7 +44,7 @@ fn Evening.place_stranger(edit self, remark: Remark, wording: Str) -> Outcome {
   suspects = @suspects(remark)
   var best = @likeliest(remark, wording, suspects)
 
-  // Going against a name. Rose isn't made Tom's father just so that his mother can be a new face.
+  // One is going against a name. Rose isn't made Tom's father so that his mother can be a new face.
   misnamed = @family.tree.misnamed()
   if best.tree().misnamed() > misnamed {
     everyone =
@@ -52,7 +52,8 @@ fn Evening.place_stranger(edit self, remark: Remark, wording: Str) -> Outcome {
     best = @first_to_fit(remark, wording, everyone, tree => tree.misnamed() <= misnamed) else best
   }
 
-  // Adding scandal, if the remark only points. Nor does she marry twice so that his father can be.
+  // The other is adding scandal, if the remark only points. Rose doesn't marry twice so that Tom's
+  // father can be a new face.
   scandal_before = scandal.total(@family.tree)
   if remark.description is none and scandal.total(best.tree()) > scandal_before {
     longest_known = suspects.seen.sorted_by(proposal => @cast.known_before(proposal.subject))
